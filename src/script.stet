@@ -1,0 +1,74 @@
+// Parses the lines of a script.
+import unicode
+import ./names { Editor, Headword }
+
+pub type Request =
+  | begin
+  | write(Headword, Text)
+  | withdraw(Headword)
+  | commit
+  | resume
+  | abort
+  | status
+
+pub type Command = request(Editor, Request) | show(Headword) | entries
+
+pub table Mistake   | message: Str {
+  not_utf8          | "the line isn't UTF-8"
+  control_character | "the line has a control character"
+  unknown_command   | "expected `EDITOR: REQUEST`, `show HEADWORD` or `entries`"
+  unknown_request   | "expected begin, write, withdraw, commit, resume, abort or status"
+  bad_editor        | "expected an editor's name, made of letters, digits, `-`, `_` and `.`"
+  bad_headword      | "expected a headword, with no `=` or `@` in it"
+  no_text           | "expected `write HEADWORD = TEXT`"
+  extra_words       | "expected nothing more on the line"
+}
+
+// Returns none for a blank line or a comment.
+pub fn parse(bytes: [u8]) -> Command? {
+  typed = bytes.utf8() else fail Mistake.not_utf8
+  line = typed.replace("\t", " ")
+  (first, rest) = first_word(line)
+  if first.is_empty() or first.starts_with("#") { return none }
+
+  // What one editor writes is printed on another's terminal.
+  if line.char_list().any(c => c.is_unsafe_to_print()) { fail Mistake.control_character }
+
+  if first.strip_suffix(":") is some(name) { return :request(editor(name), parse_request(rest)) }
+  match first {
+    "show" => :show(headword(rest))
+    "entries" => alone(Command.entries, rest)
+    else => fail Mistake.unknown_command
+  }
+}
+
+fn parse_request(request: Str) -> Request {
+  (verb, rest) = first_word(request)
+  match verb {
+    "begin" => alone(Request.begin, rest)
+    "write" => {
+      (word, some(text)) = rest.cut('=') else fail Mistake.no_text
+      if unicode.trim(text).is_empty() { fail Mistake.no_text }
+      :write(headword(word), unicode.trim(text))
+    }
+    "withdraw" => :withdraw(headword(rest))
+    "commit" => alone(Request.commit, rest)
+    "resume" => alone(Request.resume, rest)
+    "abort" => alone(Request.abort, rest)
+    "status" => alone(Request.status, rest)
+    else => fail Mistake.unknown_request
+  }
+}
+
+fn first_word(text: Str) -> (Str, Str) {
+  unicode.split_prefix_where(unicode.trim(text), c => not c.is_space())
+}
+
+fn alone<T>(take parsed: T, rest: Str) -> T {
+  if not rest.is_empty() { fail Mistake.extra_words }
+  parsed
+}
+
+fn editor(typed: Str) -> Editor { names.parse_editor(typed) else fail Mistake.bad_editor }
+
+fn headword(typed: Str) -> Headword { names.parse_headword(typed) else fail Mistake.bad_headword }

@@ -1,0 +1,27 @@
+test "blank lines and comments are skipped" {
+  expect parse(each("", " \t", "# ana: begin", "  #").bytes) is none
+}
+
+test "a text is all that follows the first =" {
+  expect parse(" Ana:  write mama qucha= sea # see @qucha = lake ")
+    == :request(Editor("ana"), :write(Headword("mama qucha"), "sea # see @qucha = lake"))
+}
+
+test "an editor may be named like a command" {
+  expect parse("show: begin") == :request(Editor("show"), :begin)
+}
+
+test "each mistake is named" {
+  expect parse([0xff]) fails Mistake.not_utf8
+  expect parse("ana: write a = \u{1b}[2J") fails Mistake.control_character
+  expect parse("ana begin") fails Mistake.unknown_command
+  expect parse(each("ana:", "ana: start").bytes) fails Mistake.unknown_request
+  expect parse(": begin") fails Mistake.bad_editor
+  expect parse(each("show", "ana: write = house").bytes) fails Mistake.bad_headword
+  expect parse(each("ana: write wasi", "ana: write wasi = ").bytes) fails Mistake.no_text
+  expect parse("ana: commit wasi") fails Mistake.extra_words
+}
+
+test "no line makes the parser panic" (start: Bool, rest: Text) {
+  _ = parse(concat([if start { "ana: write " } else { "" }, rest])) catch _ { none }
+}
