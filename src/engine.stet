@@ -1,4 +1,5 @@
 // The dictionary and its open transactions. It uses no ports, and only `apply` changes it.
+import bytes { Bytes }
 import ./names { Editor, Headword }
 
 // Revisions are numbered across the whole store, so a number never stands for two texts.
@@ -17,6 +18,8 @@ pub type Engine {
   pub readonly open: Map<Editor, Transaction> = Map(),
   pub readonly last_revision: Revision = 0,
 }
+
+pub Engine is Bytes
 
 pub type Action =
   | begin

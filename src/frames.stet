@@ -6,7 +6,7 @@
 //   4 bytes  a checksum of those 12 bytes and of the frame's offset in the file
 import crc
 
-const header_size = 16
+pub const header_size = 16
 
 pub data Damaged { offset: Int }
 
@@ -20,7 +20,7 @@ fn header_checksum(offset: Int, fields: [u8]) -> u32 {
 }
 
 // Returns the record if `bytes`, which are at `offset` in the file, begin with a whole frame.
-fn first_record(offset: Int, bytes: [u8]) -> [u8]? {
+pub fn first_record(offset: Int, bytes: [u8]) -> [u8]? {
   if bytes.size < header_size { return none }
   size = try Size.of(try bytes.le64(0))
   if size > bytes.size - header_size { return none }

@@ -1,51 +1,87 @@
-// pirwa [SCRIPT]
+// pirwa STORE [SCRIPT]
 import cli
 import io
 import system
-import ./engine { Engine }
-import ./script
+import ./frames
+import ./script { Command }
+import ./store { Store }
 import ./turn { Turn }
 
 // Runs a script of editors' requests against a dictionary.
 data Options {
+  store: cli.File,    // the dictionary's folder, which is made if it's missing
   script: cli.File?,  // read from standard input if there's none
 }
 
-Options is cli.Cli { script as "SCRIPT" }
+Options is cli.Cli { store as "STORE", script as "SCRIPT" }
 
 table Outcome | exit_code: u8 {
   done        | 0
   refused     | 1
   bad_script  | 2
-  output_lost | 3
+  bad_store   | 3
+  output_lost | 4
 }
 
 data Stopped { outcome: Outcome, message: Text }
 
-fn run(options: Options) -> Outcome {
-  var input = io.reader_or_stdin(options.script?.path()) catch e { fail bad_script("{e}") }
-  var state = Engine.new(), outcome = Outcome.done, line_number = 0
-  loop {
-    line = (input.read_line() catch e { fail bad_script("{e}") }) else return outcome
-    line_number += 1
-    parsed = script.parse(line) catch e { fail bad_script("line {line_number}: {e.message}") }
-    command = parsed else continue
+fn stopped(outcome: Outcome, message: Str) -> Stopped { Stopped { outcome, message } }
 
-    var played = Turn.new()
-    played.run(edit state, command)
-    if played.has_refusal { outcome = :refused }
-    io.write_stdout(played.output) catch e {
-      fail Stopped { outcome: :output_lost, message: "replies were lost: {e}" }
+type Input { reader: io.Reader, line_number: Int = 0, commands: Deque<Command> = Deque() }
+
+// Waits for a line, and parses it along with those that have already arrived, so that they can
+// share a sync. Returns false at the end of the script.
+fn Input.read_more(edit self) -> Bool {
+  loop {
+    line = (@reader.read_line() catch e { fail stopped(:bad_script, "{e}") }) else return false
+    @line_number += 1
+    parsed = script.parse(line) catch mistake {
+      fail stopped(:bad_script, "line {@line_number}: {mistake.message}")
     }
+
+    if parsed is some(command) { @commands.push_back(command) }
+    if not @reader.buffered().has('\n') { return true }
   }
 }
 
-fn bad_script(message: Str) -> Stopped { Stopped { outcome: :bad_script, message } }
+type Session { dictionary: Store, outcome: Outcome = :done }
+
+// Replies are printed after their turn, so they're already true on the disk, and a slow reader
+// doesn't hold up other runs.
+fn Session.play(edit self, edit commands: Deque<Command>) {
+  while not commands.is_empty() {
+    var played = Turn.new()
+    @dictionary.take_turn((edit workspace) => played.run(edit workspace, edit commands)) catch e {
+      fail stopped(:bad_store, match e {
+        io.Error(error) => "{error}"
+        frames.Damaged(damage) => "the journal is damaged at byte {damage.offset}"
+      })
+    }
+
+    if played.has_refusal { @outcome = :refused }
+    io.write_stdout(played.output) catch e { fail stopped(:output_lost, "replies were lost: {e}") }
+  }
+}
+
+fn run(options: Options) -> Outcome {
+  reader = io.reader_or_stdin(options.script?.path()) catch e { fail stopped(:bad_script, "{e}") }
+  dictionary = Store.open(options.store.path()) catch e { fail stopped(:bad_store, "{e}") }
+  var input = Input { reader }, session = Session { dictionary }
+  loop {
+    has_more = input.read_more() catch failure {
+      session.play(edit input.commands)  // The lines before a bad one still run.
+      fail failure
+    }
+
+    session.play(edit input.commands)
+    if not has_more { return session.outcome }
+  }
+}
 
 fn main() -> u8 {
   options = cli.read<Options>("pirwa") catch e { return cli.report(e) }
-  outcome = run(options) catch stopped {
-    return io.report(stopped.outcome.exit_code, "pirwa: {system.unquoted_line(stopped.message)}")
+  outcome = run(options) catch failure {
+    return io.report(failure.outcome.exit_code, "pirwa: {system.unquoted_line(failure.message)}")
   }
 
   outcome.exit_code

@@ -1,5 +1,8 @@
 // These tests run the real main on a simulated machine.
-import server/scenarios { CommandResult, run_command }
+import server/scenarios {
+  CommandResult, HostProcess, becomes_true, check_all_or_nothing, check_concurrent, power_loss,
+  read_file_bytes, run_command, start_command, write_file,
+}
 
 fn with_tool(scene: fn()) { scenarios.run(main, autostart: false, scene) }
 
@@ -7,7 +10,7 @@ fn with_tool(scene: fn()) { scenarios.run(main, autostart: false, scene) }
 fn check_dialogue(dialogue: Str) {
   input = dialogue.lines().filter_map(line => line.strip_prefix("> ")).join("\n")
   replies = dialogue.lines().filter(line => not line.starts_with("> "))
-  result = run_command("", input: input)
+  result = run_command("store", input: input)
   expect result.stdout.lines() == replies
   expect result.stderr == ""
   expect result.exit_code == if dialogue.contains(": refused: ") { 1 } else { 0 }
@@ -62,13 +65,100 @@ test "a script goes on after a refusal" with scenarios {
 
 test "a script stops at a line that can't be understood" with scenarios {
   with_tool(() => {
-    expect run_command("", input: "ana: begin\n\nana: write wasi\nana: commit\n") == CommandResult {
-      exit_code: 2,
-      stdout: "ana: began\n",
-      stderr: "pirwa: line 3: expected `write HEADWORD = TEXT`\n",
+    expect run_command("store", input: "ana: begin\n\nana: write wasi\nana: commit\n")
+      == CommandResult {
+        exit_code: 2,
+        stdout: "ana: began\n",
+        stderr: "pirwa: line 3: expected `write HEADWORD = TEXT`\n",
+      }
+
+    expect run_command("store x")
+      == CommandResult { exit_code: 2, stderr: "pirwa: \"x\": no such file or folder\n" }
+  })
+}
+
+fn play(script: Str) -> Text { run_command("store", input: script).stdout }
+
+// Types a line into a session that stays open, and waits for its reply.
+fn say(session: HostProcess, line: Str, reply: Str) {
+  session.type_text("{line}\n")
+  expect becomes_true(1s, () => session.stdout().ends_with("{reply}\n"))
+}
+
+test "open sessions see each other's work, which survives a kill and a power cut" with scenarios {
+  with_tool(() => {
+    ana = start_command("store")
+    bruno = start_command("store")
+    say(ana, "ana: begin", "ana: began")
+    say(bruno, "bruno: begin", "bruno: began")
+    say(ana, "ana: write wasi = house", "ana: drafted wasi r1")
+    say(bruno, "bruno: write yaku = water", "bruno: drafted yaku r2")
+    say(ana, "ana: commit", "ana: committed")
+    say(bruno, "show wasi", "wasi r1 by ana = house")
+
+    ana.signal(:kill)
+    bruno.signal(:kill)
+    power_loss()
+    expect play("entries\nbruno: status")
+      == "wasi r1 by ana = house\nbruno: editing\nbruno: draft yaku r2 = water\n"
+  })
+}
+
+test "whatever fails, a turn is saved whole or not at all" with scenarios {
+  with_tool(() => {
+    write_file("look", "entries\nana: status\n")
+    if each(false, true) {
+      _ = play("bruno: begin\nbruno: write yaku = water\nbruno: commit\n")
     }
 
-    expect run_command("x")
-      == CommandResult { exit_code: 2, stderr: "pirwa: \"x\": no such file or folder\n" }
+    check_all_or_nothing(
+      "store",
+      input: "ana: begin\nana: write wasi = house\nana: write inti = sun\n",
+      reads: ["store look"],
+    )
+  })
+}
+
+test "two runs at once act as if one ran after the other" with scenarios {
+  with_tool(() => {
+    write_file("look", "ana: status\nbruno: status\n")
+    if each(false, true) { _ = play("carla: begin\n") }
+    check_concurrent(
+      "store",
+      "store",
+      reads: ["store look"],
+      first_input: "ana: begin\nana: write wasi = house\n",
+      second_input: "bruno: begin\nbruno: write wasi = home\n",
+    )
+  })
+}
+
+test "a torn write is dropped, and reported" with scenarios {
+  with_tool(() => {
+    _ = play("ana: begin\n")
+    write_file("store/journal", (read_file_bytes("store/journal") else panic("saved")) + [9, 0, 0])
+    expect run_command("store", input: "ana: write wasi = house\n") == CommandResult {
+      stdout: "ana: drafted wasi r1\n",
+      stderr: "pirwa: dropping an unfinished write of 3 bytes\n",
+    }
+
+    expect play("ana: status") == "ana: editing\nana: draft wasi r1 = house\n"
+  })
+}
+
+test "a damaged journal is refused, and left as it is" with scenarios {
+  with_tool(() => {
+    _ = play("ana: begin\n")
+    var journal = read_file_bytes("store/journal") else panic("saved")
+    at = each(0, 20, journal.size - 1)
+    _ = play("ana: write wasi = house\n")
+    journal = read_file_bytes("store/journal") else panic("saved")
+    journal[at] ^= 1
+    write_file("store/journal", journal)
+
+    result = run_command("store", input: "ana: commit\n")
+    expect result.exit_code == 3 and result.stdout == ""
+    expect result.stderr.starts_with("pirwa: the journal is damaged at byte ")
+    expect read_file_bytes("store/journal") == journal
   })
 }

@@ -1,58 +1,73 @@
 // Carries out commands, and gathers their replies. It uses no ports.
-import ./engine { Engine }
 import ./names { Editor }
 import ./script { Command, Request }
+import ./store { Workspace }
 import ./wording
+
+// Replies are held in memory until their turn is saved, so a turn ends once it has this many bytes.
+const enough_output = 1 << 16
 
 pub type Turn { pub readonly output: Text = "", pub readonly has_refusal: Bool = false }
 
 pub fn Turn.new() -> Turn { Turn {} }
 
-pub fn Turn.run(edit self, edit state: Engine, command: Command) {
+// Runs commands from the front of the queue, and leaves the rest for another turn.
+pub fn Turn.run(edit self, edit workspace: Workspace, edit commands: Deque<Command>) {
+  while @output.size < enough_output and commands.pop_front() is some(command) {
+    @run_one(edit workspace, command)
+  }
+}
+
+fn Turn.run_one(edit self, edit workspace: Workspace, command: Command) {
   lines: List<Text> = match command {
     :request(editor, request) =>
-      @answer(edit state, editor, request).map(line => "{editor}: {line}")
-    :show(word) => [wording.entry(state, word)]
-    :entries => wording.entries(state)
+      @answer(edit workspace, editor, request).map(line => "{editor}: {line}")
+    :show(word) => [wording.entry(workspace.state, word)]
+    :entries => wording.entries(workspace.state)
   }
 
   for line in lines { @output.add("{line}\n") }
 }
 
-fn Turn.answer(edit self, edit state: Engine, editor: Editor, request: Request) -> List<Text> {
-  perform(edit state, editor, request) catch reason {
+fn Turn.answer(
+  edit self,
+  edit workspace: Workspace,
+  editor: Editor,
+  request: Request,
+) -> List<Text> {
+  perform(edit workspace, editor, request) catch reason {
     @has_refusal = true
     ["refused: {wording.refusal(reason)}"]
   }
 }
 
-fn perform(edit state: Engine, editor: Editor, request: Request) -> List<Text> {
+fn perform(edit workspace: Workspace, editor: Editor, request: Request) -> List<Text> {
   match request {
     :begin => {
-      state.apply(:act(editor, :begin))
+      workspace.apply(:act(editor, :begin))
       ["began"]
     }
     :write(word, text) => {
-      state.apply(:act(editor, :write(word, text)))
-      ["drafted {word} r{state.open[editor].drafts[word].revision}"]
+      workspace.apply(:act(editor, :write(word, text)))
+      ["drafted {word} r{workspace.state.open[editor].drafts[word].revision}"]
     }
     :withdraw(word) => {
-      state.apply(:act(editor, :withdraw(word)))
+      workspace.apply(:act(editor, :withdraw(word)))
       ["withdrew {word}"]
     }
     :commit => {
-      state.apply(:act(editor, :ask_to_commit))
-      state.apply(:commit(editor))
+      workspace.apply(:act(editor, :ask_to_commit))
+      workspace.apply(:commit(editor))
       ["committed"]
     }
     :resume => {
-      state.apply(:act(editor, :resume))
+      workspace.apply(:act(editor, :resume))
       ["resumed editing"]
     }
     :abort => {
-      state.apply(:act(editor, :abort))
+      workspace.apply(:act(editor, :abort))
       ["aborted"]
     }
-    :status => wording.status(state, editor)
+    :status => wording.status(workspace.state, editor)
   }
 }

@@ -1,0 +1,98 @@
+// Keeps the engine in a folder. Its journal holds a snapshot, and then a record of the changes that
+// each turn made. Runs take turns, and each turn begins by reading what the others have added.
+import bytes { Bytes }
+import io
+import ./engine { Change, Engine }
+import ./frames
+
+const signature = "pirwa journal 1\n"
+
+data Snapshot { state: Engine }
+Snapshot is Bytes { is_saved = true }
+
+data Record { changes: List<Change> }
+Record is Bytes { is_saved = true }
+
+// The engine as a turn sees it. It can only be changed in a way that gets saved.
+pub type Workspace { pub readonly state: Engine = Engine.new(), unsaved: List<Change> = [] }
+
+pub fn Workspace.new() -> Workspace { Workspace {} }
+
+pub fn Workspace.apply(edit self, change: Change) {
+  @state.apply(change)
+  @unsaved.push(change)
+}
+
+pub type Store {
+  folder: Path,
+  workspace: Workspace = Workspace {},
+  end: Size = 0,                  // where the last record that's in the workspace ends
+  bookmark: io.Bookmark? = none,  // A failed turn leaves none, so the next reads everything again.
+}
+
+pub fn Store.open(folder: Path) -> Store {
+  io.make_folders(folder)
+  Store { folder }
+}
+
+// Runs `work` while no other run can. Its changes are saved together or not at all, and both they
+// and all that it saw are on the disk when this returns.
+pub fn Store.take_turn(edit self, work: fn(edit Workspace)) {
+  _lock = io.lock("{@folder}/")
+  path: Path = "{@folder}/journal"
+  if not io.exists(path) { save_snapshot(path, Engine.new()) }
+
+  var journal = io.open_appender(path, @bookmark.take())
+  if journal.change is :other {
+    @load_snapshot(journal.file)
+    io.sync_parent(path)  // The run that made the file may have been killed before it did this.
+  }
+
+  if journal.change is not :same { @catch_up(edit journal) }
+
+  work(edit @workspace)
+  changes = replace(edit @workspace.unsaved, [])
+  if not changes.is_empty() {
+    journal.add(frames.frame(journal.size, bytes.encode(Record { changes })))
+    journal.sync()
+  }
+
+  @end = journal.size
+  @bookmark = journal.into_bookmark()
+}
+
+fn save_snapshot(path: Path, state: Engine) {
+  io.save(path, concat([signature, frames.frame(signature.size, bytes.encode(Snapshot { state }))]))
+}
+
+// A snapshot is saved whole or not at all, so a bad one is always damage.
+fn Store.load_snapshot(edit self, file: io.File) {
+  damaged = frames.Damaged { offset: 0 }
+  contents = file.read_all()
+  after_signature = contents.strip_prefix(signature) else fail damaged
+  record = frames.first_record(signature.size, after_signature) else fail damaged
+  snapshot = bytes.try_decode<Snapshot>(record) else fail damaged
+  @workspace = Workspace { state: snapshot.state }
+  @end = signature.size + frames.header_size + record.size
+}
+
+fn Store.catch_up(edit self, edit journal: io.Appender) {
+  added = journal.file.read_exact(@end, journal.size - @end) else fail journal.file.error(:changed)
+  @end = frames.read_all(@end, added, record => replay(edit @workspace.state, record))
+  if @end < journal.size {
+    Log.line("pirwa: dropping an unfinished write of {journal.size - @end} bytes")
+    journal.cut_to(@end)
+  }
+
+  // A run that was killed may have left a whole record that it never synced.
+  journal.sync()
+}
+
+fn replay(edit state: Engine, saved: [u8]) -> Bool {
+  record = bytes.try_decode<Record>(saved) else return false
+  for change in record.changes {
+    state.apply(change) catch _ { return false }
+  }
+
+  true
+}
