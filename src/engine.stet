@@ -1,17 +1,9 @@
 // The dictionary and its open transactions. It uses no ports, and only `apply` changes it.
 import bytes { Bytes }
 import ./names { Editor, Headword }
+import ./transaction { Draft, Revision, Source, Transaction, no_revision }
 
-// Revisions are numbered across the whole store, so a number never stands for two texts.
-pub type Revision = Int where it >= 0
-
-pub data Draft { text: Text, revision: Revision }
 pub data Entry { text: Text, revision: Revision, author: Editor }
-
-pub data Transaction {
-  drafts: Map<Headword, Draft> = Map(),
-  is_waiting: Bool = false,  // The editor has asked to commit, so these drafts are final.
-}
 
 pub type Engine {
   pub readonly entries: Map<Headword, Entry> = Map(),
@@ -25,13 +17,21 @@ pub type Action =
   | begin
   | write(Headword, Text)
   | withdraw(Headword)
+  | consult(Source)            // The editor is about to be shown this.
+  | confirm(Source, Revision)  // They have been shown it, at this revision.
   | ask_to_commit
   | resume
   | abort
 
 pub type Change = act(Editor, Action) | commit(Editor)
 
-pub type Refusal = already_open | not_open | waiting | not_waiting | no_draft(Headword)
+pub type Refusal =
+  | already_open
+  | not_open
+  | waiting
+  | not_waiting
+  | no_draft(Headword)
+  | unreviewed(List<Source>)
 
 pub fn Engine.new() -> Engine { Engine {} }
 
@@ -42,6 +42,8 @@ pub fn Engine.apply(edit self, change: Change) {
       :begin => @begin(editor)
       :write(word, text) => @write(editor, word, text)
       :withdraw(word) => @withdraw(editor, word)
+      :consult(source) => @consult(editor, source)
+      :confirm(source, revision) => @confirm(editor, source, revision)
       :ask_to_commit => @ask_to_commit(editor)
       :resume => @resume(editor)
       :abort => @abort(editor)
@@ -52,6 +54,21 @@ pub fn Engine.apply(edit self, change: Change) {
 
 pub fn Engine.transaction(self, editor: Editor) -> read Transaction {
   @open.get(editor) else fail Refusal.not_open
+}
+
+pub fn Engine.revision_of(self, source: Source) -> Revision {
+  match source {
+    :entry(word) => @entries.get(word)?.revision else no_revision
+  }
+}
+
+// Whether the editor has seen the source as it now is.
+pub fn Engine.is_reviewed(self, work: Transaction, source: Source) -> Bool {
+  work.seen(source) == @revision_of(source)
+}
+
+pub fn Engine.unreviewed(self, work: Transaction) -> List<Source> {
+  work.sources().filter(source => not @is_reviewed(work, source))
 }
 
 fn Engine.check_editable(self, editor: Editor) {
@@ -76,9 +93,26 @@ fn Engine.withdraw(edit self, editor: Editor, word: Headword) {
   @open[editor].drafts.swap_remove(word)
 }
 
+// A read has two halves, so that a kill is safe on either side of the printing. This half is saved
+// before the editor sees anything, and makes them rely on the source.
+fn Engine.consult(edit self, editor: Editor, source: Source) {
+  if @transaction(editor).readings.has(source) { return }
+  @check_editable(editor)
+  @open[editor].readings[source] = no_revision
+}
+
+// This half is saved after the printing, and is what counts as a review. Other runs may have moved
+// on in between, so one that no longer applies is ignored.
+fn Engine.confirm(edit self, editor: Editor, source: Source, revision: Revision) {
+  work = @open.get(editor) else return
+  if not work.relies_on(source) or @is_reviewed(work, source) { return }
+  @open[editor].readings[source] = revision
+}
+
 fn Engine.ask_to_commit(edit self, editor: Editor) {
-  edit transaction = @open.get(editor) else fail Refusal.not_open
-  transaction.is_waiting = true
+  unreviewed = @unreviewed(@transaction(editor))
+  if not unreviewed.is_empty() { fail Refusal.unreviewed(unreviewed) }
+  @open[editor].is_waiting = true
 }
 
 fn Engine.resume(edit self, editor: Editor) {
@@ -93,6 +127,8 @@ fn Engine.abort(edit self, editor: Editor) {
 
 fn Engine.commit(edit self, editor: Editor) {
   if not @transaction(editor).is_waiting { fail Refusal.not_waiting }
+  unreviewed = @unreviewed(@open[editor])
+  if not unreviewed.is_empty() { fail Refusal.unreviewed(unreviewed) }
   for word, draft in @open[editor].drafts {
     @entries[word] = Entry { text: draft.text, revision: draft.revision, author: editor }
   }

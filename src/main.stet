@@ -2,6 +2,7 @@
 import cli
 import io
 import system
+import ./engine { Change }
 import ./frames
 import ./script { Command }
 import ./store { Store }
@@ -49,9 +50,12 @@ type Session { dictionary: Store, outcome: Outcome = :done }
 // Replies are printed after their turn, so they're already true on the disk, and a slow reader
 // doesn't hold up other runs.
 fn Session.play(edit self, edit commands: Deque<Command>) {
-  while not commands.is_empty() {
+  var printed = List<Change>()
+  while not commands.is_empty() or not printed.is_empty() {
     var played = Turn.new()
-    @dictionary.take_turn((edit workspace) => played.run(edit workspace, edit commands)) catch e {
+    @dictionary.take_turn((edit workspace) => {
+      played.run(edit workspace, printed, edit commands)
+    }) catch e {
       fail stopped(:bad_store, match e {
         io.Error(error) => "{error}"
         frames.Damaged(damage) => "the journal is damaged at byte {damage.offset}"
@@ -60,6 +64,7 @@ fn Session.play(edit self, edit commands: Deque<Command>) {
 
     if played.has_refusal { @outcome = :refused }
     io.write_stdout(played.output) catch e { fail stopped(:output_lost, "replies were lost: {e}") }
+    printed = played.receipts
   }
 }
 

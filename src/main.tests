@@ -162,3 +162,50 @@ test "a damaged journal is refused, and left as it is" with scenarios {
     expect read_file_bytes("store/journal") == journal
   })
 }
+
+test "a finished entry has to be seen before it's replaced" with scenarios {
+  with_tool(() => check_dialogue("""
+    > ana: begin
+    ana: began
+    > bruno: begin
+    bruno: began
+    > carla: begin
+    carla: began
+    > carla: read wasi
+    carla: wasi has no finished entry
+    > bruno: write wasi = home
+    bruno: drafted wasi r1
+    > ana: write wasi = house
+    ana: drafted wasi r2
+    > ana: commit
+    ana: committed
+    > bruno: commit
+    bruno: refused: you have to review wasi
+    > carla: review
+    carla: wasi r2 by ana = house
+    > carla: review
+    carla: nothing to review
+    > bruno: status
+    bruno: editing
+    bruno: draft wasi r1 = home
+    bruno: to review wasi: not read, now r2
+    > bruno: read wasi
+    bruno: wasi r2 by ana = house
+    > bruno: commit
+    bruno: committed
+    > carla: status
+    carla: editing
+    carla: to review wasi: read r2, now r1
+    """))
+}
+
+test "a review that couldn't be printed doesn't count" with scenarios {
+  with_tool(() => {
+    _ = play("ana: begin\nana: write wasi = house\nana: commit\nana: begin\nana: write wasi = x")
+    session = start_command("store")
+    session.close_output()
+    session.type_text(each("ana: review\nana: commit\n", "ana: read wasi\nana: commit\n"))
+    expect session.wait_for_exit(1m) == 4
+    expect play("ana: commit") == "ana: refused: you have to review wasi\n"
+  })
+}

@@ -6,6 +6,8 @@ pub type Request =
   | begin
   | write(Headword, Text)
   | withdraw(Headword)
+  | read_entry(Headword)
+  | review
   | commit
   | resume
   | abort
@@ -17,7 +19,7 @@ pub table Mistake   | message: Str {
   not_utf8          | "the line isn't UTF-8"
   control_character | "the line has a control character"
   unknown_command   | "expected `EDITOR: REQUEST`, `show HEADWORD` or `entries`"
-  unknown_request   | "expected begin, write, withdraw, commit, resume, abort or status"
+  unknown_request   | "expected begin, write, withdraw, read, review, commit, resume, abort or status"
   bad_editor        | "expected an editor's name, made of letters, digits, `-`, `_` and `.`"
   bad_headword      | "expected a headword, with no `=` or `@` in it"
   no_text           | "expected `write HEADWORD = TEXT`"
@@ -52,6 +54,8 @@ fn parse_request(request: Str) -> Request {
       :write(headword(word), unicode.trim(text))
     }
     "withdraw" => :withdraw(headword(rest))
+    "read" => :read_entry(headword(rest))
+    "review" => alone(Request.review, rest)
     "commit" => alone(Request.commit, rest)
     "resume" => alone(Request.resume, rest)
     "abort" => alone(Request.abort, rest)

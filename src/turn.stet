@@ -1,73 +1,108 @@
 // Carries out commands, and gathers their replies. It uses no ports.
+import ./engine { Change, Engine }
 import ./names { Editor }
 import ./script { Command, Request }
 import ./store { Workspace }
+import ./transaction { Source }
 import ./wording
 
 // Replies are held in memory until their turn is saved, so a turn ends once it has this many bytes.
 const enough_output = 1 << 16
 
-pub type Turn { pub readonly output: Text = "", pub readonly has_refusal: Bool = false }
+pub type Turn {
+  pub readonly output: Text = "",
+  pub readonly has_refusal: Bool = false,
+
+  // What the output shows to editors. These are for the next turn to save once it has been printed.
+  pub readonly receipts: List<Change> = [],
+}
 
 pub fn Turn.new() -> Turn { Turn {} }
 
-// Runs commands from the front of the queue, and leaves the rest for another turn.
-pub fn Turn.run(edit self, edit workspace: Workspace, edit commands: Deque<Command>) {
-  while @output.size < enough_output and commands.pop_front() is some(command) {
-    @run_one(edit workspace, command)
+// Runs commands from the front of the queue, and leaves the rest for another turn. `printed` has
+// the receipts of the turn before.
+pub fn Turn.run(
+  edit self,
+  edit workspace: Workspace,
+  printed: [Change],
+  edit commands: Deque<Command>,
+) {
+  for receipt in printed {
+    workspace.apply(receipt) catch _ { panic("receipts aren't refused") }
   }
+
+  while commands.first() is some(command) and @has_room_for(command) {
+    @run_one(edit workspace, command)
+    _ = commands.pop_front()
+  }
+}
+
+// A command whose result could depend on what an editor has seen waits for the receipts.
+fn Turn.has_room_for(self, command: Command) -> Bool {
+  ignores_receipts = command is :request(_, :begin | :write(_, _) | :read_entry(_))
+  @output.size < enough_output and (@receipts.is_empty() or ignores_receipts)
 }
 
 fn Turn.run_one(edit self, edit workspace: Workspace, command: Command) {
-  lines: List<Text> = match command {
-    :request(editor, request) =>
-      @answer(edit workspace, editor, request).map(line => "{editor}: {line}")
-    :show(word) => [wording.entry(workspace.state, word)]
-    :entries => wording.entries(workspace.state)
-  }
-
-  for line in lines { @output.add("{line}\n") }
-}
-
-fn Turn.answer(
-  edit self,
-  edit workspace: Workspace,
-  editor: Editor,
-  request: Request,
-) -> List<Text> {
-  perform(edit workspace, editor, request) catch reason {
-    @has_refusal = true
-    ["refused: {wording.refusal(reason)}"]
+  match command {
+    :request(editor, request) => @perform(edit workspace, editor, request) catch reason {
+      @has_refusal = true
+      @tell(editor, "refused: {wording.refusal(reason)}")
+    }
+    :show(word) => @print(wording.entry(workspace.state, word))
+    :entries => for line in wording.entries(workspace.state) { @print(line) }
   }
 }
 
-fn perform(edit workspace: Workspace, editor: Editor, request: Request) -> List<Text> {
+fn Turn.perform(edit self, edit workspace: Workspace, editor: Editor, request: Request) {
   match request {
     :begin => {
       workspace.apply(:act(editor, :begin))
-      ["began"]
+      @tell(editor, "began")
     }
     :write(word, text) => {
       workspace.apply(:act(editor, :write(word, text)))
-      ["drafted {word} r{workspace.state.open[editor].drafts[word].revision}"]
+      @tell(editor, "drafted {word} r{workspace.state.open[editor].drafts[word].revision}")
     }
     :withdraw(word) => {
       workspace.apply(:act(editor, :withdraw(word)))
-      ["withdrew {word}"]
+      @tell(editor, "withdrew {word}")
     }
+    :read_entry(word) => @consult(edit workspace, editor, :entry(word))
+    :review => @review(workspace.state, editor)
     :commit => {
       workspace.apply(:act(editor, :ask_to_commit))
       workspace.apply(:commit(editor))
-      ["committed"]
+      @tell(editor, "committed")
     }
     :resume => {
       workspace.apply(:act(editor, :resume))
-      ["resumed editing"]
+      @tell(editor, "resumed editing")
     }
     :abort => {
       workspace.apply(:act(editor, :abort))
-      ["aborted"]
+      @tell(editor, "aborted")
     }
-    :status => wording.status(workspace.state, editor)
+    :status => for line in wording.status(workspace.state, editor) { @tell(editor, line) }
   }
 }
+
+fn Turn.consult(edit self, edit workspace: Workspace, editor: Editor, source: Source) {
+  workspace.apply(:act(editor, :consult(source)))
+  @show(workspace.state, editor, source)
+}
+
+fn Turn.review(edit self, state: Engine, editor: Editor) {
+  sources = state.unreviewed(state.transaction(editor))
+  if sources.is_empty() { @tell(editor, "nothing to review") }
+  for source in sources.sorted_by(wording.source_name) { @show(state, editor, source) }
+}
+
+fn Turn.show(edit self, state: Engine, editor: Editor, source: Source) {
+  @tell(editor, wording.contents(state, source))
+  @receipts.push(:act(editor, :confirm(source, state.revision_of(source))))
+}
+
+fn Turn.tell(edit self, editor: Editor, line: Str) { @print("{editor}: {line}") }
+
+fn Turn.print(edit self, line: Str) { @output.add("{line}\n") }

@@ -1,6 +1,7 @@
 // Puts the engine's state and its refusals into words.
 import ./engine { Engine, Refusal }
 import ./names { Editor, Headword }
+import ./transaction { Source, Transaction, no_revision }
 
 pub fn refusal(reason: Refusal) -> Text {
   match reason {
@@ -9,6 +10,27 @@ pub fn refusal(reason: Refusal) -> Text {
     :waiting => "you're waiting to commit, so resume first"
     :not_waiting => "you aren't waiting to commit"
     :no_draft(word) => "you have no draft of {word}"
+    :unreviewed(sources) => "you have to review {listed(sources.map(source_name))}"
+  }
+}
+
+// Returns "a", "a and b" or "a, b and c", in order.
+fn listed(items: [Text]) -> Text {
+  var rest = items.sorted()
+  last = rest.pop() else panic("only a list with something in it is put into words")
+  if rest.is_empty() { last } else { "{rest.join(", ")} and {last}" }
+}
+
+// Spells a source as a `read` request does.
+pub fn source_name(source: Source) -> Text {
+  match source {
+    :entry(word) => "{word}"
+  }
+}
+
+pub fn contents(state: Engine, source: Source) -> Text {
+  match source {
+    :entry(word) => entry(state, word)
   }
 }
 
@@ -23,12 +45,23 @@ pub fn entries(state: Engine) -> List<Text> {
 }
 
 pub fn status(state: Engine, editor: Editor) -> List<Text> {
-  transaction = state.open.get(editor) else return ["no open transaction"]
-  var lines: List<Text> = [if transaction.is_waiting { "waiting" } else { "editing" }]
-  for word in transaction.drafts.keys().sorted() {
-    draft = transaction.drafts[word]
+  work = state.open.get(editor) else return ["no open transaction"]
+  var lines: List<Text> = [if work.is_waiting { "waiting" } else { "editing" }]
+  for word in work.drafts.keys().sorted() {
+    draft = work.drafts[word]
     lines.push("draft {word} r{draft.revision} = {draft.text}")
   }
 
-  lines
+  lines + work.sources().filter_map(source => reading(state, work, source)).sorted()
+}
+
+fn reading(state: Engine, work: Transaction, source: Source) -> Text? {
+  name = source_name(source)
+  seen = work.seen(source)
+  if state.is_reviewed(work, source) {
+    return if seen == no_revision { none } else { "read {name} r{seen}" }
+  }
+
+  before = if seen == no_revision { "not read" } else { "read r{seen}" }
+  "to review {name}: {before}, now r{state.revision_of(source)}"
 }

@@ -1,0 +1,31 @@
+// One editor's unfinished work: their drafts, and a record of what they've read.
+import ./names { Headword }
+
+// Revisions are numbered across the whole store, so a number never stands for two texts.
+pub type Revision = Int where it >= 0
+pub const no_revision = 0
+
+pub data Draft { text: Text, revision: Revision }
+
+// Something that an editor can read, and so come to rely on.
+pub type Source = entry(Headword)
+
+pub data Transaction {
+  drafts: Map<Headword, Draft> = Map(),
+  readings: Map<Source, Revision> = Map(),  // the revision that the editor is known to have seen
+  is_waiting: Bool = false,  // The editor has asked to commit, so these drafts are final.
+}
+
+// A draft relies on the finished entry that it would replace, even if its author hasn't read that.
+pub fn Transaction.relies_on(self, source: Source) -> Bool {
+  match source {
+    :entry(word) => @readings.has(source) or @drafts.has(word)
+  }
+}
+
+pub fn Transaction.sources(self) -> List<Source> {
+  replaced = @drafts.keys().map(word => Source.entry(word))
+  @readings.keys() + replaced.filter(source => not @readings.has(source))
+}
+
+pub fn Transaction.seen(self, source: Source) -> Revision { @readings.get(source) else no_revision }
