@@ -1,7 +1,7 @@
 // The dictionary and its open transactions. It uses no ports, and only `apply` changes it.
 import bytes { Bytes }
 import ./names { Editor, Headword }
-import ./transaction { Draft, Revision, Source, Transaction, no_revision }
+import ./transaction { Draft, DraftId, Revision, Source, Transaction, no_revision }
 
 pub data Entry { text: Text, revision: Revision, author: Editor }
 
@@ -16,6 +16,7 @@ pub Engine is Bytes
 pub type Action =
   | begin
   | write(Headword, Text)
+  | share(Headword, Editor)
   | withdraw(Headword)
   | consult(Source)            // The editor is about to be shown this.
   | confirm(Source, Revision)  // They have been shown it, at this revision.
@@ -23,7 +24,7 @@ pub type Action =
   | resume
   | abort
 
-pub type Change = act(Editor, Action) | commit(Editor)
+pub type Change = act(Editor, Action) | commit(Set<Editor>)
 
 pub type Refusal =
   | already_open
@@ -31,7 +32,10 @@ pub type Refusal =
   | waiting
   | not_waiting
   | no_draft(Headword)
+  | own_draft
+  | not_shared(Editor, Headword)
   | unreviewed(List<Source>)
+  | not_ready
 
 pub fn Engine.new() -> Engine { Engine {} }
 
@@ -41,6 +45,7 @@ pub fn Engine.apply(edit self, change: Change) {
     :act(editor, action) => match action {
       :begin => @begin(editor)
       :write(word, text) => @write(editor, word, text)
+      :share(word, colleague) => @share(editor, word, colleague)
       :withdraw(word) => @withdraw(editor, word)
       :consult(source) => @consult(editor, source)
       :confirm(source, revision) => @confirm(editor, source, revision)
@@ -48,7 +53,7 @@ pub fn Engine.apply(edit self, change: Change) {
       :resume => @resume(editor)
       :abort => @abort(editor)
     }
-    :commit(editor) => @commit(editor)
+    :commit(group) => @commit(group)
   }
 }
 
@@ -56,19 +61,59 @@ pub fn Engine.transaction(self, editor: Editor) -> read Transaction {
   @open.get(editor) else fail Refusal.not_open
 }
 
+// Returns none once the draft has been withdrawn or committed.
+pub fn Engine.draft(self, id: DraftId) -> read Draft? {
+  found = try (try @open.get(id.author)).drafts.get(id.word)
+  if found.first_revision == id.first_revision { found } else { none }
+}
+
+// Someone who isn't invited can't tell whether there's a draft.
+pub fn Engine.shared_draft(self, reader: Editor, author: Editor, word: Headword) -> DraftId {
+  if reader == author { fail Refusal.own_draft }
+  if @open.get(author) is some(work)
+      and work.drafts.get(word) is some(draft)
+      and draft.invited.has(reader) {
+    return DraftId { author, word, first_revision: draft.first_revision }
+  }
+
+  fail Refusal.not_shared(author, word)
+}
+
 pub fn Engine.revision_of(self, source: Source) -> Revision {
   match source {
     :entry(word) => @entries.get(word)?.revision else no_revision
+    :draft(id) => @draft(id)?.revision else no_revision
   }
 }
 
-// Whether the editor has seen the source as it now is.
+fn Engine.is_gone(self, source: Source) -> Bool { source is :draft(id) and @draft(id) is none }
+
+// Whether the editor has seen the source as it now is. A draft that's gone stays unreviewed until
+// its review removes it from their readings.
 pub fn Engine.is_reviewed(self, work: Transaction, source: Source) -> Bool {
-  work.seen(source) == @revision_of(source)
+  not @is_gone(source) and work.seen(source) == @revision_of(source)
 }
 
 pub fn Engine.unreviewed(self, work: Transaction) -> List<Source> {
   work.sources().filter(source => not @is_reviewed(work, source))
+}
+
+// The authors of the drafts that this transaction has read, and that are still there.
+pub fn Engine.dependencies(self, work: Transaction) -> List<Editor> {
+  work.readings.filter_map((source, _) => {
+    if source is :draft(id) and @draft(id) is not none { id.author } else { none }
+  })
+}
+
+// Whether all of these editors have asked to commit, have seen the final version of all that they
+// rely on, and depend on nobody else.
+pub fn Engine.is_ready(self, group: Set<Editor>) -> Bool {
+  group.all(member => {
+    @open.get(member) is some(work)
+      and work.is_waiting
+      and @dependencies(work).all(author => group.has(author))
+      and @unreviewed(work).is_empty()
+  })
 }
 
 fn Engine.check_editable(self, editor: Editor) {
@@ -82,21 +127,49 @@ fn Engine.begin(edit self, editor: Editor) {
 
 fn Engine.write(edit self, editor: Editor, word: Headword, text: Str) {
   @check_editable(editor)
-  if @open[editor].drafts.get(word) is some(draft) and draft.text == text { return }
-  @last_revision += 1
-  @open[editor].drafts[word] = Draft { text, revision: @last_revision }
+  revision = @last_revision + 1
+  if edit @open[editor].drafts.get(word) is some(draft) {
+    if draft.text == text { return }
+    draft.text = text
+    draft.revision = revision
+    @send_back_readers(DraftId { author: editor, word, first_revision: draft.first_revision })
+  } else {
+    @open[editor].drafts[word] = Draft { text, revision, first_revision: revision }
+  }
+
+  @last_revision = revision
+}
+
+// An editor may do this while waiting, as it doesn't change what they commit.
+fn Engine.share(edit self, editor: Editor, word: Headword, colleague: Editor) {
+  edit work = @open.get(editor) else fail Refusal.not_open
+  edit draft = work.drafts.get(word) else fail Refusal.no_draft(word)
+  if colleague == editor { fail Refusal.own_draft }
+  draft.invited.add(colleague)
 }
 
 fn Engine.withdraw(edit self, editor: Editor, word: Headword) {
   @check_editable(editor)
-  if not @open[editor].drafts.has(word) { fail Refusal.no_draft(word) }
-  @open[editor].drafts.swap_remove(word)
+  draft = @open[editor].drafts.swap_remove(word) else fail Refusal.no_draft(word)
+  @send_back_readers(DraftId { author: editor, word, first_revision: draft.first_revision })
+}
+
+// A review may lead to edits, so those who are sent back have to ask to commit again.
+fn Engine.send_back_readers(edit self, id: DraftId) {
+  for _, edit work in @open {
+    if work.relies_on(:draft(id)) { work.is_waiting = false }
+  }
 }
 
 // A read has two halves, so that a kill is safe on either side of the printing. This half is saved
 // before the editor sees anything, and makes them rely on the source.
 fn Engine.consult(edit self, editor: Editor, source: Source) {
-  if @transaction(editor).readings.has(source) { return }
+  work = @transaction(editor)
+  if source is :draft(id) and @shared_draft(editor, id.author, id.word) != id {
+    fail Refusal.not_shared(id.author, id.word)
+  }
+
+  if work.readings.has(source) { return }
   @check_editable(editor)
   @open[editor].readings[source] = no_revision
 }
@@ -106,7 +179,11 @@ fn Engine.consult(edit self, editor: Editor, source: Source) {
 fn Engine.confirm(edit self, editor: Editor, source: Source, revision: Revision) {
   work = @open.get(editor) else return
   if not work.relies_on(source) or @is_reviewed(work, source) { return }
-  @open[editor].readings[source] = revision
+  if @is_gone(source) and revision == no_revision {
+    @open[editor].readings.swap_remove(source)
+  } else {
+    @open[editor].readings[source] = revision
+  }
 }
 
 fn Engine.ask_to_commit(edit self, editor: Editor) {
@@ -121,17 +198,28 @@ fn Engine.resume(edit self, editor: Editor) {
 }
 
 fn Engine.abort(edit self, editor: Editor) {
-  if not @open.has(editor) { fail Refusal.not_open }
-  @open.swap_remove(editor)
+  work = @open.swap_remove(editor) else fail Refusal.not_open
+  for word, draft in work.drafts {
+    @send_back_readers(DraftId { author: editor, word, first_revision: draft.first_revision })
+  }
 }
 
-fn Engine.commit(edit self, editor: Editor) {
-  if not @transaction(editor).is_waiting { fail Refusal.not_waiting }
-  unreviewed = @unreviewed(@open[editor])
-  if not unreviewed.is_empty() { fail Refusal.unreviewed(unreviewed) }
-  for word, draft in @open[editor].drafts {
-    @entries[word] = Entry { text: draft.text, revision: draft.revision, author: editor }
+fn Engine.commit(edit self, group: Set<Editor>) {
+  if not @is_ready(group) { fail Refusal.not_ready }
+  for author in group {
+    work = @open.swap_remove(author) else panic("a ready editor has a transaction")
+    for word, draft in work.drafts {
+      @entries[word] = Entry { text: draft.text, revision: draft.revision, author }
+      @announce(DraftId { author, word, first_revision: draft.first_revision }, draft.revision)
+    }
   }
+}
 
-  @open.swap_remove(editor)
+// Sends back whoever relies on the entry that this draft has replaced, unless they've seen it.
+fn Engine.announce(edit self, id: DraftId, revision: Revision) {
+  entry = Source.entry(id.word)
+  for _, edit work in @open {
+    work.follow_commit(id, revision)
+    if work.relies_on(entry) and work.seen(entry) != revision { work.is_waiting = false }
+  }
 }

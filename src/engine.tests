@@ -1,4 +1,5 @@
 const ana = Editor("ana")
+const bruno = Editor("bruno")
 const wasi = Headword("wasi")
 
 // Ana has a draft of wasi, at revision 1.
@@ -11,11 +12,11 @@ fn with_draft() -> Engine {
 
 test "a draft becomes an entry only when its author has asked to commit" {
   var engine = with_draft()
-  expect engine.apply(:commit(ana)) fails Refusal.not_waiting
+  expect engine.apply(:commit(Set.of([ana]))) fails Refusal.not_ready
   expect engine.entries.is_empty()
 
   engine.apply(:act(ana, :ask_to_commit))
-  engine.apply(:commit(ana))
+  engine.apply(:commit(Set.of([ana])))
   expect engine.entries[wasi] == Entry { text: "house", revision: 1, author: ana }
   expect engine.open.is_empty()
 }
@@ -43,4 +44,60 @@ test "an aborted transaction leaves nothing" {
   engine.apply(:act(ana, :abort))
   expect engine.open.is_empty() and engine.entries.is_empty()
   expect engine.apply(:act(ana, :write(wasi, "home"))) fails Refusal.not_open
+}
+
+const anas_draft = Source.draft(DraftId { author: ana, word: wasi, first_revision: 1 })
+
+// Bruno has read Ana's draft, and asked to commit.
+fn with_reader() -> Engine {
+  var engine = with_draft()
+  engine.apply(:act(ana, :share(wasi, bruno)))
+  engine.apply(:act(bruno, :begin))
+  engine.apply(:act(bruno, :consult(anas_draft)))
+  engine.apply(:act(bruno, :confirm(anas_draft, 1)))
+  engine.apply(:act(bruno, :ask_to_commit))
+  engine
+}
+
+test "a draft can't be read without an invitation" {
+  var engine = with_draft()
+  engine.apply(:act(bruno, :begin))
+  expect engine.apply(:act(bruno, :consult(anas_draft))) fails Refusal.not_shared(_, _)
+  engine.apply(:act(bruno, :confirm(anas_draft, 1)))
+  expect engine.open[bruno].readings.is_empty()
+}
+
+test "a reader commits after the author, and not before" {
+  var engine = with_reader()
+  engine.apply(:act(ana, :ask_to_commit))
+  expect engine.apply(:commit(Set.of([bruno]))) fails Refusal.not_ready
+  engine.apply(:commit(Set.of([ana])))
+  engine.apply(:commit(Set.of([bruno])))
+}
+
+test "a change or a withdrawal sends the reader back" {
+  var engine = with_reader()
+  engine.apply(:act(ana, each(Action.write(wasi, "home"), Action.withdraw(wasi), Action.abort)))
+  expect not engine.open[bruno].is_waiting
+  expect engine.apply(:act(bruno, :ask_to_commit)) fails Refusal.unreviewed(_)
+
+  engine.apply(:act(bruno, :confirm(anas_draft, engine.revision_of(anas_draft))))
+  engine.apply(:act(bruno, :ask_to_commit))
+}
+
+test "a review doesn't count if the draft changed again while it was being printed" {
+  var engine = with_reader()
+  engine.apply(:act(ana, :write(wasi, "home")))
+  engine.apply(:act(ana, each(Action.write(wasi, "house"), Action.withdraw(wasi))))
+  engine.apply(:act(bruno, :confirm(anas_draft, 2)))
+  expect engine.apply(:act(bruno, :ask_to_commit)) fails Refusal.unreviewed(_)
+}
+
+test "a draft that's written again after its withdrawal isn't shared or depended on" {
+  var engine = with_reader()
+  engine.apply(:act(ana, :withdraw(wasi)))
+  engine.apply(:act(ana, :write(wasi, "house")))
+  expect engine.shared_draft(bruno, ana, wasi) fails Refusal.not_shared(_, _)
+  expect engine.dependencies(engine.open[bruno]).is_empty()
+  expect engine.unreviewed(engine.open[bruno]) == [anas_draft]
 }

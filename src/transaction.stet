@@ -1,14 +1,22 @@
 // One editor's unfinished work: their drafts, and a record of what they've read.
-import ./names { Headword }
+import ./names { Editor, Headword }
 
 // Revisions are numbered across the whole store, so a number never stands for two texts.
 pub type Revision = Int where it >= 0
 pub const no_revision = 0
 
-pub data Draft { text: Text, revision: Revision }
+pub data Draft {
+  text: Text,
+  revision: Revision,
+  first_revision: Revision,
+  invited: Set<Editor> = Set(),
+}
+
+// A draft that's withdrawn and then written again is another draft, with another first revision.
+pub data DraftId { author: Editor, word: Headword, first_revision: Revision }
 
 // Something that an editor can read, and so come to rely on.
-pub type Source = entry(Headword)
+pub type Source = entry(Headword) | draft(DraftId)
 
 pub data Transaction {
   drafts: Map<Headword, Draft> = Map(),
@@ -20,6 +28,7 @@ pub data Transaction {
 pub fn Transaction.relies_on(self, source: Source) -> Bool {
   match source {
     :entry(word) => @readings.has(source) or @drafts.has(word)
+    :draft(_) => @readings.has(source)
   }
 }
 
@@ -29,3 +38,15 @@ pub fn Transaction.sources(self) -> List<Source> {
 }
 
 pub fn Transaction.seen(self, source: Source) -> Revision { @readings.get(source) else no_revision }
+
+// Follows a colleague's draft as it becomes the finished entry. A reader who saw its last revision
+// has seen that entry. Any other still has to review both the draft and the entry.
+pub fn Transaction.follow_commit(edit self, id: DraftId, revision: Revision) {
+  seen = @readings.get(:draft(id)) else return
+  if seen == revision {
+    @readings.swap_remove(:draft(id))
+    @readings[:entry(id.word)] = revision
+  } else if not @readings.has(:entry(id.word)) {
+    @readings[:entry(id.word)] = no_revision
+  }
+}

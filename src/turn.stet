@@ -72,7 +72,7 @@ fn Turn.perform(edit self, edit workspace: Workspace, editor: Editor, request: R
     :review => @review(workspace.state, editor)
     :commit => {
       workspace.apply(:act(editor, :ask_to_commit))
-      workspace.apply(:commit(editor))
+      workspace.apply(:commit(Set.of([editor])))
       @tell(editor, "committed")
     }
     :resume => {

@@ -10,7 +10,10 @@ pub fn refusal(reason: Refusal) -> Text {
     :waiting => "you're waiting to commit, so resume first"
     :not_waiting => "you aren't waiting to commit"
     :no_draft(word) => "you have no draft of {word}"
+    :own_draft => "that's your own draft"
+    :not_shared(author, word) => "{author} has no draft of {word} that's shared with you"
     :unreviewed(sources) => "you have to review {listed(sources.map(source_name))}"
+    :not_ready => "the group isn't ready to commit"
   }
 }
 
@@ -25,12 +28,17 @@ fn listed(items: [Text]) -> Text {
 pub fn source_name(source: Source) -> Text {
   match source {
     :entry(word) => "{word}"
+    :draft(id) => "{id.word} @{id.author}"
   }
 }
 
 pub fn contents(state: Engine, source: Source) -> Text {
   match source {
     :entry(word) => entry(state, word)
+    :draft(id) => {
+      draft = state.draft(id) else return "{source_name(source)} is no longer a draft"
+      "{source_name(source)} r{draft.revision} = {draft.text}"
+    }
   }
 }
 
@@ -63,5 +71,7 @@ fn reading(state: Engine, work: Transaction, source: Source) -> Text? {
   }
 
   before = if seen == no_revision { "not read" } else { "read r{seen}" }
-  "to review {name}: {before}, now r{state.revision_of(source)}"
+  revision = state.revision_of(source)
+  now = if revision == no_revision { "gone" } else { "r{revision}" }
+  "to review {name}: {before}, now {now}"
 }
