@@ -1,6 +1,7 @@
 // The dictionary and its open transactions. It uses no ports, and only `apply` changes it.
 import bytes { Bytes }
 import ./names { Editor, Headword }
+import ./notices { Inboxes, Notice }
 import ./transaction { Draft, DraftId, Revision, Source, Transaction, no_revision }
 
 pub data Entry { text: Text, revision: Revision, author: Editor }
@@ -9,6 +10,7 @@ pub type Engine {
   pub readonly entries: Map<Headword, Entry> = Map(),
   pub readonly open: Map<Editor, Transaction> = Map(),
   pub readonly last_revision: Revision = 0,
+  pub readonly inboxes: Inboxes = Inboxes.new(),
 }
 
 pub Engine is Bytes
@@ -23,6 +25,7 @@ pub type Action =
   | ask_to_commit
   | resume
   | abort
+  | hear(Int)  // They have been shown their notices, up to this number.
 
 pub type Change = act(Editor, Action) | commit(Set<Editor>)
 
@@ -52,6 +55,7 @@ pub fn Engine.apply(edit self, change: Change) {
       :ask_to_commit => @ask_to_commit(editor)
       :resume => @resume(editor)
       :abort => @abort(editor)
+      :hear(number) => @inboxes.clear_through(editor, number)
     }
     :commit(group) => @commit(group)
   }
@@ -73,7 +77,7 @@ pub fn Engine.shared_draft(self, reader: Editor, author: Editor, word: Headword)
   if @open.get(author) is some(work)
       and work.drafts.get(word) is some(draft)
       and draft.invited.has(reader) {
-    return DraftId { author, word, first_revision: draft.first_revision }
+    return draft.id(author, word)
   }
 
   fail Refusal.not_shared(author, word)
@@ -132,7 +136,8 @@ fn Engine.write(edit self, editor: Editor, word: Headword, text: Str) {
     if draft.text == text { return }
     draft.text = text
     draft.revision = revision
-    @send_back_readers(DraftId { author: editor, word, first_revision: draft.first_revision })
+    id = draft.id(editor, word)
+    @send_back_readers(id, :changed(id))
   } else {
     @open[editor].drafts[word] = Draft { text, revision, first_revision: revision }
   }
@@ -145,19 +150,23 @@ fn Engine.share(edit self, editor: Editor, word: Headword, colleague: Editor) {
   edit work = @open.get(editor) else fail Refusal.not_open
   edit draft = work.drafts.get(word) else fail Refusal.no_draft(word)
   if colleague == editor { fail Refusal.own_draft }
-  draft.invited.add(colleague)
+  if draft.invited.add(colleague) { @inboxes.post(colleague, :invited(draft.id(editor, word))) }
 }
 
 fn Engine.withdraw(edit self, editor: Editor, word: Headword) {
   @check_editable(editor)
   draft = @open[editor].drafts.swap_remove(word) else fail Refusal.no_draft(word)
-  @send_back_readers(DraftId { author: editor, word, first_revision: draft.first_revision })
+  id = draft.id(editor, word)
+  @send_back_readers(id, :withdrawn(id))
 }
 
 // A review may lead to edits, so those who are sent back have to ask to commit again.
-fn Engine.send_back_readers(edit self, id: DraftId) {
-  for _, edit work in @open {
-    if work.relies_on(:draft(id)) { work.is_waiting = false }
+fn Engine.send_back_readers(edit self, id: DraftId, notice: Notice) {
+  for reader, edit work in @open {
+    if work.relies_on(:draft(id)) {
+      work.is_waiting = false
+      @inboxes.post(reader, notice)
+    }
   }
 }
 
@@ -200,17 +209,22 @@ fn Engine.resume(edit self, editor: Editor) {
 fn Engine.abort(edit self, editor: Editor) {
   work = @open.swap_remove(editor) else fail Refusal.not_open
   for word, draft in work.drafts {
-    @send_back_readers(DraftId { author: editor, word, first_revision: draft.first_revision })
+    id = draft.id(editor, word)
+    @send_back_readers(id, :withdrawn(id))
   }
 }
 
 fn Engine.commit(edit self, group: Set<Editor>) {
   if not @is_ready(group) { fail Refusal.not_ready }
-  for author in group {
-    work = @open.swap_remove(author) else panic("a ready editor has a transaction")
+
+  // The whole group leaves first, so that none of it is sent back by the rest's entries.
+  closed = @open.filter((editor, _) => group.has(editor))
+  @open.retain((editor, _) => not group.has(editor))
+  for author, work in closed {
+    @inboxes.post(author, :committed(group.keys().filter(member => member != author)))
     for word, draft in work.drafts {
       @entries[word] = Entry { text: draft.text, revision: draft.revision, author }
-      @announce(DraftId { author, word, first_revision: draft.first_revision }, draft.revision)
+      @announce(draft.id(author, word), draft.revision)
     }
   }
 }
@@ -218,8 +232,11 @@ fn Engine.commit(edit self, group: Set<Editor>) {
 // Sends back whoever relies on the entry that this draft has replaced, unless they've seen it.
 fn Engine.announce(edit self, id: DraftId, revision: Revision) {
   entry = Source.entry(id.word)
-  for _, edit work in @open {
+  for reader, edit work in @open {
     work.follow_commit(id, revision)
-    if work.relies_on(entry) and work.seen(entry) != revision { work.is_waiting = false }
+    if work.relies_on(entry) and work.seen(entry) != revision {
+      work.is_waiting = false
+      @inboxes.post(reader, :replaced(id.word))
+    }
   }
 }

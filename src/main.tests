@@ -180,8 +180,10 @@ test "a finished entry has to be seen before it's replaced" with scenarios {
     > ana: commit
     ana: committed
     > bruno: commit
+    bruno: notice: wasi has a new finished entry, so review it
     bruno: refused: you have to review wasi
     > carla: review
+    carla: notice: wasi has a new finished entry, so review it
     carla: wasi r2 by ana = house
     > carla: review
     carla: nothing to review
@@ -194,6 +196,7 @@ test "a finished entry has to be seen before it's replaced" with scenarios {
     > bruno: commit
     bruno: committed
     > carla: status
+    carla: notice: wasi has a new finished entry, so review it
     carla: editing
     carla: to review wasi: read r2, now r1
     """))
@@ -207,5 +210,18 @@ test "a review that couldn't be printed doesn't count" with scenarios {
     session.type_text(each("ana: review\nana: commit\n", "ana: read wasi\nana: commit\n"))
     expect session.wait_for_exit(1m) == 4
     expect play("ana: commit") == "ana: refused: you have to review wasi\n"
+  })
+}
+
+test "a notice is kept until it has been printed" with scenarios {
+  with_tool(() => {
+    _ = play("ana: begin\nana: write wasi = house\n")
+    session = start_command("store")
+    session.close_output()
+    session.type_text("ana: commit\n")
+    expect session.wait_for_exit(1m) == 4
+
+    expect play("ana: status") == "ana: notice: committed\nana: no open transaction\n"
+    expect play("ana: status") == "ana: no open transaction\n"
   })
 }

@@ -15,6 +15,10 @@ pub data Draft {
 // A draft that's withdrawn and then written again is another draft, with another first revision.
 pub data DraftId { author: Editor, word: Headword, first_revision: Revision }
 
+pub fn Draft.id(self, author: Editor, word: Headword) -> DraftId {
+  DraftId { author, word, first_revision: @first_revision }
+}
+
 // Something that an editor can read, and so come to rely on.
 pub type Source = entry(Headword) | draft(DraftId)
 

@@ -15,6 +15,8 @@ pub type Turn {
 
   // What the output shows to editors. These are for the next turn to save once it has been printed.
   pub readonly receipts: List<Change> = [],
+  has_shown_source: Bool = false,
+  told: Map<Editor, Int> = Map(),  // the number of the last notice in the output, for each editor
 }
 
 pub fn Turn.new() -> Turn { Turn {} }
@@ -35,19 +37,24 @@ pub fn Turn.run(
     @run_one(edit workspace, command)
     _ = commands.pop_front()
   }
+
+  for editor, number in @told { @receipts.push(:act(editor, :hear(number))) }
 }
 
 // A command whose result could depend on what an editor has seen waits for the receipts.
 fn Turn.has_room_for(self, command: Command) -> Bool {
   ignores_receipts = command is :request(_, :begin | :write(_, _) | :read_entry(_))
-  @output.size < enough_output and (@receipts.is_empty() or ignores_receipts)
+  @output.size < enough_output and (ignores_receipts or not @has_shown_source)
 }
 
 fn Turn.run_one(edit self, edit workspace: Workspace, command: Command) {
   match command {
-    :request(editor, request) => @perform(edit workspace, editor, request) catch reason {
-      @has_refusal = true
-      @tell(editor, "refused: {wording.refusal(reason)}")
+    :request(editor, request) => {
+      @deliver_notices(workspace.state, editor, prefix: "notice: ")
+      @perform(edit workspace, editor, request) catch reason {
+        @has_refusal = true
+        @tell(editor, "refused: {wording.refusal(reason)}")
+      }
     }
     :show(word) => @print(wording.entry(workspace.state, word))
     :entries => for line in wording.entries(workspace.state) { @print(line) }
@@ -73,7 +80,7 @@ fn Turn.perform(edit self, edit workspace: Workspace, editor: Editor, request: R
     :commit => {
       workspace.apply(:act(editor, :ask_to_commit))
       workspace.apply(:commit(Set.of([editor])))
-      @tell(editor, "committed")
+      @deliver_notices(workspace.state, editor, prefix: "")
     }
     :resume => {
       workspace.apply(:act(editor, :resume))
@@ -101,6 +108,14 @@ fn Turn.review(edit self, state: Engine, editor: Editor) {
 fn Turn.show(edit self, state: Engine, editor: Editor, source: Source) {
   @tell(editor, wording.contents(state, source))
   @receipts.push(:act(editor, :confirm(source, state.revision_of(source))))
+  @has_shown_source = true
+}
+
+fn Turn.deliver_notices(edit self, state: Engine, editor: Editor, prefix: Str) {
+  for notice in state.inboxes.after(editor, @told.get(editor) else 0) {
+    @tell(editor, "{prefix}{wording.notice(notice)}")
+    @told[editor] = state.inboxes.last_number
+  }
 }
 
 fn Turn.tell(edit self, editor: Editor, line: Str) { @print("{editor}: {line}") }

@@ -1,6 +1,7 @@
 // Puts the engine's state and its refusals into words.
 import ./engine { Engine, Refusal }
 import ./names { Editor, Headword }
+import ./notices { Notice }
 import ./transaction { Source, Transaction, no_revision }
 
 pub fn refusal(reason: Refusal) -> Text {
@@ -16,6 +17,19 @@ pub fn refusal(reason: Refusal) -> Text {
     :not_ready => "the group isn't ready to commit"
   }
 }
+
+pub fn notice(news: Notice) -> Text {
+  match news {
+    :invited(id) => "you're invited to read {source_name(:draft(id))}"
+    :changed(id) => "{source_name(:draft(id))} has changed, so review it"
+    :withdrawn(id) => "{source_name(:draft(id))} was withdrawn, so review your work"
+    :replaced(word) => "{word} has a new finished entry, so review it"
+    :committed([]) => "committed"
+    :committed(others) => "committed together with {editors(others)}"
+  }
+}
+
+fn editors(names: [Editor]) -> Text { listed(names.map(name => "{name}")) }
 
 // Returns "a", "a and b" or "a, b and c", in order.
 fn listed(items: [Text]) -> Text {
