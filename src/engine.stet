@@ -27,7 +27,10 @@ pub type Action =
   | abort
   | hear(Int)  // They have been shown their notices, up to this number.
 
-pub type Change = act(Editor, Action) | commit(Set<Editor>)
+pub type Change =
+  | act(Editor, Action)
+  | commit(Set<Editor>)
+  | send_back_rivals(Set<Editor>)  // The group can't commit, as it has two drafts of one headword.
 
 pub type Refusal =
   | already_open
@@ -58,6 +61,7 @@ pub fn Engine.apply(edit self, change: Change) {
       :hear(number) => @inboxes.clear_through(editor, number)
     }
     :commit(group) => @commit(group)
+    :send_back_rivals(group) => @send_back_rivals(group)
   }
 }
 
@@ -118,6 +122,18 @@ pub fn Engine.is_ready(self, group: Set<Editor>) -> Bool {
       and @dependencies(work).all(author => group.has(author))
       and @unreviewed(work).is_empty()
   })
+}
+
+// The headwords that several members have drafted, and those members.
+pub fn Engine.rivals(self, group: Set<Editor>) -> Map<Headword, List<Editor>> {
+  var authors = Map<Headword, List<Editor>>()
+  for member in group {
+    work = @open.get(member) else continue
+    for word, _ in work.drafts { authors.get_or_insert(word, []).push(member) }
+  }
+
+  authors.retain((_, members) => members.size > 1)
+  authors
 }
 
 fn Engine.check_editable(self, editor: Editor) {
@@ -215,7 +231,7 @@ fn Engine.abort(edit self, editor: Editor) {
 }
 
 fn Engine.commit(edit self, group: Set<Editor>) {
-  if not @is_ready(group) { fail Refusal.not_ready }
+  if not @is_ready(group) or not @rivals(group).is_empty() { fail Refusal.not_ready }
 
   // The whole group leaves first, so that none of it is sent back by the rest's entries.
   closed = @open.filter((editor, _) => group.has(editor))
@@ -237,6 +253,15 @@ fn Engine.announce(edit self, id: DraftId, revision: Revision) {
     if work.relies_on(entry) and work.seen(entry) != revision {
       work.is_waiting = false
       @inboxes.post(reader, :replaced(id.word))
+    }
+  }
+}
+
+fn Engine.send_back_rivals(edit self, group: Set<Editor>) {
+  for word, members in @rivals(group) {
+    for member in members {
+      @open[member].is_waiting = false
+      @inboxes.post(member, :rivaled(word, members.filter(other => other != member)))
     }
   }
 }

@@ -225,3 +225,151 @@ test "a notice is kept until it has been printed" with scenarios {
     expect play("ana: status") == "ana: no open transaction\n"
   })
 }
+
+// Ana, Bruno and Carla have drafted wasi r1, yaku r2 and inti r3, and know that they may read each
+// other's. The script then goes on from there.
+fn with_three_drafts(script: Str, dialogue: Str) {
+  with_tool(() => {
+    setup = """
+      ana: begin
+      ana: write wasi = house
+      ana: share wasi @bruno @carla
+      bruno: begin
+      bruno: write yaku = water
+      bruno: share yaku @ana @carla
+      carla: begin
+      carla: write inti = sun
+      carla: share inti @ana @bruno
+      ana: status
+      bruno: status
+      """
+    expect run_command("store", input: "{setup}\n{script}").exit_code == 0
+    check_dialogue(dialogue)
+  })
+}
+
+test "a circle commits together, once all have seen the final versions" with scenarios {
+  with_three_drafts(
+    "ana: read yaku @bruno\nbruno: read inti @carla\ncarla: read wasi @ana",
+    """
+      > ana: commit
+      ana: waiting for bruno and carla
+      > bruno: commit
+      bruno: waiting for carla
+      > carla: write inti = sun, see wasi
+      carla: drafted inti r4
+      > carla: commit
+      carla: waiting for bruno
+      > groups
+      group of ana, bruno and carla; bruno still editing
+      > bruno: commit
+      bruno: notice: inti @carla has changed, so review it
+      bruno: refused: you have to review inti @carla
+      > bruno: review
+      bruno: inti @carla r4 = sun, see wasi
+      > entries
+      no finished entries
+      > bruno: commit
+      bruno: committed together with ana and carla
+      > ana: status
+      ana: notice: committed together with bruno and carla
+      ana: no open transaction
+      """,
+  )
+}
+
+test "an author doesn't wait for readers, who follow in order" with scenarios {
+  with_three_drafts(
+    "ana: read yaku @bruno\nbruno: read inti @carla",
+    """
+      > ana: commit
+      ana: waiting for bruno and carla
+      > bruno: commit
+      bruno: waiting for carla
+      > groups
+      group of carla; carla still editing
+      group of bruno; after carla
+      group of ana; after bruno
+      > carla: commit
+      carla: committed
+      carla: that let bruno commit
+      carla: that let ana commit
+      > groups
+      no open transactions
+      """,
+  )
+}
+
+test "a withdrawal breaks a circle, and sends its reader back" with scenarios {
+  with_three_drafts(
+    "ana: read yaku @bruno\nbruno: read wasi @ana\nana: commit",
+    """
+      > bruno: withdraw yaku
+      bruno: withdrew yaku
+      > ana: status
+      ana: notice: yaku @bruno was withdrawn, so review your work
+      ana: editing
+      ana: draft wasi r1 @bruno @carla = house
+      ana: to review yaku @bruno: read r2, now gone
+      > ana: review
+      ana: yaku @bruno is no longer a draft
+      > ana: commit
+      ana: committed
+      """,
+  )
+}
+
+test "a draft that changed and was then committed is still reviewed" with scenarios {
+  with_three_drafts(
+    "ana: read yaku @bruno\nbruno: write yaku = unu\nbruno: commit",
+    """
+      > ana: commit
+      ana: notice: yaku @bruno has changed, so review it
+      ana: notice: yaku has a new finished entry, so review it
+      ana: refused: you have to review yaku and yaku @bruno
+      > ana: review
+      ana: yaku r4 by bruno = unu
+      ana: yaku @bruno is no longer a draft
+      > ana: commit
+      ana: committed
+      """,
+  )
+}
+
+test "two drafts of a headword in one circle send their authors back" with scenarios {
+  with_three_drafts(
+    "ana: read yaku @bruno\nbruno: read wasi @ana\nana: write yaku = unu",
+    """
+      > bruno: commit
+      bruno: waiting for ana
+      > ana: commit
+      ana: sent back, as yaku is also drafted by bruno in your group, which can keep one
+      > ana: withdraw yaku
+      ana: withdrew yaku
+      > ana: commit
+      ana: waiting for bruno
+      > bruno: commit
+      bruno: notice: sent back, as yaku is also drafted by ana in your group, which can keep one
+      bruno: committed together with ana
+      """,
+  )
+}
+
+test "an invitation is to one draft, and a missing draft looks like a private one" with scenarios {
+  with_three_drafts(
+    "ana: write killa = moon",
+    """
+      > bruno: read killa @ana
+      bruno: refused: ana has no draft of killa that's shared with you
+      > bruno: read nina @ana
+      bruno: refused: ana has no draft of nina that's shared with you
+      > ana: share killa @bruno @ana
+      ana: refused: that's your own draft
+      > ana: share killa @bruno
+      ana: shared killa with bruno
+      > bruno: read killa @ana
+      bruno: notice: you're invited to read killa @ana
+      bruno: killa @ana r4 = moon
+      """,
+  )
+}

@@ -8,6 +8,7 @@ pub type Notice =
   | changed(DraftId)
   | withdrawn(DraftId)
   | replaced(Headword)
+  | rivaled(word: Headword, others: List<Editor>)
   | committed(others: List<Editor>)
 
 // Notices are numbered, so that clearing those that were printed spares any that came later.

@@ -5,24 +5,27 @@ import ./names { Editor, Headword }
 pub type Request =
   | begin
   | write(Headword, Text)
+  | share(Headword, List<Editor>)
   | withdraw(Headword)
   | read_entry(Headword)
+  | read_draft(Headword, Editor)
   | review
   | commit
   | resume
   | abort
   | status
 
-pub type Command = request(Editor, Request) | show(Headword) | entries
+pub type Command = request(Editor, Request) | show(Headword) | entries | groups
 
 pub table Mistake   | message: Str {
   not_utf8          | "the line isn't UTF-8"
   control_character | "the line has a control character"
-  unknown_command   | "expected `EDITOR: REQUEST`, `show HEADWORD` or `entries`"
-  unknown_request   | "expected begin, write, withdraw, read, review, commit, resume, abort or status"
+  unknown_command   | "expected `EDITOR: REQUEST`, `show HEADWORD`, `entries` or `groups`"
+  unknown_request   | "expected begin, write, share, withdraw, read, review, commit, resume, abort or status"
   bad_editor        | "expected an editor's name, made of letters, digits, `-`, `_` and `.`"
   bad_headword      | "expected a headword, with no `=` or `@` in it"
   no_text           | "expected `write HEADWORD = TEXT`"
+  no_colleague      | "expected `share HEADWORD @EDITOR`"
   extra_words       | "expected nothing more on the line"
 }
 
@@ -40,6 +43,7 @@ pub fn parse(bytes: [u8]) -> Command? {
   match first {
     "show" => :show(headword(rest))
     "entries" => alone(Command.entries, rest)
+    "groups" => alone(Command.groups, rest)
     else => fail Mistake.unknown_command
   }
 }
@@ -53,8 +57,15 @@ fn parse_request(request: Str) -> Request {
       if unicode.trim(text).is_empty() { fail Mistake.no_text }
       :write(headword(word), unicode.trim(text))
     }
+    "share" => {
+      (word, some(colleagues)) = rest.cut('@') else fail Mistake.no_colleague
+      :share(headword(word), colleagues.split('@').map(name => editor(name)))
+    }
     "withdraw" => :withdraw(headword(rest))
-    "read" => :read_entry(headword(rest))
+    "read" => match rest.cut('@') {
+      (word, some(author)) => :read_draft(headword(word), editor(author))
+      (word, none) => :read_entry(headword(word))
+    }
     "review" => alone(Request.review, rest)
     "commit" => alone(Request.commit, rest)
     "resume" => alone(Request.resume, rest)

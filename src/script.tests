@@ -19,6 +19,8 @@ test "each mistake is named" {
   expect parse(": begin") fails Mistake.bad_editor
   expect parse(each("show", "ana: write = house").bytes) fails Mistake.bad_headword
   expect parse(each("ana: write wasi", "ana: write wasi = ").bytes) fails Mistake.no_text
+  expect parse("ana: share wasi bruno") fails Mistake.no_colleague
+  expect parse(each("ana: share wasi @", "ana: read wasi @a @b").bytes) fails Mistake.bad_editor
   expect parse("ana: commit wasi") fails Mistake.extra_words
 }
 

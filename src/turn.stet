@@ -1,5 +1,6 @@
 // Carries out commands, and gathers their replies. It uses no ports.
-import ./engine { Change, Engine }
+import ./engine { Change, Engine, Refusal }
+import ./groups
 import ./names { Editor }
 import ./script { Command, Request }
 import ./store { Workspace }
@@ -43,7 +44,8 @@ pub fn Turn.run(
 
 // A command whose result could depend on what an editor has seen waits for the receipts.
 fn Turn.has_room_for(self, command: Command) -> Bool {
-  ignores_receipts = command is :request(_, :begin | :write(_, _) | :read_entry(_))
+  ignores_receipts = command is :request(_, request)
+    and request is :begin | :write(_, _) | :share(_, _) | :read_entry(_) | :read_draft(_, _)
   @output.size < enough_output and (ignores_receipts or not @has_shown_source)
 }
 
@@ -58,6 +60,7 @@ fn Turn.run_one(edit self, edit workspace: Workspace, command: Command) {
     }
     :show(word) => @print(wording.entry(workspace.state, word))
     :entries => for line in wording.entries(workspace.state) { @print(line) }
+    :groups => for line in wording.all_groups(workspace.state) { @print(line) }
   }
 }
 
@@ -71,17 +74,21 @@ fn Turn.perform(edit self, edit workspace: Workspace, editor: Editor, request: R
       workspace.apply(:act(editor, :write(word, text)))
       @tell(editor, "drafted {word} r{workspace.state.open[editor].drafts[word].revision}")
     }
+    :share(word, colleagues) => {
+      if colleagues.has(editor) { fail Refusal.own_draft }  // before anyone is invited
+      for colleague in colleagues { workspace.apply(:act(editor, :share(word, colleague))) }
+      @tell(editor, "shared {word} with {wording.editors(Set.of(colleagues).keys())}")
+    }
     :withdraw(word) => {
       workspace.apply(:act(editor, :withdraw(word)))
       @tell(editor, "withdrew {word}")
     }
     :read_entry(word) => @consult(edit workspace, editor, :entry(word))
-    :review => @review(workspace.state, editor)
-    :commit => {
-      workspace.apply(:act(editor, :ask_to_commit))
-      workspace.apply(:commit(Set.of([editor])))
-      @deliver_notices(workspace.state, editor, prefix: "")
+    :read_draft(word, author) => {
+      @consult(edit workspace, editor, :draft(workspace.state.shared_draft(editor, author, word)))
     }
+    :review => @review(workspace.state, editor)
+    :commit => @commit(edit workspace, editor)
     :resume => {
       workspace.apply(:act(editor, :resume))
       @tell(editor, "resumed editing")
@@ -92,6 +99,38 @@ fn Turn.perform(edit self, edit workspace: Workspace, editor: Editor, request: R
     }
     :status => for line in wording.status(workspace.state, editor) { @tell(editor, line) }
   }
+}
+
+fn Turn.commit(edit self, edit workspace: Workspace, editor: Editor) {
+  workspace.apply(:act(editor, :ask_to_commit))
+  committed = settle(edit workspace)
+  @deliver_notices(workspace.state, editor, prefix: "")
+  if workspace.state.open.get(editor) is some(work) and work.is_waiting {
+    @tell(editor, wording.waiting(workspace.state, editor))
+  }
+
+  for group in committed {
+    if not group.has(editor) {
+      @tell(editor, "that let {wording.editors(group.keys())} commit")
+    }
+  }
+}
+
+// Commits every group that can, and returns them. Only asking to commit makes a group ready, so
+// this follows each such request, in the same turn.
+fn settle(edit workspace: Workspace) -> List<Set<Editor>> {
+  var committed = List<Set<Editor>>()
+  for group in groups.candidates(workspace.state) {
+    if not workspace.state.is_ready(group) { continue }
+    if workspace.state.rivals(group).is_empty() {
+      workspace.apply(:commit(group))
+      committed.push(group)
+    } else {
+      workspace.apply(:send_back_rivals(group))
+    }
+  }
+
+  committed
 }
 
 fn Turn.consult(edit self, edit workspace: Workspace, editor: Editor, source: Source) {

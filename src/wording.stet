@@ -1,5 +1,6 @@
 // Puts the engine's state and its refusals into words.
 import ./engine { Engine, Refusal }
+import ./groups
 import ./names { Editor, Headword }
 import ./notices { Notice }
 import ./transaction { Source, Transaction, no_revision }
@@ -24,12 +25,15 @@ pub fn notice(news: Notice) -> Text {
     :changed(id) => "{source_name(:draft(id))} has changed, so review it"
     :withdrawn(id) => "{source_name(:draft(id))} was withdrawn, so review your work"
     :replaced(word) => "{word} has a new finished entry, so review it"
+    :rivaled(word, others) => {
+      "sent back, as {word} is also drafted by {editors(others)} in your group, which can keep one"
+    }
     :committed([]) => "committed"
     :committed(others) => "committed together with {editors(others)}"
   }
 }
 
-fn editors(names: [Editor]) -> Text { listed(names.map(name => "{name}")) }
+pub fn editors(names: [Editor]) -> Text { listed(names.map(name => "{name}")) }
 
 // Returns "a", "a and b" or "a, b and c", in order.
 fn listed(items: [Text]) -> Text {
@@ -66,12 +70,29 @@ pub fn entries(state: Engine) -> List<Text> {
   state.entries.keys().sorted().map(word => entry(state, word))
 }
 
+pub fn all_groups(state: Engine) -> List<Text> {
+  if state.open.is_empty() { return ["no open transactions"] }
+  groups.all(state).map(group => {
+    before = groups.predecessors(state, group)
+    editing = group.keys().filter(member => not state.open[member].is_waiting)
+    var line = "group of {editors(group.keys())}"
+    if not before.is_empty() { line.add("; after {editors(before)}") }
+    if not editing.is_empty() { line.add("; {editors(editing)} still editing") }
+    line
+  })
+}
+
+pub fn waiting(state: Engine, editor: Editor) -> Text {
+  "waiting for {editors(groups.awaited(state, editor))}"
+}
+
 pub fn status(state: Engine, editor: Editor) -> List<Text> {
   work = state.open.get(editor) else return ["no open transaction"]
-  var lines: List<Text> = [if work.is_waiting { "waiting" } else { "editing" }]
+  var lines: List<Text> = [if work.is_waiting { waiting(state, editor) } else { "editing" }]
   for word in work.drafts.keys().sorted() {
     draft = work.drafts[word]
-    lines.push("draft {word} r{draft.revision} = {draft.text}")
+    invited = draft.invited.keys().sorted().map(colleague => " @{colleague}").join("")
+    lines.push("draft {word} r{draft.revision}{invited} = {draft.text}")
   }
 
   lines + work.sources().filter_map(source => reading(state, work, source)).sorted()
