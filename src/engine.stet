@@ -2,14 +2,17 @@
 import bytes { Bytes }
 import ./names { Editor, Headword }
 import ./notices { Inboxes, Notice }
-import ./transaction { Draft, DraftId, Revision, Source, Transaction, no_revision }
+import ./transaction { Draft, DraftId, Revision, Source, Summary, Transaction, no_revision }
 
 pub data Entry { text: Text, revision: Revision, author: Editor }
+
+pub data Commit { members: Map<Editor, Summary> }
 
 pub type Engine {
   pub readonly entries: Map<Headword, Entry> = Map(),
   pub readonly open: Map<Editor, Transaction> = Map(),
   pub readonly last_revision: Revision = 0,
+  pub readonly history: List<Commit> = [],
   pub readonly inboxes: Inboxes = Inboxes.new(),
 }
 
@@ -236,6 +239,8 @@ fn Engine.commit(edit self, group: Set<Editor>) {
   // The whole group leaves first, so that none of it is sent back by the rest's entries.
   closed = @open.filter((editor, _) => group.has(editor))
   @open.retain((editor, _) => not group.has(editor))
+  members = Map.of_pairs(closed.map((editor, work) => (editor, work.summary())))
+  @history.push(Commit { members })
   for author, work in closed {
     @inboxes.post(author, :committed(group.keys().filter(member => member != author)))
     for word, draft in work.drafts {

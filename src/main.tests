@@ -373,3 +373,25 @@ test "an invitation is to one draft, and a missing draft looks like a private on
       """,
   )
 }
+
+test "the history says who committed together, and which revisions they had read" with scenarios {
+  script = """
+    ana: read yaku @bruno
+    ana: read killa
+    bruno: read wasi @ana
+    bruno: read inti @carla
+    ana: commit
+    bruno: commit
+    """
+  with_three_drafts(script, """
+    > history
+    no commits
+    > carla: commit
+    carla: committed
+    carla: that let ana and bruno commit
+    > history
+    commit 1: carla wrote inti r3; read nothing
+    commit 2: ana wrote wasi r1; read yaku r2
+    commit 2: bruno wrote yaku r2; read inti r3 and wasi r1
+    """)
+}

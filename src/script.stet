@@ -15,12 +15,12 @@ pub type Request =
   | abort
   | status
 
-pub type Command = request(Editor, Request) | show(Headword) | entries | groups
+pub type Command = request(Editor, Request) | show(Headword) | entries | groups | history
 
 pub table Mistake   | message: Str {
   not_utf8          | "the line isn't UTF-8"
   control_character | "the line has a control character"
-  unknown_command   | "expected `EDITOR: REQUEST`, `show HEADWORD`, `entries` or `groups`"
+  unknown_command   | "expected `EDITOR: REQUEST`, show, entries, groups or history"
   unknown_request   | "expected begin, write, share, withdraw, read, review, commit, resume, abort or status"
   bad_editor        | "expected an editor's name, made of letters, digits, `-`, `_` and `.`"
   bad_headword      | "expected a headword, with no `=` or `@` in it"
@@ -44,6 +44,7 @@ pub fn parse(bytes: [u8]) -> Command? {
     "show" => :show(headword(rest))
     "entries" => alone(Command.entries, rest)
     "groups" => alone(Command.groups, rest)
+    "history" => alone(Command.history, rest)
     else => fail Mistake.unknown_command
   }
 }

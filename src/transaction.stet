@@ -22,6 +22,13 @@ pub fn Draft.id(self, author: Editor, word: Headword) -> DraftId {
 // Something that an editor can read, and so come to rely on.
 pub type Source = entry(Headword) | draft(DraftId)
 
+fn Source.word(self) -> Headword {
+  match self {
+    :entry(word) => word
+    :draft(id) => id.word
+  }
+}
+
 pub data Transaction {
   drafts: Map<Headword, Draft> = Map(),
   readings: Map<Source, Revision> = Map(),  // the revision that the editor is known to have seen
@@ -52,5 +59,18 @@ pub fn Transaction.follow_commit(edit self, id: DraftId, revision: Revision) {
     @readings[:entry(id.word)] = revision
   } else if not @readings.has(:entry(id.word)) {
     @readings[:entry(id.word)] = no_revision
+  }
+}
+
+// What's remembered of a transaction once it has committed.
+pub data Summary { written: List<Version>, seen: List<Version> }
+pub data Version { word: Headword, revision: Revision }
+
+pub fn Transaction.summary(self) -> Summary {
+  Summary {
+    written: @drafts.map((word, draft) => Version { word, revision: draft.revision }),
+    seen: @readings.filter_map((source, revision) => {
+      if revision == no_revision { none } else { Version { word: source.word(), revision } }
+    }),
   }
 }

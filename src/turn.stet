@@ -61,6 +61,7 @@ fn Turn.run_one(edit self, edit workspace: Workspace, command: Command) {
     :show(word) => @print(wording.entry(workspace.state, word))
     :entries => for line in wording.entries(workspace.state) { @print(line) }
     :groups => for line in wording.all_groups(workspace.state) { @print(line) }
+    :history => for line in wording.history(workspace.state) { @print(line) }
   }
 }
 

@@ -3,7 +3,7 @@ import ./engine { Engine, Refusal }
 import ./groups
 import ./names { Editor, Headword }
 import ./notices { Notice }
-import ./transaction { Source, Transaction, no_revision }
+import ./transaction { Source, Transaction, Version, no_revision }
 
 pub fn refusal(reason: Refusal) -> Text {
   match reason {
@@ -68,6 +68,28 @@ pub fn entry(state: Engine, word: Headword) -> Text {
 pub fn entries(state: Engine) -> List<Text> {
   if state.entries.is_empty() { return ["no finished entries"] }
   state.entries.keys().sorted().map(word => entry(state, word))
+}
+
+pub fn history(state: Engine) -> List<Text> {
+  if state.history.is_empty() { return ["no commits"] }
+  var lines = List<Text>()
+  for index, commit in state.history {
+    for editor in commit.members.keys().sorted() {
+      summary = commit.members[editor]
+      work = "wrote {versions(summary.written)}; read {versions(summary.seen)}"
+      lines.push("commit {index + 1}: {editor} {work}")
+    }
+  }
+
+  lines
+}
+
+fn versions(items: [Version]) -> Text {
+  if items.is_empty() {
+    "nothing"
+  } else {
+    listed(items.map(item => "{item.word} r{item.revision}"))
+  }
 }
 
 pub fn all_groups(state: Engine) -> List<Text> {
