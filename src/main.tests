@@ -395,3 +395,54 @@ test "the history says who committed together, and which revisions they had read
     commit 2: bruno wrote yaku r2; read inti r3 and wasi r1
     """)
 }
+
+fn journal_size() -> Int {
+  (read_file_bytes("store/journal") else panic("it was saved")).size
+}
+
+// Fills the journal nearly to where it's compacted, with revisions that have been replaced.
+fn pad_journal() {
+  _ = play("dora: begin\ndora: write a = {"x".repeat(64_500)}\ndora: abort\n")
+  expect journal_size() > 64_500
+}
+
+const compacting = "ana: write wasi = {"house ".repeat(200)}\n"
+
+test "compacting shrinks the journal, and an open session carries on" with scenarios {
+  with_tool(() => {
+    _ = play("ana: begin\nana: write wasi = home\nana: share wasi @bruno\n")
+    bruno = start_command("store")
+    say(bruno, "bruno: begin\nbruno: read wasi @ana", "bruno: wasi @ana r1 = home")
+    pad_journal()
+    _ = play(compacting)
+    expect journal_size() < 2_000
+
+    say(bruno, "bruno: commit", "so review it\nbruno: refused: you have to review wasi @ana")
+    bruno.close_input()
+    expect bruno.wait_for_exit(1s) == 1
+  })
+}
+
+test "whatever fails, compacting loses nothing" with scenarios {
+  with_tool(() => {
+    write_file("look", "entries\nana: status\n")
+    _ = play("ana: begin\nana: write yaku = water\nana: commit\nana: begin\n")
+    pad_journal()
+    check_all_or_nothing("store", input: compacting, reads: ["store look"])
+  })
+}
+
+test "a run that comes during compacting loses nothing" with scenarios {
+  with_tool(() => {
+    write_file("look", "ana: status\nbruno: status\n")
+    _ = play("ana: begin\n")
+    pad_journal()
+    check_concurrent(
+      "store",
+      "store",
+      reads: ["store look"],
+      first_input: compacting,
+      second_input: "bruno: begin\n",
+    )
+  })
+}

@@ -7,6 +7,10 @@ import ./frames
 
 const signature = "pirwa journal 1\n"
 
+// The journal is rewritten once its records are larger than both this and its snapshot. So the work
+// of rewriting stays in proportion to what has been added.
+const min_bytes_to_compact = 1 << 16
+
 data Snapshot { state: Engine }
 Snapshot is Bytes { is_saved = true }
 
@@ -26,6 +30,7 @@ pub fn Workspace.apply(edit self, change: Change) {
 pub type Store {
   folder: Path,
   workspace: Workspace = Workspace {},
+  snapshot_end: Size = 0,
   end: Size = 0,                  // where the last record that's in the workspace ends
   bookmark: io.Bookmark? = none,  // A failed turn leaves none, so the next reads everything again.
 }
@@ -59,6 +64,15 @@ pub fn Store.take_turn(edit self, work: fn(edit Workspace)) {
 
   @end = journal.size
   @bookmark = journal.into_bookmark()
+  if @end - @snapshot_end > max(@snapshot_end, min_bytes_to_compact) { @compact(path) }
+}
+
+// The turn is already saved, and either file holds it, so a failure here only costs disk space.
+fn Store.compact(edit self, path: Path) {
+  @bookmark = none
+  save_snapshot(path, @workspace.state) catch e {
+    Log.line("pirwa: couldn't compact the journal: {e}")
+  }
 }
 
 fn save_snapshot(path: Path, state: Engine) {
@@ -73,7 +87,8 @@ fn Store.load_snapshot(edit self, file: io.File) {
   record = frames.first_record(signature.size, after_signature) else fail damaged
   snapshot = bytes.try_decode<Snapshot>(record) else fail damaged
   @workspace = Workspace { state: snapshot.state }
-  @end = signature.size + frames.header_size + record.size
+  @snapshot_end = signature.size + frames.header_size + record.size
+  @end = @snapshot_end
 }
 
 fn Store.catch_up(edit self, edit journal: io.Appender) {
