@@ -1,4 +1,6 @@
 // These tests run the real main on a simulated machine.
+import tasks
+import ./model { busy_steps }
 import server/scenarios {
   CommandResult, HostProcess, becomes_true, check_all_or_nothing, check_concurrent, power_loss,
   read_file_bytes, run_command, start_command, write_file,
@@ -444,5 +446,59 @@ test "a run that comes during compacting loses nothing" with scenarios {
       first_input: compacting,
       second_input: "bruno: begin\n",
     )
+  })
+}
+
+test "a script gives the same replies whole as it does with a restart after each line"
+    with scenarios {
+  lines = busy_steps(each(u32(1), u32(2), u32(3)), 40).map(step => step.line("text"))
+    + ["entries", "groups", "history"]
+  with_tool(() => {
+    expect run_command("whole", input: lines.join("\n")).stdout
+      == lines.map(line => play(line)).join("")
+  })
+}
+
+// Ana and Bruno have read each other's drafts, Carla has read Ana's, and only Bruno isn't waiting.
+const nearly_ready = """
+  ana: begin
+  ana: write wasi = house
+  ana: share wasi @bruno @carla
+  bruno: begin
+  bruno: write yaku = water
+  bruno: share yaku @ana
+  carla: begin
+  carla: write inti = sun
+  ana: read yaku @bruno
+  bruno: read wasi @ana
+  carla: read wasi @ana
+  ana: commit
+  carla: commit
+  """
+
+test "whatever fails, a circle and its readers commit together or not at all" with scenarios {
+  with_tool(() => {
+    write_file("look", "entries\ngroups\nhistory\n")
+    _ = play(nearly_ready)
+    check_all_or_nothing("store", input: "bruno: commit\n", reads: ["store look"])
+  })
+}
+
+test "whatever fails, editors who act at once keep to the rules" with scenarios {
+  with_tool(() => {
+    _ = play(nearly_ready)
+    scripts = ["bruno: commit\n", "ana: resume\nana: write wasi = home\nana: commit\n"]
+    replies = simulate(() => tasks.map_index(2, index => play(scripts[index])))
+    power_loss()
+
+    // Only Bruno's commit can finish anything, and only if it came before Ana's change.
+    entries = play("entries")
+    all = "inti r3 by carla = sun\nwasi r1 by ana = house\nyaku r2 by bruno = water\n"
+    expect entries == all or entries == "no finished entries\n"
+    if replies[0].contains("bruno: committed") { expect entries == all }
+    if replies[1].contains("ana: drafted wasi r4") {
+      expect entries != all
+      expect play("carla: commit").ends_with("carla: refused: you have to review wasi @ana\n")
+    }
   })
 }
