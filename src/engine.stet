@@ -15,6 +15,9 @@ pub type Engine {
   pub readonly history: List<Commit> = [],
   pub readonly inboxes: Inboxes = Inboxes.new(),
 }
+  claim every _, work in @open {
+    every _, draft in work.drafts { draft.revision <= @last_revision }
+  }
 
 pub Engine is Bytes
 
@@ -46,10 +49,67 @@ pub type Refusal =
   | unreviewed(List<Source>)
   | not_ready
 
+// The rules for committing, in terms of the stored data alone. The member has asked to commit. Each
+// draft that they rely on is still there, at the revision that they saw, and commits with them.
+// Each finished entry that they've read or would replace is at the revision that they saw.
+spec fn may_commit(state: Engine, member: Editor, group: Set<Editor>) -> Bool {
+  work = state.open.get(member) else return false
+  work.is_waiting
+    and (every source, seen in work.readings {
+      match source {
+        :entry(word) => (state.entries.get(word)?.revision else no_revision) == seen
+        :draft(id) => group.has(id.author)
+          and state.open.get(id.author) is some(theirs)
+          and theirs.drafts.get(id.word) is some(draft)
+          and draft.first_revision == id.first_revision
+          and draft.revision == seen
+      }
+    })
+    and every word, _ in work.drafts {
+      if state.entries.get(word) is some(entry) {
+        (work.readings.get(:entry(word)) else no_revision) == entry.revision
+      }
+    }
+}
+
+// The member's transaction is over, and each of its drafts is now the finished entry.
+spec fn has_committed(before: Engine, after: Engine, member: Editor) -> Bool {
+  work = before.open.get(member) else return false
+  not after.open.has(member) and every word, draft in work.drafts {
+    after.entries.get(word) is some(entry)
+      and entry.text == draft.text
+      and entry.revision == draft.revision
+  }
+}
+
+spec fn has_drafted(open: Map<Editor, Transaction>, editor: Editor, word: Headword) -> Bool {
+  open.get(editor) is some(work) and work.drafts.has(word)
+}
+
+spec fn has_no_rivals(open: Map<Editor, Transaction>, group: Set<Editor>) -> Bool {
+  every one, work in open {
+    every word, _ in work.drafts {
+      every other in group {
+        not group.has(one) or other == one or not has_drafted(open, other, word)
+      }
+    }
+  }
+}
+
 pub fn Engine.new() -> Engine { Engine {} }
 
 // A change that's refused leaves everything as it was.
 pub fn Engine.apply(edit self, change: Change) {
+  claim if fails { identical(self, old self) }
+
+  // Only a commit changes the finished entries, and only if it keeps to the rules.
+  claim change is :commit(_) or identical(@entries, old @entries)
+  claim if succeeds and change is :commit(group) {
+    every member in group {
+      may_commit(old self, member, group) and has_committed(old self, self, member)
+    }
+  }
+
   match change {
     :act(editor, action) => match action {
       :begin => @begin(editor)
@@ -78,8 +138,16 @@ pub fn Engine.draft(self, id: DraftId) -> read Draft? {
   if found.first_revision == id.first_revision { found } else { none }
 }
 
+spec fn is_invited(state: Engine, reader: Editor, author: Editor, word: Headword) -> Bool {
+  state.open.get(author) is some(work)
+    and work.drafts.get(word) is some(draft)
+    and draft.invited.has(reader)
+}
+
 // Someone who isn't invited can't tell whether there's a draft.
 pub fn Engine.shared_draft(self, reader: Editor, author: Editor, word: Headword) -> DraftId {
+  claim succeeds == (reader != author and is_invited(self, reader, author, word))
+
   if reader == author { fail Refusal.own_draft }
   if @open.get(author) is some(work)
       and work.drafts.get(word) is some(draft)
@@ -106,6 +174,12 @@ pub fn Engine.is_reviewed(self, work: Transaction, source: Source) -> Bool {
 }
 
 pub fn Engine.unreviewed(self, work: Transaction) -> List<Source> {
+  claim every source in result { work.relies_on(source) and not @is_reviewed(work, source) }
+  claim every source, _ in work.readings { @is_reviewed(work, source) or result.has(source) }
+  claim every word, _ in work.drafts {
+    @is_reviewed(work, :entry(word)) or result.has(:entry(word))
+  }
+
   work.sources().filter(source => not @is_reviewed(work, source))
 }
 
@@ -119,12 +193,19 @@ pub fn Engine.dependencies(self, work: Transaction) -> List<Editor> {
 // Whether all of these editors have asked to commit, have seen the final version of all that they
 // rely on, and depend on nobody else.
 pub fn Engine.is_ready(self, group: Set<Editor>) -> Bool {
-  group.all(member => {
-    @open.get(member) is some(work)
-      and work.is_waiting
-      and @dependencies(work).all(author => group.has(author))
-      and @unreviewed(work).is_empty()
-  })
+  claim result == every member in group { may_commit(self, member, group) }
+
+  group.all(member => @is_member_ready(member, group))
+}
+
+fn Engine.is_member_ready(self, member: Editor, group: Set<Editor>) -> Bool {
+  claim result == may_commit(self, member, group)
+
+  work = @open.get(member) else return false
+  work.is_waiting
+    and work.readings.all((source, _) => source is not :draft(id) or group.has(id.author))
+    and work.readings.all((source, _) => @is_reviewed(work, source))
+    and work.drafts.all((word, _) => @is_reviewed(work, :entry(word)))
 }
 
 // The headwords that several members have drafted, and those members.
@@ -149,10 +230,17 @@ fn Engine.begin(edit self, editor: Editor) {
 }
 
 fn Engine.write(edit self, editor: Editor, word: Headword, text: Str) {
+  // A different text gets a revision that no draft has had, so every reading of it is out of date.
+  claim if succeeds { @open[editor].drafts[word].text == text }
+  claim if succeeds and (old @open)[editor].drafts.get(word)?.text != text {
+    @open[editor].drafts[word].revision == @last_revision > old @last_revision
+  }
+
   @check_editable(editor)
-  revision = @last_revision + 1
+  if @open[editor].drafts.get(word)?.text == text { return }
+  @last_revision += 1
+  revision = @last_revision
   if edit @open[editor].drafts.get(word) is some(draft) {
-    if draft.text == text { return }
     draft.text = text
     draft.revision = revision
     id = draft.id(editor, word)
@@ -160,8 +248,6 @@ fn Engine.write(edit self, editor: Editor, word: Headword, text: Str) {
   } else {
     @open[editor].drafts[word] = Draft { text, revision, first_revision: revision }
   }
-
-  @last_revision = revision
 }
 
 // An editor may do this while waiting, as it doesn't change what they commit.
@@ -181,6 +267,8 @@ fn Engine.withdraw(edit self, editor: Editor, word: Headword) {
 
 // A review may lead to edits, so those who are sent back have to ask to commit again.
 fn Engine.send_back_readers(edit self, id: DraftId, notice: Notice) {
+  claim every _, work in @open { not (work.readings.has(:draft(id)) and work.is_waiting) }
+
   for reader, edit work in @open {
     if work.relies_on(:draft(id)) {
       work.is_waiting = false
@@ -192,6 +280,9 @@ fn Engine.send_back_readers(edit self, id: DraftId, notice: Notice) {
 // A read has two halves, so that a kill is safe on either side of the printing. This half is saved
 // before the editor sees anything, and makes them rely on the source.
 fn Engine.consult(edit self, editor: Editor, source: Source) {
+  claim if succeeds and source is :draft(id) { is_invited(old self, editor, id.author, id.word) }
+  claim if succeeds { @open[editor].readings.has(source) }
+
   work = @transaction(editor)
   if source is :draft(id) and @shared_draft(editor, id.author, id.word) != id {
     fail Refusal.not_shared(id.author, id.word)
@@ -226,7 +317,8 @@ fn Engine.resume(edit self, editor: Editor) {
 }
 
 fn Engine.abort(edit self, editor: Editor) {
-  work = @open.swap_remove(editor) else fail Refusal.not_open
+  if not @open.has(editor) { fail Refusal.not_open }
+  work = @open.swap_remove(editor) else panic("it was just found")
   for word, draft in work.drafts {
     id = draft.id(editor, word)
     @send_back_readers(id, :withdrawn(id))
@@ -234,19 +326,94 @@ fn Engine.abort(edit self, editor: Editor) {
 }
 
 fn Engine.commit(edit self, group: Set<Editor>) {
-  if not @is_ready(group) or not @rivals(group).is_empty() { fail Refusal.not_ready }
+  claim if fails { identical(self, old self) }
+  claim if succeeds {
+    every member in group {
+      may_commit(old self, member, group) and has_committed(old self, self, member)
+    }
+  }
+
+  // A group isn't held up by anything else, such as an outsider's draft.
+  claim if (every member in group { may_commit(old self, member, group) })
+      and has_no_rivals(old @open, group) {
+    succeeds
+  }
+
+  // No other entry is changed or lost.
+  claim every word: Headword {
+    @entries.get(word) == (old @entries).get(word)
+      or any member in group { has_drafted(old @open, member, word) }
+  }
+
+  if not @is_ready(group) { fail Refusal.not_ready }
+  closed = @open.filter((editor, _) => group.has(editor))
+  finished = entries_from(closed) else fail Refusal.not_ready
+  put_all(edit @entries, finished)
 
   // The whole group leaves first, so that none of it is sent back by the rest's entries.
-  closed = @open.filter((editor, _) => group.has(editor))
   @open.retain((editor, _) => not group.has(editor))
+  @report_commit(closed)
+}
+
+// Returns none if two of the transactions have drafted the same headword.
+fn entries_from(closed: Map<Editor, Transaction>) -> Map<Headword, Entry>? {
+  claim if result is some(finished) {
+    every author, work in closed {
+      every word, draft in work.drafts {
+        finished.get(word) == Entry { text: draft.text, revision: draft.revision, author }
+      }
+    }
+  }
+
+  claim if result is some(finished) {
+    every word, entry in finished { has_drafted(closed, entry.author, word) }
+  }
+
+  claim if result is none {
+    any one, work in closed {
+      any word, _ in work.drafts {
+        any other, theirs in closed { other != one and theirs.drafts.has(word) }
+      }
+    }
+  }
+
+  var finished = Map<Headword, Entry>()
+  for author, work in closed {
+    invariant every done, entry in finished {
+      has_drafted(closed, entry.author, done) and not _rest.has(entry.author)
+    }
+
+    for word, draft in work.drafts {
+      invariant every done, entry in finished {
+        has_drafted(closed, entry.author, done) and (entry.author != author or not _rest.has(done))
+      }
+
+      if finished.has(word) { return none }
+      finished[word] = Entry { text: draft.text, revision: draft.revision, author }
+    }
+  }
+
+  finished
+}
+
+fn put_all(edit entries: Map<Headword, Entry>, finished: Map<Headword, Entry>) {
+  claim every word: Headword {
+    entries.get(word)
+      == if finished.has(word) { finished.get(word) } else { (old entries).get(word) }
+  }
+
+  for word, entry in finished { entries[word] = entry }
+}
+
+fn Engine.report_commit(edit self, closed: Map<Editor, Transaction>) {
+  claim identical(@entries, old @entries)
+  claim every editor, _ in @open { (old @open).has(editor) }
+
   members = Map.of_pairs(closed.map((editor, work) => (editor, work.summary())))
   @history.push(Commit { members })
   for author, work in closed {
-    @inboxes.post(author, :committed(group.keys().filter(member => member != author)))
-    for word, draft in work.drafts {
-      @entries[word] = Entry { text: draft.text, revision: draft.revision, author }
-      @announce(draft.id(author, word), draft.revision)
-    }
+    @inboxes.post(author, :committed(closed.keys().filter(member => member != author)))
+    for word, draft in work.drafts { @announce(draft.id(author, word), draft.revision) }
   }
 }
 

@@ -44,6 +44,10 @@ pub fn Transaction.relies_on(self, source: Source) -> Bool {
 }
 
 pub fn Transaction.sources(self) -> List<Source> {
+  claim every source, _ in @readings { result.has(source) }
+  claim every word, _ in @drafts { result.has(:entry(word)) }
+  claim every source in result { @relies_on(source) }
+
   replaced = @drafts.keys().map(word => Source.entry(word))
   @readings.keys() + replaced.filter(source => not @readings.has(source))
 }
