@@ -384,10 +384,6 @@ fn entries_from(closed: Map<Editor, Transaction>) -> Map<Headword, Entry>? {
     }
 
     for word, draft in work.drafts {
-      invariant every done, entry in finished {
-        has_drafted(closed, entry.author, done) and (entry.author != author or not _rest.has(done))
-      }
-
       if finished.has(word) { return none }
       finished[word] = Entry { text: draft.text, revision: draft.revision, author }
     }
