@@ -1,0 +1,35 @@
+#!/bin/sh
+# Runs the built program, $PROGRAM, on a whole dictionary's worth of work.
+set -eu
+
+expect() {
+  [ "$2" = "$3" ] || { echo "$1: expected '$3', but got '$2'"; exit 1; }
+}
+
+# One editor reads 100,000 drafts, all of which then change.
+awk 'BEGIN {
+  n = 100000
+  print "ana: begin\nbruno: begin"
+  for (i = 0; i < n; i++) print "ana: write simi" i " = first\nana: share simi" i " @bruno"
+  for (i = 0; i < n; i++) print "bruno: read simi" i " @ana"
+  for (i = 0; i < n; i++) print "ana: write simi" i " = second"
+  print "bruno: review\nbruno: commit\nana: commit"
+}' > script
+"$PROGRAM" drafts script > out
+expect "reviewed drafts" "$(grep -c '^bruno: .* = second$' out)" 100000
+expect "last reply" "$(tail -n 1 out)" "ana: that let bruno commit"
+echo entries | "$PROGRAM" drafts > out
+expect "finished entries" "$(grep -c ' by ana = second$' out)" 100000
+
+# A circle of 1,000 editors.
+awk 'BEGIN {
+  n = 1000
+  for (i = 0; i < n; i++) {
+    print "e" i ": begin\ne" i ": write w" i " = text\ne" i ": share w" i " @e" (i + 1) % n
+  }
+  for (i = 0; i < n; i++) print "e" (i + 1) % n ": read w" i " @e" i
+  for (i = 0; i < n; i++) print "e" i ": commit"
+}' | "$PROGRAM" circle > out
+expect "editors who waited" "$(grep -c ': waiting for ' out)" 999
+echo history | "$PROGRAM" circle > out
+expect "editors in the one commit" "$(grep -c '^commit 1: ' out)" 1000
