@@ -314,7 +314,7 @@ test "a withdrawal breaks a circle, and sends its reader back" with scenarios {
       ana: draft wasi r1 @bruno @carla = house
       ana: to review yaku @bruno: read r2, now gone
       > ana: review
-      ana: yaku @bruno is no longer a draft
+      ana: the yaku @bruno that you read is gone
       > ana: commit
       ana: committed
       """,
@@ -331,7 +331,7 @@ test "a draft that changed and was then committed is still reviewed" with scenar
       ana: refused: you have to review yaku and yaku @bruno
       > ana: review
       ana: yaku r4 by bruno = unu
-      ana: yaku @bruno is no longer a draft
+      ana: the yaku @bruno that you read is gone
       > ana: commit
       ana: committed
       """,
@@ -501,4 +501,22 @@ test "whatever fails, editors who act at once keep to the rules" with scenarios 
       expect play("carla: commit").ends_with("carla: refused: you have to review wasi @ana\n")
     }
   })
+}
+
+test "reading a rewritten draft doesn't excuse reviewing its withdrawal" with scenarios {
+  script = "ana: read yaku @bruno\nbruno: withdraw yaku\nbruno: write yaku = unu"
+  with_three_drafts(script, """
+    > bruno: share yaku @ana
+    bruno: shared yaku with ana
+    > ana: read yaku @bruno
+    ana: notice: yaku @bruno was withdrawn, so review your work
+    ana: notice: you're invited to read yaku @bruno
+    ana: yaku @bruno r4 = unu
+    > ana: commit
+    ana: refused: you have to review yaku @bruno
+    > ana: review
+    ana: the yaku @bruno that you read is gone
+    > ana: commit
+    ana: waiting for bruno
+    """)
 }

@@ -54,7 +54,7 @@ pub fn contents(state: Engine, source: Source) -> Text {
   match source {
     :entry(word) => entry(state, word)
     :draft(id) => {
-      draft = state.draft(id) else return "{source_name(source)} is no longer a draft"
+      draft = state.draft(id) else return "the {source_name(source)} that you read is gone"
       "{source_name(source)} r{draft.revision} = {draft.text}"
     }
   }
