@@ -22,3 +22,28 @@
 5. I never replace a finished entry that I haven't seen.
 6. Whatever I've been told is done survives a kill: drafts, invitations, who read what, and finished
    entries.
+
+## Other rules
+- A read or a review counts only once its text has been printed. After a kill, an editor may be
+  asked to repeat one, or get a notice twice.
+- A request whose reply never came, because of a kill or exit code 3 or 4, may have been saved.
+- Notices come with the editor's next request, in whichever run. Repeats of one are told once.
+- Someone who's sent back has to ask to commit again, even if the review changed nothing.
+- Reading a changed draft again reviews it. One that's gone is only cleared by `review`.
+- A draft that's changed and then changed back still has to be reviewed. Writing the text that it
+  already has isn't a change.
+- A draft that's withdrawn and written again is a new one, with no invitations and no readers.
+- A reader can't drop a dependency, except by aborting. Nothing times out.
+- While waiting to commit, an editor can share, reread, resume or abort, but can't write, withdraw or
+  read anything new.
+- If one commit frees two groups that have drafted the same headword, either may go first.
+- Revisions are numbered across the whole store, in the order that they were written. So a finished
+  entry can be replaced by one with a lower number.
+- A finished entry can be replaced, but not deleted.
+- `groups` and `history` are open to everyone, and show no draft's text.
+- An editor's name is letters, digits, `-`, `_` and `.`, and its case doesn't matter.
+- A headword may have spaces, but no `=` or `@`. Its case matters. `'`, `’` and `ʼ` are one
+  apostrophe, and ñ is the same whether it's typed as one character or two.
+- A text is one line. A tab counts as a space, and other control characters are refused.
+- A bad record at the very end of the journal is taken for an unfinished write, and dropped with a
+  message. With damage anywhere else, the store is refused and left as it is.
