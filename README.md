@@ -84,11 +84,11 @@ These are about the engine, in src/engine.stet.
 - An editor commits only if they've asked to, and if each draft on record as read by them is still
   there, is at the revision on record, and commits with them. The same revision test covers each
   finished entry that they've read or would replace.
-- A commit ends the transaction of everyone in its group, and makes each of their drafts the finished
-  entry. No other entry changes, and nothing but a commit changes any.
+- A commit ends the transaction of everyone in its group, and makes each of their drafts the
+  finished entry. No other entry changes, and nothing but a commit changes any.
 - The engine accepts any group that meets those rules, unless it has two drafts of one headword.
 - Writing a different text gives a draft a revision above all those given so far.
-- Reading a draft is refused without an invitation, and is otherwise put on record.
+- Reading a draft is refused without an invitation, and each read that's allowed is put on record.
 - A change that the engine refuses changes nothing.
 
 ## What's only tested

@@ -102,6 +102,9 @@ pub fn Engine.new() -> Engine { Engine {} }
 pub fn Engine.apply(edit self, change: Change) {
   claim if fails { identical(self, old self) }
 
+  // No revision number is given twice.
+  claim @last_revision >= old @last_revision
+
   // Only a commit changes the finished entries, and only if it keeps to the rules.
   claim change is :commit(_) or identical(@entries, old @entries)
   claim if succeeds and change is :commit(group) {
