@@ -107,6 +107,7 @@ test "open sessions see each other's work, which survives a kill and a power cut
 }
 
 test "whatever fails, a turn is saved whole or not at all" with scenarios {
+  set_time_limit(120s)
   with_tool(() => {
     write_file("look", "entries\nana: status\n")
     if each(false, true) {
