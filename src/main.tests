@@ -521,3 +521,17 @@ test "reading a rewritten draft doesn't excuse reviewing its withdrawal" with sc
     ana: waiting for bruno
     """)
 }
+
+const old_journal: [u8] = embed "../old_stores/1/cases.journal"
+const old_snapshot: [u8] = embed "../old_stores/1/cases.snapshot"
+const look_script: [u8] = embed "../old_stores/look.script"
+const old_replies: [u8] = embed "../old_stores/1/look.replies"
+
+test "work that an earlier build saved is shown, and carried on, as it was then" with scenarios {
+  with_tool(() => {
+    write_file("store/journal", each(old_journal, old_snapshot))
+    write_file("look", look_script)
+    expect run_command("store look")
+      == CommandResult { exit_code: 1, stdout: old_replies.utf8_lossy() }
+  })
+}
