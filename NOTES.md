@@ -8,7 +8,16 @@
   don't depend on, so there's none. The first to commit wins, and the other has to review that entry
   before replacing it. If both are in one circle, they're sent back until one withdraws.
 - **Does a finished entry need reviewing too?** It was a draft once, so yes. If one that an editor
-  has read is replaced before they commit, they're sent back to review.
+  has read is replaced before they commit, they're sent back to review, unless they've already read
+  the replacing draft at the very revision that was committed.
+- **May a circle replace an entry that one of its members has read, by a draft that they never
+  saw?** Today it does, and that member is neither sent back nor told. The entry stands as they read
+  it until the moment that they commit, so it's as if it were replaced just afterward. And they may
+  have no invitation to the draft, so they couldn't review it. The stricter choice is to hold the
+  circle until its author shares the draft and they read it.
+- **Should `history` list every revision that an editor read?** It lists the last that they saw of
+  each draft and entry. So it leaves out one that they later reviewed, an entry whose replacing
+  draft they had read and which was committed before them, and a draft that was withdrawn.
 - **Who may act as an editor?** The spec has no sign-in. Whoever can run the command on the store
   can use any name, so invitations keep colleagues apart, and not attackers.
 

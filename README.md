@@ -67,7 +67,7 @@ Each line is one command. Blank lines, and lines that begin with `#`, are skippe
 | `ana: status` | Lists her drafts, her readings and whom she's waiting for |
 | `show HEADWORD`, `entries` | Print finished entries, outside any transaction |
 | `groups` | Lists the groups that must commit together, and who goes before them |
-| `history` | Lists each commit, with the revisions that its editors wrote and had read |
+| `history` | Lists each commit, with the revisions that its editors wrote, and the last that they saw of each thing they relied on |
 
 The exit code is 0 if all went well, and 1 if a request was refused, which doesn't stop the script.
 It stops with 2 at a line that it can't understand or read, with 3 if the store is damaged or can't

@@ -399,6 +399,56 @@ test "the history says who committed together, and which revisions they had read
     """)
 }
 
+const killa_is_finished = "dora: begin\ndora: write killa = moon\ndora: commit"
+
+test "a reader who has seen the replacing draft isn't sent back to it" with scenarios {
+  script = """
+    {killa_is_finished}
+    ana: read killa
+    bruno: read killa
+    bruno: write killa = moon, month
+    bruno: share killa @ana
+    ana: read killa @bruno
+    ana: commit
+    """
+  with_three_drafts(script, """
+    > bruno: commit
+    bruno: committed
+    bruno: that let ana commit
+    > history
+    commit 1: dora wrote killa r4; read nothing
+    commit 2: bruno wrote killa r5 and yaku r2; read killa r4
+    commit 3: ana wrote wasi r1; read killa r5
+    """)
+}
+
+test "a reader is sent back by a replacing draft that they never saw, unless it's in their circle"
+    with scenarios {
+  script = """
+    {killa_is_finished}
+    ana: read killa
+    carla: read killa
+    bruno: read killa
+    bruno: write killa = moon, month
+    ana: read yaku @bruno
+    carla: read yaku @bruno
+    bruno: read wasi @ana
+    ana: commit
+    carla: commit
+    """
+  with_three_drafts(script, """
+    > bruno: commit
+    bruno: committed together with ana
+    > carla: commit
+    carla: notice: killa has a new finished entry, so review it
+    carla: refused: you have to review killa
+    > history
+    commit 1: dora wrote killa r4; read nothing
+    commit 2: ana wrote wasi r1; read killa r4 and yaku r2
+    commit 2: bruno wrote killa r5 and yaku r2; read killa r4 and wasi r1
+    """)
+}
+
 fn journal_size() -> Int {
   (read_file_bytes("store/journal") else panic("it was saved")).size
 }
