@@ -3,8 +3,8 @@
 // by trying every set of editors.
 import random
 
-pub type Person = ana | bruno | carla | dora
-pub type Word = wasi | yaku | inti | killa
+pub type Person = ana | bruno | carla | dora | eva | fidel | gabi | hugo
+pub type Word = wasi | yaku | inti | killa | mayu | nina | sara | tuta
 
 pub type Move =
   | begin
@@ -40,6 +40,23 @@ pub fn Step.line(self, text: Str) -> Text {
   "{@who.name}: {request}"
 }
 
+// The same step among the first four editors and headwords, where steps overlap more often.
+pub fn Step.among_four(self) -> Step {
+  move: Move = match @move {
+    :write(word) => :write(word.folded())
+    :share(word, colleague) => :share(word.folded(), colleague.folded())
+    :withdraw(word) => :withdraw(word.folded())
+    :read_entry(word) => :read_entry(word.folded())
+    :read_draft(word, author) => :read_draft(word.folded(), author.folded())
+    else => @move
+  }
+
+  Step { who: @who.folded(), move }
+}
+
+fn Person.folded(self) -> Person { Person.all[Int(self) % 4] }
+fn Word.folded(self) -> Word { Word.all[Int(self) % 4] }
+
 pub data Page { text: Text, revision: Int, author: Person, first_revision: Int }
 
 pub data Desk {
@@ -59,6 +76,8 @@ pub data Model {
   desks: Map<Person, Desk> = Map(),
   letters: Set<Letter> = Set(),
   last_revision: Int = 0,
+  history: List<Text> = [],
+  commit_count: Int = 0,
   replies: List<Text> = [],  // to the latest step
   circle_count: Int = 0,
   rivalry_count: Int = 0,
@@ -154,6 +173,39 @@ fn reading_line(name: Str, seen: Int, now: Int) -> Text {
   if seen == now { return "read {name} r{seen}" }
   if seen == 0 { return "to review {name}: not read, now r{now}" }
   "to review {name}: read r{seen}, now r{now}"
+}
+
+pub fn Model.entry_lines(self) -> List<Text> {
+  if @entries.is_empty() { return ["no finished entries"] }
+  @entries.keys().map(word => @entry_line(word)).sorted()
+}
+
+// The line that `groups` has for this editor.
+pub fn Model.group_line(self, who: Person) -> Text {
+  group = @needed_by(who).filter(other => @needed_by(other).has(who))
+  before = Person.all.filter(author => {
+    not group.has(author)
+      and group.any(member => @desks[member].seen_drafts.any((key, _) => key.1 == author))
+  })
+
+  editing = @still_editing(group)
+  var line = "group of {named(group)}"
+  if not before.is_empty() { line.add("; after {named(before)}") }
+  if not editing.is_empty() { line.add("; {named(editing)} still editing") }
+  line
+}
+
+fn Model.history_line(self, who: Person) -> Text {
+  desk = @desks[who]
+  written = desk.drafts.map((word, page) => (word, page.revision))
+  seen = desk.seen_drafts.map((key, revision) => (key.0, revision))
+    + desk.seen_entries.map((word, revision) => (word, revision)).filter(pair => pair.1 != 0)
+  "commit {@commit_count}: {who.name} wrote {versions(written)}; read {versions(seen)}"
+}
+
+fn versions(pairs: [(Word, Int)]) -> Text {
+  if pairs.is_empty() { return "nothing" }
+  listed(pairs.map(((word, revision)) => "{word.name} r{revision}"))
 }
 
 pub fn Model.notices(self, who: Person) -> List<Text> {
@@ -357,6 +409,8 @@ fn Model.send_back_rivals(edit self, group: [Person]) -> Bool {
 }
 
 fn Model.commit(edit self, group: [Person]) {
+  @commit_count += 1
+  @history += group.map(who => @history_line(who))
   if group.size > 1 { @circle_count += 1 }
   pages = group.flat_map(who => @desks[who].drafts.map((word, page) => (word, page)))
   @desks.retain((who, _) => not group.has(who))
@@ -388,7 +442,8 @@ fn Model.commit(edit self, group: [Person]) {
   @send_back()
 }
 
-// Steps that are drawn evenly are mostly refused, so these lean toward forming circles.
+// Steps that are drawn evenly are mostly refused, so these lean toward forming circles. They use
+// four editors.
 pub fn busy_steps(seed: u32, rounds: Int) -> List<Step> {
   var rng = random.new(seed), steps = List<Step>()
   for _ in 0..rounds {
@@ -418,4 +473,35 @@ pub fn busy_steps(seed: u32, rounds: Int) -> List<Step> {
   }
 
   steps
+}
+
+// All eight editors draft an entry, read a few of each other's, and ask to commit in any order.
+// That makes long chains, and several circles that depend on each other.
+pub fn tangled_steps(seed: u32, rounds: Int) -> List<Step> {
+  var rng = random.new(seed), moves = List<(Person, Move)>()
+  for _ in 0..rounds {
+    words =
+      Person.all.map(who => Word.all[if rng.below(10) == 0 { rng.below(8) } else { Int(who) }])
+    for at, who in Person.all {
+      moves += [(who, :abort), (who, :begin), (who, :write(words[at])), (who, :review)]
+    }
+
+    for _ in 0..4 + rng.below(12) {
+      (who, at) = (Person.all[rng.below(8)], rng.below(8))
+      moves += [
+        (Person.all[at], :share(words[at], who)),
+        (who, :read_draft(words[at], Person.all[at])),
+      ]
+      if rng.below(8) == 0 { moves.push((who, :read_entry(Word.all[rng.below(8)]))) }
+    }
+
+    var order = copy Person.all
+    rng.shuffle(edit order)
+    for who in order[..] + order {
+      moves += [(who, :review), (who, :commit)]
+      if rng.below(12) == 0 { moves += [(who, :resume), (who, :write(words[Int(who)]))] }
+    }
+  }
+
+  moves.map(((who, move)) => Step { who, move })
 }

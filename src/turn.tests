@@ -1,6 +1,5 @@
 // Compares what a script prints, and the state that it leaves, with the model.
-import ./model { Model, Person, Step, Word, busy_steps }
-import ./names { Headword }
+import ./model { Model, Person, Step, busy_steps, tangled_steps }
 
 type Comparison {
   workspace: Workspace = Workspace.new(),
@@ -17,6 +16,8 @@ fn play(edit workspace: Workspace, line: Str) -> Turn {
   expect second.output == ""
   first
 }
+
+fn lines_of(played: Turn) -> List<Text> { played.output.lines().map(line => copy line) }
 
 fn Comparison.take_step(edit self, step: Step) {
   @step_count += 1
@@ -42,9 +43,10 @@ fn Comparison.take_step(edit self, step: Step) {
   expect @model.ready_groups().is_empty()  // Nobody waits for nothing.
 
   // The order of a reply's lines is left to the examples.
-  expect played.output.lines().map(line => copy line).sorted()
+  expect lines_of(played).sorted()
     == @model.replies.map(reply => "{step.who.name}: {reply}").sorted()
   @compare()
+  @compare_listings()
 }
 
 fn Comparison.notices(self, who: Person) -> List<Text> {
@@ -57,9 +59,6 @@ fn Comparison.has_notices_of(self, ending: Model) -> Bool {
 
 fn Comparison.compare(self) {
   state = @workspace.state
-  for word in Word.all {
-    expect state.entries.get(Headword(word.name))?.text == @model.entries.get(word)?.text
-  }
 
   // What each editor would be told if they asked now.
   for who in Person.all {
@@ -76,13 +75,42 @@ fn Comparison.compare(self) {
   }
 }
 
-test "any steps agree with the model" (seed: u32, steps: List<Step>) {
-  var comparison = Comparison {}
-  for step in busy_steps(seed, 30) + steps { comparison.take_step(step) }
+fn Comparison.compare_listings(edit self) {
+  expect lines_of(play(edit @workspace, "entries")) == @model.entry_lines()
+
+  listing = lines_of(play(edit @workspace, "groups"))
+  line_of = Map.of(@model.desks.keys(), who => (who, @model.group_line(who)))
+  expected = Set.of(line_of.values()).keys().sorted()
+  expect listing.sorted() == if expected.is_empty() { ["no open transactions"] } else { expected }
+
+  // No group is listed before one that it depends on.
+  for who, desk in @model.desks {
+    for (_, author), _ in desk.seen_drafts {
+      expect (listing.find(line_of[author]) else 0) <= (listing.find(line_of[who]) else 0)
+    }
+  }
 }
 
-test "a long, busy run agrees with the model" {
+// Returns the model as the steps leave it.
+fn check_steps(steps: [Step]) -> Model {
   var comparison = Comparison {}
-  for step in busy_steps(1, 15_000) { comparison.take_step(step) }
-  expect comparison.model.circle_count > 50 and comparison.model.rivalry_count > 10
+  for step in steps { comparison.take_step(step) }
+  history = comparison.model.history
+  expect lines_of(play(edit comparison.workspace, "history"))
+    == if history.is_empty() { ["no commits"] } else { history }
+  comparison.model
+}
+
+test "any steps agree with the model" (seed: u32, steps: List<Step>) {
+  _ = check_steps(busy_steps(seed, 30) + steps.map(step => step.among_four()))
+}
+
+test "any steps by eight editors agree with the model" (seed: u32, steps: List<Step>) {
+  _ = check_steps(tangled_steps(seed, 2) + steps)
+}
+
+test "a long run agrees with the model, whether it's busy or tangled" {
+  set_time_limit(120s)
+  model = check_steps(if each(false, true) { tangled_steps(1, 500) } else { busy_steps(1, 15_000) })
+  expect model.circle_count > 50 and model.rivalry_count > 10
 }
