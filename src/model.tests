@@ -54,7 +54,7 @@ pub fn Step.among_four(self) -> Step {
   Step { who: @who.folded(), move }
 }
 
-fn Person.folded(self) -> Person { Person.all[Int(self) % 4] }
+pub fn Person.folded(self) -> Person { Person.all[Int(self) % 4] }
 fn Word.folded(self) -> Word { Word.all[Int(self) % 4] }
 
 pub data Page { text: Text, revision: Int, author: Person, first_revision: Int }

@@ -1,11 +1,7 @@
 // Compares what a script prints, and the state that it leaves, with the model.
-import ./model { Model, Person, Step, busy_steps, tangled_steps }
+import ./model { Model, Move, Person, Step, Word, busy_steps, tangled_steps }
 
-type Comparison {
-  workspace: Workspace = Workspace.new(),
-  model: Model = Model {},
-  step_count: Int = 0,
-}
+type Comparison { workspace: Workspace = Workspace.new(), model: Model = Model {} }
 
 // Runs one line, and saves its receipts.
 fn play(edit workspace: Workspace, line: Str) -> Turn {
@@ -19,9 +15,7 @@ fn play(edit workspace: Workspace, line: Str) -> Turn {
 
 fn lines_of(played: Turn) -> List<Text> { played.output.lines().map(line => copy line) }
 
-fn Comparison.take_step(edit self, step: Step) {
-  @step_count += 1
-  text = "text {@step_count % 7}"  // So a draft is sometimes changed back, or written unchanged.
+fn Comparison.take_step(edit self, step: Step, text: Str) {
   commits_before = @workspace.state.history.size
   played = play(edit @workspace, step.line(text))
   is_accepted = @model.take_step(step, text)
@@ -94,7 +88,9 @@ fn Comparison.compare_listings(edit self) {
 // Returns the model as the steps leave it.
 fn check_steps(steps: [Step]) -> Model {
   var comparison = Comparison {}
-  for step in steps { comparison.take_step(step) }
+
+  // With few texts, a draft is sometimes changed back, or written unchanged.
+  for at, step in steps { comparison.take_step(step, "text {at % 7}") }
   history = comparison.model.history
   expect lines_of(play(edit comparison.workspace, "history"))
     == if history.is_empty() { ["no commits"] } else { history }
@@ -113,4 +109,49 @@ test "a long run agrees with the model, whether it's busy or tangled" {
   set_time_limit(120s)
   model = check_steps(if each(false, true) { tangled_steps(1, 500) } else { busy_steps(1, 15_000) })
   expect model.circle_count > 50 and model.rivalry_count > 10
+}
+
+// The texts that the editor may know: their own, finished ones, and those of drafts while they're
+// invited to them. Each step that writes is given its own position as its text.
+fn texts_open_to(who: Person, steps: [Step]) -> Set<Text> {
+  var comparison = Comparison {}, texts = Set<Text>()
+  for at, step in steps {
+    comparison.take_step(step, "{at}")
+    texts.extend(comparison.model.entries.map((_, page) => page.text))
+    for author, desk in comparison.model.desks {
+      for word, page in desk.drafts {
+        if author == who or desk.invitations.has((word, who)) { texts.add(page.text) }
+      }
+    }
+  }
+
+  texts
+}
+
+// All that the editor would be told if they asked for everything now. Their commit comes last, as
+// it may finish other people's drafts.
+fn snoop(take workspace: Workspace, who: Person) -> List<Text> {
+  words = Word.all[..4]
+  reads = Person.all[..4].flat_map(author => words.map(word => Move.read_draft(word, author)))
+  moves: List<Move> = [:begin, :status, :review, :resume]
+  requests = (moves + reads + [:status, :commit]).map(move => Step { who, move }.line(""))
+  listings = words.map(word => "show {word.name}") + ["entries", "groups", "history"]
+  (listings + requests).flat_map(line => lines_of(play(edit workspace, line)))
+}
+
+test "nothing that an editor is told depends on a text that they weren't invited to" (
+  seed: u32,
+  person: Person,
+) {
+  who = person.folded()
+  steps = busy_steps(seed, 40)
+  known = texts_open_to(who, steps)
+  var one = Workspace.new(), other = Workspace.new()
+  for at, step in steps {
+    other_text: Text = if known.has("{at}") { "{at}" } else { "secret {999 - at}" }
+    first = play(edit one, step.line("{at}"))
+    second = play(edit other, step.line(other_text))
+    if step.who == who { expect first.output == second.output }
+    expect snoop(one, who) == snoop(other, who)
+  }
 }
