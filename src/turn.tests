@@ -1,16 +1,23 @@
 // Compares what a script prints, and the state that it leaves, with the model.
+import random
+import ./engine { Commit }
 import ./model { Model, Move, Person, Step, Word, busy_steps, tangled_steps }
 
 type Comparison { workspace: Workspace = Workspace.new(), model: Model = Model {} }
 
+// Saves the receipts of earlier turns, and runs the line if it isn't blank.
+fn play_after(edit workspace: Workspace, receipts: [Change], line: Str) -> Turn {
+  var commands = Deque<Command>(), played = Turn.new()
+  if script.parse(line) is some(command) { commands.push_back(command) }
+  played.run(edit workspace, receipts, edit commands)
+  played
+}
+
 // Runs one line, and saves its receipts.
 fn play(edit workspace: Workspace, line: Str) -> Turn {
-  var commands = Deque<Command>(), first = Turn.new(), second = Turn.new()
-  commands.push_back(script.parse(line) else panic("a step is a command"))
-  first.run(edit workspace, [], edit commands)
-  second.run(edit workspace, first.receipts, edit commands)
-  expect second.output == ""
-  first
+  played = play_after(edit workspace, [], line)
+  expect play_after(edit workspace, played.receipts, "").output == ""
+  played
 }
 
 fn lines_of(played: Turn) -> List<Text> { played.output.lines().map(line => copy line) }
@@ -153,5 +160,62 @@ test "nothing that an editor is told depends on a text that they weren't invited
     second = play(edit other, step.line(other_text))
     if step.who == who { expect first.output == second.output }
     expect snoop(one, who) == snoop(other, who)
+  }
+}
+
+// What editors have seen, going only by the lines that were printed.
+type Audit {
+  drafts: Map<(Editor, Text), Text> = Map(),  // the last version shown of each, by its name
+  versions: Set<(Editor, Text)> = Set(),      // each "HEADWORD rN" that they've ever been shown
+  finished: Map<Text, Text> = Map(),          // the version of each finished entry
+  committed: Set<Text> = Set(),               // each "HEADWORD rN" that has been one
+}
+
+fn Audit.see(edit self, line: Str) {
+  (name, reply) = line.cut(':')
+  who = Editor(copy name)
+  match (reply else "").words().list() {
+    ["began"] => @drafts.retain((key, _) => key.0 != who)
+    ["the", word, author, ..] => _ = @drafts.swap_remove((who, "{word} {author}"))
+    [word, revision, "by", ..] => _ = @versions.add((who, "{word} {revision}"))
+    [word, author, revision, "=", ..] if author.starts_with("@") => {
+      @drafts[(who, "{word} {author}")] = "{word} {revision}"
+      @versions.add((who, "{word} {revision}"))
+    }
+    else => {}
+  }
+}
+
+fn Audit.check(edit self, commit: Commit) {
+  for author, summary in commit.members {
+    for version in summary.written {
+      written = "{version.word} r{version.revision}"
+      if @finished.put("{version.word}", written) is some(replaced) {
+        expect @versions.has((author, replaced))
+      }
+
+      @committed.add(written)
+    }
+  }
+
+  for (reader, _), seen in @drafts {
+    if commit.members.has(reader) { expect @committed.has(seen) }
+  }
+}
+
+// Other runs take their turns between a reply and its receipts, and a kill may lose both.
+test "with late and lost replies, nobody commits on a text that they haven't seen" (seed: u32) {
+  var workspace = Workspace.new(), audit = Audit {}, late = List<List<Change>>()
+  var rng = random.new(seed)
+  for at, step in busy_steps(seed, 150) {
+    var receipts = List<Change>()
+    while not late.is_empty() and rng.below(3) > 0 { receipts += late.remove(rng.below(late.size)) }
+
+    commits_before = workspace.state.history.size
+    played = play_after(edit workspace, receipts, step.line("text {at}"))
+    for commit in workspace.state.history[commits_before..] { audit.check(commit) }
+    if step.move is not :begin and rng.below(8) == 0 { continue }
+    for line in lines_of(played) { audit.see(line) }
+    late.push(played.receipts)
   }
 }
