@@ -1,4 +1,6 @@
 // The dictionary and its open transactions. It uses no ports, and only `apply` changes it.
+part rules
+
 import bytes { Bytes }
 import ./names { Editor, Headword }
 import ./notices { Inboxes, Notice }
@@ -112,6 +114,18 @@ pub fn Engine.apply(edit self, change: Change) {
       may_commit(old self, member, group) and has_committed(old self, self, member)
     }
   }
+
+  // A draft's text changes only when its author writes it, and then it has a new revision.
+  claim keeps_texts(old self, self, change)
+
+  // A draft is only gone if its author withdrew it, aborted or committed.
+  claim keeps_drafts(old self, self, change)
+
+  // Only a draft's author can invite someone to it.
+  claim keeps_invitations(old self, self, change)
+
+  // An editor is only waiting to commit because they asked to.
+  claim keeps_requests(old self, self, change)
 
   match change {
     :act(editor, action) => match action {
@@ -271,6 +285,7 @@ fn Engine.withdraw(edit self, editor: Editor, word: Headword) {
 // A review may lead to edits, so those who are sent back have to ask to commit again.
 fn Engine.send_back_readers(edit self, id: DraftId, notice: Notice) {
   claim every _, work in @open { not (work.readings.has(:draft(id)) and work.is_waiting) }
+  claim has_same_work(old @open, @open)
 
   for reader, edit work in @open {
     if work.relies_on(:draft(id)) {
@@ -320,6 +335,12 @@ fn Engine.resume(edit self, editor: Editor) {
 }
 
 fn Engine.abort(edit self, editor: Editor) {
+  claim if fails { identical(self, old self) }
+  claim keeps_texts(old self, self, :act(editor, :abort))
+  claim keeps_drafts(old self, self, :act(editor, :abort))
+  claim keeps_invitations(old self, self, :act(editor, :abort))
+  claim keeps_requests(old self, self, :act(editor, :abort))
+
   if not @open.has(editor) { fail Refusal.not_open }
   work = @open.swap_remove(editor) else panic("it was just found")
   for word, draft in work.drafts {
@@ -347,6 +368,11 @@ fn Engine.commit(edit self, group: Set<Editor>) {
     @entries.get(word) == (old @entries).get(word)
       or any member in group { has_drafted(old @open, member, word) }
   }
+
+  claim keeps_texts(old self, self, :commit(group))
+  claim keeps_drafts(old self, self, :commit(group))
+  claim keeps_invitations(old self, self, :commit(group))
+  claim keeps_requests(old self, self, :commit(group))
 
   if not @is_ready(group) { fail Refusal.not_ready }
   closed = @open.filter((editor, _) => group.has(editor))
@@ -406,7 +432,7 @@ fn put_all(edit entries: Map<Headword, Entry>, finished: Map<Headword, Entry>) {
 
 fn Engine.report_commit(edit self, closed: Map<Editor, Transaction>) {
   claim identical(@entries, old @entries)
-  claim every editor, _ in @open { (old @open).has(editor) }
+  claim has_same_work(old @open, @open)
 
   members = Map.of_pairs(closed.map((editor, work) => (editor, work.summary())))
   @history.push(Commit { members })
@@ -418,6 +444,8 @@ fn Engine.report_commit(edit self, closed: Map<Editor, Transaction>) {
 
 // Sends back whoever relies on the entry that this draft has replaced, unless they've seen it.
 fn Engine.announce(edit self, id: DraftId, revision: Revision) {
+  claim has_same_work(old @open, @open)
+
   entry = Source.entry(id.word)
   for reader, edit work in @open {
     work.follow_commit(id, revision)
@@ -429,6 +457,8 @@ fn Engine.announce(edit self, id: DraftId, revision: Revision) {
 }
 
 fn Engine.send_back_rivals(edit self, group: Set<Editor>) {
+  claim has_same_work(old @open, @open)
+
   for word, members in @rivals(group) {
     for member in members {
       @open[member].is_waiting = false
