@@ -124,6 +124,10 @@ pub fn Engine.apply(edit self, change: Change) {
   // Only a draft's author can invite someone to it.
   claim keeps_invitations(old self, self, change)
 
+  // A reading is only dropped or brought up to date by its own editor's review, or by the commit of
+  // the very revision that they saw.
+  claim keeps_readings(old self, self, change)
+
   // An editor is only waiting to commit because they asked to.
   claim keeps_requests(old self, self, change)
 
@@ -285,7 +289,7 @@ fn Engine.withdraw(edit self, editor: Editor, word: Headword) {
 // A review may lead to edits, so those who are sent back have to ask to commit again.
 fn Engine.send_back_readers(edit self, id: DraftId, notice: Notice) {
   claim every _, work in @open { not (work.readings.has(:draft(id)) and work.is_waiting) }
-  claim has_same_work(old @open, @open)
+  claim has_same_work(old @open, @open) and has_same_readings(old @open, @open)
 
   for reader, edit work in @open {
     if work.relies_on(:draft(id)) {
@@ -339,6 +343,7 @@ fn Engine.abort(edit self, editor: Editor) {
   claim keeps_texts(old self, self, :act(editor, :abort))
   claim keeps_drafts(old self, self, :act(editor, :abort))
   claim keeps_invitations(old self, self, :act(editor, :abort))
+  claim keeps_readings(old self, self, :act(editor, :abort))
   claim keeps_requests(old self, self, :act(editor, :abort))
 
   if not @open.has(editor) { fail Refusal.not_open }
@@ -372,6 +377,7 @@ fn Engine.commit(edit self, group: Set<Editor>) {
   claim keeps_texts(old self, self, :commit(group))
   claim keeps_drafts(old self, self, :commit(group))
   claim keeps_invitations(old self, self, :commit(group))
+  claim keeps_readings(old self, self, :commit(group))
   claim keeps_requests(old self, self, :commit(group))
 
   if not @is_ready(group) { fail Refusal.not_ready }
@@ -431,20 +437,39 @@ fn put_all(edit entries: Map<Headword, Entry>, finished: Map<Headword, Entry>) {
 }
 
 fn Engine.report_commit(edit self, closed: Map<Editor, Transaction>) {
+  proved require every author, work in closed {
+    every word, draft in work.drafts {
+      @entries.get(word) is some(entry)
+        and entry.revision == draft.revision
+        and entry.author == author
+    }
+  }
+
   claim identical(@entries, old @entries)
-  claim has_same_work(old @open, @open)
+  claim has_same_work(old @open, @open) and readings_follow(old @open, @open, @entries)
 
   members = Map.of_pairs(closed.map((editor, work) => (editor, work.summary())))
   @history.push(Commit { members })
   for author, work in closed {
+    invariant readings_follow(old @open, @open, @entries)
+
     @inboxes.post(author, :committed(closed.keys().filter(member => member != author)))
-    for word, draft in work.drafts { @announce(draft.id(author, word), draft.revision) }
+    for word, draft in work.drafts {
+      invariant readings_follow(old @open, @open, @entries)
+
+      spec so_far = @open
+      @announce(draft.id(author, word), draft.revision)
+      proof readings_follow_twice(old @open, so_far, @open, @entries)
+    }
   }
 }
 
 // Sends back whoever relies on the entry that this draft has replaced, unless they've seen it.
 fn Engine.announce(edit self, id: DraftId, revision: Revision) {
-  claim has_same_work(old @open, @open)
+  proved require @entries.get(id.word) is some(entry)
+    and entry.revision == revision
+    and entry.author == id.author
+  claim has_same_work(old @open, @open) and readings_follow(old @open, @open, @entries)
 
   entry = Source.entry(id.word)
   for reader, edit work in @open {
@@ -457,7 +482,7 @@ fn Engine.announce(edit self, id: DraftId, revision: Revision) {
 }
 
 fn Engine.send_back_rivals(edit self, group: Set<Editor>) {
-  claim has_same_work(old @open, @open)
+  claim has_same_work(old @open, @open) and has_same_readings(old @open, @open)
 
   for word, members in @rivals(group) {
     for member in members {

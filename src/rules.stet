@@ -54,6 +54,108 @@ spec fn keeps_requests(before: Engine, after: Engine, change: Change) -> Bool {
   }
 }
 
+// A transaction begins with no readings, and keeps each as it is until it ends, but for the cases
+// in `may_change_reading`.
+spec fn keeps_readings(before: Engine, after: Engine, change: Change) -> Bool {
+  every editor: Editor {
+    match (before.open.get(editor), after.open.get(editor)) {
+      (some(was), some(now)) => every source: Source {
+        now.readings.get(source) == was.readings.get(source)
+          or may_change_reading(before, after, change, editor, source)
+      }
+      (some(_), none) => ends_transaction(change, editor)
+      (none, some(now)) => change == :act(editor, :begin) and now.readings.is_empty()
+      (none, none) => true
+    }
+  }
+}
+
+spec fn may_change_reading(
+  before: Engine,
+  after: Engine,
+  change: Change,
+  editor: Editor,
+  source: Source,
+) -> Bool {
+  was = before.open.get(editor) else return false
+  now = after.open.get(editor) else return false
+  match change {
+    // The editor starts to rely on it, and has yet to see it.
+    :act(actor, :consult(consulted)) => actor == editor
+      and consulted == source
+      and not was.readings.has(source)
+      and now.readings.get(source) == no_revision
+
+    // They have been shown this revision, or that the draft is gone.
+    :act(actor, :confirm(shown, revision)) => actor == editor
+      and shown == source
+      and (now.readings.get(source) == revision
+        or (not now.readings.has(source)
+          and revision == no_revision
+          and source is :draft(id)
+          and draft_of(before, id.author, id.word)?.first_revision != id.first_revision))
+
+    :commit(_) => follows_commit(was, now, source, after.entries)
+    else => false
+  }
+}
+
+// A reading of a draft becomes one of the finished entry, if that's the very revision that was
+// seen. Otherwise a commit can only add an entry that has yet to be seen.
+spec fn follows_commit(
+  was: Transaction,
+  now: Transaction,
+  source: Source,
+  entries: Map<Headword, Entry>,
+) -> Bool {
+  match source {
+    :draft(id) => entries.get(id.word) is some(entry)
+      and entry.author == id.author
+      and was.readings.get(source) == entry.revision
+      and not now.readings.has(source)
+      and now.readings.get(:entry(id.word)) == entry.revision
+    :entry(word) => (not was.readings.has(source) and now.readings.get(source) == no_revision)
+      or (entries.get(word) is some(entry)
+        and now.readings.get(source) == entry.revision
+        and any read_source, seen in was.readings {
+          read_source is :draft(id) and id.word == word and seen == entry.revision
+        })
+  }
+}
+
+spec fn has_same_readings(
+  before: Map<Editor, Transaction>,
+  after: Map<Editor, Transaction>,
+) -> Bool {
+  every editor, now in after {
+    before.get(editor) is some(was) and identical(now.readings, was.readings)
+  }
+}
+
+spec fn readings_follow(
+  before: Map<Editor, Transaction>,
+  after: Map<Editor, Transaction>,
+  entries: Map<Headword, Entry>,
+) -> Bool {
+  opaque
+  every editor, now in after {
+    before.get(editor) is some(was) and every source: Source {
+      now.readings.get(source) == was.readings.get(source)
+        or follows_commit(was, now, source, entries)
+    }
+  }
+}
+
+proof fn readings_follow_twice(
+  first: Map<Editor, Transaction>,
+  second: Map<Editor, Transaction>,
+  third: Map<Editor, Transaction>,
+  entries: Map<Headword, Entry>,
+) {
+  require readings_follow(first, second, entries), readings_follow(second, third, entries)
+  claim readings_follow(first, third, entries)
+}
+
 // The same transactions are open, with the same drafts, and nobody has started to wait.
 spec fn has_same_work(before: Map<Editor, Transaction>, after: Map<Editor, Transaction>) -> Bool {
   every editor: Editor {
