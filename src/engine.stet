@@ -1,5 +1,5 @@
 // The dictionary and its open transactions. It uses no ports, and only `apply` changes it.
-part rules
+part lemmas, rules
 
 import bytes { Bytes }
 import ./names { Editor, Headword }
@@ -18,8 +18,16 @@ pub type Engine {
   pub readonly inboxes: Inboxes = Inboxes.new(),
 }
   claim every _, work in @open {
-    every _, draft in work.drafts { draft.revision <= @last_revision }
+    every _, draft in work.drafts {
+      draft.revision <= @last_revision and draft.first_revision <= @last_revision
+    }
   }
+
+  // Whoever has read a draft is invited to it, and no later draft can be taken for one that's gone.
+  claim are_readers_invited(@open, @last_revision)
+
+  // Whoever has something to review has been sent back, so isn't waiting to commit.
+  claim are_waiters_current(@open, @entries)
 
 pub Engine is Bytes
 
@@ -265,7 +273,7 @@ fn Engine.write(edit self, editor: Editor, word: Headword, text: Str) {
     draft.text = text
     draft.revision = revision
     id = draft.id(editor, word)
-    @send_back_readers(id, :changed(id))
+    send_back_readers(edit @open, edit @inboxes, id, :changed(id))
   } else {
     @open[editor].drafts[word] = Draft { text, revision, first_revision: revision }
   }
@@ -283,18 +291,23 @@ fn Engine.withdraw(edit self, editor: Editor, word: Headword) {
   @check_editable(editor)
   draft = @open[editor].drafts.swap_remove(word) else fail Refusal.no_draft(word)
   id = draft.id(editor, word)
-  @send_back_readers(id, :withdrawn(id))
+  send_back_readers(edit @open, edit @inboxes, id, :withdrawn(id))
 }
 
 // A review may lead to edits, so those who are sent back have to ask to commit again.
-fn Engine.send_back_readers(edit self, id: DraftId, notice: Notice) {
-  claim every _, work in @open { not (work.readings.has(:draft(id)) and work.is_waiting) }
-  claim has_same_work(old @open, @open) and has_same_readings(old @open, @open)
+fn send_back_readers(
+  edit open: Map<Editor, Transaction>,
+  edit inboxes: Inboxes,
+  id: DraftId,
+  notice: Notice,
+) {
+  claim has_sent_back(open, id)
+  claim has_same_work(old open, open) and has_same_readings(old open, open)
 
-  for reader, edit work in @open {
+  for reader, edit work in open {
     if work.relies_on(:draft(id)) {
       work.is_waiting = false
-      @inboxes.post(reader, notice)
+      inboxes.post(reader, notice)
     }
   }
 }
@@ -348,9 +361,21 @@ fn Engine.abort(edit self, editor: Editor) {
 
   if not @open.has(editor) { fail Refusal.not_open }
   work = @open.swap_remove(editor) else panic("it was just found")
+  report_abort(edit @open, edit @inboxes, editor, work)
+}
+
+fn report_abort(
+  edit open: Map<Editor, Transaction>,
+  edit inboxes: Inboxes,
+  author: Editor,
+  work: Transaction,
+) {
+  claim every word, draft in work.drafts { has_sent_back(open, draft.id(author, word)) }
+  claim has_same_work(old open, open) and has_same_readings(old open, open)
+
   for word, draft in work.drafts {
-    id = draft.id(editor, word)
-    @send_back_readers(id, :withdrawn(id))
+    id = draft.id(author, word)
+    send_back_readers(edit open, edit inboxes, id, :withdrawn(id))
   }
 }
 
@@ -387,7 +412,21 @@ fn Engine.commit(edit self, group: Set<Editor>) {
 
   // The whole group leaves first, so that none of it is sent back by the rest's entries.
   @open.retain((editor, _) => not group.has(editor))
-  @report_commit(closed)
+  members = Map.of_pairs(closed.map((editor, work) => (editor, work.summary())))
+  @history.push(Commit { members })
+  spec others = @open
+  report_commit(edit @open, edit @inboxes, closed, proof_only(finished))
+  proof readings_follow_more_entries(others, @open, finished, @entries)
+  proof commit_keeps_readers_invited(old @open, others, @open, @entries, @last_revision)
+  proof commit_keeps_waiters_current(
+    old @open,
+    closed,
+    others,
+    @open,
+    old @entries,
+    finished,
+    @entries,
+  )
 }
 
 // Returns none if two of the transactions have drafted the same headword.
@@ -436,49 +475,86 @@ fn put_all(edit entries: Map<Headword, Entry>, finished: Map<Headword, Entry>) {
   for word, entry in finished { entries[word] = entry }
 }
 
-fn Engine.report_commit(edit self, closed: Map<Editor, Transaction>) {
+fn report_commit(
+  edit open: Map<Editor, Transaction>,
+  edit inboxes: Inboxes,
+  closed: Map<Editor, Transaction>,
+  finished: ProofOnly<Map<Headword, Entry>>,
+) {
   proved require every author, work in closed {
-    every word, draft in work.drafts {
-      @entries.get(word) is some(entry)
-        and entry.revision == draft.revision
-        and entry.author == author
-    }
+    every word, draft in work.drafts { is_entry(finished, draft.id(author, word), draft.revision) }
   }
 
-  claim identical(@entries, old @entries)
-  claim has_same_work(old @open, @open) and readings_follow(old @open, @open, @entries)
+  claim has_same_work(old open, open) and readings_follow(old open, open, finished)
+  claim every author, work in closed {
+    every word, draft in work.drafts { has_announced(open, draft.id(author, word), draft.revision) }
+  }
 
-  members = Map.of_pairs(closed.map((editor, work) => (editor, work.summary())))
-  @history.push(Commit { members })
   for author, work in closed {
-    invariant readings_follow(old @open, @open, @entries)
+    invariant readings_follow(old open, open, finished)
+    invariant every member, theirs in closed {
+      _rest.has(member) or every word, draft in theirs.drafts {
+        has_announced(open, draft.id(member, word), draft.revision)
+      }
+    }
 
-    @inboxes.post(author, :committed(closed.keys().filter(member => member != author)))
+    inboxes.post(author, :committed(closed.keys().filter(member => member != author)))
     for word, draft in work.drafts {
-      invariant readings_follow(old @open, @open, @entries)
+      invariant readings_follow(old open, open, finished)
 
-      spec so_far = @open
-      @announce(draft.id(author, word), draft.revision)
-      proof readings_follow_twice(old @open, so_far, @open, @entries)
+      spec so_far = open
+      announce(edit open, edit inboxes, draft.id(author, word), draft.revision, finished)
+      proof readings_follow_twice(old open, so_far, open, finished)
     }
   }
 }
 
 // Sends back whoever relies on the entry that this draft has replaced, unless they've seen it.
-fn Engine.announce(edit self, id: DraftId, revision: Revision) {
-  proved require @entries.get(id.word) is some(entry)
-    and entry.revision == revision
-    and entry.author == id.author
-  claim has_same_work(old @open, @open) and readings_follow(old @open, @open, @entries)
-
-  entry = Source.entry(id.word)
-  for reader, edit work in @open {
-    work.follow_commit(id, revision)
-    if work.relies_on(entry) and work.seen(entry) != revision {
-      work.is_waiting = false
-      @inboxes.post(reader, :replaced(id.word))
+fn announce(
+  edit open: Map<Editor, Transaction>,
+  edit inboxes: Inboxes,
+  id: DraftId,
+  revision: Revision,
+  finished: ProofOnly<Map<Headword, Entry>>,
+) {
+  proved require is_entry(finished, id, revision)
+  claim has_same_work(old open, open) and readings_follow(old open, open, finished)
+  claim has_announced(open, id, revision)
+  claim every other: DraftId {
+    every its_revision: Revision {
+      if is_entry(finished, other, its_revision) and has_announced(old open, other, its_revision) {
+        has_announced(open, other, its_revision)
+      }
     }
   }
+
+  for reader, edit work in open {
+    if follow(edit work, id, revision, finished) { inboxes.post(reader, :replaced(id.word)) }
+  }
+}
+
+// Returns true if it sends the editor back.
+fn follow(
+  edit work: Transaction,
+  id: DraftId,
+  revision: Revision,
+  finished: ProofOnly<Map<Headword, Entry>>,
+) -> Bool {
+  proved require is_entry(finished, id, revision)
+  claim has_followed(work, id, revision)
+  claim every other: DraftId {
+    every its_revision: Revision {
+      if is_entry(finished, other, its_revision) and has_followed(old work, other, its_revision) {
+        has_followed(work, other, its_revision)
+      }
+    }
+  }
+
+  entry = Source.entry(id.word)
+  work.follow_commit(id, revision)
+  if not work.relies_on(entry) or work.seen(entry) == revision { return false }
+  work.is_waiting = false
+  true
 }
 
 fn Engine.send_back_rivals(edit self, group: Set<Editor>) {

@@ -1,6 +1,53 @@
 part of engine
 
-// What one change may do to the open transactions. `apply` claims each of these of every change.
+// The rules that the engine's claims state, in terms of the stored data alone.
+
+// ## What's true of every state
+
+// Returns none if the draft is gone.
+spec fn live_draft(open: Map<Editor, Transaction>, id: DraftId) -> Draft? {
+  draft = try (try open.get(id.author)).drafts.get(id.word)
+  if draft.first_revision == id.first_revision { draft } else { none }
+}
+
+// The reader is invited to the draft, or it's gone and there's nothing to see.
+pub spec fn may_see(open: Map<Editor, Transaction>, reader: Editor, id: DraftId) -> Bool {
+  live_draft(open, id) is not some(draft) or draft.invited.has(reader)
+}
+
+spec fn are_readers_invited(open: Map<Editor, Transaction>, last_revision: Revision) -> Bool {
+  every reader, work in open {
+    every source, _ in work.readings {
+      source is not :draft(id) or (id.first_revision <= last_revision and may_see(open, reader, id))
+    }
+  }
+}
+
+spec fn are_waiters_current(open: Map<Editor, Transaction>, entries: Map<Headword, Entry>) -> Bool {
+  every _, work in open {
+    not work.is_waiting or (has_seen_drafts(open, work) and has_seen_entries(entries, work))
+  }
+}
+
+// The editor has seen each draft that they've read as it now is.
+spec fn has_seen_drafts(open: Map<Editor, Transaction>, work: Transaction) -> Bool {
+  every source, seen in work.readings {
+    source is not :draft(id) or live_draft(open, id)?.revision == seen
+  }
+}
+
+// The same, of each finished entry that they've read or would replace.
+spec fn has_seen_entries(entries: Map<Headword, Entry>, work: Transaction) -> Bool {
+  (every source, seen in work.readings {
+    source is not :entry(word) or (entries.get(word)?.revision else no_revision) == seen
+  })
+    and every word, _ in work.drafts {
+      (entries.get(word)?.revision else no_revision)
+        == (work.readings.get(:entry(word)) else no_revision)
+    }
+}
+
+// ## What one change may do
 
 spec fn draft_of(state: Engine, author: Editor, word: Headword) -> Draft? {
   (try state.open.get(author)).drafts.get(word)
@@ -114,56 +161,10 @@ spec fn follows_commit(
       and was.readings.get(source) == entry.revision
       and not now.readings.has(source)
       and now.readings.get(:entry(id.word)) == entry.revision
-    :entry(word) => (not was.readings.has(source) and now.readings.get(source) == no_revision)
-      or (entries.get(word) is some(entry)
-        and now.readings.get(source) == entry.revision
-        and any read_source, seen in was.readings {
+    :entry(word) => entries.get(word) is some(entry)
+      and ((not was.readings.has(source) and now.readings.get(source) == no_revision)
+        or (now.readings.get(source) == entry.revision and any read_source, seen in was.readings {
           read_source is :draft(id) and id.word == word and seen == entry.revision
-        })
-  }
-}
-
-spec fn has_same_readings(
-  before: Map<Editor, Transaction>,
-  after: Map<Editor, Transaction>,
-) -> Bool {
-  every editor, now in after {
-    before.get(editor) is some(was) and identical(now.readings, was.readings)
-  }
-}
-
-spec fn readings_follow(
-  before: Map<Editor, Transaction>,
-  after: Map<Editor, Transaction>,
-  entries: Map<Headword, Entry>,
-) -> Bool {
-  opaque
-  every editor, now in after {
-    before.get(editor) is some(was) and every source: Source {
-      now.readings.get(source) == was.readings.get(source)
-        or follows_commit(was, now, source, entries)
-    }
-  }
-}
-
-proof fn readings_follow_twice(
-  first: Map<Editor, Transaction>,
-  second: Map<Editor, Transaction>,
-  third: Map<Editor, Transaction>,
-  entries: Map<Headword, Entry>,
-) {
-  require readings_follow(first, second, entries), readings_follow(second, third, entries)
-  claim readings_follow(first, third, entries)
-}
-
-// The same transactions are open, with the same drafts, and nobody has started to wait.
-spec fn has_same_work(before: Map<Editor, Transaction>, after: Map<Editor, Transaction>) -> Bool {
-  every editor: Editor {
-    match (before.get(editor), after.get(editor)) {
-      (some(was), some(now)) =>
-        identical(now.drafts, was.drafts) and (was.is_waiting or not now.is_waiting)
-      (none, none) => true
-      else => false
-    }
+        }))
   }
 }

@@ -1,0 +1,173 @@
+part of engine
+
+// What the engine's helpers do, and the lemmas that get from there to its rules.
+
+spec fn has_same_readings(
+  before: Map<Editor, Transaction>,
+  after: Map<Editor, Transaction>,
+) -> Bool {
+  every editor, now in after {
+    before.get(editor) is some(was) and identical(now.readings, was.readings)
+  }
+}
+
+spec fn readings_follow(
+  before: Map<Editor, Transaction>,
+  after: Map<Editor, Transaction>,
+  entries: Map<Headword, Entry>,
+) -> Bool {
+  opaque
+  every editor, now in after {
+    before.get(editor) is some(was) and every source: Source {
+      now.readings.get(source) == was.readings.get(source)
+        or follows_commit(was, now, source, entries)
+    }
+  }
+}
+
+proof fn readings_follow_twice(
+  first: Map<Editor, Transaction>,
+  second: Map<Editor, Transaction>,
+  third: Map<Editor, Transaction>,
+  entries: Map<Headword, Entry>,
+) {
+  require readings_follow(first, second, entries), readings_follow(second, third, entries)
+  claim readings_follow(first, third, entries)
+}
+
+// The same transactions are open, with the same drafts, and nobody has started to wait.
+spec fn has_same_work(before: Map<Editor, Transaction>, after: Map<Editor, Transaction>) -> Bool {
+  every editor: Editor {
+    match (before.get(editor), after.get(editor)) {
+      (some(was), some(now)) =>
+        identical(now.drafts, was.drafts) and (was.is_waiting or not now.is_waiting)
+      (none, none) => true
+      else => false
+    }
+  }
+}
+
+// Nobody who is waiting has read this draft.
+spec fn has_sent_back(open: Map<Editor, Transaction>, id: DraftId) -> Bool {
+  every _, work in open { not (work.is_waiting and work.readings.has(:draft(id))) }
+}
+
+// This revision of the draft is the finished entry.
+spec fn is_entry(entries: Map<Headword, Entry>, id: DraftId, revision: Revision) -> Bool {
+  entries.get(id.word) is some(entry) and entry.revision == revision and entry.author == id.author
+}
+
+// The editor has no reading of the committed revision as a draft. If they're waiting, and rely on
+// the entry, they've seen that revision.
+spec fn has_followed(work: Transaction, id: DraftId, revision: Revision) -> Bool {
+  opaque
+  work.readings.get(:draft(id)) != revision
+    and (not work.is_waiting
+      or (work.readings.get(:entry(id.word)) else no_revision) == revision
+      or not (work.readings.has(:entry(id.word)) or work.drafts.has(id.word)))
+}
+
+spec fn has_announced(open: Map<Editor, Transaction>, id: DraftId, revision: Revision) -> Bool {
+  every _, work in open { has_followed(work, id, revision) }
+}
+
+// `others` is what's left of `before` once a group has gone.
+spec fn is_part_of(others: Map<Editor, Transaction>, before: Map<Editor, Transaction>) -> Bool {
+  every editor, work in others { before.get(editor) is some(was) and identical(work, was) }
+}
+
+proof fn commit_keeps_readers_invited(
+  before: Map<Editor, Transaction>,
+  others: Map<Editor, Transaction>,
+  after: Map<Editor, Transaction>,
+  entries: Map<Headword, Entry>,
+  last_revision: Revision,
+) {
+  require are_readers_invited(before, last_revision), is_part_of(others, before)
+  require has_same_work(others, after), readings_follow(others, after, entries)
+  claim are_readers_invited(after, last_revision)
+}
+
+proof fn commit_keeps_waiters_current(
+  before: Map<Editor, Transaction>,
+  closed: Map<Editor, Transaction>,
+  others: Map<Editor, Transaction>,
+  after: Map<Editor, Transaction>,
+  old_entries: Map<Headword, Entry>,
+  finished: Map<Headword, Entry>,
+  entries: Map<Headword, Entry>,
+) {
+  require are_waiters_current(before, old_entries), is_part_of(others, before)
+  require every editor, work in before {
+    others.has(editor) or (closed.get(editor) is some(theirs) and identical(theirs, work))
+  }
+
+  require has_same_work(others, after), readings_follow(others, after, finished)
+  require every author, work in closed {
+    every word, draft in work.drafts {
+      is_entry(finished, draft.id(author, word), draft.revision)
+        and has_announced(after, draft.id(author, word), draft.revision)
+    }
+  }
+
+  require every word, entry in finished { has_drafted(closed, entry.author, word) }
+  require every word: Headword {
+    entries.get(word) == if finished.has(word) { finished.get(word) } else { old_entries.get(word) }
+  }
+
+  claim are_waiters_current(after, entries)
+
+  prove every editor, now in after {
+    if now.is_waiting {
+      has_seen_drafts(after, now) and has_seen_entries(entries, now)
+    }
+  } by {
+    spec was = others[editor]
+    prove has_seen_drafts(before, was) and has_seen_entries(old_entries, was)
+    prove every source: Source {
+      now.readings.get(source) == was.readings.get(source)
+        or follows_commit(was, now, source, finished)
+    }
+
+    // A draft that they still have a reading of wasn't committed.
+    prove every id: DraftId {
+      if now.readings.has(:draft(id)) {
+        live_draft(after, id)?.revision == now.readings[:draft(id)]
+      }
+    } by {
+      spec seen = now.readings[:draft(id)]
+      prove was.readings.get(:draft(id)) == seen
+      prove live_draft(before, id)?.revision == seen
+      if not others.has(id.author) {
+        spec draft = closed[id.author].drafts[id.word]
+        prove draft.id(id.author, id.word) == id and draft.revision == seen
+        prove has_followed(now, id, seen)
+      }
+    }
+
+    // An entry that they rely on either hasn't changed, or was announced to them.
+    prove every word: Headword {
+      if now.readings.has(:entry(word)) or now.drafts.has(word) {
+        (entries.get(word)?.revision else no_revision)
+          == (now.readings.get(:entry(word)) else no_revision)
+      }
+    } by {
+      if finished.has(word) {
+        spec author = finished[word].author
+        spec draft = closed[author].drafts[word]
+        prove has_followed(now, draft.id(author, word), draft.revision)
+      }
+    }
+  }
+}
+
+proof fn readings_follow_more_entries(
+  before: Map<Editor, Transaction>,
+  after: Map<Editor, Transaction>,
+  finished: Map<Headword, Entry>,
+  entries: Map<Headword, Entry>,
+) {
+  require readings_follow(before, after, finished)
+  require every word, entry in finished { entries.get(word) == entry }
+  claim readings_follow(before, after, entries)
+}
