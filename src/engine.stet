@@ -136,6 +136,10 @@ pub fn Engine.apply(edit self, change: Change) {
   // the very revision that they saw.
   claim keeps_readings(old self, self, change)
 
+  // The readers of a draft that's changed or withdrawn get a notice, which only their own receipt
+  // removes.
+  claim tells_readers(old self, self, change) and keeps_notices(old self, self, change)
+
   // An editor is only waiting to commit because they asked to.
   claim keeps_requests(old self, self, change)
 
@@ -301,7 +305,8 @@ fn send_back_readers(
   id: DraftId,
   notice: Notice,
 ) {
-  claim has_sent_back(open, id)
+  claim has_sent_back(open, id) and has_told(open, inboxes, id, notice)
+  claim inboxes.has_all_of(old inboxes)
   claim has_same_work(old open, open) and has_same_readings(old open, open)
 
   for reader, edit work in open {
@@ -358,6 +363,8 @@ fn Engine.abort(edit self, editor: Editor) {
   claim keeps_invitations(old self, self, :act(editor, :abort))
   claim keeps_readings(old self, self, :act(editor, :abort))
   claim keeps_requests(old self, self, :act(editor, :abort))
+  claim tells_readers(old self, self, :act(editor, :abort))
+  claim @inboxes.has_all_of(old @inboxes)
 
   if not @open.has(editor) { fail Refusal.not_open }
   work = @open.swap_remove(editor) else panic("it was just found")
@@ -371,6 +378,11 @@ fn report_abort(
   work: Transaction,
 ) {
   claim every word, draft in work.drafts { has_sent_back(open, draft.id(author, word)) }
+  claim every word, draft in work.drafts {
+    has_told(open, inboxes, draft.id(author, word), :withdrawn(draft.id(author, word)))
+  }
+
+  claim inboxes.has_all_of(old inboxes)
   claim has_same_work(old open, open) and has_same_readings(old open, open)
 
   for word, draft in work.drafts {
@@ -404,6 +416,7 @@ fn Engine.commit(edit self, group: Set<Editor>) {
   claim keeps_invitations(old self, self, :commit(group))
   claim keeps_readings(old self, self, :commit(group))
   claim keeps_requests(old self, self, :commit(group))
+  claim @inboxes.has_all_of(old @inboxes)
 
   if not @is_ready(group) { fail Refusal.not_ready }
   closed = @open.filter((editor, _) => group.has(editor))
@@ -485,6 +498,7 @@ fn report_commit(
     every word, draft in work.drafts { is_entry(finished, draft.id(author, word), draft.revision) }
   }
 
+  claim inboxes.has_all_of(old inboxes)
   claim has_same_work(old open, open) and readings_follow(old open, open, finished)
   claim every author, work in closed {
     every word, draft in work.drafts { has_announced(open, draft.id(author, word), draft.revision) }
@@ -518,6 +532,7 @@ fn announce(
   finished: ProofOnly<Map<Headword, Entry>>,
 ) {
   proved require is_entry(finished, id, revision)
+  claim inboxes.has_all_of(old inboxes)
   claim has_same_work(old open, open) and readings_follow(old open, open, finished)
   claim has_announced(open, id, revision)
   claim every other: DraftId {
@@ -559,6 +574,7 @@ fn follow(
 
 fn Engine.send_back_rivals(edit self, group: Set<Editor>) {
   claim has_same_work(old @open, @open) and has_same_readings(old @open, @open)
+  claim @inboxes.has_all_of(old @inboxes)
 
   for word, members in @rivals(group) {
     for member in members {

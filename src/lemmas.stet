@@ -52,6 +52,17 @@ spec fn has_sent_back(open: Map<Editor, Transaction>, id: DraftId) -> Bool {
   every _, work in open { not (work.is_waiting and work.readings.has(:draft(id))) }
 }
 
+spec fn has_told(
+  open: Map<Editor, Transaction>,
+  inboxes: Inboxes,
+  id: DraftId,
+  notice: Notice,
+) -> Bool {
+  every reader, work in open {
+    not work.readings.has(:draft(id)) or inboxes.holds(reader, notice)
+  }
+}
+
 // This revision of the draft is the finished entry.
 spec fn is_entry(entries: Map<Headword, Entry>, id: DraftId, revision: Revision) -> Bool {
   entries.get(id.word) is some(entry) and entry.revision == revision and entry.author == id.author

@@ -21,8 +21,20 @@ pub Inboxes is Bytes
 
 pub fn Inboxes.new() -> Inboxes { Inboxes {} }
 
+pub spec fn Inboxes.holds(self, editor: Editor, notice: Notice) -> Bool {
+  @by_editor.get(editor) is some(inbox) and inbox.has(notice)
+}
+
+pub spec fn Inboxes.has_all_of(self, earlier: Inboxes) -> Bool {
+  every editor: Editor {
+    every notice: Notice { @holds(editor, notice) or not earlier.holds(editor, notice) }
+  }
+}
+
 // A repeat takes the earlier notice's place, so many edits to a draft are told as one.
 pub fn Inboxes.post(edit self, editor: Editor, notice: Notice) {
+  claim @holds(editor, notice) and @has_all_of(old self)
+
   @last_number += 1
   @by_editor.get_or_insert(editor, Map())[notice] = @last_number
 }
@@ -35,6 +47,12 @@ pub fn Inboxes.after(self, editor: Editor, number: Int) -> List<Notice> {
 }
 
 pub fn Inboxes.clear_through(edit self, editor: Editor, number: Int) {
+  claim every other: Editor {
+    every notice: Notice {
+      other == editor or @holds(other, notice) == (old self).holds(other, notice)
+    }
+  }
+
   edit inbox = @by_editor.get(editor) else return
   inbox.retain((_, posted) => posted > number)
   if inbox.is_empty() { @by_editor.swap_remove(editor) }

@@ -92,6 +92,31 @@ spec fn keeps_invitations(before: Engine, after: Engine, change: Change) -> Bool
   }
 }
 
+// When a draft is changed or withdrawn, each of its readers has a notice that says so.
+spec fn tells_readers(before: Engine, after: Engine, change: Change) -> Bool {
+  change is :commit(_) or every reader, work in after.open {
+    every source, _ in work.readings {
+      if source is :draft(id) and live_draft(before.open, id) is some(was) {
+        match live_draft(after.open, id) {
+          some(now) => now.revision == was.revision or after.inboxes.holds(reader, :changed(id))
+          none => after.inboxes.holds(reader, :withdrawn(id))
+        }
+      }
+    }
+  }
+}
+
+// A notice is kept until its own editor has heard it.
+spec fn keeps_notices(before: Engine, after: Engine, change: Change) -> Bool {
+  every editor: Editor {
+    every notice: Notice {
+      after.inboxes.holds(editor, notice)
+        or not before.inboxes.holds(editor, notice)
+        or (change is :act(actor, :hear(_)) and actor == editor)
+    }
+  }
+}
+
 // An editor is only waiting to commit because they asked to.
 spec fn keeps_requests(before: Engine, after: Engine, change: Change) -> Bool {
   every editor, work in after.open {
