@@ -45,7 +45,8 @@
 - A reader can't drop a dependency, except by aborting. Nothing times out.
 - While waiting to commit, an editor can share, reread, resume or abort, but can't write, withdraw or
   read anything new.
-- If one commit frees two groups that have drafted the same headword, either may go first.
+- If one commit frees two groups, either may go first. The other is sent back if that replaces an
+  entry that it has read or drafted.
 - Revisions are numbered across the whole store, in the order that they were written. So a finished
   entry can be replaced by one with a lower number.
 - A finished entry can be replaced, but not deleted.

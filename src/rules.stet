@@ -10,6 +10,18 @@ spec fn live_draft(open: Map<Editor, Transaction>, id: DraftId) -> Draft? {
   if draft.first_revision == id.first_revision { draft } else { none }
 }
 
+// The reader has read one of the author's drafts, which is still there.
+pub spec fn depends_on(state: Engine, reader: Editor, author: Editor) -> Bool {
+  opaque
+  state.open.get(reader) is some(work) and any source, _ in work.readings {
+    source is :draft(id) and id.author == author and live_draft(state.open, id) is not none
+  }
+}
+
+pub spec fn is_waiting(state: Engine, editor: Editor) -> Bool {
+  state.open.get(editor) is some(work) and work.is_waiting
+}
+
 // The reader is invited to the draft, or it's gone and there's nothing to see.
 pub spec fn may_see(open: Map<Editor, Transaction>, reader: Editor, id: DraftId) -> Bool {
   live_draft(open, id) is not some(draft) or draft.invited.has(reader)

@@ -120,9 +120,10 @@ fn Turn.commit(edit self, edit workspace: Workspace, editor: Editor) {
 // Commits every group that can, and returns them. Only asking to commit makes a group ready, so
 // this follows each such request, in the same turn.
 fn settle(edit workspace: Workspace) -> List<Set<Editor>> {
+  claim if succeeds { groups.is_settled(workspace.state) }
+
   var committed = List<Set<Editor>>()
-  for group in groups.candidates(workspace.state) {
-    if not workspace.state.is_ready(group) { continue }
+  while groups.next_free(workspace.state) is some(group) {
     if workspace.state.rivals(group).is_empty() {
       workspace.apply(:commit(group))
       committed.push(group)

@@ -33,3 +33,14 @@ awk 'BEGIN {
 expect "editors who waited" "$(grep -c ': waiting for ' out)" 999
 echo history | "$PROGRAM" circle > out
 expect "editors in the one commit" "$(grep -c '^commit 1: ' out)" 1000
+
+# A chain of 1,000 editors, whom the last one's commit frees one after another.
+awk 'BEGIN {
+  n = 1000
+  for (i = 0; i < n; i++) print "e" i ": begin\ne" i ": write w" i " = text"
+  for (i = 1; i < n; i++) print "e" i ": share w" i " @e" i - 1 "\ne" i - 1 ": read w" i " @e" i
+  for (i = 0; i < n; i++) print "e" i ": commit"
+}' | "$PROGRAM" chain > out
+expect "editors who waited for the last" "$(grep -c ': waiting for .*e999$' out)" 999
+expect "editors who were freed" "$(grep -c '^e999: that let e[0-9]* commit$' out)" 999
+expect "last reply" "$(tail -n 1 out)" "e999: that let e0 commit"
