@@ -62,7 +62,7 @@ pub type Refusal =
 // The rules for committing, in terms of the stored data alone. The member has asked to commit. Each
 // draft that they rely on is still there, at the revision that they saw, and commits with them.
 // Each finished entry that they've read or would replace is at the revision that they saw.
-spec fn may_commit(state: Engine, member: Editor, group: Set<Editor>) -> Bool {
+pub spec fn may_commit(state: Engine, member: Editor, group: Set<Editor>) -> Bool {
   work = state.open.get(member) else return false
   work.is_waiting
     and (every source, seen in work.readings {
@@ -96,13 +96,19 @@ spec fn has_drafted(open: Map<Editor, Transaction>, editor: Editor, word: Headwo
   open.get(editor) is some(work) and work.drafts.has(word)
 }
 
-spec fn has_no_rivals(open: Map<Editor, Transaction>, group: Set<Editor>) -> Bool {
+pub spec fn has_no_rivals(open: Map<Editor, Transaction>, group: Set<Editor>) -> Bool {
   every one, work in open {
     every word, _ in work.drafts {
       every other in group {
         not group.has(one) or other == one or not has_drafted(open, other, word)
       }
     }
+  }
+}
+
+spec fn is_rival(state: Engine, group: Set<Editor>, editor: Editor) -> Bool {
+  group.has(editor) and state.open.get(editor) is some(work) and any word, _ in work.drafts {
+    any other in group { other != editor and has_drafted(state.open, other, word) }
   }
 }
 
@@ -121,6 +127,19 @@ pub fn Engine.apply(edit self, change: Change) {
     every member in group {
       may_commit(old self, member, group) and has_committed(old self, self, member)
     }
+  }
+
+  // A group that keeps to them is never refused, unless it has two drafts of one headword.
+  claim if change is :commit(group)
+      and (every member in group { may_commit(old self, member, group) })
+      and has_no_rivals(old @open, group) {
+    succeeds
+  }
+
+  // A group that has two is broken up, by sending back at least one of its members.
+  claim if change is :send_back_rivals(group) {
+    succeeds
+      and (has_no_rivals(old @open, group) or any member in group { not is_waiting(self, member) })
   }
 
   // A draft's text changes only when its author writes it, and then it has a new revision.
@@ -243,13 +262,72 @@ fn Engine.is_member_ready(self, member: Editor, group: Set<Editor>) -> Bool {
 
 // The headwords that several members have drafted, and those members.
 pub fn Engine.rivals(self, group: Set<Editor>) -> Map<Headword, List<Editor>> {
-  var authors = Map<Headword, List<Editor>>()
-  for member in group {
-    work = @open.get(member) else continue
-    for word, _ in work.drafts { authors.get_or_insert(word, []).push(member) }
+  claim result.is_empty() == has_no_rivals(@open, group)
+  claim every word, members in result {
+    members.size > 1
+      and members[0] != members[1]
+      and every member in members { group.has(member) and has_drafted(@open, member, word) }
   }
 
+  var authors = authors_by_word(@open, group)
+  spec all = authors
   authors.retain((_, members) => members.size > 1)
+  prove every word, members in authors {
+    members[0] != members[1]
+      and has_drafted(@open, members[0], word)
+      and has_drafted(@open, members[1], word)
+      and group.has(members[0])
+      and group.has(members[1])
+  }
+
+  prove if authors.is_empty() {
+    every _, members in all { members.size <= 1 }
+  }
+
+  authors
+}
+
+fn authors_by_word(
+  open: Map<Editor, Transaction>,
+  group: Set<Editor>,
+) -> Map<Headword, List<Editor>> {
+  claim every word: Headword {
+    every editor: Editor {
+      is_among(result, word, editor) == (group.has(editor) and has_drafted(open, editor, word))
+    }
+  }
+
+  claim every _, members in result { members.size < 2 or members[0] != members[1] }
+
+  var authors = Map<Headword, List<Editor>>()
+  for member in group {
+    invariant every word: Headword {
+      every editor: Editor {
+        is_among(authors, word, editor)
+          == (group.has(editor) and not _rest.has(editor) and has_drafted(open, editor, word))
+      }
+    }
+
+    invariant every _, members in authors { members.size < 2 or members[0] != members[1] }
+
+    work = open.get(member) else continue
+    spec earlier = authors
+    for word, _ in work.drafts {
+      invariant every other: Headword {
+        every editor: Editor {
+          is_among(authors, other, editor)
+            == (is_among(earlier, other, editor)
+              or (editor == member and work.drafts.has(other) and not _rest.has(other)))
+        }
+      }
+
+      invariant every _, members in authors { members.size < 2 or members[0] != members[1] }
+
+      prove not is_among(authors, word, member)
+      authors.get_or_insert(word, []).push(member)
+    }
+  }
+
   authors
 }
 
@@ -575,11 +653,39 @@ fn follow(
 fn Engine.send_back_rivals(edit self, group: Set<Editor>) {
   claim has_same_work(old @open, @open) and has_same_readings(old @open, @open)
   claim @inboxes.has_all_of(old @inboxes)
+  claim has_no_rivals(old @open, group) or any member in group { not is_waiting(self, member) }
 
-  for word, members in @rivals(group) {
-    for member in members {
+  // Nobody is sent back but a member who has drafted the same headword as another.
+  claim every editor: Editor {
+    is_waiting(self, editor) == is_waiting(old self, editor) or is_rival(old self, group, editor)
+  }
+
+  rivals = @rivals(group)
+  for word, members in rivals {
+    invariant has_same_work(old @open, @open) and has_same_readings(old @open, @open)
+    invariant every done, theirs in rivals {
+      _rest.has(done) or every member in theirs { not is_waiting(self, member) }
+    }
+
+    invariant every editor: Editor {
+      is_waiting(self, editor) == is_waiting(old self, editor) or is_rival(old self, group, editor)
+    }
+
+    spec earlier = self
+    for at, member in members {
+      invariant has_same_work(old @open, @open) and has_same_readings(old @open, @open)
+      invariant every editor: Editor {
+        is_waiting(self, editor) == (is_waiting(earlier, editor) and not members[..at].has(editor))
+      }
+
       @open[member].is_waiting = false
       @inboxes.post(member, :rivaled(word, members.filter(other => other != member)))
     }
+  }
+
+  proof sending_back_keeps_waiters_current(old @open, @open, @entries)
+  prove if not rivals.is_empty() {
+    group.has(rivals.entry_list()[0].value[0])
+      and not is_waiting(self, rivals.entry_list()[0].value[0])
   }
 }

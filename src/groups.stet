@@ -30,6 +30,18 @@ pub spec fn is_settled(state: Engine) -> Bool {
   every group: Set<Editor> { group.is_empty() or not is_free(state, group) }
 }
 
+// Nothing but a dependency holds up an editor who is waiting.
+pub proof fn free_group_may_commit(state: Engine, group: Set<Editor>) {
+  require is_free(state, group)
+  claim every member in group { engine.may_commit(state, member, group) }
+
+  prove every member in group {
+    every source, _ in state.open[member].readings {
+      source is not :draft(id) or depends_on(state, member, id.author)
+    }
+  }
+}
+
 fn dependencies_of(state: Engine, editor: Editor) -> List<Editor> {
   claim every author: Editor { result.has(author) == depends_on(state, editor, author) }
 

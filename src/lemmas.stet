@@ -182,3 +182,19 @@ proof fn readings_follow_more_entries(
   require every word, entry in finished { entries.get(word) == entry }
   claim readings_follow(before, after, entries)
 }
+
+spec fn is_among(authors: Map<Headword, List<Editor>>, word: Headword, editor: Editor) -> Bool {
+  authors.get(word) is some(members) and members.has(editor)
+}
+
+proof fn sending_back_keeps_waiters_current(
+  before: Map<Editor, Transaction>,
+  after: Map<Editor, Transaction>,
+  entries: Map<Headword, Entry>,
+) {
+  require are_waiters_current(before, entries)
+  require has_same_work(before, after), has_same_readings(before, after)
+  claim are_waiters_current(after, entries)
+
+  prove every id: DraftId { identical(live_draft(after, id), live_draft(before, id)) }
+}

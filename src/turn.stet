@@ -1,5 +1,5 @@
 // Carries out commands, and gathers their replies. It uses no ports.
-import ./engine { Change, Engine, Refusal }
+import ./engine { Change, Engine, Refusal, is_waiting }
 import ./groups
 import ./names { Editor }
 import ./script { Command, Request }
@@ -120,19 +120,36 @@ fn Turn.commit(edit self, edit workspace: Workspace, editor: Editor) {
 // Commits every group that can, and returns them. Only asking to commit makes a group ready, so
 // this follows each such request, in the same turn.
 fn settle(edit workspace: Workspace) -> List<Set<Editor>> {
-  claim if succeeds { groups.is_settled(workspace.state) }
+  claim succeeds and groups.is_settled(workspace.state)
 
   var committed = List<Set<Editor>>()
   while groups.next_free(workspace.state) is some(group) {
-    if workspace.state.rivals(group).is_empty() {
-      workspace.apply(:commit(group))
-      committed.push(group)
-    } else {
-      workspace.apply(:send_back_rivals(group))
-    }
+    if settle_group(edit workspace, group) { committed.push(group) }
   }
 
   committed
+}
+
+// Returns true if the group commits.
+fn settle_group(edit workspace: Workspace, group: Set<Editor>) -> Bool {
+  proved require not group.is_empty() and groups.is_free(workspace.state, group)
+
+  // It commits, unless it has two drafts of one headword.
+  claim succeeds and result == engine.has_no_rivals(old workspace.state.open, group)
+  claim if succeeds and result {
+    every member in group { not workspace.state.open.has(member) }
+  }
+
+  // Either way fewer editors are waiting, so settling comes to an end.
+  claim any member in group { not is_waiting(workspace.state, member) }
+  claim every editor: Editor {
+    is_waiting(old workspace.state, editor) or not is_waiting(workspace.state, editor)
+  }
+
+  proof groups.free_group_may_commit(workspace.state, group)
+  can_commit = workspace.state.rivals(group).is_empty()
+  workspace.apply(if can_commit { :commit(group) } else { :send_back_rivals(group) })
+  can_commit
 }
 
 fn Turn.consult(edit self, edit workspace: Workspace, editor: Editor, source: Source) {
