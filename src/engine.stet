@@ -162,6 +162,9 @@ pub fn Engine.apply(edit self, change: Change) {
   // An editor is only waiting to commit because they asked to.
   claim keeps_requests(old self, self, change)
 
+  // While they go on waiting, only a commit changes what they've read.
+  claim keeps_waiters(old self, self, change)
+
   match change {
     :act(editor, action) => match action {
       :begin => @begin(editor)
@@ -441,6 +444,7 @@ fn Engine.abort(edit self, editor: Editor) {
   claim keeps_invitations(old self, self, :act(editor, :abort))
   claim keeps_readings(old self, self, :act(editor, :abort))
   claim keeps_requests(old self, self, :act(editor, :abort))
+  claim keeps_waiters(old self, self, :act(editor, :abort))
   claim tells_readers(old self, self, :act(editor, :abort))
   claim @inboxes.has_all_of(old @inboxes)
 

@@ -42,6 +42,28 @@ pub proof fn free_group_may_commit(state: Engine, group: Set<Editor>) {
   }
 }
 
+// Only a request to commit, or a commit, can free a group.
+pub proof fn stays_settled(before: Engine, after: Engine, change: engine.Change) {
+  require engine.keeps_waiters(before, after, change)
+  claim if is_settled(before) and change is not :commit(_) | :act(_, :ask_to_commit) {
+    is_settled(after)
+  }
+
+  if change is not :commit(_) | :act(_, :ask_to_commit) {
+    prove every reader: Editor {
+      every author: Editor {
+        if is_waiting(after, reader) and depends_on(before, reader, author) {
+          depends_on(after, reader, author)
+        }
+      }
+    }
+
+    prove every group: Set<Editor> {
+      if is_free(after, group) { is_free(before, group) }
+    }
+  }
+}
+
 fn dependencies_of(state: Engine, editor: Editor) -> List<Editor> {
   claim every author: Editor { result.has(author) == depends_on(state, editor, author) }
 

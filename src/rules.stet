@@ -138,6 +138,16 @@ spec fn keeps_requests(before: Engine, after: Engine, change: Change) -> Bool {
   }
 }
 
+// While an editor goes on waiting, only a commit changes what they've read.
+pub spec fn keeps_waiters(before: Engine, after: Engine, change: Change) -> Bool {
+  change is :commit(_) | :act(_, :ask_to_commit) or every editor, now in after.open {
+    not now.is_waiting
+      or (before.open.get(editor) is some(was)
+        and was.is_waiting
+        and identical(now.readings, was.readings))
+  }
+}
+
 // A transaction begins with no readings, and keeps each as it is until it ends, but for the cases
 // in `may_change_reading`.
 spec fn keeps_readings(before: Engine, after: Engine, change: Change) -> Bool {

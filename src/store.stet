@@ -4,6 +4,7 @@ import bytes { Bytes }
 import io
 import ./engine { Change, Engine }
 import ./frames
+import ./groups
 
 const signature = "pirwa journal 1\n"
 
@@ -23,7 +24,13 @@ pub type Workspace { pub readonly state: Engine = Engine.new(), unsaved: List<Ch
 pub fn Workspace.new() -> Workspace { Workspace {} }
 
 pub fn Workspace.apply(edit self, change: Change) {
+  claim if fails { identical(self, old self) }
+  claim if groups.is_settled(old @state) and change is not :commit(_) | :act(_, :ask_to_commit) {
+    groups.is_settled(@state)
+  }
+
   @state.apply(change)
+  proof groups.stays_settled(old @state, @state, change)
   @unsaved.push(change)
 }
 

@@ -19,6 +19,13 @@ pub type Turn {
   has_shown_source: Bool = false,
   told: Map<Editor, Int> = Map(),  // the number of the last notice in the output, for each editor
 }
+  claim are_receipts(@receipts)
+
+spec fn are_receipts(changes: [Change]) -> Bool {
+  every change in changes { change is :act(_, :confirm(_, _) | :hear(_)) }
+}
+
+pub proof fn a_new_store_is_settled() { claim groups.is_settled(Engine.new()) }
 
 pub fn Turn.new() -> Turn { Turn {} }
 
@@ -30,6 +37,11 @@ pub fn Turn.run(
   printed: [Change],
   edit commands: Deque<Command>,
 ) {
+  // Nobody is left waiting, unless they depend on someone who hasn't asked to commit.
+  claim if groups.is_settled(old workspace.state) and are_receipts(printed) {
+    groups.is_settled(workspace.state)
+  }
+
   for receipt in printed {
     workspace.apply(receipt) catch _ { panic("receipts aren't refused") }
   }
@@ -50,6 +62,8 @@ fn Turn.has_room_for(self, command: Command) -> Bool {
 }
 
 fn Turn.run_one(edit self, edit workspace: Workspace, command: Command) {
+  claim if groups.is_settled(old workspace.state) { groups.is_settled(workspace.state) }
+
   match command {
     :request(editor, request) => {
       @deliver_notices(workspace.state, editor, prefix: "notice: ")
@@ -66,6 +80,8 @@ fn Turn.run_one(edit self, edit workspace: Workspace, command: Command) {
 }
 
 fn Turn.perform(edit self, edit workspace: Workspace, editor: Editor, request: Request) {
+  claim if groups.is_settled(old workspace.state) { groups.is_settled(workspace.state) }
+
   match request {
     :begin => {
       workspace.apply(:act(editor, :begin))
@@ -103,6 +119,8 @@ fn Turn.perform(edit self, edit workspace: Workspace, editor: Editor, request: R
 }
 
 fn Turn.commit(edit self, edit workspace: Workspace, editor: Editor) {
+  claim if groups.is_settled(old workspace.state) { groups.is_settled(workspace.state) }
+
   workspace.apply(:act(editor, :ask_to_commit))
   committed = settle(edit workspace)
   @deliver_notices(workspace.state, editor, prefix: "")
