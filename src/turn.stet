@@ -37,6 +37,8 @@ pub fn Turn.run(
   printed: [Change],
   edit commands: Deque<Command>,
 ) {
+  claim never uses wording.contents except [Turn.show]
+
   // Nobody is left waiting, unless they depend on someone who hasn't asked to commit.
   claim if groups.is_settled(old workspace.state) and are_receipts(printed) {
     groups.is_settled(workspace.state)
@@ -79,7 +81,27 @@ fn Turn.run_one(edit self, edit workspace: Workspace, command: Command) {
   }
 }
 
+// A request acts for its own editor alone, does only what they asked, and never counts as a review.
+spec fn is_asked_for(change: Change, editor: Editor, request: Request) -> Bool {
+  :act(actor, action) = change else return request is :commit
+  actor == editor and match action {
+    :begin => request is :begin
+    :write(word, text) => request == :write(word, text)
+    :share(word, colleague) =>
+      request is :share(named, colleagues) and named == word and colleagues.has(colleague)
+    :withdraw(word) => request == :withdraw(word)
+    :consult(:entry(word)) => request == :read_entry(word)
+    :consult(:draft(id)) => request == :read_draft(id.word, id.author)
+    :ask_to_commit => request is :commit
+    :resume => request is :resume
+    :abort => request is :abort
+    :confirm(_, _) | :hear(_) => false
+  }
+}
+
 fn Turn.perform(edit self, edit workspace: Workspace, editor: Editor, request: Request) {
+  claim before Workspace.apply(_, change) { is_asked_for(change, editor, request) }
+  claim before Turn.show(_, _, reader, _) { reader == editor }
   claim if groups.is_settled(old workspace.state) { groups.is_settled(workspace.state) }
 
   match request {
@@ -182,6 +204,13 @@ fn Turn.review(edit self, state: Engine, editor: Editor) {
 }
 
 fn Turn.show(edit self, state: Engine, editor: Editor, source: Source) {
+  // Both `read` and `review` come here, and neither can show a draft without an invitation.
+  proved require source is not :draft(id) or engine.may_see(state.open, editor, id)
+
+  // The receipt is for just what was printed.
+  claim @output == "{old @output}{editor}: {wording.contents(state, source)}\n"
+  claim @receipts == old @receipts + [:act(editor, :confirm(source, state.revision_of(source)))]
+
   @tell(editor, wording.contents(state, source))
   @receipts.push(:act(editor, :confirm(source, state.revision_of(source))))
   @has_shown_source = true
