@@ -450,7 +450,11 @@ fn Engine.abort(edit self, editor: Editor) {
 
   if not @open.has(editor) { fail Refusal.not_open }
   work = @open.swap_remove(editor) else panic("it was just found")
+  spec others = @open
   report_abort(edit @open, edit @inboxes, editor, work)
+
+  // Whoever still waits hadn't read any of the drafts that are gone.
+  proof abort_keeps_waiters_current(old @open, others, @open, editor, @entries)
 }
 
 fn report_abort(
@@ -587,6 +591,7 @@ fn report_commit(
   }
 
   for author, work in closed {
+    // Announcing one draft doesn't undo the announcing of another.
     invariant readings_follow(old open, open, finished)
     invariant every member, theirs in closed {
       _rest.has(member) or every word, draft in theirs.drafts {

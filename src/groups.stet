@@ -5,6 +5,10 @@ import ./engine { Engine, depends_on, is_waiting }
 import ./names { Editor }
 import ./transaction { Transaction }
 
+spec fn has_authors_of(state: Engine, group: Set<Editor>, reader: Editor) -> Bool {
+  every author: Editor { group.has(author) or not depends_on(state, reader, author) }
+}
+
 // Nobody in the group depends on anyone outside it. So it holds all whom its members depend on,
 // directly or indirectly.
 pub spec fn is_closed(state: Engine, group: Set<Editor>) -> Bool {
@@ -34,12 +38,6 @@ pub spec fn is_settled(state: Engine) -> Bool {
 pub proof fn free_group_may_commit(state: Engine, group: Set<Editor>) {
   require is_free(state, group)
   claim every member in group { engine.may_commit(state, member, group) }
-
-  prove every member in group {
-    every source, _ in state.open[member].readings {
-      source is not :draft(id) or depends_on(state, member, id.author)
-    }
-  }
 }
 
 // Only a request to commit, or a commit, can free a group.
@@ -48,30 +46,12 @@ pub proof fn stays_settled(before: Engine, after: Engine, change: engine.Change)
   claim if is_settled(before) and change is not :commit(_) | :act(_, :ask_to_commit) {
     is_settled(after)
   }
-
-  if change is not :commit(_) | :act(_, :ask_to_commit) {
-    prove every reader: Editor {
-      every author: Editor {
-        if is_waiting(after, reader) and depends_on(before, reader, author) {
-          depends_on(after, reader, author)
-        }
-      }
-    }
-
-    prove every group: Set<Editor> {
-      if is_free(after, group) { is_free(before, group) }
-    }
-  }
 }
 
 fn dependencies_of(state: Engine, editor: Editor) -> List<Editor> {
   claim every author: Editor { result.has(author) == depends_on(state, editor, author) }
 
   state.dependencies(state.open[editor])
-}
-
-spec fn has_authors_of(state: Engine, group: Set<Editor>, reader: Editor) -> Bool {
-  every author: Editor { group.has(author) or not depends_on(state, reader, author) }
 }
 
 proof fn needs_itself(state: Engine, editor: Editor) { claim needs(state, editor, editor) }

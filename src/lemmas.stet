@@ -195,6 +195,31 @@ proof fn sending_back_keeps_waiters_current(
   require are_waiters_current(before, entries)
   require has_same_work(before, after), has_same_readings(before, after)
   claim are_waiters_current(after, entries)
+}
 
-  prove every id: DraftId { identical(live_draft(after, id), live_draft(before, id)) }
+proof fn abort_keeps_waiters_current(
+  before: Map<Editor, Transaction>,
+  others: Map<Editor, Transaction>,
+  after: Map<Editor, Transaction>,
+  author: Editor,
+  entries: Map<Headword, Entry>,
+) {
+  require are_waiters_current(before, entries), is_part_of(others, before), before.has(author)
+  require every editor, _ in before { editor == author or others.has(editor) }
+  require has_same_work(others, after), has_same_readings(others, after)
+  require every word, draft in before[author].drafts {
+    has_sent_back(after, draft.id(author, word))
+  }
+
+  claim are_waiters_current(after, entries)
+
+  prove every id: DraftId {
+    if live_draft(before, id) is some(draft) {
+      live_draft(after, id)?.revision == draft.revision or has_sent_back(after, id)
+    }
+  } by {
+    if id.author == author {
+      prove before[author].drafts[id.word].id(author, id.word) == id
+    }
+  }
 }
