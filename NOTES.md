@@ -30,7 +30,7 @@
 4. Nobody reads my draft unless I've invited them to it.
 5. I never replace a finished entry that I haven't seen.
 6. Whatever I've been told is done survives a kill: drafts, invitations, who read what, and finished
-   entries.
+   entries. A later build opens my store with all of that as it was.
 
 ## Other rules
 - A read or a review counts only once its text has been printed. After a kill, an editor may be
@@ -51,6 +51,8 @@
   entry can be replaced by one with a lower number.
 - A finished entry can be replaced, but not deleted.
 - `groups` and `history` are open to everyone, and show no draft's text.
+- An invitation guards a draft's text, and not that there is one. Gaps in revision numbers show that
+  others have written, and rivals in a circle are told who else has drafted their headword.
 - An editor's name is letters, digits, `-`, `_` and `.`, and its case doesn't matter.
 - A headword may have spaces, but no `=` or `@`. Its case matters. `'`, `’` and `ʼ` are one
   apostrophe, and ñ is the same whether it's typed as one character or two.

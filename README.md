@@ -80,23 +80,58 @@ record. Each run holds the whole dictionary in memory: opening 500,000 entries t
 second.
 
 ## What's proved
-These are about the engine, in src/engine.stet.
+The proofs are about the dictionary in memory, from a parsed command to the text of a reply. They
+stop short of parsing, printing and the disk. src/rules.stet and the top of src/groups.stet define
+the terms that the claims use.
+
+Commits:
 - An editor commits only if they've asked to, and if each draft on record as read by them is still
   there, is at the revision on record, and commits with them. The same revision test covers each
-  finished entry that they've read or would replace.
+  finished entry that they've read or would replace, as it stood just before that commit.
 - A commit ends the transaction of everyone in its group, and makes each of their drafts the
   finished entry. No other entry changes, and nothing but a commit changes any.
-- The engine accepts any group that meets those rules, unless it has two drafts of one headword.
-- Writing a different text gives a draft a revision above all those given so far.
-- Reading a draft is refused without an invitation, and each read that's allowed is put on record.
 - A change that the engine refuses changes nothing.
 
+Drafts and readings:
+- A draft's text changes only when its author writes it, and then it gets a revision above all those
+  given so far. It stays until its author withdraws it, aborts or commits.
+- Each read that's allowed is put on record. While its transaction is open, a reading is only dropped
+  or brought up to date by its own editor's receipt, or by the commit of the very revision that they
+  saw. A receipt only drops a draft that's gone.
+- Showing a draft or an entry makes a receipt for that editor, at its present revision, and no request
+  saves one by itself. That receipts are saved only after the printing is only tested.
+- When a draft is changed or withdrawn, each of its readers gets a notice, which only a receipt of
+  their own removes. Delivering it is only tested.
+
+Waiting:
+- An editor is waiting only because they asked to commit, and never while they have something to
+  review.
+- In a new store, and after every turn that follows, whoever is waiting depends, directly or
+  indirectly, on someone who hasn't asked to commit. The list of whom they wait for is exactly those
+  people.
+- The groups that are settled are circles, in which each member depends on every other, directly or
+  indirectly. A circle that waits for nobody commits, unless it has two drafts of one headword, and
+  then only the authors of such drafts are sent back.
+
+Invitations:
+- A request acts only for its own editor, and only a draft's author can invite someone to it.
+- Neither `read` nor `review` shows a draft to an editor who isn't invited to it. That no other reply
+  gives its text away is only tested.
+
 ## What's only tested
-- Against a plain model, on random sessions: that the record of readings stays true to what each
-  editor was shown, that readers are told and sent back, and that the groups are found, so that
-  nobody waits needlessly.
+- Against a plain model, on random sessions of four and eight editors: every reply, notice and status,
+  and `entries`, `groups` and `history`. That includes the notices about finished entries, that a
+  review lets its editor commit, and the groups that are listed, which a library finds.
+- From what was printed, with receipts that come late or never: that nobody commits on a draft, or
+  replaces an entry, whose text they weren't shown.
+- By running each session twice, with different private texts: that nothing an editor is told
+  depends on the text of a draft that they weren't invited to.
 - With simulated kills, power cuts, failing disks and simultaneous runs, and with real kills: that
   all that was reported survives, and that no circle is left half committed.
-- By examples: parsing, the wording of replies, and that a damaged journal is refused.
+- On the stores in old_stores/, which an earlier build wrote: that their records replay to the same
+  state, and that their work carries on as it did. old_stores/record.sh adds a later build's.
+- By examples: parsing, the order of a reply's lines, and that a damaged journal is refused.
 
-The journal's checksums are checked at run time, as it's read.
+## What's checked at run time
+The journal's checksums are checked as it's read. A snapshot is also refused if it has a draft whose
+revision hasn't been given yet, an uninvited reader, or a waiting editor with something to review.
