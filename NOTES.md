@@ -43,8 +43,8 @@
   already has isn't a change.
 - A draft that's withdrawn and written again is a new one, with no invitations and no readers.
 - A reader can't drop a dependency, except by aborting. Nothing times out.
-- While waiting to commit, an editor can share, reread, resume or abort, but can't write, withdraw or
-  read anything new.
+- While waiting to commit, an editor can share, reread, resume or abort, but can't write, withdraw
+  or read anything new.
 - If one commit frees two groups, either may go first. The other is sent back if that replaces an
   entry that it has read or drafted.
 - Revisions are numbered across the whole store, in the order that they were written. So a finished

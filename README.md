@@ -81,8 +81,8 @@ second.
 
 ## What's proved
 The proofs are about the dictionary in memory, from a parsed command to the text of a reply. They
-stop short of parsing, printing and the disk. src/rules.stet and the top of src/groups.stet define
-the terms that the claims use.
+stop short of parsing, printing and the disk, and that each request is carried out at all is only
+tested. src/rules.stet and the top of src/groups.stet define the terms that the claims use.
 
 Commits:
 - An editor commits only if they've asked to, and if each draft on record as read by them is still
@@ -95,11 +95,11 @@ Commits:
 Drafts and readings:
 - A draft's text changes only when its author writes it, and then it gets a revision above all those
   given so far. It stays until its author withdraws it, aborts or commits.
-- Each read that's allowed is put on record. While its transaction is open, a reading is only dropped
-  or brought up to date by its own editor's receipt, or by the commit of the very revision that they
-  saw. A receipt only drops a draft that's gone.
-- Showing a draft or an entry makes a receipt for that editor, at its present revision, and no request
-  saves one by itself. That receipts are saved only after the printing is only tested.
+- Each read that's allowed is put on record. While its transaction is open, a reading is only
+  dropped or brought up to date by its own editor's receipt, or by the commit of the very revision
+  that they saw. A receipt only drops a draft that's gone.
+- Showing a draft or an entry makes a receipt for that editor, at its present revision, and no
+  request saves one by itself. That receipts are saved only after the printing is only tested.
 - When a draft is changed or withdrawn, each of its readers gets a notice, which only a receipt of
   their own removes. Delivering it is only tested.
 
@@ -115,13 +115,13 @@ Waiting:
 
 Invitations:
 - A request acts only for its own editor, and only a draft's author can invite someone to it.
-- Neither `read` nor `review` shows a draft to an editor who isn't invited to it. That no other reply
-  gives its text away is only tested.
+- Neither `read` nor `review` shows a draft to an editor who isn't invited to it. That no other
+  reply gives its text away is only tested.
 
 ## What's only tested
-- Against a plain model, on random sessions of four and eight editors: every reply, notice and status,
-  and `entries`, `groups` and `history`. That includes the notices about finished entries, that a
-  review lets its editor commit, and the groups that are listed, which a library finds.
+- Against a plain model, on random sessions of four and eight editors: every reply, notice and
+  status, and `entries`, `groups` and `history`. That includes the notices about finished entries,
+  that a review lets its editor commit, and the groups that are listed, which a library finds.
 - From what was printed, with receipts that come late or never: that nobody commits on a draft, or
   replaces an entry, whose text they weren't shown.
 - By running each session twice, with different private texts: that nothing an editor is told

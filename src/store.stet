@@ -25,6 +25,7 @@ pub fn Workspace.new() -> Workspace { Workspace {} }
 
 pub fn Workspace.apply(edit self, change: Change) {
   claim if fails { identical(self, old self) }
+  claim if succeeds { identical(@unsaved, old @unsaved + [change]) }
   claim if groups.is_settled(old @state) and change is not :commit(_) | :act(_, :ask_to_commit) {
     groups.is_settled(@state)
   }
