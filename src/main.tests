@@ -166,6 +166,28 @@ test "a damaged journal is refused, and left as it is" with scenarios {
   })
 }
 
+test "a journal whose damage reaches its end is refused, and not cut back" with scenarios {
+  with_tool(() => {
+    for word in ["wasi", "yaku", "inti"] {
+      _ = play("ana: begin\nana: write {word} = {word} txt\nana: commit\n")
+    }
+
+    saved = read_file_bytes("store/journal") else panic("saved")
+    at = saved.find_bytes("yaku txt") else panic("it was written")
+    journal = each(
+      saved.replace("yaku txt", "yaku text"),  // Every later record has moved.
+      saved[..at] + List.filled(saved.size - at, u8(0)),
+      copy saved.replace("inti txt", "inti TXT")[..saved.size - 1],
+    )
+
+    write_file("store/journal", journal)
+    result = run_command("store", input: "entries\n")
+    expect result.exit_code == 3 and result.stdout == ""
+    expect result.stderr.starts_with("pirwa: the journal is damaged at byte ")
+    expect read_file_bytes("store/journal") == journal
+  })
+}
+
 test "a finished entry has to be seen before it's replaced" with scenarios {
   with_tool(() => check_dialogue("""
     > ana: begin
