@@ -1,3 +1,5 @@
+import sim
+
 fn file_of(records: [List<u8>]) -> List<u8> {
   var file = List<u8>()
   for record in records { file.append(frame(file.size, record)) }
@@ -41,4 +43,65 @@ test "a frame is only valid at its own offset" {
 
 test "a record that makes no sense is damage" {
   expect read_all(0, frame(0, "wasi"), _ => false) fails Damaged { offset: 0 }
+}
+
+// A journal's records are never empty.
+type Record = List<u8> where it.size > 0
+type Earlier = List<Record> where it.size > 0
+
+fn frames_of(records: [Record]) -> List<u8> { file_of(records.map(record => copy record)) }
+
+// Zeroes the bytes from a drawn place to another.
+fn zero_some(edit bytes: [u8]) {
+  from = Sim.below(bytes.size + 1)
+  bytes[from..from + Sim.below(bytes.size - from + 1)].fill(0)
+}
+
+test "whatever a crash leaves of the last frame, the others are read" (
+  earlier: List<Record>,
+  last: Record,
+) {
+  saved = frames_of(earlier)
+  var left = frame(saved.size, last)
+  left.truncate(Sim.below(left.size + 1))
+  for _ in 0..Sim.below(3) { zero_some(edit left) }
+  expect records_in(saved + left).1
+    == if left == frame(saved.size, last) { saved.size + left.size } else { saved.size }
+}
+
+test "whatever is changed, added or removed before a whole last frame is damage" (
+  earlier: Earlier,
+  last: Record,
+  added: List<u8>,
+) {
+  saved = frames_of(earlier)
+  from = Sim.below(saved.size + 1)
+  changed = saved[..from] + added + saved[from + Sim.below(saved.size - from + 1)..]
+  if changed != saved {
+    expect records_in(changed + frame(saved.size, last)) fails Damaged { .. }
+  }
+}
+
+test "a spoiled frame that wasn't the last is damage, if its header or the last one is left" (
+  earlier: Earlier,
+  last: Record,
+  noise: u8,
+) {
+  saved = frames_of(earlier)
+  spoiled = Sim.below(earlier.size)
+  start = frames_of(earlier[..spoiled]).size
+  whole = saved + frame(saved.size, last)
+  var file = copy whole
+  if each(false, true) {
+    at = start + header_size + Sim.below(earlier[spoiled].size)
+    file[at + 1..].fill(noise)
+    file[at] ^= 1
+    file.truncate(saved.size + 1 + Sim.below(header_size + last.size))
+  } else {
+    file[start + 1..saved.size].fill(noise)
+    file[start] ^= 1
+    file.truncate(saved.size + header_size + Sim.below(last.size))
+  }
+
+  expect records_in(file) fails Damaged { offset: start }
 }
