@@ -21,12 +21,17 @@ test "records read back as they were written" (records: List<List<u8>>) {
   expect records_in(file) == (records, file.size)
 }
 
-test "a last frame that's cut short anywhere is left out, even if zeros follow" {
+test "a last frame that's cut short anywhere is left out, unless the file goes on past its end" {
   first: List<List<u8>> = ["wasi".bytes]
   var file = file_of(first + ["yaku".bytes])
-  file.truncate(each(20..40))
-  file.grow_by(each(0, 64), 0)
-  expect records_in(file) == (first, 20)
+  cut = each(20..40)
+  file.truncate(cut)
+  file.grow_by(each(0, 40 - cut, 64), 0)
+  if cut >= 20 + header_size and file.size > 40 {
+    expect records_in(file) fails Damaged { offset: 20 }
+  } else {
+    expect records_in(file) == (first, 20)
+  }
 }
 
 test "a changed bit anywhere before the last frame is damage" {
@@ -39,6 +44,12 @@ test "a changed bit anywhere before the last frame is damage" {
 test "a frame is only valid at its own offset" {
   once = frame(0, "wasi")
   expect records_in(once + once).1 == once.size
+}
+
+test "a last frame with any one byte spoiled is left out" {
+  var file = file_of(["wasi".bytes, "yaku".bytes])
+  file[each(20..40)] ^= 1
+  expect records_in(file).1 == 20
 }
 
 test "a record that makes no sense is damage" {
@@ -69,7 +80,7 @@ test "whatever a crash leaves of the last frame, the others are read" (
     == if left == frame(saved.size, last) { saved.size + left.size } else { saved.size }
 }
 
-test "whatever is changed, added or removed before a whole last frame is damage" (
+test "bytes that are changed, added or removed before a whole last frame are damage" (
   earlier: Earlier,
   last: Record,
   added: List<u8>,
@@ -77,8 +88,14 @@ test "whatever is changed, added or removed before a whole last frame is damage"
   saved = frames_of(earlier)
   from = Sim.below(saved.size + 1)
   changed = saved[..from] + added + saved[from + Sim.below(saved.size - from + 1)..]
-  if changed != saved {
-    expect records_in(changed + frame(saved.size, last)) fails Damaged { .. }
+  file = changed + frame(saved.size, last)
+
+  // If only whole frames come before it, a last frame that has moved looks like a torn one.
+  ends = List.filled_by(earlier.size + 1, count => frames_of(earlier[..count]).size)
+  if ends.last_where(end => file.starts_with(saved[..end])) is some(end) and end >= changed.size {
+    expect records_in(file).1 == if changed == saved { file.size } else { end }
+  } else {
+    expect records_in(file) fails Damaged { .. }
   }
 }
 
