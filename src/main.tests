@@ -3,7 +3,7 @@ import tasks
 import ./model { busy_steps }
 import server/scenarios {
   CommandResult, HostProcess, becomes_true, check_all_or_nothing, check_concurrent, power_loss,
-  read_file_bytes, run_command, start_command, write_file,
+  read_file_bytes, remove_file, run_command, start_command, write_file,
 }
 
 fn with_tool(scene: fn()) { scenarios.run(main, autostart: false, scene) }
@@ -185,6 +185,23 @@ test "a journal whose damage reaches its end is refused, and not cut back" with 
     expect result.exit_code == 3 and result.stdout == ""
     expect result.stderr.starts_with("pirwa: the journal is damaged at byte ")
     expect read_file_bytes("store/journal") == journal
+  })
+}
+
+test "an open session stops if its journal is removed, or an older one is put back" with scenarios {
+  with_tool(() => {
+    _ = play("ana: begin\n")
+    backup = read_file_bytes("store/journal") else panic("saved")
+    ana = start_command("store")
+    say(ana, "ana: write wasi = house\nana: commit", "ana: committed")
+
+    is_removed = each(true, false)
+    if is_removed { remove_file("store/journal") } else { write_file("store/journal", backup) }
+    ana.type_text("show wasi\n")
+    ana.close_input()
+    expect ana.wait_for_exit(1s) == 3
+    expect ana.stdout() == "ana: drafted wasi r1\nana: committed\n"
+    expect read_file_bytes("store/journal") == if is_removed { none } else { backup }
   })
 }
 
