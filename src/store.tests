@@ -1,4 +1,6 @@
+import sim
 import system { FakeDisk }
+import ./model { Step, busy_steps }
 import ./script { Command }
 import ./turn { Turn }
 
@@ -51,4 +53,56 @@ test "a review doesn't count for another text that has its number in a restored 
   later.play("ana: write wasi = never shown")
   _ = bruno.play_after(review.receipts, "") catch _ { Turn.new() }
   expect later.play_after([], "bruno: commit").output.ends_with("you have to review wasi @ana\n")
+}
+
+// Plays the steps, with texts that begin with `label`, and now and then compacts the journal.
+fn Store.play_steps(edit self, steps: [Step], label: Str) {
+  for at, step in steps {
+    @play(step.line("{label} {at}"))
+    if Sim.below(20) == 1 { @compact("{@folder}/journal") }
+  }
+}
+
+// The drafts and finished entries that a run could show, by their revisions.
+fn texts_in(state: Engine) -> Map<Int, Text> {
+  var texts = Map<Int, Text>()
+  for _, entry in state.entries { texts[entry.revision] = entry.text }
+  for _, work in state.open {
+    for _, draft in work.drafts { texts[draft.revision] = draft.text }
+  }
+
+  texts
+}
+
+type Fate = kept | removed | restored
+
+test "whatever becomes of the journal, a run sees no commit undone and no number reused" (
+  seed: u32,
+  fate: Fate,
+) {
+  steps = busy_steps(seed, 30)
+  (backed_up, paused) = (Sim.below(steps.size / 2), steps.size / 2)
+  var first = Store.open("store"), second = Store.open("store")
+  first.play("groups")
+  first.play_steps(steps[..backed_up], "early")
+  backup = copy Fs.files["store/journal"]
+  first.play_steps(steps[backed_up..paused], "first")
+  seen = copy first.workspace.state
+
+  if fate is :removed { io.remove("store/journal") }
+  if fate is :restored { Fs.files["store/journal"] = backup }
+  resumed = if fate is :kept { paused } else { backed_up }
+  second.play_steps(steps[resumed..resumed + Sim.below(steps.size - resumed)], "second")
+
+  first.play("groups") catch _ {
+    expect fate is not :kept
+    return
+  }
+
+  now = first.workspace.state
+  expect now.last_revision >= seen.last_revision
+  expect now.history.first_items(seen.history.size) == seen.history
+  for revision, text in texts_in(now) {
+    if revision <= seen.last_revision { expect texts_in(seen).get(revision) == text }
+  }
 }
