@@ -59,6 +59,7 @@ fn Session.play(edit self, edit commands: Deque<Command>) {
       fail stopped(:bad_store, match e {
         io.Error(error) => "{error}"
         frames.Damaged(damage) => "the journal is damaged at byte {damage.offset}"
+        store.LostWork(_) => "the journal was replaced by one that lacks work which this run saw"
       })
     }
 

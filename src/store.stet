@@ -5,6 +5,8 @@ import io
 import ./engine { Change, Engine }
 import ./frames
 import ./groups
+import ./names { Editor, Headword }
+import ./transaction { Revision }
 
 const signature = "pirwa journal 1\n"
 
@@ -40,8 +42,11 @@ pub type Store {
   workspace: Workspace = Workspace {},
   snapshot_end: Size = 0,
   end: Size = 0,                  // where the last record that's in the workspace ends
-  bookmark: io.Bookmark? = none,  // A failed turn leaves none, so the next reads everything again.
+  bookmark: io.Bookmark? = none,  // Without one, the next turn reads everything again.
 }
+
+// The journal was replaced by one that lacks work which this run had seen.
+pub data LostWork {}
 
 pub fn Store.open(folder: Path) -> Store {
   io.make_folders(folder)
@@ -49,19 +54,27 @@ pub fn Store.open(folder: Path) -> Store {
 }
 
 // Runs `work` while no other run can. Its changes are saved together or not at all, and both they
-// and all that it saw are on the disk when this returns.
+// and all that it saw are on the disk when this returns. If it fails, the run has to stop.
 pub fn Store.take_turn(edit self, work: fn(edit Workspace)) {
   _lock = io.lock("{@folder}/")
   path: Path = "{@folder}/journal"
-  if not io.exists(path) { save_snapshot(path, Engine.new()) }
-
-  var journal = io.open_appender(path, @bookmark.take())
-  if journal.change is :other {
-    @load_snapshot(journal.file)
-    io.sync_parent(path)  // The run that made the file may have been killed before it did this.
+  if not io.exists(path) {
+    if @end > 0 { fail io.error(path, :missing) }  // An earlier turn read it.
+    save_snapshot(path, Engine.new())
   }
 
-  if journal.change is not :same { @catch_up(edit journal) }
+  var journal = io.open_appender(path, @bookmark.take())
+  match journal.change {
+    :same => {}
+    :grown(_) => @catch_up(edit journal)
+    :other => {
+      seen = replace(edit @workspace, Workspace {})
+      @load_snapshot(journal.file)
+      io.sync_parent(path)  // The run that made the file may have been killed before it did this.
+      @catch_up(edit journal)
+      if not could_follow(seen.state, @workspace.state) { fail LostWork {} }
+    }
+  }
 
   work(edit @workspace)
   changes = replace(edit @workspace.unsaved, [])
@@ -73,6 +86,37 @@ pub fn Store.take_turn(edit self, work: fn(edit Workspace)) {
   @end = journal.size
   @bookmark = journal.into_bookmark()
   if @end - @snapshot_end > max(@snapshot_end, min_bytes_to_compact) { @compact(path) }
+}
+
+// Tells a journal that was compacted from one that has gone back, as to a backup. Receipts name a
+// text by its revision, so a run can't go on where a number that it knows stands for another text.
+fn could_follow(before: Engine, after: Engine) -> Bool {
+  after.last_revision >= before.last_revision
+    and after.history.first_items(before.history.size) == before.history
+    and after.entries.all((word, entry) => {
+      is_new_or_known(before, entry.author, word, entry.revision, entry.text)
+    })
+    and after.open.all((author, work) => work.drafts.all((word, draft) => {
+      is_new_or_known(before, author, word, draft.revision, draft.text)
+    }))
+}
+
+// A text never comes back once it's been replaced, so an older one was there all along.
+fn is_new_or_known(
+  state: Engine,
+  author: Editor,
+  word: Headword,
+  revision: Revision,
+  text: Str,
+) -> Bool {
+  revision > state.last_revision
+    or (state.entries.get(word) is some(entry)
+      and entry.revision == revision
+      and entry.text == text)
+    or (state.open.get(author) is some(work)
+      and work.drafts.get(word) is some(draft)
+      and draft.revision == revision
+      and draft.text == text)
 }
 
 // The turn is already saved, and either file holds it, so a failure here only costs disk space.
