@@ -20,6 +20,13 @@
   draft they had read and which was committed before them, and a draft that was withdrawn.
 - **Who may act as an editor?** The spec has no sign-in. Whoever can run the command on the store
   can use any name, so invitations keep colleagues apart, and not attackers.
+- **Should damage that looks like a crash be caught too?** A journal that's cut short, or spoiled in
+  its last record, or wiped from one record's header to its end, is taken for an unfinished write.
+  Reported work is then dropped for good, with no message at all if the cut falls between records.
+  Catching that needs a second file which says how much was saved.
+- **Which other spellings are one headword?** `t‘anta` and `t´anta` aren't `t'anta` today, and an
+  invisible character, such as a soft hyphen, makes another headword. Merging them would rename
+  entries in existing stores. An editor's name can't have `'` or `’`, so Ch'aska is refused.
 
 ## Rules that must always hold
 1. I never commit on the strength of a draft that has changed or been withdrawn since I read it,
@@ -34,7 +41,8 @@
 
 ## Other rules
 - A read or a review counts only once its text has been printed. After a kill, an editor may be
-  asked to repeat one, or get a notice twice.
+  asked to repeat one, or get a notice twice. They're also asked to if the draft is committed while
+  it's being printed.
 - A request whose reply never came, because of a kill or exit code 3 or 4, may have been saved.
 - Notices come with the editor's next request, in whichever run. Repeats of one are told once.
 - Someone who's sent back has to ask to commit again, even if the review changed nothing.
@@ -58,4 +66,6 @@
   apostrophe, and ñ is the same whether it's typed as one character or two.
 - A text is one line. A tab counts as a space, and other control characters are refused.
 - A bad record at the very end of the journal is taken for an unfinished write, and dropped with a
-  message. With damage anywhere else, the store is refused and left as it is.
+  message. If there's any sign of a later write, the store is refused and left as it is.
+- A run stops with exit code 3 if its journal is removed, or replaced by one that lacks a revision
+  or a commit that it has seen. A new run accepts a backup, and starts afresh if there's no journal.
