@@ -77,12 +77,18 @@ be read or written, and with 4 if replies couldn't be printed.
 STORE/journal holds a snapshot and then checksummed records of later changes, and is rewritten as it
 grows. A reply is printed only once what it reports is on the disk, and a group's commit is one
 record. Each run holds the whole dictionary in memory: opening 500,000 entries takes about half a
-second.
+second. End every run before you put a backup of the journal in its place.
+
+Each `review` goes through its editor's whole transaction, and each `commit` through all that
+waiting editors have read. That takes a few milliseconds when there are tens of thousands of those,
+so a long script should review once at its end, and not after each write.
 
 ## What's proved
-The proofs are about the dictionary in memory, from a parsed command to the text of a reply. They
-stop short of parsing, printing and the disk, and that each request is carried out at all is only
-tested. src/rules.stet and the top of src/groups.stet define the terms that the claims use.
+The proofs are about the dictionary in memory. They stop short of parsing, the disk and the wording
+of replies, so it's only tested that a reply has the right text and names. It's also only tested
+that each request is carried out at all, and that nobody is sent back without a reason.
+src/rules.stet and the top of src/groups.stet define the terms that the claims use. A *receipt* is
+the record that something was printed for an editor.
 
 Commits:
 - An editor commits only if they've asked to, and if each draft on record as read by them is still
@@ -98,7 +104,7 @@ Drafts and readings:
 - Each read that's allowed is put on record. While its transaction is open, a reading is only
   dropped or brought up to date by its own editor's receipt, or by the commit of the very revision
   that they saw. A receipt only drops a draft that's gone.
-- Showing a draft or an entry makes a receipt for that editor, at its present revision, and no
+- What `read` or `review` shows gets a receipt for that editor, at its present revision, and no
   request saves one by itself. That receipts are saved only after the printing is only tested.
 - When a draft is changed or withdrawn, each of its readers gets a notice, which only a receipt of
   their own removes. Delivering it is only tested.
@@ -130,8 +136,13 @@ Invitations:
   all that was reported survives, and that no circle is left half committed.
 - On the stores in old_stores/, which an earlier build wrote: that their records replay to the same
   state, and that their work carries on as it did. old_stores/record.sh adds a later build's.
-- By examples: parsing, the order of a reply's lines, and that a damaged journal is refused.
+- On random journals: that what a crash leaves of the last record is dropped, and that earlier
+  damage is refused, apart from the kinds in NOTES.md that look like a crash.
+- With the journal compacted, removed or restored under an open run: that the run never sees a
+  commit undone, or a revision number with two texts.
+- By examples: parsing, and the order of a reply's lines.
 
 ## What's checked at run time
 The journal's checksums are checked as it's read. A snapshot is also refused if it has a draft whose
 revision hasn't been given yet, an uninvited reader, or a waiting editor with something to review.
+A run that finds its journal replaced checks the new one against the revisions and commits it knew.
