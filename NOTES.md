@@ -21,9 +21,9 @@
 - **Who may act as an editor?** The spec has no sign-in. Whoever can run the command on the store
   can use any name, so invitations keep colleagues apart, and not attackers.
 - **Should damage that looks like a crash be caught too?** A journal that's cut short, or spoiled in
-  its last record, or wiped from one record's header to its end, is taken for an unfinished write.
-  Reported work is then dropped for good, with no message at all if the cut falls between records.
-  Catching that needs a second file which says how much was saved.
+  its last record, or wiped from a record's header to the end of the file, is taken for an
+  unfinished write. Reported work is then dropped for good, with no message at all if the cut falls
+  between records. Catching that needs a second file which says how much was saved.
 - **Which other spellings are one headword?** `t‘anta` and `t´anta` aren't `t'anta` today, and an
   invisible character, such as a soft hyphen, makes another headword. Merging them would rename
   entries in existing stores. An editor's name can't have `'` or `’`, so Ch'aska is refused.
