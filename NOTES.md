@@ -1,29 +1,11 @@
 # Notes
 
 ## Open questions about the spec
-- **Is a dependency on a draft, or on its whole transaction?** A transaction commits whole, so
-  whoever reads one of its drafts waits for all of it, and for whatever its author has read. That
-  is taken as depending on those drafts indirectly.
-- **What if two editors draft the same headword?** A lock would make one wait for a draft that they
-  don't depend on, so there's none. The first to commit wins, and the other has to review that entry
-  before replacing it. If both are in one circle, they're sent back until one withdraws.
-- **Does a finished entry need reviewing too?** It was a draft once, so yes. If one that an editor
-  has read is replaced before they commit, they're sent back to review, unless they've already read
-  the replacing draft at the very revision that was committed.
 - **May a circle replace an entry that one of its members has read, by a draft that they never
   saw?** Today it does, and that member is neither sent back nor told. The entry stands as they read
   it until the moment that they commit, so it's as if it were replaced just afterward. And they may
   have no invitation to the draft, so they couldn't review it. The stricter choice is to hold the
   circle until its author shares the draft and they read it.
-- **Should `history` list every revision that an editor read?** It lists the last that they saw of
-  each draft and entry. So it leaves out one that they later reviewed, an entry whose replacing
-  draft they had read and which was committed before them, and a draft that was withdrawn.
-- **Who may act as an editor?** The spec has no sign-in. Whoever can run the command on the store
-  can use any name, so invitations keep colleagues apart, and not attackers.
-- **Should damage that looks like a crash be caught too?** A journal that's cut short, or spoiled in
-  its last record, or wiped from a record's header to the end of the file, is taken for an
-  unfinished write. Reported work is then dropped for good, with no message at all if the cut falls
-  between records. Catching that needs a second file which says how much was saved.
 - **Which other spellings are one headword?** `t‘anta` and `t´anta` aren't `t'anta` today, and an
   invisible character, such as a soft hyphen, makes another headword. Merging them would rename
   entries in existing stores. An editor's name can't have `'` or `’`, so Ch'aska is refused.
@@ -40,6 +22,17 @@
    entries. A later build opens my store with all of that as it was.
 
 ## Other rules
+- A reader depends on the author's whole transaction. They wait for all of it, and for whatever its
+  author has read.
+- Headwords have no locks. The first to commit wins, and the other has to review that entry before
+  replacing it. If both are in one circle, they're sent back until one withdraws.
+- If a finished entry that an editor has read is replaced before they commit, they're sent back to
+  review it, unless they've already read the replacing draft at the very revision that was committed.
+- `history` lists only the last revision that an editor saw of each draft and entry. It leaves out
+  an entry whose replacing draft they had read and which was committed before them, and a draft that
+  was withdrawn.
+- There's no sign-in. Whoever can run the command on the store can use any name, so invitations keep
+  colleagues apart, and not attackers.
 - A read or a review counts only once its text has been printed. After a kill, an editor may be
   asked to repeat one, or get a notice twice. They're also asked to if the draft is committed while
   it's being printed.
@@ -65,7 +58,8 @@
 - A headword may have spaces, but no `=` or `@`. Its case matters. `'`, `’` and `ʼ` are one
   apostrophe, and ñ is the same whether it's typed as one character or two.
 - A text is one line. A tab counts as a space, and other control characters are refused.
-- A bad record at the very end of the journal is taken for an unfinished write, and dropped with a
-  message. If there's any sign of a later write, the store is refused and left as it is.
+- Damage that looks like a crash is taken for one, and no second file says how much was saved. So a
+  bad record at the very end of the journal is dropped with a message. If there's any sign of a
+  later write, the store is refused and left as it is.
 - A run stops with exit code 3 if its journal is removed, or replaced by one that lacks a revision
   or a commit that it has seen. A new run accepts a backup, and starts afresh if there's no journal.

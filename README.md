@@ -79,6 +79,10 @@ grows. A reply is printed only once what it reports is on the disk, and a group'
 record. Each run holds the whole dictionary in memory: opening 500,000 entries takes about half a
 second. End every run before you put a backup of the journal in its place.
 
+Damage that looks like a crash is taken for one. If the journal is cut short, spoiled in its last
+record, or wiped from a record's header to the end of the file, the work in that part is dropped for
+good, even if it was reported. There's no message if the cut falls between records.
+
 Each `review` goes through its editor's whole transaction, and each `commit` through all that
 waiting editors have read. That takes a few milliseconds when there are tens of thousands of those,
 so a long script should review once at its end, and not after each write.
@@ -137,7 +141,7 @@ Invitations:
 - On the stores in old_stores/, which an earlier build wrote: that their records replay to the same
   state, and that their work carries on as it did. old_stores/record.sh adds a later build's.
 - On random journals: that what a crash leaves of the last record is dropped, and that earlier
-  damage is refused, apart from the kinds in NOTES.md that look like a crash.
+  damage is refused, apart from the kinds under Storage that look like a crash.
 - With the journal compacted, removed or restored under an open run: that the run never sees a
   commit undone, or a revision number with two texts.
 - By examples: parsing, and the order of a reply's lines.
