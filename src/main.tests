@@ -488,6 +488,214 @@ test "a reader is sent back by a replacing draft that they never saw, unless it'
     """)
 }
 
+// Ana relies on the finished unu, and Bruno has a draft of it that she isn't invited to. Each has
+// read another draft of the other's.
+const unu_is_redrafted = """
+  carla: begin
+  carla: write unu = water
+  carla: commit
+  ana: begin
+  ana: read unu
+  ana: write yaku = water; same as unu
+  ana: share yaku @bruno
+  bruno: begin
+  bruno: read unu
+  bruno: write unu = dew
+  bruno: write para = rain; see yaku
+  bruno: share para @ana
+  bruno: read yaku @ana
+  ana: read para @bruno
+  """
+
+test "a circle doesn't replace an entry until its reader has read the new draft" with scenarios {
+  with_tool(() => {
+    _ = play(unu_is_redrafted)
+    check_dialogue("""
+      > ana: commit
+      ana: waiting for bruno
+      > bruno: commit
+      bruno: sent back, as ana must read your unu, so share or withdraw it
+      > entries
+      unu r1 by carla = water
+      > groups
+      group of ana and bruno; ana and bruno still editing
+      """)
+
+    check_dialogue("""
+      > ana: review
+      ana: notice: sent back, as unu @bruno would replace what you read, so ask bruno to share it
+      ana: nothing to review
+      > ana: read unu @bruno
+      ana: refused: bruno has no draft of unu that's shared with you
+      > bruno: share unu @ana
+      bruno: shared unu with ana
+      > ana: read unu @bruno
+      ana: notice: you're invited to read unu @bruno
+      ana: unu @bruno r3 = dew
+      > ana: write yaku = water
+      ana: drafted yaku r5
+      > ana: commit
+      ana: waiting for bruno
+      > bruno: review
+      bruno: notice: yaku @ana has changed, so review it
+      bruno: yaku @ana r5 = water
+      > bruno: commit
+      bruno: committed together with ana
+      > entries
+      para r4 by bruno = rain; see yaku
+      unu r3 by bruno = dew
+      yaku r5 by ana = water
+      """)
+  })
+}
+
+// Runs the script on a new store, and then checks the dialogue.
+fn check_after(script: Str, dialogue: Str) {
+  with_tool(() => {
+    expect run_command("store", input: script).exit_code == 0
+    check_dialogue(dialogue)
+  })
+}
+
+test "a reader who is invited to the new draft is sent back alone, each time" with scenarios {
+  script = """
+    ana: begin
+    ana: read killa
+    ana: write inti = sun
+    ana: share inti @bruno
+    bruno: begin
+    bruno: write killa = moon
+    bruno: write quyllur = star
+    bruno: share killa @ana
+    bruno: share quyllur @ana
+    bruno: read inti @ana
+    ana: read quyllur @bruno
+    ana: commit
+    """
+  check_after(script, """
+    > bruno: commit
+    bruno: waiting for ana
+    > ana: commit
+    ana: notice: sent back, as killa @bruno would replace what you read, so read it
+    ana: sent back, as killa @bruno would replace what you read, so read it
+    > groups
+    group of ana and bruno; ana still editing
+    > ana: read killa @bruno
+    ana: killa @bruno r2 = moon
+    > ana: commit
+    ana: committed together with bruno
+    > show killa
+    killa r2 by bruno = moon
+    """)
+}
+
+test "each is told once for each headword, in order, and the rest go on waiting" with scenarios {
+  script = """
+    bruno: begin
+    bruno: write wasi = house
+    bruno: write punku = door
+    bruno: write pirqa = wall
+    bruno: share pirqa @ana
+    ana: begin
+    ana: read wasi
+    ana: read punku
+    ana: read pirqa @bruno
+    ana: write rumi = stone
+    ana: share rumi @carla
+    carla: begin
+    carla: read wasi
+    carla: read rumi @ana
+    carla: write allpa = earth
+    carla: share allpa @dora
+    dora: begin
+    dora: read allpa @carla
+    dora: write t'uru = mud
+    dora: share t'uru @bruno
+    bruno: read t'uru @dora
+    ana: commit
+    bruno: commit
+    carla: commit
+    """
+  check_after(script, """
+    > dora: commit
+    dora: waiting for ana, bruno and carla
+    > bruno: withdraw wasi
+    bruno: notice: sent back, as ana must read your punku, so share or withdraw it
+    bruno: notice: sent back, as ana and carla must read your wasi, so share or withdraw it
+    bruno: withdrew wasi
+    > bruno: withdraw punku
+    bruno: withdrew punku
+    > bruno: commit
+    bruno: waiting for ana and carla
+    > ana: commit
+    ana: notice: sent back, as punku @bruno would replace what you read, so ask bruno to share it
+    ana: notice: sent back, as wasi @bruno would replace what you read, so ask bruno to share it
+    ana: waiting for carla
+    > carla: commit
+    carla: notice: sent back, as wasi @bruno would replace what you read, so ask bruno to share it
+    carla: committed together with ana, bruno and dora
+    """)
+}
+
+test "a circle's rival drafts are dealt with before its unread ones" with scenarios {
+  script = """
+    ana: begin
+    ana: read mayu
+    ana: write qucha = lake
+    ana: share qucha @bruno
+    bruno: begin
+    bruno: write qucha = pond
+    bruno: write mayu = river
+    bruno: write pukyu = spring
+    bruno: share pukyu @ana
+    bruno: read qucha @ana
+    ana: read pukyu @bruno
+    ana: commit
+    """
+  check_after(script, """
+    > bruno: commit
+    bruno: sent back, as qucha is also drafted by ana in your group, which can keep one
+    > bruno: withdraw qucha
+    bruno: withdrew qucha
+    > bruno: commit
+    bruno: waiting for ana
+    > ana: commit
+    ana: notice: sent back, as qucha is also drafted by bruno in your group, which can keep one
+    ana: sent back, as mayu @bruno would replace what you read, so ask bruno to share it
+    > bruno: status
+    bruno: notice: sent back, as ana must read your mayu, so share or withdraw it
+    bruno: editing
+    bruno: draft mayu r3 = river
+    bruno: draft pukyu r4 @ana = spring
+    bruno: read qucha @ana r1
+    """)
+}
+
+test "someone who is both a reader and an author is told in the order of entries" with scenarios {
+  script = """
+    ana: read sara
+    ana: read allpa
+    ana: write mayu = river
+    bruno: read mayu
+    bruno: write sara = maize
+    bruno: write allpa = earth
+    bruno: share sara @ana
+    ana: read yaku @bruno
+    bruno: read wasi @ana
+    ana: commit
+    """
+  with_three_drafts(script, """
+    > bruno: commit
+    bruno: sent back, as ana must read your allpa, so share or withdraw it
+    bruno: sent back, as mayu @ana would replace what you read, so ask ana to share it
+    > ana: review
+    ana: notice: sent back, as allpa @bruno would replace what you read, so ask bruno to share it
+    ana: notice: sent back, as bruno must read your mayu, so share or withdraw it
+    ana: notice: sent back, as sara @bruno would replace what you read, so read it
+    ana: nothing to review
+    """)
+}
+
 fn journal_size() -> Int {
   (read_file_bytes("store/journal") else panic("it was saved")).size
 }
