@@ -112,6 +112,23 @@ spec fn is_rival(state: Engine, group: Set<Editor>, editor: Editor) -> Bool {
   }
 }
 
+// Whoever in the group has read an entry, or read that there's none, has also read the final
+// revision of each draft with which another member would replace it.
+pub spec fn has_read_replacements(open: Map<Editor, Transaction>, group: Set<Editor>) -> Bool {
+  every reader, work in open {
+    every author, theirs in open {
+      every word, draft in theirs.drafts {
+        if group.has(reader)
+            and group.has(author)
+            and reader != author
+            and work.readings.has(:entry(word)) {
+          work.readings.get(:draft(draft.id(author, word))) == draft.revision
+        }
+      }
+    }
+  }
+}
+
 pub fn Engine.new() -> Engine { Engine {} }
 
 // A change that's refused leaves everything as it was.

@@ -26,6 +26,10 @@ pub type Workspace { pub readonly state: Engine = Engine.new(), unsaved: List<Ch
 pub fn Workspace.new() -> Workspace { Workspace {} }
 
 pub fn Workspace.apply(edit self, change: Change) {
+  // Every new commit comes through here. The engine can't refuse one that breaks this rule, since
+  // it also replays the commits of earlier builds, which didn't have it.
+  proved require change is not :commit(group) or engine.has_read_replacements(@state.open, group)
+
   claim if fails { identical(self, old self) }
   claim if succeeds { identical(@unsaved, old @unsaved + [change]) }
   claim if groups.is_settled(old @state) and change is not :commit(_) | :act(_, :ask_to_commit) {

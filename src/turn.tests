@@ -166,6 +166,7 @@ test "nothing that an editor is told depends on a text that they weren't invited
 // What editors have seen, going only by the lines that were printed.
 type Audit {
   drafts: Map<(Editor, Text), Text> = Map(),  // the last version shown of each, by its name
+  entries: Set<(Editor, Text)> = Set(),       // the headwords that their transaction has looked up
   versions: Set<(Editor, Text)> = Set(),      // each "HEADWORD rN" that they've ever been shown
   finished: Map<Text, Text> = Map(),          // the version of each finished entry
   committed: Set<Text> = Set(),               // each "HEADWORD rN" that has been one
@@ -175,9 +176,16 @@ fn Audit.see(edit self, line: Str) {
   (name, reply) = line.cut(':')
   who = Editor(copy name)
   match (reply else "").words().list() {
-    ["began"] => @drafts.retain((key, _) => key.0 != who)
+    ["began"] => {
+      @drafts.retain((key, _) => key.0 != who)
+      @entries.retain(key => key.0 != who)
+    }
     ["the", word, author, ..] => _ = @drafts.swap_remove((who, "{word} {author}"))
-    [word, revision, "by", ..] => _ = @versions.add((who, "{word} {revision}"))
+    [word, "has", "no", "finished", "entry"] => _ = @entries.add((who, copy word))
+    [word, revision, "by", ..] => {
+      @entries.add((who, copy word))
+      @versions.add((who, "{word} {revision}"))
+    }
     [word, author, revision, "=", ..] if author.starts_with("@") => {
       @drafts[(who, "{word} {author}")] = "{word} {revision}"
       @versions.add((who, "{word} {revision}"))
@@ -194,6 +202,12 @@ fn Audit.check(edit self, commit: Commit) {
         expect @versions.has((author, replaced))
       }
 
+      for reader, _ in commit.members {
+        if reader != author and @entries.has((reader, "{version.word}")) {
+          expect @versions.has((reader, written))
+        }
+      }
+
       @committed.add(written)
     }
   }
@@ -204,10 +218,13 @@ fn Audit.check(edit self, commit: Commit) {
 }
 
 // Other runs take their turns between a reply and its receipts, and a kill may lose both.
-test "with late and lost replies, nobody commits on a text that they haven't seen" (seed: u32) {
+test "with late and lost replies, nobody commits on a text that they haven't seen" (
+  seed: u32,
+  is_tangled: Bool,
+) {
   var workspace = Workspace.new(), audit = Audit {}, late = List<List<Change>>()
   var rng = random.new(seed)
-  for at, step in busy_steps(seed, 150) {
+  for at, step in if is_tangled { tangled_steps(seed, 5) } else { busy_steps(seed, 150) } {
     var receipts = List<Change>()
     while not late.is_empty() and rng.below(3) > 0 { receipts += late.remove(rng.below(late.size)) }
 
