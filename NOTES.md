@@ -1,11 +1,6 @@
 # Notes
 
 ## Open questions about the spec
-- **May a circle replace an entry that one of its members has read, by a draft that they never
-  saw?** Today it does, and that member is neither sent back nor told. The entry stands as they read
-  it until the moment that they commit, so it's as if it were replaced just afterward. And they may
-  have no invitation to the draft, so they couldn't review it. The stricter choice is to hold the
-  circle until its author shares the draft and they read it.
 - **Which other spellings are one headword?** `t‘anta` and `t´anta` aren't `t'anta` today, and an
   invisible character, such as a soft hyphen, makes another headword. Merging them would rename
   entries in existing stores. An editor's name can't have `'` or `’`, so Ch'aska is refused.
@@ -19,7 +14,10 @@
 4. Nobody reads my draft unless I've invited them to it.
 5. I never replace a finished entry that I haven't seen.
 6. Whatever I've been told is done survives a kill: drafts, invitations, who read what, and finished
-   entries. A later build opens my store with all of that as it was.
+   entries. A later build opens my store with everything as it was, including commits that its own
+   rules would have stopped.
+7. If I've read an entry, I never commit together with a replacement for it that I haven't read.
+8. I'm sent back only for a reason that I'm told.
 
 ## Other rules
 - A reader depends on the author's whole transaction. They wait for all of it, and for whatever its
@@ -28,6 +26,13 @@
   replacing it. If both are in one circle, they're sent back until one withdraws.
 - If a finished entry that an editor has read is replaced before they commit, they're sent back to
   review it, unless they've already read the replacing draft at the very revision that was committed.
+- A circle that's otherwise ready doesn't commit if a member has read an entry, or read that there's
+  none, and hasn't read another member's draft of that headword. The reader is sent back, to read it
+  or to ask for it. The author is sent back only if some of those readers aren't invited, and is
+  told just their names. Everyone else goes on waiting.
+- Each of them is told once for each headword, in the order of `entries`. That isn't a refusal, and
+  invites nobody. `review` doesn't show the draft, and asking again too soon does the same again. If
+  the circle also has two drafts of one headword, only that is dealt with this time.
 - `history` lists only the last revision that an editor saw of each draft and entry. It leaves out
   an entry whose replacing draft they had read and which was committed before them, and a draft that
   was withdrawn.

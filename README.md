@@ -98,6 +98,9 @@ Commits:
 - An editor commits only if they've asked to, and if each draft on record as read by them is still
   there, is at the revision on record, and commits with them. The same revision test covers each
   finished entry that they've read or would replace, as it stood just before that commit.
+- Nobody commits together with a replacement for an entry that they've read, or read to be missing,
+  unless its final revision is on record as read by them. Commits that an earlier build saved are
+  replayed without this test.
 - A commit ends the transaction of everyone in its group, and makes each of their drafts the
   finished entry. No other entry changes, and nothing but a commit changes any.
 - A change that the engine refuses changes nothing.
@@ -120,8 +123,12 @@ Waiting:
   indirectly, on someone who hasn't asked to commit. The list of whom they wait for is exactly those
   people.
 - The groups that are settled are circles, in which each member depends on every other, directly or
-  indirectly. A circle that waits for nobody commits, unless it has two drafts of one headword, and
-  then only the authors of such drafts are sent back.
+  indirectly. A circle that waits for nobody commits, unless it has two drafts of one headword, or a
+  replacement that a member has yet to read.
+- Sending back rivals only sends back the authors of such drafts. Sending back for unread
+  replacements sends back just their readers, and the author of one that such a reader isn't invited
+  to, each with a notice of why. That rivals come first, the order of those notices, and that an
+  author is given no other names are only tested.
 
 Invitations:
 - A request acts only for its own editor, and only a draft's author can invite someone to it.
@@ -133,7 +140,8 @@ Invitations:
   status, and `entries`, `groups` and `history`. That includes the notices about finished entries,
   that a review lets its editor commit, and the groups that are listed, which a library finds.
 - From what was printed, with receipts that come late or never: that nobody commits on a draft, or
-  replaces an entry, whose text they weren't shown.
+  replaces an entry, whose text they weren't shown, or commits together with an unseen replacement
+  for an entry that they were shown.
 - By running each session twice, with different private texts: that nothing an editor is told
   depends on the text of a draft that they weren't invited to.
 - With simulated kills, power cuts, failing disks and simultaneous runs, and with real kills: that

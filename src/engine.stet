@@ -47,6 +47,7 @@ pub type Change =
   | act(Editor, Action)
   | commit(Set<Editor>)
   | send_back_rivals(Set<Editor>)  // The group can't commit, as it has two drafts of one headword.
+  | send_back_unread(Set<Editor>)  // Or as it would replace what a member read, by an unread draft.
 
 pub type Refusal =
   | already_open
@@ -159,6 +160,13 @@ pub fn Engine.apply(edit self, change: Change) {
       and (has_no_rivals(old @open, group) or any member in group { not is_waiting(self, member) })
   }
 
+  // So is one with a replacement that a member hasn't read.
+  claim if change is :send_back_unread(group) {
+    succeeds
+      and (has_read_replacements(old @open, group)
+        or any member in group { not is_waiting(self, member) })
+  }
+
   // A draft's text changes only when its author writes it, and then it has a new revision.
   claim keeps_texts(old self, self, change)
 
@@ -197,6 +205,7 @@ pub fn Engine.apply(edit self, change: Change) {
     }
     :commit(group) => @commit(group)
     :send_back_rivals(group) => @send_back_rivals(group)
+    :send_back_unread(group) => @send_back_unread(group)
   }
 }
 
@@ -305,6 +314,90 @@ pub fn Engine.rivals(self, group: Set<Editor>) -> Map<Headword, List<Editor>> {
   }
 
   authors
+}
+
+// The group's drafts that would replace what another member has read, and the members who have yet
+// to read each.
+pub fn Engine.unread_replacements(self, group: Set<Editor>) -> Map<DraftId, List<Editor>> {
+  claim result.is_empty() == has_read_replacements(@open, group)
+  claim every _, readers in result { not readers.is_empty() }
+  claim every id: DraftId {
+    every reader: Editor {
+      is_reader(result, id, reader) == must_read(@open, group, reader, id)
+    }
+  }
+
+  authors = authors_by_word(@open, group)
+  var unread = Map<DraftId, List<Editor>>()
+  for reader in group {
+    invariant every _, readers in unread { not readers.is_empty() }
+    invariant every id: DraftId {
+      every done: Editor {
+        is_reader(unread, id, done) == (not _rest.has(done) and must_read(@open, group, done, id))
+      }
+    }
+
+    spec earlier = unread
+    ids = unread_by(@open, reader, authors)
+    for at, id in ids {
+      invariant every _, readers in unread { not readers.is_empty() }
+      invariant every other: DraftId {
+        every editor: Editor {
+          is_reader(unread, other, editor)
+            == (is_reader(earlier, other, editor) or (editor == reader and ids[..at].has(other)))
+        }
+      }
+
+      unread.get_or_insert(id, []).push(reader)
+    }
+  }
+
+  prove every id, readers in unread { must_read(@open, group, readers[0], id) }
+  prove if not unread.is_empty() {
+    must_read(@open, group, unread.entry_list()[0].value[0], unread.entry_list()[0].key)
+  }
+
+  proof nobody_must_read(@open, group)
+  unread
+}
+
+// The drafts by these authors that would replace what the reader has read, and that they haven't.
+fn unread_by(
+  open: Map<Editor, Transaction>,
+  reader: Editor,
+  authors: Map<Headword, List<Editor>>,
+) -> List<DraftId> {
+  claim every id: DraftId {
+    result.has(id) == (is_among(authors, id.word, id.author) and has_missed(open, reader, id))
+  }
+
+  work = open.get(reader) else return []
+  var ids = List<DraftId>()
+  for source, _ in work.readings {
+    invariant every id: DraftId {
+      ids.has(id)
+        == (not _rest.has(:entry(id.word))
+          and is_among(authors, id.word, id.author)
+          and has_missed(open, reader, id))
+    }
+
+    :entry(word) = source else continue
+    theirs = authors.get(word) else continue
+    spec earlier = ids
+    for at, author in theirs {
+      invariant every id: DraftId {
+        ids.has(id)
+          == (earlier.has(id)
+            or (id.word == word and theirs[..at].has(id.author) and has_missed(open, reader, id)))
+      }
+
+      draft = open[author].drafts[word]
+      id = draft.id(author, word)
+      if author != reader and work.readings.get(:draft(id)) != draft.revision { ids.push(id) }
+    }
+  }
+
+  ids
 }
 
 fn authors_by_word(
@@ -713,5 +806,87 @@ fn Engine.send_back_rivals(edit self, group: Set<Editor>) {
   prove if not rivals.is_empty() {
     group.has(rivals.entry_list()[0].value[0])
       and not is_waiting(self, rivals.entry_list()[0].value[0])
+  }
+}
+
+fn Engine.send_back_unread(edit self, group: Set<Editor>) {
+  claim has_same_work(old @open, @open) and has_same_readings(old @open, @open)
+  claim @inboxes.has_all_of(old @inboxes)
+  claim has_read_replacements(old @open, group)
+    or any member in group { not is_waiting(self, member) }
+
+  // Each member who must read a draft is sent back and told so. So is its author, if they must
+  // share it first.
+  claim every id: DraftId {
+    every reader: Editor {
+      if must_read(old @open, group, reader, id) { has_asked_to_read(@open, @inboxes, reader, id) }
+    }
+  }
+
+  // Nobody else is sent back.
+  claim every editor: Editor {
+    is_waiting(self, editor) == is_waiting(old self, editor) or holds_up(old @open, group, editor)
+  }
+
+  unread = @unread_replacements(group)
+  ids = unread.keys().sorted_by(id => id.word)
+  for at, id in ids {
+    invariant has_same_work(old @open, @open) and has_same_readings(old @open, @open)
+    invariant @inboxes.has_all_of(old @inboxes)
+    invariant every done in ids[..at] {
+      every reader in unread[done] { has_asked_to_read(@open, @inboxes, reader, done) }
+    }
+
+    invariant every editor: Editor {
+      is_waiting(self, editor) == is_waiting(old self, editor) or holds_up(old @open, group, editor)
+    }
+
+    prove every reader in unread[id] { must_read(old @open, group, reader, id) }
+    ask_to_read(edit @open, edit @inboxes, id, unread[id])
+  }
+
+  proof sending_back_keeps_waiters_current(old @open, @open, @entries)
+  prove if not unread.is_empty() {
+    must_read(old @open, group, unread.entry_list()[0].value[0], unread.entry_list()[0].key)
+      and not is_waiting(self, unread.entry_list()[0].value[0])
+  }
+}
+
+fn ask_to_read(
+  edit open: Map<Editor, Transaction>,
+  edit inboxes: Inboxes,
+  id: DraftId,
+  readers: [Editor],
+) {
+  proved require live_draft(open, id) is not none
+  claim has_same_work(old open, open) and has_same_readings(old open, open)
+  claim inboxes.has_all_of(old inboxes)
+  claim every reader in readers { has_asked_to_read(open, inboxes, reader, id) }
+  claim every editor, work in open {
+    work.is_waiting == (old open)[editor].is_waiting
+      or readers.has(editor)
+      or (editor == id.author and any reader in readers { not may_see(old open, reader, id) })
+  }
+
+  invited = open[id.author].drafts[id.word].invited
+  for at, reader in readers {
+    invariant has_same_work(old open, open) and has_same_readings(old open, open)
+    invariant inboxes.has_all_of(old inboxes)
+    invariant every editor, work in open {
+      work.is_waiting == ((old open)[editor].is_waiting and not readers[..at].has(editor))
+    }
+
+    invariant every done in readers[..at] {
+      open.has(done) and inboxes.holds(done, :must_read(id, invited.has(done)))
+    }
+
+    open[reader].is_waiting = false
+    inboxes.post(reader, :must_read(id, invited.has(reader)))
+  }
+
+  uninvited = readers.filter(reader => not invited.has(reader))
+  if not uninvited.is_empty() {
+    open[id.author].is_waiting = false
+    inboxes.post(id.author, :must_share(id.word, uninvited))
   }
 }

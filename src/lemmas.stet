@@ -187,6 +187,29 @@ spec fn is_among(authors: Map<Headword, List<Editor>>, word: Headword, editor: E
   authors.get(word) is some(members) and members.has(editor)
 }
 
+spec fn is_reader(readers: Map<DraftId, List<Editor>>, id: DraftId, editor: Editor) -> Bool {
+  readers.get(id) is some(members) and members.has(editor)
+}
+
+proof fn nobody_must_read(open: Map<Editor, Transaction>, group: Set<Editor>) {
+  claim has_read_replacements(open, group) == every id: DraftId {
+    every reader: Editor { not must_read(open, group, reader, id) }
+  }
+
+  prove every reader, work in open {
+    every author, theirs in open {
+      every word, draft in theirs.drafts {
+        must_read(open, group, reader, draft.id(author, word))
+          == (group.has(reader)
+            and group.has(author)
+            and reader != author
+            and work.readings.has(:entry(word))
+            and work.readings.get(:draft(draft.id(author, word))) != draft.revision)
+      }
+    }
+  }
+}
+
 proof fn sending_back_keeps_waiters_current(
   before: Map<Editor, Transaction>,
   after: Map<Editor, Transaction>,

@@ -461,7 +461,7 @@ test "a reader who has seen the replacing draft isn't sent back to it" with scen
     """)
 }
 
-test "a reader is sent back by a replacing draft that they never saw, unless it's in their circle"
+test "a reader is sent back by a replacing draft that they never saw, in its circle or after it"
     with scenarios {
   script = """
     {killa_is_finished}
@@ -477,13 +477,23 @@ test "a reader is sent back by a replacing draft that they never saw, unless it'
     """
   with_three_drafts(script, """
     > bruno: commit
+    bruno: sent back, as ana must read your killa, so share or withdraw it
+    > bruno: share killa @ana
+    bruno: shared killa with ana
+    > ana: read killa @bruno
+    ana: notice: sent back, as killa @bruno would replace what you read, so ask bruno to share it
+    ana: notice: you're invited to read killa @bruno
+    ana: killa @bruno r5 = moon, month
+    > ana: commit
+    ana: waiting for bruno
+    > bruno: commit
     bruno: committed together with ana
     > carla: commit
     carla: notice: killa has a new finished entry, so review it
     carla: refused: you have to review killa
     > history
     commit 1: dora wrote killa r4; read nothing
-    commit 2: ana wrote wasi r1; read killa r4 and yaku r2
+    commit 2: ana wrote wasi r1; read killa r4, killa r5 and yaku r2
     commit 2: bruno wrote killa r5 and yaku r2; read killa r4 and wasi r1
     """)
 }

@@ -81,6 +81,7 @@ pub data Model {
   replies: List<Text> = [],  // to the latest step
   circle_count: Int = 0,
   rivalry_count: Int = 0,
+  unread_count: Int = 0,
 }
 
 fn listed(items: [Text]) -> Text {
@@ -370,7 +371,7 @@ pub fn Model.ready_groups(self) -> List<List<Person>> {
 }
 
 // Every way that an editor's request to commit can end, given the groups that committed, in order.
-// That order is free, and so is the moment at which a group with rival drafts is sent back.
+// That order is free, and so is the moment at which a group that can't commit is sent back.
 pub fn Model.endings(self, who: Person, commits: [List<Person>]) -> List<Model> {
   ready = @ready_groups()
   if ready.is_empty() and commits.is_empty() {
@@ -382,7 +383,10 @@ pub fn Model.endings(self, who: Person, commits: [List<Person>]) -> List<Model> 
 
   ready.flat_map(group => {
     var next = copy self
-    if next.send_back_rivals(group) { return next.endings(who, commits) }
+    if next.send_back_rivals(group) or next.send_back_unread(group) {
+      return next.endings(who, commits)
+    }
+
     if commits.first() != group { return [] }
     next.commit(group)
     if not group.has(who) { next.replies.push("that let {named(group)} commit") }
@@ -405,6 +409,36 @@ fn Model.send_back_rivals(edit self, group: [Person]) -> Bool {
 
   if @still_editing(group).is_empty() { return false }
   @rivalry_count += 1
+  true
+}
+
+// Returns false if each member has read every draft that would replace an entry they've read.
+fn Model.send_back_unread(edit self, group: [Person]) -> Bool {
+  for author in group {
+    for word, page in copy @desks[author].drafts {
+      readers = group.filter(who => {
+        who != author
+          and @desks[who].seen_entries.has(word)
+          and not @desks[who].seen_drafts.has((word, author))
+      })
+
+      uninvited = readers.filter(who => not @desks[author].invitations.has((word, who)))
+      for to in readers {
+        remedy: Text = if uninvited.has(to) { "ask {author.name} to share it" } else { "read it" }
+        words = "sent back, as {draft_name(word, author)} would replace what you read, so {remedy}"
+        @letters.add(Letter { to, words, first_revision: page.first_revision })
+        @desks[to].is_waiting = false
+      }
+
+      if uninvited.is_empty() { continue }
+      reason = "{named(uninvited)} must read your {word.name}, so share or withdraw it"
+      @letters.add(Letter { to: author, words: "sent back, as {reason}" })
+      @desks[author].is_waiting = false
+    }
+  }
+
+  if @still_editing(group).is_empty() { return false }
+  @unread_count += 1
   true
 }
 
@@ -500,6 +534,32 @@ pub fn tangled_steps(seed: u32, rounds: Int) -> List<Step> {
     for who in order[..] + order {
       moves += [(who, :review), (who, :commit)]
       if rng.below(12) == 0 { moves += [(who, :resume), (who, :write(words[Int(who)]))] }
+    }
+  }
+
+  moves.map(((who, move)) => Step { who, move })
+}
+
+// Four editors look up entries and redraft them. They share and read some of the drafts, and ask to
+// commit after each. So circles often hold a replacement that's read, unread or not even shared.
+pub fn replacing_steps(seed: u32, rounds: Int) -> List<Step> {
+  var rng = random.new(seed), moves = List<(Person, Move)>()
+  people = Person.all[..4]
+  for _ in 0..rounds {
+    for at, who in people {
+      moves += [(who, :abort), (who, :begin), (who, :write(Word.all[at]))]
+      moves.push((who, :write(Word.all[at + 4])))
+      for _ in 0..rng.below(4) { moves.push((who, :read_entry(Word.all[rng.below(8)]))) }
+    }
+
+    for turn in 0..20 {
+      (who, at) = (people[rng.below(4)], rng.below(8))
+      (author, word) = (people[at % 4], Word.all[at])
+      moves.push((author, :share(word, who)))
+      if rng.below(3) > 0 { moves.push((who, :read_draft(word, author))) }
+      if turn > 10 {
+        moves += people.flat_map(one => [(one, Move.review), (one, Move.commit)])
+      }
     }
   }
 

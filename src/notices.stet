@@ -10,6 +10,8 @@ pub type Notice =
   | replaced(Headword)
   | rivaled(word: Headword, others: List<Editor>)
   | committed(others: List<Editor>)
+  | must_read(id: DraftId, is_invited: Bool)
+  | must_share(word: Headword, readers: List<Editor>)
 
 // Notices are numbered, so that clearing those that were printed spares any that came later.
 pub type Inboxes {

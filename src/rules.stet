@@ -59,6 +59,61 @@ spec fn has_seen_entries(entries: Map<Headword, Entry>, work: Transaction) -> Bo
     }
 }
 
+// ## Replacements that have to be read
+
+// The reader has read the entry that a colleague's draft would replace, or read that there's none,
+// and hasn't read that draft as it now is.
+spec fn has_missed(open: Map<Editor, Transaction>, reader: Editor, id: DraftId) -> Bool {
+  reader != id.author
+    and open.get(reader) is some(work)
+    and work.readings.has(:entry(id.word))
+    and live_draft(open, id) is some(draft)
+    and work.readings.get(:draft(id)) != draft.revision
+}
+
+spec fn must_read(
+  open: Map<Editor, Transaction>,
+  group: Set<Editor>,
+  reader: Editor,
+  id: DraftId,
+) -> Bool {
+  group.has(reader) and group.has(id.author) and has_missed(open, reader, id)
+}
+
+// The editor must read a draft, or is the author of one that has yet to be shared with such a
+// reader.
+spec fn holds_up(open: Map<Editor, Transaction>, group: Set<Editor>, editor: Editor) -> Bool {
+  any id: DraftId {
+    any reader: Editor {
+      must_read(open, group, reader, id)
+        and (editor == reader or (editor == id.author and not may_see(open, reader, id)))
+    }
+  }
+}
+
+// The reader has been sent back, with a notice of the draft. If they aren't invited to it, so has
+// its author, with a notice that names them.
+spec fn has_asked_to_read(
+  open: Map<Editor, Transaction>,
+  inboxes: Inboxes,
+  reader: Editor,
+  id: DraftId,
+) -> Bool {
+  is_sent_back(open, inboxes, reader, :must_read(id, may_see(open, reader, id)))
+    and (may_see(open, reader, id) or any readers: List<Editor> {
+      readers.has(reader) and is_sent_back(open, inboxes, id.author, :must_share(id.word, readers))
+    })
+}
+
+spec fn is_sent_back(
+  open: Map<Editor, Transaction>,
+  inboxes: Inboxes,
+  editor: Editor,
+  notice: Notice,
+) -> Bool {
+  open.get(editor) is some(work) and not work.is_waiting and inboxes.holds(editor, notice)
+}
+
 // ## What one change may do
 
 spec fn draft_of(state: Engine, author: Editor, word: Headword) -> Draft? {

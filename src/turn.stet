@@ -37,12 +37,11 @@ pub fn Turn.run(
   printed: [Change],
   edit commands: Deque<Command>,
 ) {
+  proved require are_receipts(printed)
   claim never uses wording.contents except [Turn.show]
 
   // Nobody is left waiting, unless they depend on someone who hasn't asked to commit.
-  claim if groups.is_settled(old workspace.state) and are_receipts(printed) {
-    groups.is_settled(workspace.state)
-  }
+  claim if groups.is_settled(old workspace.state) { groups.is_settled(workspace.state) }
 
   for receipt in printed {
     workspace.apply(receipt) catch _ { panic("receipts aren't refused") }
@@ -174,8 +173,11 @@ fn settle(edit workspace: Workspace) -> List<Set<Editor>> {
 fn settle_group(edit workspace: Workspace, group: Set<Editor>) -> Bool {
   proved require not group.is_empty() and groups.is_free(workspace.state, group)
 
-  // It commits, unless it has two drafts of one headword.
-  claim succeeds and result == engine.has_no_rivals(old workspace.state.open, group)
+  // It commits, unless it has two drafts of one headword, or a replacement that has to be read.
+  claim succeeds
+    and result
+      == (engine.has_no_rivals(old workspace.state.open, group)
+        and engine.has_read_replacements(old workspace.state.open, group))
   claim if succeeds and result {
     every member in group { not workspace.state.open.has(member) }
   }
@@ -187,9 +189,16 @@ fn settle_group(edit workspace: Workspace, group: Set<Editor>) -> Bool {
   }
 
   proof groups.free_group_may_commit(workspace.state, group)
-  can_commit = workspace.state.rivals(group).is_empty()
-  workspace.apply(if can_commit { :commit(group) } else { :send_back_rivals(group) })
-  can_commit
+  change: Change = if not workspace.state.rivals(group).is_empty() {
+    :send_back_rivals(group)
+  } else if not workspace.state.unread_replacements(group).is_empty() {
+    :send_back_unread(group)
+  } else {
+    :commit(group)
+  }
+
+  workspace.apply(change)
+  change is :commit(_)
 }
 
 fn Turn.consult(edit self, edit workspace: Workspace, editor: Editor, source: Source) {

@@ -1,7 +1,7 @@
 // Compares what a script prints, and the state that it leaves, with the model.
 import random
 import ./engine { Commit }
-import ./model { Model, Move, Person, Step, Word, busy_steps, tangled_steps }
+import ./model { Model, Move, Person, Step, Word, busy_steps, replacing_steps, tangled_steps }
 
 type Comparison { workspace: Workspace = Workspace.new(), model: Model = Model {} }
 
@@ -116,6 +116,15 @@ test "a long run agrees with the model, whether it's busy or tangled" {
   set_time_limit(120s)
   model = check_steps(if each(false, true) { tangled_steps(1, 500) } else { busy_steps(1, 15_000) })
   expect model.circle_count > 50 and model.rivalry_count > 10
+}
+
+test "circles that replace what their members read agree with the model" (seed: u32) {
+  _ = check_steps(replacing_steps(seed, 2))
+}
+
+test "a long run of them does too, and both holds circles back and commits them" {
+  model = check_steps(replacing_steps(1, 100))
+  expect model.unread_count > 50 and model.circle_count > 10
 }
 
 // The texts that the editor may know: their own, finished ones, and those of drafts while they're

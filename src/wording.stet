@@ -28,6 +28,13 @@ pub fn notice(news: Notice) -> Text {
     :rivaled(word, others) => {
       "sent back, as {word} is also drafted by {editors(others)} in your group, which can keep one"
     }
+    :must_read(id, is_invited) => {
+      remedy: Text = if is_invited { "read it" } else { "ask {id.author} to share it" }
+      "sent back, as {source_name(:draft(id))} would replace what you read, so {remedy}"
+    }
+    :must_share(word, readers) => {
+      "sent back, as {editors(readers)} must read your {word}, so share or withdraw it"
+    }
     :committed([]) => "committed"
     :committed(others) => "committed together with {editors(others)}"
   }
