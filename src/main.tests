@@ -842,3 +842,69 @@ test "work that an earlier build saved is shown, and carried on, as it was then"
       == CommandResult { exit_code: 1, stdout: old_replies.utf8_lossy() }
   })
 }
+
+test "each keyboard's apostrophe gives the same headword, and texts stay as typed" with scenarios {
+  with_tool(() => check_dialogue("""
+    > ana: begin
+    ana: began
+    > ana: write t´anta = bread; also typed t´anta or t‘anta
+    ana: drafted t'anta r1
+    > ana: write ya\u{ad}ku\u{200b} = water
+    ana: drafted yaku r2
+    > ana: write \u{feff}p`un\u{200c}\u{200d}chaw \u{2060} = day
+    ana: drafted p'unchaw r3
+    > ana: withdraw pꞌunchaw
+    ana: withdrew p'unchaw
+    > ana: commit
+    ana: committed
+    > show t‘anta
+    t'anta r1 by ana = bread; also typed t´anta or t‘anta
+    > show tanta
+    tanta has no finished entry
+    > bruno: begin
+    bruno: began
+    > bruno: write t`anta = loaf
+    bruno: drafted t'anta r4
+    > bruno: commit
+    bruno: refused: you have to review t'anta
+    > entries
+    t'anta r1 by ana = bread; also typed t´anta or t‘anta
+    yaku r2 by ana = water
+    """))
+}
+
+test "an editor's name may have apostrophes, from any keyboard" with scenarios {
+  with_tool(() => check_dialogue("""
+    > Ch'aska: begin
+    ch'aska: began
+    > ch´aska: write ch’aska = morning star
+    ch'aska: drafted ch'aska r1
+    > CH’ASKA: share ch'aska @T‘ika @t`ika
+    ch'aska: shared ch'aska with t'ika
+    > tʼika: begin
+    t'ika: notice: you're invited to read ch'aska @ch'aska
+    t'ika: began
+    > t'ika: read ch´aska @Chꞌaska
+    t'ika: ch'aska @ch'aska r1 = morning star
+    > t'ika: commit
+    t'ika: waiting for ch'aska
+    > ch'aska: commit
+    ch'aska: committed
+    ch'aska: that let t'ika commit
+    """))
+}
+
+test "a headword with nothing visible in it is a bad line, like an empty one" with scenarios {
+  word = each("", "\u{ad}\u{200b}", "\u{feff} \u{2060}")
+  line = each("ana: write {word} = nothing", "ana: read {word} @bruno", "show {word}")
+  rest = each("ana: commit\n", "ana: commit\nnonsense\n")
+  with_tool(() => {
+    expect run_command("store", input: "ana: begin\n\n{line}\n{rest}") == CommandResult {
+      exit_code: 2,
+      stdout: "ana: began\n",
+      stderr: "pirwa: line 3: expected a headword, with no `=` or `@` in it\n",
+    }
+
+    expect play("ana: status") == "ana: editing\n"
+  })
+}
