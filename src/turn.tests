@@ -245,3 +245,55 @@ test "with late and lost replies, nobody commits on a text that they haven't see
     late.push(played.receipts)
   }
 }
+
+const apostrophes = "'’ʼ‘´`ꞌ"
+const invisibles = "\u{ad}\u{200b}\u{200c}\u{200d}\u{2060}\u{feff}"
+
+fn one_of(chars: Str, edit rng: random.Rng) -> Char {
+  rng.choice(chars.char_list()) else panic("there are some")
+}
+
+// The spelling as some keyboard might give it. Each of the `extras` may come anywhere.
+fn retyped(spelling: Str, extras: Str, edit rng: random.Rng) -> Text {
+  var typed = ""
+  for c in " {spelling.replace("ñ", "n\u{303}")} ".chars {
+    typed.push_char(if c == '\'' { one_of(apostrophes, edit rng) } else { c })
+    while not extras.is_empty() and rng.below(4) == 0 { typed.push_char(one_of(extras, edit rng)) }
+  }
+
+  typed.trim()
+}
+
+test "a session is the same, whichever keyboard each name and headword comes from" (seed: u32) {
+  var plain = Workspace.new(), mixed = Workspace.new(), rng = random.new(seed)
+  listings = Word.all.map(word => "show {word.name}") + ["entries", "groups", "history"]
+  for line in busy_steps(seed, 30).map(step => step.line("t´\u{ad}xt")) + listings {
+    var spelled = copy line, typed = copy line
+    for who in Person.all {
+      spelled = spelled.replace(who.name, "t'{who.name}'")
+      typed = typed.replace(who.name, retyped("T'{who.name}'", "", edit rng))
+    }
+
+    for word in Word.all {
+      spelled = spelled.replace(word.name, "p'{word.name} ñ'")
+      typed = typed.replace(word.name, retyped("p'{word.name} ñ'", invisibles, edit rng))
+    }
+
+    expect play(edit mixed, typed).output == play(edit plain, spelled).output
+  }
+}
+
+test "no other character is taken for an apostrophe, or ignored" {
+  var workspace = Workspace.new(), merged = List<Char>(), ignored = List<Char>()
+  for code in 0..0x20000 {
+    c = Char.of(u32(code)) else continue
+    if c is '=' | '@' or c.is_unsafe_to_print() { continue }
+    reply = play(edit workspace, "show t{c}anta").output
+    if reply.starts_with("t'anta ") { merged.push(c) }
+    if reply.starts_with("tanta ") { ignored.push(c) }
+  }
+
+  // Unicode's normal form turns these two Greek accents into ` and ´.
+  expect merged == "{apostrophes}\u{1fef}\u{1ffd}".char_list().sorted()
+  expect ignored == invisibles.char_list()
+}
