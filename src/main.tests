@@ -908,3 +908,60 @@ test "a headword with nothing visible in it is a bad line, like an empty one" wi
     expect play("ana: status") == "ana: editing\n"
   })
 }
+
+const old_spellings: [u8] = embed "../old_stores/1/spellings.journal"
+
+fn check_on_old_spellings(dialogue: Str) {
+  with_tool(() => {
+    write_file("store/journal", old_spellings)
+    check_dialogue(dialogue)
+  })
+}
+
+test "an earlier build's twin entries can each be shown, read and replaced" with scenarios {
+  check_on_old_spellings("""
+    > show t’anta
+    t'anta r1 by ana = bread
+    > show t´anta
+    t´anta r2 by ana = loaf
+    > dora: begin
+    dora: began
+    > dora: read t´anta
+    dora: t´anta r2 by ana = loaf
+    > dora: write t´anta = a loaf
+    dora: drafted t´anta r7
+    > dora: read t'anta
+    dora: t'anta r1 by ana = bread
+    > dora: write t'anta = some bread
+    dora: drafted t'anta r8
+    > dora: read \u{ad}
+    dora: \u{ad} r3 by ana = hidden
+    > dora: write \u{ad} = still hidden
+    dora: drafted \u{ad} r9
+    > dora: commit
+    dora: committed
+    > entries
+    t'anta r8 by dora = some bread
+    t´anta r7 by dora = a loaf
+    wasi r6 by bruno = house
+    \u{ad} r9 by dora = still hidden
+    """)
+}
+
+test "an earlier build's drafts and invitations are reached by typing as before" with scenarios {
+  check_on_old_spellings("""
+    > Chʼaska: status
+    chʼaska: editing
+    chʼaska: draft quyllur r5 = star
+    > tꞌika: begin
+    tꞌika: notice: you're invited to read ya\u{200b}ku @ana
+    tꞌika: began
+    > tꞌika: read ya\u{200b}ku @ana
+    tꞌika: ya\u{200b}ku @ana r4 = water
+    > chʼaska: share quyllur @tꞌika
+    chʼaska: shared quyllur with tꞌika
+    > tꞌika: read quyllur @chʼaska
+    tꞌika: notice: you're invited to read quyllur @chʼaska
+    tꞌika: quyllur @chʼaska r5 = star
+    """)
+}

@@ -1,6 +1,7 @@
 // Compares what a script prints, and the state that it leaves, with the model.
 import random
 import ./engine { Commit }
+import ./names { Headword }
 import ./model { Model, Move, Person, Step, Word, busy_steps, replacing_steps, tangled_steps }
 
 type Comparison { workspace: Workspace = Workspace.new(), model: Model = Model {} }
@@ -296,4 +297,42 @@ test "no other character is taken for an apostrophe, or ignored" {
   // Unicode's normal form turns these two Greek accents into ` and ´.
   expect merged == "{apostrophes}\u{1fef}\u{1ffd}".char_list().sorted()
   expect ignored == invisibles.char_list()
+}
+
+// A store in which Zoe has drafted these headwords, or finished them, and has invited these editors
+// to another draft. It's made as a replay makes it, so nothing is respelled.
+fn store_with(words: [Text], editors: [Text], is_finished: Bool) -> Workspace {
+  zoe = Editor("zoe")
+  var changes: List<Change> = [:act(zoe, :begin)]
+  changes += words.map(word => Change.act(zoe, :write(Headword(word), "old")))
+  if is_finished {
+    changes += [:act(zoe, :ask_to_commit), :commit(Set.of([zoe])), :act(zoe, :begin)]
+  }
+
+  changes.push(:act(zoe, :write(Headword("zzz"), "old")))
+  changes += editors.map(name => Change.act(zoe, :share(Headword("zzz"), Editor(name))))
+  var workspace = Workspace.new()
+  for change in changes { workspace.apply(change) }
+  workspace
+}
+
+test "twins that an earlier build saved stay as far apart as any other names" (
+  seed: u32,
+  is_finished: Bool,
+) {
+  // The twins sort as the plain headwords and names do, so that replies list them alike.
+  plain: List<Text> = ["inti", "killa", "wasi", "yaku", "ana", "bruno", "carla", "dora"]
+  twins: List<Text> = ["t'i", "t`i", "t´i", "t‘i", "qʼʼi", "qʼꞌi", "qꞌʼi", "qꞌꞌi"]
+  var one = store_with(plain[..4], plain[4..], is_finished)
+  var other = store_with(twins[..4], twins[4..], is_finished)
+  listings = plain[..4].map(word => "show {word}") + ["groups", "history"]
+  for line in busy_steps(seed, 30).map(step => step.line("text")) + listings {
+    var typed = copy line, expected = copy play(edit one, line).output
+    for at, name in plain {
+      typed = typed.replace(name, twins[at])
+      expected = expected.replace(name, twins[at])
+    }
+
+    expect play(edit other, typed).output == expected
+  }
 }
