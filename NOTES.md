@@ -1,9 +1,9 @@
 # Notes
 
 ## Open questions about the spec
-- **Which other spellings are one headword?** `t‘anta` and `t´anta` aren't `t'anta` today, and an
-  invisible character, such as a soft hyphen, makes another headword. Merging them would rename
-  entries in existing stores. An editor's name can't have `'` or `’`, so Ch'aska is refused.
+- **Should an old reading keep its spelling in use?** Say that under an earlier build Ana read that
+  `t´anta` has no entry, and nobody has drafted it. Writing `t´anta` now drafts `t'anta`, and Ana
+  isn't sent back for it, since nothing that was saved is merged. It ends with her transaction.
 
 ## Rules that must always hold
 1. I never commit on the strength of a draft that has changed or been withdrawn since I read it,
@@ -59,9 +59,11 @@
 - `groups` and `history` are open to everyone, and show no draft's text.
 - An invitation guards a draft's text, and not that there is one. Gaps in revision numbers show that
   others have written, and rivals in a circle are told who else has drafted their headword.
-- An editor's name is letters, digits, `-`, `_` and `.`, and its case doesn't matter.
-- A headword may have spaces, but no `=` or `@`. Its case matters. `'`, `’` and `ʼ` are one
-  apostrophe, and ñ is the same whether it's typed as one character or two.
+- An editor's name is letters, digits, apostrophes, `-`, `_` and `.`, and its case doesn't matter.
+- A headword may have spaces, but no `=` or `@`. Its case matters, and ñ is the same whether it's
+  typed as one character or two. So are U+1FEF and the backtick, and U+1FFD and `´`.
+- Notices that are left under an earlier build's spelling of a name don't keep it in use. They're
+  printed under that spelling the next time that it's typed, and the request is the merged name's.
 - A text is one line. A tab counts as a space, and other control characters are refused.
 - Damage that looks like a crash is taken for one, and no second file says how much was saved. So a
   bad record at the very end of the journal is dropped with a message. If there's any sign of a

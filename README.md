@@ -73,6 +73,18 @@ The exit code is 0 if all went well, and 1 if a request was refused, which doesn
 It stops with 2 at a line that it can't understand or read, with 3 if the store is damaged or can't
 be read or written, and with 4 if replies couldn't be printed.
 
+## Spellings
+In a headword or an editor's name, these are all taken as `'`, and printed so: ’ (U+2019),
+ʼ (U+02BC), ‘ (U+2018), ´ (U+00B4), the backtick (U+0060) and ꞌ (U+A78C).
+
+In a headword, these invisible characters are ignored: U+00AD, U+200B, U+200C, U+200D, U+2060 and
+U+FEFF. A headword that has nothing else is a bad line. Texts stay as they're typed.
+
+Nothing that an earlier build saved is renamed or merged. While a store has an entry or a draft
+under such a headword, or an open transaction or an invitation under such a name, typing it as
+before still means that one. So where it has both `t'anta` and `t´anta`, each can still be shown,
+read and replaced.
+
 ## Storage
 STORE/journal holds a snapshot and then checksummed records of later changes, and is rewritten as it
 grows. A reply is printed only once what it reports is on the disk, and a group's commit is one
@@ -88,9 +100,10 @@ waiting editors have read. That takes a few milliseconds when there are tens of 
 so a long script should review once at its end, and not after each write.
 
 ## What's proved
-The proofs are about the dictionary in memory. They stop short of parsing, the disk and the wording
-of replies, so it's only tested that a reply has the right text and names. It's also only tested
-that each request is carried out at all, and that nobody is sent back without a reason.
+The proofs are about the dictionary in memory. They stop short of parsing, spellings, the disk and
+the wording of replies, so it's only tested that a reply has the right text and names. It's also
+only tested that each request is carried out at all, and, apart from the cases below, that nobody is
+sent back without being told the reason.
 src/rules.stet and the top of src/groups.stet define the terms that the claims use. A *receipt* is
 the record that something was printed for an editor.
 
@@ -148,6 +161,9 @@ Invitations:
   all that was reported survives, and that no circle is left half committed.
 - On the stores in old_stores/, which an earlier build wrote: that their records replay to the same
   state, and that their work carries on as it did. old_stores/record.sh adds a later build's.
+- On random sessions, retyped from any mix of keyboards: that the replies are the same, and that
+  twin spellings which an earlier build saved stay apart. On each character below U+20000: that no
+  other is merged in a headword.
 - On random journals: that what a crash leaves of the last record is dropped, and that earlier
   damage is refused, apart from the kinds under Storage that look like a crash.
 - With the journal compacted, removed or restored under an open run: that the run never sees a

@@ -4,7 +4,7 @@ import io
 import system
 import ./engine { Change }
 import ./frames
-import ./script { Command }
+import ./script { Line, Mistake }
 import ./store { Store }
 import ./turn { Turn }
 
@@ -28,7 +28,11 @@ data Stopped { outcome: Outcome, message: Text }
 
 fn stopped(outcome: Outcome, message: Str) -> Stopped { Stopped { outcome, message } }
 
-type Input { reader: io.Reader, line_number: Int = 0, commands: Deque<Command> = Deque() }
+fn stopped_at(line_number: Int, mistake: Mistake) -> Stopped {
+  stopped(:bad_script, "line {line_number}: {mistake.message}")
+}
+
+type Input { reader: io.Reader, line_number: Int = 0, lines: Deque<Line> = Deque() }
 
 // Waits for a line, and parses it along with those that have already arrived, so that they can
 // share a sync. Returns false at the end of the script.
@@ -36,11 +40,8 @@ fn Input.read_more(edit self) -> Bool {
   loop {
     line = (@reader.read_line() catch e { fail stopped(:bad_script, "{e}") }) else return false
     @line_number += 1
-    parsed = script.parse(line) catch mistake {
-      fail stopped(:bad_script, "line {@line_number}: {mistake.message}")
-    }
-
-    if parsed is some(command) { @commands.push_back(command) }
+    parsed = script.parse(line) catch mistake { fail stopped_at(@line_number, mistake) }
+    if parsed is some(command) { @lines.push_back(Line { number: @line_number, command }) }
     if not @reader.buffered().has('\n') { return true }
   }
 }
@@ -49,12 +50,12 @@ type Session { dictionary: Store, outcome: Outcome = :done }
 
 // Replies are printed after their turn, so they're already true on the disk, and a slow reader
 // doesn't hold up other runs.
-fn Session.play(edit self, edit commands: Deque<Command>) {
-  var printed = List<Change>()
-  while not commands.is_empty() or not printed.is_empty() {
+fn Session.play(edit self, edit lines: Deque<Line>) {
+  var printed = List<Change>(), bad_line: Int? = none
+  while not lines.is_empty() or not printed.is_empty() {
     var played = Turn.new()
     @dictionary.take_turn((edit workspace) => {
-      played.run(edit workspace, printed, edit commands)
+      played.run(edit workspace, printed, edit lines)
     }) catch e {
       fail stopped(:bad_store, match e {
         io.Error(error) => "{error}"
@@ -66,7 +67,10 @@ fn Session.play(edit self, edit commands: Deque<Command>) {
     if played.has_refusal { @outcome = :refused }
     io.write_stdout(played.output) catch e { fail stopped(:output_lost, "replies were lost: {e}") }
     printed = played.receipts
+    bad_line = bad_line else played.bad_line
   }
+
+  if bad_line is some(number) { fail stopped_at(number, :bad_headword) }
 }
 
 fn run(options: Options) -> Outcome {
@@ -75,11 +79,11 @@ fn run(options: Options) -> Outcome {
   var input = Input { reader }, session = Session { dictionary }
   loop {
     has_more = input.read_more() catch failure {
-      session.play(edit input.commands)  // The lines before a bad one still run.
+      session.play(edit input.lines)  // The lines before a bad one still run.
       fail failure
     }
 
-    session.play(edit input.commands)
+    session.play(edit input.lines)
     if not has_more { return session.outcome }
   }
 }

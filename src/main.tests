@@ -965,3 +965,59 @@ test "an earlier build's drafts and invitations are reached by typing as before"
     tꞌika: quyllur @chʼaska r5 = star
     """)
 }
+
+test "an old spelling is merged once nothing is left under it, and not before" with scenarios {
+  check_on_old_spellings("""
+    > ch'aska: status
+    ch'aska: no open transaction
+    > t'ika: status
+    t'ika: no open transaction
+    > show t‘anta
+    t'anta r1 by ana = bread
+    > chʼaska: commit
+    chʼaska: committed
+    > chʼaska: begin
+    ch'aska: began
+    > tꞌika: status
+    tꞌika: notice: you're invited to read ya\u{200b}ku @ana
+    tꞌika: no open transaction
+    > ana: withdraw ya\u{200b}ku
+    ana: withdrew ya\u{200b}ku
+    > ana: write ya\u{200b}ku = water
+    ana: drafted yaku r7
+    > tꞌika: begin
+    t'ika: began
+    > show quyllur
+    quyllur r5 by chʼaska = star
+    """)
+}
+
+test "an old name is kept by an invitation that outlasts its transaction" with scenarios {
+  check_on_old_spellings("""
+    > t´ika: status
+    t'ika: no open transaction
+    > ana: share ya\u{200b}ku @chʼaska
+    ana: shared ya\u{200b}ku with chʼaska
+    > chʼaska: abort
+    chʼaska: notice: you're invited to read ya\u{200b}ku @ana
+    chʼaska: aborted
+    > chʼaska: begin
+    chʼaska: began
+    """)
+}
+
+test "a notice that was left under an old name is still delivered, once" with scenarios {
+  with_tool(() => {
+    write_file("store/journal", old_spellings)
+    expect play("qʼuri: begin") == "qʼuri: notice: committed\nq'uri: began\n"
+    expect play("qʼuri: status") == "q'uri: editing\n"
+  })
+}
+
+test "what was read before an invisible headword counts, though the script stops" with scenarios {
+  with_tool(() => {
+    _ = play("ana: begin\nana: write wasi = house\nana: commit\nana: begin\nana: write wasi = x")
+    expect run_command("store", input: "ana: review\nana: read \u{ad}\n").exit_code == 2
+    expect play("ana: commit") == "ana: committed\n"
+  })
+}

@@ -1,4 +1,5 @@
-// The names of editors and entries. Each has one spelling, however it was typed.
+// The names of editors and entries. Parsing spells one as earlier builds saved it, so it mustn't
+// change. Merging then gives it one spelling, whichever keyboard it came from.
 import unicode
 
 pub type Editor = distinct Text
@@ -11,7 +12,9 @@ pub fn parse_editor(typed: Str) -> Editor? {
   Editor(name)
 }
 
-fn is_name_char(c: Char) -> Bool { unicode.is_letter(c) or c.is_digit() or c is '-' | '_' | '.' }
+fn is_name_char(c: Char) -> Bool {
+  unicode.is_letter(c) or c.is_digit() or c is '-' | '_' | '.' | '\'' or stands_for_apostrophe(c)
+}
 
 // A headword may be several words. Its case matters, as Inti isn't inti. Keyboards disagree about
 // the apostrophe of an ejective, as in t'anta, and about whether ñ is one character or two.
@@ -21,9 +24,40 @@ pub fn parse_headword(typed: Str) -> Headword? {
   Headword(spelling)
 }
 
+pub fn merge_editor(name: Editor) -> Editor { Editor(with_plain_apostrophes(Text(name))) }
+
+// Returns none if nothing is left.
+pub fn merge_headword(word: Headword) -> Headword? {
+  if not Text(word).chars.any(c => stands_for_apostrophe(c) or is_invisible(c)) { return word }
+  var visible = ""
+  for c in Text(word).chars {
+    if not is_invisible(c) { visible.push_char(c) }
+  }
+
+  // What was left out may have stood between two spaces, or between a letter and its accent.
+  parse_headword(with_plain_apostrophes(visible))
+}
+
+fn with_plain_apostrophes(text: Str) -> Text {
+  var plain = ""
+  for c in text.chars {
+    plain.push_char(if stands_for_apostrophe(c) { '\'' } else { c })
+  }
+
+  plain
+}
+
+fn stands_for_apostrophe(c: Char) -> Bool {
+  c is '\u{2019}' | '\u{2bc}' | '\u{2018}' | '\u{b4}' | '`' | '\u{a78c}'
+}
+
+fn is_invisible(c: Char) -> Bool {
+  c is '\u{ad}' | '\u{200b}' | '\u{200c}' | '\u{200d}' | '\u{2060}' | '\u{feff}'
+}
+
 test "an editor's name is one word, in any case" {
   expect parse_editor(" Ñusta ") == Editor("ñusta")
-  expect parse_editor(each("", "ana maria", "ana:", "@ana")) is none
+  expect parse_editor(each("", "ana maria", "ana:", "@ana", "a\u{ad}na")) is none
 }
 
 test "a headword has one spelling" {

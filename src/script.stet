@@ -17,19 +17,21 @@ pub type Request =
 
 pub type Command = request(Editor, Request) | show(Headword) | entries | groups | history
 
+pub data Line { number: Int, command: Command }
+
 pub table Mistake   | message: Str {
   not_utf8          | "the line isn't UTF-8"
   control_character | "the line has a control character"
   unknown_command   | "expected `EDITOR: REQUEST`, show, entries, groups or history"
   unknown_request   | "expected begin, write, share, withdraw, read, review, commit, resume, abort or status"
-  bad_editor        | "expected an editor's name, made of letters, digits, `-`, `_` and `.`"
+  bad_editor        | "expected an editor's name, made of letters, digits, `'`, `-`, `_` and `.`"
   bad_headword      | "expected a headword, with no `=` or `@` in it"
   no_text           | "expected `write HEADWORD = TEXT`"
   no_colleague      | "expected `share HEADWORD @EDITOR`"
   extra_words       | "expected nothing more on the line"
 }
 
-// Returns none for a blank line or a comment.
+// Returns none for a blank line or a comment. The command's spellings have yet to be resolved.
 pub fn parse(bytes: [u8]) -> Command? {
   typed = bytes.utf8() else fail Mistake.not_utf8
   line = typed.replace("\t", " ")

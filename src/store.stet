@@ -6,6 +6,8 @@ import ./engine { Change, Engine }
 import ./frames
 import ./groups
 import ./names { Editor, Headword }
+import ./script { Command }
+import ./spellings { Spellings }
 import ./transaction { Revision }
 
 const signature = "pirwa journal 1\n"
@@ -21,9 +23,18 @@ data Record { changes: List<Change> }
 Record is Bytes { is_saved = true }
 
 // The engine as a turn sees it. It can only be changed in a way that gets saved.
-pub type Workspace { pub readonly state: Engine = Engine.new(), unsaved: List<Change> = [] }
+pub type Workspace {
+  pub readonly state: Engine = Engine.new(),
+  unsaved: List<Change> = [],
+  spellings: Spellings = Spellings.new(),
+}
 
 pub fn Workspace.new() -> Workspace { Workspace {} }
+
+// Returns what the command means in this store, or none if one of its headwords is then empty.
+pub fn Workspace.resolve(edit self, typed: Command) -> Command? {
+  @spellings.resolve(@state, typed)
+}
 
 pub fn Workspace.apply(edit self, change: Change) {
   // Every new commit comes through here. The engine can't refuse one that breaks this rule, since
@@ -150,6 +161,7 @@ fn Store.load_snapshot(edit self, file: io.File) {
 fn Store.catch_up(edit self, edit journal: io.Appender) {
   added = journal.file.read_exact(@end, journal.size - @end) else fail journal.file.error(:changed)
   @end = frames.read_all(@end, added, record => replay(edit @workspace.state, record))
+  @workspace.spellings = Spellings.new()  // An earlier build may have added those records.
   if @end < journal.size {
     Log.line("pirwa: dropping an unfinished write of {journal.size - @end} bytes")
     journal.cut_to(@end)

@@ -1,7 +1,7 @@
 import sim
 import system { FakeDisk }
 import ./model { Step, busy_steps }
-import ./script { Command }
+import ./script { Line }
 import ./turn { Turn }
 
 with Fs, Disk, FileInfo, FileControl = FakeDisk.new()
@@ -29,9 +29,9 @@ test "an earlier build's records replay to the state that it had made of them" {
 
 // Takes one turn, which saves the receipts and runs the line if it isn't blank.
 fn Store.play_after(edit self, receipts: [Change], line: Str) -> Turn {
-  var commands = Deque<Command>(), played = Turn.new()
-  if script.parse(line) is some(command) { commands.push_back(command) }
-  @take_turn((edit workspace) => played.run(edit workspace, receipts, edit commands))
+  var lines = Deque<Line>(), played = Turn.new()
+  if script.parse(line) is some(command) { lines.push_back(Line { number: 1, command }) }
+  @take_turn((edit workspace) => played.run(edit workspace, receipts, edit lines))
   played
 }
 
@@ -105,4 +105,19 @@ test "whatever becomes of the journal, a run sees no commit undone and no number
   for revision, text in texts_in(now) {
     if revision <= seen.last_revision { expect texts_in(seen).get(revision) == text }
   }
+}
+
+test "an open run finds the spellings that an earlier build saves meanwhile" {
+  var new_build = Store.open("store"), old_build = Store.open("store")
+  new_build.play("ana: begin\nshow t´anta")
+  (ana, word) = (Editor("ana"), Headword("t´anta"))
+  old_build.take_turn((edit workspace) => {
+    workspace.apply(:act(ana, :write(word, "bread")))
+    workspace.apply(:act(ana, :share(word, Editor("tʼika"))))
+  })
+
+  if each(false, true) { old_build.compact("store/journal") }
+  new_build.play("tʼika: begin")
+  expect new_build.play_after([], "tʼika: read t´anta @ana").output
+    == "tʼika: t´anta @ana r1 = bread\n"
 }

@@ -2,7 +2,7 @@
 import ./engine { Change, Engine, Refusal, is_waiting }
 import ./groups
 import ./names { Editor }
-import ./script { Command, Request }
+import ./script { Command, Line, Request }
 import ./store { Workspace }
 import ./transaction { Source }
 import ./wording
@@ -13,6 +13,7 @@ const enough_output = 1 << 16
 pub type Turn {
   pub readonly output: Text = "",
   pub readonly has_refusal: Bool = false,
+  pub readonly bad_line: Int? = none,  // the number of one whose headword turned out to be empty
 
   // What the output shows to editors. These are for the next turn to save once it has been printed.
   pub readonly receipts: List<Change> = [],
@@ -30,13 +31,8 @@ pub proof fn a_new_store_is_settled() { claim groups.is_settled(Engine.new()) }
 pub fn Turn.new() -> Turn { Turn {} }
 
 // Runs commands from the front of the queue, and leaves the rest for another turn. `printed` has
-// the receipts of the turn before.
-pub fn Turn.run(
-  edit self,
-  edit workspace: Workspace,
-  printed: [Change],
-  edit commands: Deque<Command>,
-) {
+// the receipts of the turn before. A bad line ends the script, so it empties the queue.
+pub fn Turn.run(edit self, edit workspace: Workspace, printed: [Change], edit lines: Deque<Line>) {
   proved require are_receipts(printed)
   claim never uses wording.contents except [Turn.show]
 
@@ -47,9 +43,20 @@ pub fn Turn.run(
     workspace.apply(receipt) catch _ { panic("receipts aren't refused") }
   }
 
-  while commands.first() is some(command) and @has_room_for(command) {
+  while lines.first() is some(line) and @has_room_for(line.command) {
+    command = workspace.resolve(line.command) else {
+      @bad_line = line.number
+      lines.clear()
+      break
+    }
+
+    // A name that an earlier build saved may have notices left, though it's no longer in use.
+    if (line.command, command) is (:request(typed, _), :request(editor, _)) and typed != editor {
+      @deliver_notices(workspace.state, typed, prefix: "notice: ")
+    }
+
     @run_one(edit workspace, command)
-    _ = commands.pop_front()
+    _ = lines.pop_front()
   }
 
   for editor, number in @told { @receipts.push(:act(editor, :hear(number))) }

@@ -1,16 +1,16 @@
 // Compares what a script prints, and the state that it leaves, with the model.
 import random
 import ./engine { Commit }
-import ./names { Headword }
 import ./model { Model, Move, Person, Step, Word, busy_steps, replacing_steps, tangled_steps }
+import ./names { Headword }
 
 type Comparison { workspace: Workspace = Workspace.new(), model: Model = Model {} }
 
 // Saves the receipts of earlier turns, and runs the line if it isn't blank.
 fn play_after(edit workspace: Workspace, receipts: [Change], line: Str) -> Turn {
-  var commands = Deque<Command>(), played = Turn.new()
-  if script.parse(line) is some(command) { commands.push_back(command) }
-  played.run(edit workspace, receipts, edit commands)
+  var lines = Deque<Line>(), played = Turn.new()
+  if script.parse(line) is some(command) { lines.push_back(Line { number: 1, command }) }
+  played.run(edit workspace, receipts, edit lines)
   played
 }
 

@@ -44,3 +44,20 @@ awk 'BEGIN {
 expect "editors who waited for the last" "$(grep -c ': waiting for .*e999$' out)" 999
 expect "editors who were freed" "$(grep -c '^e999: that let e[0-9]* commit$' out)" 999
 expect "last reply" "$(tail -n 1 out)" "e999: that let e0 commit"
+
+# 100,000 open transactions, whose names and headwords all have to be merged.
+awk 'BEGIN {
+  for (i = 0; i < 100000; i++) print "qʼ" i ": begin\nqʼ" i ": write t´" i " = text"
+}' | "$PROGRAM" spellings > out
+expect "merged drafts" "$(grep -c "^q'[0-9]*: drafted t'" out)" 100000
+
+# A circle that would replace 100,000 entries which one of its members has read.
+awk 'BEGIN {
+  print "ana: begin\nana: write wasi = house\nana: share wasi @bruno"
+  print "bruno: begin\nbruno: write yaku = water\nbruno: share yaku @ana"
+  print "ana: read yaku @bruno\nbruno: read wasi @ana"
+  for (i = 0; i < 100000; i++) print "ana: read simi" i "\nbruno: write simi" i " = text"
+  print "ana: commit\nbruno: commit\nana: review"
+}' | "$PROGRAM" unread > out
+expect "drafts to share" "$(grep -c '^bruno: sent back, as ana must read ' out)" 100000
+expect "drafts to ask for" "$(grep -c '^ana: notice: sent back, as simi' out)" 100000

@@ -1,0 +1,72 @@
+// Works out which editors and headwords a command means. Their spellings are merged, unless an
+// earlier build saved work under the very one that was typed.
+import ./engine { Engine }
+import ./names { Editor, Headword }
+import ./script { Command, Request }
+
+// Saves going through every open transaction for each command. No command brings an unmerged
+// spelling into use, so only those that were in use at first have to be looked for. Use a new one
+// after anything else has changed the engine.
+pub type Spellings {
+  is_listed: Bool = false,
+  words: Set<Headword> = Set(),
+  editors: Set<Editor> = Set(),
+}
+
+pub fn Spellings.new() -> Spellings { Spellings {} }
+
+// Returns none if a headword has nothing left once it's merged.
+pub fn Spellings.resolve(edit self, state: Engine, typed: Command) -> Command? {
+  match typed {
+    :request(name, request) => :request(@editor(state, name), try @request(state, request))
+    :show(word) => :show(try @headword(state, word))
+    :entries | :groups | :history => typed
+  }
+}
+
+fn Spellings.request(edit self, state: Engine, typed: Request) -> Request? {
+  match typed {
+    :write(word, text) => :write(try @headword(state, word), text)
+    :share(word, colleagues) => {
+      :share(try @headword(state, word), colleagues.map(name => @editor(state, name)))
+    }
+    :withdraw(word) => :withdraw(try @headword(state, word))
+    :read_entry(word) => :read_entry(try @headword(state, word))
+    :read_draft(word, author) => :read_draft(try @headword(state, word), @editor(state, author))
+    :begin | :review | :commit | :resume | :abort | :status => typed
+  }
+}
+
+fn Spellings.headword(edit self, state: Engine, typed: Headword) -> Headword? {
+  merged = names.merge_headword(typed)
+  if merged == typed or state.entries.has(typed) { return typed }
+  @list_once(state)
+  if @words.has(typed) and state.open.any((_, work) => work.drafts.has(typed)) { return typed }
+  @words.swap_remove(typed)
+  merged
+}
+
+fn Spellings.editor(edit self, state: Engine, typed: Editor) -> Editor {
+  merged = names.merge_editor(typed)
+  if merged == typed or state.open.has(typed) { return typed }
+  @list_once(state)
+  if @editors.has(typed) and has_invitation(state, typed) { return typed }
+  @editors.swap_remove(typed)
+  merged
+}
+
+fn has_invitation(state: Engine, editor: Editor) -> Bool {
+  state.open.any((_, work) => work.drafts.any((_, draft) => draft.invited.has(editor)))
+}
+
+fn Spellings.list_once(edit self, state: Engine) {
+  if @is_listed { return }
+  @is_listed = true
+  for editor, work in state.open {
+    @editors.add(editor)  // They may be invited before their transaction ends.
+    for word, draft in work.drafts {
+      @words.add(word)
+      @editors.add_all(draft.invited)
+    }
+  }
+}
