@@ -159,7 +159,7 @@ Invitations:
   depends on the text of a draft that they weren't invited to.
 - With simulated kills, power cuts, failing disks and simultaneous runs, and with real kills: that
   all that was reported survives, and that no circle is left half committed.
-- On the stores in old_stores/, which an earlier build wrote: that their records replay to the same
+- On the stores in old_stores/, which earlier builds wrote: that their records replay to the same
   state, and that their work carries on as it did. old_stores/record.sh adds a later build's.
 - On random sessions, retyped from any mix of keyboards: that the replies are the same, and that
   twin spellings which an earlier build saved stay apart. On each character below U+20000: that no

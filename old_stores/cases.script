@@ -84,7 +84,8 @@ pablo: write inti = sun, and its god
 olga: read inti @pablo
 pablo: commit
 
-# A circle in which Sisa replaces an entry that Rumi has read, by a draft that he never saw.
+# A circle in which Sisa would replace an entry that Rumi has read, by a draft that he never saw. It
+# committed in 1/, and later builds hold it back.
 rumi: begin
 rumi: read killa
 rumi: write tuta = night

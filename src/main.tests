@@ -843,6 +843,20 @@ test "work that an earlier build saved is shown, and carried on, as it was then"
   })
 }
 
+const held_journal: [u8] = embed "../old_stores/2/cases.journal"
+const held_snapshot: [u8] = embed "../old_stores/2/cases.snapshot"
+const held_replies: [u8] = embed "../old_stores/2/look.replies"
+
+test "so is the work of the first build that held a circle back for an unread draft"
+    with scenarios {
+  with_tool(() => {
+    write_file("store/journal", each(held_journal, held_snapshot))
+    write_file("look", look_script)
+    expect run_command("store look")
+      == CommandResult { exit_code: 1, stdout: held_replies.utf8_lossy() }
+  })
+}
+
 test "each keyboard's apostrophe gives the same headword, and texts stay as typed" with scenarios {
   with_tool(() => check_dialogue("""
     > ana: begin

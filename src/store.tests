@@ -7,11 +7,13 @@ import ./turn { Turn }
 with Fs, Disk, FileInfo, FileControl = FakeDisk.new()
 
 // The journal is replayed through the engine's present rules, so a change to a rule could alter or
-// refuse saved work. These are stores that an earlier build wrote.
-const old_stores = embed "../old_stores/1/"
+// refuse saved work. These are stores that earlier builds wrote.
+const first_stores = embed "../old_stores/1/"
+const second_stores = embed "../old_stores/2/"
 
-fn state_in(file_name: Str) -> Engine {
-  (_, journal) = old_stores.first_where(file => file.0 == file_name) else panic("it was recorded")
+fn state_in(build: Int, file_name: Str) -> Engine {
+  files: [(Str, [u8])] = if build == 1 { first_stores } else { second_stores }
+  (_, journal) = files.first_where(file => file.0 == file_name) else panic("it was recorded")
   Fs.files["{file_name}/journal"] = copy journal
   var store = Store.open("./{file_name}")
   store.take_turn((edit _) => {})
@@ -21,10 +23,10 @@ fn state_in(file_name: Str) -> Engine {
 }
 
 test "an earlier build's records replay to the state that it had made of them" {
-  name = each("cases", "busy")
-  replayed = state_in("{name}.journal")
-  expect replayed == state_in("{name}.snapshot")
-  expect replayed.history.size >= 4 and not replayed.open.is_empty()
+  (build, name, commits) = each((1, "cases", 4), (1, "busy", 4), (2, "cases", 3), (2, "busy", 4))
+  replayed = state_in(build, "{name}.journal")
+  expect replayed == state_in(build, "{name}.snapshot")
+  expect replayed.history.size >= commits and not replayed.open.is_empty()
 }
 
 // Takes one turn, which saves the receipts and runs the line if it isn't blank.
