@@ -711,8 +711,6 @@ fn report_commit(
 
     inboxes.post(author, :committed(closed.keys().filter(member => member != author)))
     for word, draft in work.drafts {
-      invariant readings_follow(old open, open, finished)
-
       spec so_far = open
       announce(edit open, edit inboxes, draft.id(author, word), draft.revision, finished)
       proof readings_follow_twice(old open, so_far, open, finished)

@@ -195,19 +195,6 @@ proof fn nobody_must_read(open: Map<Editor, Transaction>, group: Set<Editor>) {
   claim has_read_replacements(open, group) == every id: DraftId {
     every reader: Editor { not must_read(open, group, reader, id) }
   }
-
-  prove every reader, work in open {
-    every author, theirs in open {
-      every word, draft in theirs.drafts {
-        must_read(open, group, reader, draft.id(author, word))
-          == (group.has(reader)
-            and group.has(author)
-            and reader != author
-            and work.readings.has(:entry(word))
-            and work.readings.get(:draft(draft.id(author, word))) != draft.revision)
-      }
-    }
-  }
 }
 
 proof fn sending_back_keeps_waiters_current(
@@ -242,6 +229,7 @@ proof fn abort_keeps_waiters_current(
     }
   } by {
     if id.author == author {
+      // So it's one of the drafts whose readers were sent back.
       prove before[author].drafts[id.word].id(author, id.word) == id
     }
   }
