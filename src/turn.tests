@@ -336,3 +336,34 @@ test "twins that an earlier build saved stay as far apart as any other names" (
     expect play(edit other, typed).output == expected
   }
 }
+
+test "an entry that a review showed counts as read, though a kill lost the receipt" {
+  var workspace = Workspace.new()
+  setup = """
+    carla: begin
+    carla: write unu = water
+    carla: commit
+    bruno: begin
+    bruno: read unu
+    bruno: write unu = dew
+    bruno: write para = rain
+    bruno: share para @ana
+    ana: begin
+    ana: write unu = water, in Cusco
+    """
+  for line in setup.lines() { _ = play(edit workspace, line) }
+  expect play_after(edit workspace, [], "ana: review").output == "ana: unu r1 by carla = water\n"
+
+  rest = """
+    ana: withdraw unu
+    ana: write yaku = water; same as unu
+    ana: share yaku @bruno
+    ana: read para @bruno
+    bruno: read yaku @ana
+    ana: review
+    ana: commit
+    """
+  for line in rest.lines() { _ = play(edit workspace, line) }
+  expect play(edit workspace, "bruno: commit").output
+    == "bruno: sent back, as ana must read your unu, so share or withdraw it\n"
+}
