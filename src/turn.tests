@@ -241,6 +241,14 @@ test "with late and lost replies, nobody commits on a text that they haven't see
     commits_before = workspace.state.history.size
     played = play_after(edit workspace, receipts, step.line("text {at}"))
     for commit in workspace.state.history[commits_before..] { audit.check(commit) }
+
+    // Whatever is about to be printed is already on record, so no kill can lose the reading.
+    for receipt in played.receipts {
+      if receipt is :act(reader, :confirm(source, _)) {
+        expect workspace.state.open[reader].readings.has(source)
+      }
+    }
+
     if step.move is not :begin and rng.below(8) == 0 { continue }
     for line in lines_of(played) { audit.see(line) }
     late.push(played.receipts)
