@@ -25,7 +25,7 @@
 - Headwords have no locks. The first to commit wins, and the other has to review that entry before
   replacing it. If both are in one circle, they're sent back until one withdraws.
 - If a finished entry that an editor has read is replaced before they commit, they're sent back to
-  review it, unless they've already read the replacing draft at the very revision that was committed.
+  review it, unless they've already read the replacing draft at the revision that was committed.
 - A circle that's otherwise ready doesn't commit if a member has read an entry, or read that there's
   none, and hasn't read another member's draft of that headword. The reader is sent back, to read it
   or to ask for it. The author is sent back only if some of those readers aren't invited, and is
@@ -41,6 +41,7 @@
 - A read or a review counts only once its text has been printed. After a kill, an editor may be
   asked to repeat one, or get a notice twice. They're also asked to if the draft is committed while
   it's being printed.
+- An editor relies on an entry from when `read` or `review` is about to print it, printed or not.
 - A request whose reply never came, because of a kill or exit code 3 or 4, may have been saved.
 - Notices come with the editor's next request, in whichever run. Repeats of one are told once.
 - Someone who's sent back has to ask to commit again, even if the review changed nothing.

@@ -136,8 +136,8 @@ Waiting:
   indirectly, on someone who hasn't asked to commit. The list of whom they wait for is exactly those
   people.
 - The groups that are settled are circles, in which each member depends on every other, directly or
-  indirectly. A circle that waits for nobody commits, unless it has two drafts of one headword, or a
-  replacement that a member has yet to read.
+  indirectly. A circle that waits for nobody commits, unless it has two drafts of one headword, or
+  would replace an entry that a member has read by a draft that they haven't.
 - Sending back rivals only sends back the authors of such drafts. Sending back for unread
   replacements sends back just their readers, and the author of one that such a reader isn't invited
   to, each with a notice of why. That rivals come first, the order of those notices, and that an
@@ -154,7 +154,7 @@ Invitations:
   that a review lets its editor commit, and the groups that are listed, which a library finds.
 - From what was printed, with receipts that come late or never: that nobody commits on a draft, or
   replaces an entry, whose text they weren't shown, or commits together with an unseen replacement
-  for an entry that they were shown.
+  for an entry that they were shown. Also that what `review` shows is on record before it's printed.
 - By running each session twice, with different private texts: that nothing an editor is told
   depends on the text of a draft that they weren't invited to.
 - With simulated kills, power cuts, failing disks and simultaneous runs, and with real kills: that

@@ -96,7 +96,7 @@ spec fn is_asked_for(change: Change, editor: Editor, request: Request) -> Bool {
     :share(word, colleague) =>
       request is :share(named, colleagues) and named == word and colleagues.has(colleague)
     :withdraw(word) => request == :withdraw(word)
-    :consult(:entry(word)) => request == :read_entry(word)
+    :consult(:entry(word)) => request == :read_entry(word) or request is :review
     :consult(:draft(id)) => request == :read_draft(id.word, id.author)
     :ask_to_commit => request is :commit
     :resume => request is :resume
@@ -132,7 +132,7 @@ fn Turn.perform(edit self, edit workspace: Workspace, editor: Editor, request: R
     :read_draft(word, author) => {
       @consult(edit workspace, editor, :draft(workspace.state.shared_draft(editor, author, word)))
     }
-    :review => @review(workspace.state, editor)
+    :review => @review(edit workspace, editor)
     :commit => @commit(edit workspace, editor)
     :resume => {
       workspace.apply(:act(editor, :resume))
@@ -213,10 +213,17 @@ fn Turn.consult(edit self, edit workspace: Workspace, editor: Editor, source: So
   @show(workspace.state, editor, source)
 }
 
-fn Turn.review(edit self, state: Engine, editor: Editor) {
-  sources = state.unreviewed(state.transaction(editor))
+fn Turn.review(edit self, edit workspace: Workspace, editor: Editor) {
+  claim if groups.is_settled(old workspace.state) { groups.is_settled(workspace.state) }
+
+  sources = workspace.state.unreviewed(workspace.state.transaction(editor))
   if sources.is_empty() { @tell(editor, "nothing to review") }
-  for source in sources.sorted_by(wording.source_name) { @show(state, editor, source) }
+  for source in sources.sorted_by(wording.source_name) { @show(workspace.state, editor, source) }
+
+  // The entry that a draft would replace has to be on record too, before this turn is printed.
+  for source in sources {
+    if source is :entry(_) { workspace.apply(:act(editor, :consult(source))) }
+  }
 }
 
 fn Turn.show(edit self, state: Engine, editor: Editor, source: Source) {
