@@ -1,27 +1,47 @@
 # Notes
 
 ## Open questions about the spec
-- **Should an old reading keep its spelling in use?** Say that under an earlier build Ana read that
-  `t´anta` has no entry, and nobody has drafted it. Writing `t´anta` now drafts `t'anta`, and Ana
-  isn't sent back for it, since nothing that was saved is merged. It ends with her transaction.
+- **Should a draft go on waiting for its author's own drafts once they've been together?** Say that
+  `ana/b` reads `yaku @ana`, and `yaku` is moved into `ana/b` and later out again. The first move
+  drops the reading and the second adds none, as the ticket asks. So `ana/b` can commit first, and
+  isn't sent back if `yaku` changes. Ana has to read it again to get that back.
 
 ## Rules that must always hold
+Those on reviewing, waiting and circles hold for each transaction, even between two of one editor's.
+
 1. I never commit on the strength of a draft that has changed or been withdrawn since I read it,
    until I've reviewed it. And I'm told when that happens.
 2. I never commit before a draft that I've read. If we depend on each other in a circle, we all
    commit together or none of us does, and only when each of us has asked to.
-3. I never wait for a draft that I don't depend on, directly or indirectly.
-4. Nobody reads my draft unless I've invited them to it.
+3. I never wait for a draft or a transaction that I don't depend on, directly or indirectly.
+4. Nobody else reads my draft unless I've invited them to it.
 5. I never replace a finished entry that I haven't seen.
 6. Whatever I've been told is done survives a kill: drafts, invitations, who read what, and finished
    entries. A later build opens my store with everything as it was, including commits that its own
    rules would have stopped.
 7. If I've read an entry, I never commit together with a replacement for it that I haven't read.
 8. I'm sent back only for a reason that I'm told.
+9. I have at most one draft of a headword, across all my transactions.
+10. A draft that I move still waits for each colleague's draft that its transaction had read, I
+    still review changes to those, and colleagues who read it never commit before it.
+11. After a kill, a moved draft is in just one transaction, with its readings and readers.
 
 ## Other rules
-- A reader depends on the author's whole transaction. They wait for all of it, and for whatever its
-  author has read.
+- A reader depends on the whole transaction that the draft is in now. They wait for all of it, and
+  for whatever it has read.
+- Sharing and authorship belong to the editor, and drafts, readings and waiting to a transaction.
+  Entries, `@bruno`, `ask bruno to share it` and `ana must read your inti` name editors, each once.
+  Waiting, committing, rivals, `groups` and `history` name transactions, in the order of their text.
+- An editor counts as invited to their own draft in another of their transactions. Sharing with
+  themselves, or reading `@` themselves in any other case, is refused as `that's your own draft`.
+- Writing, sharing, withdrawing or moving a draft from the wrong transaction is refused with where
+  it is. That takes the place of `you have no draft`, so the refusals before that one come first.
+- A move keeps the draft's text, revision, invitations and readers, and tells and sends back nobody.
+  The new transaction gets all the old one's readings, and has none of drafts that are now its own.
+  The old one keeps its readings and stays open. The move makes neither depend on the other.
+- A refused move changes nothing, and opens nothing. It gives the first of these: what `withdraw`
+  would be refused for, that the destination isn't another of the editor's transactions, that there's
+  something to review, that the destination is waiting, and that it has something to review.
 - Headwords have no locks. The first to commit wins, and the other has to review that entry before
   replacing it. If both are in one circle, they're sent back until one withdraws.
 - If a finished entry that an editor has read is replaced before they commit, they're sent back to
@@ -43,7 +63,10 @@
   it's being printed.
 - An editor relies on an entry from when `read` or `review` is about to print it, printed or not.
 - A request whose reply never came, because of a kill or exit code 3 or 4, may have been saved.
-- Notices come with the editor's next request, in whichever run. Repeats of one are told once.
+- Notices come with the editor's next request, in whichever run and from whichever transaction. They
+  come oldest first, each under its own transaction's name, even if that has ended. Invitations go
+  under the plain name. Repeats of one are told once to each transaction.
+- A commit's reply has only its own transaction's notices. The others' wait for the next request.
 - Someone who's sent back has to ask to commit again, even if the review changed nothing.
 - Reading a changed draft again reviews it. One that's gone is only cleared by `review`.
 - A draft that's changed and then changed back still has to be reviewed. Writing the text that it
@@ -61,8 +84,13 @@
 - An invitation guards a draft's text, and not that there is one. Gaps in revision numbers show that
   others have written, and rivals in a circle are told who else has drafted their headword.
 - An editor's name is letters, digits, apostrophes, `-`, `_` and `.`, and its case doesn't matter.
+  A label is spelled the same way, and there's no space beside its `/`.
 - A headword may have spaces, but no `=` or `@`. Its case matters, and ñ is the same whether it's
   typed as one character or two. So are U+1FEF and the backtick, and U+1FFD and `´`.
+- An old reading doesn't keep its spelling in use. If under an earlier build Ana read that `t´anta`
+  has no entry, and nobody has drafted it, writing `t´anta` drafts `t'anta` and doesn't send her back.
+- Any open transaction keeps an earlier build's spelling of its editor's name in use. A label is
+  always merged.
 - Notices that are left under an earlier build's spelling of a name don't keep it in use. They're
   printed under that spelling the next time that it's typed, and the request is the merged name's.
 - A text is one line. A tab counts as a space, and other control characters are refused.
