@@ -345,6 +345,16 @@ test "twins that an earlier build saved stay as far apart as any other names" (
   }
 }
 
+test "an old reading doesn't keep its spelling in use" {
+  var workspace = Workspace.new()
+  workspace.apply(:act(Editor("ana"), :begin))
+  workspace.apply(:act(Editor("ana"), :consult(:entry(Headword("t´anta")))))
+  _ = play(edit workspace, "bruno: begin")
+  expect play(edit workspace, "bruno: write t´anta = bread").output == "bruno: drafted t'anta r1\n"
+  _ = play(edit workspace, "bruno: commit")
+  expect play(edit workspace, "ana: commit").output == "ana: committed\n"
+}
+
 test "an entry that a review showed counts as read, though a kill lost the receipt" {
   var workspace = Workspace.new()
   setup = """
