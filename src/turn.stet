@@ -96,7 +96,7 @@ spec fn is_asked_for(change: Change, editor: Editor, request: Request) -> Bool {
     :share(word, colleague) =>
       request is :share(named, colleagues) and named == word and colleagues.has(colleague)
     :withdraw(word) => request == :withdraw(word)
-    :consult(:entry(word)) => request == :read_entry(word) or request is :review
+    :consult(:entry(word)) => request == :read_entry(word)
     :consult(:draft(id)) => request == :read_draft(id.word, id.author)
     :ask_to_commit => request is :commit
     :resume => request is :resume
@@ -105,8 +105,20 @@ spec fn is_asked_for(change: Change, editor: Editor, request: Request) -> Bool {
   }
 }
 
+// The change records that the editor relies on an entry that this request has shown them.
+spec fn records_shown_entry(change: Change, editor: Editor) -> Bool {
+  change is :act(actor, :consult(source))
+    and actor == editor
+    and source is :entry(_)
+    and Turn.show(_, _, editor, source) returned _
+}
+
 fn Turn.perform(edit self, edit workspace: Workspace, editor: Editor, request: Request) {
-  claim before Workspace.apply(_, change) { is_asked_for(change, editor, request) }
+  claim before Workspace.apply(_, change) {
+    is_asked_for(change, editor, request)
+      or (request is :review and records_shown_entry(change, editor))
+  }
+
   claim before Turn.show(_, _, reader, _) { reader == editor }
   claim if groups.is_settled(old workspace.state) { groups.is_settled(workspace.state) }
 
@@ -216,9 +228,14 @@ fn Turn.consult(edit self, edit workspace: Workspace, editor: Editor, source: So
 fn Turn.review(edit self, edit workspace: Workspace, editor: Editor) {
   claim if groups.is_settled(old workspace.state) { groups.is_settled(workspace.state) }
 
-  sources = workspace.state.unreviewed(workspace.state.transaction(editor))
+  work = workspace.state.transaction(editor)
+  sources = workspace.state.unreviewed(work).sorted_by(wording.source_name)
   if sources.is_empty() { @tell(editor, "nothing to review") }
-  for source in sources.sorted_by(wording.source_name) { @show(workspace.state, editor, source) }
+  for at, source in sources {
+    invariant every done in sources[..at] { Turn.show(_, _, editor, done) returned _ }
+
+    @show(workspace.state, editor, source)
+  }
 
   // The entry that a draft would replace has to be on record too, before this turn is printed.
   for source in sources {
