@@ -2,17 +2,19 @@
 part lemmas, rules
 
 import bytes { Bytes }
-import ./names { Editor, Headword }
+import ./names { Editor, Headword, TransactionName }
 import ./notices { Inboxes, Notice }
-import ./transaction { Draft, DraftId, Revision, Source, Summary, Transaction, no_revision }
+import ./transaction {
+  Draft, DraftId, Revision, Source, Summary, Transaction, Transactions, no_revision,
+}
 
 pub data Entry { text: Text, revision: Revision, author: Editor }
 
-pub data Commit { members: Map<Editor, Summary> }
+pub data Commit { members: Map<TransactionName, Summary> }
 
 pub type Engine {
   pub readonly entries: Map<Headword, Entry> = Map(),
-  pub readonly open: Map<Editor, Transaction> = Map(),
+  pub readonly open: Transactions = Map(),
   pub readonly last_revision: Revision = 0,
   pub readonly history: List<Commit> = [],
   pub readonly inboxes: Inboxes = Inboxes.new(),
@@ -44,10 +46,12 @@ pub type Action =
   | hear(Int)  // They have been shown their notices, up to this number.
 
 pub type Change =
-  | act(Editor, Action)
-  | commit(Set<Editor>)
-  | send_back_rivals(Set<Editor>)  // The group can't commit, as it has two drafts of one headword.
-  | send_back_unread(Set<Editor>)  // Or as it would replace what a member read, by an unread draft.
+  | act(TransactionName, Action)
+  | commit(Set<TransactionName>)
+  // The group can't commit, as it has two drafts of one headword.
+  | send_back_rivals(Set<TransactionName>)
+  // Or as it would replace what a member read, by an unread draft.
+  | send_back_unread(Set<TransactionName>)
 
 pub type Refusal =
   | already_open
@@ -63,14 +67,18 @@ pub type Refusal =
 // The rules for committing, in terms of the stored data alone. The member has asked to commit. Each
 // draft that they rely on is still there, at the revision that they saw, and commits with them.
 // Each finished entry that they've read or would replace is at the revision that they saw.
-pub spec fn may_commit(state: Engine, member: Editor, group: Set<Editor>) -> Bool {
+pub spec fn may_commit(
+  state: Engine,
+  member: TransactionName,
+  group: Set<TransactionName>,
+) -> Bool {
   work = state.open.get(member) else return false
   work.is_waiting
     and (every source, seen in work.readings {
       match source {
         :entry(word) => (state.entries.get(word)?.revision else no_revision) == seen
-        :draft(id) => group.has(id.author)
-          and state.open.get(id.author) is some(theirs)
+        :draft(id) => group.has(id.author.plain())
+          and state.open.get(id.author.plain()) is some(theirs)
           and theirs.drafts.get(id.word) is some(draft)
           and draft.first_revision == id.first_revision
           and draft.revision == seen
@@ -83,8 +91,8 @@ pub spec fn may_commit(state: Engine, member: Editor, group: Set<Editor>) -> Boo
     }
 }
 
-// The member's transaction is over, and each of its drafts is now the finished entry.
-spec fn has_committed(before: Engine, after: Engine, member: Editor) -> Bool {
+// The member is over, and each of its drafts is now the finished entry.
+spec fn has_committed(before: Engine, after: Engine, member: TransactionName) -> Bool {
   work = before.open.get(member) else return false
   not after.open.has(member) and every word, draft in work.drafts {
     after.entries.get(word) is some(entry)
@@ -93,11 +101,11 @@ spec fn has_committed(before: Engine, after: Engine, member: Editor) -> Bool {
   }
 }
 
-spec fn has_drafted(open: Map<Editor, Transaction>, editor: Editor, word: Headword) -> Bool {
-  open.get(editor) is some(work) and work.drafts.has(word)
+spec fn has_drafted(open: Transactions, name: TransactionName, word: Headword) -> Bool {
+  open.get(name) is some(work) and work.drafts.has(word)
 }
 
-pub spec fn has_no_rivals(open: Map<Editor, Transaction>, group: Set<Editor>) -> Bool {
+pub spec fn has_no_rivals(open: Transactions, group: Set<TransactionName>) -> Bool {
   every one, work in open {
     every word, _ in work.drafts {
       every other in group {
@@ -107,23 +115,23 @@ pub spec fn has_no_rivals(open: Map<Editor, Transaction>, group: Set<Editor>) ->
   }
 }
 
-spec fn is_rival(state: Engine, group: Set<Editor>, editor: Editor) -> Bool {
-  group.has(editor) and state.open.get(editor) is some(work) and any word, _ in work.drafts {
-    any other in group { other != editor and has_drafted(state.open, other, word) }
+spec fn is_rival(state: Engine, group: Set<TransactionName>, name: TransactionName) -> Bool {
+  group.has(name) and state.open.get(name) is some(work) and any word, _ in work.drafts {
+    any other in group { other != name and has_drafted(state.open, other, word) }
   }
 }
 
 // Whoever in the group has read an entry, or read that there's none, has also read the final
 // revision of each draft with which another member would replace it.
-pub spec fn has_read_replacements(open: Map<Editor, Transaction>, group: Set<Editor>) -> Bool {
+pub spec fn has_read_replacements(open: Transactions, group: Set<TransactionName>) -> Bool {
   every reader, work in open {
-    every author, theirs in open {
+    every holder, theirs in open {
       every word, draft in theirs.drafts {
         if group.has(reader)
-            and group.has(author)
-            and reader != author
+            and group.has(holder)
+            and reader != holder
             and work.readings.has(:entry(word)) {
-          work.readings.get(:draft(draft.id(author, word))) == draft.revision
+          work.readings.get(:draft(draft.id(holder.editor(), word))) == draft.revision
         }
       }
     }
@@ -191,17 +199,17 @@ pub fn Engine.apply(edit self, change: Change) {
   claim keeps_waiters(old self, self, change)
 
   match change {
-    :act(editor, action) => match action {
-      :begin => @begin(editor)
-      :write(word, text) => @write(editor, word, text)
-      :share(word, colleague) => @share(editor, word, colleague)
-      :withdraw(word) => @withdraw(editor, word)
-      :consult(source) => @consult(editor, source)
-      :confirm(source, revision) => @confirm(editor, source, revision)
-      :ask_to_commit => @ask_to_commit(editor)
-      :resume => @resume(editor)
-      :abort => @abort(editor)
-      :hear(number) => @inboxes.clear_through(editor, number)
+    :act(name, action) => match action {
+      :begin => @begin(name)
+      :write(word, text) => @write(name, word, text)
+      :share(word, colleague) => @share(name, word, colleague)
+      :withdraw(word) => @withdraw(name, word)
+      :consult(source) => @consult(name, source)
+      :confirm(source, revision) => @confirm(name, source, revision)
+      :ask_to_commit => @ask_to_commit(name)
+      :resume => @resume(name)
+      :abort => @abort(name)
+      :hear(number) => @inboxes.clear_through(name, number)
     }
     :commit(group) => @commit(group)
     :send_back_rivals(group) => @send_back_rivals(group)
@@ -209,30 +217,36 @@ pub fn Engine.apply(edit self, change: Change) {
   }
 }
 
-pub fn Engine.transaction(self, editor: Editor) -> read Transaction {
-  @open.get(editor) else fail Refusal.not_open
+pub fn Engine.transaction(self, name: TransactionName) -> read Transaction {
+  @open.get(name) else fail Refusal.not_open
 }
 
 // Returns none once the draft has been withdrawn or committed.
 pub fn Engine.draft(self, id: DraftId) -> read Draft? {
-  found = try (try @open.get(id.author)).drafts.get(id.word)
+  found = try (try @open.get(id.author.plain())).drafts.get(id.word)
   if found.first_revision == id.first_revision { found } else { none }
 }
 
-spec fn is_invited(state: Engine, reader: Editor, author: Editor, word: Headword) -> Bool {
-  state.open.get(author) is some(work)
+spec fn is_invited(state: Engine, reader: Editor, holder: TransactionName, word: Headword) -> Bool {
+  state.open.get(holder) is some(work)
     and work.drafts.get(word) is some(draft)
     and draft.invited.has(reader)
 }
 
 // Someone who isn't invited can't tell whether there's a draft.
-pub fn Engine.shared_draft(self, reader: Editor, author: Editor, word: Headword) -> DraftId {
-  claim succeeds == (reader != author and is_invited(self, reader, author, word))
+pub fn Engine.shared_draft(
+  self,
+  reader: TransactionName,
+  author: Editor,
+  word: Headword,
+) -> DraftId {
+  claim succeeds
+    == (reader != author.plain() and is_invited(self, reader.editor(), author.plain(), word))
 
-  if reader == author { fail Refusal.own_draft }
-  if @open.get(author) is some(work)
+  if reader == author.plain() { fail Refusal.own_draft }
+  if @open.get(author.plain()) is some(work)
       and work.drafts.get(word) is some(draft)
-      and draft.invited.has(reader) {
+      and draft.invited.has(reader.editor()) {
     return draft.id(author, word)
   }
 
@@ -264,33 +278,33 @@ pub fn Engine.unreviewed(self, work: Transaction) -> List<Source> {
   work.sources().filter(source => not @is_reviewed(work, source))
 }
 
-// The authors of the drafts that this transaction has read, and that are still there.
-pub fn Engine.dependencies(self, work: Transaction) -> List<Editor> {
+// The transactions that hold the drafts which this one has read, and that are still there.
+pub fn Engine.dependencies(self, work: Transaction) -> List<TransactionName> {
   work.readings.filter_map((source, _) => {
-    if source is :draft(id) and @draft(id) is not none { id.author } else { none }
+    if source is :draft(id) and @draft(id) is not none { id.author.plain() } else { none }
   })
 }
 
-// Whether all of these editors have asked to commit, have seen the final version of all that they
-// rely on, and depend on nobody else.
-pub fn Engine.is_ready(self, group: Set<Editor>) -> Bool {
+// Whether all of these transactions have asked to commit, have seen the final version of all that
+// they rely on, and depend on nobody else.
+pub fn Engine.is_ready(self, group: Set<TransactionName>) -> Bool {
   claim result == every member in group { may_commit(self, member, group) }
 
   group.all(member => @is_member_ready(member, group))
 }
 
-fn Engine.is_member_ready(self, member: Editor, group: Set<Editor>) -> Bool {
+fn Engine.is_member_ready(self, member: TransactionName, group: Set<TransactionName>) -> Bool {
   claim result == may_commit(self, member, group)
 
   work = @open.get(member) else return false
   work.is_waiting
-    and work.readings.all((source, _) => source is not :draft(id) or group.has(id.author))
+    and work.readings.all((source, _) => source is not :draft(id) or group.has(id.author.plain()))
     and work.readings.all((source, _) => @is_reviewed(work, source))
     and work.drafts.all((word, _) => @is_reviewed(work, :entry(word)))
 }
 
 // The headwords that several members have drafted, and those members.
-pub fn Engine.rivals(self, group: Set<Editor>) -> Map<Headword, List<Editor>> {
+pub fn Engine.rivals(self, group: Set<TransactionName>) -> Map<Headword, List<TransactionName>> {
   claim result.is_empty() == has_no_rivals(@open, group)
   claim every word, members in result {
     members.size > 1
@@ -298,10 +312,10 @@ pub fn Engine.rivals(self, group: Set<Editor>) -> Map<Headword, List<Editor>> {
       and every member in members { group.has(member) and has_drafted(@open, member, word) }
   }
 
-  var authors = authors_by_word(@open, group)
-  spec all = authors
-  authors.retain((_, members) => members.size > 1)
-  prove every word, members in authors {
+  var holders = holders_by_word(@open, group)
+  spec all = holders
+  holders.retain((_, members) => members.size > 1)
+  prove every word, members in holders {
     members[0] != members[1]
       and has_drafted(@open, members[0], word)
       and has_drafted(@open, members[1], word)
@@ -309,42 +323,45 @@ pub fn Engine.rivals(self, group: Set<Editor>) -> Map<Headword, List<Editor>> {
       and group.has(members[1])
   }
 
-  prove if authors.is_empty() {
+  prove if holders.is_empty() {
     every _, members in all { members.size <= 1 }
   }
 
-  authors
+  holders
 }
 
 // The group's drafts that would replace what another member has read, and the members who have yet
 // to read each.
-pub fn Engine.unread_replacements(self, group: Set<Editor>) -> Map<DraftId, List<Editor>> {
+pub fn Engine.unread_replacements(
+  self,
+  group: Set<TransactionName>,
+) -> Map<DraftId, List<TransactionName>> {
   claim result.is_empty() == has_read_replacements(@open, group)
   claim every _, readers in result { not readers.is_empty() }
   claim every id: DraftId {
-    every reader: Editor {
+    every reader: TransactionName {
       is_reader(result, id, reader) == must_read(@open, group, reader, id)
     }
   }
 
-  authors = authors_by_word(@open, group)
-  var unread = Map<DraftId, List<Editor>>()
+  holders = holders_by_word(@open, group)
+  var unread = Map<DraftId, List<TransactionName>>()
   for reader in group {
     invariant every _, readers in unread { not readers.is_empty() }
     invariant every id: DraftId {
-      every done: Editor {
+      every done: TransactionName {
         is_reader(unread, id, done) == (not _rest.has(done) and must_read(@open, group, done, id))
       }
     }
 
     spec earlier = unread
-    ids = unread_by(@open, reader, authors)
+    ids = unread_by(@open, reader, holders)
     for at, id in ids {
       invariant every _, readers in unread { not readers.is_empty() }
       invariant every other: DraftId {
-        every editor: Editor {
-          is_reader(unread, other, editor)
-            == (is_reader(earlier, other, editor) or (editor == reader and ids[..at].has(other)))
+        every name: TransactionName {
+          is_reader(unread, other, name)
+            == (is_reader(earlier, other, name) or (name == reader and ids[..at].has(other)))
         }
       }
 
@@ -361,14 +378,15 @@ pub fn Engine.unread_replacements(self, group: Set<Editor>) -> Map<DraftId, List
   unread
 }
 
-// The drafts by these authors that would replace what the reader has read, and that they haven't.
+// The drafts of these holders that would replace what the reader has read, and that they haven't.
 fn unread_by(
-  open: Map<Editor, Transaction>,
-  reader: Editor,
-  authors: Map<Headword, List<Editor>>,
+  open: Transactions,
+  reader: TransactionName,
+  holders: Map<Headword, List<TransactionName>>,
 ) -> List<DraftId> {
   claim every id: DraftId {
-    result.has(id) == (is_among(authors, id.word, id.author) and has_missed(open, reader, id))
+    result.has(id)
+      == (is_among(holders, id.word, id.author.plain()) and has_missed(open, reader, id))
   }
 
   work = open.get(reader) else return []
@@ -377,125 +395,124 @@ fn unread_by(
     invariant every id: DraftId {
       ids.has(id)
         == (not _rest.has(:entry(id.word))
-          and is_among(authors, id.word, id.author)
+          and is_among(holders, id.word, id.author.plain())
           and has_missed(open, reader, id))
     }
 
     :entry(word) = source else continue
-    theirs = authors.get(word) else continue
+    theirs = holders.get(word) else continue
     spec earlier = ids
-    for at, author in theirs {
+    for at, holder in theirs {
       invariant every id: DraftId {
         ids.has(id)
           == (earlier.has(id)
-            or (id.word == word and theirs[..at].has(id.author) and has_missed(open, reader, id)))
+            or (id.word == word
+              and theirs[..at].has(id.author.plain())
+              and has_missed(open, reader, id)))
       }
 
-      draft = open[author].drafts[word]
-      id = draft.id(author, word)
-      if author != reader and work.readings.get(:draft(id)) != draft.revision { ids.push(id) }
+      draft = open[holder].drafts[word]
+      id = draft.id(holder.editor(), word)
+      if holder != reader and work.readings.get(:draft(id)) != draft.revision { ids.push(id) }
     }
   }
 
   ids
 }
 
-fn authors_by_word(
-  open: Map<Editor, Transaction>,
-  group: Set<Editor>,
-) -> Map<Headword, List<Editor>> {
+fn holders_by_word(
+  open: Transactions,
+  group: Set<TransactionName>,
+) -> Map<Headword, List<TransactionName>> {
   claim every word: Headword {
-    every editor: Editor {
-      is_among(result, word, editor) == (group.has(editor) and has_drafted(open, editor, word))
+    every name: TransactionName {
+      is_among(result, word, name) == (group.has(name) and has_drafted(open, name, word))
     }
   }
 
   claim every _, members in result { members.size < 2 or members[0] != members[1] }
 
-  var authors = Map<Headword, List<Editor>>()
+  var holders = Map<Headword, List<TransactionName>>()
   for member in group {
     invariant every word: Headword {
-      every editor: Editor {
-        is_among(authors, word, editor)
-          == (group.has(editor) and not _rest.has(editor) and has_drafted(open, editor, word))
+      every name: TransactionName {
+        is_among(holders, word, name)
+          == (group.has(name) and not _rest.has(name) and has_drafted(open, name, word))
       }
     }
 
-    invariant every _, members in authors { members.size < 2 or members[0] != members[1] }
+    invariant every _, members in holders { members.size < 2 or members[0] != members[1] }
 
     work = open.get(member) else continue
-    spec earlier = authors
+    spec earlier = holders
     for word, _ in work.drafts {
       invariant every other: Headword {
-        every editor: Editor {
-          is_among(authors, other, editor)
-            == (is_among(earlier, other, editor)
-              or (editor == member and work.drafts.has(other) and not _rest.has(other)))
+        every name: TransactionName {
+          is_among(holders, other, name)
+            == (is_among(earlier, other, name)
+              or (name == member and work.drafts.has(other) and not _rest.has(other)))
         }
       }
 
-      invariant every _, members in authors { members.size < 2 or members[0] != members[1] }
+      invariant every _, members in holders { members.size < 2 or members[0] != members[1] }
 
-      prove not is_among(authors, word, member)
-      authors.get_or_insert(word, []).push(member)
+      prove not is_among(holders, word, member)
+      holders.get_or_insert(word, []).push(member)
     }
   }
 
-  authors
+  holders
 }
 
-fn Engine.check_editable(self, editor: Editor) {
-  if @transaction(editor).is_waiting { fail Refusal.waiting }
+fn Engine.check_editable(self, name: TransactionName) {
+  if @transaction(name).is_waiting { fail Refusal.waiting }
 }
 
-fn Engine.begin(edit self, editor: Editor) {
-  if @open.has(editor) { fail Refusal.already_open }
-  @open[editor] = Transaction {}
+fn Engine.begin(edit self, name: TransactionName) {
+  if @open.has(name) { fail Refusal.already_open }
+  @open[name] = Transaction {}
 }
 
-fn Engine.write(edit self, editor: Editor, word: Headword, text: Str) {
+fn Engine.write(edit self, name: TransactionName, word: Headword, text: Str) {
   // A different text gets a revision that no draft has had, so every reading of it is out of date.
-  claim if succeeds { @open[editor].drafts[word].text == text }
-  claim if succeeds and (old @open)[editor].drafts.get(word)?.text != text {
-    @open[editor].drafts[word].revision == @last_revision > old @last_revision
+  claim if succeeds { @open[name].drafts[word].text == text }
+  claim if succeeds and (old @open)[name].drafts.get(word)?.text != text {
+    @open[name].drafts[word].revision == @last_revision > old @last_revision
   }
 
-  @check_editable(editor)
-  if @open[editor].drafts.get(word)?.text == text { return }
+  @check_editable(name)
+  if @open[name].drafts.get(word)?.text == text { return }
   @last_revision += 1
   revision = @last_revision
-  if edit @open[editor].drafts.get(word) is some(draft) {
+  if edit @open[name].drafts.get(word) is some(draft) {
     draft.text = text
     draft.revision = revision
-    id = draft.id(editor, word)
+    id = draft.id(name.editor(), word)
     send_back_readers(edit @open, edit @inboxes, id, :changed(id))
   } else {
-    @open[editor].drafts[word] = Draft { text, revision, first_revision: revision }
+    @open[name].drafts[word] = Draft { text, revision, first_revision: revision }
   }
 }
 
 // An editor may do this while waiting, as it doesn't change what they commit.
-fn Engine.share(edit self, editor: Editor, word: Headword, colleague: Editor) {
-  edit work = @open.get(editor) else fail Refusal.not_open
+fn Engine.share(edit self, name: TransactionName, word: Headword, colleague: Editor) {
+  edit work = @open.get(name) else fail Refusal.not_open
   edit draft = work.drafts.get(word) else fail Refusal.no_draft(word)
-  if colleague == editor { fail Refusal.own_draft }
-  if draft.invited.add(colleague) { @inboxes.post(colleague, :invited(draft.id(editor, word))) }
+  if colleague == name.editor() { fail Refusal.own_draft }
+  if draft.invited.add(colleague) {
+    @inboxes.post(colleague.plain(), :invited(draft.id(name.editor(), word)))
+  }
 }
 
-fn Engine.withdraw(edit self, editor: Editor, word: Headword) {
-  @check_editable(editor)
-  draft = @open[editor].drafts.swap_remove(word) else fail Refusal.no_draft(word)
-  id = draft.id(editor, word)
+fn Engine.withdraw(edit self, name: TransactionName, word: Headword) {
+  @check_editable(name)
+  draft = @open[name].drafts.swap_remove(word) else fail Refusal.no_draft(word)
+  id = draft.id(name.editor(), word)
   send_back_readers(edit @open, edit @inboxes, id, :withdrawn(id))
 }
 
 // A review may lead to edits, so those who are sent back have to ask to commit again.
-fn send_back_readers(
-  edit open: Map<Editor, Transaction>,
-  edit inboxes: Inboxes,
-  id: DraftId,
-  notice: Notice,
-) {
+fn send_back_readers(edit open: Transactions, edit inboxes: Inboxes, id: DraftId, notice: Notice) {
   claim has_sent_back(open, id) and has_told(open, inboxes, id, notice)
   claim inboxes.has_all_of(old inboxes)
   claim has_same_work(old open, open) and has_same_readings(old open, open)
@@ -510,84 +527,92 @@ fn send_back_readers(
 
 // A read has two halves, so that a kill is safe on either side of the printing. This half is saved
 // before the editor sees anything, and makes them rely on the source.
-fn Engine.consult(edit self, editor: Editor, source: Source) {
-  claim if succeeds and source is :draft(id) { is_invited(old self, editor, id.author, id.word) }
-  claim if succeeds { @open[editor].readings.has(source) }
+fn Engine.consult(edit self, name: TransactionName, source: Source) {
+  claim if succeeds and source is :draft(id) {
+    is_invited(old self, name.editor(), id.author.plain(), id.word)
+  }
 
-  work = @transaction(editor)
-  if source is :draft(id) and @shared_draft(editor, id.author, id.word) != id {
+  claim if succeeds { @open[name].readings.has(source) }
+
+  work = @transaction(name)
+  if source is :draft(id) and @shared_draft(name, id.author, id.word) != id {
     fail Refusal.not_shared(id.author, id.word)
   }
 
   if work.readings.has(source) { return }
-  @check_editable(editor)
-  @open[editor].readings[source] = no_revision
+  @check_editable(name)
+  @open[name].readings[source] = no_revision
 }
 
 // This half is saved after the printing, and is what counts as a review. Other runs may have moved
 // on in between, so one that no longer applies is ignored.
-fn Engine.confirm(edit self, editor: Editor, source: Source, revision: Revision) {
-  work = @open.get(editor) else return
+fn Engine.confirm(edit self, name: TransactionName, source: Source, revision: Revision) {
+  work = @open.get(name) else return
   if not work.relies_on(source) or @is_reviewed(work, source) { return }
   if @is_gone(source) and revision == no_revision {
-    @open[editor].readings.swap_remove(source)
+    @open[name].readings.swap_remove(source)
   } else {
-    @open[editor].readings[source] = revision
+    @open[name].readings[source] = revision
   }
 }
 
-fn Engine.ask_to_commit(edit self, editor: Editor) {
-  unreviewed = @unreviewed(@transaction(editor))
+fn Engine.ask_to_commit(edit self, name: TransactionName) {
+  unreviewed = @unreviewed(@transaction(name))
   if not unreviewed.is_empty() { fail Refusal.unreviewed(unreviewed) }
-  @open[editor].is_waiting = true
+  @open[name].is_waiting = true
 }
 
-fn Engine.resume(edit self, editor: Editor) {
-  if not @transaction(editor).is_waiting { fail Refusal.not_waiting }
-  @open[editor].is_waiting = false
+fn Engine.resume(edit self, name: TransactionName) {
+  if not @transaction(name).is_waiting { fail Refusal.not_waiting }
+  @open[name].is_waiting = false
 }
 
-fn Engine.abort(edit self, editor: Editor) {
+fn Engine.abort(edit self, name: TransactionName) {
   claim if fails { identical(self, old self) }
-  claim keeps_texts(old self, self, :act(editor, :abort))
-  claim keeps_drafts(old self, self, :act(editor, :abort))
-  claim keeps_invitations(old self, self, :act(editor, :abort))
-  claim keeps_readings(old self, self, :act(editor, :abort))
-  claim keeps_requests(old self, self, :act(editor, :abort))
-  claim keeps_waiters(old self, self, :act(editor, :abort))
-  claim tells_readers(old self, self, :act(editor, :abort))
+  claim keeps_texts(old self, self, :act(name, :abort))
+  claim keeps_drafts(old self, self, :act(name, :abort))
+  claim keeps_invitations(old self, self, :act(name, :abort))
+  claim keeps_readings(old self, self, :act(name, :abort))
+  claim keeps_requests(old self, self, :act(name, :abort))
+  claim keeps_waiters(old self, self, :act(name, :abort))
+  claim tells_readers(old self, self, :act(name, :abort))
   claim @inboxes.has_all_of(old @inboxes)
 
-  if not @open.has(editor) { fail Refusal.not_open }
-  work = @open.swap_remove(editor) else panic("it was just found")
+  if not @open.has(name) { fail Refusal.not_open }
+  work = @open.swap_remove(name) else panic("it was just found")
   spec others = @open
-  report_abort(edit @open, edit @inboxes, editor, work)
+  report_abort(edit @open, edit @inboxes, name, work)
 
   // Whoever still waits hadn't read any of the drafts that are gone.
-  proof abort_keeps_waiters_current(old @open, others, @open, editor, @entries)
+  proof abort_keeps_waiters_current(old @open, others, @open, name, @entries)
 }
 
 fn report_abort(
-  edit open: Map<Editor, Transaction>,
+  edit open: Transactions,
   edit inboxes: Inboxes,
-  author: Editor,
+  holder: TransactionName,
   work: Transaction,
 ) {
-  claim every word, draft in work.drafts { has_sent_back(open, draft.id(author, word)) }
+  claim every word, draft in work.drafts { has_sent_back(open, draft.id(holder.editor(), word)) }
   claim every word, draft in work.drafts {
-    has_told(open, inboxes, draft.id(author, word), :withdrawn(draft.id(author, word)))
+    has_told(
+      open,
+      inboxes,
+      draft.id(holder.editor(), word),
+      :withdrawn(draft.id(holder.editor(), word)),
+    )
   }
 
   claim inboxes.has_all_of(old inboxes)
   claim has_same_work(old open, open) and has_same_readings(old open, open)
 
   for word, draft in work.drafts {
-    id = draft.id(author, word)
+    id = draft.id(holder.editor(), word)
     send_back_readers(edit open, edit inboxes, id, :withdrawn(id))
   }
 }
 
-fn Engine.commit(edit self, group: Set<Editor>) {
+fn Engine.commit(edit self, group: Set<TransactionName>) {
   claim if fails { identical(self, old self) }
   claim if succeeds {
     every member in group {
@@ -615,13 +640,13 @@ fn Engine.commit(edit self, group: Set<Editor>) {
   claim @inboxes.has_all_of(old @inboxes)
 
   if not @is_ready(group) { fail Refusal.not_ready }
-  closed = @open.filter((editor, _) => group.has(editor))
+  closed = @open.filter((name, _) => group.has(name))
   finished = entries_from(closed) else fail Refusal.not_ready
   put_all(edit @entries, finished)
 
   // The whole group leaves first, so that none of it is sent back by the rest's entries.
-  @open.retain((editor, _) => not group.has(editor))
-  members = Map.of_pairs(closed.map((editor, work) => (editor, work.summary())))
+  @open.retain((name, _) => not group.has(name))
+  members = Map.of_pairs(closed.map((name, work) => (name, work.summary())))
   @history.push(Commit { members })
   spec others = @open
   report_commit(edit @open, edit @inboxes, closed, proof_only(finished))
@@ -639,17 +664,18 @@ fn Engine.commit(edit self, group: Set<Editor>) {
 }
 
 // Returns none if two of the transactions have drafted the same headword.
-fn entries_from(closed: Map<Editor, Transaction>) -> Map<Headword, Entry>? {
+fn entries_from(closed: Transactions) -> Map<Headword, Entry>? {
   claim if result is some(finished) {
-    every author, work in closed {
+    every holder, work in closed {
       every word, draft in work.drafts {
-        finished.get(word) == Entry { text: draft.text, revision: draft.revision, author }
+        finished.get(word)
+          == Entry { text: draft.text, revision: draft.revision, author: holder.editor() }
       }
     }
   }
 
   claim if result is some(finished) {
-    every word, entry in finished { has_drafted(closed, entry.author, word) }
+    every word, entry in finished { has_drafted(closed, entry.author.plain(), word) }
   }
 
   claim if result is none {
@@ -661,14 +687,14 @@ fn entries_from(closed: Map<Editor, Transaction>) -> Map<Headword, Entry>? {
   }
 
   var finished = Map<Headword, Entry>()
-  for author, work in closed {
+  for holder, work in closed {
     invariant every done, entry in finished {
-      has_drafted(closed, entry.author, done) and not _rest.has(entry.author)
+      has_drafted(closed, entry.author.plain(), done) and not _rest.has(entry.author.plain())
     }
 
     for word, draft in work.drafts {
       if finished.has(word) { return none }
-      finished[word] = Entry { text: draft.text, revision: draft.revision, author }
+      finished[word] = Entry { text: draft.text, revision: draft.revision, author: holder.editor() }
     }
   }
 
@@ -685,34 +711,38 @@ fn put_all(edit entries: Map<Headword, Entry>, finished: Map<Headword, Entry>) {
 }
 
 fn report_commit(
-  edit open: Map<Editor, Transaction>,
+  edit open: Transactions,
   edit inboxes: Inboxes,
-  closed: Map<Editor, Transaction>,
+  closed: Transactions,
   finished: ProofOnly<Map<Headword, Entry>>,
 ) {
-  proved require every author, work in closed {
-    every word, draft in work.drafts { is_entry(finished, draft.id(author, word), draft.revision) }
+  proved require every holder, work in closed {
+    every word, draft in work.drafts {
+      is_entry(finished, draft.id(holder.editor(), word), draft.revision)
+    }
   }
 
   claim inboxes.has_all_of(old inboxes)
   claim has_same_work(old open, open) and readings_follow(old open, open, finished)
-  claim every author, work in closed {
-    every word, draft in work.drafts { has_announced(open, draft.id(author, word), draft.revision) }
+  claim every holder, work in closed {
+    every word, draft in work.drafts {
+      has_announced(open, draft.id(holder.editor(), word), draft.revision)
+    }
   }
 
-  for author, work in closed {
+  for holder, work in closed {
     // Announcing one draft doesn't undo the announcing of another.
     invariant readings_follow(old open, open, finished)
     invariant every member, theirs in closed {
       _rest.has(member) or every word, draft in theirs.drafts {
-        has_announced(open, draft.id(member, word), draft.revision)
+        has_announced(open, draft.id(member.editor(), word), draft.revision)
       }
     }
 
-    inboxes.post(author, :committed(closed.keys().filter(member => member != author)))
+    inboxes.post(holder, :committed(closed.keys().filter(member => member != holder)))
     for word, draft in work.drafts {
       spec so_far = open
-      announce(edit open, edit inboxes, draft.id(author, word), draft.revision, finished)
+      announce(edit open, edit inboxes, draft.id(holder.editor(), word), draft.revision, finished)
       proof readings_follow_twice(old open, so_far, open, finished)
     }
   }
@@ -720,7 +750,7 @@ fn report_commit(
 
 // Sends back whoever relies on the entry that this draft has replaced, unless they've seen it.
 fn announce(
-  edit open: Map<Editor, Transaction>,
+  edit open: Transactions,
   edit inboxes: Inboxes,
   id: DraftId,
   revision: Revision,
@@ -743,7 +773,7 @@ fn announce(
   }
 }
 
-// Returns true if it sends the editor back.
+// Returns true if it sends the transaction back.
 fn follow(
   edit work: Transaction,
   id: DraftId,
@@ -767,14 +797,14 @@ fn follow(
   true
 }
 
-fn Engine.send_back_rivals(edit self, group: Set<Editor>) {
+fn Engine.send_back_rivals(edit self, group: Set<TransactionName>) {
   claim has_same_work(old @open, @open) and has_same_readings(old @open, @open)
   claim @inboxes.has_all_of(old @inboxes)
   claim has_no_rivals(old @open, group) or any member in group { not is_waiting(self, member) }
 
   // Nobody is sent back but a member who has drafted the same headword as another.
-  claim every editor: Editor {
-    is_waiting(self, editor) == is_waiting(old self, editor) or is_rival(old self, group, editor)
+  claim every name: TransactionName {
+    is_waiting(self, name) == is_waiting(old self, name) or is_rival(old self, group, name)
   }
 
   rivals = @rivals(group)
@@ -784,15 +814,15 @@ fn Engine.send_back_rivals(edit self, group: Set<Editor>) {
       _rest.has(done) or every member in theirs { not is_waiting(self, member) }
     }
 
-    invariant every editor: Editor {
-      is_waiting(self, editor) == is_waiting(old self, editor) or is_rival(old self, group, editor)
+    invariant every name: TransactionName {
+      is_waiting(self, name) == is_waiting(old self, name) or is_rival(old self, group, name)
     }
 
     spec earlier = self
     for at, member in members {
       invariant has_same_work(old @open, @open) and has_same_readings(old @open, @open)
-      invariant every editor: Editor {
-        is_waiting(self, editor) == (is_waiting(earlier, editor) and not members[..at].has(editor))
+      invariant every name: TransactionName {
+        is_waiting(self, name) == (is_waiting(earlier, name) and not members[..at].has(name))
       }
 
       @open[member].is_waiting = false
@@ -807,7 +837,7 @@ fn Engine.send_back_rivals(edit self, group: Set<Editor>) {
   }
 }
 
-fn Engine.send_back_unread(edit self, group: Set<Editor>) {
+fn Engine.send_back_unread(edit self, group: Set<TransactionName>) {
   claim has_same_work(old @open, @open) and has_same_readings(old @open, @open)
   claim @inboxes.has_all_of(old @inboxes)
   claim has_read_replacements(old @open, group)
@@ -816,14 +846,14 @@ fn Engine.send_back_unread(edit self, group: Set<Editor>) {
   // Each member who must read a draft is sent back and told so. So is its author, if they must
   // share it first.
   claim every id: DraftId {
-    every reader: Editor {
+    every reader: TransactionName {
       if must_read(old @open, group, reader, id) { has_asked_to_read(@open, @inboxes, reader, id) }
     }
   }
 
   // Nobody else is sent back.
-  claim every editor: Editor {
-    is_waiting(self, editor) == is_waiting(old self, editor) or holds_up(old @open, group, editor)
+  claim every name: TransactionName {
+    is_waiting(self, name) == is_waiting(old self, name) or holds_up(old @open, group, name)
   }
 
   unread = @unread_replacements(group)
@@ -835,8 +865,8 @@ fn Engine.send_back_unread(edit self, group: Set<Editor>) {
       every reader in unread[done] { has_asked_to_read(@open, @inboxes, reader, done) }
     }
 
-    invariant every editor: Editor {
-      is_waiting(self, editor) == is_waiting(old self, editor) or holds_up(old @open, group, editor)
+    invariant every name: TransactionName {
+      is_waiting(self, name) == is_waiting(old self, name) or holds_up(old @open, group, name)
     }
 
     prove every reader in unread[id] { must_read(old @open, group, reader, id) }
@@ -851,40 +881,40 @@ fn Engine.send_back_unread(edit self, group: Set<Editor>) {
 }
 
 fn ask_to_read(
-  edit open: Map<Editor, Transaction>,
+  edit open: Transactions,
   edit inboxes: Inboxes,
   id: DraftId,
-  readers: [Editor],
+  readers: [TransactionName],
 ) {
   proved require live_draft(open, id) is not none
   claim has_same_work(old open, open) and has_same_readings(old open, open)
   claim inboxes.has_all_of(old inboxes)
   claim every reader in readers { has_asked_to_read(open, inboxes, reader, id) }
-  claim every editor, work in open {
-    work.is_waiting == (old open)[editor].is_waiting
-      or readers.has(editor)
-      or (editor == id.author and any reader in readers { not may_see(old open, reader, id) })
+  claim every name, work in open {
+    work.is_waiting == (old open)[name].is_waiting
+      or readers.has(name)
+      or (name == id.author.plain() and any reader in readers { not may_see(old open, reader, id) })
   }
 
-  invited = open[id.author].drafts[id.word].invited
+  invited = open[id.author.plain()].drafts[id.word].invited
   for at, reader in readers {
     invariant has_same_work(old open, open) and has_same_readings(old open, open)
     invariant inboxes.has_all_of(old inboxes)
-    invariant every editor, work in open {
-      work.is_waiting == ((old open)[editor].is_waiting and not readers[..at].has(editor))
+    invariant every name, work in open {
+      work.is_waiting == ((old open)[name].is_waiting and not readers[..at].has(name))
     }
 
     invariant every done in readers[..at] {
-      open.has(done) and inboxes.holds(done, :must_read(id, invited.has(done)))
+      open.has(done) and inboxes.holds(done, :must_read(id, invited.has(done.editor())))
     }
 
     open[reader].is_waiting = false
-    inboxes.post(reader, :must_read(id, invited.has(reader)))
+    inboxes.post(reader, :must_read(id, invited.has(reader.editor())))
   }
 
-  uninvited = readers.filter(reader => not invited.has(reader))
+  uninvited = readers.map(reader => reader.editor()).filter(editor => not invited.has(editor))
   if not uninvited.is_empty() {
-    open[id.author].is_waiting = false
-    inboxes.post(id.author, :must_share(id.word, uninvited))
+    open[id.author.plain()].is_waiting = false
+    inboxes.post(id.author.plain(), :must_share(id.word, uninvited))
   }
 }

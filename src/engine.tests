@@ -1,5 +1,5 @@
-const ana = Editor("ana")
-const bruno = Editor("bruno")
+const ana = TransactionName("ana")
+const bruno = TransactionName("bruno")
 const wasi = Headword("wasi")
 
 // Ana has a draft of wasi, at revision 1.
@@ -17,7 +17,7 @@ test "a draft becomes an entry only when its author has asked to commit" {
 
   engine.apply(:act(ana, :ask_to_commit))
   engine.apply(:commit(Set.of([ana])))
-  expect engine.entries[wasi] == Entry { text: "house", revision: 1, author: ana }
+  expect engine.entries[wasi] == Entry { text: "house", revision: 1, author: ana.editor() }
   expect engine.open.is_empty()
 }
 
@@ -46,12 +46,12 @@ test "an aborted transaction leaves nothing" {
   expect engine.apply(:act(ana, :write(wasi, "home"))) fails Refusal.not_open
 }
 
-const anas_draft = Source.draft(DraftId { author: ana, word: wasi, first_revision: 1 })
+const anas_draft = Source.draft(DraftId { author: ana.editor(), word: wasi, first_revision: 1 })
 
 // Bruno has read Ana's draft, and asked to commit.
 fn with_reader() -> Engine {
   var engine = with_draft()
-  engine.apply(:act(ana, :share(wasi, bruno)))
+  engine.apply(:act(ana, :share(wasi, bruno.editor())))
   engine.apply(:act(bruno, :begin))
   engine.apply(:act(bruno, :consult(anas_draft)))
   engine.apply(:act(bruno, :confirm(anas_draft, 1)))
@@ -98,7 +98,7 @@ test "a draft that's written again after its withdrawal isn't shared or depended
   var engine = with_reader()
   engine.apply(:act(ana, :withdraw(wasi)))
   engine.apply(:act(ana, :write(wasi, "house")))
-  expect engine.shared_draft(bruno, ana, wasi) fails Refusal.not_shared(_, _)
+  expect engine.shared_draft(bruno, ana.editor(), wasi) fails Refusal.not_shared(_, _)
   expect engine.dependencies(engine.open[bruno]).is_empty()
   expect engine.unreviewed(engine.open[bruno]) == [anas_draft]
 }

@@ -2,23 +2,20 @@ part of engine
 
 // What the engine's helpers do, and the lemmas that get from there to its rules.
 
-spec fn has_same_readings(
-  before: Map<Editor, Transaction>,
-  after: Map<Editor, Transaction>,
-) -> Bool {
-  every editor, now in after {
-    before.get(editor) is some(was) and identical(now.readings, was.readings)
+spec fn has_same_readings(before: Transactions, after: Transactions) -> Bool {
+  every name, now in after {
+    before.get(name) is some(was) and identical(now.readings, was.readings)
   }
 }
 
 spec fn readings_follow(
-  before: Map<Editor, Transaction>,
-  after: Map<Editor, Transaction>,
+  before: Transactions,
+  after: Transactions,
   entries: Map<Headword, Entry>,
 ) -> Bool {
   opaque
-  every editor, now in after {
-    before.get(editor) is some(was) and every source: Source {
+  every name, now in after {
+    before.get(name) is some(was) and every source: Source {
       now.readings.get(source) == was.readings.get(source)
         or follows_commit(was, now, source, entries)
     }
@@ -26,9 +23,9 @@ spec fn readings_follow(
 }
 
 proof fn readings_follow_twice(
-  first: Map<Editor, Transaction>,
-  second: Map<Editor, Transaction>,
-  third: Map<Editor, Transaction>,
+  first: Transactions,
+  second: Transactions,
+  third: Transactions,
   entries: Map<Headword, Entry>,
 ) {
   require readings_follow(first, second, entries), readings_follow(second, third, entries)
@@ -36,9 +33,9 @@ proof fn readings_follow_twice(
 }
 
 // The same transactions are open, with the same drafts, and nobody has started to wait.
-spec fn has_same_work(before: Map<Editor, Transaction>, after: Map<Editor, Transaction>) -> Bool {
-  every editor: Editor {
-    match (before.get(editor), after.get(editor)) {
+spec fn has_same_work(before: Transactions, after: Transactions) -> Bool {
+  every name: TransactionName {
+    match (before.get(name), after.get(name)) {
       (some(was), some(now)) =>
         identical(now.drafts, was.drafts) and (was.is_waiting or not now.is_waiting)
       (none, none) => true
@@ -48,16 +45,11 @@ spec fn has_same_work(before: Map<Editor, Transaction>, after: Map<Editor, Trans
 }
 
 // Nobody who is waiting has read this draft.
-spec fn has_sent_back(open: Map<Editor, Transaction>, id: DraftId) -> Bool {
+spec fn has_sent_back(open: Transactions, id: DraftId) -> Bool {
   every _, work in open { not (work.is_waiting and work.readings.has(:draft(id))) }
 }
 
-spec fn has_told(
-  open: Map<Editor, Transaction>,
-  inboxes: Inboxes,
-  id: DraftId,
-  notice: Notice,
-) -> Bool {
+spec fn has_told(open: Transactions, inboxes: Inboxes, id: DraftId, notice: Notice) -> Bool {
   every reader, work in open {
     not work.readings.has(:draft(id)) or inboxes.holds(reader, notice)
   }
@@ -78,19 +70,19 @@ spec fn has_followed(work: Transaction, id: DraftId, revision: Revision) -> Bool
       or not (work.readings.has(:entry(id.word)) or work.drafts.has(id.word)))
 }
 
-spec fn has_announced(open: Map<Editor, Transaction>, id: DraftId, revision: Revision) -> Bool {
+spec fn has_announced(open: Transactions, id: DraftId, revision: Revision) -> Bool {
   every _, work in open { has_followed(work, id, revision) }
 }
 
 // `others` is what's left of `before` once a group has gone.
-spec fn is_part_of(others: Map<Editor, Transaction>, before: Map<Editor, Transaction>) -> Bool {
-  every editor, work in others { before.get(editor) is some(was) and identical(work, was) }
+spec fn is_part_of(others: Transactions, before: Transactions) -> Bool {
+  every name, work in others { before.get(name) is some(was) and identical(work, was) }
 }
 
 proof fn commit_keeps_readers_invited(
-  before: Map<Editor, Transaction>,
-  others: Map<Editor, Transaction>,
-  after: Map<Editor, Transaction>,
+  before: Transactions,
+  others: Transactions,
+  after: Transactions,
   entries: Map<Headword, Entry>,
   last_revision: Revision,
 ) {
@@ -100,40 +92,40 @@ proof fn commit_keeps_readers_invited(
 }
 
 proof fn commit_keeps_waiters_current(
-  before: Map<Editor, Transaction>,
-  closed: Map<Editor, Transaction>,
-  others: Map<Editor, Transaction>,
-  after: Map<Editor, Transaction>,
+  before: Transactions,
+  closed: Transactions,
+  others: Transactions,
+  after: Transactions,
   old_entries: Map<Headword, Entry>,
   finished: Map<Headword, Entry>,
   entries: Map<Headword, Entry>,
 ) {
   require are_waiters_current(before, old_entries), is_part_of(others, before)
-  require every editor, work in before {
-    others.has(editor) or (closed.get(editor) is some(theirs) and identical(theirs, work))
+  require every name, work in before {
+    others.has(name) or (closed.get(name) is some(theirs) and identical(theirs, work))
   }
 
   require has_same_work(others, after), readings_follow(others, after, finished)
-  require every author, work in closed {
+  require every holder, work in closed {
     every word, draft in work.drafts {
-      is_entry(finished, draft.id(author, word), draft.revision)
-        and has_announced(after, draft.id(author, word), draft.revision)
+      is_entry(finished, draft.id(holder.editor(), word), draft.revision)
+        and has_announced(after, draft.id(holder.editor(), word), draft.revision)
     }
   }
 
-  require every word, entry in finished { has_drafted(closed, entry.author, word) }
+  require every word, entry in finished { has_drafted(closed, entry.author.plain(), word) }
   require every word: Headword {
     entries.get(word) == if finished.has(word) { finished.get(word) } else { old_entries.get(word) }
   }
 
   claim are_waiters_current(after, entries)
 
-  prove every editor, now in after {
+  prove every name, now in after {
     if now.is_waiting {
       has_seen_drafts(after, now) and has_seen_entries(entries, now)
     }
   } by {
-    spec was = others[editor]
+    spec was = others[name]
     prove has_seen_drafts(before, was) and has_seen_entries(old_entries, was)
     prove every source: Source {
       now.readings.get(source) == was.readings.get(source)
@@ -149,8 +141,8 @@ proof fn commit_keeps_waiters_current(
       spec seen = now.readings[:draft(id)]
       prove was.readings.get(:draft(id)) == seen
       prove live_draft(before, id)?.revision == seen
-      if not others.has(id.author) {
-        spec draft = closed[id.author].drafts[id.word]
+      if not others.has(id.author.plain()) {
+        spec draft = closed[id.author.plain()].drafts[id.word]
         prove draft.id(id.author, id.word) == id and draft.revision == seen
         prove has_followed(now, id, seen)
       }
@@ -164,17 +156,17 @@ proof fn commit_keeps_waiters_current(
       }
     } by {
       if finished.has(word) {
-        spec author = finished[word].author
-        spec draft = closed[author].drafts[word]
-        prove has_followed(now, draft.id(author, word), draft.revision)
+        spec holder = finished[word].author.plain()
+        spec draft = closed[holder].drafts[word]
+        prove has_followed(now, draft.id(holder.editor(), word), draft.revision)
       }
     }
   }
 }
 
 proof fn readings_follow_more_entries(
-  before: Map<Editor, Transaction>,
-  after: Map<Editor, Transaction>,
+  before: Transactions,
+  after: Transactions,
   finished: Map<Headword, Entry>,
   entries: Map<Headword, Entry>,
 ) {
@@ -183,23 +175,31 @@ proof fn readings_follow_more_entries(
   claim readings_follow(before, after, entries)
 }
 
-spec fn is_among(authors: Map<Headword, List<Editor>>, word: Headword, editor: Editor) -> Bool {
-  authors.get(word) is some(members) and members.has(editor)
+spec fn is_among(
+  holders: Map<Headword, List<TransactionName>>,
+  word: Headword,
+  name: TransactionName,
+) -> Bool {
+  holders.get(word) is some(members) and members.has(name)
 }
 
-spec fn is_reader(readers: Map<DraftId, List<Editor>>, id: DraftId, editor: Editor) -> Bool {
-  readers.get(id) is some(members) and members.has(editor)
+spec fn is_reader(
+  readers: Map<DraftId, List<TransactionName>>,
+  id: DraftId,
+  name: TransactionName,
+) -> Bool {
+  readers.get(id) is some(members) and members.has(name)
 }
 
-proof fn nobody_must_read(open: Map<Editor, Transaction>, group: Set<Editor>) {
+proof fn nobody_must_read(open: Transactions, group: Set<TransactionName>) {
   claim has_read_replacements(open, group) == every id: DraftId {
-    every reader: Editor { not must_read(open, group, reader, id) }
+    every reader: TransactionName { not must_read(open, group, reader, id) }
   }
 }
 
 proof fn sending_back_keeps_waiters_current(
-  before: Map<Editor, Transaction>,
-  after: Map<Editor, Transaction>,
+  before: Transactions,
+  after: Transactions,
   entries: Map<Headword, Entry>,
 ) {
   require are_waiters_current(before, entries)
@@ -208,17 +208,17 @@ proof fn sending_back_keeps_waiters_current(
 }
 
 proof fn abort_keeps_waiters_current(
-  before: Map<Editor, Transaction>,
-  others: Map<Editor, Transaction>,
-  after: Map<Editor, Transaction>,
-  author: Editor,
+  before: Transactions,
+  others: Transactions,
+  after: Transactions,
+  holder: TransactionName,
   entries: Map<Headword, Entry>,
 ) {
-  require are_waiters_current(before, entries), is_part_of(others, before), before.has(author)
-  require every editor, _ in before { editor == author or others.has(editor) }
+  require are_waiters_current(before, entries), is_part_of(others, before), before.has(holder)
+  require every name, _ in before { name == holder or others.has(name) }
   require has_same_work(others, after), has_same_readings(others, after)
-  require every word, draft in before[author].drafts {
-    has_sent_back(after, draft.id(author, word))
+  require every word, draft in before[holder].drafts {
+    has_sent_back(after, draft.id(holder.editor(), word))
   }
 
   claim are_waiters_current(after, entries)
@@ -228,9 +228,9 @@ proof fn abort_keeps_waiters_current(
       live_draft(after, id)?.revision == draft.revision or has_sent_back(after, id)
     }
   } by {
-    if id.author == author {
+    if id.author.plain() == holder {
       // So it's one of the drafts whose readers were sent back.
-      prove before[author].drafts[id.word].id(author, id.word) == id
+      prove before[holder].drafts[id.word].id(holder.editor(), id.word) == id
     }
   }
 }

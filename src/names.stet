@@ -5,6 +5,13 @@ import unicode
 pub type Editor = distinct Text
 pub type Headword = distinct Text
 
+// An editor's plain transaction has their own name.
+pub type TransactionName = distinct Text
+
+pub fn Editor.plain(self) -> TransactionName { TransactionName(Str(self)) }
+
+pub fn TransactionName.editor(self) -> Editor { Editor(Str(self)) }
+
 // An editor's name is one word, and its case doesn't matter.
 pub fn parse_editor(typed: Str) -> Editor? {
   name = unicode.nfc(unicode.name_key(typed))

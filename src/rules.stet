@@ -1,33 +1,34 @@
 part of engine
 
-// The rules that the engine's claims state, in terms of the stored data alone.
+// The rules that the engine's claims state, in terms of the stored data alone. A reader, a member
+// and a holder are transactions. A draft's holder is the one that it's in.
 
 // ## What's true of every state
 
 // Returns none if the draft is gone.
-spec fn live_draft(open: Map<Editor, Transaction>, id: DraftId) -> Draft? {
-  draft = try (try open.get(id.author)).drafts.get(id.word)
+spec fn live_draft(open: Transactions, id: DraftId) -> Draft? {
+  draft = try (try open.get(id.author.plain())).drafts.get(id.word)
   if draft.first_revision == id.first_revision { draft } else { none }
 }
 
-// The reader has read one of the author's drafts, which is still there.
-pub spec fn depends_on(state: Engine, reader: Editor, author: Editor) -> Bool {
+// The reader has read one of the holder's drafts, which is still there.
+pub spec fn depends_on(state: Engine, reader: TransactionName, holder: TransactionName) -> Bool {
   opaque
   state.open.get(reader) is some(work) and any source, _ in work.readings {
-    source is :draft(id) and id.author == author and live_draft(state.open, id) is not none
+    source is :draft(id) and id.author.plain() == holder and live_draft(state.open, id) is not none
   }
 }
 
-pub spec fn is_waiting(state: Engine, editor: Editor) -> Bool {
-  state.open.get(editor) is some(work) and work.is_waiting
+pub spec fn is_waiting(state: Engine, name: TransactionName) -> Bool {
+  state.open.get(name) is some(work) and work.is_waiting
 }
 
 // The reader is invited to the draft, or it's gone and there's nothing to see.
-pub spec fn may_see(open: Map<Editor, Transaction>, reader: Editor, id: DraftId) -> Bool {
-  live_draft(open, id) is not some(draft) or draft.invited.has(reader)
+pub spec fn may_see(open: Transactions, reader: TransactionName, id: DraftId) -> Bool {
+  live_draft(open, id) is not some(draft) or draft.invited.has(reader.editor())
 }
 
-spec fn are_readers_invited(open: Map<Editor, Transaction>, last_revision: Revision) -> Bool {
+spec fn are_readers_invited(open: Transactions, last_revision: Revision) -> Bool {
   every reader, work in open {
     every source, _ in work.readings {
       source is not :draft(id) or (id.first_revision <= last_revision and may_see(open, reader, id))
@@ -35,14 +36,14 @@ spec fn are_readers_invited(open: Map<Editor, Transaction>, last_revision: Revis
   }
 }
 
-spec fn are_waiters_current(open: Map<Editor, Transaction>, entries: Map<Headword, Entry>) -> Bool {
+spec fn are_waiters_current(open: Transactions, entries: Map<Headword, Entry>) -> Bool {
   every _, work in open {
     not work.is_waiting or (has_seen_drafts(open, work) and has_seen_entries(entries, work))
   }
 }
 
 // The editor has seen each draft that they've read as it now is.
-spec fn has_seen_drafts(open: Map<Editor, Transaction>, work: Transaction) -> Bool {
+spec fn has_seen_drafts(open: Transactions, work: Transaction) -> Bool {
   every source, seen in work.readings {
     source is not :draft(id) or live_draft(open, id)?.revision == seen
   }
@@ -63,8 +64,8 @@ spec fn has_seen_entries(entries: Map<Headword, Entry>, work: Transaction) -> Bo
 
 // The reader has read the entry that a colleague's draft would replace, or read that there's none,
 // and hasn't read that draft as it now is.
-spec fn has_missed(open: Map<Editor, Transaction>, reader: Editor, id: DraftId) -> Bool {
-  reader != id.author
+spec fn has_missed(open: Transactions, reader: TransactionName, id: DraftId) -> Bool {
+  reader != id.author.plain()
     and open.get(reader) is some(work)
     and work.readings.has(:entry(id.word))
     and live_draft(open, id) is some(draft)
@@ -72,21 +73,21 @@ spec fn has_missed(open: Map<Editor, Transaction>, reader: Editor, id: DraftId) 
 }
 
 spec fn must_read(
-  open: Map<Editor, Transaction>,
-  group: Set<Editor>,
-  reader: Editor,
+  open: Transactions,
+  group: Set<TransactionName>,
+  reader: TransactionName,
   id: DraftId,
 ) -> Bool {
-  group.has(reader) and group.has(id.author) and has_missed(open, reader, id)
+  group.has(reader) and group.has(id.author.plain()) and has_missed(open, reader, id)
 }
 
 // The editor must read a draft, or is the author of one that has yet to be shared with such a
 // reader.
-spec fn holds_up(open: Map<Editor, Transaction>, group: Set<Editor>, editor: Editor) -> Bool {
+spec fn holds_up(open: Transactions, group: Set<TransactionName>, name: TransactionName) -> Bool {
   any id: DraftId {
-    any reader: Editor {
+    any reader: TransactionName {
       must_read(open, group, reader, id)
-        and (editor == reader or (editor == id.author and not may_see(open, reader, id)))
+        and (name == reader or (name == id.author.plain() and not may_see(open, reader, id)))
     }
   }
 }
@@ -94,66 +95,67 @@ spec fn holds_up(open: Map<Editor, Transaction>, group: Set<Editor>, editor: Edi
 // The reader has been sent back, with a notice of the draft. If they aren't invited to it, so has
 // its author, with a notice that names them.
 spec fn has_asked_to_read(
-  open: Map<Editor, Transaction>,
+  open: Transactions,
   inboxes: Inboxes,
-  reader: Editor,
+  reader: TransactionName,
   id: DraftId,
 ) -> Bool {
   is_sent_back(open, inboxes, reader, :must_read(id, may_see(open, reader, id)))
     and (may_see(open, reader, id) or any readers: List<Editor> {
-      readers.has(reader) and is_sent_back(open, inboxes, id.author, :must_share(id.word, readers))
+      readers.has(reader.editor())
+        and is_sent_back(open, inboxes, id.author.plain(), :must_share(id.word, readers))
     })
 }
 
 spec fn is_sent_back(
-  open: Map<Editor, Transaction>,
+  open: Transactions,
   inboxes: Inboxes,
-  editor: Editor,
+  name: TransactionName,
   notice: Notice,
 ) -> Bool {
-  open.get(editor) is some(work) and not work.is_waiting and inboxes.holds(editor, notice)
+  open.get(name) is some(work) and not work.is_waiting and inboxes.holds(name, notice)
 }
 
 // ## What one change may do
 
-spec fn draft_of(state: Engine, author: Editor, word: Headword) -> Draft? {
-  (try state.open.get(author)).drafts.get(word)
+spec fn draft_of(state: Engine, holder: TransactionName, word: Headword) -> Draft? {
+  (try state.open.get(holder)).drafts.get(word)
 }
 
-spec fn ends_transaction(change: Change, editor: Editor) -> Bool {
-  change == :act(editor, :abort) or (change is :commit(group) and group.has(editor))
+spec fn ends_transaction(change: Change, name: TransactionName) -> Bool {
+  change == :act(name, :abort) or (change is :commit(group) and group.has(name))
 }
 
 // A draft keeps its text and its revision until its author writes it. The new text then has a
 // revision above all those given so far.
 spec fn keeps_texts(before: Engine, after: Engine, change: Change) -> Bool {
-  every author, work in after.open {
+  every holder, work in after.open {
     every word, now in work.drafts {
-      (draft_of(before, author, word) is some(was)
+      (draft_of(before, holder, word) is some(was)
           and now.text == was.text
           and now.revision == was.revision)
-        or (change == :act(author, :write(word, now.text)) and now.revision > before.last_revision)
+        or (change == :act(holder, :write(word, now.text)) and now.revision > before.last_revision)
     }
   }
 }
 
 // A draft stays, as the same draft, until its author withdraws it, aborts or commits.
 spec fn keeps_drafts(before: Engine, after: Engine, change: Change) -> Bool {
-  every author, work in before.open {
+  every holder, work in before.open {
     every word, was in work.drafts {
-      draft_of(after, author, word)?.first_revision == was.first_revision
-        or change == :act(author, :withdraw(word))
-        or ends_transaction(change, author)
+      draft_of(after, holder, word)?.first_revision == was.first_revision
+        or change == :act(holder, :withdraw(word))
+        or ends_transaction(change, holder)
     }
   }
 }
 
 // Only a draft's author can invite someone to it.
 spec fn keeps_invitations(before: Engine, after: Engine, change: Change) -> Bool {
-  every author, work in after.open {
+  every holder, work in after.open {
     every word, draft in work.drafts {
       every reader in draft.invited {
-        is_invited(before, reader, author, word) or change == :act(author, :share(word, reader))
+        is_invited(before, reader, holder, word) or change == :act(holder, :share(word, reader))
       }
     }
   }
@@ -175,29 +177,29 @@ spec fn tells_readers(before: Engine, after: Engine, change: Change) -> Bool {
 
 // A notice is kept until its own editor has heard it.
 spec fn keeps_notices(before: Engine, after: Engine, change: Change) -> Bool {
-  every editor: Editor {
+  every name: TransactionName {
     every notice: Notice {
-      after.inboxes.holds(editor, notice)
-        or not before.inboxes.holds(editor, notice)
-        or (change is :act(actor, :hear(_)) and actor == editor)
+      after.inboxes.holds(name, notice)
+        or not before.inboxes.holds(name, notice)
+        or (change is :act(actor, :hear(_)) and actor == name)
     }
   }
 }
 
 // An editor is only waiting to commit because they asked to.
 spec fn keeps_requests(before: Engine, after: Engine, change: Change) -> Bool {
-  every editor, work in after.open {
+  every name, work in after.open {
     not work.is_waiting
-      or before.open.get(editor)?.is_waiting == true
-      or change == :act(editor, :ask_to_commit)
+      or before.open.get(name)?.is_waiting == true
+      or change == :act(name, :ask_to_commit)
   }
 }
 
 // While an editor goes on waiting, only a commit changes what they've read.
 pub spec fn keeps_waiters(before: Engine, after: Engine, change: Change) -> Bool {
-  change is :commit(_) | :act(_, :ask_to_commit) or every editor, now in after.open {
+  change is :commit(_) | :act(_, :ask_to_commit) or every name, now in after.open {
     not now.is_waiting
-      or (before.open.get(editor) is some(was)
+      or (before.open.get(name) is some(was)
         and was.is_waiting
         and identical(now.readings, was.readings))
   }
@@ -206,14 +208,14 @@ pub spec fn keeps_waiters(before: Engine, after: Engine, change: Change) -> Bool
 // A transaction begins with no readings, and keeps each as it is until it ends, but for the cases
 // in `may_change_reading`.
 spec fn keeps_readings(before: Engine, after: Engine, change: Change) -> Bool {
-  every editor: Editor {
-    match (before.open.get(editor), after.open.get(editor)) {
+  every name: TransactionName {
+    match (before.open.get(name), after.open.get(name)) {
       (some(was), some(now)) => every source: Source {
         now.readings.get(source) == was.readings.get(source)
-          or may_change_reading(before, after, change, editor, source)
+          or may_change_reading(before, after, change, name, source)
       }
-      (some(_), none) => ends_transaction(change, editor)
-      (none, some(now)) => change == :act(editor, :begin) and now.readings.is_empty()
+      (some(_), none) => ends_transaction(change, name)
+      (none, some(now)) => change == :act(name, :begin) and now.readings.is_empty()
       (none, none) => true
     }
   }
@@ -223,26 +225,26 @@ spec fn may_change_reading(
   before: Engine,
   after: Engine,
   change: Change,
-  editor: Editor,
+  name: TransactionName,
   source: Source,
 ) -> Bool {
-  was = before.open.get(editor) else return false
-  now = after.open.get(editor) else return false
+  was = before.open.get(name) else return false
+  now = after.open.get(name) else return false
   match change {
     // The editor starts to rely on it, and has yet to see it.
-    :act(actor, :consult(consulted)) => actor == editor
+    :act(actor, :consult(consulted)) => actor == name
       and consulted == source
       and not was.readings.has(source)
       and now.readings.get(source) == no_revision
 
     // They have been shown this revision, or that the draft is gone.
-    :act(actor, :confirm(shown, revision)) => actor == editor
+    :act(actor, :confirm(shown, revision)) => actor == name
       and shown == source
       and (now.readings.get(source) == revision
         or (not now.readings.has(source)
           and revision == no_revision
           and source is :draft(id)
-          and draft_of(before, id.author, id.word)?.first_revision != id.first_revision))
+          and draft_of(before, id.author.plain(), id.word)?.first_revision != id.first_revision))
 
     :commit(_) => follows_commit(was, now, source, after.entries)
     else => false

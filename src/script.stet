@@ -1,6 +1,6 @@
 // Parses the lines of a script.
 import unicode
-import ./names { Editor, Headword }
+import ./names { Editor, Headword, TransactionName }
 
 pub type Request =
   | begin
@@ -15,7 +15,7 @@ pub type Request =
   | abort
   | status
 
-pub type Command = request(Editor, Request) | show(Headword) | entries | groups | history
+pub type Command = request(TransactionName, Request) | show(Headword) | entries | groups | history
 
 pub data Line { number: Int, command: Command }
 
@@ -41,7 +41,10 @@ pub fn parse(bytes: [u8]) -> Command? {
   // What one editor writes is printed on another's terminal.
   if line.char_list().any(c => c.is_unsafe_to_print()) { fail Mistake.control_character }
 
-  if first.strip_suffix(":") is some(name) { return :request(editor(name), parse_request(rest)) }
+  if first.strip_suffix(":") is some(name) {
+    return :request(editor(name).plain(), parse_request(rest))
+  }
+
   match first {
     "show" => :show(headword(rest))
     "entries" => alone(Command.entries, rest)

@@ -4,11 +4,11 @@ test "blank lines and comments are skipped" {
 
 test "a text is all that follows the first =" {
   expect parse(" Ana:  write mama qucha= sea # see @qucha = lake ")
-    == :request(Editor("ana"), :write(Headword("mama qucha"), "sea # see @qucha = lake"))
+    == :request(TransactionName("ana"), :write(Headword("mama qucha"), "sea # see @qucha = lake"))
 }
 
 test "an editor may be named like a command" {
-  expect parse("show: begin") == :request(Editor("show"), :begin)
+  expect parse("show: begin") == :request(TransactionName("show"), :begin)
 }
 
 test "each mistake is named" {

@@ -18,7 +18,8 @@ pub fn Spellings.new() -> Spellings { Spellings {} }
 // Returns none if a headword has nothing left once it's merged.
 pub fn Spellings.resolve(edit self, state: Engine, typed: Command) -> Command? {
   match typed {
-    :request(name, request) => :request(@editor(state, name), try @request(state, request))
+    :request(name, request) =>
+      :request(@editor(state, name.editor()).plain(), try @request(state, request))
     :show(word) => :show(try @headword(state, word))
     :entries | :groups | :history => typed
   }
@@ -48,7 +49,7 @@ fn Spellings.headword(edit self, state: Engine, typed: Headword) -> Headword? {
 
 fn Spellings.editor(edit self, state: Engine, typed: Editor) -> Editor {
   merged = names.merge_editor(typed)
-  if merged == typed or state.open.has(typed) { return typed }
+  if merged == typed or state.open.has(typed.plain()) { return typed }
   @list_once(state)
   if @editors.has(typed) and has_invitation(state, typed) { return typed }
   @editors.swap_remove(typed)
@@ -62,8 +63,8 @@ fn has_invitation(state: Engine, editor: Editor) -> Bool {
 fn Spellings.list_once(edit self, state: Engine) {
   if @is_listed { return }
   @is_listed = true
-  for editor, work in state.open {
-    @editors.add(editor)  // They may be invited before their transaction ends.
+  for name, work in state.open {
+    @editors.add(name.editor())  // They may be invited before their transaction ends.
     for word, draft in work.drafts {
       @words.add(word)
       @editors.add_all(draft.invited)

@@ -111,8 +111,8 @@ fn could_follow(before: Engine, after: Engine) -> Bool {
     and after.entries.all((word, entry) => {
       is_new_or_known(before, entry.author, word, entry.revision, entry.text)
     })
-    and after.open.all((author, work) => work.drafts.all((word, draft) => {
-      is_new_or_known(before, author, word, draft.revision, draft.text)
+    and after.open.all((name, work) => work.drafts.all((word, draft) => {
+      is_new_or_known(before, name.editor(), word, draft.revision, draft.text)
     }))
 }
 
@@ -128,7 +128,7 @@ fn is_new_or_known(
     or (state.entries.get(word) is some(entry)
       and entry.revision == revision
       and entry.text == text)
-    or (state.open.get(author) is some(work)
+    or (state.open.get(author.plain()) is some(work)
       and work.drafts.get(word) is some(draft)
       and draft.revision == revision
       and draft.text == text)

@@ -1,6 +1,7 @@
 import sim
 import system { FakeDisk }
 import ./model { Step, busy_steps }
+import ./names { TransactionName }
 import ./script { Line }
 import ./turn { Turn }
 
@@ -112,7 +113,7 @@ test "whatever becomes of the journal, a run sees no commit undone and no number
 test "an open run finds the spellings that an earlier build saves meanwhile" {
   var new_build = Store.open("store"), old_build = Store.open("store")
   new_build.play("ana: begin\nshow t´anta")
-  (ana, word) = (Editor("ana"), Headword("t´anta"))
+  (ana, word) = (TransactionName("ana"), Headword("t´anta"))
   old_build.take_turn((edit workspace) => {
     workspace.apply(:act(ana, :write(word, "bread")))
     workspace.apply(:act(ana, :share(word, Editor("tʼika"))))

@@ -1,5 +1,5 @@
-// One editor's unfinished work: their drafts, and a record of what they've read.
-import ./names { Editor, Headword }
+// Unfinished work that commits as one: some drafts, and a record of what was read for them.
+import ./names { Editor, Headword, TransactionName }
 
 // Revisions are numbered across the whole store, so a number never stands for two texts.
 pub type Revision = Int where it >= 0
@@ -34,6 +34,8 @@ pub data Transaction {
   readings: Map<Source, Revision> = Map(),  // the revision that the editor is known to have seen
   is_waiting: Bool = false,  // The editor has asked to commit, so these drafts are final.
 }
+
+pub type Transactions = Map<TransactionName, Transaction>
 
 // A draft relies on the finished entry that it would replace, even if its author hasn't read that.
 pub fn Transaction.relies_on(self, source: Source) -> Bool {

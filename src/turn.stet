@@ -1,7 +1,7 @@
 // Carries out commands, and gathers their replies. It uses no ports.
 import ./engine { Change, Engine, Refusal, is_waiting }
 import ./groups
-import ./names { Editor }
+import ./names { TransactionName }
 import ./script { Command, Line, Request }
 import ./store { Workspace }
 import ./transaction { Source }
@@ -18,7 +18,8 @@ pub type Turn {
   // What the output shows to editors. These are for the next turn to save once it has been printed.
   pub readonly receipts: List<Change> = [],
   has_shown_source: Bool = false,
-  told: Map<Editor, Int> = Map(),  // the number of the last notice in the output, for each editor
+  // the number of the last notice in the output, for each inbox
+  told: Map<TransactionName, Int> = Map(),
 }
   claim are_receipts(@receipts)
 
@@ -51,7 +52,7 @@ pub fn Turn.run(edit self, edit workspace: Workspace, printed: [Change], edit li
     }
 
     // A name that an earlier build saved may have notices left, though it's no longer in use.
-    if (line.command, command) is (:request(typed, _), :request(editor, _)) and typed != editor {
+    if (line.command, command) is (:request(typed, _), :request(name, _)) and typed != name {
       @deliver_notices(workspace.state, typed, prefix: "notice: ")
     }
 
@@ -59,7 +60,7 @@ pub fn Turn.run(edit self, edit workspace: Workspace, printed: [Change], edit li
     _ = lines.pop_front()
   }
 
-  for editor, number in @told { @receipts.push(:act(editor, :hear(number))) }
+  for name, number in @told { @receipts.push(:act(name, :hear(number))) }
 }
 
 // A command whose result could depend on what an editor has seen waits for the receipts.
@@ -73,11 +74,11 @@ fn Turn.run_one(edit self, edit workspace: Workspace, command: Command) {
   claim if groups.is_settled(old workspace.state) { groups.is_settled(workspace.state) }
 
   match command {
-    :request(editor, request) => {
-      @deliver_notices(workspace.state, editor, prefix: "notice: ")
-      @perform(edit workspace, editor, request) catch reason {
+    :request(name, request) => {
+      @deliver_notices(workspace.state, name, prefix: "notice: ")
+      @perform(edit workspace, name, request) catch reason {
         @has_refusal = true
-        @tell(editor, "refused: {wording.refusal(reason)}")
+        @tell(name, "refused: {wording.refusal(reason)}")
       }
     }
     :show(word) => @print(wording.entry(workspace.state, word))
@@ -87,10 +88,11 @@ fn Turn.run_one(edit self, edit workspace: Workspace, command: Command) {
   }
 }
 
-// A request acts for its own editor alone, does only what they asked, and never counts as a review.
-spec fn is_asked_for(change: Change, editor: Editor, request: Request) -> Bool {
+// A request acts for its own transaction alone, does only what was asked, and never counts as a
+// review.
+spec fn is_asked_for(change: Change, name: TransactionName, request: Request) -> Bool {
   :act(actor, action) = change else return request is :commit
-  actor == editor and match action {
+  actor == name and match action {
     :begin => request is :begin
     :write(word, text) => request == :write(word, text)
     :share(word, colleague) =>
@@ -105,82 +107,82 @@ spec fn is_asked_for(change: Change, editor: Editor, request: Request) -> Bool {
   }
 }
 
-// The change records that the editor relies on an entry that this request has shown them.
-spec fn records_shown_entry(change: Change, editor: Editor) -> Bool {
+// The change records that the transaction relies on an entry that this request has shown it.
+spec fn records_shown_entry(change: Change, name: TransactionName) -> Bool {
   change is :act(actor, :consult(source))
-    and actor == editor
+    and actor == name
     and source is :entry(_)
-    and Turn.show(_, _, editor, source) returned _
+    and Turn.show(_, _, name, source) returned _
 }
 
-fn Turn.perform(edit self, edit workspace: Workspace, editor: Editor, request: Request) {
+fn Turn.perform(edit self, edit workspace: Workspace, name: TransactionName, request: Request) {
   claim before Workspace.apply(_, change) {
-    is_asked_for(change, editor, request)
-      or (request is :review and records_shown_entry(change, editor))
+    is_asked_for(change, name, request)
+      or (request is :review and records_shown_entry(change, name))
   }
 
-  claim before Turn.show(_, _, reader, _) { reader == editor }
+  claim before Turn.show(_, _, reader, _) { reader == name }
   claim if groups.is_settled(old workspace.state) { groups.is_settled(workspace.state) }
 
   match request {
     :begin => {
-      workspace.apply(:act(editor, :begin))
-      @tell(editor, "began")
+      workspace.apply(:act(name, :begin))
+      @tell(name, "began")
     }
     :write(word, text) => {
-      workspace.apply(:act(editor, :write(word, text)))
-      @tell(editor, "drafted {word} r{workspace.state.open[editor].drafts[word].revision}")
+      workspace.apply(:act(name, :write(word, text)))
+      @tell(name, "drafted {word} r{workspace.state.open[name].drafts[word].revision}")
     }
     :share(word, colleagues) => {
-      if colleagues.has(editor) { fail Refusal.own_draft }  // before anyone is invited
-      for colleague in colleagues { workspace.apply(:act(editor, :share(word, colleague))) }
-      @tell(editor, "shared {word} with {wording.editors(Set.of(colleagues).keys())}")
+      if colleagues.has(name.editor()) { fail Refusal.own_draft }  // before anyone is invited
+      for colleague in colleagues { workspace.apply(:act(name, :share(word, colleague))) }
+      @tell(name, "shared {word} with {wording.editors(Set.of(colleagues).keys())}")
     }
     :withdraw(word) => {
-      workspace.apply(:act(editor, :withdraw(word)))
-      @tell(editor, "withdrew {word}")
+      workspace.apply(:act(name, :withdraw(word)))
+      @tell(name, "withdrew {word}")
     }
-    :read_entry(word) => @consult(edit workspace, editor, :entry(word))
+    :read_entry(word) => @consult(edit workspace, name, :entry(word))
     :read_draft(word, author) => {
-      @consult(edit workspace, editor, :draft(workspace.state.shared_draft(editor, author, word)))
+      @consult(edit workspace, name, :draft(workspace.state.shared_draft(name, author, word)))
     }
-    :review => @review(edit workspace, editor)
-    :commit => @commit(edit workspace, editor)
+    :review => @review(edit workspace, name)
+    :commit => @commit(edit workspace, name)
     :resume => {
-      workspace.apply(:act(editor, :resume))
-      @tell(editor, "resumed editing")
+      workspace.apply(:act(name, :resume))
+      @tell(name, "resumed editing")
     }
     :abort => {
-      workspace.apply(:act(editor, :abort))
-      @tell(editor, "aborted")
+      workspace.apply(:act(name, :abort))
+      @tell(name, "aborted")
     }
-    :status => for line in wording.status(workspace.state, editor) { @tell(editor, line) }
+    :status => for line in wording.status(workspace.state, name) { @tell(name, line) }
   }
 }
 
-fn Turn.commit(edit self, edit workspace: Workspace, editor: Editor) {
+fn Turn.commit(edit self, edit workspace: Workspace, name: TransactionName) {
   claim if groups.is_settled(old workspace.state) { groups.is_settled(workspace.state) }
 
-  workspace.apply(:act(editor, :ask_to_commit))
+  workspace.apply(:act(name, :ask_to_commit))
   committed = settle(edit workspace)
-  @deliver_notices(workspace.state, editor, prefix: "")
-  if workspace.state.open.get(editor) is some(work) and work.is_waiting {
-    @tell(editor, wording.waiting(workspace.state, editor))
+  @deliver_notices(workspace.state, name, prefix: "")
+  if workspace.state.open.get(name) is some(work) and work.is_waiting {
+    @tell(name, wording.waiting(workspace.state, name))
   }
 
   for group in committed {
-    if not group.has(editor) {
-      @tell(editor, "that let {wording.editors(group.keys())} commit")
+    if not group.has(name) {
+      @tell(name, "that let {wording.transactions(group.keys())} commit")
     }
   }
 }
 
 // Commits every group that can, and returns them. Only asking to commit makes a group ready, so
 // this follows each such request, in the same turn.
-fn settle(edit workspace: Workspace) -> List<Set<Editor>> {
+fn settle(edit workspace: Workspace) -> List<Set<TransactionName>> {
   claim succeeds and groups.is_settled(workspace.state)
 
-  var committed = List<Set<Editor>>()
+  var committed = List<Set<TransactionName>>()
   while groups.next_free(workspace.state) is some(group) {
     if settle_group(edit workspace, group) { committed.push(group) }
   }
@@ -189,7 +191,7 @@ fn settle(edit workspace: Workspace) -> List<Set<Editor>> {
 }
 
 // Returns true if the group commits.
-fn settle_group(edit workspace: Workspace, group: Set<Editor>) -> Bool {
+fn settle_group(edit workspace: Workspace, group: Set<TransactionName>) -> Bool {
   proved require not group.is_empty() and groups.is_free(workspace.state, group)
 
   // It commits, unless it has two drafts of one headword, or a replacement that has to be read.
@@ -201,10 +203,10 @@ fn settle_group(edit workspace: Workspace, group: Set<Editor>) -> Bool {
     every member in group { not workspace.state.open.has(member) }
   }
 
-  // Either way fewer editors are waiting, so settling comes to an end.
+  // Either way fewer transactions are waiting, so settling comes to an end.
   claim any member in group { not is_waiting(workspace.state, member) }
-  claim every editor: Editor {
-    is_waiting(old workspace.state, editor) or not is_waiting(workspace.state, editor)
+  claim every name: TransactionName {
+    is_waiting(old workspace.state, name) or not is_waiting(workspace.state, name)
   }
 
   proof groups.free_group_may_commit(workspace.state, group)
@@ -220,49 +222,49 @@ fn settle_group(edit workspace: Workspace, group: Set<Editor>) -> Bool {
   change is :commit(_)
 }
 
-fn Turn.consult(edit self, edit workspace: Workspace, editor: Editor, source: Source) {
-  workspace.apply(:act(editor, :consult(source)))
-  @show(workspace.state, editor, source)
+fn Turn.consult(edit self, edit workspace: Workspace, name: TransactionName, source: Source) {
+  workspace.apply(:act(name, :consult(source)))
+  @show(workspace.state, name, source)
 }
 
-fn Turn.review(edit self, edit workspace: Workspace, editor: Editor) {
+fn Turn.review(edit self, edit workspace: Workspace, name: TransactionName) {
   claim if groups.is_settled(old workspace.state) { groups.is_settled(workspace.state) }
 
-  work = workspace.state.transaction(editor)
+  work = workspace.state.transaction(name)
   sources = workspace.state.unreviewed(work).sorted_by(wording.source_name)
-  if sources.is_empty() { @tell(editor, "nothing to review") }
+  if sources.is_empty() { @tell(name, "nothing to review") }
   for at, source in sources {
-    invariant every done in sources[..at] { Turn.show(_, _, editor, done) returned _ }
+    invariant every done in sources[..at] { Turn.show(_, _, name, done) returned _ }
 
-    @show(workspace.state, editor, source)
+    @show(workspace.state, name, source)
   }
 
   // The entry that a draft would replace has to be on record too, before this turn is printed.
   for source in sources {
-    if source is :entry(_) { workspace.apply(:act(editor, :consult(source))) }
+    if source is :entry(_) { workspace.apply(:act(name, :consult(source))) }
   }
 }
 
-fn Turn.show(edit self, state: Engine, editor: Editor, source: Source) {
+fn Turn.show(edit self, state: Engine, name: TransactionName, source: Source) {
   // Both `read` and `review` come here, and neither can show a draft without an invitation.
-  proved require source is not :draft(id) or engine.may_see(state.open, editor, id)
+  proved require source is not :draft(id) or engine.may_see(state.open, name, id)
 
   // The receipt is for just what was printed.
-  claim @output == "{old @output}{editor}: {wording.contents(state, source)}\n"
-  claim @receipts == old @receipts + [:act(editor, :confirm(source, state.revision_of(source)))]
+  claim @output == "{old @output}{name}: {wording.contents(state, source)}\n"
+  claim @receipts == old @receipts + [:act(name, :confirm(source, state.revision_of(source)))]
 
-  @tell(editor, wording.contents(state, source))
-  @receipts.push(:act(editor, :confirm(source, state.revision_of(source))))
+  @tell(name, wording.contents(state, source))
+  @receipts.push(:act(name, :confirm(source, state.revision_of(source))))
   @has_shown_source = true
 }
 
-fn Turn.deliver_notices(edit self, state: Engine, editor: Editor, prefix: Str) {
-  for notice in state.inboxes.after(editor, @told.get(editor) else 0) {
-    @tell(editor, "{prefix}{wording.notice(notice)}")
-    @told[editor] = state.inboxes.last_number
+fn Turn.deliver_notices(edit self, state: Engine, name: TransactionName, prefix: Str) {
+  for notice in state.inboxes.after(name, @told.get(name) else 0) {
+    @tell(name, "{prefix}{wording.notice(notice)}")
+    @told[name] = state.inboxes.last_number
   }
 }
 
-fn Turn.tell(edit self, editor: Editor, line: Str) { @print("{editor}: {line}") }
+fn Turn.tell(edit self, name: TransactionName, line: Str) { @print("{name}: {line}") }
 
 fn Turn.print(edit self, line: Str) { @output.add("{line}\n") }

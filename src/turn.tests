@@ -2,7 +2,7 @@
 import random
 import ./engine { Commit }
 import ./model { Model, Move, Person, Step, Word, busy_steps, replacing_steps, tangled_steps }
-import ./names { Headword }
+import ./names { Editor, Headword }
 
 type Comparison { workspace: Workspace = Workspace.new(), model: Model = Model {} }
 
@@ -31,7 +31,7 @@ fn Comparison.take_step(edit self, step: Step, text: Str) {
 
   // Groups that are freed at once may commit in any order, so the model follows the engine's.
   commits = @workspace.state.history[commits_before..].map(commit => {
-    Person.all.filter(who => commit.members.has(Editor(who.name)))
+    Person.all.filter(who => commit.members.has(TransactionName(who.name)))
   })
 
   if is_accepted and step.move is :commit {
@@ -52,7 +52,7 @@ fn Comparison.take_step(edit self, step: Step, text: Str) {
 }
 
 fn Comparison.notices(self, who: Person) -> List<Text> {
-  @workspace.state.inboxes.after(Editor(who.name), 0).map(wording.notice).sorted()
+  @workspace.state.inboxes.after(TransactionName(who.name), 0).map(wording.notice).sorted()
 }
 
 fn Comparison.has_notices_of(self, ending: Model) -> Bool {
@@ -65,15 +65,15 @@ fn Comparison.compare(self) {
   // What each editor would be told if they asked now.
   for who in Person.all {
     expect @notices(who) == @model.notices(who).sorted()
-    expect wording.status(state, Editor(who.name)).sorted() == @model.status(who).sorted()
+    expect wording.status(state, TransactionName(who.name)).sorted() == @model.status(who).sorted()
   }
 
   expect state.open.size == @model.desks.size
   for who, desk in @model.desks {
-    work = state.open[Editor(who.name)]
+    work = state.open[TransactionName(who.name)]
     expect state.unreviewed(work).size == @model.to_review(who).size
     expect Set.of(state.dependencies(work))
-      == Set.of(desk.seen_drafts.map((key, _) => Editor(key.1.name)))
+      == Set.of(desk.seen_drafts.map((key, _) => TransactionName(key.1.name)))
   }
 }
 
@@ -175,16 +175,19 @@ test "nothing that an editor is told depends on a text that they weren't invited
 
 // What editors have seen, going only by the lines that were printed.
 type Audit {
-  drafts: Map<(Editor, Text), Text> = Map(),  // the last version shown of each, by its name
-  entries: Set<(Editor, Text)> = Set(),       // the headwords that their transaction has looked up
-  versions: Set<(Editor, Text)> = Set(),      // each "HEADWORD rN" that they've ever been shown
-  finished: Map<Text, Text> = Map(),          // the version of each finished entry
-  committed: Set<Text> = Set(),               // each "HEADWORD rN" that has been one
+  // the last version shown of each, by its name
+  drafts: Map<(TransactionName, Text), Text> = Map(),
+  // the headwords that their transaction has looked up
+  entries: Set<(TransactionName, Text)> = Set(),
+  // each "HEADWORD rN" that they've ever been shown
+  versions: Set<(TransactionName, Text)> = Set(),
+  finished: Map<Text, Text> = Map(),  // the version of each finished entry
+  committed: Set<Text> = Set(),       // each "HEADWORD rN" that has been one
 }
 
 fn Audit.see(edit self, line: Str) {
   (name, reply) = line.cut(':')
-  who = Editor(copy name)
+  who = TransactionName(copy name)
   match (reply else "").words().list() {
     ["began"] => {
       @drafts.retain((key, _) => key.0 != who)
@@ -310,7 +313,7 @@ test "no other character is taken for an apostrophe, or ignored" {
 // A store in which Zoe has drafted these headwords, or finished them, and has invited these editors
 // to another draft. It's made as a replay makes it, so nothing is respelled.
 fn store_with(words: [Text], editors: [Text], is_finished: Bool) -> Workspace {
-  zoe = Editor("zoe")
+  zoe = TransactionName("zoe")
   var changes: List<Change> = [:act(zoe, :begin)]
   changes += words.map(word => Change.act(zoe, :write(Headword(word), "old")))
   if is_finished {
@@ -347,8 +350,8 @@ test "twins that an earlier build saved stay as far apart as any other names" (
 
 test "an old reading doesn't keep its spelling in use" {
   var workspace = Workspace.new()
-  workspace.apply(:act(Editor("ana"), :begin))
-  workspace.apply(:act(Editor("ana"), :consult(:entry(Headword("t´anta")))))
+  workspace.apply(:act(TransactionName("ana"), :begin))
+  workspace.apply(:act(TransactionName("ana"), :consult(:entry(Headword("t´anta")))))
   _ = play(edit workspace, "bruno: begin")
   expect play(edit workspace, "bruno: write t´anta = bread").output == "bruno: drafted t'anta r1\n"
   _ = play(edit workspace, "bruno: commit")

@@ -1,7 +1,7 @@
 // Puts the engine's state and its refusals into words.
 import ./engine { Engine, Refusal }
 import ./groups
-import ./names { Editor, Headword }
+import ./names { Editor, Headword, TransactionName }
 import ./notices { Notice }
 import ./transaction { Source, Transaction, Version, no_revision }
 
@@ -26,7 +26,8 @@ pub fn notice(news: Notice) -> Text {
     :withdrawn(id) => "{source_name(:draft(id))} was withdrawn, so review your work"
     :replaced(word) => "{word} has a new finished entry, so review it"
     :rivaled(word, others) => {
-      "sent back, as {word} is also drafted by {editors(others)} in your group, which can keep one"
+      rivals = transactions(others)
+      "sent back, as {word} is also drafted by {rivals} in your group, which can keep one"
     }
     :must_read(id, is_invited) => {
       remedy: Text = if is_invited { "read it" } else { "ask {id.author} to share it" }
@@ -36,11 +37,13 @@ pub fn notice(news: Notice) -> Text {
       "sent back, as {editors(readers)} must read your {word}, so share or withdraw it"
     }
     :committed([]) => "committed"
-    :committed(others) => "committed together with {editors(others)}"
+    :committed(others) => "committed together with {transactions(others)}"
   }
 }
 
 pub fn editors(names: [Editor]) -> Text { listed(names.map(name => "{name}")) }
+
+pub fn transactions(names: [TransactionName]) -> Text { listed(names.map(name => "{name}")) }
 
 // Returns "a", "a and b" or "a, b and c", in order.
 fn listed(items: [Text]) -> Text {
@@ -81,10 +84,10 @@ pub fn history(state: Engine) -> List<Text> {
   if state.history.is_empty() { return ["no commits"] }
   var lines = List<Text>()
   for index, commit in state.history {
-    for editor in commit.members.keys().sorted() {
-      summary = commit.members[editor]
+    for name in commit.members.keys().sorted() {
+      summary = commit.members[name]
       work = "wrote {versions(summary.written)}; read {versions(summary.seen)}"
-      lines.push("commit {index + 1}: {editor} {work}")
+      lines.push("commit {index + 1}: {name} {work}")
     }
   }
 
@@ -104,20 +107,20 @@ pub fn all_groups(state: Engine) -> List<Text> {
   groups.all(state).map(group => {
     before = groups.predecessors(state, group)
     editing = group.keys().filter(member => not state.open[member].is_waiting)
-    var line = "group of {editors(group.keys())}"
-    if not before.is_empty() { line.add("; after {editors(before)}") }
-    if not editing.is_empty() { line.add("; {editors(editing)} still editing") }
+    var line = "group of {transactions(group.keys())}"
+    if not before.is_empty() { line.add("; after {transactions(before)}") }
+    if not editing.is_empty() { line.add("; {transactions(editing)} still editing") }
     line
   })
 }
 
-pub fn waiting(state: Engine, editor: Editor) -> Text {
-  "waiting for {editors(groups.awaited(state, editor))}"
+pub fn waiting(state: Engine, name: TransactionName) -> Text {
+  "waiting for {transactions(groups.awaited(state, name))}"
 }
 
-pub fn status(state: Engine, editor: Editor) -> List<Text> {
-  work = state.open.get(editor) else return ["no open transaction"]
-  var lines: List<Text> = [if work.is_waiting { waiting(state, editor) } else { "editing" }]
+pub fn status(state: Engine, name: TransactionName) -> List<Text> {
+  work = state.open.get(name) else return ["no open transaction"]
+  var lines: List<Text> = [if work.is_waiting { waiting(state, name) } else { "editing" }]
   for word in work.drafts.keys().sorted() {
     draft = work.drafts[word]
     invited = draft.invited.keys().sorted().map(colleague => " @{colleague}").join("")
