@@ -2,6 +2,7 @@
 part lemmas, rules
 
 import bytes { Bytes }
+import ./homes { Homes }
 import ./names { Editor, Headword, TransactionName }
 import ./notices { Inboxes, Notice }
 import ./transaction {
@@ -18,6 +19,7 @@ pub type Engine {
   pub readonly last_revision: Revision = 0,
   pub readonly history: List<Commit> = [],
   pub readonly inboxes: Inboxes = Inboxes.new(),
+  pub readonly homes: Homes = Homes.new(),
 }
   claim every _, work in @open {
     every _, draft in work.drafts {
@@ -25,11 +27,14 @@ pub type Engine {
     }
   }
 
-  // Whoever has read a draft is invited to it, and no later draft can be taken for one that's gone.
-  claim are_readers_invited(@open, @last_revision)
+  // Each draft is where it's looked for. So an editor has at most one draft of a headword.
+  claim are_drafts_at_home(@open, @homes)
+
+  // Whoever has read a draft may see it, and no later draft can be taken for one that's gone.
+  claim are_readers_invited(@open, @homes, @last_revision)
 
   // Whoever has something to review has been sent back, so isn't waiting to commit.
-  claim are_waiters_current(@open, @entries)
+  claim are_waiters_current(@open, @homes, @entries)
 
 pub Engine is Bytes
 
@@ -59,6 +64,7 @@ pub type Refusal =
   | waiting
   | not_waiting
   | no_draft(Headword)
+  | held_elsewhere(Headword, TransactionName)
   | own_draft
   | not_shared(Editor, Headword)
   | unreviewed(List<Source>)
@@ -77,11 +83,8 @@ pub spec fn may_commit(
     and (every source, seen in work.readings {
       match source {
         :entry(word) => (state.entries.get(word)?.revision else no_revision) == seen
-        :draft(id) => group.has(id.author.plain())
-          and state.open.get(id.author.plain()) is some(theirs)
-          and theirs.drafts.get(id.word) is some(draft)
-          and draft.first_revision == id.first_revision
-          and draft.revision == seen
+        :draft(id) => group.has(state.homes.holder(id))
+          and live_draft(state.open, state.homes, id)?.revision == seen
       }
     })
     and every word, _ in work.drafts {
@@ -221,9 +224,16 @@ pub fn Engine.transaction(self, name: TransactionName) -> read Transaction {
   @open.get(name) else fail Refusal.not_open
 }
 
+// The editor's draft of this headword, in whichever of their transactions.
+pub fn Engine.draft_by(self, author: Editor, word: Headword) -> read Draft? {
+  holder = @homes.of(author, word)
+  if holder.editor() != author { return none }
+  (try @open.get(holder)).drafts.get(word)
+}
+
 // Returns none once the draft has been withdrawn or committed.
 pub fn Engine.draft(self, id: DraftId) -> read Draft? {
-  found = try (try @open.get(id.author.plain())).drafts.get(id.word)
+  found = try @draft_by(id.author, id.word)
   if found.first_revision == id.first_revision { found } else { none }
 }
 
@@ -233,6 +243,16 @@ spec fn is_invited(state: Engine, reader: Editor, holder: TransactionName, word:
     and draft.invited.has(reader)
 }
 
+// Another transaction has the author's draft, and the reader's editor wrote it or is invited to it.
+spec fn may_read(state: Engine, reader: TransactionName, author: Editor, word: Headword) -> Bool {
+  any holder, work in state.open {
+    holder != reader
+      and holder.editor() == author
+      and work.drafts.get(word) is some(draft)
+      and (reader.editor() == author or draft.invited.has(reader.editor()))
+  }
+}
+
 // Someone who isn't invited can't tell whether there's a draft.
 pub fn Engine.shared_draft(
   self,
@@ -240,16 +260,15 @@ pub fn Engine.shared_draft(
   author: Editor,
   word: Headword,
 ) -> DraftId {
-  claim succeeds
-    == (reader != author.plain() and is_invited(self, reader.editor(), author.plain(), word))
+  claim succeeds == may_read(self, reader, author, word)
 
-  if reader == author.plain() { fail Refusal.own_draft }
-  if @open.get(author.plain()) is some(work)
-      and work.drafts.get(word) is some(draft)
-      and draft.invited.has(reader.editor()) {
+  if @draft_by(author, word) is some(draft)
+      and @homes.of(author, word) != reader
+      and draft.is_open_to(reader.editor(), author) {
     return draft.id(author, word)
   }
 
+  if reader.editor() == author { fail Refusal.own_draft }
   fail Refusal.not_shared(author, word)
 }
 
@@ -281,7 +300,7 @@ pub fn Engine.unreviewed(self, work: Transaction) -> List<Source> {
 // The transactions that hold the drafts which this one has read, and that are still there.
 pub fn Engine.dependencies(self, work: Transaction) -> List<TransactionName> {
   work.readings.filter_map((source, _) => {
-    if source is :draft(id) and @draft(id) is not none { id.author.plain() } else { none }
+    if source is :draft(id) and @draft(id) is not none { @homes.holder(id) } else { none }
   })
 }
 
@@ -298,7 +317,7 @@ fn Engine.is_member_ready(self, member: TransactionName, group: Set<TransactionN
 
   work = @open.get(member) else return false
   work.is_waiting
-    and work.readings.all((source, _) => source is not :draft(id) or group.has(id.author.plain()))
+    and work.readings.all((source, _) => source is not :draft(id) or group.has(@homes.holder(id)))
     and work.readings.all((source, _) => @is_reviewed(work, source))
     and work.drafts.all((word, _) => @is_reviewed(work, :entry(word)))
 }
@@ -340,7 +359,7 @@ pub fn Engine.unread_replacements(
   claim every _, readers in result { not readers.is_empty() }
   claim every id: DraftId {
     every reader: TransactionName {
-      is_reader(result, id, reader) == must_read(@open, group, reader, id)
+      is_reader(result, id, reader) == must_read(@open, @homes, group, reader, id)
     }
   }
 
@@ -350,12 +369,13 @@ pub fn Engine.unread_replacements(
     invariant every _, readers in unread { not readers.is_empty() }
     invariant every id: DraftId {
       every done: TransactionName {
-        is_reader(unread, id, done) == (not _rest.has(done) and must_read(@open, group, done, id))
+        is_reader(unread, id, done)
+          == (not _rest.has(done) and must_read(@open, @homes, group, done, id))
       }
     }
 
     spec earlier = unread
-    ids = unread_by(@open, reader, holders)
+    ids = unread_by(@open, proof_only(@homes), reader, holders)
     for at, id in ids {
       invariant every _, readers in unread { not readers.is_empty() }
       invariant every other: DraftId {
@@ -369,24 +389,25 @@ pub fn Engine.unread_replacements(
     }
   }
 
-  prove every id, readers in unread { must_read(@open, group, readers[0], id) }
+  prove every id, readers in unread { must_read(@open, @homes, group, readers[0], id) }
   prove if not unread.is_empty() {
-    must_read(@open, group, unread.entry_list()[0].value[0], unread.entry_list()[0].key)
+    must_read(@open, @homes, group, unread.entry_list()[0].value[0], unread.entry_list()[0].key)
   }
 
-  proof nobody_must_read(@open, group)
+  proof nobody_must_read(@open, @homes, group)
   unread
 }
 
 // The drafts of these holders that would replace what the reader has read, and that they haven't.
 fn unread_by(
   open: Transactions,
+  homes: ProofOnly<Homes>,
   reader: TransactionName,
   holders: Map<Headword, List<TransactionName>>,
 ) -> List<DraftId> {
   claim every id: DraftId {
     result.has(id)
-      == (is_among(holders, id.word, id.author.plain()) and has_missed(open, reader, id))
+      == (is_among(holders, id.word, homes.holder(id)) and has_missed(open, homes, reader, id))
   }
 
   work = open.get(reader) else return []
@@ -395,8 +416,8 @@ fn unread_by(
     invariant every id: DraftId {
       ids.has(id)
         == (not _rest.has(:entry(id.word))
-          and is_among(holders, id.word, id.author.plain())
-          and has_missed(open, reader, id))
+          and is_among(holders, id.word, homes.holder(id))
+          and has_missed(open, homes, reader, id))
     }
 
     :entry(word) = source else continue
@@ -407,8 +428,8 @@ fn unread_by(
         ids.has(id)
           == (earlier.has(id)
             or (id.word == word
-              and theirs[..at].has(id.author.plain())
-              and has_missed(open, reader, id)))
+              and theirs[..at].has(homes.holder(id))
+              and has_missed(open, homes, reader, id)))
       }
 
       draft = open[holder].drafts[word]
@@ -468,6 +489,18 @@ fn Engine.check_editable(self, name: TransactionName) {
   if @transaction(name).is_waiting { fail Refusal.waiting }
 }
 
+fn Engine.check_not_elsewhere(self, name: TransactionName, word: Headword) {
+  holder = @homes.of(name.editor(), word)
+  if holder != name and @draft_by(name.editor(), word) is not none {
+    fail Refusal.held_elsewhere(word, holder)
+  }
+}
+
+// Keeps the list of homes from growing, once a draft is gone.
+fn Engine.forget_home(edit self, author: Editor, word: Headword) {
+  if @draft_by(author, word) is none { @homes.set(author, word, author.plain()) }
+}
+
 fn Engine.begin(edit self, name: TransactionName) {
   if @open.has(name) { fail Refusal.already_open }
   @open[name] = Transaction {}
@@ -481,6 +514,7 @@ fn Engine.write(edit self, name: TransactionName, word: Headword, text: Str) {
   }
 
   @check_editable(name)
+  @check_not_elsewhere(name, word)
   if @open[name].drafts.get(word)?.text == text { return }
   @last_revision += 1
   revision = @last_revision
@@ -491,13 +525,15 @@ fn Engine.write(edit self, name: TransactionName, word: Headword, text: Str) {
     send_back_readers(edit @open, edit @inboxes, id, :changed(id))
   } else {
     @open[name].drafts[word] = Draft { text, revision, first_revision: revision }
+    @homes.set(name.editor(), word, name)
   }
 }
 
 // An editor may do this while waiting, as it doesn't change what they commit.
 fn Engine.share(edit self, name: TransactionName, word: Headword, colleague: Editor) {
-  edit work = @open.get(name) else fail Refusal.not_open
-  edit draft = work.drafts.get(word) else fail Refusal.no_draft(word)
+  if not @open.has(name) { fail Refusal.not_open }
+  @check_not_elsewhere(name, word)
+  edit draft = @open[name].drafts.get(word) else fail Refusal.no_draft(word)
   if colleague == name.editor() { fail Refusal.own_draft }
   if draft.invited.add(colleague) {
     @inboxes.post(colleague.plain(), :invited(draft.id(name.editor(), word)))
@@ -506,9 +542,11 @@ fn Engine.share(edit self, name: TransactionName, word: Headword, colleague: Edi
 
 fn Engine.withdraw(edit self, name: TransactionName, word: Headword) {
   @check_editable(name)
+  @check_not_elsewhere(name, word)
   draft = @open[name].drafts.swap_remove(word) else fail Refusal.no_draft(word)
   id = draft.id(name.editor(), word)
   send_back_readers(edit @open, edit @inboxes, id, :withdrawn(id))
+  @forget_home(id.author, word)
 }
 
 // A review may lead to edits, so those who are sent back have to ask to commit again.
@@ -528,9 +566,7 @@ fn send_back_readers(edit open: Transactions, edit inboxes: Inboxes, id: DraftId
 // A read has two halves, so that a kill is safe on either side of the printing. This half is saved
 // before the editor sees anything, and makes them rely on the source.
 fn Engine.consult(edit self, name: TransactionName, source: Source) {
-  claim if succeeds and source is :draft(id) {
-    is_invited(old self, name.editor(), id.author.plain(), id.word)
-  }
+  claim if succeeds and source is :draft(id) { may_read(old self, name, id.author, id.word) }
 
   claim if succeeds { @open[name].readings.has(source) }
 
@@ -584,7 +620,8 @@ fn Engine.abort(edit self, name: TransactionName) {
   report_abort(edit @open, edit @inboxes, name, work)
 
   // Whoever still waits hadn't read any of the drafts that are gone.
-  proof abort_keeps_waiters_current(old @open, others, @open, name, @entries)
+  proof abort_keeps_waiters_current(@homes, old @open, others, @open, name, @entries)
+  for word, _ in work.drafts { @forget_home(name.editor(), word) }
 }
 
 fn report_abort(
@@ -651,8 +688,9 @@ fn Engine.commit(edit self, group: Set<TransactionName>) {
   spec others = @open
   report_commit(edit @open, edit @inboxes, closed, proof_only(finished))
   proof readings_follow_more_entries(others, @open, finished, @entries)
-  proof commit_keeps_readers_invited(old @open, others, @open, @entries, @last_revision)
+  proof commit_keeps_readers_invited(@homes, old @open, others, @open, @entries, @last_revision)
   proof commit_keeps_waiters_current(
+    @homes,
     old @open,
     closed,
     others,
@@ -661,6 +699,8 @@ fn Engine.commit(edit self, group: Set<TransactionName>) {
     finished,
     @entries,
   )
+
+  for word, entry in finished { @forget_home(entry.author, word) }
 }
 
 // Returns none if two of the transactions have drafted the same headword.
@@ -675,7 +715,9 @@ fn entries_from(closed: Transactions) -> Map<Headword, Entry>? {
   }
 
   claim if result is some(finished) {
-    every word, entry in finished { has_drafted(closed, entry.author.plain(), word) }
+    every word, _ in finished {
+      any _, work in closed { work.drafts.has(word) }
+    }
   }
 
   claim if result is none {
@@ -688,8 +730,8 @@ fn entries_from(closed: Transactions) -> Map<Headword, Entry>? {
 
   var finished = Map<Headword, Entry>()
   for holder, work in closed {
-    invariant every done, entry in finished {
-      has_drafted(closed, entry.author.plain(), done) and not _rest.has(entry.author.plain())
+    invariant every done, _ in finished {
+      any member, theirs in closed { theirs.drafts.has(done) and not _rest.has(member) }
     }
 
     for word, draft in work.drafts {
@@ -830,7 +872,7 @@ fn Engine.send_back_rivals(edit self, group: Set<TransactionName>) {
     }
   }
 
-  proof sending_back_keeps_waiters_current(old @open, @open, @entries)
+  proof sending_back_keeps_waiters_current(@homes, old @open, @open, @entries)
   prove if not rivals.is_empty() {
     group.has(rivals.entry_list()[0].value[0])
       and not is_waiting(self, rivals.entry_list()[0].value[0])
@@ -843,17 +885,20 @@ fn Engine.send_back_unread(edit self, group: Set<TransactionName>) {
   claim has_read_replacements(old @open, group)
     or any member in group { not is_waiting(self, member) }
 
-  // Each member who must read a draft is sent back and told so. So is its author, if they must
-  // share it first.
+  // Each member who must read a draft is sent back and told so. So is its holder, if it must
+  // be shared first.
   claim every id: DraftId {
     every reader: TransactionName {
-      if must_read(old @open, group, reader, id) { has_asked_to_read(@open, @inboxes, reader, id) }
+      if must_read(old @open, old @homes, group, reader, id) {
+        has_asked_to_read(@open, @homes, @inboxes, reader, id)
+      }
     }
   }
 
   // Nobody else is sent back.
   claim every name: TransactionName {
-    is_waiting(self, name) == is_waiting(old self, name) or holds_up(old @open, group, name)
+    is_waiting(self, name) == is_waiting(old self, name)
+      or holds_up(old @open, old @homes, group, name)
   }
 
   unread = @unread_replacements(group)
@@ -862,41 +907,50 @@ fn Engine.send_back_unread(edit self, group: Set<TransactionName>) {
     invariant has_same_work(old @open, @open) and has_same_readings(old @open, @open)
     invariant @inboxes.has_all_of(old @inboxes)
     invariant every done in ids[..at] {
-      every reader in unread[done] { has_asked_to_read(@open, @inboxes, reader, done) }
+      every reader in unread[done] { has_asked_to_read(@open, @homes, @inboxes, reader, done) }
     }
 
     invariant every name: TransactionName {
-      is_waiting(self, name) == is_waiting(old self, name) or holds_up(old @open, group, name)
+      is_waiting(self, name) == is_waiting(old self, name)
+        or holds_up(old @open, old @homes, group, name)
     }
 
-    prove every reader in unread[id] { must_read(old @open, group, reader, id) }
-    ask_to_read(edit @open, edit @inboxes, id, unread[id])
+    prove every reader in unread[id] { must_read(old @open, old @homes, group, reader, id) }
+    ask_to_read(edit @open, @homes, edit @inboxes, id, unread[id])
   }
 
-  proof sending_back_keeps_waiters_current(old @open, @open, @entries)
+  proof sending_back_keeps_waiters_current(@homes, old @open, @open, @entries)
   prove if not unread.is_empty() {
-    must_read(old @open, group, unread.entry_list()[0].value[0], unread.entry_list()[0].key)
-      and not is_waiting(self, unread.entry_list()[0].value[0])
+    must_read(
+      old @open,
+      old @homes,
+      group,
+      unread.entry_list()[0].value[0],
+      unread.entry_list()[0].key,
+    ) and not is_waiting(self, unread.entry_list()[0].value[0])
   }
 }
 
 fn ask_to_read(
   edit open: Transactions,
+  homes: Homes,
   edit inboxes: Inboxes,
   id: DraftId,
   readers: [TransactionName],
 ) {
-  proved require live_draft(open, id) is not none
+  proved require live_draft(open, homes, id) is not none
   claim has_same_work(old open, open) and has_same_readings(old open, open)
   claim inboxes.has_all_of(old inboxes)
-  claim every reader in readers { has_asked_to_read(open, inboxes, reader, id) }
+  claim every reader in readers { has_asked_to_read(open, homes, inboxes, reader, id) }
   claim every name, work in open {
     work.is_waiting == (old open)[name].is_waiting
       or readers.has(name)
-      or (name == id.author.plain() and any reader in readers { not may_see(old open, reader, id) })
+      or (name == homes.holder(id)
+        and any reader in readers { not may_see(old open, homes, reader, id) })
   }
 
-  invited = open[id.author.plain()].drafts[id.word].invited
+  holder = homes.holder(id)
+  draft = open[holder].drafts[id.word]
   for at, reader in readers {
     invariant has_same_work(old open, open) and has_same_readings(old open, open)
     invariant inboxes.has_all_of(old inboxes)
@@ -905,16 +959,18 @@ fn ask_to_read(
     }
 
     invariant every done in readers[..at] {
-      open.has(done) and inboxes.holds(done, :must_read(id, invited.has(done.editor())))
+      open.has(done)
+        and inboxes.holds(done, :must_read(id, draft.is_open_to(done.editor(), id.author)))
     }
 
     open[reader].is_waiting = false
-    inboxes.post(reader, :must_read(id, invited.has(reader.editor())))
+    inboxes.post(reader, :must_read(id, draft.is_open_to(reader.editor(), id.author)))
   }
 
-  uninvited = readers.map(reader => reader.editor()).filter(editor => not invited.has(editor))
+  editors = Set.of(readers.map(reader => reader.editor())).into_list()
+  uninvited = editors.filter(editor => not draft.is_open_to(editor, id.author))
   if not uninvited.is_empty() {
-    open[id.author.plain()].is_waiting = false
-    inboxes.post(id.author.plain(), :must_share(id.word, uninvited))
+    open[holder].is_waiting = false
+    inboxes.post(holder, :must_share(id.word, uninvited))
   }
 }

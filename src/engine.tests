@@ -102,3 +102,39 @@ test "a draft that's written again after its withdrawal isn't shared or depended
   expect engine.dependencies(engine.open[bruno]).is_empty()
   expect engine.unreviewed(engine.open[bruno]) == [anas_draft]
 }
+
+const later = TransactionName("ana/later")
+
+test "an editor's draft is in one transaction, and can't be touched from another" {
+  (holder, other) = each((ana, later), (later, ana))
+  var engine = Engine.new()
+  for name in [ana, later] { engine.apply(:act(name, :begin)) }
+  engine.apply(:act(holder, :write(wasi, "house")))
+  action = each(Action.write(wasi, "home"), Action.share(wasi, "bruno"), Action.withdraw(wasi))
+  expect engine.apply(:act(other, action)) fails Refusal.held_elsewhere(wasi, holder)
+
+  engine.apply(:act(holder, each(Action.withdraw(wasi), Action.abort)))
+  expect engine.homes == Homes.new()
+  engine.apply(:act(other, :write(wasi, "home")))
+}
+
+test "an editor reads their own draft from another transaction, which then depends on it" {
+  var engine = with_draft()
+  engine.apply(:act(later, :begin))
+  expect engine.apply(:act(ana, :consult(anas_draft))) fails Refusal.own_draft
+  engine.apply(:act(later, :consult(anas_draft)))
+  expect engine.dependencies(engine.open[later]) == [ana]
+}
+
+test "a labeled transaction's draft is shared and finished under its editor's name" {
+  var engine = Engine.new()
+  for name in [later, bruno] { engine.apply(:act(name, :begin)) }
+  engine.apply(:act(later, :write(wasi, "house")))
+  engine.apply(:act(later, :share(wasi, "bruno")))
+  engine.apply(:act(bruno, :consult(anas_draft)))
+  expect engine.dependencies(engine.open[bruno]) == [later]
+
+  engine.apply(:act(later, :ask_to_commit))
+  engine.apply(:commit(Set.of([later])))
+  expect engine.entries[wasi].author == "ana" and engine.homes == Homes.new()
+}

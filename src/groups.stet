@@ -161,13 +161,13 @@ fn add_reader(edit readers: Readers, state: Engine, reader: TransactionName, wor
         is_listed(readers, other, holder)
           == (is_listed(old readers, other, holder)
             or (other == reader and any done, _ in work.readings {
-              not _rest.has(done) and done is :draft(id) and id.author.plain() == holder
+              not _rest.has(done) and done is :draft(id) and state.homes.holder(id) == holder
             }))
       }
     }
 
     :draft(id) = source else continue
-    edit theirs = readers.get_or_insert(id.author.plain(), [])
+    edit theirs = readers.get_or_insert(state.homes.holder(id), [])
     if theirs.last() != reader { theirs.push(reader) }
   }
 }

@@ -80,18 +80,20 @@ spec fn is_part_of(others: Transactions, before: Transactions) -> Bool {
 }
 
 proof fn commit_keeps_readers_invited(
+  homes: Homes,
   before: Transactions,
   others: Transactions,
   after: Transactions,
   entries: Map<Headword, Entry>,
   last_revision: Revision,
 ) {
-  require are_readers_invited(before, last_revision), is_part_of(others, before)
+  require are_readers_invited(before, homes, last_revision), is_part_of(others, before)
   require has_same_work(others, after), readings_follow(others, after, entries)
-  claim are_readers_invited(after, last_revision)
+  claim are_readers_invited(after, homes, last_revision)
 }
 
 proof fn commit_keeps_waiters_current(
+  homes: Homes,
   before: Transactions,
   closed: Transactions,
   others: Transactions,
@@ -100,7 +102,7 @@ proof fn commit_keeps_waiters_current(
   finished: Map<Headword, Entry>,
   entries: Map<Headword, Entry>,
 ) {
-  require are_waiters_current(before, old_entries), is_part_of(others, before)
+  require are_waiters_current(before, homes, old_entries), is_part_of(others, before)
   require every name, work in before {
     others.has(name) or (closed.get(name) is some(theirs) and identical(theirs, work))
   }
@@ -113,20 +115,20 @@ proof fn commit_keeps_waiters_current(
     }
   }
 
-  require every word, entry in finished { has_drafted(closed, entry.author.plain(), word) }
+  require every word, entry in finished { has_drafted(closed, homes.of(entry.author, word), word) }
   require every word: Headword {
     entries.get(word) == if finished.has(word) { finished.get(word) } else { old_entries.get(word) }
   }
 
-  claim are_waiters_current(after, entries)
+  claim are_waiters_current(after, homes, entries)
 
   prove every name, now in after {
     if now.is_waiting {
-      has_seen_drafts(after, now) and has_seen_entries(entries, now)
+      has_seen_drafts(after, homes, now) and has_seen_entries(entries, now)
     }
   } by {
     spec was = others[name]
-    prove has_seen_drafts(before, was) and has_seen_entries(old_entries, was)
+    prove has_seen_drafts(before, homes, was) and has_seen_entries(old_entries, was)
     prove every source: Source {
       now.readings.get(source) == was.readings.get(source)
         or follows_commit(was, now, source, finished)
@@ -135,14 +137,14 @@ proof fn commit_keeps_waiters_current(
     // A draft that they still have a reading of wasn't committed.
     prove every id: DraftId {
       if now.readings.has(:draft(id)) {
-        live_draft(after, id)?.revision == now.readings[:draft(id)]
+        live_draft(after, homes, id)?.revision == now.readings[:draft(id)]
       }
     } by {
       spec seen = now.readings[:draft(id)]
       prove was.readings.get(:draft(id)) == seen
-      prove live_draft(before, id)?.revision == seen
-      if not others.has(id.author.plain()) {
-        spec draft = closed[id.author.plain()].drafts[id.word]
+      prove live_draft(before, homes, id)?.revision == seen
+      if not others.has(homes.holder(id)) {
+        spec draft = closed[homes.holder(id)].drafts[id.word]
         prove draft.id(id.author, id.word) == id and draft.revision == seen
         prove has_followed(now, id, seen)
       }
@@ -156,7 +158,7 @@ proof fn commit_keeps_waiters_current(
       }
     } by {
       if finished.has(word) {
-        spec holder = finished[word].author.plain()
+        spec holder = homes.of(finished[word].author, word)
         spec draft = closed[holder].drafts[word]
         prove has_followed(now, draft.id(holder.editor(), word), draft.revision)
       }
@@ -191,44 +193,49 @@ spec fn is_reader(
   readers.get(id) is some(members) and members.has(name)
 }
 
-proof fn nobody_must_read(open: Transactions, group: Set<TransactionName>) {
+proof fn nobody_must_read(open: Transactions, homes: Homes, group: Set<TransactionName>) {
+  require are_drafts_at_home(open, homes)
   claim has_read_replacements(open, group) == every id: DraftId {
-    every reader: TransactionName { not must_read(open, group, reader, id) }
+    every reader: TransactionName { not must_read(open, homes, group, reader, id) }
   }
 }
 
 proof fn sending_back_keeps_waiters_current(
+  homes: Homes,
   before: Transactions,
   after: Transactions,
   entries: Map<Headword, Entry>,
 ) {
-  require are_waiters_current(before, entries)
+  require are_waiters_current(before, homes, entries)
   require has_same_work(before, after), has_same_readings(before, after)
-  claim are_waiters_current(after, entries)
+  claim are_waiters_current(after, homes, entries)
 }
 
 proof fn abort_keeps_waiters_current(
+  homes: Homes,
   before: Transactions,
   others: Transactions,
   after: Transactions,
   holder: TransactionName,
   entries: Map<Headword, Entry>,
 ) {
-  require are_waiters_current(before, entries), is_part_of(others, before), before.has(holder)
+  require are_waiters_current(before, homes, entries),
+    is_part_of(others, before),
+    before.has(holder)
   require every name, _ in before { name == holder or others.has(name) }
   require has_same_work(others, after), has_same_readings(others, after)
   require every word, draft in before[holder].drafts {
     has_sent_back(after, draft.id(holder.editor(), word))
   }
 
-  claim are_waiters_current(after, entries)
+  claim are_waiters_current(after, homes, entries)
 
   prove every id: DraftId {
-    if live_draft(before, id) is some(draft) {
-      live_draft(after, id)?.revision == draft.revision or has_sent_back(after, id)
+    if live_draft(before, homes, id) is some(draft) {
+      live_draft(after, homes, id)?.revision == draft.revision or has_sent_back(after, id)
     }
   } by {
-    if id.author.plain() == holder {
+    if homes.holder(id) == holder {
       // So it's one of the drafts whose readers were sent back.
       prove before[holder].drafts[id.word].id(holder.editor(), id.word) == id
     }

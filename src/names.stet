@@ -5,12 +5,12 @@ import unicode
 pub type Editor = distinct Text
 pub type Headword = distinct Text
 
-// An editor's plain transaction has their own name.
+// An editor's plain transaction has their own name. Any other adds a label, as in bruno/later.
 pub type TransactionName = distinct Text
 
 pub fn Editor.plain(self) -> TransactionName { TransactionName(Str(self)) }
 
-pub fn TransactionName.editor(self) -> Editor { Editor(Str(self)) }
+pub fn TransactionName.editor(self) -> Editor { Editor(Str(self).cut('/').0) }
 
 // An editor's name is one word, and its case doesn't matter.
 pub fn parse_editor(typed: Str) -> Editor? {

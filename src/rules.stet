@@ -5,17 +5,26 @@ part of engine
 
 // ## What's true of every state
 
+spec fn are_drafts_at_home(open: Transactions, homes: Homes) -> Bool {
+  every name, work in open {
+    every word, _ in work.drafts { homes.of(name.editor(), word) == name }
+  }
+}
+
 // Returns none if the draft is gone.
-spec fn live_draft(open: Transactions, id: DraftId) -> Draft? {
-  draft = try (try open.get(id.author.plain())).drafts.get(id.word)
-  if draft.first_revision == id.first_revision { draft } else { none }
+spec fn live_draft(open: Transactions, homes: Homes, id: DraftId) -> Draft? {
+  holder = homes.holder(id)
+  draft = try (try open.get(holder)).drafts.get(id.word)
+  if draft.id(holder.editor(), id.word) == id { draft } else { none }
 }
 
 // The reader has read one of the holder's drafts, which is still there.
 pub spec fn depends_on(state: Engine, reader: TransactionName, holder: TransactionName) -> Bool {
   opaque
   state.open.get(reader) is some(work) and any source, _ in work.readings {
-    source is :draft(id) and id.author.plain() == holder and live_draft(state.open, id) is not none
+    source is :draft(id)
+      and state.homes.holder(id) == holder
+      and live_draft(state.open, state.homes, id) is not none
   }
 }
 
@@ -23,29 +32,41 @@ pub spec fn is_waiting(state: Engine, name: TransactionName) -> Bool {
   state.open.get(name) is some(work) and work.is_waiting
 }
 
-// The reader is invited to the draft, or it's gone and there's nothing to see.
-pub spec fn may_see(open: Transactions, reader: TransactionName, id: DraftId) -> Bool {
-  live_draft(open, id) is not some(draft) or draft.invited.has(reader.editor())
+// The reader's editor wrote the draft or is invited to it, or it's gone and there's nothing to see.
+pub spec fn may_see(
+  open: Transactions,
+  homes: Homes,
+  reader: TransactionName,
+  id: DraftId,
+) -> Bool {
+  live_draft(open, homes, id) is not some(draft)
+    or reader.editor() == id.author
+    or draft.invited.has(reader.editor())
 }
 
-spec fn are_readers_invited(open: Transactions, last_revision: Revision) -> Bool {
+spec fn are_readers_invited(open: Transactions, homes: Homes, last_revision: Revision) -> Bool {
   every reader, work in open {
     every source, _ in work.readings {
-      source is not :draft(id) or (id.first_revision <= last_revision and may_see(open, reader, id))
+      source is not :draft(id)
+        or (id.first_revision <= last_revision and may_see(open, homes, reader, id))
     }
   }
 }
 
-spec fn are_waiters_current(open: Transactions, entries: Map<Headword, Entry>) -> Bool {
+spec fn are_waiters_current(
+  open: Transactions,
+  homes: Homes,
+  entries: Map<Headword, Entry>,
+) -> Bool {
   every _, work in open {
-    not work.is_waiting or (has_seen_drafts(open, work) and has_seen_entries(entries, work))
+    not work.is_waiting or (has_seen_drafts(open, homes, work) and has_seen_entries(entries, work))
   }
 }
 
 // The editor has seen each draft that they've read as it now is.
-spec fn has_seen_drafts(open: Transactions, work: Transaction) -> Bool {
+spec fn has_seen_drafts(open: Transactions, homes: Homes, work: Transaction) -> Bool {
   every source, seen in work.readings {
-    source is not :draft(id) or live_draft(open, id)?.revision == seen
+    source is not :draft(id) or live_draft(open, homes, id)?.revision == seen
   }
 }
 
@@ -62,48 +83,55 @@ spec fn has_seen_entries(entries: Map<Headword, Entry>, work: Transaction) -> Bo
 
 // ## Replacements that have to be read
 
-// The reader has read the entry that a colleague's draft would replace, or read that there's none,
+// The reader has read the entry that another's draft would replace, or read that there's none,
 // and hasn't read that draft as it now is.
-spec fn has_missed(open: Transactions, reader: TransactionName, id: DraftId) -> Bool {
-  reader != id.author.plain()
+spec fn has_missed(open: Transactions, homes: Homes, reader: TransactionName, id: DraftId) -> Bool {
+  reader != homes.holder(id)
     and open.get(reader) is some(work)
     and work.readings.has(:entry(id.word))
-    and live_draft(open, id) is some(draft)
+    and live_draft(open, homes, id) is some(draft)
     and work.readings.get(:draft(id)) != draft.revision
 }
 
 spec fn must_read(
   open: Transactions,
+  homes: Homes,
   group: Set<TransactionName>,
   reader: TransactionName,
   id: DraftId,
 ) -> Bool {
-  group.has(reader) and group.has(id.author.plain()) and has_missed(open, reader, id)
+  group.has(reader) and group.has(homes.holder(id)) and has_missed(open, homes, reader, id)
 }
 
-// The editor must read a draft, or is the author of one that has yet to be shared with such a
+// The editor must read a draft, or holds one that has yet to be shared with such a
 // reader.
-spec fn holds_up(open: Transactions, group: Set<TransactionName>, name: TransactionName) -> Bool {
+spec fn holds_up(
+  open: Transactions,
+  homes: Homes,
+  group: Set<TransactionName>,
+  name: TransactionName,
+) -> Bool {
   any id: DraftId {
     any reader: TransactionName {
-      must_read(open, group, reader, id)
-        and (name == reader or (name == id.author.plain() and not may_see(open, reader, id)))
+      must_read(open, homes, group, reader, id)
+        and (name == reader or (name == homes.holder(id) and not may_see(open, homes, reader, id)))
     }
   }
 }
 
 // The reader has been sent back, with a notice of the draft. If they aren't invited to it, so has
-// its author, with a notice that names them.
+// its holder, with a notice that names their editor.
 spec fn has_asked_to_read(
   open: Transactions,
+  homes: Homes,
   inboxes: Inboxes,
   reader: TransactionName,
   id: DraftId,
 ) -> Bool {
-  is_sent_back(open, inboxes, reader, :must_read(id, may_see(open, reader, id)))
-    and (may_see(open, reader, id) or any readers: List<Editor> {
+  is_sent_back(open, inboxes, reader, :must_read(id, may_see(open, homes, reader, id)))
+    and (may_see(open, homes, reader, id) or any readers: List<Editor> {
       readers.has(reader.editor())
-        and is_sent_back(open, inboxes, id.author.plain(), :must_share(id.word, readers))
+        and is_sent_back(open, inboxes, homes.holder(id), :must_share(id.word, readers))
     })
 }
 
@@ -165,8 +193,8 @@ spec fn keeps_invitations(before: Engine, after: Engine, change: Change) -> Bool
 spec fn tells_readers(before: Engine, after: Engine, change: Change) -> Bool {
   change is :commit(_) or every reader, work in after.open {
     every source, _ in work.readings {
-      if source is :draft(id) and live_draft(before.open, id) is some(was) {
-        match live_draft(after.open, id) {
+      if source is :draft(id) and live_draft(before.open, before.homes, id) is some(was) {
+        match live_draft(after.open, after.homes, id) {
           some(now) => now.revision == was.revision or after.inboxes.holds(reader, :changed(id))
           none => after.inboxes.holds(reader, :withdrawn(id))
         }
@@ -244,7 +272,7 @@ spec fn may_change_reading(
         or (not now.readings.has(source)
           and revision == no_revision
           and source is :draft(id)
-          and draft_of(before, id.author.plain(), id.word)?.first_revision != id.first_revision))
+          and live_draft(before.open, before.homes, id) is none))
 
     :commit(_) => follows_commit(was, now, source, after.entries)
     else => false

@@ -128,8 +128,7 @@ fn is_new_or_known(
     or (state.entries.get(word) is some(entry)
       and entry.revision == revision
       and entry.text == text)
-    or (state.open.get(author.plain()) is some(work)
-      and work.drafts.get(word) is some(draft)
+    or (state.draft_by(author, word) is some(draft)
       and draft.revision == revision
       and draft.text == text)
 }

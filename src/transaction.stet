@@ -19,6 +19,11 @@ pub fn Draft.id(self, author: Editor, word: Headword) -> DraftId {
   DraftId { author, word, first_revision: @first_revision }
 }
 
+// An editor counts as invited to their own draft.
+pub fn Draft.is_open_to(self, reader: Editor, author: Editor) -> Bool {
+  reader == author or @invited.has(reader)
+}
+
 // Something that an editor can read, and so come to rely on.
 pub type Source = entry(Headword) | draft(DraftId)
 

@@ -247,7 +247,7 @@ fn Turn.review(edit self, edit workspace: Workspace, name: TransactionName) {
 
 fn Turn.show(edit self, state: Engine, name: TransactionName, source: Source) {
   // Both `read` and `review` come here, and neither can show a draft without an invitation.
-  proved require source is not :draft(id) or engine.may_see(state.open, name, id)
+  proved require source is not :draft(id) or engine.may_see(state.open, state.homes, name, id)
 
   // The receipt is for just what was printed.
   claim @output == "{old @output}{name}: {wording.contents(state, source)}\n"

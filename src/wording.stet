@@ -12,6 +12,7 @@ pub fn refusal(reason: Refusal) -> Text {
     :waiting => "you're waiting to commit, so resume first"
     :not_waiting => "you aren't waiting to commit"
     :no_draft(word) => "you have no draft of {word}"
+    :held_elsewhere(word, holder) => "your draft of {word} is in {holder}"
     :own_draft => "that's your own draft"
     :not_shared(author, word) => "{author} has no draft of {word} that's shared with you"
     :unreviewed(sources) => "you have to review {listed(sources.map(source_name))}"
