@@ -5,6 +5,7 @@ import bytes { Bytes }
 import ./homes { Homes }
 import ./names { Editor, Headword, TransactionName }
 import ./notices { Inboxes, Notice }
+import ./roster { Roster }
 import ./transaction {
   Draft, DraftId, Revision, Source, Summary, Transaction, Transactions, no_revision,
 }
@@ -20,6 +21,7 @@ pub type Engine {
   pub readonly history: List<Commit> = [],
   pub readonly inboxes: Inboxes = Inboxes.new(),
   pub readonly homes: Homes = Homes.new(),
+  roster: Roster = Roster.new(),  // of the open transactions
 }
   claim every _, work in @open {
     every _, draft in work.drafts {
@@ -40,6 +42,8 @@ pub Engine is Bytes
 
 pub type Action =
   | begin
+  // The same, but an earlier build refuses it, and can't take a label for an editor.
+  | begin_labeled
   | write(Headword, Text)
   | share(Headword, Editor)
   | withdraw(Headword)
@@ -203,7 +207,7 @@ pub fn Engine.apply(edit self, change: Change) {
 
   match change {
     :act(name, action) => match action {
-      :begin => @begin(name)
+      :begin | :begin_labeled => @begin(name)
       :write(word, text) => @write(name, word, text)
       :share(word, colleague) => @share(name, word, colleague)
       :withdraw(word) => @withdraw(name, word)
@@ -222,6 +226,15 @@ pub fn Engine.apply(edit self, change: Change) {
 
 pub fn Engine.transaction(self, name: TransactionName) -> read Transaction {
   @open.get(name) else fail Refusal.not_open
+}
+
+pub fn Engine.has_open(self, editor: Editor) -> Bool {
+  @open.has(editor.plain()) or @roster.lists(editor)
+}
+
+// The other open transactions of the same editor.
+pub fn Engine.siblings(self, name: TransactionName) -> List<TransactionName> {
+  @roster.candidates(name.editor()).filter(other => other != name and @open.has(other))
 }
 
 // The editor's draft of this headword, in whichever of their transactions.
@@ -504,6 +517,7 @@ fn Engine.forget_home(edit self, author: Editor, word: Headword) {
 fn Engine.begin(edit self, name: TransactionName) {
   if @open.has(name) { fail Refusal.already_open }
   @open[name] = Transaction {}
+  @roster.add(name)
 }
 
 fn Engine.write(edit self, name: TransactionName, word: Headword, text: Str) {
@@ -616,6 +630,7 @@ fn Engine.abort(edit self, name: TransactionName) {
 
   if not @open.has(name) { fail Refusal.not_open }
   work = @open.swap_remove(name) else panic("it was just found")
+  @roster.remove(name)
   spec others = @open
   report_abort(edit @open, edit @inboxes, name, work)
 
@@ -683,6 +698,7 @@ fn Engine.commit(edit self, group: Set<TransactionName>) {
 
   // The whole group leaves first, so that none of it is sent back by the rest's entries.
   @open.retain((name, _) => not group.has(name))
+  for member in group { @roster.remove(member) }
   members = Map.of_pairs(closed.map((name, work) => (name, work.summary())))
   @history.push(Commit { members })
   spec others = @open

@@ -1035,3 +1035,100 @@ test "what was read before an invisible headword counts, though the script stops
     expect play("ana: commit") == "ana: committed\n"
   })
 }
+
+test "an editor's transactions each have their own drafts, and status names the others"
+    with scenarios {
+  with_tool(() => check_dialogue("""
+    > Ana/Q´ipa: begin
+    ana/q'ipa: began
+    > ana/q'ipa: begin
+    ana/q'ipa: refused: you already have an open transaction
+    > ana/q'ipa: write yaku = water
+    ana/q'ipa: drafted yaku r1
+    > ana: write yaku = rain
+    ana: refused: you have no open transaction, so begin one
+    > ana: read yaku @ana
+    ana: refused: you have no open transaction, so begin one
+    > ana: begin
+    ana: began
+    > ana: write yaku = rain
+    ana: refused: your draft of yaku is in ana/q'ipa
+    > ana: read unu @ana
+    ana: refused: that's your own draft
+    > ana-maria: begin
+    ana-maria: began
+    > ana/b: status
+    ana/b: no open transaction
+    ana/b: also open: ana and ana/q'ipa
+    > ana/q'ipa: commit
+    ana/q'ipa: committed
+    > ana: status
+    ana: editing
+    > entries
+    yaku r1 by ana = water
+    > history
+    commit 1: ana/q'ipa wrote yaku r1; read nothing
+    """))
+}
+
+test "an author is told each editor who must read a draft once, and never themselves"
+    with scenarios {
+  script = """
+    bruno: begin
+    bruno: write unu = dew
+    bruno: write inti = sun
+    bruno: share inti @ana
+    """
+  readers = ["ana/a", "ana/b", "bruno/c"].map(name => """
+    {name}: begin
+    {name}: read unu
+    {name}: read inti @bruno
+    {name}: write {name} = text
+    """)
+  links = """
+    ana/a: share ana/a @bruno
+    ana/b: share ana/b @bruno
+    bruno: read ana/a @ana
+    bruno: read ana/b @ana
+    bruno: read bruno/c @bruno
+    ana/a: commit
+    ana/b: commit
+    bruno: commit
+    """
+  check_after(
+    "{script}\n{readers.join("\n")}\n{links}",
+    """
+      > bruno/c: commit
+      bruno/c: sent back, as unu @bruno would replace what you read, so read it
+      > bruno: review
+      bruno: notice: sent back, as ana must read your unu, so share or withdraw it
+      bruno: nothing to review
+      """,
+  )
+}
+
+test "an old name is kept by any of its transactions, and a label is always merged" with scenarios {
+  check_on_old_spellings("""
+    > chʼaska/qʼipa: begin
+    chʼaska/q'ipa: began
+    > chʼaska: abort
+    chʼaska: aborted
+    > chʼaska: status
+    chʼaska: no open transaction
+    chʼaska: also open: chʼaska/q'ipa
+    > chʼaska/q'ipa: abort
+    chʼaska/q'ipa: aborted
+    > chʼaska/q'ipa: begin
+    ch'aska/q'ipa: began
+    """)
+}
+
+test "a label after @ is a bad line" with scenarios {
+  with_tool(() => {
+    script =
+      "ana/a: begin\nana/a: write yaku = water\nana/a: share yaku @bruno/later\nana/a: commit"
+    result = run_command("store", input: script)
+    expect result.exit_code == 2 and result.stdout == "ana/a: began\nana/a: drafted yaku r1\n"
+    expect result.stderr.starts_with("pirwa: line 3: expected an editor's name")
+  })
+}

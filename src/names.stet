@@ -12,6 +12,22 @@ pub fn Editor.plain(self) -> TransactionName { TransactionName(Str(self)) }
 
 pub fn TransactionName.editor(self) -> Editor { Editor(Str(self).cut('/').0) }
 
+pub fn TransactionName.has_label(self) -> Bool { Str(self).has('/') }
+
+// The same label, for another spelling of the editor's name. Earlier builds saved no labels, so one
+// is always merged.
+pub fn TransactionName.merged_for(self, editor: Editor) -> TransactionName {
+  label = Str(self).cut('/').1 else return editor.plain()
+  TransactionName("{editor}/{with_plain_apostrophes(label)}")
+}
+
+// A label is spelled like an editor's name.
+pub fn parse_transaction(typed: Str) -> TransactionName? {
+  (editor, some(label)) = unicode.trim(typed).cut('/') else return parse_editor(typed)?.plain()
+  if editor != unicode.trim(editor) or label != unicode.trim(label) { return none }
+  TransactionName("{try parse_editor(editor)}/{try parse_editor(label)}")
+}
+
 // An editor's name is one word, and its case doesn't matter.
 pub fn parse_editor(typed: Str) -> Editor? {
   name = unicode.nfc(unicode.name_key(typed))
@@ -65,6 +81,13 @@ fn is_invisible(c: Char) -> Bool {
 test "an editor's name is one word, in any case" {
   expect parse_editor(" Ñusta ") == Editor("ñusta")
   expect parse_editor(each("", "ana maria", "ana:", "@ana", "a\u{ad}na")) is none
+}
+
+test "a transaction's name has at most one label, which is spelled like an editor's name" {
+  expect parse_transaction(" Ana ") == TransactionName("ana")
+  expect parse_transaction(" Ana/N\u{303}awpa ") == TransactionName("ana/ñawpa")
+  expect parse_transaction(each("", "/", "ana/", "/b", "ana/b/c", "ana /b", "ana/ b", "ana/b:"))
+    is none
 }
 
 test "a headword has one spelling" {

@@ -243,7 +243,8 @@ spec fn keeps_readings(before: Engine, after: Engine, change: Change) -> Bool {
           or may_change_reading(before, after, change, name, source)
       }
       (some(_), none) => ends_transaction(change, name)
-      (none, some(now)) => change == :act(name, :begin) and now.readings.is_empty()
+      (none, some(now)) =>
+        change is :act(actor, :begin | :begin_labeled) and actor == name and now.readings.is_empty()
       (none, none) => true
     }
   }

@@ -25,6 +25,7 @@ pub table Mistake   | message: Str {
   unknown_command   | "expected `EDITOR: REQUEST`, show, entries, groups or history"
   unknown_request   | "expected begin, write, share, withdraw, read, review, commit, resume, abort or status"
   bad_editor        | "expected an editor's name, made of letters, digits, `'`, `-`, `_` and `.`"
+  bad_label         | "expected `EDITOR` or `EDITOR/LABEL`, each spelled like an editor's name"
   bad_headword      | "expected a headword, with no `=` or `@` in it"
   no_text           | "expected `write HEADWORD = TEXT`"
   no_colleague      | "expected `share HEADWORD @EDITOR`"
@@ -42,7 +43,7 @@ pub fn parse(bytes: [u8]) -> Command? {
   if line.char_list().any(c => c.is_unsafe_to_print()) { fail Mistake.control_character }
 
   if first.strip_suffix(":") is some(name) {
-    return :request(editor(name).plain(), parse_request(rest))
+    return :request(transaction(name), parse_request(rest))
   }
 
   match first {
@@ -91,5 +92,11 @@ fn alone<T>(take parsed: T, rest: Str) -> T {
 }
 
 fn editor(typed: Str) -> Editor { names.parse_editor(typed) else fail Mistake.bad_editor }
+
+fn transaction(typed: Str) -> TransactionName {
+  names.parse_transaction(typed) else {
+    fail if typed.has('/') { Mistake.bad_label } else { Mistake.bad_editor }
+  }
+}
 
 fn headword(typed: Str) -> Headword { names.parse_headword(typed) else fail Mistake.bad_headword }

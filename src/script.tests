@@ -21,6 +21,8 @@ test "each mistake is named" {
   expect parse(each("ana: write wasi", "ana: write wasi = ").bytes) fails Mistake.no_text
   expect parse("ana: share wasi bruno") fails Mistake.no_colleague
   expect parse(each("ana: share wasi @", "ana: read wasi @a @b").bytes) fails Mistake.bad_editor
+  expect parse(each("ana: share wasi @a/b", "ana: read wasi @a/b").bytes) fails Mistake.bad_editor
+  expect parse(each("ana/: begin", "ana/b/c: begin", "/b: begin").bytes) fails Mistake.bad_label
   expect parse("ana: commit wasi") fails Mistake.extra_words
 }
 

@@ -1,7 +1,7 @@
 // Works out which editors and headwords a command means. Their spellings are merged, unless an
 // earlier build saved work under the very one that was typed.
 import ./engine { Engine }
-import ./names { Editor, Headword }
+import ./names { Editor, Headword, TransactionName }
 import ./script { Command, Request }
 
 // Saves going through every open transaction for each command. No command brings an unmerged
@@ -18,8 +18,7 @@ pub fn Spellings.new() -> Spellings { Spellings {} }
 // Returns none if a headword has nothing left once it's merged.
 pub fn Spellings.resolve(edit self, state: Engine, typed: Command) -> Command? {
   match typed {
-    :request(name, request) =>
-      :request(@editor(state, name.editor()).plain(), try @request(state, request))
+    :request(name, request) => :request(@transaction(state, name), try @request(state, request))
     :show(word) => :show(try @headword(state, word))
     :entries | :groups | :history => typed
   }
@@ -47,9 +46,13 @@ fn Spellings.headword(edit self, state: Engine, typed: Headword) -> Headword? {
   merged
 }
 
+fn Spellings.transaction(edit self, state: Engine, typed: TransactionName) -> TransactionName {
+  typed.merged_for(@editor(state, typed.editor()))
+}
+
 fn Spellings.editor(edit self, state: Engine, typed: Editor) -> Editor {
   merged = names.merge_editor(typed)
-  if merged == typed or state.open.has(typed.plain()) { return typed }
+  if merged == typed or state.has_open(typed) { return typed }
   @list_once(state)
   if @editors.has(typed) and has_invitation(state, typed) { return typed }
   @editors.swap_remove(typed)

@@ -52,7 +52,8 @@ pub fn Turn.run(edit self, edit workspace: Workspace, printed: [Change], edit li
     }
 
     // A name that an earlier build saved may have notices left, though it's no longer in use.
-    if (line.command, command) is (:request(typed, _), :request(name, _)) and typed != name {
+    if (line.command, command) is (:request(typed, _), :request(name, _))
+        and typed.editor() != name.editor() {
       @deliver_notices(workspace.state, typed, prefix: "notice: ")
     }
 
@@ -93,7 +94,7 @@ fn Turn.run_one(edit self, edit workspace: Workspace, command: Command) {
 spec fn is_asked_for(change: Change, name: TransactionName, request: Request) -> Bool {
   :act(actor, action) = change else return request is :commit
   actor == name and match action {
-    :begin => request is :begin
+    :begin | :begin_labeled => request is :begin
     :write(word, text) => request == :write(word, text)
     :share(word, colleague) =>
       request is :share(named, colleagues) and named == word and colleagues.has(colleague)
@@ -126,7 +127,7 @@ fn Turn.perform(edit self, edit workspace: Workspace, name: TransactionName, req
 
   match request {
     :begin => {
-      workspace.apply(:act(name, :begin))
+      workspace.apply(:act(name, if name.has_label() { :begin_labeled } else { :begin }))
       @tell(name, "began")
     }
     :write(word, text) => {

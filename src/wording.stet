@@ -120,6 +120,13 @@ pub fn waiting(state: Engine, name: TransactionName) -> Text {
 }
 
 pub fn status(state: Engine, name: TransactionName) -> List<Text> {
+  var lines = own_status(state, name)
+  others = state.siblings(name)
+  if not others.is_empty() { lines.push("also open: {transactions(others)}") }
+  lines
+}
+
+fn own_status(state: Engine, name: TransactionName) -> List<Text> {
   work = state.open.get(name) else return ["no open transaction"]
   var lines: List<Text> = [if work.is_waiting { waiting(state, name) } else { "editing" }]
   for word in work.drafts.keys().sorted() {
