@@ -79,7 +79,8 @@ test "a change or a withdrawal sends the reader back" {
   var engine = with_reader()
   engine.apply(:act(ana, each(Action.write(wasi, "home"), Action.withdraw(wasi), Action.abort)))
   expect not engine.open[bruno].is_waiting
-  expect engine.inboxes.after(bruno, 0) is [:invited(_), :changed(_) | :withdrawn(_)]
+  expect engine.inboxes.untold([bruno], Map())
+    is [(_, :invited(_)), (_, :changed(_) | :withdrawn(_))]
   expect engine.apply(:act(bruno, :ask_to_commit)) fails Refusal.unreviewed(_)
 
   engine.apply(:act(bruno, :confirm(anas_draft, engine.revision_of(anas_draft))))

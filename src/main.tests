@@ -1132,3 +1132,101 @@ test "a label after @ is a bad line" with scenarios {
     expect result.stderr.starts_with("pirwa: line 3: expected an editor's name")
   })
 }
+
+test "a request begins with the notices of all its editor's transactions, oldest first"
+    with scenarios {
+  script = """
+    ana/a: begin
+    ana/a: read yaku @bruno
+    ana/b: begin
+    ana/b: read inti @carla
+    ana/b: read yaku @bruno
+    bruno: write yaku = unu
+    carla: write killa = moon
+    carla: share killa @ana
+    carla: withdraw inti
+    """
+  with_three_drafts(script, """
+    > ana/c: resume
+    ana/a: notice: yaku @bruno has changed, so review it
+    ana/b: notice: yaku @bruno has changed, so review it
+    ana: notice: you're invited to read killa @carla
+    ana/b: notice: inti @carla was withdrawn, so review your work
+    ana/c: refused: you have no open transaction, so begin one
+    > ana/a: abort
+    ana/a: aborted
+    """)
+}
+
+test "what a commit means for its editor's other transactions is told at their next request"
+    with scenarios {
+  with_three_drafts(
+    "ana/b: begin\nana/b: read wasi @ana\nana/b: commit",
+    """
+      > ana: commit
+      ana: committed
+      ana: that let ana/b commit
+      > ana: begin
+      ana/b: notice: committed
+      ana: began
+      """,
+  )
+}
+
+test "a circle's notices name transactions, apart from who is to share and read" with scenarios {
+  with_tool(() => check_dialogue("""
+    > bruno/x: begin
+    bruno/x: began
+    > bruno/x: write unu = dew
+    bruno/x: drafted unu r1
+    > bruno/x: write inti = sun
+    bruno/x: drafted inti r2
+    > bruno/x: share inti @ana
+    bruno/x: shared inti with ana
+    > ana/a: begin
+    ana: notice: you're invited to read inti @bruno
+    ana/a: began
+    > ana/a: read unu
+    ana/a: unu has no finished entry
+    > ana/a: read inti @bruno
+    ana/a: inti @bruno r2 = sun
+    > ana/a: write yaku = water
+    ana/a: drafted yaku r3
+    > ana/a: share yaku @bruno
+    ana/a: shared yaku with bruno
+    > bruno/x: read yaku @ana
+    bruno: notice: you're invited to read yaku @ana
+    bruno/x: yaku @ana r3 = water
+    > bruno: begin
+    bruno: began
+    > ana/a: commit
+    ana/a: waiting for bruno/x
+    > bruno/x: commit
+    bruno/x: sent back, as ana must read your unu, so share or withdraw it
+    > bruno/x: share unu @ana
+    bruno/x: shared unu with ana
+    > ana/a: read unu @bruno
+    ana/a: notice: sent back, as unu @bruno would replace what you read, so ask bruno to share it
+    ana: notice: you're invited to read unu @bruno
+    ana/a: unu @bruno r1 = dew
+    > ana/a: write inti = the sun
+    ana/a: drafted inti r4
+    > ana/a: commit
+    ana/a: waiting for bruno/x
+    > bruno/x: commit
+    bruno/x: sent back, as inti is also drafted by ana/a in your group, which can keep one
+    > ana/a: withdraw inti
+    ana/a: notice: sent back, as inti is also drafted by bruno/x in your group, which can keep one
+    ana/a: withdrew inti
+    > ana/a: commit
+    ana/a: waiting for bruno/x
+    > bruno/x: commit
+    bruno/x: committed together with ana/a
+    > entries
+    inti r2 by bruno = sun
+    unu r1 by bruno = dew
+    yaku r3 by ana = water
+    > groups
+    group of bruno; bruno still editing
+    """))
+}

@@ -1,6 +1,7 @@
 // What editors have yet to be told. A notice is kept until it's known to have been printed.
 import bytes { Bytes }
 import ./names { Editor, Headword, TransactionName }
+import ./roster { Roster }
 import ./transaction { DraftId }
 
 pub type Notice =
@@ -13,10 +14,12 @@ pub type Notice =
   | must_read(id: DraftId, is_invited: Bool)
   | must_share(word: Headword, readers: List<Editor>)
 
-// Notices are numbered, so that clearing those that were printed spares any that came later.
+// Each transaction has an inbox. Notices are numbered, so that clearing those that were printed
+// spares any that came later.
 pub type Inboxes {
   by_name: Map<TransactionName, Map<Notice, Int>> = Map(),
   pub readonly last_number: Int = 0,
+  roster: Roster = Roster.new(),  // of the transactions that have notices, which may have ended
 }
 
 pub Inboxes is Bytes { by_name as "by_editor" }
@@ -39,13 +42,31 @@ pub fn Inboxes.post(edit self, name: TransactionName, notice: Notice) {
 
   @last_number += 1
   @by_name.get_or_insert(name, Map())[notice] = @last_number
+  @roster.add(name)
 }
 
-// Returns the transaction's notices that came after the given number, oldest first.
-pub fn Inboxes.after(self, name: TransactionName, number: Int) -> List<Notice> {
-  inbox = @by_name.get(name) else return []
-  newer = inbox.filter_map((notice, posted) => if posted > number { notice } else { none })
-  newer.sorted_by(notice => inbox[notice])
+// The inboxes that may have notices for the editor.
+pub fn Inboxes.names_for(self, editor: Editor) -> List<TransactionName> {
+  @roster.candidates(editor)
+}
+
+// Returns the notices in these inboxes, oldest first. `told` has the number that each has been told
+// up to, if any.
+pub fn Inboxes.untold(
+  self,
+  names: [TransactionName],
+  told: Map<TransactionName, Int>,
+) -> List<(TransactionName, Notice)> {
+  var letters = List<(TransactionName, Notice)>()
+  for name in names {
+    inbox = @by_name.get(name) else continue
+    number = told.get(name) else 0
+    for notice, posted in inbox {
+      if posted > number { letters.push((name, notice)) }
+    }
+  }
+
+  letters.sorted_by(((name, notice)) => @by_name[name][notice])
 }
 
 pub fn Inboxes.clear_through(edit self, name: TransactionName, number: Int) {
@@ -57,7 +78,10 @@ pub fn Inboxes.clear_through(edit self, name: TransactionName, number: Int) {
 
   edit inbox = @by_name.get(name) else return
   inbox.retain((_, posted) => posted > number)
-  if inbox.is_empty() { @by_name.swap_remove(name) }
+  if inbox.is_empty() {
+    @by_name.swap_remove(name)
+    @roster.remove(name)
+  }
 }
 
 test "a notice that's repeated while it's being printed is told again" {
@@ -66,10 +90,10 @@ test "a notice that's repeated while it's being printed is told again" {
   yaku = Notice.replaced(Headword("yaku"))
   var inboxes = Inboxes.new()
   for notice in [wasi, yaku, wasi] { inboxes.post(ana, notice) }
-  expect inboxes.after(ana, 0) == [yaku, wasi]
+  expect inboxes.untold([ana], Map()) == [(ana, yaku), (ana, wasi)]
 
   printed = inboxes.last_number
   inboxes.post(ana, yaku)
   inboxes.clear_through(ana, printed)
-  expect inboxes.after(ana, 0) == [yaku]
+  expect inboxes.untold([ana], Map()) == [(ana, yaku)]
 }

@@ -1,7 +1,7 @@
 // Carries out commands, and gathers their replies. It uses no ports.
 import ./engine { Change, Engine, Refusal, is_waiting }
 import ./groups
-import ./names { TransactionName }
+import ./names { Editor, TransactionName }
 import ./script { Command, Line, Request }
 import ./store { Workspace }
 import ./transaction { Source }
@@ -54,7 +54,7 @@ pub fn Turn.run(edit self, edit workspace: Workspace, printed: [Change], edit li
     // A name that an earlier build saved may have notices left, though it's no longer in use.
     if (line.command, command) is (:request(typed, _), :request(name, _))
         and typed.editor() != name.editor() {
-      @deliver_notices(workspace.state, typed, prefix: "notice: ")
+      @deliver_all_notices(workspace.state, typed.editor())
     }
 
     @run_one(edit workspace, command)
@@ -76,7 +76,7 @@ fn Turn.run_one(edit self, edit workspace: Workspace, command: Command) {
 
   match command {
     :request(name, request) => {
-      @deliver_notices(workspace.state, name, prefix: "notice: ")
+      @deliver_all_notices(workspace.state, name.editor())
       @perform(edit workspace, name, request) catch reason {
         @has_refusal = true
         @tell(name, "refused: {wording.refusal(reason)}")
@@ -166,7 +166,9 @@ fn Turn.commit(edit self, edit workspace: Workspace, name: TransactionName) {
 
   workspace.apply(:act(name, :ask_to_commit))
   committed = settle(edit workspace)
-  @deliver_notices(workspace.state, name, prefix: "")
+
+  // What this means for the editor's other transactions is told at their next request.
+  @deliver_notices(workspace.state, [name], prefix: "")
   if workspace.state.open.get(name) is some(work) and work.is_waiting {
     @tell(name, wording.waiting(workspace.state, name))
   }
@@ -259,8 +261,12 @@ fn Turn.show(edit self, state: Engine, name: TransactionName, source: Source) {
   @has_shown_source = true
 }
 
-fn Turn.deliver_notices(edit self, state: Engine, name: TransactionName, prefix: Str) {
-  for notice in state.inboxes.after(name, @told.get(name) else 0) {
+fn Turn.deliver_all_notices(edit self, state: Engine, editor: Editor) {
+  @deliver_notices(state, state.inboxes.names_for(editor), prefix: "notice: ")
+}
+
+fn Turn.deliver_notices(edit self, state: Engine, names: [TransactionName], prefix: Str) {
+  for (name, notice) in state.inboxes.untold(names, @told) {
     @tell(name, "{prefix}{wording.notice(notice)}")
     @told[name] = state.inboxes.last_number
   }

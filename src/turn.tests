@@ -52,7 +52,8 @@ fn Comparison.take_step(edit self, step: Step, text: Str) {
 }
 
 fn Comparison.notices(self, who: Person) -> List<Text> {
-  @workspace.state.inboxes.after(TransactionName(who.name), 0).map(wording.notice).sorted()
+  letters = @workspace.state.inboxes.untold([TransactionName(who.name)], Map())
+  letters.map(letter => wording.notice(letter.1)).sorted()
 }
 
 fn Comparison.has_notices_of(self, ending: Model) -> Bool {
