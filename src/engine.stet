@@ -47,6 +47,7 @@ pub type Action =
   | write(Headword, Text)
   | share(Headword, Editor)
   | withdraw(Headword)
+  | move(Headword, TransactionName)
   | consult(Source)            // The editor is about to be shown this.
   | confirm(Source, Revision)  // They have been shown it, at this revision.
   | ask_to_commit
@@ -72,6 +73,9 @@ pub type Refusal =
   | own_draft
   | not_shared(Editor, Headword)
   | unreviewed(List<Source>)
+  | bad_destination(TransactionName)
+  | destination_waiting(TransactionName)
+  | destination_unreviewed(TransactionName)
   | not_ready
 
 // The rules for committing, in terms of the stored data alone. The member has asked to commit. Each
@@ -211,6 +215,7 @@ pub fn Engine.apply(edit self, change: Change) {
       :write(word, text) => @write(name, word, text)
       :share(word, colleague) => @share(name, word, colleague)
       :withdraw(word) => @withdraw(name, word)
+      :move(word, to) => @move(name, word, to)
       :consult(source) => @consult(name, source)
       :confirm(source, revision) => @confirm(name, source, revision)
       :ask_to_commit => @ask_to_commit(name)
@@ -554,13 +559,43 @@ fn Engine.share(edit self, name: TransactionName, word: Headword, colleague: Edi
   }
 }
 
-fn Engine.withdraw(edit self, name: TransactionName, word: Headword) {
+fn Engine.check_removable(self, name: TransactionName, word: Headword) {
   @check_editable(name)
   @check_not_elsewhere(name, word)
-  draft = @open[name].drafts.swap_remove(word) else fail Refusal.no_draft(word)
+  if not @open[name].drafts.has(word) { fail Refusal.no_draft(word) }
+}
+
+fn Engine.withdraw(edit self, name: TransactionName, word: Headword) {
+  @check_removable(name, word)
+  draft = @open[name].drafts.swap_remove(word) else panic("it was just found")
   id = draft.id(name.editor(), word)
   send_back_readers(edit @open, edit @inboxes, id, :withdrawn(id))
   @forget_home(id.author, word)
+}
+
+// Neither side has anything to review, so they agree on the revision of whatever both have read.
+fn Engine.check_movable(self, from: TransactionName, word: Headword, to: TransactionName) {
+  @check_removable(from, word)
+  if to == from or to.editor() != from.editor() { fail Refusal.bad_destination(to) }
+  @check_reviewed(from)
+  destination = @open.get(to) else return
+  if destination.is_waiting { fail Refusal.destination_waiting(to) }
+  if not @unreviewed(destination).is_empty() { fail Refusal.destination_unreviewed(to) }
+}
+
+// The draft keeps its id, so its readers follow it without being touched.
+fn Engine.move(edit self, from: TransactionName, word: Headword, to: TransactionName) {
+  @check_movable(from, word, to)
+  if not @open.has(to) { @begin(to) }
+
+  // The draft may rest on anything that its old transaction has read.
+  carried = @open[from].readings.filter((source, _) => {
+    source is not :draft(id) or @homes.holder(id) != to
+  })
+
+  draft = @open[from].drafts.swap_remove(word) else panic("it was just found")
+  @open[to].receive(draft.id(from.editor(), word), draft, carried)
+  @homes.set(from.editor(), word, to)
 }
 
 // A review may lead to edits, so those who are sent back have to ask to commit again.
@@ -606,9 +641,13 @@ fn Engine.confirm(edit self, name: TransactionName, source: Source, revision: Re
   }
 }
 
-fn Engine.ask_to_commit(edit self, name: TransactionName) {
+fn Engine.check_reviewed(self, name: TransactionName) {
   unreviewed = @unreviewed(@transaction(name))
   if not unreviewed.is_empty() { fail Refusal.unreviewed(unreviewed) }
+}
+
+fn Engine.ask_to_commit(edit self, name: TransactionName) {
+  @check_reviewed(name)
   @open[name].is_waiting = true
 }
 

@@ -23,6 +23,9 @@ test "each mistake is named" {
   expect parse(each("ana: share wasi @", "ana: read wasi @a @b").bytes) fails Mistake.bad_editor
   expect parse(each("ana: share wasi @a/b", "ana: read wasi @a/b").bytes) fails Mistake.bad_editor
   expect parse(each("ana/: begin", "ana/b/c: begin", "/b: begin").bytes) fails Mistake.bad_label
+  expect parse("ana: move wasi ana/b") fails Mistake.no_destination
+  expect parse(each("ana: move wasi @", "ana: move wasi @a @b").bytes) fails Mistake.bad_editor
+  expect parse("ana: move wasi @{each("a/", "a/b/c", "a/b @a/c", "a /b")}") fails Mistake.bad_label
   expect parse("ana: commit wasi") fails Mistake.extra_words
 }
 

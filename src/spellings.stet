@@ -31,6 +31,7 @@ fn Spellings.request(edit self, state: Engine, typed: Request) -> Request? {
       :share(try @headword(state, word), colleagues.map(name => @editor(state, name)))
     }
     :withdraw(word) => :withdraw(try @headword(state, word))
+    :move(word, to) => :move(try @headword(state, word), @transaction(state, to))
     :read_entry(word) => :read_entry(try @headword(state, word))
     :read_draft(word, author) => :read_draft(try @headword(state, word), @editor(state, author))
     :begin | :review | :commit | :resume | :abort | :status => typed

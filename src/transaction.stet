@@ -61,8 +61,20 @@ pub fn Transaction.sources(self) -> List<Source> {
 
 pub fn Transaction.seen(self, source: Source) -> Revision { @readings.get(source) else no_revision }
 
-// Follows a colleague's draft as it becomes the finished entry. A reader who saw its last revision
-// has seen that entry. Any other still has to review both the draft and the entry.
+// Takes in a draft that has been moved, with the readings that it may rest on.
+pub fn Transaction.receive(
+  edit self,
+  id: DraftId,
+  take draft: Draft,
+  readings: Map<Source, Revision>,
+) {
+  @drafts[id.word] = draft
+  for source, seen in readings { @readings[source] = seen }
+  @readings.swap_remove(:draft(id))
+}
+
+// Follows another transaction's draft as it becomes the finished entry. A reader who saw its last
+// revision has seen that entry. Any other still has to review both the draft and the entry.
 pub fn Transaction.follow_commit(edit self, id: DraftId, revision: Revision) {
   seen = @readings.get(:draft(id)) else return
   if seen == revision {

@@ -99,6 +99,7 @@ spec fn is_asked_for(change: Change, name: TransactionName, request: Request) ->
     :share(word, colleague) =>
       request is :share(named, colleagues) and named == word and colleagues.has(colleague)
     :withdraw(word) => request == :withdraw(word)
+    :move(word, to) => request == :move(word, to)
     :consult(:entry(word)) => request == :read_entry(word)
     :consult(:draft(id)) => request == :read_draft(id.word, id.author)
     :ask_to_commit => request is :commit
@@ -142,6 +143,10 @@ fn Turn.perform(edit self, edit workspace: Workspace, name: TransactionName, req
     :withdraw(word) => {
       workspace.apply(:act(name, :withdraw(word)))
       @tell(name, "withdrew {word}")
+    }
+    :move(word, to) => {
+      workspace.apply(:act(name, :move(word, to)))
+      @tell(name, "moved {word} to {to}")
     }
     :read_entry(word) => @consult(edit workspace, name, :entry(word))
     :read_draft(word, author) => {

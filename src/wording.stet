@@ -16,6 +16,9 @@ pub fn refusal(reason: Refusal) -> Text {
     :own_draft => "that's your own draft"
     :not_shared(author, word) => "{author} has no draft of {word} that's shared with you"
     :unreviewed(sources) => "you have to review {listed(sources.map(source_name))}"
+    :bad_destination(name) => "{name} isn't another transaction of yours"
+    :destination_waiting(name) => "{name} has to resume first"
+    :destination_unreviewed(name) => "{name} has to review first"
     :not_ready => "the group isn't ready to commit"
   }
 }
