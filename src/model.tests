@@ -1,16 +1,25 @@
 // A slow, plain model of SPEC.md and NOTES.md, which calls none of the program's code. It says what
 // each request prints, and its record of readings is written where it prints them. It finds groups
-// by trying every set of editors.
+// by trying every set of transactions.
 import random
 
 pub type Person = ana | bruno | carla | dora | eva | fidel | gabi | hugo
 pub type Word = wasi | yaku | inti | killa | mayu | nina | sara | tuta
+pub type Label = plain | later | spare
+
+// A transaction's name.
+pub data Name { editor: Person, label: Label = :plain }
+
+pub fn Name.spelled(self) -> Text {
+  if @label is :plain { "{@editor.name}" } else { "{@editor.name}/{@label.name}" }
+}
 
 pub type Move =
   | begin
   | write(Word)
   | share(Word, Person)
   | withdraw(Word)
+  | move_to(Word, Name)
   | read_entry(Word)
   | read_draft(Word, Person)
   | review
@@ -19,7 +28,9 @@ pub type Move =
   | abort
   | status
 
-pub data Step { who: Person, move: Move }
+pub data Step { who: Person, move: Move, label: Label = :plain }
+
+pub fn Step.name(self) -> Name { Name { editor: @who, label: @label } }
 
 // `text` is what to write, if the step is a write.
 pub fn Step.line(self, text: Str) -> Text {
@@ -28,6 +39,7 @@ pub fn Step.line(self, text: Str) -> Text {
     :write(word) => "write {word.name} = {text}"
     :share(word, colleague) => "share {word.name} @{colleague.name}"
     :withdraw(word) => "withdraw {word.name}"
+    :move_to(word, to) => "move {word.name} @{to.spelled()}"
     :read_entry(word) => "read {word.name}"
     :read_draft(word, author) => "read {word.name} @{author.name}"
     :review => "review"
@@ -37,7 +49,7 @@ pub fn Step.line(self, text: Str) -> Text {
     :status => "status"
   }
 
-  "{@who.name}: {request}"
+  "{@name().spelled()}: {request}"
 }
 
 // The same step among the first four editors and headwords, where steps overlap more often.
@@ -46,12 +58,13 @@ pub fn Step.among_four(self) -> Step {
     :write(word) => :write(word.folded())
     :share(word, colleague) => :share(word.folded(), colleague.folded())
     :withdraw(word) => :withdraw(word.folded())
+    :move_to(word, to) => :move_to(word.folded(), Name { ..to, editor: to.editor.folded() })
     :read_entry(word) => :read_entry(word.folded())
     :read_draft(word, author) => :read_draft(word.folded(), author.folded())
     else => @move
   }
 
-  Step { who: @who.folded(), move }
+  Step { who: @who.folded(), move, label: @label }
 }
 
 pub fn Person.folded(self) -> Person { Person.all[Int(self) % 4] }
@@ -69,19 +82,21 @@ pub data Desk {
 }
 
 // Notices with the same words aren't repeats if they're about different drafts.
-pub data Letter { to: Person, words: Text, first_revision: Int = 0 }
+pub data Letter { to: Name, words: Text, first_revision: Int = 0 }
 
 pub data Model {
   entries: Map<Word, Page> = Map(),
-  desks: Map<Person, Desk> = Map(),
+  desks: Map<Name, Desk> = Map(),
   letters: Set<Letter> = Set(),
   last_revision: Int = 0,
   history: List<Text> = [],
   commit_count: Int = 0,
-  replies: List<Text> = [],  // to the latest step
+  replies: List<Text> = [],  // to the latest step, under its own name
+  news: List<Text> = [],     // the whole lines of the notices that came before them
   circle_count: Int = 0,
   rivalry_count: Int = 0,
   unread_count: Int = 0,
+  move_count: Int = 0,
 }
 
 fn listed(items: [Text]) -> Text {
@@ -97,7 +112,30 @@ fn listed(items: [Text]) -> Text {
   text
 }
 
-fn named(people: [Person]) -> Text { listed(people.map(who => "{who.name}")) }
+fn named(people: [Name]) -> Text { listed(people.map(who => who.spelled())) }
+
+// The open transactions, in the order of their names.
+pub fn Model.names(self) -> List<Name> { @desks.keys().sorted_by(who => who.spelled()) }
+
+fn Model.find(self, word: Word, author: Person) -> Name? {
+  holders = @desks.keys().filter(who => who.editor == author and @desks[who].drafts.has(word))
+  expect holders.size <= 1
+  holders.first()
+}
+
+fn Model.holder(self, key: (Word, Person)) -> Name {
+  @find(key.0, key.1) else panic("a draft that's gone is among the lost ones")
+}
+
+fn Model.page(self, key: (Word, Person)) -> Page { @desks[@holder(key)].drafts[key.0] }
+
+pub fn Model.dependencies(self, who: Name) -> List<Name> {
+  @desks[who].seen_drafts.map((key, _) => @holder(key))
+}
+
+fn Model.is_invited(self, reader: Name, word: Word, holder: Name) -> Bool {
+  reader.editor == holder.editor or @desks[holder].invitations.has((word, reader.editor))
+}
 
 fn draft_name(word: Word, author: Person) -> Text { "{word.name} @{author.name}" }
 
@@ -108,7 +146,7 @@ fn Model.entry_line(self, word: Word) -> Text {
   "{word.name} r{page.revision} by {page.author.name} = {page.text}"
 }
 
-fn Model.outdated_entries(self, who: Person) -> List<Word> {
+fn Model.outdated_entries(self, who: Name) -> List<Word> {
   desk = @desks[who]
   Word.all.filter(word => {
     (desk.drafts.has(word) or desk.seen_entries.has(word))
@@ -116,38 +154,42 @@ fn Model.outdated_entries(self, who: Person) -> List<Word> {
   })
 }
 
-fn Model.outdated_drafts(self, who: Person) -> List<(Word, Person)> {
+fn Model.outdated_drafts(self, who: Name) -> List<(Word, Person)> {
   seen = @desks[who].seen_drafts
-  seen.keys().filter(key => @desks[key.1].drafts[key.0].revision != seen[key])
+  seen.keys().filter(key => @page(key).revision != seen[key])
 }
 
-pub fn Model.to_review(self, who: Person) -> List<Text> {
+pub fn Model.to_review(self, who: Name) -> List<Text> {
   @desks[who].lost_drafts.map(lost => lost.0)
     + @outdated_entries(who).map(word => "{word.name}")
     + @outdated_drafts(who).map(key => draft_name(key.0, key.1))
 }
 
-// The editor, and all whom they depend on, directly or indirectly.
-fn Model.needed_by(self, who: Person) -> List<Person> {
+// The transaction, and all that it depends on, directly or indirectly.
+fn Model.needed_by(self, who: Name) -> List<Name> {
   var needed = Set.of([who])
-  for _ in Person.all {
-    for reader in needed.keys() {
-      needed.extend(@desks[reader].seen_drafts.map((key, _) => key.1))
-    }
+  loop {
+    more = needed.keys().flat_map(reader => @dependencies(reader))
+    if more.all(holder => needed.has(holder)) { return needed.keys() }
+    needed.extend(more)
   }
-
-  Person.all.filter(person => needed.has(person))
 }
 
-fn Model.still_editing(self, people: [Person]) -> List<Person> {
+fn Model.still_editing(self, people: [Name]) -> List<Name> {
   people.filter(who => not @desks[who].is_waiting)
 }
 
-fn Model.waiting_line(self, who: Person) -> Text {
+fn Model.waiting_line(self, who: Name) -> Text {
   "waiting for {named(@still_editing(@needed_by(who)))}"
 }
 
-pub fn Model.status(self, who: Person) -> List<Text> {
+pub fn Model.status(self, who: Name) -> List<Text> {
+  others = @desks.keys().filter(other => other.editor == who.editor and other != who)
+  if others.is_empty() { return @own_status(who) }
+  @own_status(who) + ["also open: {named(others)}"]
+}
+
+fn Model.own_status(self, who: Name) -> List<Text> {
   desk = @desks.get(who) else return ["no open transaction"]
   var lines: List<Text> = [if desk.is_waiting { @waiting_line(who) } else { "editing" }]
   for word, page in desk.drafts {
@@ -158,7 +200,7 @@ pub fn Model.status(self, who: Person) -> List<Text> {
 
   for (name, seen) in desk.lost_drafts { lines.push("to review {name}: read r{seen}, now gone") }
   for (word, author), seen in desk.seen_drafts {
-    lines.push(reading_line(draft_name(word, author), seen, @desks[author].drafts[word].revision))
+    lines.push(reading_line(draft_name(word, author), seen, @page((word, author)).revision))
   }
 
   for word, page in @entries {
@@ -181,12 +223,11 @@ pub fn Model.entry_lines(self) -> List<Text> {
   @entries.keys().map(word => @entry_line(word)).sorted()
 }
 
-// The line that `groups` has for this editor.
-pub fn Model.group_line(self, who: Person) -> Text {
+// The line that `groups` has for this transaction.
+pub fn Model.group_line(self, who: Name) -> Text {
   group = @needed_by(who).filter(other => @needed_by(other).has(who))
-  before = Person.all.filter(author => {
-    not group.has(author)
-      and group.any(member => @desks[member].seen_drafts.any((key, _) => key.1 == author))
+  before = @desks.keys().filter(holder => {
+    not group.has(holder) and group.any(member => @dependencies(member).has(holder))
   })
 
   editing = @still_editing(group)
@@ -196,12 +237,12 @@ pub fn Model.group_line(self, who: Person) -> Text {
   line
 }
 
-fn Model.history_line(self, who: Person) -> Text {
+fn Model.history_line(self, who: Name) -> Text {
   desk = @desks[who]
   written = desk.drafts.map((word, page) => (word, page.revision))
   seen = desk.seen_drafts.map((key, revision) => (key.0, revision))
     + desk.seen_entries.map((word, revision) => (word, revision)).filter(pair => pair.1 != 0)
-  "commit {@commit_count}: {who.name} wrote {versions(written)}; read {versions(seen)}"
+  "commit {@commit_count}: {who.spelled()} wrote {versions(written)}; read {versions(seen)}"
 }
 
 fn versions(pairs: [(Word, Int)]) -> Text {
@@ -209,64 +250,81 @@ fn versions(pairs: [(Word, Int)]) -> Text {
   listed(pairs.map(((word, revision)) => "{word.name} r{revision}"))
 }
 
-pub fn Model.notices(self, who: Person) -> List<Text> {
+pub fn Model.notices(self, who: Name) -> List<Text> {
   @letters.keys().filter(letter => letter.to == who).map(letter => letter.words)
 }
 
-fn Model.deliver(edit self, who: Person, prefix: Str) {
-  @replies += @notices(who).map(words => "{prefix}{words}")
+fn Model.deliver(edit self, who: Name) {
+  @replies += @notices(who)
   @letters.retain(letter => letter.to != who)
 }
 
 // Returns false if the step is refused. It doesn't commit anything.
 pub fn Model.take_step(edit self, step: Step, text: Str) -> Bool {
   @replies = []
-  @deliver(step.who, "notice: ")
-  if @refusal(step.who, step.move) is some(reason) {
+  letters = @letters.keys().filter(letter => letter.to.editor == step.who)
+  @news = letters.map(letter => "{letter.to.spelled()}: notice: {letter.words}")
+  @letters.retain(letter => letter.to.editor != step.who)
+  if @refusal(step.name(), step.move) is some(reason) {
     @replies.push("refused: {reason}")
     return false
   }
 
-  @act(step.who, step.move, text)
+  @act(step.name(), step.move, text)
   @send_back()
   true
 }
 
-fn Model.refusal(self, who: Person, move: Move) -> Text? {
+fn Model.refusal(self, who: Name, move: Move) -> Text? {
   if move is :status { return none }
   if move is :begin {
     return if @desks.has(who) { "you already have an open transaction" } else { none }
   }
 
-  if move is :share(_, other) | :read_draft(_, other) and other == who {
-    return "that's your own draft"
-  }
-
+  if move is :share(_, other) and other == who.editor { return "that's your own draft" }
   if move is :read_draft(word, author)
-      and not (@desks.has(author) and @desks[author].invitations.has((word, who))) {
+      and not (@find(word, author) is some(holder)
+        and holder != who
+        and @is_invited(who, word, holder)) {
+    if author == who.editor { return "that's your own draft" }
     return "{author.name} has no draft of {word.name} that's shared with you"
   }
 
   desk = @desks.get(who) else return "you have no open transaction, so begin one"
   is_editing = match move {
-    :write(_) | :withdraw(_) => true
+    :write(_) | :withdraw(_) | :move_to(_, _) => true
     :read_entry(word) => not desk.seen_entries.has(word)
     :read_draft(word, author) => not desk.seen_drafts.has((word, author))
     else => false
   }
 
   if is_editing and desk.is_waiting { return "you're waiting to commit, so resume first" }
+  if move is :write(word) | :share(word, _) | :withdraw(word) | :move_to(word, _)
+      and @find(word, who.editor) is some(holder)
+      and holder != who {
+    return "your draft of {word.name} is in {holder.spelled()}"
+  }
+
   match move {
-    :share(word, _) | :withdraw(word) if not desk.drafts.has(word) => {
+    :share(word, _) | :withdraw(word) | :move_to(word, _) if not desk.drafts.has(word) => {
       "you have no draft of {word.name}"
     }
-    :commit if not @to_review(who).is_empty() => "you have to review {listed(@to_review(who))}"
+    :move_to(_, to) if to.editor != who.editor or to == who => {
+      "{to.spelled()} isn't another transaction of yours"
+    }
+    :commit | :move_to(_, _) if not @to_review(who).is_empty() => {
+      "you have to review {listed(@to_review(who))}"
+    }
+    :move_to(_, to) if @desks.get(to)?.is_waiting == true => "{to.spelled()} has to resume first"
+    :move_to(_, to) if @desks.has(to) and not @to_review(to).is_empty() => {
+      "{to.spelled()} has to review first"
+    }
     :resume if not desk.is_waiting => "you aren't waiting to commit"
     else => none
   }
 }
 
-fn Model.act(edit self, who: Person, move: Move, text: Str) {
+fn Model.act(edit self, who: Name, move: Move, text: Str) {
   match move {
     :begin => {
       @desks[who] = Desk {}
@@ -278,9 +336,9 @@ fn Model.act(edit self, who: Person, move: Move, text: Str) {
     }
     :share(word, colleague) => {
       if @desks[who].invitations.add((word, colleague)) {
-        words = "you're invited to read {draft_name(word, who)}"
+        words = "you're invited to read {draft_name(word, who.editor)}"
         first_revision = @desks[who].drafts[word].first_revision
-        @letters.add(Letter { to: colleague, words, first_revision })
+        @letters.add(Letter { to: Name { editor: colleague }, words, first_revision })
       }
 
       @replies.push("shared {word.name} with {colleague.name}")
@@ -288,6 +346,10 @@ fn Model.act(edit self, who: Person, move: Move, text: Str) {
     :withdraw(word) => {
       @withdraw(who, word)
       @replies.push("withdrew {word.name}")
+    }
+    :move_to(word, to) => {
+      @move(who, word, to)
+      @replies.push("moved {word.name} to {to.spelled()}")
     }
     :read_entry(word) => @show_entry(who, word)
     :read_draft(word, author) => @show_draft(who, word, author)
@@ -312,37 +374,58 @@ fn Model.act(edit self, who: Person, move: Move, text: Str) {
   }
 }
 
-fn Model.show_entry(edit self, who: Person, word: Word) {
+fn Model.show_entry(edit self, who: Name, word: Word) {
   @replies.push(@entry_line(word))
   @desks[who].seen_entries[word] = @entry_revision(word)
 }
 
-fn Model.show_draft(edit self, who: Person, word: Word, author: Person) {
-  page = @desks[author].drafts[word]
+fn Model.show_draft(edit self, who: Name, word: Word, author: Person) {
+  page = @page((word, author))
   @replies.push("{draft_name(word, author)} r{page.revision} = {page.text}")
   @desks[who].seen_drafts[(word, author)] = page.revision
 }
 
-fn Model.write(edit self, author: Person, word: Word, text: Str) {
-  if @desks[author].drafts.get(word)?.text == text { return }
+fn Model.write(edit self, who: Name, word: Word, text: Str) {
+  if @desks[who].drafts.get(word)?.text == text { return }
   @last_revision += 1
-  first_revision = @desks[author].drafts.get(word)?.first_revision else @last_revision
-  @desks[author].drafts[word] = Page { text, revision: @last_revision, author, first_revision }
-  @tell_readers(word, author, "has changed, so review it")
+  first_revision = @desks[who].drafts.get(word)?.first_revision else @last_revision
+  @desks[who].drafts[word] = Page {
+    text,
+    revision: @last_revision,
+    author: who.editor,
+    first_revision,
+  }
+
+  @tell_readers(word, who.editor, "has changed, so review it")
 }
 
-fn Model.withdraw(edit self, author: Person, word: Word) {
-  @tell_readers(word, author, "was withdrawn, so review your work")
-  @desks[author].drafts.swap_remove(word)
-  @desks[author].invitations.retain(invitation => invitation.0 != word)
+fn Model.withdraw(edit self, who: Name, word: Word) {
+  @tell_readers(word, who.editor, "was withdrawn, so review your work")
+  @desks[who].drafts.swap_remove(word)
+  @desks[who].invitations.retain(invitation => invitation.0 != word)
   for _, edit desk in @desks {
-    seen = desk.seen_drafts.swap_remove((word, author)) else continue
-    desk.lost_drafts.push((draft_name(word, author), seen))
+    seen = desk.seen_drafts.swap_remove((word, who.editor)) else continue
+    desk.lost_drafts.push((draft_name(word, who.editor), seen))
   }
 }
 
+fn Model.move(edit self, who: Name, word: Word, to: Name) {
+  @move_count += 1
+  before = copy @desks[who]
+  @desks[who].drafts.swap_remove(word)
+  @desks[who].invitations.retain(invitation => invitation.0 != word)
+
+  var desk = @desks.get(to) else Desk {}
+  desk.drafts[word] = before.drafts[word]
+  desk.invitations.extend(before.invitations.keys().filter(invitation => invitation.0 == word))
+  for entry, seen in before.seen_entries { desk.seen_entries[entry] = seen }
+  for key, seen in before.seen_drafts { desk.seen_drafts[key] = seen }
+  for own in desk.drafts.keys() { desk.seen_drafts.swap_remove((own, to.editor)) }
+  @desks[to] = desk
+}
+
 fn Model.tell_readers(edit self, word: Word, author: Person, news: Str) {
-  first_revision = @desks[author].drafts[word].first_revision
+  first_revision = @page((word, author)).first_revision
   for to, desk in @desks {
     if desk.seen_drafts.has((word, author)) {
       @letters.add(Letter { to, words: "{draft_name(word, author)} {news}", first_revision })
@@ -356,15 +439,15 @@ fn Model.send_back(edit self) {
   }
 }
 
-// Each set of waiting editors who depend on nobody else, and of which no part could go alone.
-pub fn Model.ready_groups(self) -> List<List<Person>> {
-  var sets: List<List<Person>> = [[]]
-  for who in Person.all {
-    if @desks.get(who)?.is_waiting == true { sets += sets.map(set => set + [who]) }
+// Each set of waiting transactions that depend on nobody else, and of which no part could go alone.
+pub fn Model.ready_groups(self) -> List<List<Name>> {
+  var sets: List<List<Name>> = [[]]
+  for who in @names() {
+    if @desks[who].is_waiting { sets += sets.map(set => set + [who]) }
   }
 
   closed = sets[1..].filter(set => {
-    set.all(who => @desks[who].seen_drafts.all((key, _) => set.has(key.1)))
+    set.all(who => @dependencies(who).all(holder => set.has(holder)))
   })
 
   closed.filter(set => not closed.any(part => part != set and part.all(who => set.has(who))))
@@ -372,11 +455,11 @@ pub fn Model.ready_groups(self) -> List<List<Person>> {
 
 // Every way that an editor's request to commit can end, given the groups that committed, in order.
 // That order is free, and so is the moment at which a group that can't commit is sent back.
-pub fn Model.endings(self, who: Person, commits: [List<Person>]) -> List<Model> {
+pub fn Model.endings(self, who: Name, commits: [List<Name>]) -> List<Model> {
   ready = @ready_groups()
   if ready.is_empty() and commits.is_empty() {
     var ending = copy self
-    ending.deliver(who, "")
+    ending.deliver(who)
     if @desks.get(who)?.is_waiting == true { ending.replies.push(@waiting_line(who)) }
     return [ending]
   }
@@ -395,7 +478,7 @@ pub fn Model.endings(self, who: Person, commits: [List<Person>]) -> List<Model> 
 }
 
 // Returns false if the group has no rivals.
-fn Model.send_back_rivals(edit self, group: [Person]) -> Bool {
+fn Model.send_back_rivals(edit self, group: [Name]) -> Bool {
   for word in Word.all {
     authors = group.filter(who => @desks[who].drafts.has(word))
     for to in authors {
@@ -413,25 +496,32 @@ fn Model.send_back_rivals(edit self, group: [Person]) -> Bool {
 }
 
 // Returns false if each member has read every draft that would replace an entry they've read.
-fn Model.send_back_unread(edit self, group: [Person]) -> Bool {
+fn Model.send_back_unread(edit self, group: [Name]) -> Bool {
   for author in group {
     for word, page in copy @desks[author].drafts {
       readers = group.filter(who => {
         who != author
           and @desks[who].seen_entries.has(word)
-          and not @desks[who].seen_drafts.has((word, author))
+          and not @desks[who].seen_drafts.has((word, author.editor))
       })
 
-      uninvited = readers.filter(who => not @desks[author].invitations.has((word, who)))
+      uninvited = readers.filter(who => not @is_invited(who, word, author))
       for to in readers {
-        remedy: Text = if uninvited.has(to) { "ask {author.name} to share it" } else { "read it" }
-        words = "sent back, as {draft_name(word, author)} would replace what you read, so {remedy}"
+        remedy: Text = if uninvited.has(to) {
+          "ask {author.editor.name} to share it"
+        } else {
+          "read it"
+        }
+
+        name = draft_name(word, author.editor)
+        words = "sent back, as {name} would replace what you read, so {remedy}"
         @letters.add(Letter { to, words, first_revision: page.first_revision })
         @desks[to].is_waiting = false
       }
 
       if uninvited.is_empty() { continue }
-      reason = "{named(uninvited)} must read your {word.name}, so share or withdraw it"
+      editors = Set.of(uninvited.map(who => "{who.editor.name}")).keys()
+      reason = "{listed(editors)} must read your {word.name}, so share or withdraw it"
       @letters.add(Letter { to: author, words: "sent back, as {reason}" })
       @desks[author].is_waiting = false
     }
@@ -442,7 +532,7 @@ fn Model.send_back_unread(edit self, group: [Person]) -> Bool {
   true
 }
 
-fn Model.commit(edit self, group: [Person]) {
+fn Model.commit(edit self, group: [Name]) {
   @commit_count += 1
   @history += group.map(who => @history_line(who))
   if group.size > 1 { @circle_count += 1 }
@@ -564,4 +654,47 @@ pub fn replacing_steps(seed: u32, rounds: Int) -> List<Step> {
   }
 
   moves.map(((who, move)) => Step { who, move })
+}
+
+// Three editors have three transactions each, and move their drafts among them. A request about a
+// draft is made from all three, since it could be in any.
+pub fn moving_steps(seed: u32, rounds: Int) -> List<Step> {
+  var rng = random.new(seed), moves = List<(Name, Move)>()
+  names = Person.all[..3].flat_map(editor => Label.all.map(label => Name { editor, label }))
+  for _ in 0..rounds {
+    (who, other) = (names[rng.below(9)], names[rng.below(9)])
+    word =
+      Word.all[if rng.below(8) == 0 { rng.below(6) } else { 2 * Int(other.editor) + rng.below(2) }]
+    theirs = names.filter(name => name.editor == other.editor)
+    match rng.below(20) {
+      0 | 1 => moves += [(other, :begin), (other, :write(word))]
+      2..=8 => {
+        moves += [(other, :begin), (other, :write(word))]
+        moves += theirs.map(name => (name, Move.share(word, who.editor)))
+        moves += [(who, :begin), (who, :read_draft(word, other.editor))]
+        if rng.below(3) == 0 {
+          reply = Word.all[2 * Int(who.editor) + rng.below(2)]
+          moves += [(who, :write(reply)), (who, :share(reply, other.editor))]
+          moves.push((other, :read_draft(reply, who.editor)))
+        }
+      }
+      9..=13 => {
+        from = theirs[rng.below(3)]
+        if rng.below(2) == 0 { moves += [(from, :begin), (from, :write(word))] }
+        if rng.below(3) > 0 { moves += theirs.map(name => (name, Move.review)) }
+        to = if rng.below(10) == 0 { who } else { other }
+        moves += theirs.map(name => (name, Move.move_to(word, to)))
+      }
+      14 => {
+        moves += (names + names).flat_map(name => [(name, Move.review), (name, Move.commit)])
+        if rng.below(2) == 0 { moves += names.map(name => (name, Move.abort)) }
+      }
+      15 => moves += [(who, :review), (who, :commit)]
+      16 | 17 => moves += [(who, :read_entry(word)), (other, :status)]
+      18 => moves.push((other, :withdraw(word)))
+      else => moves.push((who, if rng.below(2) == 0 { :resume } else { :abort }))
+    }
+  }
+
+  moves.map(((name, move)) => Step { who: name.editor, move, label: name.label })
 }

@@ -1,10 +1,19 @@
 // Compares what a script prints, and the state that it leaves, with the model.
 import random
 import ./engine { Commit }
-import ./model { Model, Move, Person, Step, Word, busy_steps, replacing_steps, tangled_steps }
+import ./model {
+  Model, Move, Name, Person, Step, Word, busy_steps, moving_steps, replacing_steps, tangled_steps,
+}
 import ./names { Editor, Headword }
 
-type Comparison { workspace: Workspace = Workspace.new(), model: Model = Model {} }
+type Comparison {
+  workspace: Workspace = Workspace.new(),
+  model: Model = Model {},
+  // and any that have been open
+  names: Set<Name> = Set.of(Person.all.map(editor => Name { editor })),
+}
+
+fn real(who: Name) -> TransactionName { TransactionName(who.spelled()) }
 
 // Saves the receipts of earlier turns, and runs the line if it isn't blank.
 fn play_after(edit workspace: Workspace, receipts: [Change], line: Str) -> Turn {
@@ -28,14 +37,15 @@ fn Comparison.take_step(edit self, step: Step, text: Str) {
   played = play(edit @workspace, step.line(text))
   is_accepted = @model.take_step(step, text)
   expect played.has_refusal == not is_accepted
+  @names.extend(@model.desks.keys())
 
   // Groups that are freed at once may commit in any order, so the model follows the engine's.
   commits = @workspace.state.history[commits_before..].map(commit => {
-    Person.all.filter(who => commit.members.has(TransactionName(who.name)))
+    @model.names().filter(who => commit.members.has(real(who)))
   })
 
   if is_accepted and step.move is :commit {
-    endings = @model.endings(step.who, commits)
+    endings = @model.endings(step.name(), commits)
     expect not endings.is_empty()
     @model = endings.first_where(ending => @has_notices_of(ending)) else endings[0]
   } else {
@@ -45,36 +55,35 @@ fn Comparison.take_step(edit self, step: Step, text: Str) {
   expect @model.ready_groups().is_empty()  // Nobody waits for nothing.
 
   // The order of a reply's lines is left to the examples.
-  expect lines_of(played).sorted()
-    == @model.replies.map(reply => "{step.who.name}: {reply}").sorted()
+  replies = @model.replies.map(reply => "{step.name().spelled()}: {reply}")
+  expect lines_of(played).sorted() == (@model.news + replies).sorted()
   @compare()
   @compare_listings()
 }
 
-fn Comparison.notices(self, who: Person) -> List<Text> {
-  letters = @workspace.state.inboxes.untold([TransactionName(who.name)], Map())
+fn Comparison.notices(self, who: Name) -> List<Text> {
+  letters = @workspace.state.inboxes.untold([real(who)], Map())
   letters.map(letter => wording.notice(letter.1)).sorted()
 }
 
 fn Comparison.has_notices_of(self, ending: Model) -> Bool {
-  Person.all.all(who => @notices(who) == ending.notices(who).sorted())
+  @names.all(who => @notices(who) == ending.notices(who).sorted())
 }
 
 fn Comparison.compare(self) {
   state = @workspace.state
 
-  // What each editor would be told if they asked now.
-  for who in Person.all {
+  // What each transaction would be told if it asked now.
+  for who in @names {
     expect @notices(who) == @model.notices(who).sorted()
-    expect wording.status(state, TransactionName(who.name)).sorted() == @model.status(who).sorted()
+    expect wording.status(state, real(who)).sorted() == @model.status(who).sorted()
   }
 
   expect state.open.size == @model.desks.size
-  for who, desk in @model.desks {
-    work = state.open[TransactionName(who.name)]
+  for who, _ in @model.desks {
+    work = state.open[real(who)]
     expect state.unreviewed(work).size == @model.to_review(who).size
-    expect Set.of(state.dependencies(work))
-      == Set.of(desk.seen_drafts.map((key, _) => TransactionName(key.1.name)))
+    expect Set.of(state.dependencies(work)) == Set.of(@model.dependencies(who).map(real))
   }
 }
 
@@ -87,9 +96,9 @@ fn Comparison.compare_listings(edit self) {
   expect listing.sorted() == if expected.is_empty() { ["no open transactions"] } else { expected }
 
   // No group is listed before one that it depends on.
-  for who, desk in @model.desks {
-    for (_, author), _ in desk.seen_drafts {
-      expect (listing.find(line_of[author]) else 0) <= (listing.find(line_of[who]) else 0)
+  for who, _ in @model.desks {
+    for holder in @model.dependencies(who) {
+      expect (listing.find(line_of[holder]) else 0) <= (listing.find(line_of[who]) else 0)
     }
   }
 }
@@ -106,12 +115,14 @@ fn check_steps(steps: [Step]) -> Model {
   comparison.model
 }
 
+fn plain(step: Step) -> Step { Step { ..step, label: :plain } }
+
 test "any steps agree with the model" (seed: u32, steps: List<Step>) {
-  _ = check_steps(busy_steps(seed, 30) + steps.map(step => step.among_four()))
+  _ = check_steps(busy_steps(seed, 30) + steps.map(step => plain(step).among_four()))
 }
 
 test "any steps by eight editors agree with the model" (seed: u32, steps: List<Step>) {
-  _ = check_steps(tangled_steps(seed, 2) + steps)
+  _ = check_steps(tangled_steps(seed, 2) + steps.map(plain))
 }
 
 test "a long run agrees with the model, whether it's busy or tangled" {
@@ -129,6 +140,17 @@ test "a long run of them does too, and both holds circles back and commits them"
   expect model.unread_count > 50 and model.circle_count > 10
 }
 
+test "any steps in several transactions each agree with the model" (seed: u32, steps: List<Step>) {
+  _ = check_steps(moving_steps(seed, 25) + steps.map(step => step.among_four()))
+}
+
+test "a long run of moves does too, with every way that a circle can end" {
+  set_time_limit(120s)
+  model = check_steps(moving_steps(1, 3_000))
+  expect model.move_count > 200 and model.circle_count > 20
+  expect model.rivalry_count > 5 and model.unread_count > 5
+}
+
 // The texts that the editor may know: their own, finished ones, and those of drafts while they're
 // invited to them. Each step that writes is given its own position as its text.
 fn texts_open_to(who: Person, steps: [Step]) -> Set<Text> {
@@ -138,7 +160,7 @@ fn texts_open_to(who: Person, steps: [Step]) -> Set<Text> {
     texts.extend(comparison.model.entries.map((_, page) => page.text))
     for author, desk in comparison.model.desks {
       for word, page in desk.drafts {
-        if author == who or desk.invitations.has((word, who)) { texts.add(page.text) }
+        if author.editor == who or desk.invitations.has((word, who)) { texts.add(page.text) }
       }
     }
   }
