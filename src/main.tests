@@ -1,6 +1,6 @@
 // These tests run the real main on a simulated machine.
 import tasks
-import ./model { busy_steps }
+import ./model { busy_steps, moving_steps }
 import server/scenarios {
   CommandResult, HostProcess, becomes_true, check_all_or_nothing, check_concurrent, power_loss,
   read_file_bytes, remove_file, run_command, start_command, write_file,
@@ -759,7 +759,8 @@ test "a run that comes during compacting loses nothing" with scenarios {
 
 test "a script gives the same replies whole as it does with a restart after each line"
     with scenarios {
-  lines = busy_steps(each(u32(1), u32(2), u32(3)), 40).map(step => step.line("text"))
+  seed = each(u32(1), u32(2), u32(3))
+  lines = each(busy_steps(seed, 40), moving_steps(seed, 20)).map(step => step.line("text"))
     + ["entries", "groups", "history"]
   with_tool(() => {
     expect run_command("whole", input: lines.join("\n")).stdout
@@ -1486,4 +1487,42 @@ test "a refused move gives the first reason, and changes nothing" with scenarios
     ana: draft yaku r3 = water; liquid
     ana: also open: ana/b
     """))
+}
+
+// Bruno's inti may rest on Carla's killa, and Ana is waiting for it.
+const ready_to_move = """
+  carla: begin
+  carla: write killa = moon
+  carla: share killa @bruno
+  bruno: begin
+  bruno: read killa @carla
+  bruno: write inti = sun; see killa
+  bruno: share inti @ana
+  ana: begin
+  ana: read inti @bruno
+  ana: commit
+  """
+
+test "whatever fails, a draft is moved with its readings and readers, or not at all"
+    with scenarios {
+  with_tool(() => {
+    write_file("look", "bruno: status\nbruno/later: status\nana: status\ngroups\n")
+    _ = play(ready_to_move)
+    check_all_or_nothing("store", input: "bruno: move inti @bruno/later\n", reads: ["store look"])
+  })
+}
+
+test "a move at the same time as a change or another move acts as if one came first"
+    with scenarios {
+  with_tool(() => {
+    write_file("look", "groups\nbruno: status\nbruno/later: status\nbruno/b: status\n")
+    _ = play(ready_to_move)
+    check_concurrent(
+      "store",
+      "store",
+      reads: ["store look"],
+      first_input: "bruno: move inti @bruno/later\n",
+      second_input: each("carla: write killa = month\n", "bruno: move inti @bruno/b\n"),
+    )
+  })
 }

@@ -124,3 +124,12 @@ test "an open run finds the spellings that an earlier build saves meanwhile" {
   expect new_build.play_after([], "tʼika: read t´anta @ana").output
     == "tʼika: t´anta @ana r1 = bread\n"
 }
+
+test "an open run carries on after a draft is moved and the journal is compacted" {
+  var ana = Store.open("store"), bruno = Store.open("store")
+  bruno.play("bruno: begin\nbruno: write inti = sun\nbruno: share inti @ana")
+  ana.play("ana: begin\nana: read inti @bruno")
+  bruno.play("bruno: move inti @bruno/later")
+  bruno.compact("store/journal")
+  expect ana.play_after([], "ana: commit").output == "ana: waiting for bruno/later\n"
+}

@@ -182,9 +182,10 @@ fn snoop(take workspace: Workspace, who: Person) -> List<Text> {
 test "nothing that an editor is told depends on a text that they weren't invited to" (
   seed: u32,
   person: Person,
+  has_moves: Bool,
 ) {
   who = person.folded()
-  steps = busy_steps(seed, 40)
+  steps = if has_moves { moving_steps(seed, 15) } else { busy_steps(seed, 40) }
   known = texts_open_to(who, steps)
   var one = Workspace.new(), other = Workspace.new()
   for at, step in steps {
@@ -216,6 +217,7 @@ fn Audit.see(edit self, line: Str) {
       @drafts.retain((key, _) => key.0 != who)
       @entries.retain(key => key.0 != who)
     }
+    ["moved", _, "to", to] => @carry_over(who, TransactionName(copy to))
     ["the", word, author, ..] => _ = @drafts.swap_remove((who, "{word} {author}"))
     [word, "has", "no", "finished", "entry"] => _ = @entries.add((who, copy word))
     [word, revision, "by", ..] => {
@@ -228,6 +230,18 @@ fn Audit.see(edit self, line: Str) {
     }
     else => {}
   }
+}
+
+// A moved draft may rest on all that its transaction was shown. Only colleagues' drafts are
+// followed from here on, since an editor's own may come to be in the same transaction.
+fn Audit.carry_over(edit self, from: TransactionName, to: TransactionName) {
+  for (who, name), version in copy @drafts {
+    if who == from and not @committed.has(version) { @drafts[(to, name)] = version }
+  }
+
+  @drafts.retain((key, _) => key.0 != to or not key.1.ends_with("@{to.editor()}"))
+  @entries.extend(@entries.keys().filter(key => key.0 == from).map(key => (to, key.1)))
+  @versions.extend(@versions.keys().filter(key => key.0 == from).map(key => (to, key.1)))
 }
 
 fn Audit.check(edit self, commit: Commit) {
@@ -253,16 +267,28 @@ fn Audit.check(edit self, commit: Commit) {
   }
 }
 
+type Session = busy | tangled | moving
+
 // Other runs take their turns between a reply and its receipts, and a kill may lose both.
 test "with late and lost replies, nobody commits on a text that they haven't seen" (
   seed: u32,
-  is_tangled: Bool,
+  kind: Session,
 ) {
+  steps = match kind {
+    :busy => busy_steps(seed, 150)
+    :tangled => tangled_steps(seed, 5)
+    :moving => moving_steps(seed, 150)
+  }
+
   var workspace = Workspace.new(), audit = Audit {}, late = List<List<Change>>()
   var rng = random.new(seed)
-  for at, step in if is_tangled { tangled_steps(seed, 5) } else { busy_steps(seed, 150) } {
+  for at, step in steps {
     var receipts = List<Change>()
     while not late.is_empty() and rng.below(3) > 0 { receipts += late.remove(rng.below(late.size)) }
+
+    if step.move is :move_to(_, to) and not workspace.state.open.has(real(to)) {
+      audit.see("{to.spelled()}: began")
+    }
 
     commits_before = workspace.state.history.size
     played = play_after(edit workspace, receipts, step.line("text {at}"))
@@ -275,7 +301,7 @@ test "with late and lost replies, nobody commits on a text that they haven't see
       }
     }
 
-    if step.move is not :begin and rng.below(8) == 0 { continue }
+    if step.move is not :begin | :move_to(_, _) and rng.below(8) == 0 { continue }
     for line in lines_of(played) { audit.see(line) }
     late.push(played.receipts)
   }
@@ -410,4 +436,14 @@ test "an entry that a review showed counts as read, though a kill lost the recei
   for line in rest.lines() { _ = play(edit workspace, line) }
   expect play(edit workspace, "bruno: commit").output
     == "bruno: sent back, as ana must read your unu, so share or withdraw it\n"
+}
+
+test "a read counts, though the draft is moved while it's being printed" {
+  var workspace = Workspace.new()
+  setup = "bruno: begin\nbruno: write inti = sun\nbruno: share inti @ana\nana: begin"
+  for line in setup.lines() { _ = play(edit workspace, line) }
+  reading = play_after(edit workspace, [], "ana: read inti @bruno")
+  _ = play(edit workspace, "bruno: move inti @bruno/later")
+  expect play_after(edit workspace, reading.receipts, "ana: commit").output
+    == "ana: waiting for bruno/later\n"
 }
