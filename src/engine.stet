@@ -302,7 +302,14 @@ fn Engine.is_gone(self, source: Source) -> Bool { source is :draft(id) and @draf
 // Whether the editor has seen the source as it now is. A draft that's gone stays unreviewed until
 // its review removes it from their readings.
 pub fn Engine.is_reviewed(self, work: Transaction, source: Source) -> Bool {
-  not @is_gone(source) and work.seen(source) == @revision_of(source)
+  @is_current(source, work.seen(source))
+}
+
+fn Engine.is_current(self, source: Source, seen: Revision) -> Bool {
+  match source {
+    :entry(_) => @revision_of(source) == seen
+    :draft(id) => @draft(id)?.revision == seen
+  }
 }
 
 pub fn Engine.unreviewed(self, work: Transaction) -> List<Source> {
@@ -312,7 +319,15 @@ pub fn Engine.unreviewed(self, work: Transaction) -> List<Source> {
     @is_reviewed(work, :entry(word)) or result.has(:entry(word))
   }
 
-  work.sources().filter(source => not @is_reviewed(work, source))
+  // Each move comes here twice, and is replayed, so this copies nothing that has been reviewed.
+  outdated = work.readings.filter_map((source, seen) => {
+    if @is_current(source, seen) { none } else { source }
+  })
+
+  outdated + work.drafts.filter_map((word, _) => {
+    is_finished = (@entries.get(word)?.revision else no_revision) != no_revision
+    if is_finished and not work.readings.has(:entry(word)) { Source.entry(word) } else { none }
+  })
 }
 
 // The transactions that hold the drafts which this one has read, and that are still there.

@@ -13,6 +13,7 @@ pub fn Homes.new() -> Homes { Homes {} }
 
 // Where the editor's draft of this headword is, if they have one.
 pub fn Homes.of(self, author: Editor, word: Headword) -> TransactionName {
+  if @labeled.is_empty() { return author.plain() }  // That saves copying the key.
   @labeled.get((author, word)) else author.plain()
 }
 
