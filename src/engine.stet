@@ -32,7 +32,8 @@ pub type Engine {
   // Each draft is where it's looked for. So an editor has at most one draft of a headword.
   claim are_drafts_at_home(@open, @homes)
 
-  // Whoever has read a draft may see it, and no later draft can be taken for one that's gone.
+  // Whoever has read a draft may see it, and doesn't hold it. No later draft can be taken for one
+  // that's gone.
   claim are_readers_invited(@open, @homes, @last_revision)
 
   // Whoever has something to review has been sent back, so isn't waiting to commit.
@@ -196,7 +197,7 @@ pub fn Engine.apply(edit self, change: Change) {
   claim keeps_invitations(old self, self, change)
 
   // A reading is only dropped or brought up to date by its own editor's review, or by the commit of
-  // the very revision that they saw.
+  // the very revision that they saw, or by a move into its transaction.
   claim keeps_readings(old self, self, change)
 
   // The readers of a draft that's changed or withdrawn get a notice, which only their own receipt
@@ -206,8 +207,18 @@ pub fn Engine.apply(edit self, change: Change) {
   // An editor is only waiting to commit because they asked to.
   claim keeps_requests(old self, self, change)
 
-  // While they go on waiting, only a commit changes what they've read.
+  // While they go on waiting, they get no draft, and only a commit changes what they've read.
   claim keeps_waiters(old self, self, change)
+
+  // A move is refused for just the reasons in the rules. It takes the draft's readers along, and
+  // whatever the draft may rest on.
+  claim if change is :act(from, :move(word, to)) { succeeds == may_move(old self, from, word, to) }
+
+  claim if succeeds and change is :act(from, :move(word, to)) {
+    has_moved(old self, self, from, word, to)
+      and has_carried_readings(old self, self, from, to)
+      and keeps_dependencies(old self, self, from, word, to)
+  }
 
   match change {
     :act(name, action) => match action {
@@ -253,12 +264,6 @@ pub fn Engine.draft_by(self, author: Editor, word: Headword) -> read Draft? {
 pub fn Engine.draft(self, id: DraftId) -> read Draft? {
   found = try @draft_by(id.author, id.word)
   if found.first_revision == id.first_revision { found } else { none }
-}
-
-spec fn is_invited(state: Engine, reader: Editor, holder: TransactionName, word: Headword) -> Bool {
-  state.open.get(holder) is some(work)
-    and work.drafts.get(word) is some(draft)
-    and draft.invited.has(reader)
 }
 
 // Another transaction has the author's draft, and the reader's editor wrote it or is invited to it.
@@ -438,6 +443,7 @@ fn unread_by(
   reader: TransactionName,
   holders: Map<Headword, List<TransactionName>>,
 ) -> List<DraftId> {
+  proved require are_drafts_at_home(open, homes)
   claim every id: DraftId {
     result.has(id)
       == (is_among(holders, id.word, homes.holder(id)) and has_missed(open, homes, reader, id))
@@ -529,9 +535,27 @@ fn Engine.check_not_elsewhere(self, name: TransactionName, word: Headword) {
   }
 }
 
-// Keeps the list of homes from growing, once a draft is gone.
-fn Engine.forget_home(edit self, author: Editor, word: Headword) {
-  if @draft_by(author, word) is none { @homes.set(author, word, author.plain()) }
+// Keeps the list of homes from growing, once these drafts are gone.
+fn Engine.forget_homes(edit self, author: Editor, words: [Headword]) {
+  claim identical(self, Engine { ..old self, homes: @homes })
+  claim has_same_drafts(@open, old @homes, @homes)
+
+  for word in words {
+    invariant identical(self, Engine { ..old self, homes: @homes })
+    invariant has_same_drafts(@open, old @homes, @homes)
+
+    if @draft_by(author, word) is none { @homes.set(author, word, author.plain()) }
+  }
+}
+
+fn Engine.forget_homes_of(edit self, closed: Transactions) {
+  claim identical(self, Engine { ..old self, homes: @homes })
+
+  for name, work in closed {
+    invariant identical(self, Engine { ..old self, homes: @homes })
+
+    if name.has_label() { @forget_homes(name.editor(), work.drafts.keys()) }
+  }
 }
 
 fn Engine.begin(edit self, name: TransactionName) {
@@ -546,6 +570,8 @@ fn Engine.write(edit self, name: TransactionName, word: Headword, text: Str) {
   claim if succeeds and (old @open)[name].drafts.get(word)?.text != text {
     @open[name].drafts[word].revision == @last_revision > old @last_revision
   }
+
+  claim keeps_rules(old self, self, :act(name, :write(word, text)))
 
   @check_editable(name)
   @check_not_elsewhere(name, word)
@@ -565,6 +591,8 @@ fn Engine.write(edit self, name: TransactionName, word: Headword, text: Str) {
 
 // An editor may do this while waiting, as it doesn't change what they commit.
 fn Engine.share(edit self, name: TransactionName, word: Headword, colleague: Editor) {
+  claim keeps_rules(old self, self, :act(name, :share(word, colleague)))
+
   if not @open.has(name) { fail Refusal.not_open }
   @check_not_elsewhere(name, word)
   edit draft = @open[name].drafts.get(word) else fail Refusal.no_draft(word)
@@ -581,15 +609,21 @@ fn Engine.check_removable(self, name: TransactionName, word: Headword) {
 }
 
 fn Engine.withdraw(edit self, name: TransactionName, word: Headword) {
+  claim if fails { identical(self, old self) }
+  claim identical(@entries, old @entries) and @last_revision == old @last_revision
+  claim keeps_rules(old self, self, :act(name, :withdraw(word)))
+
   @check_removable(name, word)
   draft = @open[name].drafts.swap_remove(word) else panic("it was just found")
   id = draft.id(name.editor(), word)
   send_back_readers(edit @open, edit @inboxes, id, :withdrawn(id))
-  @forget_home(id.author, word)
+  @forget_homes(id.author, [word])
 }
 
 // Neither side has anything to review, so they agree on the revision of whatever both have read.
 fn Engine.check_movable(self, from: TransactionName, word: Headword, to: TransactionName) {
+  claim succeeds == may_move(self, from, word, to)
+
   @check_removable(from, word)
   if to == from or to.editor() != from.editor() { fail Refusal.bad_destination(to) }
   @check_reviewed(from)
@@ -600,6 +634,14 @@ fn Engine.check_movable(self, from: TransactionName, word: Headword, to: Transac
 
 // The draft keeps its id, so its readers follow it without being touched.
 fn Engine.move(edit self, from: TransactionName, word: Headword, to: TransactionName) {
+  claim succeeds == may_move(old self, from, word, to)
+  claim if fails { identical(self, old self) }
+  claim identical(@entries, old @entries) and @last_revision == old @last_revision
+  claim keeps_rules(old self, self, :act(from, :move(word, to)))
+  claim if succeeds { has_moved(old self, self, from, word, to) }
+  claim if succeeds { has_carried_readings(old self, self, from, to) }
+  claim if succeeds { keeps_dependencies(old self, self, from, word, to) }
+
   @check_movable(from, word, to)
   if not @open.has(to) { @begin(to) }
 
@@ -611,6 +653,25 @@ fn Engine.move(edit self, from: TransactionName, word: Headword, to: Transaction
   draft = @open[from].drafts.swap_remove(word) else panic("it was just found")
   @open[to].receive(draft.id(from.editor(), word), draft, carried)
   @homes.set(from.editor(), word, to)
+
+  prove every name: TransactionName {
+    name == from or name == to or identical(@open.get(name), (old @open).get(name))
+  }
+
+  prove every name, work in @open {
+    every other, _ in work.drafts {
+      (name == to and other == word)
+        or (has_drafted(old @open, name, other) and not (name == from and other == word))
+    }
+  }
+
+  prove are_drafts_at_home(@open, @homes)
+  prove every id: DraftId {
+    identical(live_draft(@open, @homes, id), live_draft(old @open, old @homes, id))
+  }
+
+  prove has_carried_readings(old self, self, from, to)
+  proof move_keeps_dependencies(old self, self, from, word, to)
 }
 
 // A review may lead to edits, so those who are sent back have to ask to commit again.
@@ -633,6 +694,7 @@ fn Engine.consult(edit self, name: TransactionName, source: Source) {
   claim if succeeds and source is :draft(id) { may_read(old self, name, id.author, id.word) }
 
   claim if succeeds { @open[name].readings.has(source) }
+  claim keeps_rules(old self, self, :act(name, :consult(source)))
 
   work = @transaction(name)
   if source is :draft(id) and @shared_draft(name, id.author, id.word) != id {
@@ -647,6 +709,8 @@ fn Engine.consult(edit self, name: TransactionName, source: Source) {
 // This half is saved after the printing, and is what counts as a review. Other runs may have moved
 // on in between, so one that no longer applies is ignored.
 fn Engine.confirm(edit self, name: TransactionName, source: Source, revision: Revision) {
+  claim keeps_rules(old self, self, :act(name, :confirm(source, revision)))
+
   work = @open.get(name) else return
   if not work.relies_on(source) or @is_reviewed(work, source) { return }
   if @is_gone(source) and revision == no_revision {
@@ -690,7 +754,7 @@ fn Engine.abort(edit self, name: TransactionName) {
 
   // Whoever still waits hadn't read any of the drafts that are gone.
   proof abort_keeps_waiters_current(@homes, old @open, others, @open, name, @entries)
-  for word, _ in work.drafts { @forget_home(name.editor(), word) }
+  @forget_homes(name.editor(), work.drafts.keys())
 }
 
 fn report_abort(
@@ -770,7 +834,7 @@ fn Engine.commit(edit self, group: Set<TransactionName>) {
     @entries,
   )
 
-  for word, entry in finished { @forget_home(entry.author, word) }
+  @forget_homes_of(closed)
 }
 
 // Returns none if two of the transactions have drafted the same headword.

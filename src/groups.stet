@@ -50,6 +50,20 @@ pub proof fn stays_settled(before: Engine, after: Engine, change: engine.Change)
   claim if is_settled(before) and change is not :commit(_) | :act(_, :ask_to_commit) {
     is_settled(after)
   }
+
+  if change is not :commit(_) | :act(_, :ask_to_commit) {
+    prove every group: Set<TransactionName> {
+      if is_free(after, group) { is_free(before, group) }
+    } by {
+      prove every member in group {
+        every holder: TransactionName {
+          if depends_on(before, member, holder) { group.has(holder) }
+        }
+      } by {
+        engine.waiter_keeps_holders(before, after, change, member, holder)
+      }
+    }
+  }
 }
 
 fn dependencies_of(state: Engine, name: TransactionName) -> List<TransactionName> {

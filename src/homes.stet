@@ -20,6 +20,13 @@ pub fn Homes.of(self, author: Editor, word: Headword) -> TransactionName {
 pub fn Homes.holder(self, id: DraftId) -> TransactionName { @of(id.author, id.word) }
 
 pub fn Homes.set(edit self, author: Editor, word: Headword, home: TransactionName) {
+  claim every editor: Editor {
+    every other: Headword {
+      @of(editor, other)
+        == if editor == author and other == word { home } else { (old self).of(editor, other) }
+    }
+  }
+
   if home == author.plain() {
     @labeled.swap_remove((author, word))
   } else {

@@ -2,6 +2,18 @@ part of engine
 
 // What the engine's helpers do, and the lemmas that get from there to its rules.
 
+// What `apply` claims of every change.
+spec fn keeps_rules(before: Engine, after: Engine, change: Change) -> Bool {
+  keeps_texts(before, after, change)
+    and keeps_drafts(before, after, change)
+    and keeps_invitations(before, after, change)
+    and keeps_readings(before, after, change)
+    and tells_readers(before, after, change)
+    and keeps_notices(before, after, change)
+    and keeps_requests(before, after, change)
+    and keeps_waiters(before, after, change)
+}
+
 spec fn has_same_readings(before: Transactions, after: Transactions) -> Bool {
   every name, now in after {
     before.get(name) is some(was) and identical(now.readings, was.readings)
@@ -41,6 +53,12 @@ spec fn has_same_work(before: Transactions, after: Transactions) -> Bool {
       (none, none) => true
       else => false
     }
+  }
+}
+
+spec fn has_same_drafts(open: Transactions, before: Homes, after: Homes) -> Bool {
+  every id: DraftId {
+    identical(live_draft(open, after, id), live_draft(open, before, id))
   }
 }
 
@@ -238,6 +256,75 @@ proof fn abort_keeps_waiters_current(
     if homes.holder(id) == holder {
       // So it's one of the drafts whose readers were sent back.
       prove before[holder].drafts[id.word].id(holder.editor(), id.word) == id
+    }
+  }
+}
+
+// A waiting reader still depends on the same holder, unless the draft has gone to one that isn't
+// waiting.
+pub proof fn waiter_keeps_holders(
+  before: Engine,
+  after: Engine,
+  change: Change,
+  reader: TransactionName,
+  holder: TransactionName,
+) {
+  require keeps_waiters(before, after, change), change is not :commit(_) | :act(_, :ask_to_commit)
+  require is_waiting(after, reader), depends_on(before, reader, holder)
+  claim any other: TransactionName {
+    depends_on(after, reader, other) and (other == holder or not is_waiting(after, other))
+  }
+
+  prove every source, _ in before.open[reader].readings {
+    if source is :draft(id) and is_in(before.open, before.homes, id, holder) {
+      depends_on(after, reader, after.homes.holder(id))
+        and (after.homes.holder(id) == holder or not is_waiting(after, after.homes.holder(id)))
+    }
+  }
+}
+
+proof fn move_keeps_dependencies(
+  before: Engine,
+  after: Engine,
+  from: TransactionName,
+  word: Headword,
+  to: TransactionName,
+) {
+  require from != to, has_carried_readings(before, after, from, to)
+  require every name, was in before.open {
+    name == to or (after.open.get(name) is some(now) and identical(now.readings, was.readings))
+  }
+
+  require every id: DraftId {
+    every holder: TransactionName {
+      is_in(after.open, after.homes, id, holder)
+        == if id.word == word and is_in(before.open, before.homes, id, from) {
+          holder == to
+        } else {
+          is_in(before.open, before.homes, id, holder)
+        }
+    }
+  }
+
+  require before.open.has(from), after.open.has(to)
+  claim keeps_dependencies(before, after, from, word, to)
+
+  prove every source, _ in before.open[from].readings {
+    if source is :draft(id) and live_draft(before.open, before.homes, id) is not none {
+      before.homes.holder(id) != from
+        and (before.homes.holder(id) == to
+          or (reading_of(after, to, source) is not none
+            and is_in(after.open, after.homes, id, before.homes.holder(id))
+            and depends_on(after, to, before.homes.holder(id))))
+    }
+  }
+
+  prove every source, _ in after.open[to].readings {
+    if source is :draft(id) and is_in(after.open, after.homes, id, from) {
+      is_in(before.open, before.homes, id, from)
+        and reading_of(before, from, source) is none
+        and reading_of(before, to, source) is not none
+        and depends_on(before, to, from)
     }
   }
 }

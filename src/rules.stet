@@ -18,13 +18,15 @@ spec fn live_draft(open: Transactions, homes: Homes, id: DraftId) -> Draft? {
   if draft.id(holder.editor(), id.word) == id { draft } else { none }
 }
 
+spec fn is_in(open: Transactions, homes: Homes, id: DraftId, holder: TransactionName) -> Bool {
+  homes.holder(id) == holder and live_draft(open, homes, id) is not none
+}
+
 // The reader has read one of the holder's drafts, which is still there.
 pub spec fn depends_on(state: Engine, reader: TransactionName, holder: TransactionName) -> Bool {
   opaque
   state.open.get(reader) is some(work) and any source, _ in work.readings {
-    source is :draft(id)
-      and state.homes.holder(id) == holder
-      and live_draft(state.open, state.homes, id) is not none
+    source is :draft(id) and is_in(state.open, state.homes, id, holder)
   }
 }
 
@@ -48,7 +50,9 @@ spec fn are_readers_invited(open: Transactions, homes: Homes, last_revision: Rev
   every reader, work in open {
     every source, _ in work.readings {
       source is not :draft(id)
-        or (id.first_revision <= last_revision and may_see(open, homes, reader, id))
+        or (id.first_revision <= last_revision
+          and may_see(open, homes, reader, id)
+          and not is_in(open, homes, id, reader))
     }
   }
 }
@@ -150,6 +154,26 @@ spec fn draft_of(state: Engine, holder: TransactionName, word: Headword) -> Draf
   (try state.open.get(holder)).drafts.get(word)
 }
 
+// The draft that the change has moved to this transaction, as it was before.
+spec fn moved_in(
+  before: Engine,
+  change: Change,
+  holder: TransactionName,
+  word: Headword,
+) -> Draft? {
+  :act(from, :move(moved, to)) = change else return none
+  if moved == word and to == holder { draft_of(before, from, word) } else { none }
+}
+
+spec fn earlier_draft(
+  before: Engine,
+  change: Change,
+  holder: TransactionName,
+  word: Headword,
+) -> Draft? {
+  draft_of(before, holder, word) else moved_in(before, change, holder, word)
+}
+
 spec fn ends_transaction(change: Change, name: TransactionName) -> Bool {
   change == :act(name, :abort) or (change is :commit(group) and group.has(name))
 }
@@ -159,7 +183,7 @@ spec fn ends_transaction(change: Change, name: TransactionName) -> Bool {
 spec fn keeps_texts(before: Engine, after: Engine, change: Change) -> Bool {
   every holder, work in after.open {
     every word, now in work.drafts {
-      (draft_of(before, holder, word) is some(was)
+      (earlier_draft(before, change, holder, word) is some(was)
           and now.text == was.text
           and now.revision == was.revision)
         or (change == :act(holder, :write(word, now.text)) and now.revision > before.last_revision)
@@ -167,12 +191,17 @@ spec fn keeps_texts(before: Engine, after: Engine, change: Change) -> Bool {
   }
 }
 
-// A draft stays, as the same draft, until its author withdraws it, aborts or commits.
+// A draft stays, as the same draft, until its author withdraws it, aborts or commits. It changes
+// transactions only by their move.
 spec fn keeps_drafts(before: Engine, after: Engine, change: Change) -> Bool {
   every holder, work in before.open {
     every word, was in work.drafts {
       draft_of(after, holder, word)?.first_revision == was.first_revision
         or change == :act(holder, :withdraw(word))
+        or (change is :act(from, :move(moved, to))
+          and from == holder
+          and moved == word
+          and draft_of(after, to, word)?.first_revision == was.first_revision)
         or ends_transaction(change, holder)
     }
   }
@@ -183,7 +212,8 @@ spec fn keeps_invitations(before: Engine, after: Engine, change: Change) -> Bool
   every holder, work in after.open {
     every word, draft in work.drafts {
       every reader in draft.invited {
-        is_invited(before, reader, holder, word) or change == :act(holder, :share(word, reader))
+        earlier_draft(before, change, holder, word)?.invited.has(reader) == true
+          or change == :act(holder, :share(word, reader))
       }
     }
   }
@@ -223,18 +253,19 @@ spec fn keeps_requests(before: Engine, after: Engine, change: Change) -> Bool {
   }
 }
 
-// While an editor goes on waiting, only a commit changes what they've read.
+// While a transaction goes on waiting, it gets no draft, and only a commit changes its readings.
 pub spec fn keeps_waiters(before: Engine, after: Engine, change: Change) -> Bool {
   change is :commit(_) | :act(_, :ask_to_commit) or every name, now in after.open {
     not now.is_waiting
       or (before.open.get(name) is some(was)
         and was.is_waiting
-        and identical(now.readings, was.readings))
+        and identical(now.readings, was.readings)
+        and every word, _ in now.drafts { was.drafts.has(word) })
   }
 }
 
 // A transaction begins with no readings, and keeps each as it is until it ends, but for the cases
-// in `may_change_reading`.
+// in `may_change_reading`. What a move's destination gets is in `has_carried_readings`.
 spec fn keeps_readings(before: Engine, after: Engine, change: Change) -> Bool {
   every name: TransactionName {
     match (before.open.get(name), after.open.get(name)) {
@@ -243,8 +274,10 @@ spec fn keeps_readings(before: Engine, after: Engine, change: Change) -> Bool {
           or may_change_reading(before, after, change, name, source)
       }
       (some(_), none) => ends_transaction(change, name)
-      (none, some(now)) =>
-        change is :act(actor, :begin | :begin_labeled) and actor == name and now.readings.is_empty()
+      (none, some(now)) => (change is :act(_, :move(_, to)) and to == name)
+        or (change is :act(actor, :begin | :begin_labeled)
+          and actor == name
+          and now.readings.is_empty())
       (none, none) => true
     }
   }
@@ -275,6 +308,7 @@ spec fn may_change_reading(
           and source is :draft(id)
           and live_draft(before.open, before.homes, id) is none))
 
+    :act(_, :move(_, to)) => to == name
     :commit(_) => follows_commit(was, now, source, after.entries)
     else => false
   }
@@ -300,4 +334,87 @@ spec fn follows_commit(
           read_source is :draft(id) and id.word == word and seen == entry.revision
         }))
   }
+}
+
+// ## Moves
+
+spec fn may_move(
+  state: Engine,
+  from: TransactionName,
+  word: Headword,
+  to: TransactionName,
+) -> Bool {
+  has_drafted(state.open, from, word)
+    and to != from
+    and to.editor() == from.editor()
+    and is_up_to_date(state, from)
+    and is_up_to_date(state, to)
+}
+
+// If the transaction is open, it isn't waiting and has nothing to review.
+spec fn is_up_to_date(state: Engine, name: TransactionName) -> Bool {
+  work = state.open.get(name) else return true
+  not work.is_waiting
+    and has_seen_drafts(state.open, state.homes, work)
+    and has_seen_entries(state.entries, work)
+}
+
+spec fn reading_of(state: Engine, reader: TransactionName, source: Source) -> Revision? {
+  (try state.open.get(reader)).readings.get(source)
+}
+
+// The draft is in its new transaction and not its old one, and is just as it was. Nobody is told or
+// sent back.
+spec fn has_moved(
+  before: Engine,
+  after: Engine,
+  from: TransactionName,
+  word: Headword,
+  to: TransactionName,
+) -> Bool {
+  identical(draft_of(after, to, word), draft_of(before, from, word))
+    and after.open.has(from)
+    and not has_drafted(after.open, from, word)
+    and identical(after.inboxes, before.inboxes)
+    and every name: TransactionName { is_waiting(after, name) == is_waiting(before, name) }
+}
+
+// The destination has its own readings and the other's, except of drafts that are now its own.
+spec fn has_carried_readings(
+  before: Engine,
+  after: Engine,
+  from: TransactionName,
+  to: TransactionName,
+) -> Bool {
+  every source: Source {
+    reading_of(after, to, source)
+      == if source is :draft(id) and is_in(after.open, after.homes, id, to) {
+        none
+      } else {
+        reading_of(before, from, source) else reading_of(before, to, source)
+      }
+  }
+}
+
+// Whoever had read the draft now depends on its new transaction. That one depends on all the others
+// that the old one did, and neither has come to depend on the other.
+spec fn keeps_dependencies(
+  before: Engine,
+  after: Engine,
+  from: TransactionName,
+  word: Headword,
+  to: TransactionName,
+) -> Bool {
+  (every reader, work in before.open {
+    every source, _ in work.readings {
+      if source is :draft(id) and id.word == word and is_in(before.open, before.homes, id, from) {
+        reader == to or depends_on(after, reader, to)
+      }
+    }
+  })
+    and (every holder: TransactionName {
+      if depends_on(before, from, holder) { holder == to or depends_on(after, to, holder) }
+    })
+    and (depends_on(before, to, from) or not depends_on(after, to, from))
+    and (depends_on(before, from, to) or not depends_on(after, from, to))
 }

@@ -68,6 +68,20 @@ pub fn Transaction.receive(
   take draft: Draft,
   readings: Map<Source, Revision>,
 ) {
+  claim @is_waiting == old @is_waiting
+  claim every word: Headword {
+    identical(@drafts.get(word), if word == id.word { old draft } else { (old @drafts).get(word) })
+  }
+
+  claim every source: Source {
+    @readings.get(source)
+      == if source == :draft(id) {
+        none
+      } else {
+        readings.get(source) else (old @readings).get(source)
+      }
+  }
+
   @drafts[id.word] = draft
   for source, seen in readings { @readings[source] = seen }
   @readings.swap_remove(:draft(id))
