@@ -858,6 +858,31 @@ test "so is the work of the first build that held a circle back for an unread dr
   })
 }
 
+const labeled_journal: [u8] = embed "../old_stores/3/moves.journal"
+const labeled_snapshot: [u8] = embed "../old_stores/3/moves.snapshot"
+
+test "so is the work of the first build that had labels and moves" with scenarios {
+  with_tool(() => {
+    write_file("store/journal", each(labeled_journal, labeled_snapshot))
+    check_dialogue("""
+      > bruno: write inti = day
+      bruno: notice: killa @carla has changed, so review it
+      bruno/later: notice: killa @carla has changed, so review it
+      bruno: refused: your draft of inti is in bruno/later
+      > bruno/later: status
+      bruno/later: editing
+      bruno/later: draft inti r2 @ana = sun; see killa
+      bruno/later: to review killa @carla: read r1, now r5
+      bruno/later: also open: bruno and bruno/b
+      > ana/q'ipa: commit
+      ana/q'ipa: waiting for bruno/later and carla
+      > dora: status
+      dora/a: notice: committed
+      dora: no open transaction
+      """)
+  })
+}
+
 test "each keyboard's apostrophe gives the same headword, and texts stay as typed" with scenarios {
   with_tool(() => check_dialogue("""
     > ana: begin

@@ -11,9 +11,15 @@ with Fs, Disk, FileInfo, FileControl = FakeDisk.new()
 // refuse saved work. These are stores that earlier builds wrote.
 const first_stores = embed "../old_stores/1/"
 const second_stores = embed "../old_stores/2/"
+const third_stores = embed "../old_stores/3/"
 
 fn state_in(build: Int, file_name: Str) -> Engine {
-  files: [(Str, [u8])] = if build == 1 { first_stores } else { second_stores }
+  files: [(Str, [u8])] = match build {
+    1 => first_stores
+    2 => second_stores
+    else => third_stores
+  }
+
   (_, journal) = files.first_where(file => file.0 == file_name) else panic("it was recorded")
   Fs.files["{file_name}/journal"] = copy journal
   var store = Store.open("./{file_name}")
@@ -24,7 +30,15 @@ fn state_in(build: Int, file_name: Str) -> Engine {
 }
 
 test "an earlier build's records replay to the state that it had made of them" {
-  (build, name, commits) = each((1, "cases", 4), (1, "busy", 4), (2, "cases", 3), (2, "busy", 4))
+  (build, name, commits) = each(
+    (1, "cases", 4),
+    (1, "busy", 4),
+    (2, "cases", 3),
+    (2, "busy", 4),
+    (3, "cases", 3),
+    (3, "busy", 4),
+    (3, "moves", 2),
+  )
   replayed = state_in(build, "{name}.journal")
   expect replayed == state_in(build, "{name}.snapshot")
   expect replayed.history.size >= commits and not replayed.open.is_empty()
