@@ -1,6 +1,7 @@
 #!/usr/bin/env python3
 # Kills the built program, $PROGRAM, again and again while four copies commit circles of editors to
-# one store. Every commit that was reported has to survive, and no circle may be half finished.
+# one store. Every commit that was reported has to survive, and no circle may be half finished. One
+# draft of each circle is moved first, and has to be in just one transaction.
 import os
 import random
 import re
@@ -17,7 +18,8 @@ def circle(name):
     for editor, other in (a, b), (b, a):
         lines += [f"{editor}: begin", f"{editor}: write {editor} = see {other} {'x' * 200}",
                   f"{editor}: share {editor} @{other}"]
-    return lines + [f"{a}: read {b} @{b}", f"{b}: read {a} @{a}", f"{a}: commit", f"{b}: commit"]
+    lines += [f"{a}: read {b} @{b}", f"{b}: read {a} @{a}", f"{a}: move {a} @{a}/later"]
+    return lines + [f"{a}: abort", f"{a}/later: commit", f"{b}: commit"]
 
 
 def play(script):
@@ -49,7 +51,7 @@ for round_number in range(20):
     for copy in range(4):
         with open(f"out{copy}") as out:
             replies = out.read()
-        reported |= set(re.findall(r"^(\w+): committed", replies, re.M))
+        reported |= set(re.findall(r"^(\w+)(?:/later)?: committed", replies, re.M))
         drafted |= set(re.findall(r"^(\w+): drafted", replies, re.M))
 
     finished = set(re.findall(r"^(\w+) r\d+ by ", play("entries"), re.M))
@@ -58,8 +60,9 @@ for round_number in range(20):
         assert {word[:-1] + "a", word[:-1] + "b"} <= finished, f"half a circle: {word}"
 
     unfinished = drafted - finished
-    statuses = play("".join(f"{editor}: status\n" for editor in unfinished))
-    assert set(re.findall(r"^(\w+): draft ", statuses, re.M)) == unfinished, "lost drafts"
+    statuses = play("".join(f"{editor}: status\n{editor}/later: status\n" for editor in unfinished))
+    holders = re.findall(r"^(\w+)(?:/later)?: draft ", statuses, re.M)
+    assert sorted(holders) == sorted(unfinished), "lost or doubled drafts"
 
 assert reported, "nothing was committed before a kill"
 print(f"{len(reported)} reported commits survived 80 kills")

@@ -61,3 +61,32 @@ awk 'BEGIN {
 }' | "$PROGRAM" unread > out
 expect "drafts to share" "$(grep -c '^bruno: sent back, as ana must read ' out)" 100000
 expect "drafts to ask for" "$(grep -c '^ana: notice: sent back, as simi' out)" 100000
+
+# One editor moves 5,000 drafts to a transaction each. All of those then have a notice, and only one
+# holds up the reader of its draft.
+awk 'BEGIN {
+  n = 5000
+  print "carla: begin\ncarla: write killa = moon\ncarla: share killa @bruno"
+  print "bruno: begin\nbruno: read killa @carla"
+  for (i = 0; i < n; i++) print "bruno: write simi" i " = text"
+  print "bruno: share simi7 @ana\nana: begin\nana: read simi7 @bruno"
+  for (i = 0; i < n; i++) print "bruno: move simi" i " @bruno/t" i
+  print "carla: write killa = month\nbruno: status\nana: commit"
+}' | "$PROGRAM" moves > out
+expect "notices" "$(grep -c '^bruno/t[0-9]*: notice: killa @carla has changed' out)" 5000
+expect "others that are open" "$(grep '^bruno: also open: ' out | grep -o bruno/t | wc -l)" 5000
+expect "last reply" "$(tail -n 1 out)" "ana: waiting for bruno/t7 and carla"
+awk 'BEGIN {
+  print "carla: commit"
+  for (i = 0; i < 5000; i++) print "bruno/t" i ": review\nbruno/t" i ": commit"
+  print "entries"
+}' | "$PROGRAM" moves > out
+expect "finished entries" "$(grep -c '^simi.* by bruno = text$' out)" 5000
+expect "who freed the reader" "$(grep ': that let ' out)" "bruno/t7: that let ana commit"
+
+# One editor has 100,000 open transactions, each with a draft.
+awk 'BEGIN {
+  for (i = 0; i < 100000; i++) print "ana/t" i ": begin\nana/t" i ": write simi" i " = text"
+  print "ana/t0: read simi99999 @ana\nana/t0: commit"
+}' | "$PROGRAM" labels > out
+expect "last reply" "$(tail -n 1 out)" "ana/t0: waiting for ana/t99999"
