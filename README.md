@@ -49,32 +49,39 @@ yaku r3 by ana = water; in Cusco and Puno, unu
 A transaction belongs to its editor, and stays open from one run to the next. Any number of runs may
 use a store at once.
 
+An editor may have any number of transactions. `bruno/later` is one beside plain `bruno`, and takes
+every request under that name. Each has its own drafts and readings, and reviews, waits and commits
+by itself. Invitations and authorship are the editor's, so `@bruno` needs no label. If one draft has
+to wait, `bruno: move inti @bruno/later` sets it aside with its readers, and the rest can commit.
+
 ## Scripts
 Each line is one command. Blank lines, and lines that begin with `#`, are skipped.
 
 | Line | What it does |
 |-|-|
-| `ana: begin` | Opens Ana's transaction. She can have one at a time |
-| `ana: write HEADWORD = TEXT` | Makes or changes her draft |
+| `ana: begin` | Opens Ana's plain transaction |
+| `ana/later: begin` | Opens another of hers. The label is spelled like an editor's name |
+| `ana: write HEADWORD = TEXT` | Makes or changes her draft. She has at most one of a headword, in all her transactions |
 | `ana: share HEADWORD @bruno @carla` | Invites colleagues to read that draft |
 | `ana: withdraw HEADWORD` | Drops the draft and its invitations |
-| `ana: read HEADWORD @bruno` | Shows Bruno's draft, on which she then depends |
+| `ana: move HEADWORD @ana/later` | Moves the draft to another transaction of hers, and opens that if need be. It also gets this one's readings |
+| `ana: read HEADWORD @bruno` | Shows Bruno's draft, on whose transaction this one then depends. `@ana` reads her own from another transaction |
 | `ana: read HEADWORD` | Shows the finished entry, and records that she read it |
 | `ana: review` | Shows all that she has to review, after which she may commit |
 | `ana: commit` | Commits now, or as soon as those she depends on do. The script goes on meanwhile |
 | `ana: resume` | Stops waiting to commit, so that she can edit again |
-| `ana: abort` | Withdraws all her drafts, and ends her transaction |
-| `ana: status` | Lists her drafts, her readings and whom she's waiting for |
+| `ana: abort` | Withdraws all this transaction's drafts, and ends it |
+| `ana: status` | Lists its drafts, its readings and whom it's waiting for, and then her other open transactions |
 | `show HEADWORD`, `entries` | Print finished entries, outside any transaction |
 | `groups` | Lists the groups that must commit together, and who goes before them |
-| `history` | Lists each commit, with the revisions that its editors wrote, and the last that they saw of each thing they relied on |
+| `history` | Lists each commit, with the revisions that its transactions wrote, and the last that they saw of each thing they relied on |
 
 The exit code is 0 if all went well, and 1 if a request was refused, which doesn't stop the script.
 It stops with 2 at a line that it can't understand or read, with 3 if the store is damaged or can't
 be read or written, and with 4 if replies couldn't be printed.
 
 ## Spellings
-In a headword or an editor's name, these are all taken as `'`, and printed so: ’ (U+2019),
+In a headword, an editor's name or a label, these are all taken as `'`, and printed so: ’ (U+2019),
 ʼ (U+02BC), ‘ (U+2018), ´ (U+00B4), the backtick (U+0060) and ꞌ (U+A78C).
 
 In a headword, these invisible characters are ignored: U+00AD, U+200B, U+200C, U+200D, U+2060 and
@@ -91,13 +98,17 @@ grows. A reply is printed only once what it reports is on the disk, and a group'
 record. Each run holds the whole dictionary in memory: opening 500,000 entries takes about half a
 second. End every run before you put a backup of the journal in its place.
 
+An earlier build may refuse a store that a later one has used. It says that the journal is damaged,
+and leaves it as it is. So upgrade everyone who shares a store together.
+
 Damage that looks like a crash is taken for one. If the journal is cut short, spoiled in its last
 record, or wiped from a record's header to the end of the file, the work in that part is dropped for
 good, even if it was reported. There's no message if the cut falls between records.
 
-Each `review` goes through its editor's whole transaction, and each `commit` through all that
-waiting editors have read. That takes a few milliseconds when there are tens of thousands of those,
-so a long script should review once at its end, and not after each write.
+Each `review` goes through its whole transaction, each `move` through both of its own, and each
+`commit` through all that are open and all that the waiting ones have read. That takes a few
+milliseconds when there are tens of thousands of those, so a long script should review once at its
+end, and not after each write.
 
 ## What's proved
 The proofs are about the dictionary in memory. They stop short of parsing, spellings, the disk and
@@ -105,7 +116,9 @@ the wording of replies, so it's only tested that a reply has the right text and 
 only tested that each request is carried out at all, and, apart from the cases below, that nobody is
 sent back without being told the reason.
 src/rules.stet and the top of src/groups.stet define the terms that the claims use. A *receipt* is
-the record that something was printed for an editor.
+the record that something was printed for an editor. Under Commits, Drafts and readings, and
+Waiting, what's said of an editor holds for each of their transactions separately. Which editor a
+name belongs to is only tested.
 
 Commits:
 - An editor commits only if they've asked to, and if each draft on record as read by them is still
@@ -120,12 +133,15 @@ Commits:
 
 Drafts and readings:
 - A draft's text changes only when its author writes it, and then it gets a revision above all those
-  given so far. It stays until its author withdraws it, aborts or commits.
+  given so far. It stays in its transaction until its author withdraws it, moves it, aborts or
+  commits.
+- An editor has at most one draft of a headword, in all their transactions.
 - Each read that's allowed is put on record. While its transaction is open, a reading is only
   dropped or brought up to date by its own editor's receipt, or by the commit of the very revision
-  that they saw. A receipt only drops a draft that's gone.
+  that they saw, or by a move into that transaction. A receipt only drops a draft that's gone.
 - What `read` or `review` shows gets a receipt for that editor, at its present revision, and no
   request saves one by itself. That receipts are saved only after the printing is only tested.
+- `review` puts no reading on record but those of the entries that it shows.
 - When a draft is changed or withdrawn, each of its readers gets a notice, which only a receipt of
   their own removes. Delivering it is only tested.
 
@@ -143,22 +159,37 @@ Waiting:
   to, each with a notice of why. That rivals come first, the order of those notices, and that an
   author is given no other names are only tested.
 
+Moves:
+- A move succeeds just when the draft is in the transaction that asks, the destination is another of
+  the same editor's, and neither is waiting or has anything to review. Which reason a refusal gives
+  is only tested.
+- The draft is then in the new transaction and not the old one, with the same text, revision and
+  invitations. Nobody gets a notice or is sent back.
+- The new transaction has its own readings and the old one's, except of drafts that are now its own.
+  Nobody else's readings change, and the old one stays open.
+- The draft's other readers then depend on the new transaction, and it depends on all the others
+  that the old one did. The move makes neither depend on the other.
+
 Invitations:
-- A request acts only for its own editor, and only a draft's author can invite someone to it.
-- Neither `read` nor `review` shows a draft to an editor who isn't invited to it. That no other
-  reply gives its text away is only tested.
+- A request acts only for its own transaction, apart from a move's destination, and only a draft's
+  author can invite someone to it.
+- Neither `read` nor `review` shows a draft to anyone but its author and the editors who are invited
+  to it. That no other reply gives its text away is only tested.
 
 ## What's only tested
-- Against a plain model, on random sessions of four and eight editors: every reply, notice and
-  status, and `entries`, `groups` and `history`. That includes the notices about finished entries,
-  that a review lets its editor commit, and the groups that are listed, which a library finds.
+- Against a plain model, on random sessions of four and eight editors, and of three who move drafts
+  among three transactions each: every reply, notice and status, and `entries`, `groups` and
+  `history`. That includes the notices about finished entries, that a review lets its editor commit,
+  that a request brings the notices of all its editor's transactions, and the groups that are
+  listed, which a library finds.
 - From what was printed, with receipts that come late or never: that nobody commits on a draft, or
   replaces an entry, whose text they weren't shown, or commits together with an unseen replacement
   for an entry that they were shown. Also that what `review` shows is on record before it's printed.
 - By running each session twice, with different private texts: that nothing an editor is told
   depends on the text of a draft that they weren't invited to.
 - With simulated kills, power cuts, failing disks and simultaneous runs, and with real kills: that
-  all that was reported survives, and that no circle is left half committed.
+  all that was reported survives, that no circle is left half committed, and that a draft is moved
+  with its readings and readers or not at all.
 - On the stores in old_stores/, which earlier builds wrote: that their records replay to the same
   state, and that their work carries on as it did. old_stores/record.sh adds a later build's.
 - On random sessions, retyped from any mix of keyboards: that the replies are the same, and that
@@ -172,5 +203,6 @@ Invitations:
 
 ## What's checked at run time
 The journal's checksums are checked as it's read. A snapshot is also refused if it has a draft whose
-revision hasn't been given yet, an uninvited reader, or a waiting editor with something to review.
+revision hasn't been given yet or that isn't where it's listed, an uninvited reader, a transaction
+that has read a draft which it holds, or a waiting one with something to review.
 A run that finds its journal replaced checks the new one against the revisions and commits it knew.
