@@ -159,7 +159,6 @@ proof fn commit_keeps_waiters_current(
       }
     } by {
       spec seen = now.readings[:draft(id)]
-      prove was.readings.get(:draft(id)) == seen
       prove live_draft(before, homes, id)?.revision == seen
       if not others.has(homes.holder(id)) {
         spec draft = closed[homes.holder(id)].drafts[id.word]
