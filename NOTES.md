@@ -40,8 +40,8 @@ Those on reviewing, waiting and circles hold for each transaction, even between 
   The new transaction gets all the old one's readings, and has none of drafts that are now its own.
   The old one keeps its readings and stays open. The move makes neither depend on the other.
 - A refused move changes nothing, and opens nothing. It gives the first of these: what `withdraw`
-  would be refused for, that the destination isn't another of the editor's transactions, that there's
-  something to review, that the destination is waiting, and that it has something to review.
+  would be refused for, that the destination isn't another of the editor's transactions, that
+  there's something to review, that the destination is waiting, and that it has something to review.
 - Headwords have no locks. The first to commit wins, and the other has to review that entry before
   replacing it. If both are in one circle, they're sent back until one withdraws.
 - If a finished entry that an editor has read is replaced before they commit, they're sent back to
@@ -72,9 +72,10 @@ Those on reviewing, waiting and circles hold for each transaction, even between 
 - A draft that's changed and then changed back still has to be reviewed. Writing the text that it
   already has isn't a change.
 - A draft that's withdrawn and written again is a new one, with no invitations and no readers.
-- A reader can't drop a dependency, except by aborting. Nothing times out.
-- While waiting to commit, an editor can share, reread, resume or abort, but can't write, withdraw
-  or read anything new.
+- A reader can't drop a dependency, except by aborting, or by moving in the draft if it's their own.
+  Nothing times out.
+- While waiting to commit, an editor can share, reread, resume or abort, but can't write, withdraw,
+  move or read anything new.
 - If one commit frees two groups, either may go first. The other is sent back if that replaces an
   entry that it has read or drafted.
 - Revisions are numbered across the whole store, in the order that they were written. So a finished
@@ -88,7 +89,8 @@ Those on reviewing, waiting and circles hold for each transaction, even between 
 - A headword may have spaces, but no `=` or `@`. Its case matters, and ñ is the same whether it's
   typed as one character or two. So are U+1FEF and the backtick, and U+1FFD and `´`.
 - An old reading doesn't keep its spelling in use. If under an earlier build Ana read that `t´anta`
-  has no entry, and nobody has drafted it, writing `t´anta` drafts `t'anta` and doesn't send her back.
+  has no entry, and nobody has drafted it, writing `t´anta` drafts `t'anta` and doesn't send her
+  back.
 - Any open transaction keeps an earlier build's spelling of its editor's name in use. A label is
   always merged.
 - Notices that are left under an earlier build's spelling of a name don't keep it in use. They're

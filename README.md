@@ -141,7 +141,7 @@ Drafts and readings:
   that they saw, or by a move into that transaction. A receipt only drops a draft that's gone.
 - What `read` or `review` shows gets a receipt for that editor, at its present revision, and no
   request saves one by itself. That receipts are saved only after the printing is only tested.
-- `review` puts no reading on record but those of the entries that it shows.
+- Apart from those receipts, `review` records only readings of the entries that it shows.
 - When a draft is changed or withdrawn, each of its readers gets a notice, which only a receipt of
   their own removes. Delivering it is only tested.
 

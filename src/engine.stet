@@ -256,7 +256,7 @@ pub fn Engine.siblings(self, name: TransactionName) -> List<TransactionName> {
 // The editor's draft of this headword, in whichever of their transactions.
 pub fn Engine.draft_by(self, author: Editor, word: Headword) -> read Draft? {
   holder = @homes.of(author, word)
-  if holder.editor() != author { return none }
+  if holder.editor() != author { return none }  // A name with a label is no editor's.
   (try @open.get(holder)).drafts.get(word)
 }
 
@@ -692,7 +692,6 @@ fn send_back_readers(edit open: Transactions, edit inboxes: Inboxes, id: DraftId
 // before the editor sees anything, and makes them rely on the source.
 fn Engine.consult(edit self, name: TransactionName, source: Source) {
   claim if succeeds and source is :draft(id) { may_read(old self, name, id.author, id.word) }
-
   claim if succeeds { @open[name].readings.has(source) }
   claim keeps_rules(old self, self, :act(name, :consult(source)))
 
