@@ -1,10 +1,13 @@
 # Notes
 
 ## Open questions about the spec
-- **Should a draft go on waiting for its author's own drafts once they've been together?** Say that
-  `ana/b` reads `yaku @ana`, and `yaku` is moved into `ana/b` and later out again. The first move
-  drops the reading and the second adds none, as the ticket asks. So `ana/b` can commit first, and
-  isn't sent back if `yaku` changes. Ana has to read it again to get that back.
+- **What should `unshare` do to a colleague who has already read the draft?** The ticket makes them
+  like anyone who was never invited, but then they could commit before the draft, or on a text that
+  has since changed, against rules 1 and 2. So the invitation goes, and their reading stays. If the
+  draft then changes, they can't review it (rule 12), so they can't commit or move a draft until
+  it's shared again, withdrawn or committed. In a circle it can't be committed without them, so the
+  author has to share or withdraw it, unless one of them aborts. Should `unshare` be refused for
+  such a reader instead, or should it count as a withdrawal for them alone?
 
 ## Rules that must always hold
 Those on reviewing, waiting and circles hold for each transaction, even between two of one editor's.
@@ -25,6 +28,9 @@ Those on reviewing, waiting and circles hold for each transaction, even between 
 10. A draft that I move still waits for each colleague's draft that its transaction had read, I
     still review changes to those, and colleagues who read it never commit before it.
 11. After a kill, a moved draft is in just one transaction, with its readings and readers.
+12. Once I'm told that an invitation is taken back, that colleague is shown no more of the draft's
+    text unless I share it again, even after a kill.
+13. Only I can take back an invitation to my draft, and only the ones that I name go.
 
 ## Other rules
 - A reader depends on the whole transaction that the draft is in now. They wait for all of it, and
@@ -32,13 +38,26 @@ Those on reviewing, waiting and circles hold for each transaction, even between 
 - Sharing and authorship belong to the editor, and drafts, readings and waiting to a transaction.
   Entries, `@bruno`, `ask bruno to share it` and `ana must read your inti` name editors, each once.
   Waiting, committing, rivals, `groups` and `history` name transactions, in the order of their text.
-- An editor counts as invited to their own draft in another of their transactions. Sharing with
-  themselves, or reading `@` themselves in any other case, is refused as `that's your own draft`.
-- Writing, sharing, withdrawing or moving a draft from the wrong transaction is refused with where
-  it is. That takes the place of `you have no draft`, so the refusals before that one come first.
+- An editor counts as invited to their own draft in another of their transactions. Sharing or
+  unsharing with themselves, or reading `@` themselves in any other case, is refused as
+  `that's your own draft`.
+- Writing, sharing, unsharing, withdrawing or moving a draft from the wrong transaction is refused
+  with where it is. That takes the place of `you have no draft`, so the refusals before that one
+  come first.
+- Taking back an invitation covers all the colleague's transactions, and tells and sends back
+  nobody. The invitation's notice is dropped if it hasn't been printed. The draft keeps its text,
+  revision and other invitations. Sharing it again is a new invitation, with a new notice.
+- A refused `unshare` takes back nothing. It gives what `share` would be refused for, and then all
+  those on the line who aren't invited.
+- A reader whose invitation is taken back still depends on the draft, and is still told and sent
+  back if it changes or is withdrawn. In place of its text, `review` then tells them to ask for it.
+  That isn't a refusal, and doesn't count as reviewing it. The author isn't told.
+- `unshare` doesn't recall a reply that another run has already made, and is still printing.
 - A move keeps the draft's text, revision, invitations and readers, and tells and sends back nobody.
   The new transaction gets all the old one's readings, and has none of drafts that are now its own.
   The old one keeps its readings and stays open. The move makes neither depend on the other.
+- If a draft is moved into a transaction that had read it, and later out again, that transaction
+  doesn't wait for it, and isn't sent back by a change to it, until it reads it again.
 - A refused move changes nothing, and opens nothing. It gives the first of these: what `withdraw`
   would be refused for, that the destination isn't another of the editor's transactions, that
   there's something to review, that the destination is waiting, and that it has something to review.
@@ -74,8 +93,8 @@ Those on reviewing, waiting and circles hold for each transaction, even between 
 - A draft that's withdrawn and written again is a new one, with no invitations and no readers.
 - A reader can't drop a dependency, except by aborting, or by moving in the draft if it's their own.
   Nothing times out.
-- While waiting to commit, an editor can share, reread, resume or abort, but can't write, withdraw,
-  move or read anything new.
+- While waiting to commit, an editor can share, unshare, reread, resume or abort, but can't write,
+  withdraw, move or read anything new.
 - If one commit frees two groups, either may go first. The other is sent back if that replaces an
   entry that it has read or drafted.
 - Revisions are numbered across the whole store, in the order that they were written. So a finished
