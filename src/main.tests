@@ -1461,6 +1461,29 @@ test "an editor's transactions can form a circle, and a move drops a reading of 
     """))
 }
 
+test "a draft that's moved into its reader and out again isn't waited for" with scenarios {
+  with_tool(() => check_dialogue("""
+    > ana: begin
+    ana: began
+    > ana: write yaku = water
+    ana: drafted yaku r1
+    > ana: write unu = water (Cusco)
+    ana: drafted unu r2
+    > ana/b: begin
+    ana/b: began
+    > ana/b: read yaku @ana
+    ana/b: yaku @ana r1 = water
+    > ana: move yaku @ana/b
+    ana: moved yaku to ana/b
+    > ana/b: move yaku @ana
+    ana/b: moved yaku to ana
+    > ana: write yaku = water; liquid
+    ana: drafted yaku r3
+    > ana/b: commit
+    ana/b: committed
+    """))
+}
+
 test "a refused move gives the first reason, and changes nothing" with scenarios {
   with_tool(() => check_dialogue("""
     > ana: move yaku @ana/b
