@@ -32,9 +32,8 @@ pub type Engine {
   // Each draft is where it's looked for. So an editor has at most one draft of a headword.
   claim are_drafts_at_home(@open, @homes)
 
-  // Whoever has read a draft may see it, and doesn't hold it. No later draft can be taken for one
-  // that's gone.
-  claim are_readers_invited(@open, @homes, @last_revision)
+  // Whoever has read a draft doesn't hold it. No later draft can be taken for one that's gone.
+  claim are_readings_sound(@open, @homes, @last_revision)
 
   // Whoever has something to review has been sent back, so isn't waiting to commit.
   claim are_waiters_current(@open, @homes, @entries)
@@ -47,6 +46,7 @@ pub type Action =
   | begin_labeled
   | write(Headword, Text)
   | share(Headword, Editor)
+  | unshare(Headword, Set<Editor>)
   | withdraw(Headword)
   | move(Headword, TransactionName)
   | consult(Source)            // The editor is about to be shown this.
@@ -73,6 +73,7 @@ pub type Refusal =
   | held_elsewhere(Headword, TransactionName)
   | own_draft
   | not_shared(Editor, Headword)
+  | not_invited(Headword, List<Editor>)
   | unreviewed(List<Source>)
   | bad_destination(TransactionName)
   | destination_waiting(TransactionName)
@@ -225,6 +226,7 @@ pub fn Engine.apply(edit self, change: Change) {
       :begin | :begin_labeled => @begin(name)
       :write(word, text) => @write(name, word, text)
       :share(word, colleague) => @share(name, word, colleague)
+      :unshare(word, colleagues) => @unshare(name, word, colleagues)
       :withdraw(word) => @withdraw(name, word)
       :move(word, to) => @move(name, word, to)
       :consult(source) => @consult(name, source)
@@ -602,6 +604,23 @@ fn Engine.share(edit self, name: TransactionName, word: Headword, colleague: Edi
   }
 }
 
+// This too is allowed while waiting. Those who have read the draft keep their readings, or they
+// could commit before it, or miss a change to it.
+fn Engine.unshare(edit self, name: TransactionName, word: Headword, colleagues: Set<Editor>) {
+  if colleagues.has(name.editor()) { fail Refusal.own_draft }
+  if not @open.has(name) { fail Refusal.not_open }
+  @check_not_elsewhere(name, word)
+  edit draft = @open[name].drafts.get(word) else fail Refusal.no_draft(word)
+  uninvited = colleagues.keys().filter(colleague => not draft.invited.has(colleague))
+  if not uninvited.is_empty() { fail Refusal.not_invited(word, uninvited) }
+
+  invitation = Notice.invited(draft.id(name.editor(), word))
+  for colleague in colleagues {
+    draft.invited.swap_remove(colleague)
+    @inboxes.retract(colleague.plain(), invitation)
+  }
+}
+
 fn Engine.check_removable(self, name: TransactionName, word: Headword) {
   @check_editable(name)
   @check_not_elsewhere(name, word)
@@ -821,7 +840,7 @@ fn Engine.commit(edit self, group: Set<TransactionName>) {
   spec others = @open
   report_commit(edit @open, edit @inboxes, closed, proof_only(finished))
   proof readings_follow_more_entries(others, @open, finished, @entries)
-  proof commit_keeps_readers_invited(@homes, old @open, others, @open, @entries, @last_revision)
+  proof commit_keeps_readings_sound(@homes, old @open, others, @open, @entries, @last_revision)
   proof commit_keeps_waiters_current(
     @homes,
     old @open,

@@ -104,6 +104,37 @@ test "a draft that's written again after its withdrawal isn't shared or depended
   expect engine.unreviewed(engine.open[bruno]) == [anas_draft]
 }
 
+fn unsharing(colleagues: [Editor]) -> Change { :act(ana, :unshare(wasi, Set.of(colleagues))) }
+
+test "an invitation is taken back with its notice, and the others stay" {
+  var engine = with_draft()
+  for colleague in ["bruno", "carla"] { engine.apply(:act(ana, :share(wasi, Editor(colleague)))) }
+  engine.apply(unsharing(["bruno"]))
+  expect engine.shared_draft(bruno, ana.editor(), wasi) fails Refusal.not_shared(_, _)
+  expect engine.open[ana].drafts[wasi].invited.keys() == [Editor("carla")]
+  expect engine.inboxes.untold([bruno, "carla"], Map()) is [(name, :invited(_))] and name == "carla"
+}
+
+test "no invitation is taken back unless all of them can be" {
+  var engine = with_reader()
+  before = copy engine
+  expect engine.apply(unsharing(["bruno", "carla"])) fails Refusal.not_invited(wasi, ["carla"])
+  expect engine.apply(unsharing(["bruno", "carla", "ana"])) fails Refusal.own_draft
+  expect engine == before
+}
+
+test "a reader whose invitation is taken back still waits, and is sent back by a change" {
+  var engine = with_reader()
+  engine.apply(unsharing(["bruno"]))
+  expect engine.open[bruno].is_waiting
+  expect engine.apply(:commit(Set.of([bruno]))) fails Refusal.not_ready
+  expect bytes.try_decode<Engine>(bytes.encode(engine)) == engine
+
+  engine.apply(:act(ana, each(Action.write(wasi, "home"), Action.withdraw(wasi), Action.abort)))
+  expect engine.inboxes.untold([bruno], Map()) is [(_, :changed(_) | :withdrawn(_))]
+  expect engine.apply(:act(bruno, :ask_to_commit)) fails Refusal.unreviewed(_)
+}
+
 const later = TransactionName("ana/later")
 
 test "an editor's draft is in one transaction, and can't be touched from another" {

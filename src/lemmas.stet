@@ -97,7 +97,7 @@ spec fn is_part_of(others: Transactions, before: Transactions) -> Bool {
   every name, work in others { before.get(name) is some(was) and identical(work, was) }
 }
 
-proof fn commit_keeps_readers_invited(
+proof fn commit_keeps_readings_sound(
   homes: Homes,
   before: Transactions,
   others: Transactions,
@@ -105,9 +105,9 @@ proof fn commit_keeps_readers_invited(
   entries: Map<Headword, Entry>,
   last_revision: Revision,
 ) {
-  require are_readers_invited(before, homes, last_revision), is_part_of(others, before)
+  require are_readings_sound(before, homes, last_revision), is_part_of(others, before)
   require has_same_work(others, after), readings_follow(others, after, entries)
-  claim are_readers_invited(after, homes, last_revision)
+  claim are_readings_sound(after, homes, last_revision)
 }
 
 proof fn commit_keeps_waiters_current(

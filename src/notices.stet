@@ -1,4 +1,5 @@
-// What editors have yet to be told. A notice is kept until it's known to have been printed.
+// What editors have yet to be told. A notice is kept until it's known to have been printed, or is
+// retracted.
 import bytes { Bytes }
 import ./names { Editor, Headword, TransactionName }
 import ./roster { Roster }
@@ -45,6 +46,12 @@ pub fn Inboxes.post(edit self, name: TransactionName, notice: Notice) {
   @roster.add(name)
 }
 
+pub fn Inboxes.retract(edit self, name: TransactionName, notice: Notice) {
+  edit inbox = @by_name.get(name) else return
+  inbox.swap_remove(notice)
+  if inbox.is_empty() { @close(name) }
+}
+
 // The inboxes that may have notices for the editor.
 pub fn Inboxes.names_for(self, editor: Editor) -> List<TransactionName> {
   @roster.candidates(editor)
@@ -78,10 +85,12 @@ pub fn Inboxes.clear_through(edit self, name: TransactionName, number: Int) {
 
   edit inbox = @by_name.get(name) else return
   inbox.retain((_, posted) => posted > number)
-  if inbox.is_empty() {
-    @by_name.swap_remove(name)
-    @roster.remove(name)
-  }
+  if inbox.is_empty() { @close(name) }
+}
+
+fn Inboxes.close(edit self, name: TransactionName) {
+  @by_name.swap_remove(name)
+  @roster.remove(name)
 }
 
 test "a notice that's repeated while it's being printed is told again" {
@@ -96,4 +105,16 @@ test "a notice that's repeated while it's being printed is told again" {
   inboxes.post(ana, yaku)
   inboxes.clear_through(ana, printed)
   expect inboxes.untold([ana], Map()) == [(ana, yaku)]
+}
+
+test "a retracted notice isn't told, and the rest keep their order" {
+  ana = TransactionName("ana")
+  notices = ["wasi", "yaku", "inti"].map(word => Notice.replaced(Headword(word)))
+  var inboxes = Inboxes.new()
+  for notice in notices { inboxes.post(ana, notice) }
+  inboxes.retract(ana, notices[0])
+  expect inboxes.untold([ana], Map()) == [(ana, notices[1]), (ana, notices[2])]
+
+  for notice in notices { inboxes.retract(ana, notice) }
+  expect inboxes.by_name.is_empty()
 }

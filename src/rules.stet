@@ -46,13 +46,11 @@ pub spec fn may_see(
     or draft.invited.has(reader.editor())
 }
 
-spec fn are_readers_invited(open: Transactions, homes: Homes, last_revision: Revision) -> Bool {
+spec fn are_readings_sound(open: Transactions, homes: Homes, last_revision: Revision) -> Bool {
   every reader, work in open {
     every source, _ in work.readings {
       source is not :draft(id)
-        or (id.first_revision <= last_revision
-          and may_see(open, homes, reader, id)
-          and not is_in(open, homes, id, reader))
+        or (id.first_revision <= last_revision and not is_in(open, homes, id, reader))
     }
   }
 }

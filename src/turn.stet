@@ -105,7 +105,7 @@ spec fn is_asked_for(change: Change, name: TransactionName, request: Request) ->
     :ask_to_commit => request is :commit
     :resume => request is :resume
     :abort => request is :abort
-    :confirm(_, _) | :hear(_) => false
+    :unshare(_, _) | :confirm(_, _) | :hear(_) => false
   }
 }
 

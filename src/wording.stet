@@ -15,6 +15,7 @@ pub fn refusal(reason: Refusal) -> Text {
     :held_elsewhere(word, holder) => "your draft of {word} is in {holder}"
     :own_draft => "that's your own draft"
     :not_shared(author, word) => "{author} has no draft of {word} that's shared with you"
+    :not_invited(word, colleagues) => "{word} isn't shared with {editors(colleagues)}"
     :unreviewed(sources) => "you have to review {listed(sources.map(source_name))}"
     :bad_destination(name) => "{name} isn't another transaction of yours"
     :destination_waiting(name) => "{name} has to resume first"
