@@ -297,6 +297,11 @@ pub fn Engine.shared_draft(
   fail Refusal.not_shared(author, word)
 }
 
+// The draft is still there, and the reader isn't invited to it.
+pub fn Engine.is_withheld(self, reader: TransactionName, id: DraftId) -> Bool {
+  @draft(id) is some(draft) and not draft.is_open_to(reader.editor(), id.author)
+}
+
 pub fn Engine.revision_of(self, source: Source) -> Revision {
   match source {
     :entry(word) => @entries.get(word)?.revision else no_revision

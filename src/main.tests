@@ -936,7 +936,12 @@ test "an editor's name may have apostrophes, from any keyboard" with scenarios {
 
 test "a headword with nothing visible in it is a bad line, like an empty one" with scenarios {
   word = each("", "\u{ad}\u{200b}", "\u{feff} \u{2060}")
-  line = each("ana: write {word} = nothing", "ana: read {word} @bruno", "show {word}")
+  line = each(
+    "ana: write {word} = nothing",
+    "ana: read {word} @bruno",
+    "ana: unshare {word} @bruno",
+    "show {word}",
+  )
   rest = each("ana: commit\n", "ana: commit\nnonsense\n")
   with_tool(() => {
     expect run_command("store", input: "ana: begin\n\n{line}\n{rest}") == CommandResult {
@@ -1573,4 +1578,262 @@ test "a move at the same time as a change or another move acts as if one came fi
       second_input: each("carla: write killa = month\n", "bruno: move inti @bruno/b\n"),
     )
   })
+}
+
+test "an invitation is taken back quietly, and can be given again" with scenarios {
+  with_tool(() => {
+    check_dialogue("""
+      > bruno: begin
+      bruno: began
+      > bruno: write inti = sun
+      bruno: drafted inti r1
+      > bruno: write unu = water (Cusco)
+      bruno: drafted unu r2
+      > bruno: share inti @ana @carla
+      bruno: shared inti with ana and carla
+      > bruno: share unu @ana
+      bruno: shared unu with ana
+      > ana: begin
+      ana: notice: you're invited to read inti @bruno
+      ana: notice: you're invited to read unu @bruno
+      ana: began
+      > carla: begin
+      carla: notice: you're invited to read inti @bruno
+      carla: began
+      > carla: read inti @bruno
+      carla: inti @bruno r1 = sun
+      > carla: commit
+      carla: waiting for bruno
+      > bruno: unshare inti @ana
+      bruno: stopped sharing inti with ana
+      > ana: read inti @bruno
+      ana: refused: bruno has no draft of inti that's shared with you
+      > ana: read unu @bruno
+      ana: unu @bruno r2 = water (Cusco)
+      > carla: status
+      carla: waiting for bruno
+      carla: read inti @bruno r1
+      > bruno: status
+      bruno: editing
+      bruno: draft inti r1 @carla = sun
+      bruno: draft unu r2 @ana = water (Cusco)
+      """)
+
+    check_dialogue("""
+      > ana/b: begin
+      ana/b: began
+      > ana/b: read inti @bruno
+      ana/b: refused: bruno has no draft of inti that's shared with you
+      > bruno: share inti @ana
+      bruno: shared inti with ana
+      > ana/b: read inti @bruno
+      ana: notice: you're invited to read inti @bruno
+      ana/b: inti @bruno r1 = sun
+      > bruno: commit
+      bruno: committed
+      bruno: that let carla commit
+      > entries
+      inti r1 by bruno = sun
+      unu r2 by bruno = water (Cusco)
+      """)
+  })
+}
+
+test "the notice of an invitation that's taken back is never printed" with scenarios {
+  with_tool(() => check_dialogue("""
+    > bruno: begin
+    bruno: began
+    > bruno: write inti = sun
+    bruno: drafted inti r1
+    > bruno: write killa = moon
+    bruno: drafted killa r2
+    > bruno: share inti @ana @dora @ch'aska
+    bruno: shared inti with ana, ch'aska and dora
+    > bruno: share killa @ana @dora
+    bruno: shared killa with ana and dora
+    > bruno: unshare inti @Dora @ch’aska @ana @dora
+    bruno: stopped sharing inti with ana, ch'aska and dora
+    > bruno: share inti @dora
+    bruno: shared inti with dora
+    > ana: begin
+    ana: notice: you're invited to read killa @bruno
+    ana: began
+    > ch'aska: begin
+    ch'aska: began
+    > dora: begin
+    dora: notice: you're invited to read killa @bruno
+    dora: notice: you're invited to read inti @bruno
+    dora: began
+    """))
+}
+
+test "a refused unshare gives the first reason, and takes back nothing" with scenarios {
+  with_tool(() => check_dialogue("""
+    > bruno: unshare inti @bruno
+    bruno: refused: that's your own draft
+    > bruno: unshare inti @ana
+    bruno: refused: you have no open transaction, so begin one
+    > bruno: begin
+    bruno: began
+    > bruno: unshare inti @ana
+    bruno: refused: you have no draft of inti
+    > bruno: write inti = sun
+    bruno: drafted inti r1
+    > bruno: share inti @ana @eloy
+    bruno: shared inti with ana and eloy
+    > bruno: unshare inti @dora @ana @carla
+    bruno: refused: inti isn't shared with carla and dora
+    > bruno: unshare inti @ana @dora @bruno
+    bruno: refused: that's your own draft
+    > bruno/later: begin
+    bruno/later: began
+    > bruno/later: unshare inti @dora
+    bruno/later: refused: your draft of inti is in bruno
+    > ana: begin
+    ana: notice: you're invited to read inti @bruno
+    ana: began
+    > ana: unshare inti @eloy
+    ana: refused: you have no draft of inti
+    > bruno: unshare inti @eloy
+    bruno: stopped sharing inti with eloy
+    > bruno: unshare inti @eloy
+    bruno: refused: inti isn't shared with eloy
+    > bruno: status
+    bruno: editing
+    bruno: draft inti r1 @ana = sun
+    bruno: also open: bruno/later
+    """))
+}
+
+test "an author who is waiting can take back an invitation, and goes on waiting" with scenarios {
+  with_tool(() => check_dialogue("""
+    > ana: begin
+    ana: began
+    > ana: write yaku = water
+    ana: drafted yaku r1
+    > ana: share yaku @bruno
+    ana: shared yaku with bruno
+    > bruno: begin
+    bruno: notice: you're invited to read yaku @ana
+    bruno: began
+    > bruno: read yaku @ana
+    bruno: yaku @ana r1 = water
+    > bruno: write t'anta api = bread porridge; see yaku
+    bruno: drafted t'anta api r2
+    > bruno: share t'anta api @carla @dora
+    bruno: shared t'anta api with carla and dora
+    > bruno: move t'anta api @bruno/later
+    bruno: moved t'anta api to bruno/later
+    > bruno/later: commit
+    bruno/later: waiting for ana
+    > bruno/later: unshare t´anta api @dora
+    bruno/later: stopped sharing t'anta api with dora
+    > bruno/later: status
+    bruno/later: waiting for ana
+    bruno/later: draft t'anta api r2 @carla = bread porridge; see yaku
+    bruno/later: read yaku @ana r1
+    bruno/later: also open: bruno
+    > ana: commit
+    ana: committed
+    ana: that let bruno/later commit
+    > dora: begin
+    dora: began
+    > dora: read t'anta api
+    dora: t'anta api r2 by bruno = bread porridge; see yaku
+    """))
+}
+
+test "an unshare with no colleague, or with a label, is a bad line" with scenarios {
+  with_tool(() => {
+    sharing = "bruno: begin\nbruno: write inti = sun\nbruno: share inti @ana"
+    expect run_command("store", input: "{sharing}\nbruno: unshare inti\nbruno: commit\n")
+      == CommandResult {
+        exit_code: 2,
+        stdout: "bruno: began\nbruno: drafted inti r1\nbruno: shared inti with ana\n",
+        stderr: "pirwa: line 4: expected `unshare HEADWORD @EDITOR`\n",
+      }
+
+    second = run_command("store", input: "bruno: status\nbruno: unshare inti @ana/b\nbruno: commit")
+    expect second.exit_code == 2
+    expect second.stdout == "bruno: editing\nbruno: draft inti r1 @ana = sun\n"
+    expect second.stderr.starts_with("pirwa: line 2: expected an editor's name")
+  })
+}
+
+test "a reader whose invitation is taken back is shown no more, and still waits for the draft"
+    with scenarios {
+  with_three_drafts(
+    "ana: read yaku @bruno\nana: read inti @carla\nana: commit",
+    """
+      > bruno: unshare yaku @ana
+      bruno: stopped sharing yaku with ana
+      > ana: read yaku @bruno
+      ana: refused: bruno has no draft of yaku that's shared with you
+      > ana: commit
+      ana: waiting for bruno and carla
+      > bruno: write yaku = unu
+      bruno: drafted yaku r4
+      > carla: write inti = day
+      carla: drafted inti r5
+      > ana: review
+      ana: notice: yaku @bruno has changed, so review it
+      ana: notice: inti @carla has changed, so review it
+      ana: inti @carla r5 = day
+      ana: yaku @bruno is no longer shared with you, so ask bruno to share it
+      > ana: commit
+      ana: refused: you have to review yaku @bruno
+      > bruno: commit
+      bruno: committed
+      > ana: review
+      ana: notice: yaku has a new finished entry, so review it
+      ana: yaku r4 by bruno = unu
+      ana: the yaku @bruno that you read is gone
+      > ana: commit
+      ana: waiting for carla
+      """,
+  )
+}
+
+const unshared_circle = "ana: read yaku @bruno\nbruno: read wasi @ana\nbruno: unshare yaku @ana"
+
+test "a circle still commits together after an invitation in it is taken back" with scenarios {
+  with_three_drafts(unshared_circle, """
+    > ana: commit
+    ana: waiting for bruno
+    > bruno: commit
+    bruno: committed together with ana
+    """)
+}
+
+test "if that draft then changes, the circle waits until it's shared again" with scenarios {
+  with_three_drafts(
+    "{unshared_circle}\nbruno: write yaku = unu",
+    """
+      > bruno: commit
+      bruno: waiting for ana
+      > ana: review
+      ana: notice: yaku @bruno has changed, so review it
+      ana: yaku @bruno is no longer shared with you, so ask bruno to share it
+      > ana: commit
+      ana: refused: you have to review yaku @bruno
+      > bruno: share yaku @ana
+      bruno: shared yaku with ana
+      > ana: review
+      ana: notice: you're invited to read yaku @bruno
+      ana: yaku @bruno r4 = unu
+      > ana: commit
+      ana: committed together with bruno
+      """,
+  )
+}
+
+test "an earlier build's invitation is taken back by typing as before" with scenarios {
+  check_on_old_spellings("""
+    > ana: unshare ya\u{200b}ku @t'ika
+    ana: refused: ya\u{200b}ku isn't shared with t'ika
+    > ana: unshare ya\u{200b}ku @tꞌika
+    ana: stopped sharing ya\u{200b}ku with tꞌika
+    > tꞌika: begin
+    t'ika: began
+    """)
 }

@@ -6,6 +6,7 @@ pub type Request =
   | begin
   | write(Headword, Text)
   | share(Headword, List<Editor>)
+  | unshare(Headword, List<Editor>)
   | withdraw(Headword)
   | move(Headword, TransactionName)
   | read_entry(Headword)
@@ -24,12 +25,13 @@ pub table Mistake   | message: Str {
   not_utf8          | "the line isn't UTF-8"
   control_character | "the line has a control character"
   unknown_command   | "expected `EDITOR: REQUEST`, show, entries, groups or history"
-  unknown_request   | "expected begin, write, share, withdraw, move, read, review, commit, resume, abort or status"
+  unknown_request   | "expected begin, write, share, unshare, withdraw, move, read, review, commit, resume, abort or status"
   bad_editor        | "expected an editor's name, made of letters, digits, `'`, `-`, `_` and `.`"
   bad_label         | "expected `EDITOR` or `EDITOR/LABEL`, each spelled like an editor's name"
   bad_headword      | "expected a headword, with no `=` or `@` in it"
   no_text           | "expected `write HEADWORD = TEXT`"
   no_colleague      | "expected `share HEADWORD @EDITOR`"
+  no_invitation     | "expected `unshare HEADWORD @EDITOR`"
   no_destination    | "expected `move HEADWORD @TRANSACTION`"
   extra_words       | "expected nothing more on the line"
 }
@@ -69,6 +71,10 @@ fn parse_request(request: Str) -> Request {
     "share" => {
       (word, some(colleagues)) = rest.cut('@') else fail Mistake.no_colleague
       :share(headword(word), colleagues.split('@').map(name => editor(name)))
+    }
+    "unshare" => {
+      (word, some(colleagues)) = rest.cut('@') else fail Mistake.no_invitation
+      :unshare(headword(word), colleagues.split('@').map(name => editor(name)))
     }
     "withdraw" => :withdraw(headword(rest))
     "move" => {

@@ -20,6 +20,8 @@ test "each mistake is named" {
   expect parse(each("show", "ana: write = house").bytes) fails Mistake.bad_headword
   expect parse(each("ana: write wasi", "ana: write wasi = ").bytes) fails Mistake.no_text
   expect parse("ana: share wasi bruno") fails Mistake.no_colleague
+  expect parse(each("ana: unshare wasi", "ana: unshare").bytes) fails Mistake.no_invitation
+  expect parse("ana: unshare wasi @{each("", "a @", "a b", "a/b")}") fails Mistake.bad_editor
   expect parse(each("ana: share wasi @", "ana: read wasi @a @b").bytes) fails Mistake.bad_editor
   expect parse(each("ana: share wasi @a/b", "ana: read wasi @a/b").bytes) fails Mistake.bad_editor
   expect parse(each("ana/: begin", "ana/b/c: begin", "/b: begin").bytes) fails Mistake.bad_label

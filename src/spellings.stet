@@ -30,6 +30,9 @@ fn Spellings.request(edit self, state: Engine, typed: Request) -> Request? {
     :share(word, colleagues) => {
       :share(try @headword(state, word), colleagues.map(name => @editor(state, name)))
     }
+    :unshare(word, colleagues) => {
+      :unshare(try @headword(state, word), colleagues.map(name => @editor(state, name)))
+    }
     :withdraw(word) => :withdraw(try @headword(state, word))
     :move(word, to) => :move(try @headword(state, word), @transaction(state, to))
     :read_entry(word) => :read_entry(try @headword(state, word))

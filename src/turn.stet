@@ -67,7 +67,12 @@ pub fn Turn.run(edit self, edit workspace: Workspace, printed: [Change], edit li
 // A command whose result could depend on what an editor has seen waits for the receipts.
 fn Turn.has_room_for(self, command: Command) -> Bool {
   ignores_receipts = command is :request(_, request)
-    and request is :begin | :write(_, _) | :share(_, _) | :read_entry(_) | :read_draft(_, _)
+    and request is :begin
+      | :write(_, _)
+      | :share(_, _)
+      | :unshare(_, _)
+      | :read_entry(_)
+      | :read_draft(_, _)
   @output.size < enough_output and (ignores_receipts or not @has_shown_source)
 }
 
@@ -98,6 +103,8 @@ spec fn is_asked_for(change: Change, name: TransactionName, request: Request) ->
     :write(word, text) => request == :write(word, text)
     :share(word, colleague) =>
       request is :share(named, colleagues) and named == word and colleagues.has(colleague)
+    :unshare(word, colleagues) =>
+      request is :unshare(named, listed) and named == word and colleagues == Set.of(listed)
     :withdraw(word) => request == :withdraw(word)
     :move(word, to) => request == :move(word, to)
     :consult(:entry(word)) => request == :read_entry(word)
@@ -105,7 +112,7 @@ spec fn is_asked_for(change: Change, name: TransactionName, request: Request) ->
     :ask_to_commit => request is :commit
     :resume => request is :resume
     :abort => request is :abort
-    :unshare(_, _) | :confirm(_, _) | :hear(_) => false
+    :confirm(_, _) | :hear(_) => false
   }
 }
 
@@ -139,6 +146,11 @@ fn Turn.perform(edit self, edit workspace: Workspace, name: TransactionName, req
       if colleagues.has(name.editor()) { fail Refusal.own_draft }  // before anyone is invited
       for colleague in colleagues { workspace.apply(:act(name, :share(word, colleague))) }
       @tell(name, "shared {word} with {wording.editors(Set.of(colleagues).keys())}")
+    }
+    :unshare(word, listed) => {
+      colleagues = Set.of(listed)
+      workspace.apply(:act(name, :unshare(word, colleagues)))
+      @tell(name, "stopped sharing {word} with {wording.editors(colleagues.keys())}")
     }
     :withdraw(word) => {
       workspace.apply(:act(name, :withdraw(word)))
@@ -242,9 +254,15 @@ fn Turn.review(edit self, edit workspace: Workspace, name: TransactionName) {
   sources = workspace.state.unreviewed(work).sorted_by(wording.source_name)
   if sources.is_empty() { @tell(name, "nothing to review") }
   for at, source in sources {
-    invariant every done in sources[..at] { Turn.show(_, _, name, done) returned _ }
+    invariant every done in sources[..at] {
+      done is :draft(_) or Turn.show(_, _, name, done) returned _
+    }
 
-    @show(workspace.state, name, source)
+    if source is :draft(id) and workspace.state.is_withheld(name, id) {
+      @tell(name, wording.withheld(id))  // This gets no receipt, so it's still to be reviewed.
+    } else {
+      @show(workspace.state, name, source)
+    }
   }
 
   // The entry that a draft would replace has to be on record too, before this turn is printed.

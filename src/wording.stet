@@ -3,7 +3,7 @@ import ./engine { Engine, Refusal }
 import ./groups
 import ./names { Editor, Headword, TransactionName }
 import ./notices { Notice }
-import ./transaction { Source, Transaction, Version, no_revision }
+import ./transaction { DraftId, Source, Transaction, Version, no_revision }
 
 pub fn refusal(reason: Refusal) -> Text {
   match reason {
@@ -73,6 +73,10 @@ pub fn contents(state: Engine, source: Source) -> Text {
       "{source_name(source)} r{draft.revision} = {draft.text}"
     }
   }
+}
+
+pub fn withheld(id: DraftId) -> Text {
+  "{source_name(:draft(id))} is no longer shared with you, so ask {id.author} to share it"
 }
 
 pub fn entry(state: Engine, word: Headword) -> Text {
