@@ -18,6 +18,7 @@ pub type Move =
   | begin
   | write(Word)
   | share(Word, Person)
+  | unshare(Word, Person, Person)  // who may be the same
   | withdraw(Word)
   | move_to(Word, Name)
   | read_entry(Word)
@@ -38,6 +39,7 @@ pub fn Step.line(self, text: Str) -> Text {
     :begin => "begin"
     :write(word) => "write {word.name} = {text}"
     :share(word, colleague) => "share {word.name} @{colleague.name}"
+    :unshare(word, one, other) => "unshare {word.name} @{one.name} @{other.name}"
     :withdraw(word) => "withdraw {word.name}"
     :move_to(word, to) => "move {word.name} @{to.spelled()}"
     :read_entry(word) => "read {word.name}"
@@ -57,6 +59,7 @@ pub fn Step.among_four(self) -> Step {
   move: Move = match @move {
     :write(word) => :write(word.folded())
     :share(word, colleague) => :share(word.folded(), colleague.folded())
+    :unshare(word, one, other) => :unshare(word.folded(), one.folded(), other.folded())
     :withdraw(word) => :withdraw(word.folded())
     :move_to(word, to) => :move_to(word.folded(), Name { ..to, editor: to.editor.folded() })
     :read_entry(word) => :read_entry(word.folded())
@@ -97,6 +100,8 @@ pub data Model {
   rivalry_count: Int = 0,
   unread_count: Int = 0,
   move_count: Int = 0,
+  unshare_count: Int = 0,
+  withheld_count: Int = 0,
 }
 
 fn listed(items: [Text]) -> Text {
@@ -113,6 +118,8 @@ fn listed(items: [Text]) -> Text {
 }
 
 fn named(people: [Name]) -> Text { listed(people.map(who => who.spelled())) }
+
+fn each_once(people: [Person]) -> Text { listed(Set.of(people).map(who => "{who.name}")) }
 
 // The open transactions, in the order of their names.
 pub fn Model.names(self) -> List<Name> { @desks.keys().sorted_by(who => who.spelled()) }
@@ -282,6 +289,10 @@ fn Model.refusal(self, who: Name, move: Move) -> Text? {
   }
 
   if move is :share(_, other) and other == who.editor { return "that's your own draft" }
+  if move is :unshare(_, one, other) and [one, other].has(who.editor) {
+    return "that's your own draft"
+  }
+
   if move is :read_draft(word, author)
       and not (@find(word, author) is some(holder)
         and holder != who
@@ -299,15 +310,25 @@ fn Model.refusal(self, who: Name, move: Move) -> Text? {
   }
 
   if is_editing and desk.is_waiting { return "you're waiting to commit, so resume first" }
-  if move is :write(word) | :share(word, _) | :withdraw(word) | :move_to(word, _)
+  if move is :write(word)
+        | :share(word, _)
+        | :unshare(word, _, _)
+        | :withdraw(word)
+        | :move_to(word, _)
       and @find(word, who.editor) is some(holder)
       and holder != who {
     return "your draft of {word.name} is in {holder.spelled()}"
   }
 
   match move {
-    :share(word, _) | :withdraw(word) | :move_to(word, _) if not desk.drafts.has(word) => {
+    :share(word, _) | :unshare(word, _, _) | :withdraw(word) | :move_to(word, _)
+        if not desk.drafts.has(word) => {
       "you have no draft of {word.name}"
+    }
+    :unshare(word, one, other) => {
+      strangers = [one, other].filter(person => not desk.invitations.has((word, person)))
+      if strangers.is_empty() { return none }
+      "{word.name} isn't shared with {each_once(strangers)}"
     }
     :move_to(_, to) if to.editor != who.editor or to == who => {
       "{to.spelled()} isn't another transaction of yours"
@@ -336,12 +357,19 @@ fn Model.act(edit self, who: Name, move: Move, text: Str) {
     }
     :share(word, colleague) => {
       if @desks[who].invitations.add((word, colleague)) {
-        words = "you're invited to read {draft_name(word, who.editor)}"
-        first_revision = @desks[who].drafts[word].first_revision
-        @letters.add(Letter { to: Name { editor: colleague }, words, first_revision })
+        @letters.add(@invitation(who, word, colleague))
       }
 
       @replies.push("shared {word.name} with {colleague.name}")
+    }
+    :unshare(word, one, other) => {
+      @unshare_count += 1
+      for colleague in [one, other] {
+        @desks[who].invitations.swap_remove((word, colleague))
+        @letters.swap_remove(@invitation(who, word, colleague))
+      }
+
+      @replies.push("stopped sharing {word.name} with {each_once([one, other])}")
     }
     :withdraw(word) => {
       @withdraw(who, word)
@@ -356,7 +384,7 @@ fn Model.act(edit self, who: Name, move: Move, text: Str) {
     :review => {
       if @to_review(who).is_empty() { @replies.push("nothing to review") }
       for word in @outdated_entries(who) { @show_entry(who, word) }
-      for (word, author) in @outdated_drafts(who) { @show_draft(who, word, author) }
+      for (word, author) in @outdated_drafts(who) { @review_draft(who, word, author) }
       @replies += @desks[who].lost_drafts.map(lost => "the {lost.0} that you read is gone")
       @desks[who].lost_drafts = []
     }
@@ -371,6 +399,24 @@ fn Model.act(edit self, who: Name, move: Move, text: Str) {
       @replies.push("aborted")
     }
     :status => @replies += @status(who)
+  }
+}
+
+fn Model.invitation(self, holder: Name, word: Word, colleague: Person) -> Letter {
+  Letter {
+    to: Name { editor: colleague },
+    words: "you're invited to read {draft_name(word, holder.editor)}",
+    first_revision: @desks[holder].drafts[word].first_revision,
+  }
+}
+
+fn Model.review_draft(edit self, who: Name, word: Word, author: Person) {
+  if @is_invited(who, word, @holder((word, author))) {
+    @show_draft(who, word, author)
+  } else {
+    @withheld_count += 1
+    name = draft_name(word, author)
+    @replies.push("{name} is no longer shared with you, so ask {author.name} to share it")
   }
 }
 
@@ -697,4 +743,21 @@ pub fn moving_steps(seed: u32, rounds: Int) -> List<Step> {
   }
 
   moves.map(((name, move)) => Step { who: name.editor, move, label: name.label })
+}
+
+// The same session, in which authors now and then take back a recent invitation, whether or not
+// it's been used. They may name someone else too, and may then change the draft.
+pub fn with_unsharing(seed: u32, session: [Step]) -> List<Step> {
+  var rng = random.new(seed), steps = List<Step>(), shares = List<(Step, Word, Person)>()
+  for step in session {
+    steps.push(step)
+    if step.move is :share(word, colleague) { shares.push((step, word, colleague)) }
+    if rng.below(10) > 0 { continue }
+    (share, word, colleague) = rng.choice(shares.last_items(6)) else continue
+    other = if rng.below(3) == 0 { Person.all[rng.below(4)] } else { colleague }
+    steps.push(Step { ..share, move: :unshare(word, colleague, other) })
+    if rng.below(3) == 0 { steps.push(Step { ..share, move: :write(word) }) }
+  }
+
+  steps
 }

@@ -3,6 +3,7 @@ import random
 import ./engine { Commit }
 import ./model {
   Model, Move, Name, Person, Step, Word, busy_steps, moving_steps, replacing_steps, tangled_steps,
+  with_unsharing,
 }
 import ./names { Editor, Headword }
 
@@ -151,6 +152,30 @@ test "a long run of moves does too, with every way that a circle can end" {
   expect model.rivalry_count > 5 and model.unread_count > 5
 }
 
+type Session = busy | tangled | moving | replacing
+
+fn Session.steps(self, seed: u32, length: Int) -> List<Step> {
+  match self {
+    :busy => busy_steps(seed, 30 * length)
+    :tangled => tangled_steps(seed, length)
+    :moving => moving_steps(seed, 30 * length)
+    :replacing => replacing_steps(seed, length)
+  }
+}
+
+test "sessions in which invitations are taken back agree with the model" (
+  seed: u32,
+  kind: Session,
+) {
+  _ = check_steps(with_unsharing(seed, kind.steps(seed, 1)))
+}
+
+test "a long one does too, and both withholds drafts from reviews and commits circles" {
+  set_time_limit(120s)
+  model = check_steps(with_unsharing(1, each(Session.busy, Session.moving).steps(1, 150)))
+  expect model.unshare_count > 100 and model.withheld_count > 20 and model.circle_count > 3
+}
+
 // The texts that the editor may know: their own, finished ones, and those of drafts while they're
 // invited to them. Each step that writes is given its own position as its text.
 fn texts_open_to(who: Person, steps: [Step]) -> Set<Text> {
@@ -183,9 +208,11 @@ test "nothing that an editor is told depends on a text that they weren't invited
   seed: u32,
   person: Person,
   has_moves: Bool,
+  has_unsharing: Bool,
 ) {
   who = person.folded()
-  steps = if has_moves { moving_steps(seed, 15) } else { busy_steps(seed, 40) }
+  session = if has_moves { moving_steps(seed, 15) } else { busy_steps(seed, 40) }
+  steps = if has_unsharing { with_unsharing(seed, session) } else { session }
   known = texts_open_to(who, steps)
   var one = Workspace.new(), other = Workspace.new()
   for at, step in steps {
@@ -267,19 +294,14 @@ fn Audit.check(edit self, commit: Commit) {
   }
 }
 
-type Session = busy | tangled | moving
-
 // Other runs take their turns between a reply and its receipts, and a kill may lose both.
 test "with late and lost replies, nobody commits on a text that they haven't seen" (
   seed: u32,
   kind: Session,
+  has_unsharing: Bool,
 ) {
-  steps = match kind {
-    :busy => busy_steps(seed, 150)
-    :tangled => tangled_steps(seed, 5)
-    :moving => moving_steps(seed, 150)
-  }
-
+  session = kind.steps(seed, 5)
+  steps = if has_unsharing { with_unsharing(seed, session) } else { session }
   var workspace = Workspace.new(), audit = Audit {}, late = List<List<Change>>()
   var rng = random.new(seed)
   for at, step in steps {
@@ -307,6 +329,30 @@ test "with late and lost replies, nobody commits on a text that they haven't see
   }
 }
 
+test "once an invitation is taken back, the draft isn't printed for that colleague" (
+  seed: u32,
+  kind: Session,
+) {
+  var workspace = Workspace.new(), rng = random.new(seed)
+  var barred = Set<(Person, Text)>()  // with the draft's name
+  for step in with_unsharing(seed, kind.steps(seed, 5)) {
+    played = play_after(edit workspace, [], step.line("text"))
+    if rng.below(4) > 0 { _ = play_after(edit workspace, played.receipts, "") }
+    for (who, name) in barred {
+      if who == step.who { expect not played.output.contains(": {name} r") }
+    }
+
+    if played.has_refusal { continue }
+    match step.move {
+      :share(word, who) => _ = barred.swap_remove((who, "{word.name} @{step.who.name}"))
+      :unshare(word, one, other) => {
+        barred.extend([one, other].map(who => (who, "{word.name} @{step.who.name}")))
+      }
+      else => {}
+    }
+  }
+}
+
 const apostrophes = "'’ʼ‘´`ꞌ"
 const invisibles = "\u{ad}\u{200b}\u{200c}\u{200d}\u{2060}\u{feff}"
 
@@ -328,7 +374,8 @@ fn retyped(spelling: Str, extras: Str, edit rng: random.Rng) -> Text {
 test "a session is the same, whichever keyboard each name and headword comes from" (seed: u32) {
   var plain = Workspace.new(), mixed = Workspace.new(), rng = random.new(seed)
   listings = Word.all.map(word => "show {word.name}") + ["entries", "groups", "history"]
-  for line in busy_steps(seed, 30).map(step => step.line("t´\u{ad}xt")) + listings {
+  steps = with_unsharing(seed, busy_steps(seed, 30))
+  for line in steps.map(step => step.line("t´\u{ad}xt")) + listings {
     var spelled = copy line, typed = copy line
     for who in Person.all {
       spelled = spelled.replace(who.name, "t'{who.name}'")
