@@ -1,6 +1,6 @@
 // These tests run the real main on a simulated machine.
 import tasks
-import ./model { busy_steps, moving_steps }
+import ./model { busy_steps, moving_steps, with_unsharing }
 import server/scenarios {
   CommandResult, HostProcess, becomes_true, check_all_or_nothing, check_concurrent, power_loss,
   read_file_bytes, remove_file, run_command, start_command, write_file,
@@ -760,8 +760,9 @@ test "a run that comes during compacting loses nothing" with scenarios {
 test "a script gives the same replies whole as it does with a restart after each line"
     with scenarios {
   seed = each(u32(1), u32(2), u32(3))
-  lines = each(busy_steps(seed, 40), moving_steps(seed, 20)).map(step => step.line("text"))
-    + ["entries", "groups", "history"]
+  steps =
+    each(busy_steps(seed, 40), moving_steps(seed, 20), with_unsharing(seed, busy_steps(seed, 40)))
+  lines = steps.map(step => step.line("text")) + ["entries", "groups", "history"]
   with_tool(() => {
     expect run_command("whole", input: lines.join("\n")).stdout
       == lines.map(line => play(line)).join("")
@@ -1836,4 +1837,54 @@ test "an earlier build's invitation is taken back by typing as before" with scen
     > tꞌika: begin
     t'ika: began
     """)
+}
+
+// Ana has read Bruno's inti, which has changed since. Carla has yet to hear that she's invited.
+const ready_to_unshare = """
+  bruno: begin
+  bruno: write inti = sun
+  bruno: share inti @ana @carla @dora
+  ana: begin
+  ana: read inti @bruno
+  bruno: write inti = secret
+  """
+
+test "whatever fails, all the invitations on a line are taken back or none is" with scenarios {
+  with_tool(() => {
+    write_file("look", "bruno: status\n")
+    _ = play(ready_to_unshare)
+    check_all_or_nothing("store", input: "bruno: unshare inti @ana @carla\n", reads: ["store look"])
+  })
+}
+
+test "whatever fails, an invitation that's reported as taken back stays so" with scenarios {
+  with_tool(() => {
+    _ = play(ready_to_unshare)
+    reply = simulate(() => play("bruno: unshare inti @ana @carla\n"))
+    power_loss()
+    if reply.contains("stopped sharing") {
+      check_dialogue("""
+        > ana: review
+        ana: notice: inti @bruno has changed, so review it
+        ana: inti @bruno is no longer shared with you, so ask bruno to share it
+        > carla: read inti @bruno
+        carla: refused: bruno has no draft of inti that's shared with you
+        """)
+    }
+  })
+}
+
+test "an unshare at the same time as a review or another unshare acts as if one came first"
+    with scenarios {
+  with_tool(() => {
+    write_file("look", "bruno: status\n")
+    _ = play(ready_to_unshare)
+    check_concurrent(
+      "store",
+      "store",
+      reads: ["store look"],
+      first_input: "bruno: unshare inti @ana @carla\n",
+      second_input: each("ana: review\n", "carla: begin\n", "bruno: unshare inti @carla @dora\n"),
+    )
+  })
 }

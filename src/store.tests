@@ -147,3 +147,14 @@ test "an open run carries on after a draft is moved and the journal is compacted
   bruno.compact("store/journal")
   expect ana.play_after([], "ana: commit").output == "ana: waiting for bruno/later\n"
 }
+
+test "an open run shows no more of a draft once another has taken back the invitation" {
+  var ana = Store.open("store"), bruno = Store.open("store")
+  bruno.play("bruno: begin\nbruno: write inti = sun\nbruno: share inti @ana")
+  ana.play("ana: begin\nana: read inti @bruno")
+  bruno.play("bruno: unshare inti @ana")
+  if each(false, true) { bruno.compact("store/journal") }
+  expect ana.play_after([], "ana: read inti @bruno").output
+    == "ana: refused: bruno has no draft of inti that's shared with you\n"
+  expect ana.play_after([], "ana: commit").output == "ana: waiting for bruno\n"
+}

@@ -494,3 +494,25 @@ test "a read counts, though the draft is moved while it's being printed" {
   expect play_after(edit workspace, reading.receipts, "ana: commit").output
     == "ana: waiting for bruno/later\n"
 }
+
+test "a read that's under way as its invitation is taken back counts only if it was printed" {
+  var workspace = Workspace.new()
+  setup = "bruno: begin\nbruno: write inti = sun\nbruno: share inti @ana\nana: begin"
+  for line in setup.lines() { _ = play(edit workspace, line) }
+  reading = play_after(edit workspace, [], "ana: read inti @bruno")
+  _ = play(edit workspace, "bruno: unshare inti @ana")
+  expect play(edit workspace, "ana: review").output
+    == "ana: inti @bruno is no longer shared with you, so ask bruno to share it\n"
+  expect play_after(edit workspace, reading.receipts, "ana: commit").output
+    == "ana: waiting for bruno\n"
+}
+
+test "a late receipt for an invitation's notice doesn't clear that of a new one" {
+  var workspace = Workspace.new()
+  setup = "bruno: begin\nbruno: write inti = sun\nbruno: share inti @ana"
+  for line in setup.lines() { _ = play(edit workspace, line) }
+  first = play_after(edit workspace, [], "ana: status")
+  for verb in ["unshare", "share"] { _ = play(edit workspace, "bruno: {verb} inti @ana") }
+  expect play_after(edit workspace, first.receipts, "ana: begin").output
+    == "ana: notice: you're invited to read inti @bruno\nana: began\n"
+}

@@ -90,3 +90,28 @@ awk 'BEGIN {
   print "ana/t0: read simi99999 @ana\nana/t0: commit"
 }' | "$PROGRAM" labels > out
 expect "last reply" "$(tail -n 1 out)" "ana/t0: waiting for ana/t99999"
+
+# An author takes back 100,000 invitations whose notices are waiting, and as many that were used.
+# Those drafts then change.
+awk 'BEGIN {
+  n = 100000
+  print "ana: begin\nbruno: begin"
+  for (i = 0; i < n; i++) print "ana: write simi" i " = first\nana: share simi" i " @bruno @carla"
+  for (i = 0; i < n; i++) print "bruno: read simi" i " @ana\nana: unshare simi" i " @bruno @carla"
+  for (i = 0; i < n; i++) print "ana: write simi" i " = second"
+  print "bruno: review\ncarla: begin"
+}' | "$PROGRAM" unshared > out
+expect "drafts that were unshared" "$(grep -c '^ana: stopped sharing ' out)" 100000
+expect "drafts that were withheld" "$(grep -c '^bruno: .* is no longer shared ' out)" 100000
+expect "texts that got out" "$(grep -c second out)" 0
+expect "all that the other was told" "$(grep '^carla: ' out)" "carla: began"
+
+# One line takes back 100,000 invitations to one draft.
+awk 'BEGIN {
+  printf "ana: begin\nana: write wasi = house\nana: share wasi @bruno"
+  for (i = 0; i < 100000; i++) printf " @e%d", i
+  printf "\nana: unshare wasi"
+  for (i = 0; i < 100000; i++) printf " @e%d", i
+  print "\nana: status"
+}' | "$PROGRAM" crowd > out
+expect "last reply" "$(tail -n 1 out)" "ana: draft wasi r1 @bruno = house"
