@@ -194,7 +194,7 @@ pub fn Engine.apply(edit self, change: Change) {
   // A draft is only gone if its author withdrew it, aborted or committed.
   claim keeps_drafts(old self, self, change)
 
-  // Only a draft's author can invite someone to it.
+  // Only a draft's author can invite someone to it, or take an invitation back.
   claim keeps_invitations(old self, self, change)
 
   // A reading is only dropped or brought up to date by its own editor's review, or by the commit of
@@ -219,6 +219,16 @@ pub fn Engine.apply(edit self, change: Change) {
     has_moved(old self, self, from, word, to)
       and has_carried_readings(old self, self, from, to)
       and keeps_dependencies(old self, self, from, word, to)
+  }
+
+  // Taking back invitations is refused for just its reasons too. It shuts those colleagues out,
+  // and disturbs nobody.
+  claim if change is :act(name, :unshare(word, colleagues)) {
+    succeeds == may_unshare(old self, name, word, colleagues)
+  }
+
+  claim if succeeds and change is :act(name, :unshare(word, colleagues)) {
+    has_unshared(old self, self, name, word, colleagues)
   }
 
   match change {
@@ -299,6 +309,8 @@ pub fn Engine.shared_draft(
 
 // The draft is still there, and the reader isn't invited to it.
 pub fn Engine.is_withheld(self, reader: TransactionName, id: DraftId) -> Bool {
+  claim result == not may_see(@open, @homes, reader, id)
+
   @draft(id) is some(draft) and not draft.is_open_to(reader.editor(), id.author)
 }
 
@@ -612,6 +624,12 @@ fn Engine.share(edit self, name: TransactionName, word: Headword, colleague: Edi
 // This too is allowed while waiting. Those who have read the draft keep their readings, or they
 // could commit before it, or miss a change to it.
 fn Engine.unshare(edit self, name: TransactionName, word: Headword, colleagues: Set<Editor>) {
+  claim succeeds == may_unshare(old self, name, word, colleagues)
+  claim if fails { identical(self, old self) }
+  claim identical(@entries, old @entries) and @last_revision == old @last_revision
+  claim keeps_rules(old self, self, :act(name, :unshare(word, colleagues)))
+  claim if succeeds { has_unshared(old self, self, name, word, colleagues) }
+
   if colleagues.has(name.editor()) { fail Refusal.own_draft }
   if not @open.has(name) { fail Refusal.not_open }
   @check_not_elsewhere(name, word)
@@ -619,10 +637,40 @@ fn Engine.unshare(edit self, name: TransactionName, word: Headword, colleagues: 
   uninvited = colleagues.keys().filter(colleague => not draft.invited.has(colleague))
   if not uninvited.is_empty() { fail Refusal.not_invited(word, uninvited) }
 
-  invitation = Notice.invited(draft.id(name.editor(), word))
+  take_back(edit draft.invited, edit @inboxes, draft.id(name.editor(), word), colleagues)
+}
+
+fn take_back(
+  edit invited: Set<Editor>,
+  edit inboxes: Inboxes,
+  id: DraftId,
+  colleagues: Set<Editor>,
+) {
+  claim every editor: Editor {
+    invited.has(editor) == ((old invited).has(editor) and not colleagues.has(editor))
+  }
+
+  claim every name: TransactionName {
+    every notice: Notice {
+      inboxes.holds(name, notice)
+        == ((old inboxes).holds(name, notice)
+          and not (notice == :invited(id)
+            and any colleague in colleagues { name == colleague.plain() }))
+    }
+  }
+
   for colleague in colleagues {
-    draft.invited.swap_remove(colleague)
-    @inboxes.retract(colleague.plain(), invitation)
+    invariant every name: TransactionName {
+      every notice: Notice {
+        inboxes.holds(name, notice)
+          == ((old inboxes).holds(name, notice)
+            and not (notice == :invited(id)
+              and any done in colleagues { not _rest.has(done) and name == done.plain() }))
+      }
+    }
+
+    invited.swap_remove(colleague)
+    inboxes.retract(colleague.plain(), :invited(id))
   }
 }
 

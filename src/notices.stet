@@ -47,6 +47,13 @@ pub fn Inboxes.post(edit self, name: TransactionName, notice: Notice) {
 }
 
 pub fn Inboxes.retract(edit self, name: TransactionName, notice: Notice) {
+  claim every owner: TransactionName {
+    every other: Notice {
+      @holds(owner, other)
+        == ((old self).holds(owner, other) and not (owner == name and other == notice))
+    }
+  }
+
   edit inbox = @by_name.get(name) else return
   inbox.swap_remove(notice)
   if inbox.is_empty() { @close(name) }

@@ -205,13 +205,29 @@ spec fn keeps_drafts(before: Engine, after: Engine, change: Change) -> Bool {
   }
 }
 
-// Only a draft's author can invite someone to it.
+spec fn takes_back(
+  change: Change,
+  holder: TransactionName,
+  word: Headword,
+  reader: Editor,
+) -> Bool {
+  change is :act(actor, :unshare(named, colleagues))
+    and actor == holder
+    and named == word
+    and colleagues.has(reader)
+}
+
+// Only a draft's author can invite someone to it. While it's there, an invitation only goes if they
+// take back that very one.
 spec fn keeps_invitations(before: Engine, after: Engine, change: Change) -> Bool {
   every holder, work in after.open {
     every word, draft in work.drafts {
-      every reader in draft.invited {
-        earlier_draft(before, change, holder, word)?.invited.has(reader) == true
-          or change == :act(holder, :share(word, reader))
+      every reader: Editor {
+        if earlier_draft(before, change, holder, word)?.invited.has(reader) == true {
+          draft.invited.has(reader) or takes_back(change, holder, word, reader)
+        } else {
+          not draft.invited.has(reader) or change == :act(holder, :share(word, reader))
+        }
       }
     }
   }
@@ -231,13 +247,27 @@ spec fn tells_readers(before: Engine, after: Engine, change: Change) -> Bool {
   }
 }
 
-// A notice is kept until its own editor has heard it.
+// The notice in this inbox is of an invitation that the change takes back.
+spec fn is_retracted(
+  before: Engine,
+  change: Change,
+  name: TransactionName,
+  notice: Notice,
+) -> Bool {
+  change is :act(holder, :unshare(word, colleagues))
+    and draft_of(before, holder, word) is some(draft)
+    and notice == :invited(draft.id(holder.editor(), word))
+    and any colleague in colleagues { name == colleague.plain() }
+}
+
+// A notice is kept until its own editor has heard it, or its invitation is taken back.
 spec fn keeps_notices(before: Engine, after: Engine, change: Change) -> Bool {
   every name: TransactionName {
     every notice: Notice {
       after.inboxes.holds(name, notice)
         or not before.inboxes.holds(name, notice)
         or (change is :act(actor, :hear(_)) and actor == name)
+        or is_retracted(before, change, name, notice)
     }
   }
 }
@@ -332,6 +362,44 @@ spec fn follows_commit(
           read_source is :draft(id) and id.word == word and seen == entry.revision
         }))
   }
+}
+
+// ## Taking back invitations
+
+spec fn may_unshare(
+  state: Engine,
+  holder: TransactionName,
+  word: Headword,
+  colleagues: Set<Editor>,
+) -> Bool {
+  draft_of(state, holder, word) is some(draft) and every colleague in colleagues {
+    colleague != holder.editor() and draft.invited.has(colleague)
+  }
+}
+
+// None of the colleagues' transactions may see the draft. The notices of those invitations are
+// gone, and nobody is told anything or sent back.
+spec fn has_unshared(
+  before: Engine,
+  after: Engine,
+  holder: TransactionName,
+  word: Headword,
+  colleagues: Set<Editor>,
+) -> Bool {
+  draft = draft_of(before, holder, word) else return false
+  (every reader: TransactionName {
+    if colleagues.has(reader.editor()) {
+      not may_see(after.open, after.homes, reader, draft.id(holder.editor(), word))
+    }
+  })
+    and (every name: TransactionName {
+      every notice: Notice {
+        after.inboxes.holds(name, notice)
+          == (before.inboxes.holds(name, notice)
+            and not is_retracted(before, :act(holder, :unshare(word, colleagues)), name, notice))
+      }
+    })
+    and every name: TransactionName { is_waiting(after, name) == is_waiting(before, name) }
 }
 
 // ## Moves
