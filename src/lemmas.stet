@@ -317,13 +317,4 @@ proof fn move_keeps_dependencies(
             and depends_on(after, to, before.homes.holder(id))))
     }
   }
-
-  prove every source, _ in after.open[to].readings {
-    if source is :draft(id) and is_in(after.open, after.homes, id, from) {
-      is_in(before.open, before.homes, id, from)
-        and reading_of(before, from, source) is none
-        and reading_of(before, to, source) is not none
-        and depends_on(before, to, from)
-    }
-  }
 }
