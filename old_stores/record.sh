@@ -16,7 +16,7 @@ play() { "$program" "$@" || [ $? = 1 ]; }
 editor=$(head -c 1000 /dev/zero | tr '\0' x)
 printf '%s: begin\n%s: abort\n' "$editor" "$editor" > "$work/padding"
 
-for name in cases busy moves; do
+for name in cases busy moves unsharing; do
   play "$work/$name" "$here/$name.script" > /dev/null
   cp "$work/$name/journal" "$folder/$name.journal"
 

@@ -884,6 +884,32 @@ test "so is the work of the first build that had labels and moves" with scenario
   })
 }
 
+const unshared_journal: [u8] = embed "../old_stores/4/unsharing.journal"
+const unshared_snapshot: [u8] = embed "../old_stores/4/unsharing.snapshot"
+
+test "so is the work of the first build that took back invitations" with scenarios {
+  with_tool(() => {
+    write_file("store/journal", each(unshared_journal, unshared_snapshot))
+    check_dialogue("""
+      > ana/b: review
+      ana/b: notice: inti @bruno has changed, so review it
+      ana/b: inti @bruno is no longer shared with you, so ask bruno to share it
+      > dora: begin
+      dora: began
+      > eva: begin
+      eva: notice: you're invited to read inti @bruno
+      eva: began
+      > bruno: status
+      bruno: editing
+      bruno: draft inti r3 @carla @eva = sun, day
+      bruno: draft unu r2 = water
+      > bruno: commit
+      bruno: committed
+      bruno: that let carla commit
+      """)
+  })
+}
+
 test "each keyboard's apostrophe gives the same headword, and texts stay as typed" with scenarios {
   with_tool(() => check_dialogue("""
     > ana: begin

@@ -12,12 +12,14 @@ with Fs, Disk, FileInfo, FileControl = FakeDisk.new()
 const first_stores = embed "../old_stores/1/"
 const second_stores = embed "../old_stores/2/"
 const third_stores = embed "../old_stores/3/"
+const fourth_stores = embed "../old_stores/4/"
 
 fn state_in(build: Int, file_name: Str) -> Engine {
   files: [(Str, [u8])] = match build {
     1 => first_stores
     2 => second_stores
-    else => third_stores
+    3 => third_stores
+    else => fourth_stores
   }
 
   (_, journal) = files.first_where(file => file.0 == file_name) else panic("it was recorded")
@@ -38,6 +40,10 @@ test "an earlier build's records replay to the state that it had made of them" {
     (3, "cases", 3),
     (3, "busy", 4),
     (3, "moves", 2),
+    (4, "cases", 3),
+    (4, "busy", 4),
+    (4, "moves", 2),
+    (4, "unsharing", 0),
   )
   replayed = state_in(build, "{name}.journal")
   expect replayed == state_in(build, "{name}.snapshot")
