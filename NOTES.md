@@ -79,7 +79,7 @@ Those on reviewing, waiting and circles hold for each transaction, even between 
   colleagues apart, and not attackers.
 - A read or a review counts only once its text has been printed. After a kill, an editor may be
   asked to repeat one, or get a notice twice. They're also asked to if the draft is committed while
-  it's being printed.
+  it's being printed. If their invitation has been taken back since, they have to ask for it first.
 - An editor relies on an entry from when `read` or `review` is about to print it, printed or not.
 - A request whose reply never came, because of a kill or exit code 3 or 4, may have been saved.
 - Notices come with the editor's next request, in whichever run and from whichever transaction. They

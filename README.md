@@ -54,6 +54,10 @@ every request under that name. Each has its own drafts and readings, and reviews
 by itself. Invitations and authorship are the editor's, so `@bruno` needs no label. If one draft has
 to wait, `bruno: move inti @bruno/later` sets it aside with its readers, and the rest can commit.
 
+`bruno: unshare inti @ana` quietly takes back an invitation, and Ana is shown no more of the draft.
+If she has already read it, she still waits for it. If it then changes, she can't review it, and so
+can't commit, until Bruno shares it again, withdraws it or commits it.
+
 ## Scripts
 Each line is one command. Blank lines, and lines that begin with `#`, are skipped.
 
@@ -63,11 +67,12 @@ Each line is one command. Blank lines, and lines that begin with `#`, are skippe
 | `ana/later: begin` | Opens another of hers. The label is spelled like an editor's name |
 | `ana: write HEADWORD = TEXT` | Makes or changes her draft. She has at most one of a headword, in all her transactions |
 | `ana: share HEADWORD @bruno @carla` | Invites colleagues to read that draft |
+| `ana: unshare HEADWORD @bruno @carla` | Takes back those invitations to that draft |
 | `ana: withdraw HEADWORD` | Drops the draft and its invitations |
 | `ana: move HEADWORD @ana/later` | Moves the draft to another transaction of hers, and opens that if need be. It also gets this one's readings |
 | `ana: read HEADWORD @bruno` | Shows Bruno's draft, on whose transaction this one then depends. `@ana` reads her own from another transaction |
 | `ana: read HEADWORD` | Shows the finished entry, and records that she read it |
-| `ana: review` | Shows all that she has to review, after which she may commit |
+| `ana: review` | Shows all that she has to review, after which she may commit. It only names a draft that's no longer shared with her, which stays to be reviewed |
 | `ana: commit` | Commits now, or as soon as those she depends on do. The script goes on meanwhile |
 | `ana: resume` | Stops waiting to commit, so that she can edit again |
 | `ana: abort` | Withdraws all this transaction's drafts, and ends it |
@@ -143,7 +148,7 @@ Drafts and readings:
   request saves one by itself. That receipts are saved only after the printing is only tested.
 - Apart from those receipts, `review` records only readings of the entries that it shows.
 - When a draft is changed or withdrawn, each of its readers gets a notice, which only a receipt of
-  their own removes. Delivering it is only tested.
+  their own removes, even if they're no longer invited. Delivering it is only tested.
 
 Waiting:
 - An editor is waiting only because they asked to commit, and never while they have something to
@@ -173,23 +178,31 @@ Moves:
 Invitations:
 - A request acts only for its own transaction, apart from a move's destination, and only a draft's
   author can invite someone to it.
+- While a draft is there, an invitation to it only goes when its author names that colleague in an
+  `unshare` of it.
+- An `unshare` succeeds just when the draft is in the transaction that asks, and all who are named
+  are colleagues who are invited to it. Which reason a refusal gives is only tested.
+- None of their transactions may then see the draft, and the notices of those invitations are gone.
+  No other notice comes or goes, nobody is sent back, and no text, revision or reading changes.
 - Neither `read` nor `review` shows a draft to anyone but its author and the editors who are invited
   to it. That no other reply gives its text away is only tested.
 
 ## What's only tested
 - Against a plain model, on random sessions of four and eight editors, and of three who move drafts
-  among three transactions each: every reply, notice and status, and `entries`, `groups` and
-  `history`. That includes the notices about finished entries, that a review lets its editor commit,
-  that a request brings the notices of all its editor's transactions, and the groups that are
-  listed, which a library finds.
+  among three transactions each, with and without `unshare`: every reply, notice and status, and
+  `entries`, `groups` and `history`. That includes the notices about finished entries, that a review
+  lets its editor commit unless a draft is withheld from it, that a request brings the notices of
+  all its editor's transactions, and the groups that are listed, which a library finds.
 - From what was printed, with receipts that come late or never: that nobody commits on a draft, or
   replaces an entry, whose text they weren't shown, or commits together with an unseen replacement
-  for an entry that they were shown. Also that what `review` shows is on record before it's printed.
+  for an entry that they were shown. Also that what `review` shows is on record before it's printed,
+  and that a draft isn't printed for a colleague once their invitation is taken back.
 - By running each session twice, with different private texts: that nothing an editor is told
   depends on the text of a draft that they weren't invited to.
 - With simulated kills, power cuts, failing disks and simultaneous runs, and with real kills: that
   all that was reported survives, that no circle is left half committed, and that a draft is moved
-  with its readings and readers or not at all.
+  with its readings and readers or not at all. With the simulated ones only: that an `unshare` takes
+  back all its invitations or none, and lasts once it's reported.
 - On the stores in old_stores/, which earlier builds wrote: that their records replay to the same
   state, and that their work carries on as it did. old_stores/record.sh adds a later build's.
 - On random sessions, retyped from any mix of keyboards: that the replies are the same, and that
@@ -203,6 +216,6 @@ Invitations:
 
 ## What's checked at run time
 The journal's checksums are checked as it's read. A snapshot is also refused if it has a draft whose
-revision hasn't been given yet or that isn't where it's listed, an uninvited reader, a transaction
-that has read a draft which it holds, or a waiting one with something to review.
+revision hasn't been given yet or that isn't where it's listed, a transaction that has read a draft
+which it holds, or a waiting one with something to review.
 A run that finds its journal replaced checks the new one against the revisions and commits it knew.
