@@ -116,36 +116,39 @@ milliseconds when there are tens of thousands of those, so a long script should 
 end, and not after each write.
 
 ## What's proved
-The proofs are about the dictionary in memory. They stop short of parsing, spellings, the disk and
-the wording of replies, so it's only tested that a reply has the right text and names. It's also
-only tested that each request is carried out at all, and, apart from the cases below, that nobody is
-sent back without being told the reason.
-src/rules.stet and the top of src/groups.stet define the terms that the claims use. A *receipt* is
-the record that something was printed for an editor. Under Commits, Drafts and readings, and
-Waiting, what's said of an editor holds for each of their transactions separately. Which editor a
-name belongs to is only tested.
+The proofs are about the dictionary in memory. For all the rules below, these parts are only tested:
+- Parsing, spellings and the disk, including which editor a name belongs to.
+- That each request is carried out at all, and that its reply has the right text and names.
+- That nobody is sent back without being told the reason, apart from the cases below.
+
+Under Commits, Drafts and readings, and Waiting, what's said of an editor holds for each of their
+transactions separately. A *reading* is the record that a transaction relies on a draft or an entry,
+and of the revision that it saw. A *receipt* is the record that something was printed for an editor.
+src/rules.stet and the top of src/groups.stet define the terms that the claims use.
 
 Commits:
 - An editor commits only if they've asked to, and if each draft on record as read by them is still
-  there, is at the revision on record, and commits with them. The same revision test covers each
-  finished entry that they've read or would replace, as it stood just before that commit.
+  there, is at the revision on record, and commits with them. Each finished entry that they've read
+  or would replace is also at the revision on record, just before that commit.
 - Nobody commits together with a replacement for an entry that they've read, or read to be missing,
   unless its final revision is on record as read by them. Commits that an earlier build saved are
   replayed without this test.
 - A commit ends the transaction of everyone in its group, and makes each of their drafts the
   finished entry. No other entry changes, and nothing but a commit changes any.
-- A change that the engine refuses changes nothing.
+- A single change that's refused changes nothing. A `share` is one change for each colleague, so
+  it's only tested that a refused one invites none of them.
 
 Drafts and readings:
 - A draft's text changes only when its author writes it, and then it gets a revision above all those
   given so far. It stays in its transaction until its author withdraws it, moves it, aborts or
   commits.
 - An editor has at most one draft of a headword, in all their transactions.
-- Each read that's allowed is put on record. While its transaction is open, a reading is only
-  dropped or brought up to date by its own editor's receipt, or by the commit of the very revision
-  that they saw, or by a move into that transaction. A receipt only drops a draft that's gone.
+- While its transaction is open, a reading is only dropped or brought up to date by its own editor's
+  receipt, or by the commit of the very revision that they saw, or by a move into that transaction.
+  A receipt only drops a draft that's gone. That every `read` starts a reading is only tested.
 - What `read` or `review` shows gets a receipt for that editor, at its present revision, and no
-  request saves one by itself. That receipts are saved only after the printing is only tested.
+  request saves one by itself. It's only tested that receipts are saved only after the printing, and
+  that nothing else gets one, such as a draft that `review` names but can't show.
 - Apart from those receipts, `review` records only readings of the entries that it shows.
 - When a draft is changed or withdrawn, each of its readers gets a notice, which only a receipt of
   their own removes, even if they're no longer invited. Delivering it is only tested.
@@ -153,16 +156,16 @@ Drafts and readings:
 Waiting:
 - An editor is waiting only because they asked to commit, and never while they have something to
   review.
-- In a new store, and after every turn that follows, whoever is waiting depends, directly or
+- In a new store, and after every request that follows, whoever is waiting depends, directly or
   indirectly, on someone who hasn't asked to commit. The list of whom they wait for is exactly those
   people.
-- The groups that are settled are circles, in which each member depends on every other, directly or
+- Editors only commit together as a circle, in which each depends on every other, directly or
   indirectly. A circle that waits for nobody commits, unless it has two drafts of one headword, or
   would replace an entry that a member has read by a draft that they haven't.
-- Sending back rivals only sends back the authors of such drafts. Sending back for unread
-  replacements sends back just their readers, and the author of one that such a reader isn't invited
-  to, each with a notice of why. That rivals come first, the order of those notices, and that an
-  author is given no other names are only tested.
+- For two drafts of one headword, only their authors are sent back. For a replacement that hasn't
+  been read, just those who must read it are sent back, and its author too if one of them isn't
+  invited, each with a notice of why. It's only tested that two drafts are dealt with first, that
+  those notices are in order, and that the author is given no other names.
 
 Moves:
 - A move succeeds just when the draft is in the transaction that asks, the destination is another of
@@ -173,7 +176,8 @@ Moves:
 - The new transaction has its own readings and the old one's, except of drafts that are now its own.
   Nobody else's readings change, and the old one stays open.
 - The draft's other readers then depend on the new transaction, and it depends on all the others
-  that the old one did. The move makes neither depend on the other.
+  that the old one did. The move makes neither depend directly on the other. One may still wait for
+  the other through a colleague, as when the old one has read a draft by the moved draft's reader.
 
 Invitations:
 - A request acts only for its own transaction, apart from a move's destination, and only a draft's
@@ -184,8 +188,9 @@ Invitations:
   are colleagues who are invited to it. Which reason a refusal gives is only tested.
 - None of their transactions may then see the draft, and the notices of those invitations are gone.
   No other notice comes or goes, nobody is sent back, and no text, revision or reading changes.
-- Neither `read` nor `review` shows a draft to anyone but its author and the editors who are invited
-  to it. That no other reply gives its text away is only tested.
+- The line in which `read` or `review` shows a draft is only made for its author, or for an editor
+  who is invited to it at that moment. A slow run may finish printing it after an `unshare`. That no
+  other line gives the text away is only tested, even for `is no longer shared with you`.
 
 ## What's only tested
 - Against a plain model, on random sessions of four and eight editors, and of three who move drafts
