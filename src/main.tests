@@ -1914,3 +1914,36 @@ test "an unshare at the same time as a review or another unshare acts as if one 
     )
   })
 }
+
+test "a = in a headword is a bad line, and overwrites no other draft" with scenarios {
+  with_tool(() => {
+    clitic =
+      "ana: begin\nana: write wasi = house\nana: write wasi=mi = it is a house\nana: commit\n"
+    expect run_command("store", input: clitic) == CommandResult {
+      exit_code: 2,
+      stdout: "ana: began\nana: drafted wasi r1\n",
+      stderr: "pirwa: line 3: expected a headword, with no `=` or `@` in it\n",
+    }
+
+    others = """
+      ana: write yaku=water
+      ana: write unu = water; unu=mi = it is water
+      ana: write inti =sun
+      ana: status
+      ana: write wasi =mi = it is a house
+      ana: commit
+      """
+    result = run_command("store", input: others)
+    expect result.exit_code == 2 and result.stderr.starts_with("pirwa: line 5: expected a headword")
+    expect result.stdout.lines() == [
+      "ana: drafted yaku r2",
+      "ana: drafted unu r3",
+      "ana: drafted inti r4",
+      "ana: editing",
+      "ana: draft inti r4 = sun",
+      "ana: draft unu r3 = water; unu=mi = it is water",
+      "ana: draft wasi r1 = house",
+      "ana: draft yaku r2 = water",
+    ]
+  })
+}
