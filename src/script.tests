@@ -7,6 +7,45 @@ test "a text is all that follows the first =" {
     == :request(TransactionName("ana"), :write(Headword("mama qucha"), "sea # see @qucha = lake"))
 }
 
+table Piece      | text: Str {
+  word           | "wasi"
+  accented       | "ñ"
+  equals         | "="
+  at             | "@"
+  space          | " "
+  tab            | "\t"
+  no_break_space | "\u{a0}"
+  wide_space     | "\u{3000}"
+}
+
+fn spelled(pieces: [Piece]) -> Text { pieces.map(piece => piece.text).join("") }
+
+fn has_lone_equals(text: Str) -> Bool { unicode.words(text).has("=") }
+
+// What a write should be, if `withdraw` takes this for a headword and there's a text.
+fn write_of(word: Str, text: Str) -> Command? {
+  some(:request(name, :withdraw(named))) =
+    (parse("ana: withdraw {word}") catch _ { none }) else return none
+  kept = unicode.trim(text).replace("\t", " ")
+  if kept.is_empty() { none } else { :request(name, :write(named, kept)) }
+}
+
+test "a write drafts the whole headword before its lone =, or is a bad line" (
+  before: List<Piece>,
+  after: List<Piece>,
+) {
+  space = each(Piece.space, Piece.tab, Piece.no_break_space, Piece.wide_space).text
+  (word, text) = (spelled(before), spelled(after))
+  if has_lone_equals(word) { return }  // That one ends a shorter headword.
+  expect (parse("ana: write {word}{space}={space}{text}") catch _ { none }) == write_of(word, text)
+}
+
+test "a write with no lone = is split at its first" (before: List<Piece>, after: List<Piece>) {
+  (word, text) = (spelled(before.filter(piece => piece is not :equals)), spelled(after))
+  if has_lone_equals("{word}={text}") { return }
+  expect (parse("ana: write {word}={text}") catch _ { none }) == write_of(word, text)
+}
+
 test "an editor may be named like a command" {
   expect parse("show: begin") == :request(TransactionName("show"), :begin)
 }
