@@ -81,6 +81,10 @@ Each line is one command. Blank lines, and lines that begin with `#`, are skippe
 | `groups` | Lists the groups that must commit together, and who goes before them |
 | `history` | Lists each commit, with the revisions that its transactions wrote, and the last that they saw of each thing they relied on |
 
+A headword can't have a `=`. In a `write`, the first `=` that's a word by itself ends the headword,
+so `write wasi=mi = it is a house` is a bad line. If there's no such word, the first `=` ends it. So
+keep the spaces: `write wasi=mi=it is a house` still replaces the draft of wasi.
+
 The exit code is 0 if all went well, and 1 if a request was refused, which doesn't stop the script.
 It stops with 2 at a line that it can't understand or read, with 3 if the store is damaged or can't
 be read or written, and with 4 if replies couldn't be printed.
@@ -217,7 +221,8 @@ Invitations:
   damage is refused, apart from the kinds under Storage that look like a crash.
 - With the journal compacted, removed or restored under an open run: that the run never sees a
   commit undone, or a revision number with two texts.
-- By examples: parsing, and the order of a reply's lines.
+- On random lines: where a `write` is split.
+- By examples: the rest of parsing, and the order of a reply's lines.
 
 ## What's checked at run time
 The journal's checksums are checked as it's read. A snapshot is also refused if it has a draft whose

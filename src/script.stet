@@ -64,7 +64,7 @@ fn parse_request(request: Str) -> Request {
   match verb {
     "begin" => alone(Request.begin, rest)
     "write" => {
-      (word, some(text)) = rest.cut('=') else fail Mistake.no_text
+      (word, some(text)) = cut_at_equals(rest) else fail Mistake.no_text
       if unicode.trim(text).is_empty() { fail Mistake.no_text }
       :write(headword(word), unicode.trim(text))
     }
@@ -92,6 +92,19 @@ fn parse_request(request: Str) -> Request {
     "status" => alone(Request.status, rest)
     else => fail Mistake.unknown_request
   }
+}
+
+// Prefers a = that's a word by itself, so that `wasi=mi = text` isn't taken for a write of wasi.
+fn cut_at_equals(typed: Str) -> (Str, Str?) {
+  whole = unicode.trim(typed)
+  var rest = whole
+  while not rest.is_empty() {
+    (word, after) = first_word(rest)
+    if word == "=" { return (whole[..whole.size - after.size - word.size], after) }
+    rest = after
+  }
+
+  whole.cut('=')
 }
 
 fn first_word(text: Str) -> (Str, Str) {

@@ -2,9 +2,10 @@ test "blank lines and comments are skipped" {
   expect parse(each("", " \t", "# ana: begin", "  #").bytes) is none
 }
 
-test "a text is all that follows the first =" {
-  expect parse(" Ana:  write mama qucha= sea # see @qucha = lake ")
+test "a text is all that follows the first lone =" {
+  expect parse(" Ana:  write mama qucha = sea # see @qucha = lake ")
     == :request(TransactionName("ana"), :write(Headword("mama qucha"), "sea # see @qucha = lake"))
+  expect parse(" Ana:  write mama qucha= sea # see @qucha = lake ") fails Mistake.bad_headword
 }
 
 table Piece      | text: Str {
