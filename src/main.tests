@@ -1947,3 +1947,82 @@ test "a = in a headword is a bad line, and overwrites no other draft" with scena
     ]
   })
 }
+
+test "a refused move holds back that transaction's next commit, and no other's" with scenarios {
+  with_tool(() => check_dialogue("""
+    > bruno: begin
+    bruno: began
+    > bruno: write unu = water
+    bruno: drafted unu r1
+    > bruno: write inti = sun; to be checked
+    bruno: drafted inti r2
+    > bruno/b: begin
+    bruno/b: began
+    > bruno/b: write killa = moon
+    bruno/b: drafted killa r3
+    > bruno: move inti @later
+    bruno: refused: later isn't another transaction of yours
+    > bruno/b: commit
+    bruno/b: committed
+    > bruno: commit
+    bruno: refused: a move or withdrawal was refused, so check your drafts and ask again
+    > entries
+    killa r3 by bruno = moon
+    > bruno: move inti @bruno/later
+    bruno: moved inti to bruno/later
+    > bruno: commit
+    bruno: committed
+    > entries
+    killa r3 by bruno = moon
+    unu r1 by bruno = water
+    """))
+}
+
+test "so does a refused withdrawal, once, after commit's other refusals, and only in its run"
+    with scenarios {
+  with_tool(() => {
+    check_dialogue("""
+      > ana: begin
+      ana: began
+      > ana: write t'anta = bread; to be checked
+      ana: drafted t'anta r1
+      > ana: write yaku = water
+      ana: drafted yaku r2
+      > carla: begin
+      carla: began
+      > carla: write yaku = rain
+      carla: drafted yaku r3
+      > carla: commit
+      carla: committed
+      > ana: withdraw tanta
+      ana: notice: yaku has a new finished entry, so review it
+      ana: refused: you have no draft of tanta
+      > ana: move t'anta @ana/b
+      ana: refused: you have to review yaku
+      > ana: commit
+      ana: refused: you have to review yaku
+      > ana: review
+      ana: yaku r3 by carla = rain
+      > ana: withdraw t'anta
+      ana: withdrew t'anta
+      > ana: commit
+      ana: refused: a move or withdrawal was refused, so check your drafts and ask again
+      > ana: commit
+      ana: committed
+      > dora: begin
+      dora: began
+      > dora: write inti = sun
+      dora: drafted inti r4
+      > dora: withdraw killa
+      dora: refused: you have no draft of killa
+      """)
+
+    check_dialogue("""
+      > dora: commit
+      dora: committed
+      > entries
+      inti r4 by dora = sun
+      yaku r2 by ana = water
+      """)
+  })
+}
