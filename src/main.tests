@@ -1,6 +1,6 @@
 // These tests run the real main on a simulated machine.
 import tasks
-import ./model { busy_steps, moving_steps, with_unsharing }
+import ./model { Name, Step, busy_steps, moving_steps, with_unsharing }
 import server/scenarios {
   CommandResult, HostProcess, becomes_true, check_all_or_nothing, check_concurrent, power_loss,
   read_file_bytes, remove_file, run_command, start_command, write_file,
@@ -2024,5 +2024,30 @@ test "so does a refused withdrawal, once, after commit's other refusals, and onl
       inti r4 by dora = sun
       yaku r2 by ana = water
       """)
+  })
+}
+
+test "the commit that follows any refused move or withdrawal in a run changes nothing" (
+  seed: u32,
+  more: List<Step>,
+) with scenarios {
+  steps = moving_steps(seed, 15) + more.map(step => step.among_four())
+  look = "show before\nentries\ngroups\nhistory\nshow after"
+  with_tool(() => {
+    output = play(steps.map(step => "{step.line("text")}\n{look}\n").join(""))
+    parts = output.split_text("after has no finished entry\n").list()
+    var stumbled = Set<Name>(), earlier = ""
+    for at, step in steps {
+      (reply, some(listings)) =
+        parts[at].cut_text("before has no finished entry\n") else panic("it was asked for")
+      is_refused = reply.contains(": refused: ")
+      if step.move is :move_to(_, _) | :withdraw(_) and is_refused { stumbled.add(step.name()) }
+      if step.move is :commit and stumbled.has(step.name()) {
+        expect is_refused and listings == earlier
+        stumbled.swap_remove(step.name())
+      }
+
+      earlier = copy listings
+    }
   })
 }

@@ -94,6 +94,8 @@ pub data Model {
   last_revision: Int = 0,
   history: List<Text> = [],
   commit_count: Int = 0,
+  // those with a refused move or withdrawal, whose commit hasn't been refused for it yet
+  stumbled: Set<Name> = Set(),
   replies: List<Text> = [],  // to the latest step, under its own name
   news: List<Text> = [],     // the whole lines of the notices that came before them
   circle_count: Int = 0,
@@ -273,7 +275,14 @@ pub fn Model.take_step(edit self, step: Step, text: Str) -> Bool {
   @news = letters.map(letter => "{letter.to.spelled()}: notice: {letter.words}")
   @letters.retain(letter => letter.to.editor != step.who)
   if @refusal(step.name(), step.move) is some(reason) {
+    if step.move is :move_to(_, _) | :withdraw(_) { @stumbled.add(step.name()) }
     @replies.push("refused: {reason}")
+    return false
+  }
+
+  if step.move is :commit and @stumbled.has(step.name()) {
+    @stumbled.swap_remove(step.name())
+    @replies.push("refused: a move or withdrawal was refused, so check your drafts and ask again")
     return false
   }
 
