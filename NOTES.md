@@ -31,6 +31,8 @@ Those on reviewing, waiting and circles hold for each transaction, even between 
 12. Once I'm told that an invitation is taken back, that colleague is shown no more of the draft's
     text unless I share it again, even after a kill.
 13. Only I can take back an invitation to my draft, and only the ones that I name go.
+14. After my `move` or `withdraw` is refused, that transaction's next `commit` in that run changes
+    nothing.
 
 ## Other rules
 - A reader depends on the whole transaction that the draft is in now. They wait for all of it, and
@@ -61,6 +63,9 @@ Those on reviewing, waiting and circles hold for each transaction, even between 
 - A refused move changes nothing, and opens nothing. It gives the first of these: what `withdraw`
   would be refused for, that the destination isn't another of the editor's transactions, that
   there's something to review, that the destination is waiting, and that it has something to review.
+- Any number of refused moves and withdrawals, for any reasons, get one `commit` refused. Its other
+  refusals come first, and don't count as that one. This goes by the transaction's name, so it
+  holds even if the transaction wasn't open, or has ended and begun again since.
 - Headwords have no locks. The first to commit wins, and the other has to review that entry before
   replacing it. If both are in one circle, they're sent back until one withdraws.
 - If a finished entry that an editor has read is replaced before they commit, they're sent back to

@@ -85,6 +85,11 @@ A headword can't have a `=`. In a `write`, the first `=` that's a word by itself
 so `write wasi=mi = it is a house` is a bad line. If there's no such word, the first `=` ends it. So
 keep the spaces: `write wasi=mi=it is a house` still replaces the draft of wasi.
 
+Once a transaction's `move` or `withdraw` is refused, its next `commit` in that run is refused too,
+so that a script doesn't publish a draft that it meant to keep back. That happens just once: a second
+`commit`, or one in another run, goes ahead. And a transaction that's already waiting goes on
+waiting, with all its drafts, so it still commits when it's freed.
+
 The exit code is 0 if all went well, and 1 if a request was refused, which doesn't stop the script.
 It stops with 2 at a line that it can't understand or read, with 3 if the store is damaged or can't
 be read or written, and with 4 if replies couldn't be printed.

@@ -79,6 +79,7 @@ pub type Refusal =
   | destination_waiting(TransactionName)
   | destination_unreviewed(TransactionName)
   | not_ready
+  | on_hold
 
 // The rules for committing, in terms of the stored data alone. The member has asked to commit. Each
 // draft that they rely on is still there, at the revision that they saw, and commits with them.
@@ -791,7 +792,7 @@ fn Engine.confirm(edit self, name: TransactionName, source: Source, revision: Re
   }
 }
 
-fn Engine.check_reviewed(self, name: TransactionName) {
+pub fn Engine.check_reviewed(self, name: TransactionName) {
   unreviewed = @unreviewed(@transaction(name))
   if not unreviewed.is_empty() { fail Refusal.unreviewed(unreviewed) }
 }

@@ -6,7 +6,7 @@ import ./engine { Change }
 import ./frames
 import ./script { Line, Mistake }
 import ./store { Store }
-import ./turn { Turn }
+import ./turn { Holds, Turn }
 
 // Runs a script of editors' requests against a dictionary.
 data Options {
@@ -46,7 +46,7 @@ fn Input.read_more(edit self) -> Bool {
   }
 }
 
-type Session { dictionary: Store, outcome: Outcome = :done }
+type Session { dictionary: Store, holds: Holds = Set(), outcome: Outcome = :done }
 
 // Replies are printed after their turn, so they're already true on the disk, and a slow reader
 // doesn't hold up other runs.
@@ -55,7 +55,7 @@ fn Session.play(edit self, edit lines: Deque<Line>) {
   while not lines.is_empty() or not printed.is_empty() {
     var played = Turn.new()
     @dictionary.take_turn((edit workspace) => {
-      played.run(edit workspace, printed, edit lines)
+      played.run(edit workspace, printed, edit lines, edit @holds)
     }) catch e {
       fail stopped(:bad_store, match e {
         io.Error(error) => "{error}"

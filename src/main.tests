@@ -757,15 +757,41 @@ test "a run that comes during compacting loses nothing" with scenarios {
   })
 }
 
+// Plays each step in a run of its own. A refused move or withdrawal only holds back a commit in its
+// own run, so that commit's run begins with another, whose refusal is left out.
+fn play_apart(steps: [Step]) -> Text {
+  var output = "", stumbled = Set<Name>()
+  for step in steps {
+    name = step.name().spelled()
+    reply = if step.move is :commit and stumbled.has(step.name()) {
+      var lines = play("{name}: withdraw nothing\n{name}: commit").lines().map(line => "{line}\n")
+      _ = lines.remove(lines.size - 2)
+      lines.join("")
+    } else {
+      play(step.line("text"))
+    }
+
+    if reply.ends_with("check your drafts and ask again\n") { stumbled.swap_remove(step.name()) }
+    if step.move is :move_to(_, _) | :withdraw(_) and reply.contains(": refused: ") {
+      stumbled.add(step.name())
+    }
+
+    output.add(reply)
+  }
+
+  output
+}
+
 test "a script gives the same replies whole as it does with a restart after each line"
     with scenarios {
   seed = each(u32(1), u32(2), u32(3))
   steps =
     each(busy_steps(seed, 40), moving_steps(seed, 20), with_unsharing(seed, busy_steps(seed, 40)))
-  lines = steps.map(step => step.line("text")) + ["entries", "groups", "history"]
+  listings: List<Text> = ["entries", "groups", "history"]
+  lines = steps.map(step => step.line("text")) + listings
   with_tool(() => {
     expect run_command("whole", input: lines.join("\n")).stdout
-      == lines.map(line => play(line)).join("")
+      == play_apart(steps) + listings.map(line => play(line)).join("")
   })
 }
 
@@ -1545,6 +1571,8 @@ test "a refused move gives the first reason, and changes nothing" with scenarios
     > ana/b: read yaku @ana
     ana/b: yaku @ana r1 = water
     > ana/b: commit
+    ana/b: refused: a move or withdrawal was refused, so check your drafts and ask again
+    > ana/b: commit
     ana/b: waiting for ana
     > ana/b: move unu @ana
     ana/b: refused: you're waiting to commit, so resume first
@@ -2049,5 +2077,21 @@ test "the commit that follows any refused move or withdrawal in a run changes no
 
       earlier = copy listings
     }
+  })
+}
+
+test "a hold outlasts an abort, and another run's commit and compacting" with scenarios {
+  with_tool(() => {
+    ana = start_command("store")
+    say(ana, "ana: withdraw inti", "ana: refused: you have no open transaction, so begin one")
+    expect play("ana: begin\nana: commit\nana: begin") == "ana: began\nana: committed\nana: began\n"
+    pad_journal()
+    _ = play(compacting)
+    expect journal_size() < 2_000
+
+    say(ana, "ana: abort\nana: begin\nana: commit", "so check your drafts and ask again")
+    say(ana, "ana: commit", "ana: committed")
+    ana.close_input()
+    expect ana.wait_for_exit(1s) == 1
   })
 }

@@ -3,7 +3,7 @@ import system { FakeDisk }
 import ./model { Step, busy_steps }
 import ./names { TransactionName }
 import ./script { Line }
-import ./turn { Turn }
+import ./turn { Holds, Turn }
 
 with Fs, Disk, FileInfo, FileControl = FakeDisk.new()
 
@@ -52,9 +52,9 @@ test "an earlier build's records replay to the state that it had made of them" {
 
 // Takes one turn, which saves the receipts and runs the line if it isn't blank.
 fn Store.play_after(edit self, receipts: [Change], line: Str) -> Turn {
-  var lines = Deque<Line>(), played = Turn.new()
+  var lines = Deque<Line>(), played = Turn.new(), holds: Holds = Set()
   if script.parse(line) is some(command) { lines.push_back(Line { number: 1, command }) }
-  @take_turn((edit workspace) => played.run(edit workspace, receipts, edit lines))
+  @take_turn((edit workspace) => played.run(edit workspace, receipts, edit lines, edit holds))
   played
 }
 

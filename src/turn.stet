@@ -29,11 +29,21 @@ spec fn are_receipts(changes: [Change]) -> Bool {
 
 pub proof fn a_new_store_is_settled() { claim groups.is_settled(Engine.new()) }
 
+// The transactions whose next commit in this run is to be refused, because a move or a withdrawal
+// was. The script may have counted on that to keep a draft out of the commit.
+pub type Holds = Set<TransactionName>
+
 pub fn Turn.new() -> Turn { Turn {} }
 
 // Runs commands from the front of the queue, and leaves the rest for another turn. `printed` has
 // the receipts of the turn before. A bad line ends the script, so it empties the queue.
-pub fn Turn.run(edit self, edit workspace: Workspace, printed: [Change], edit lines: Deque<Line>) {
+pub fn Turn.run(
+  edit self,
+  edit workspace: Workspace,
+  printed: [Change],
+  edit lines: Deque<Line>,
+  edit holds: Holds,
+) {
   proved require are_receipts(printed)
   claim never uses wording.contents except [Turn.show]
 
@@ -57,7 +67,7 @@ pub fn Turn.run(edit self, edit workspace: Workspace, printed: [Change], edit li
       @deliver_all_notices(workspace.state, typed.editor())
     }
 
-    @run_one(edit workspace, command)
+    @run_one(edit workspace, command, edit holds)
     _ = lines.pop_front()
   }
 
@@ -76,13 +86,28 @@ fn Turn.has_room_for(self, command: Command) -> Bool {
   @output.size < enough_output and (ignores_receipts or not @has_shown_source)
 }
 
-fn Turn.run_one(edit self, edit workspace: Workspace, command: Command) {
+fn Turn.run_one(edit self, edit workspace: Workspace, command: Command, edit holds: Holds) {
   claim if groups.is_settled(old workspace.state) { groups.is_settled(workspace.state) }
+
+  // A move or a withdrawal that isn't carried out leaves a hold, which only a request to commit
+  // lifts. That request changes nothing.
+  claim if command is :request(name, :move(_, _) | :withdraw(_)) {
+    holds.has(name) or Turn.perform returned _
+  }
+
+  claim every name in old holds { holds.has(name) or command == :request(name, :commit) }
+  claim if command is :request(name, :commit) and (old holds).has(name) {
+    @has_refusal and identical(workspace, old workspace)
+  }
 
   match command {
     :request(name, request) => {
       @deliver_all_notices(workspace.state, name.editor())
-      @perform(edit workspace, name, request) catch reason {
+      {
+        if request is :commit { check_hold(workspace.state, name, edit holds) }
+        @perform(edit workspace, name, request)
+      } catch reason {
+        if request is :move(_, _) | :withdraw(_) { holds.add(name) }
         @has_refusal = true
         @tell(name, "refused: {wording.refusal(reason)}")
       }
@@ -92,6 +117,14 @@ fn Turn.run_one(edit self, edit workspace: Workspace, command: Command) {
     :groups => for line in wording.all_groups(workspace.state) { @print(line) }
     :history => for line in wording.history(workspace.state) { @print(line) }
   }
+}
+
+// A commit's other refusals come first, and leave the hold in place.
+fn check_hold(state: Engine, name: TransactionName, edit holds: Holds) {
+  if not holds.has(name) { return }
+  state.check_reviewed(name)
+  holds.swap_remove(name)
+  fail Refusal.on_hold
 }
 
 // A request acts for its own transaction alone, does only what was asked, and never counts as a

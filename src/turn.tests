@@ -9,6 +9,7 @@ import ./names { Editor, Headword }
 
 type Comparison {
   workspace: Workspace = Workspace.new(),
+  holds: Holds = Set(),
   model: Model = Model {},
   // and any that have been open
   names: Set<Name> = Set.of(Person.all.map(editor => Name { editor })),
@@ -17,25 +18,37 @@ type Comparison {
 fn real(who: Name) -> TransactionName { TransactionName(who.spelled()) }
 
 // Saves the receipts of earlier turns, and runs the line if it isn't blank.
-fn play_after(edit workspace: Workspace, receipts: [Change], line: Str) -> Turn {
+fn take_turn(edit workspace: Workspace, receipts: [Change], line: Str, edit holds: Holds) -> Turn {
   var lines = Deque<Line>(), played = Turn.new()
   if script.parse(line) is some(command) { lines.push_back(Line { number: 1, command }) }
-  played.run(edit workspace, receipts, edit lines)
+  played.run(edit workspace, receipts, edit lines, edit holds)
   played
 }
 
+// The same, in a run of its own.
+fn play_after(edit workspace: Workspace, receipts: [Change], line: Str) -> Turn {
+  var holds: Holds = Set()
+  take_turn(edit workspace, receipts, line, edit holds)
+}
+
 // Runs one line, and saves its receipts.
-fn play(edit workspace: Workspace, line: Str) -> Turn {
-  played = play_after(edit workspace, [], line)
-  expect play_after(edit workspace, played.receipts, "").output == ""
+fn play_on(edit workspace: Workspace, line: Str, edit holds: Holds) -> Turn {
+  played = take_turn(edit workspace, [], line, edit holds)
+  expect take_turn(edit workspace, played.receipts, "", edit holds).output == ""
   played
+}
+
+// The same, in a run of its own.
+fn play(edit workspace: Workspace, line: Str) -> Turn {
+  var holds: Holds = Set()
+  play_on(edit workspace, line, edit holds)
 }
 
 fn lines_of(played: Turn) -> List<Text> { played.output.lines().map(line => copy line) }
 
 fn Comparison.take_step(edit self, step: Step, text: Str) {
   commits_before = @workspace.state.history.size
-  played = play(edit @workspace, step.line(text))
+  played = play_on(edit @workspace, step.line(text), edit @holds)
   is_accepted = @model.take_step(step, text)
   expect played.has_refusal == not is_accepted
   @names.extend(@model.desks.keys())
@@ -215,10 +228,11 @@ test "nothing that an editor is told depends on a text that they weren't invited
   steps = if has_unsharing { with_unsharing(seed, session) } else { session }
   known = texts_open_to(who, steps)
   var one = Workspace.new(), other = Workspace.new()
+  var holds: Holds = Set(), other_holds: Holds = Set()
   for at, step in steps {
     other_text: Text = if known.has("{at}") { "{at}" } else { "secret {999 - at}" }
-    first = play(edit one, step.line("{at}"))
-    second = play(edit other, step.line(other_text))
+    first = play_on(edit one, step.line("{at}"), edit holds)
+    second = play_on(edit other, step.line(other_text), edit other_holds)
     if step.who == who { expect first.output == second.output }
     expect snoop(one, who) == snoop(other, who)
   }

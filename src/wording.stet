@@ -21,6 +21,7 @@ pub fn refusal(reason: Refusal) -> Text {
     :destination_waiting(name) => "{name} has to resume first"
     :destination_unreviewed(name) => "{name} has to review first"
     :not_ready => "the group isn't ready to commit"
+    :on_hold => "a move or withdrawal was refused, so check your drafts and ask again"
   }
 }
 
