@@ -115,3 +115,31 @@ awk 'BEGIN {
   print "\nana: status"
 }' | "$PROGRAM" crowd > out
 expect "last reply" "$(tail -n 1 out)" "ana: draft wasi r1 @bruno = house"
+
+# An editor redrafts 5,000 entries, and tries to move each draft to a transaction of its own. Each
+# move would copy 5,000 readings.
+awk 'BEGIN {
+  n = 5000
+  print "ana: begin"
+  for (i = 0; i < n; i++) print "ana: write w" i " = old"
+  print "ana: commit\nbruno: begin"
+  for (i = 0; i < n; i++) print "bruno: write w" i " = new"
+  print "bruno: review"
+  for (i = 0; i < n; i++) print "bruno: move w" i " @bruno/t" i
+}' | "$PROGRAM" aside > out || [ $? = 1 ]
+expect "last move" "$(grep ': moved ' out | tail -n 1)" "bruno: moved w198 to bruno/t198"
+expect "first refusal" "$(grep -m 1 ': refused: ' out)" \
+  "bruno: refused: you have too many readings to move w199"
+expect "refusals" "$(grep -c ': refused: you have too many readings ' out)" 4801
+
+# A later run counts them too. There's room for a move that adds none, and for more after an abort.
+"$PROGRAM" aside > out <<'END' || [ $? = 1 ]
+bruno: move w199 @bruno/t199
+bruno: move w199 @bruno/t0
+bruno/t1: abort
+bruno: move w200 @bruno/t200
+END
+expect "later moves" "$(cat out)" "bruno: refused: you have too many readings to move w199
+bruno: moved w199 to bruno/t0
+bruno/t1: aborted
+bruno: moved w200 to bruno/t200"
