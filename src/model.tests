@@ -88,6 +88,7 @@ pub data Desk {
 pub data Letter { to: Name, words: Text, first_revision: Int = 0 }
 
 pub data Model {
+  max_readings: Int = 1_000_000,
   entries: Map<Word, Page> = Map(),
   desks: Map<Name, Desk> = Map(),
   letters: Set<Letter> = Set(),
@@ -349,9 +350,21 @@ fn Model.refusal(self, who: Name, move: Move) -> Text? {
     :move_to(_, to) if @desks.has(to) and not @to_review(to).is_empty() => {
       "{to.spelled()} has to review first"
     }
+    :move_to(word, to) => {
+      var moved = copy self
+      moved.move(who, word, to)
+      count = moved.reading_count(who.editor)
+      if count <= @reading_count(who.editor) or count <= @max_readings { return none }
+      "you have too many readings to move {word.name}"
+    }
     :resume if not desk.is_waiting => "you aren't waiting to commit"
     else => none
   }
+}
+
+fn Model.reading_count(self, editor: Person) -> Int {
+  desks = @desks.filter((who, _) => who.editor == editor).values()
+  desks.sum(desk => desk.seen_drafts.size + desk.seen_entries.size + desk.lost_drafts.size)
 }
 
 fn Model.act(edit self, who: Name, move: Move, text: Str) {

@@ -16,6 +16,10 @@ const signature = "pirwa journal 1\n"
 // of rewriting stays in proportion to what has been added.
 const min_bytes_to_compact = 1 << 16
 
+// A move copies its transaction's readings, so without a limit a few thousand could fill the
+// memory.
+const max_readings_per_editor = 1_000_000
+
 data Snapshot { state: Engine }
 Snapshot is Bytes { is_saved = true }
 
@@ -25,11 +29,14 @@ Record is Bytes { is_saved = true }
 // The engine as a turn sees it. It can only be changed in a way that gets saved.
 pub type Workspace {
   pub readonly state: Engine = Engine.new(),
+  pub readonly max_readings: Size = max_readings_per_editor,
   unsaved: List<Change> = [],
   spellings: Spellings = Spellings.new(),
 }
 
-pub fn Workspace.new() -> Workspace { Workspace {} }
+pub fn Workspace.new(max_readings: Size = max_readings_per_editor) -> Workspace {
+  Workspace { max_readings }
+}
 
 // Returns what the command means in this store, or none if one of its headwords is then empty.
 pub fn Workspace.resolve(edit self, typed: Command) -> Command? {

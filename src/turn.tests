@@ -165,6 +165,47 @@ test "a long run of moves does too, with every way that a circle can end" {
   expect model.rivalry_count > 5 and model.unread_count > 5
 }
 
+type SmallLimit = Int where 0 <= it <= 12
+
+fn readings_of(state: Engine, who: Person) -> Int {
+  theirs = state.open.filter((name, _) => name.editor() == Editor(who.name))
+  theirs.values().sum(work => work.readings.size)
+}
+
+// Returns how many moves were refused for the limit.
+fn check_limit(steps: [Step], limit: SmallLimit) -> Int {
+  var comparison = Comparison {
+    workspace: Workspace.new(limit),
+    model: Model { max_readings: limit },
+  }
+
+  var refusals = 0
+  for at, step in steps {
+    before = readings_of(comparison.workspace.state, step.who)
+    comparison.take_step(step, "text {at % 7}")
+    if step.move is :move_to(_, _) {
+      expect readings_of(comparison.workspace.state, step.who) <= max(before, limit)
+    }
+
+    refusals += comparison.model.replies.count(reply => reply.contains("too many readings"))
+  }
+
+  refusals
+}
+
+test "no move takes its editor's readings over the limit, and no other is refused for it" (
+  seed: u32,
+  limit: SmallLimit,
+  steps: List<Step>,
+) {
+  _ = check_limit(moving_steps(seed, 40) + steps.map(step => step.among_four()), limit)
+}
+
+test "the same holds in a long run, in which the limit is often reached" {
+  set_time_limit(120s)
+  expect check_limit(moving_steps(1, 1_500), each(3, 6)) > 10
+}
+
 type Session = busy | tangled | moving | replacing
 
 fn Session.steps(self, seed: u32, length: Int) -> List<Step> {
