@@ -62,7 +62,10 @@ Those on reviewing, waiting and circles hold for each transaction, even between 
   doesn't wait for it, and isn't sent back by a change to it, until it reads it again.
 - A refused move changes nothing, and opens nothing. It gives the first of these: what `withdraw`
   would be refused for, that the destination isn't another of the editor's transactions, that
-  there's something to review, that the destination is waiting, and that it has something to review.
+  there's something to review, that the destination is waiting, that it has something to review,
+  and that the editor has too many readings.
+- For that limit, each transaction has one reading of each draft or entry that it has read or been
+  given by a move. That includes a missing entry, and a draft that's gone and isn't yet reviewed.
 - Any number of refused moves and withdrawals, for any reasons, get one `commit` refused. Its other
   refusals come first, and don't count as that one. This goes by the transaction's name, so it
   holds even if the transaction wasn't open, or has ended and begun again since.

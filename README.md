@@ -54,6 +54,11 @@ every request under that name. Each has its own drafts and readings, and reviews
 by itself. Invitations and authorship are the editor's, so `@bruno` needs no label. If one draft has
 to wait, `bruno: move inti @bruno/later` sets it aside with its readers, and the rest can commit.
 
+A move copies all of its transaction's readings. It's refused if that would add to the readings in
+its editor's open transactions, and leave over 1,000,000 in all. That many take about 170 MB. To make
+room, commit or abort some, or move drafts to a transaction that has those readings already. Nothing
+else is refused for the limit, and a store that's over it still opens.
+
 `bruno: unshare inti @ana` quietly takes back an invitation, and Ana is shown no more of the draft.
 If she has already read it, she still waits for it. If it then changes, she can't review it, and so
 can't commit, until Bruno shares it again, withdraws it or commits it.

@@ -78,6 +78,7 @@ pub type Refusal =
   | bad_destination(TransactionName)
   | destination_waiting(TransactionName)
   | destination_unreviewed(TransactionName)
+  | too_many_readings(Headword)
   | not_ready
   | on_hold
 
@@ -261,9 +262,17 @@ pub fn Engine.has_open(self, editor: Editor) -> Bool {
   @open.has(editor.plain()) or @roster.lists(editor)
 }
 
+pub fn Engine.transactions_of(self, editor: Editor) -> List<TransactionName> {
+  @roster.candidates(editor).filter(name => @open.has(name))
+}
+
 // The other open transactions of the same editor.
 pub fn Engine.siblings(self, name: TransactionName) -> List<TransactionName> {
-  @roster.candidates(name.editor()).filter(other => other != name and @open.has(other))
+  @transactions_of(name.editor()).filter(other => other != name)
+}
+
+pub fn Engine.reading_count(self, name: TransactionName) -> Int {
+  @open.get(name)?.readings.size else 0
 }
 
 // The editor's draft of this headword, in whichever of their transactions.
@@ -694,7 +703,7 @@ fn Engine.withdraw(edit self, name: TransactionName, word: Headword) {
 }
 
 // Neither side has anything to review, so they agree on the revision of whatever both have read.
-fn Engine.check_movable(self, from: TransactionName, word: Headword, to: TransactionName) {
+pub fn Engine.check_movable(self, from: TransactionName, word: Headword, to: TransactionName) {
   claim succeeds == may_move(self, from, word, to)
 
   @check_removable(from, word)
@@ -703,6 +712,29 @@ fn Engine.check_movable(self, from: TransactionName, word: Headword, to: Transac
   destination = @open.get(to) else return
   if destination.is_waiting { fail Refusal.destination_waiting(to) }
   if not @unreviewed(destination).is_empty() { fail Refusal.destination_unreviewed(to) }
+}
+
+// A moved draft may rest on anything that its old transaction has read. But no transaction has a
+// reading of its own draft.
+fn Engine.is_carried(self, source: Source, to: TransactionName) -> Bool {
+  source is not :draft(id) or @homes.holder(id) != to
+}
+
+// How many more readings there would be after the move. It's -1 if the destination would only lose
+// its reading of the draft.
+pub fn Engine.readings_gained(
+  self,
+  from: TransactionName,
+  word: Headword,
+  to: TransactionName,
+) -> Int {
+  work = @open.get(from) else return 0
+  draft = work.drafts.get(word) else return 0
+  destination = @open.get(to) else return work.readings.size
+  added = work.readings.count(
+    (source, _) => not destination.readings.has(source) and @is_carried(source, to)
+  )
+  if destination.readings.has(:draft(draft.id(from.editor(), word))) { added - 1 } else { added }
 }
 
 // The draft keeps its id, so its readers follow it without being touched.
@@ -718,11 +750,7 @@ fn Engine.move(edit self, from: TransactionName, word: Headword, to: Transaction
   @check_movable(from, word, to)
   if not @open.has(to) { @begin(to) }
 
-  // The draft may rest on anything that its old transaction has read.
-  carried = @open[from].readings.filter((source, _) => {
-    source is not :draft(id) or @homes.holder(id) != to
-  })
-
+  carried = @open[from].readings.filter((source, _) => @is_carried(source, to))
   draft = @open[from].drafts.swap_remove(word) else panic("it was just found")
   @open[to].receive(draft.id(from.editor(), word), draft, carried)
   @homes.set(from.editor(), word, to)

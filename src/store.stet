@@ -2,12 +2,13 @@
 // each turn made. Runs take turns, and each turn begins by reading what the others have added.
 import bytes { Bytes }
 import io
-import ./engine { Change, Engine }
+import ./engine { Change, Engine, Refusal }
 import ./frames
 import ./groups
-import ./names { Editor, Headword }
+import ./names { Editor, Headword, TransactionName }
 import ./script { Command }
 import ./spellings { Spellings }
+import ./tally { Tally }
 import ./transaction { Revision }
 
 const signature = "pirwa journal 1\n"
@@ -29,9 +30,10 @@ Record is Bytes { is_saved = true }
 // The engine as a turn sees it. It can only be changed in a way that gets saved.
 pub type Workspace {
   pub readonly state: Engine = Engine.new(),
-  pub readonly max_readings: Size = max_readings_per_editor,
+  max_readings: Size = max_readings_per_editor,
   unsaved: List<Change> = [],
   spellings: Spellings = Spellings.new(),
+  tally: Tally = Tally.new(),
 }
 
 pub fn Workspace.new(max_readings: Size = max_readings_per_editor) -> Workspace {
@@ -41,6 +43,17 @@ pub fn Workspace.new(max_readings: Size = max_readings_per_editor) -> Workspace 
 // Returns what the command means in this store, or none if one of its headwords is then empty.
 pub fn Workspace.resolve(edit self, typed: Command) -> Command? {
   @spellings.resolve(@state, typed)
+}
+
+// Refuses a move that would add to its editor's readings and leave them over the limit. The engine
+// can't, since it also replays the moves of earlier builds, which had no limit.
+pub fn Workspace.check_room(edit self, from: TransactionName, word: Headword, to: TransactionName) {
+  most = @state.reading_count(from)
+  if most == 0 { return }
+  room = max(@max_readings - @tally.count(@state, from.editor()), 0)
+  if most <= room or @state.readings_gained(from, word, to) <= room { return }
+  @state.check_movable(from, word, to)  // Its refusals come first.
+  fail Refusal.too_many_readings(word)
 }
 
 pub fn Workspace.apply(edit self, change: Change) {
@@ -54,8 +67,10 @@ pub fn Workspace.apply(edit self, change: Change) {
     groups.is_settled(@state)
   }
 
+  at_stake = tally.readings_at_stake(@state, change)
   @state.apply(change)
   proof groups.stays_settled(old @state, @state, change)
+  @tally.follow(@state, change, at_stake)
   @unsaved.push(change)
 }
 
@@ -168,6 +183,7 @@ fn Store.catch_up(edit self, edit journal: io.Appender) {
   added = journal.file.read_exact(@end, journal.size - @end) else fail journal.file.error(:changed)
   @end = frames.read_all(@end, added, record => replay(edit @workspace.state, record))
   @workspace.spellings = Spellings.new()  // An earlier build may have added those records.
+  @workspace.tally = Tally.new()
   if @end < journal.size {
     Log.line("pirwa: dropping an unfinished write of {journal.size - @end} bytes")
     journal.cut_to(@end)

@@ -164,3 +164,43 @@ test "an open run shows no more of a draft once another has taken back the invit
     == "ana: refused: bruno has no draft of inti that's shared with you\n"
   expect ana.play_after([], "ana: commit").output == "ana: waiting for bruno\n"
 }
+
+test "the readings that another run adds count toward the limit, and its moves are replayed" {
+  var one = Store.open("store"), other = Store.open("store")
+  one.play(
+    "ana: begin\nana: read unu\nana: write a = text\nana: write b = text\nana: write c = text"
+  )
+  one.workspace.max_readings = 3
+  one.play("ana: move a @ana/a")
+  other.play(each("ana: read para", "ana: move c @ana/c", "ana: read para\nana: move c @ana/c"))
+  expect one.play_after([], "ana: move b @ana/b").output
+    == "ana: refused: you have too many readings to move b\n"
+}
+
+// Ana has read 1,000 entries. As earlier builds did, this moves her drafts without any limit, each
+// to a transaction of its own.
+fn Store.move_many(edit self, count: Int) {
+  ana = TransactionName("ana")
+  @take_turn((edit workspace) => {
+    workspace.apply(:act(ana, :begin))
+    for n in 0..1_000 {
+      workspace.apply(:act(ana, :consult(:entry(Headword("r{n}")))))
+    }
+
+    for n in 0..count {
+      workspace.apply(:act(ana, :write(Headword("w{n}"), "text")))
+      workspace.apply(:act(ana, :move(Headword("w{n}"), TransactionName("ana/t{n}"))))
+    }
+  })
+}
+
+test "a store that's over the limit opens, and allows a move that adds no reading" {
+  var old_build = Store.open("store"), new_build = Store.open("store")
+  new_build.play("groups")
+  old_build.move_many(1_001)
+  expect old_build.end > old_build.snapshot_end  // The moves have to be replayed.
+  expect new_build.play_after([], "ana/t0: move w0 @ana/new").output
+    == "ana/t0: refused: you have too many readings to move w0\n"
+  expect new_build.play_after([], "ana/t0: move w0 @ana/t1").output
+    == "ana/t0: moved w0 to ana/t1\n"
+}

@@ -190,6 +190,7 @@ fn Turn.perform(edit self, edit workspace: Workspace, name: TransactionName, req
       @tell(name, "withdrew {word}")
     }
     :move(word, to) => {
+      workspace.check_room(name, word, to)
       workspace.apply(:act(name, :move(word, to)))
       @tell(name, "moved {word} to {to}")
     }

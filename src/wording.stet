@@ -20,6 +20,7 @@ pub fn refusal(reason: Refusal) -> Text {
     :bad_destination(name) => "{name} isn't another transaction of yours"
     :destination_waiting(name) => "{name} has to resume first"
     :destination_unreviewed(name) => "{name} has to review first"
+    :too_many_readings(word) => "you have too many readings to move {word}"
     :not_ready => "the group isn't ready to commit"
     :on_hold => "a move or withdrawal was refused, so check your drafts and ask again"
   }
