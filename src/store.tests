@@ -1,5 +1,6 @@
 import sim
 import system { FakeDisk }
+import tasks
 import ./model { Step, busy_steps }
 import ./names { TransactionName }
 import ./script { Line }
@@ -203,4 +204,34 @@ test "a store that's over the limit opens, and allows a move that adds no readin
     == "ana/t0: refused: you have too many readings to move w0\n"
   expect new_build.play_after([], "ana/t0: move w0 @ana/t1").output
     == "ana/t0: moved w0 to ana/t1\n"
+}
+
+type Milliseconds = Int where 0 <= it <= 3_000
+
+test "however long its turns take, a run leaves under a second's work to be replayed" (
+  delays: List<Milliseconds>,
+) {
+  var store = Store.open("store"), unreplayed = 0
+  for at, delay in delays {
+    store.take_turn((edit workspace) => {
+      workspace.apply(:act(TransactionName("e{at}"), :begin))
+      _ = tasks.sleep(Duration.from_ms(delay))
+    })
+
+    var later = Store.open("store")
+    later.take_turn((edit _) => {})
+    expect later.workspace.state == store.workspace.state
+    unreplayed = if later.end == later.snapshot_end { 0 } else { unreplayed + delay }
+    expect unreplayed < 1_000
+  }
+}
+
+test "a store that has lost most of its readings is no longer opened with them" {
+  var store = Store.open("store")
+  store.move_many(700)
+  store.compact("store/journal")
+  full_size = Fs.files["store/journal"].size
+  if each(false, true) { store = Store.open("store") }
+  for n in 1..700 { store.play("ana/t{n}: abort") }
+  expect Fs.files["store/journal"].size < full_size / 2
 }

@@ -35,10 +35,38 @@ first_entry = "w1 r2 by ana = a definition of ordinary length"
 play("moved", redrafted + moves)
 check_opening("moved", first_entry)
 
-# One commit frees many waiting transactions.
+# One commit frees many waiting transactions, and each of those goes through all that are open.
+crowd = [f"e{n}: {request}" for n in range(20_000) for request in ("begin", "read killa")]
 queue = ["carla: begin", "carla: write killa = moon", "carla: share killa @bruno", "bruno: begin",
          "bruno: read killa @carla"]
-for n in range(30_000 if is_full else 5_000):
+for n in range(30_000 if is_full else 4_000):
     queue += [f"bruno: write w{n} = new", f"bruno: move w{n} @bruno/t{n}", f"bruno/t{n}: commit"]
-play("freed", queue + ["carla: commit"])
+play("freed", queue + crowd + ["carla: commit"])
 check_opening("freed", "w1 r3 by bruno = new")
+
+# Changing a draft, aborting it and committing it each go through every open transaction.
+drafted = crowd + ["ana: begin"] + writes("ana", 16_000, "first")
+play("changed", drafted + writes("ana", 16_000, "second"))
+check_opening("changed", "w1 has no finished entry")
+play("aborted", drafted + ["ana: abort"])
+check_opening("aborted", "w1 has no finished entry")
+play("committed", drafted + ["ana: commit"])
+check_opening("committed", "w1 r2 by ana = first")
+
+# The work adds up, though none of these runs does much of it.
+play("piecemeal", redrafted)
+for first in range(0, 500, 25):
+    play("piecemeal", moves[first:first + 25])
+check_opening("piecemeal", first_entry)
+
+# A journal that's compacted is replaced, so the file that was open here has all the records. That's
+# what a kill or an earlier build would leave, and it may only be slow once more.
+play("left", redrafted)
+with open("left/journal", "rb") as journal:
+    play("left", moves[:500])
+    records = journal.read()
+with open("left/journal", "wb") as journal:
+    journal.write(records)
+play("left", ["show w1"])
+check_opening("left", first_entry)
+assert "bruno/later: draft w499 r100500 = new\n" in play("left", ["bruno/later: status"])
