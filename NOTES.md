@@ -33,6 +33,8 @@ Those on reviewing, waiting and circles hold for each transaction, even between 
 13. Only I can take back an invitation to my draft, and only the ones that I name go.
 14. After my `move` or `withdraw` is refused, that transaction's next `commit` in that run changes
     nothing.
+15. Slow requests don't leave the store slow to open. One that an earlier build or a kill left slow
+    may be slow once more.
 
 ## Other rules
 - A reader depends on the whole transaction that the draft is in now. They wait for all of it, and

@@ -55,9 +55,9 @@ by itself. Invitations and authorship are the editor's, so `@bruno` needs no lab
 to wait, `bruno: move inti @bruno/later` sets it aside with its readers, and the rest can commit.
 
 A move copies all of its transaction's readings. It's refused if that would add to the readings in
-its editor's open transactions, and leave over 1,000,000 in all. That many take about 170 MB. To make
-room, commit or abort some, or move drafts to a transaction that has those readings already. Nothing
-else is refused for the limit, and a store that's over it still opens.
+its editor's open transactions, and leave over 1,000,000 in all. That many take about 170 MB. To
+make room, commit or abort some, or move drafts to a transaction that has those readings already.
+Nothing else is refused for the limit, and a store that's over it still opens.
 
 `bruno: unshare inti @ana` quietly takes back an invitation, and Ana is shown no more of the draft.
 If she has already read it, she still waits for it. If it then changes, she can't review it, and so
@@ -91,8 +91,8 @@ so `write wasi=mi = it is a house` is a bad line. If there's no such word, the f
 keep the spaces: `write wasi=mi=it is a house` still replaces the draft of wasi.
 
 Once a transaction's `move` or `withdraw` is refused, its next `commit` in that run is refused too,
-so that a script doesn't publish a draft that it meant to keep back. That happens just once: a second
-`commit`, or one in another run, goes ahead. And a transaction that's already waiting goes on
+so that a script doesn't publish a draft that it meant to keep back. That happens just once: a
+second `commit`, or one in another run, goes ahead. And a transaction that's already waiting goes on
 waiting, with all its drafts, so it still commits when it's freed.
 
 The exit code is 0 if all went well, and 1 if a request was refused, which doesn't stop the script.
@@ -112,10 +112,15 @@ before still means that one. So where it has both `t'anta` and `t´anta`, each c
 read and replaced.
 
 ## Storage
-STORE/journal holds a snapshot and then checksummed records of later changes, and is rewritten as it
-grows. A reply is printed only once what it reports is on the disk, and a group's commit is one
-record. Each run holds the whole dictionary in memory: opening 500,000 entries takes about half a
-second. End every run before you put a backup of the journal in its place.
+STORE/journal holds a snapshot and then checksummed records of later changes. A reply is printed
+only once what it reports is on the disk, and a group's commit is one record. Each run holds the
+whole dictionary in memory: opening 500,000 entries takes about half a second. End every run before
+you put a backup of the journal in its place.
+
+The journal is rewritten as it grows, when a large store shrinks, and once its records have taken
+over half a second to make or replay, or longer than the snapshot if that's more. So slow requests
+don't leave a store slow to open. One that a kill or an earlier build left slow is slow once more,
+and is then rewritten, even by a `show`. That needs room on the disk for a second copy.
 
 An earlier build may refuse a store that a later one has used. It says that the journal is damaged,
 and leaves it as it is. So upgrade everyone who shares a store together.

@@ -275,6 +275,13 @@ pub fn Engine.reading_count(self, name: TransactionName) -> Int {
   @open.get(name)?.readings.size else 0
 }
 
+// How many entries, transactions, drafts and readings there are.
+pub fn Engine.item_count(self) -> Int {
+  var count = @entries.size
+  for _, work in @open { count += 1 + work.drafts.size + work.readings.size }
+  count
+}
+
 // The editor's draft of this headword, in whichever of their transactions.
 pub fn Engine.draft_by(self, author: Editor, word: Headword) -> read Draft? {
   holder = @homes.of(author, word)

@@ -742,6 +742,20 @@ test "whatever fails, compacting loses nothing" with scenarios {
   })
 }
 
+test "whatever fails, what a run reports after it has compacted survives" with scenarios {
+  with_tool(() => {
+    _ = play("ana: begin\n")
+    pad_journal()
+
+    // The commit waits for the read's receipt, so it's in the turn after the compacting.
+    reply = simulate(() => play("{compacting}ana: read yaku\nana: commit\n"))
+    power_loss()
+    after = run_command("store", input: "history\n")
+    expect after.exit_code == 0
+    if reply.contains("ana: committed") { expect after.stdout.contains("ana wrote wasi") }
+  })
+}
+
 test "a run that comes during compacting loses nothing" with scenarios {
   with_tool(() => {
     write_file("look", "ana: status\nbruno: status\n")

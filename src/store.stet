@@ -13,9 +13,10 @@ import ./transaction { Revision }
 
 const signature = "pirwa journal 1\n"
 
-// The journal is rewritten once its records are larger than both this and its snapshot. So the work
-// of rewriting stays in proportion to what has been added.
+// Below these, a journal is too quick to open for compacting it to help.
 const min_bytes_to_compact = 1 << 16
+const min_time_to_compact = 500ms
+const min_items_to_compact = 250_000
 
 // A move copies its transaction's readings, so without a limit a few thousand could fill the
 // memory.
@@ -78,6 +79,9 @@ pub type Store {
   folder: Path,
   workspace: Workspace = Workspace {},
   snapshot_end: Size = 0,
+  snapshot_items: Int = 0,
+  snapshot_time: Duration = 0s,   // how long it took this run to decode or encode
+  replay_time: Duration = 0s,     // how long it took this run to replay or make the records
   end: Size = 0,                  // where the last record that's in the workspace ends
   bookmark: io.Bookmark? = none,  // Without one, the next turn reads everything again.
 }
@@ -97,7 +101,7 @@ pub fn Store.take_turn(edit self, work: fn(edit Workspace)) {
   path: Path = "{@folder}/journal"
   if not io.exists(path) {
     if @end > 0 { fail io.error(path, :missing) }  // An earlier turn read it.
-    save_snapshot(path, Engine.new())
+    io.save(path, journal_of(Engine.new()))
   }
 
   var journal = io.open_appender(path, @bookmark.take())
@@ -113,16 +117,28 @@ pub fn Store.take_turn(edit self, work: fn(edit Workspace)) {
     }
   }
 
+  started = Clock.monotonic()
   work(edit @workspace)
   changes = replace(edit @workspace.unsaved, [])
   if not changes.is_empty() {
+    @replay_time += Clock.monotonic() - started
     journal.add(frames.frame(journal.size, bytes.encode(Record { changes })))
     journal.sync()
   }
 
   @end = journal.size
   @bookmark = journal.into_bookmark()
-  if @end - @snapshot_end > max(@snapshot_end, min_bytes_to_compact) { @compact(path) }
+  if @should_compact() { @compact(path) }
+}
+
+// Whether the records outweigh the snapshot, or have undone much of it. So the work of compacting
+// stays in proportion to the work since the last time. Their size isn't enough to go by, as a
+// change of a few bytes may go through every open transaction.
+fn Store.should_compact(self) -> Bool {
+  @end - @snapshot_end > max(@snapshot_end, min_bytes_to_compact)
+    or @replay_time > max(@snapshot_time, min_time_to_compact)
+    or (@snapshot_items > min_items_to_compact
+      and @workspace.state.item_count() < @snapshot_items / 4 * 3)
 }
 
 // Tells a journal that was compacted from one that has gone back, as to a backup. Receipts name a
@@ -155,16 +171,37 @@ fn is_new_or_known(
       and draft.text == text)
 }
 
-// The turn is already saved, and either file holds it, so a failure here only costs disk space.
+// The turn is already saved, and either file holds it, so a failure here only costs space and time.
 fn Store.compact(edit self, path: Path) {
-  @bookmark = none
-  save_snapshot(path, @workspace.state) catch e {
+  started = Clock.monotonic()
+  contents = journal_of(@workspace.state)
+  elapsed = Clock.monotonic() - started
+  {
+    io.save(path, contents)
+
+    // Without a new bookmark, the next turn would load a second copy of the state.
+    @bookmark = none
+    journal = io.open_appender(path)
+    if journal.size == contents.size { @bookmark = journal.into_bookmark() }
+  } catch e {
     Log.line("pirwa: couldn't compact the journal: {e}")
+    return
   }
+
+  @start_from_snapshot(contents.size, elapsed)
 }
 
-fn save_snapshot(path: Path, state: Engine) {
-  io.save(path, concat([signature, frames.frame(signature.size, bytes.encode(Snapshot { state }))]))
+fn journal_of(state: Engine) -> List<u8> {
+  concat([signature, frames.frame(signature.size, bytes.encode(Snapshot { state }))])
+}
+
+// The workspace is now just what the snapshot holds.
+fn Store.start_from_snapshot(edit self, end: Size, time: Duration) {
+  @snapshot_end = end
+  @snapshot_items = @workspace.state.item_count()
+  @snapshot_time = time
+  @replay_time = 0s
+  @end = end
 }
 
 // A snapshot is saved whole or not at all, so a bad one is always damage.
@@ -173,15 +210,20 @@ fn Store.load_snapshot(edit self, file: io.File) {
   contents = file.read_all()
   after_signature = contents.strip_prefix(signature) else fail damaged
   record = frames.first_record(signature.size, after_signature) else fail damaged
+  started = Clock.monotonic()
   snapshot = bytes.try_decode<Snapshot>(record) else fail damaged
   @workspace = Workspace { state: snapshot.state }
-  @snapshot_end = signature.size + frames.header_size + record.size
-  @end = @snapshot_end
+  @start_from_snapshot(
+    signature.size + frames.header_size + record.size,
+    Clock.monotonic() - started,
+  )
 }
 
 fn Store.catch_up(edit self, edit journal: io.Appender) {
   added = journal.file.read_exact(@end, journal.size - @end) else fail journal.file.error(:changed)
+  started = Clock.monotonic()
   @end = frames.read_all(@end, added, record => replay(edit @workspace.state, record))
+  @replay_time += Clock.monotonic() - started
   @workspace.spellings = Spellings.new()  // An earlier build may have added those records.
   @workspace.tally = Tally.new()
   if @end < journal.size {

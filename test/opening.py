@@ -50,23 +50,22 @@ play("changed", drafted + writes("ana", 16_000, "second"))
 check_opening("changed", "w1 has no finished entry")
 play("aborted", drafted + ["ana: abort"])
 check_opening("aborted", "w1 has no finished entry")
-play("committed", drafted + ["ana: commit"])
+play("committed", drafted)
+with open("committed/journal", "rb") as journal:
+    play("committed", ["ana: commit"])
+    records = journal.read()
 check_opening("committed", "w1 r2 by ana = first")
+
+# A journal that's compacted is replaced, so the file that was open there ends with the commit.
+# That's what a kill or an earlier build would leave, and it may only be slow once more.
+os.mkdir("left")
+with open("left/journal", "wb") as journal:
+    journal.write(records)
+play("left", ["show w1"])
+check_opening("left", "w1 r2 by ana = first")
 
 # The work adds up, though none of these runs does much of it.
 play("piecemeal", redrafted)
 for first in range(0, 500, 25):
     play("piecemeal", moves[first:first + 25])
 check_opening("piecemeal", first_entry)
-
-# A journal that's compacted is replaced, so the file that was open here has all the records. That's
-# what a kill or an earlier build would leave, and it may only be slow once more.
-play("left", redrafted)
-with open("left/journal", "rb") as journal:
-    play("left", moves[:500])
-    records = journal.read()
-with open("left/journal", "wb") as journal:
-    journal.write(records)
-play("left", ["show w1"])
-check_opening("left", first_entry)
-assert "bruno/later: draft w499 r100500 = new\n" in play("left", ["bruno/later: status"])
