@@ -2109,3 +2109,107 @@ test "a hold outlasts an abort, and another run's commit and compacting" with sc
     expect ana.wait_for_exit(1s) == 1
   })
 }
+
+test "an author who waits is told which draft has to be shared again" with scenarios {
+  script = """
+    bruno: begin
+    bruno: write inti = sun
+    bruno: share inti @ana
+    ana: begin
+    ana: write yaku = water
+    ana: share yaku @bruno
+    ana: read inti @bruno
+    bruno: read yaku @ana
+    bruno: unshare inti @ana
+    """
+  with_tool(() => {
+    _ = play(script)
+    check_dialogue("""
+      > bruno: commit
+      bruno: waiting for ana
+      > bruno: resume
+      bruno: resumed editing
+      > bruno: write inti = sun; in Ancash, rupay
+      bruno: drafted inti r3
+      > bruno: commit
+      bruno: waiting for ana
+      bruno: ana can't review your inti until you share it
+      > ana: review
+      ana: notice: inti @bruno has changed, so review it
+      ana: inti @bruno is no longer shared with you, so ask bruno to share it
+      """)
+
+    check_dialogue("""
+      > bruno: status
+      bruno: waiting for ana
+      bruno: ana can't review your inti until you share it
+      bruno: draft inti r3 = sun; in Ancash, rupay
+      bruno: read yaku @ana r2
+      > bruno: share inti @ana
+      bruno: shared inti with ana
+      > bruno: commit
+      bruno: waiting for ana
+      > ana: review
+      ana: notice: you're invited to read inti @bruno
+      ana: inti @bruno r3 = sun; in Ancash, rupay
+      > ana: commit
+      ana: committed together with bruno
+      """)
+  })
+}
+
+test "each such draft has a line, in order, which names each editor who is waited for once"
+    with scenarios {
+  script = """
+    bruno: begin
+    bruno: write unu = water
+    bruno: write inti = sun
+    bruno: share unu @ana @carla @dora
+    bruno: share inti @carla
+    ana: begin
+    ana: read unu @bruno
+    ana: write yaku = water
+    ana: write para = rain
+    ana: move para @ana/b
+    ana: share yaku @bruno
+    ana/b: share para @bruno
+    carla: begin
+    carla: read unu @bruno
+    carla: read inti @bruno
+    carla: write killa = moon
+    carla: share killa @bruno
+    dora: begin
+    dora: read unu @bruno
+    bruno: read yaku @ana
+    bruno: read para @ana
+    bruno: read killa @carla
+    bruno: unshare unu @ana @carla @dora
+    bruno: unshare inti @carla
+    bruno: write unu = water (Cusco)
+    bruno: write inti = sun; day
+    """
+  check_after(script, """
+    > bruno: commit
+    bruno: waiting for ana, ana/b and carla
+    bruno: carla can't review your inti until you share it
+    bruno: ana and carla can't review your unu until you share it
+    """)
+}
+
+test "so does a draft that hasn't changed, if its read was never printed" with scenarios {
+  with_tool(() => {
+    _ = play("bruno: begin\nbruno: write inti = sun\nbruno: share inti @ana")
+    _ = play("ana: begin\nana: write yaku = water\nana: share yaku @bruno\nbruno: read yaku @ana")
+    session = start_command("store")
+    session.close_output()
+    session.type_text("ana: read inti @bruno\n")
+    expect session.wait_for_exit(1m) == 4
+    check_dialogue("""
+      > bruno: unshare inti @ana
+      bruno: stopped sharing inti with ana
+      > bruno: commit
+      bruno: waiting for ana
+      bruno: ana can't review your inti until you share it
+      """)
+  })
+}
