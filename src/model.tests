@@ -189,8 +189,20 @@ fn Model.still_editing(self, people: [Name]) -> List<Name> {
   people.filter(who => not @desks[who].is_waiting)
 }
 
-fn Model.waiting_line(self, who: Name) -> Text {
-  "waiting for {named(@still_editing(@needed_by(who)))}"
+fn Model.waiting_lines(self, who: Name) -> List<Text> {
+  awaited = @still_editing(@needed_by(who))
+  var lines: List<Text> = ["waiting for {named(awaited)}"]
+  for word, _ in @desks[who].drafts {
+    stuck = awaited.filter(reader => {
+      @outdated_drafts(reader).has((word, who.editor)) and not @is_invited(reader, word, who)
+    })
+
+    if stuck.is_empty() { continue }
+    editors = each_once(stuck.map(reader => reader.editor))
+    lines.push("{editors} can't review your {word.name} until you share it")
+  }
+
+  lines
 }
 
 pub fn Model.status(self, who: Name) -> List<Text> {
@@ -201,7 +213,7 @@ pub fn Model.status(self, who: Name) -> List<Text> {
 
 fn Model.own_status(self, who: Name) -> List<Text> {
   desk = @desks.get(who) else return ["no open transaction"]
-  var lines: List<Text> = [if desk.is_waiting { @waiting_line(who) } else { "editing" }]
+  var lines: List<Text> = if desk.is_waiting { @waiting_lines(who) } else { ["editing"] }
   for word, page in desk.drafts {
     invited = Person.all.filter(person => desk.invitations.has((word, person)))
     names = invited.map(person => " @{person.name}").join("")
@@ -528,7 +540,7 @@ pub fn Model.endings(self, who: Name, commits: [List<Name>]) -> List<Model> {
   if ready.is_empty() and commits.is_empty() {
     var ending = copy self
     ending.deliver(who)
-    if @desks.get(who)?.is_waiting == true { ending.replies.push(@waiting_line(who)) }
+    if @desks.get(who)?.is_waiting == true { ending.replies += @waiting_lines(who) }
     return [ending]
   }
 

@@ -408,6 +408,57 @@ test "once an invitation is taken back, the draft isn't printed for that colleag
   }
 }
 
+// The names in "a", "a and b" or "a, b and c".
+fn names_in(list: Str) -> List<Text> {
+  list.replace(" and ", " ").replace(",", "").words().map(name => copy name)
+}
+
+// Goes by what's printed. The lines after a `waiting for` have to ask for just the drafts that the
+// reviews of those who are listed would ask for. Returns how many they are.
+fn check_asked_to_share(workspace: Workspace, who: TransactionName, played: Turn) -> Int {
+  replies = lines_of(played).filter_map(line => line.strip_prefix("{who}: ").map(rest => copy rest))
+  at = replies.find_where(reply => reply.starts_with("waiting for ")) else return 0
+  var expected = List<Text>()
+  for word in workspace.state.open[who].drafts.keys().sorted() {
+    stuck = names_in(replies[at].trim_prefix("waiting for ")).filter(reader => {
+      var trial = copy workspace
+      play(edit trial, "{reader}: review").output.contains(": {word} @{who.editor()} is no longer")
+    })
+
+    if stuck.is_empty() { continue }
+    editors = Set.of(stuck.map(reader => TransactionName(reader).editor())).keys()
+    expected.push("{wording.editors(editors)} can't review your {word} until you share it")
+  }
+
+  expect replies[at + 1..].first_items(expected.size) == expected
+  expect replies.count(reply => reply.contains("can't review")) == expected.size
+  expected.size
+}
+
+// Some receipts are lost, so some reads were never printed.
+fn check_waiting(seed: u32, steps: [Step]) -> Int {
+  var workspace = Workspace.new(), rng = random.new(seed), count = 0
+  for at, step in steps {
+    played = play_after(edit workspace, [], step.line("text {at}"))
+    count += check_asked_to_share(workspace, real(step.name()), played)
+    if rng.below(8) > 0 { _ = play_after(edit workspace, played.receipts, "") }
+  }
+
+  count
+}
+
+test "whoever is told whom they wait for is told which of their drafts those need shared" (
+  seed: u32,
+  kind: Session,
+) {
+  _ = check_waiting(seed, with_unsharing(seed, kind.steps(seed, 3)))
+}
+
+test "in a long session, that's often some" {
+  set_time_limit(120s)
+  expect check_waiting(1, with_unsharing(1, each(Session.busy, Session.moving).steps(1, 100))) > 10
+}
+
 const apostrophes = "'’ʼ‘´`ꞌ"
 const invisibles = "\u{ad}\u{200b}\u{200c}\u{200d}\u{2060}\u{feff}"
 
