@@ -1,13 +1,10 @@
 # Notes
 
 ## Open questions about the spec
-- **What should `unshare` do to a colleague who has already read the draft?** The ticket makes them
-  like anyone who was never invited, but then they could commit before the draft, or on a text that
-  has since changed, against rules 1 and 2. So the invitation goes, and their reading stays. If the
-  draft then changes, they can't review it (rule 12), so they can't commit or move a draft until
-  it's shared again, withdrawn or committed. In a circle it can't be committed without them, so the
-  author has to share or withdraw it, unless one of them aborts. Should `unshare` be refused for
-  such a reader instead, or should it count as a withdrawal for them alone?
+- **Should `waiting for` also name drafts in my other transactions?** The ticket's rule says "my
+  drafts", and its details say "each draft of this transaction", which is what's done (rule 17). So
+  if Ana needs a draft in bruno/later, plain bruno is only told that it waits for her. `status` in
+  bruno/later says more only while that waits for her too.
 
 ## Rules that must always hold
 Those on reviewing, waiting and circles hold for each transaction, even between two of one editor's.
@@ -35,6 +32,9 @@ Those on reviewing, waiting and circles hold for each transaction, even between 
     nothing.
 15. Slow requests don't leave the store slow to open. One that an earlier build or a kill left slow
     may be slow once more.
+16. If my invitation is taken back, I keep my reading. I still depend on the draft, and am still
+    told and sent back if it changes or is withdrawn.
+17. When I'm told whom I wait for, I'm told which of my transaction's drafts they need shared.
 
 ## Other rules
 - A reader depends on the whole transaction that the draft is in now. They wait for all of it, and
@@ -53,9 +53,12 @@ Those on reviewing, waiting and circles hold for each transaction, even between 
   revision and other invitations. Sharing it again is a new invitation, with a new notice.
 - A refused `unshare` takes back nothing. It gives what `share` would be refused for, and then all
   those on the line who aren't invited.
-- A reader whose invitation is taken back still depends on the draft, and is still told and sent
-  back if it changes or is withdrawn. In place of its text, `review` then tells them to ask for it.
-  That isn't a refusal, and doesn't count as reviewing it. The author isn't told.
+- In place of the text of a draft that's no longer shared, `review` tells its reader to ask for it.
+  That isn't a refusal, and doesn't count as reviewing it.
+- Its author is only told straight after a `waiting for` line that lists such a reader, even one
+  whose read was never printed. There's a line for each draft, in the order of `entries`, which
+  names each editor once. Nobody gets a notice or is sent back. A replacement that has yet to be
+  read isn't one to review, so it gets no line.
 - `unshare` doesn't recall a reply that another run has already made, and is still printing.
 - A move keeps the draft's text, revision, invitations and readers, and tells and sends back nobody.
   The new transaction gets all the old one's readings, and has none of drafts that are now its own.

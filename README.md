@@ -61,7 +61,8 @@ Nothing else is refused for the limit, and a store that's over it still opens.
 
 `bruno: unshare inti @ana` quietly takes back an invitation, and Ana is shown no more of the draft.
 If she has already read it, she still waits for it. If it then changes, she can't review it, and so
-can't commit, until Bruno shares it again, withdraws it or commits it.
+can't commit, until Bruno shares it again, withdraws it or commits it. If he's waiting for her, his
+`commit` and `status` say so: `ana can't review your inti until you share it`.
 
 ## Scripts
 Each line is one command. Blank lines, and lines that begin with `#`, are skipped.

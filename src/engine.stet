@@ -331,6 +331,23 @@ pub fn Engine.is_withheld(self, reader: TransactionName, id: DraftId) -> Bool {
   @draft(id) is some(draft) and not draft.is_open_to(reader.editor(), id.author)
 }
 
+// The holder's drafts that the reader has to review, and may not see.
+pub fn Engine.withheld_from(
+  self,
+  reader: TransactionName,
+  holder: TransactionName,
+) -> List<Headword> {
+  claim every word: Headword { result.has(word) == needs_shared(self, reader, holder, word) }
+
+  work = @open.get(reader) else return []
+  work.readings.filter_map((source, seen) => {
+    :draft(id) = source else return none
+    is_stuck =
+      @homes.holder(id) == holder and not @is_current(source, seen) and @is_withheld(reader, id)
+    if is_stuck { id.word } else { none }
+  })
+}
+
 pub fn Engine.revision_of(self, source: Source) -> Revision {
   match source {
     :entry(word) => @entries.get(word)?.revision else no_revision

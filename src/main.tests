@@ -1880,6 +1880,7 @@ test "if that draft then changes, the circle waits until it's shared again" with
     """
       > bruno: commit
       bruno: waiting for ana
+      bruno: ana can't review your yaku until you share it
       > ana: review
       ana: notice: yaku @bruno has changed, so review it
       ana: yaku @bruno is no longer shared with you, so ask bruno to share it

@@ -402,6 +402,20 @@ spec fn has_unshared(
     and every name: TransactionName { is_waiting(after, name) == is_waiting(before, name) }
 }
 
+// The reader relies on the holder's draft, hasn't seen it as it now is, and isn't invited to it.
+spec fn needs_shared(
+  state: Engine,
+  reader: TransactionName,
+  holder: TransactionName,
+  word: Headword,
+) -> Bool {
+  draft_of(state, holder, word) is some(draft)
+    and reading_of(state, reader, :draft(draft.id(holder.editor(), word))) is some(seen)
+    and seen != draft.revision
+    and reader.editor() != holder.editor()
+    and not draft.invited.has(reader.editor())
+}
+
 // ## Moves
 
 spec fn may_move(

@@ -221,7 +221,7 @@ fn Turn.commit(edit self, edit workspace: Workspace, name: TransactionName) {
   // What this means for the editor's other transactions is told at their next request.
   @deliver_notices(workspace.state, [name], prefix: "")
   if workspace.state.open.get(name) is some(work) and work.is_waiting {
-    @tell(name, wording.waiting(workspace.state, name))
+    for line in wording.waiting(workspace.state, name) { @tell(name, line) }
   }
 
   for group in committed {

@@ -125,8 +125,22 @@ pub fn all_groups(state: Engine) -> List<Text> {
   })
 }
 
-pub fn waiting(state: Engine, name: TransactionName) -> Text {
-  "waiting for {transactions(groups.awaited(state, name))}"
+// Whom the transaction waits for, and then which of its drafts they need shared.
+pub fn waiting(state: Engine, name: TransactionName) -> List<Text> {
+  awaited = groups.awaited(state, name)
+  var stuck = Map<Headword, Set<Editor>>()
+  for reader in awaited {
+    for word in state.withheld_from(reader, name) {
+      stuck.get_or_insert(word, Set()).add(reader.editor())
+    }
+  }
+
+  var lines: List<Text> = ["waiting for {transactions(awaited)}"]
+  for word in stuck.keys().sorted() {
+    lines.push("{editors(stuck[word].keys())} can't review your {word} until you share it")
+  }
+
+  lines
 }
 
 pub fn status(state: Engine, name: TransactionName) -> List<Text> {
@@ -138,7 +152,7 @@ pub fn status(state: Engine, name: TransactionName) -> List<Text> {
 
 fn own_status(state: Engine, name: TransactionName) -> List<Text> {
   work = state.open.get(name) else return ["no open transaction"]
-  var lines: List<Text> = [if work.is_waiting { waiting(state, name) } else { "editing" }]
+  var lines: List<Text> = if work.is_waiting { waiting(state, name) } else { ["editing"] }
   for word in work.drafts.keys().sorted() {
     draft = work.drafts[word]
     invited = draft.invited.keys().sorted().map(colleague => " @{colleague}").join("")

@@ -143,3 +143,8 @@ expect "later moves" "$(cat out)" "bruno: refused: you have too many readings to
 bruno: moved w199 to bruno/t0
 bruno/t1: aborted
 bruno: moved w200 to bruno/t200"
+
+# An author waits for a reader who needs 100,000 drafts shared again.
+printf 'bruno: write wasi = house\nbruno: share wasi @ana\nana: read wasi @bruno\nana: commit\n' |
+  "$PROGRAM" unshared > out
+expect "drafts to share again" "$(grep -c "^ana: bruno can't review your simi" out)" 100000
