@@ -281,15 +281,27 @@ fn Turn.consult(edit self, edit workspace: Workspace, name: TransactionName, sou
   @show(workspace.state, name, source)
 }
 
+// It's a draft that's still there, and is no longer shared with the reader.
+spec fn is_withheld(state: Engine, reader: TransactionName, source: Source) -> Bool {
+  source is :draft(id) and not engine.may_see(state.open, state.homes, reader, id)
+}
+
 fn Turn.review(edit self, edit workspace: Workspace, name: TransactionName) {
   claim if groups.is_settled(old workspace.state) { groups.is_settled(workspace.state) }
+
+  // All that has to be reviewed is shown, unless it's withheld.
+  claim if succeeds {
+    every source in (old workspace.state).unreviewed((old workspace.state).open[name]) {
+      is_withheld(old workspace.state, name, source) or Turn.show(_, _, name, source) returned _
+    }
+  }
 
   work = workspace.state.transaction(name)
   sources = workspace.state.unreviewed(work).sorted_by(wording.source_name)
   if sources.is_empty() { @tell(name, "nothing to review") }
   for at, source in sources {
     invariant every done in sources[..at] {
-      done is :draft(_) or Turn.show(_, _, name, done) returned _
+      is_withheld(workspace.state, name, done) or Turn.show(_, _, name, done) returned _
     }
 
     if source is :draft(id) and workspace.state.is_withheld(name, id) {
