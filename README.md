@@ -55,9 +55,10 @@ by itself. Invitations and authorship are the editor's, so `@bruno` needs no lab
 to wait, `bruno: move inti @bruno/later` sets it aside with its readers, and the rest can commit.
 
 A move copies all of its transaction's readings. It's refused if that would add to the readings in
-its editor's open transactions, and leave over 1,000,000 in all. That many take about 170 MB. To
-make room, commit or abort some, or move drafts to a transaction that has those readings already.
-Nothing else is refused for the limit, and a store that's over it still opens.
+its editor's open transactions, and leave over 1,000,000 in all. That many take about 170 MB, if
+headwords are short. To make room, commit or abort some, or move drafts to a transaction that has
+those readings already. Nothing else is refused for the limit, and a store that's over it still
+opens.
 
 `bruno: unshare inti @ana` quietly takes back an invitation, and Ana is shown no more of the draft.
 If she has already read it, she still waits for it. If it then changes, she can't review it, and so
@@ -130,10 +131,23 @@ Damage that looks like a crash is taken for one. If the journal is cut short, sp
 record, or wiped from a record's header to the end of the file, the work in that part is dropped for
 good, even if it was reported. There's no message if the cut falls between records.
 
-Each `review` goes through its whole transaction, each `move` through both of its own, and each
-`commit` through all that are open and all that the waiting ones have read. That takes a few
-milliseconds when there are tens of thousands of those, so a long script should review once at its
-end, and not after each write.
+## Costs
+Other runs wait while a request is carried out. These times are from one ordinary machine.
+
+| Request | What it goes through | For example |
+|-|-|-|
+| `review` | Its whole transaction | Review once at the end of a long script, and not after each write |
+| `move` | Both its transactions | 6 ms with 40,000 drafts and readings, so 30 s for 5,000 moves |
+| Changing or withdrawing a draft | Every open transaction | 1 ms with 100,000 open, so 100 s to change a draft in each |
+| `abort` | Every open transaction, for each of its drafts | 2.5 s for 16,000 drafts with 20,000 open |
+| `commit` | Every open transaction and all that the waiting ones have read. Then the same again for each group that commits, and every open transaction for each of its drafts | 4 ms to join 30,000 who wait, and 12 ms to commit with 100,000 open |
+
+So the time for a `commit` that frees many waiting transactions grows with the square of their
+number. It's under a second for 5,000, 40 s to a minute for 30,000, and over three minutes for
+60,000.
+
+Opening takes time and memory for all that the store holds, which has no limit. That includes the
+readings in `history`, and notices that are yet to be told. Those of a circle of 4,000 take 700 MB.
 
 ## What's proved
 The proofs are about the dictionary in memory. For all the rules below, these parts are only tested:
@@ -169,6 +183,8 @@ Drafts and readings:
 - What `read` or `review` shows gets a receipt for that editor, at its present revision, and no
   request saves one by itself. It's only tested that receipts are saved only after the printing, and
   that nothing else gets one, such as a draft that `review` names but can't show.
+- `review` shows all that there is to review, except a draft that's still there and is no longer
+  shared with the reader.
 - Apart from those receipts, `review` records only readings of the entries that it shows.
 - When a draft is changed or withdrawn, each of its readers gets a notice, which only a receipt of
   their own removes, even if they're no longer invited. Delivering it is only tested.
@@ -179,6 +195,9 @@ Waiting:
 - In a new store, and after every request that follows, whoever is waiting depends, directly or
   indirectly, on someone who hasn't asked to commit. The list of whom they wait for is exactly those
   people.
+- The drafts that one of those is found to need shared are exactly the waiting transaction's drafts
+  that they rely on, haven't seen as they now are, and aren't invited to. Putting those into lines
+  is only tested.
 - Editors only commit together as a circle, in which each depends on every other, directly or
   indirectly. A circle that waits for nobody commits, unless it has two drafts of one headword, or
   would replace an entry that a member has read by a draft that they haven't.
@@ -190,8 +209,12 @@ Waiting:
 Moves:
 - A move succeeds just when the draft is in the transaction that asks, the destination is another of
   the same editor's, and neither is waiting or has anything to review. Which reason a refusal gives
-  is only tested.
-- The draft is then in the new transaction and not the old one, with the same text, revision and
+  is only tested. So is the limit on readings, for which such a move may be refused beforehand.
+- A `move` or `withdraw` that isn't carried out puts its transaction on hold. Only that
+  transaction's `commit` lifts a hold, and that request is refused and changes nothing. It's only
+  tested that the holds last for just their run, that nothing else makes one, and which reason is
+  given.
+- A moved draft is in the new transaction and not the old one, with the same text, revision and
   invitations. Nobody gets a notice or is sent back.
 - The new transaction has its own readings and the old one's, except of drafts that are now its own.
   Nobody else's readings change, and the old one stays open.
@@ -217,11 +240,17 @@ Invitations:
   among three transactions each, with and without `unshare`: every reply, notice and status, and
   `entries`, `groups` and `history`. That includes the notices about finished entries, that a review
   lets its editor commit unless a draft is withheld from it, that a request brings the notices of
-  all its editor's transactions, and the groups that are listed, which a library finds.
+  all its editor's transactions, and the groups that are listed, which a library finds. With a
+  small limit on readings, it includes which moves are refused for that.
 - From what was printed, with receipts that come late or never: that nobody commits on a draft, or
   replaces an entry, whose text they weren't shown, or commits together with an unseen replacement
   for an entry that they were shown. Also that what `review` shows is on record before it's printed,
   and that a draft isn't printed for a colleague once their invitation is taken back.
+- Also from what was printed: that the commit after a refused move or withdrawal changes nothing,
+  and that `waiting for` is followed by just the drafts that those editors' reviews would ask for.
+- With simulated time, that slow turns leave under a second's work to be replayed. With real time,
+  that a store opens in under two seconds after each slow kind of change under Costs.
+  slow/opening.sh does that with more moves and waiting transactions. Memory is measured by hand.
 - By running each session twice, with different private texts: that nothing an editor is told
   depends on the text of a draft that they weren't invited to.
 - With simulated kills, power cuts, failing disks and simultaneous runs, and with real kills: that
