@@ -1,12 +1,30 @@
 // These tests run the real main on a simulated machine.
 import tasks
+import ./testing/old_stores { old_file }
 import ./model { Name, Step, busy_steps, moving_steps, with_unsharing }
 import server/scenarios {
   CommandResult, HostProcess, becomes_true, check_all_or_nothing, check_concurrent, power_loss,
   read_file_bytes, remove_file, run_command, start_command, write_file,
 }
 
-fn with_tool(scene: fn()) { scenarios.run(main, autostart: false, scene) }
+// What the store has in it as a test begins.
+type Start =
+  | empty
+  | after(script: Text)  // what this leaves, none of which may be refused
+  | saved(journal: List<u8>)
+
+// Runs the scene on a new machine, whose store is in the folder "store".
+fn with_store(start: Start, scene: fn()) {
+  scenarios.run(main, autostart: false, () => {
+    match start {
+      :empty => {}
+      :after(script) => expect run_command("store", input: script).exit_code == 0
+      :saved(journal) => write_file("store/journal", journal)
+    }
+
+    scene()
+  })
+}
 
 // Runs the lines that begin with "> " as one script, and expects the other lines as its replies.
 fn check_dialogue(dialogue: Str) {
@@ -19,7 +37,7 @@ fn check_dialogue(dialogue: Str) {
 }
 
 test "a draft is finished by its commit, and not before" with scenarios {
-  with_tool(() => check_dialogue("""
+  with_store(:empty, () => check_dialogue("""
     > ana: begin
     ana: began
     > ana: write yaku = water
@@ -45,7 +63,7 @@ test "a draft is finished by its commit, and not before" with scenarios {
 }
 
 test "a script goes on after a refusal" with scenarios {
-  with_tool(() => check_dialogue("""
+  with_store(:empty, () => check_dialogue("""
     > ana: commit
     ana: refused: you have no open transaction, so begin one
     > ana: begin
@@ -66,7 +84,7 @@ test "a script goes on after a refusal" with scenarios {
 }
 
 test "a script stops at a line that can't be understood" with scenarios {
-  with_tool(() => {
+  with_store(:empty, () => {
     expect run_command("store", input: "ana: begin\n\nana: write wasi\nana: commit\n")
       == CommandResult {
         exit_code: 2,
@@ -88,7 +106,7 @@ fn say(session: HostProcess, line: Str, reply: Str) {
 }
 
 test "open sessions see each other's work, which survives a kill and a power cut" with scenarios {
-  with_tool(() => {
+  with_store(:empty, () => {
     ana = start_command("store")
     bruno = start_command("store")
     say(ana, "ana: begin", "ana: began")
@@ -108,7 +126,7 @@ test "open sessions see each other's work, which survives a kill and a power cut
 
 test "whatever fails, a turn is saved whole or not at all" with scenarios {
   set_time_limit(120s)
-  with_tool(() => {
+  with_store(:empty, () => {
     write_file("look", "entries\nana: status\n")
     if each(false, true) {
       _ = play("bruno: begin\nbruno: write yaku = water\nbruno: commit\n")
@@ -123,7 +141,7 @@ test "whatever fails, a turn is saved whole or not at all" with scenarios {
 }
 
 test "two runs at once act as if one ran after the other" with scenarios {
-  with_tool(() => {
+  with_store(:empty, () => {
     write_file("look", "ana: status\nbruno: status\n")
     if each(false, true) { _ = play("carla: begin\n") }
     check_concurrent(
@@ -137,8 +155,7 @@ test "two runs at once act as if one ran after the other" with scenarios {
 }
 
 test "a torn write is dropped, and reported" with scenarios {
-  with_tool(() => {
-    _ = play("ana: begin\n")
+  with_store(:after("ana: begin\n"), () => {
     write_file("store/journal", (read_file_bytes("store/journal") else panic("saved")) + [9, 0, 0])
     expect run_command("store", input: "ana: write wasi = house\n") == CommandResult {
       stdout: "ana: drafted wasi r1\n",
@@ -150,8 +167,7 @@ test "a torn write is dropped, and reported" with scenarios {
 }
 
 test "a damaged journal is refused, and left as it is" with scenarios {
-  with_tool(() => {
-    _ = play("ana: begin\n")
+  with_store(:after("ana: begin\n"), () => {
     var journal = read_file_bytes("store/journal") else panic("saved")
     at = each(0, 20, journal.size - 1)
     _ = play("ana: write wasi = house\n")
@@ -167,7 +183,7 @@ test "a damaged journal is refused, and left as it is" with scenarios {
 }
 
 test "a journal whose damage reaches its end is refused, and not cut back" with scenarios {
-  with_tool(() => {
+  with_store(:empty, () => {
     for word in ["wasi", "yaku", "inti"] {
       _ = play("ana: begin\nana: write {word} = {word} txt\nana: commit\n")
     }
@@ -189,8 +205,7 @@ test "a journal whose damage reaches its end is refused, and not cut back" with 
 }
 
 test "an open session stops if its journal is removed, or an older one is put back" with scenarios {
-  with_tool(() => {
-    _ = play("ana: begin\n")
+  with_store(:after("ana: begin\n"), () => {
     backup = read_file_bytes("store/journal") else panic("saved")
     ana = start_command("store")
     say(ana, "ana: write wasi = house\nana: commit", "ana: committed")
@@ -206,7 +221,7 @@ test "an open session stops if its journal is removed, or an older one is put ba
 }
 
 test "a finished entry has to be seen before it's replaced" with scenarios {
-  with_tool(() => check_dialogue("""
+  with_store(:empty, () => check_dialogue("""
     > ana: begin
     ana: began
     > bruno: begin
@@ -245,8 +260,8 @@ test "a finished entry has to be seen before it's replaced" with scenarios {
 }
 
 test "a review that couldn't be printed doesn't count" with scenarios {
-  with_tool(() => {
-    _ = play("ana: begin\nana: write wasi = house\nana: commit\nana: begin\nana: write wasi = x")
+  script = "ana: begin\nana: write wasi = house\nana: commit\nana: begin\nana: write wasi = x"
+  with_store(:after(script), () => {
     session = start_command("store")
     session.close_output()
     session.type_text(each("ana: review\nana: commit\n", "ana: read wasi\nana: commit\n"))
@@ -256,8 +271,7 @@ test "a review that couldn't be printed doesn't count" with scenarios {
 }
 
 test "a notice is kept until it has been printed" with scenarios {
-  with_tool(() => {
-    _ = play("ana: begin\nana: write wasi = house\n")
+  with_store(:after("ana: begin\nana: write wasi = house\n"), () => {
     session = start_command("store")
     session.close_output()
     session.type_text("ana: commit\n")
@@ -270,150 +284,135 @@ test "a notice is kept until it has been printed" with scenarios {
 
 // Ana, Bruno and Carla have drafted wasi r1, yaku r2 and inti r3, and know that they may read each
 // other's. The script then goes on from there.
-fn with_three_drafts(script: Str, dialogue: Str) {
-  with_tool(() => {
-    setup = """
-      ana: begin
-      ana: write wasi = house
-      ana: share wasi @bruno @carla
-      bruno: begin
-      bruno: write yaku = water
-      bruno: share yaku @ana @carla
-      carla: begin
-      carla: write inti = sun
-      carla: share inti @ana @bruno
-      ana: status
-      bruno: status
-      """
-    expect run_command("store", input: "{setup}\n{script}").exit_code == 0
-    check_dialogue(dialogue)
-  })
+fn three_drafts_and(script: Str) -> Start {
+  :after("""
+    ana: begin
+    ana: write wasi = house
+    ana: share wasi @bruno @carla
+    bruno: begin
+    bruno: write yaku = water
+    bruno: share yaku @ana @carla
+    carla: begin
+    carla: write inti = sun
+    carla: share inti @ana @bruno
+    ana: status
+    bruno: status
+    {script}
+    """)
 }
 
 test "a circle commits together, once all have seen the final versions" with scenarios {
-  with_three_drafts(
-    "ana: read yaku @bruno\nbruno: read inti @carla\ncarla: read wasi @ana",
-    """
-      > ana: commit
-      ana: waiting for bruno and carla
-      > bruno: commit
-      bruno: waiting for carla
-      > carla: write inti = sun, see wasi
-      carla: drafted inti r4
-      > carla: commit
-      carla: waiting for bruno
-      > groups
-      group of ana, bruno and carla; bruno still editing
-      > bruno: commit
-      bruno: notice: inti @carla has changed, so review it
-      bruno: refused: you have to review inti @carla
-      > bruno: review
-      bruno: inti @carla r4 = sun, see wasi
-      > entries
-      no finished entries
-      > bruno: commit
-      bruno: committed together with ana and carla
-      > ana: status
-      ana: notice: committed together with bruno and carla
-      ana: no open transaction
-      """,
-  )
+  script = "ana: read yaku @bruno\nbruno: read inti @carla\ncarla: read wasi @ana"
+  with_store(three_drafts_and(script), () => check_dialogue("""
+    > ana: commit
+    ana: waiting for bruno and carla
+    > bruno: commit
+    bruno: waiting for carla
+    > carla: write inti = sun, see wasi
+    carla: drafted inti r4
+    > carla: commit
+    carla: waiting for bruno
+    > groups
+    group of ana, bruno and carla; bruno still editing
+    > bruno: commit
+    bruno: notice: inti @carla has changed, so review it
+    bruno: refused: you have to review inti @carla
+    > bruno: review
+    bruno: inti @carla r4 = sun, see wasi
+    > entries
+    no finished entries
+    > bruno: commit
+    bruno: committed together with ana and carla
+    > ana: status
+    ana: notice: committed together with bruno and carla
+    ana: no open transaction
+    """))
 }
 
 test "an author doesn't wait for readers, who follow in order" with scenarios {
-  with_three_drafts(
-    "ana: read yaku @bruno\nbruno: read inti @carla",
-    """
-      > ana: commit
-      ana: waiting for bruno and carla
-      > bruno: commit
-      bruno: waiting for carla
-      > groups
-      group of carla; carla still editing
-      group of bruno; after carla
-      group of ana; after bruno
-      > carla: commit
-      carla: committed
-      carla: that let bruno commit
-      carla: that let ana commit
-      > groups
-      no open transactions
-      """,
-  )
+  script = "ana: read yaku @bruno\nbruno: read inti @carla"
+  with_store(three_drafts_and(script), () => check_dialogue("""
+    > ana: commit
+    ana: waiting for bruno and carla
+    > bruno: commit
+    bruno: waiting for carla
+    > groups
+    group of carla; carla still editing
+    group of bruno; after carla
+    group of ana; after bruno
+    > carla: commit
+    carla: committed
+    carla: that let bruno commit
+    carla: that let ana commit
+    > groups
+    no open transactions
+    """))
 }
 
 test "a withdrawal breaks a circle, and sends its reader back" with scenarios {
-  with_three_drafts(
-    "ana: read yaku @bruno\nbruno: read wasi @ana\nana: commit",
-    """
-      > bruno: withdraw yaku
-      bruno: withdrew yaku
-      > ana: status
-      ana: notice: yaku @bruno was withdrawn, so review your work
-      ana: editing
-      ana: draft wasi r1 @bruno @carla = house
-      ana: to review yaku @bruno: read r2, now gone
-      > ana: review
-      ana: the yaku @bruno that you read is gone
-      > ana: commit
-      ana: committed
-      """,
-  )
+  script = "ana: read yaku @bruno\nbruno: read wasi @ana\nana: commit"
+  with_store(three_drafts_and(script), () => check_dialogue("""
+    > bruno: withdraw yaku
+    bruno: withdrew yaku
+    > ana: status
+    ana: notice: yaku @bruno was withdrawn, so review your work
+    ana: editing
+    ana: draft wasi r1 @bruno @carla = house
+    ana: to review yaku @bruno: read r2, now gone
+    > ana: review
+    ana: the yaku @bruno that you read is gone
+    > ana: commit
+    ana: committed
+    """))
 }
 
 test "a draft that changed and was then committed is still reviewed" with scenarios {
-  with_three_drafts(
-    "ana: read yaku @bruno\nbruno: write yaku = unu\nbruno: commit",
-    """
-      > ana: commit
-      ana: notice: yaku @bruno has changed, so review it
-      ana: notice: yaku has a new finished entry, so review it
-      ana: refused: you have to review yaku and yaku @bruno
-      > ana: review
-      ana: yaku r4 by bruno = unu
-      ana: the yaku @bruno that you read is gone
-      > ana: commit
-      ana: committed
-      """,
-  )
+  script = "ana: read yaku @bruno\nbruno: write yaku = unu\nbruno: commit"
+  with_store(three_drafts_and(script), () => check_dialogue("""
+    > ana: commit
+    ana: notice: yaku @bruno has changed, so review it
+    ana: notice: yaku has a new finished entry, so review it
+    ana: refused: you have to review yaku and yaku @bruno
+    > ana: review
+    ana: yaku r4 by bruno = unu
+    ana: the yaku @bruno that you read is gone
+    > ana: commit
+    ana: committed
+    """))
 }
 
 test "two drafts of a headword in one circle send their authors back" with scenarios {
-  with_three_drafts(
-    "ana: read yaku @bruno\nbruno: read wasi @ana\nana: write yaku = unu",
-    """
-      > bruno: commit
-      bruno: waiting for ana
-      > ana: commit
-      ana: sent back, as yaku is also drafted by bruno in your group, which can keep one
-      > ana: withdraw yaku
-      ana: withdrew yaku
-      > ana: commit
-      ana: waiting for bruno
-      > bruno: commit
-      bruno: notice: sent back, as yaku is also drafted by ana in your group, which can keep one
-      bruno: committed together with ana
-      """,
-  )
+  script = "ana: read yaku @bruno\nbruno: read wasi @ana\nana: write yaku = unu"
+  with_store(three_drafts_and(script), () => check_dialogue("""
+    > bruno: commit
+    bruno: waiting for ana
+    > ana: commit
+    ana: sent back, as yaku is also drafted by bruno in your group, which can keep one
+    > ana: withdraw yaku
+    ana: withdrew yaku
+    > ana: commit
+    ana: waiting for bruno
+    > bruno: commit
+    bruno: notice: sent back, as yaku is also drafted by ana in your group, which can keep one
+    bruno: committed together with ana
+    """))
 }
 
 test "an invitation is to one draft, and a missing draft looks like a private one" with scenarios {
-  with_three_drafts(
-    "ana: write killa = moon",
-    """
-      > bruno: read killa @ana
-      bruno: refused: ana has no draft of killa that's shared with you
-      > bruno: read nina @ana
-      bruno: refused: ana has no draft of nina that's shared with you
-      > ana: share killa @bruno @ana
-      ana: refused: that's your own draft
-      > ana: share killa @bruno
-      ana: shared killa with bruno
-      > bruno: read killa @ana
-      bruno: notice: you're invited to read killa @ana
-      bruno: killa @ana r4 = moon
-      """,
-  )
+  script = "ana: write killa = moon"
+  with_store(three_drafts_and(script), () => check_dialogue("""
+    > bruno: read killa @ana
+    bruno: refused: ana has no draft of killa that's shared with you
+    > bruno: read nina @ana
+    bruno: refused: ana has no draft of nina that's shared with you
+    > ana: share killa @bruno @ana
+    ana: refused: that's your own draft
+    > ana: share killa @bruno
+    ana: shared killa with bruno
+    > bruno: read killa @ana
+    bruno: notice: you're invited to read killa @ana
+    bruno: killa @ana r4 = moon
+    """))
 }
 
 test "the history says who committed together, and which revisions they had read" with scenarios {
@@ -425,7 +424,7 @@ test "the history says who committed together, and which revisions they had read
     ana: commit
     bruno: commit
     """
-  with_three_drafts(script, """
+  with_store(three_drafts_and(script), () => check_dialogue("""
     > history
     no commits
     > carla: commit
@@ -435,7 +434,7 @@ test "the history says who committed together, and which revisions they had read
     commit 1: carla wrote inti r3; read nothing
     commit 2: ana wrote wasi r1; read yaku r2
     commit 2: bruno wrote yaku r2; read inti r3 and wasi r1
-    """)
+    """))
 }
 
 const killa_is_finished = "dora: begin\ndora: write killa = moon\ndora: commit"
@@ -450,7 +449,7 @@ test "a reader who has seen the replacing draft isn't sent back to it" with scen
     ana: read killa @bruno
     ana: commit
     """
-  with_three_drafts(script, """
+  with_store(three_drafts_and(script), () => check_dialogue("""
     > bruno: commit
     bruno: committed
     bruno: that let ana commit
@@ -458,7 +457,7 @@ test "a reader who has seen the replacing draft isn't sent back to it" with scen
     commit 1: dora wrote killa r4; read nothing
     commit 2: bruno wrote killa r5 and yaku r2; read killa r4
     commit 3: ana wrote wasi r1; read killa r5
-    """)
+    """))
 }
 
 test "a reader is sent back by a replacing draft that they never saw, in its circle or after it"
@@ -475,7 +474,7 @@ test "a reader is sent back by a replacing draft that they never saw, in its cir
     ana: commit
     carla: commit
     """
-  with_three_drafts(script, """
+  with_store(three_drafts_and(script), () => check_dialogue("""
     > bruno: commit
     bruno: sent back, as ana must read your killa, so share or withdraw it
     > bruno: share killa @ana
@@ -495,7 +494,7 @@ test "a reader is sent back by a replacing draft that they never saw, in its cir
     commit 1: dora wrote killa r4; read nothing
     commit 2: ana wrote wasi r1; read killa r4, killa r5 and yaku r2
     commit 2: bruno wrote killa r5 and yaku r2; read killa r4 and wasi r1
-    """)
+    """))
 }
 
 // Ana relies on the finished unu, and Bruno has a draft of it that she isn't invited to. Each has
@@ -518,8 +517,7 @@ const unu_is_redrafted = """
   """
 
 test "a circle doesn't replace an entry until its reader has read the new draft" with scenarios {
-  with_tool(() => {
-    _ = play(unu_is_redrafted)
+  with_store(:after(unu_is_redrafted), () => {
     check_dialogue("""
       > ana: commit
       ana: waiting for bruno
@@ -559,14 +557,6 @@ test "a circle doesn't replace an entry until its reader has read the new draft"
   })
 }
 
-// Runs the script on a new store, and then checks the dialogue.
-fn check_after(script: Str, dialogue: Str) {
-  with_tool(() => {
-    expect run_command("store", input: script).exit_code == 0
-    check_dialogue(dialogue)
-  })
-}
-
 test "a reader who is invited to the new draft is sent back alone, each time" with scenarios {
   script = """
     ana: begin
@@ -582,7 +572,7 @@ test "a reader who is invited to the new draft is sent back alone, each time" wi
     ana: read quyllur @bruno
     ana: commit
     """
-  check_after(script, """
+  with_store(:after(script), () => check_dialogue("""
     > bruno: commit
     bruno: waiting for ana
     > ana: commit
@@ -596,7 +586,7 @@ test "a reader who is invited to the new draft is sent back alone, each time" wi
     ana: committed together with bruno
     > show killa
     killa r2 by bruno = moon
-    """)
+    """))
 }
 
 test "each is told once for each headword, in order, and the rest go on waiting" with scenarios {
@@ -626,7 +616,7 @@ test "each is told once for each headword, in order, and the rest go on waiting"
     bruno: commit
     carla: commit
     """
-  check_after(script, """
+  with_store(:after(script), () => check_dialogue("""
     > dora: commit
     dora: waiting for ana, bruno and carla
     > bruno: withdraw wasi
@@ -644,7 +634,7 @@ test "each is told once for each headword, in order, and the rest go on waiting"
     > carla: commit
     carla: notice: sent back, as wasi @bruno would replace what you read, so ask bruno to share it
     carla: committed together with ana, bruno and dora
-    """)
+    """))
 }
 
 test "a circle's rival drafts are dealt with before its unread ones" with scenarios {
@@ -662,7 +652,7 @@ test "a circle's rival drafts are dealt with before its unread ones" with scenar
     ana: read pukyu @bruno
     ana: commit
     """
-  check_after(script, """
+  with_store(:after(script), () => check_dialogue("""
     > bruno: commit
     bruno: sent back, as qucha is also drafted by ana in your group, which can keep one
     > bruno: withdraw qucha
@@ -678,7 +668,7 @@ test "a circle's rival drafts are dealt with before its unread ones" with scenar
     bruno: draft mayu r3 = river
     bruno: draft pukyu r4 @ana = spring
     bruno: read qucha @ana r1
-    """)
+    """))
 }
 
 test "someone who is both a reader and an author is told in the order of entries" with scenarios {
@@ -694,7 +684,7 @@ test "someone who is both a reader and an author is told in the order of entries
     bruno: read wasi @ana
     ana: commit
     """
-  with_three_drafts(script, """
+  with_store(three_drafts_and(script), () => check_dialogue("""
     > bruno: commit
     bruno: sent back, as ana must read your allpa, so share or withdraw it
     bruno: sent back, as mayu @ana would replace what you read, so ask ana to share it
@@ -703,7 +693,7 @@ test "someone who is both a reader and an author is told in the order of entries
     ana: notice: sent back, as bruno must read your mayu, so share or withdraw it
     ana: notice: sent back, as sara @bruno would replace what you read, so read it
     ana: nothing to review
-    """)
+    """))
 }
 
 fn journal_size() -> Int {
@@ -719,8 +709,7 @@ fn pad_journal() {
 const compacting = "ana: write wasi = {"house ".repeat(200)}\n"
 
 test "compacting shrinks the journal, and an open session carries on" with scenarios {
-  with_tool(() => {
-    _ = play("ana: begin\nana: write wasi = home\nana: share wasi @bruno\n")
+  with_store(:after("ana: begin\nana: write wasi = home\nana: share wasi @bruno\n"), () => {
     bruno = start_command("store")
     say(bruno, "bruno: begin\nbruno: read wasi @ana", "bruno: wasi @ana r1 = home")
     pad_journal()
@@ -734,17 +723,15 @@ test "compacting shrinks the journal, and an open session carries on" with scena
 }
 
 test "whatever fails, compacting loses nothing" with scenarios {
-  with_tool(() => {
+  with_store(:after("ana: begin\nana: write yaku = water\nana: commit\nana: begin\n"), () => {
     write_file("look", "entries\nana: status\n")
-    _ = play("ana: begin\nana: write yaku = water\nana: commit\nana: begin\n")
     pad_journal()
     check_all_or_nothing("store", input: compacting, reads: ["store look"])
   })
 }
 
 test "whatever fails, what a run reports after it has compacted survives" with scenarios {
-  with_tool(() => {
-    _ = play("ana: begin\n")
+  with_store(:after("ana: begin\n"), () => {
     pad_journal()
 
     // The commit waits for the read's receipt, so it's in the turn after the compacting.
@@ -757,9 +744,8 @@ test "whatever fails, what a run reports after it has compacted survives" with s
 }
 
 test "a run that comes during compacting loses nothing" with scenarios {
-  with_tool(() => {
+  with_store(:after("ana: begin\n"), () => {
     write_file("look", "ana: status\nbruno: status\n")
-    _ = play("ana: begin\n")
     pad_journal()
     check_concurrent(
       "store",
@@ -803,7 +789,7 @@ test "a script gives the same replies whole as it does with a restart after each
     each(busy_steps(seed, 40), moving_steps(seed, 20), with_unsharing(seed, busy_steps(seed, 40)))
   listings: List<Text> = ["entries", "groups", "history"]
   lines = steps.map(step => step.line("text")) + listings
-  with_tool(() => {
+  with_store(:empty, () => {
     expect run_command("whole", input: lines.join("\n")).stdout
       == play_apart(steps) + listings.map(line => play(line)).join("")
   })
@@ -827,16 +813,14 @@ const nearly_ready = """
   """
 
 test "whatever fails, a circle and its readers commit together or not at all" with scenarios {
-  with_tool(() => {
+  with_store(:after(nearly_ready), () => {
     write_file("look", "entries\ngroups\nhistory\n")
-    _ = play(nearly_ready)
     check_all_or_nothing("store", input: "bruno: commit\n", reads: ["store look"])
   })
 }
 
 test "whatever fails, editors who act at once keep to the rules" with scenarios {
-  with_tool(() => {
-    _ = play(nearly_ready)
+  with_store(:after(nearly_ready), () => {
     scripts = ["bruno: commit\n", "ana: resume\nana: write wasi = home\nana: commit\n"]
     replies = simulate(() => tasks.map_index(2, index => play(scripts[index])))
     power_loss()
@@ -855,7 +839,7 @@ test "whatever fails, editors who act at once keep to the rules" with scenarios 
 
 test "reading a rewritten draft doesn't excuse reviewing its withdrawal" with scenarios {
   script = "ana: read yaku @bruno\nbruno: withdraw yaku\nbruno: write yaku = unu"
-  with_three_drafts(script, """
+  with_store(three_drafts_and(script), () => check_dialogue("""
     > bruno: share yaku @ana
     bruno: shared yaku with ana
     > ana: read yaku @bruno
@@ -868,90 +852,66 @@ test "reading a rewritten draft doesn't excuse reviewing its withdrawal" with sc
     ana: the yaku @bruno that you read is gone
     > ana: commit
     ana: waiting for bruno
-    """)
+    """))
 }
 
-const old_journal: [u8] = embed "../old_stores/1/cases.journal"
-const old_snapshot: [u8] = embed "../old_stores/1/cases.snapshot"
 const look_script: [u8] = embed "../old_stores/look.script"
-const old_replies: [u8] = embed "../old_stores/1/look.replies"
+
+// A store that this build wrote, both as its records and once it was compacted.
+fn each_form_of(build: Int, name: Str) -> Start {
+  :saved(old_file(build, "{name}.{each("journal", "snapshot")}"))
+}
 
 test "work that an earlier build saved is shown, and carried on, as it was then" with scenarios {
-  with_tool(() => {
-    write_file("store/journal", each(old_journal, old_snapshot))
+  build = each(1..=4)
+  with_store(each_form_of(build, "cases"), () => {
     write_file("look", look_script)
     expect run_command("store look")
-      == CommandResult { exit_code: 1, stdout: old_replies.utf8_lossy() }
+      == CommandResult { exit_code: 1, stdout: old_file(build, "look.replies").utf8_lossy() }
   })
 }
-
-const held_journal: [u8] = embed "../old_stores/2/cases.journal"
-const held_snapshot: [u8] = embed "../old_stores/2/cases.snapshot"
-const held_replies: [u8] = embed "../old_stores/2/look.replies"
-
-test "so is the work of the first build that held a circle back for an unread draft"
-    with scenarios {
-  with_tool(() => {
-    write_file("store/journal", each(held_journal, held_snapshot))
-    write_file("look", look_script)
-    expect run_command("store look")
-      == CommandResult { exit_code: 1, stdout: held_replies.utf8_lossy() }
-  })
-}
-
-const labeled_journal: [u8] = embed "../old_stores/3/moves.journal"
-const labeled_snapshot: [u8] = embed "../old_stores/3/moves.snapshot"
 
 test "so is the work of the first build that had labels and moves" with scenarios {
-  with_tool(() => {
-    write_file("store/journal", each(labeled_journal, labeled_snapshot))
-    check_dialogue("""
-      > bruno: write inti = day
-      bruno: notice: killa @carla has changed, so review it
-      bruno/later: notice: killa @carla has changed, so review it
-      bruno: refused: your draft of inti is in bruno/later
-      > bruno/later: status
-      bruno/later: editing
-      bruno/later: draft inti r2 @ana = sun; see killa
-      bruno/later: to review killa @carla: read r1, now r5
-      bruno/later: also open: bruno and bruno/b
-      > ana/q'ipa: commit
-      ana/q'ipa: waiting for bruno/later and carla
-      > dora: status
-      dora/a: notice: committed
-      dora: no open transaction
-      """)
-  })
+  with_store(each_form_of(3, "moves"), () => check_dialogue("""
+    > bruno: write inti = day
+    bruno: notice: killa @carla has changed, so review it
+    bruno/later: notice: killa @carla has changed, so review it
+    bruno: refused: your draft of inti is in bruno/later
+    > bruno/later: status
+    bruno/later: editing
+    bruno/later: draft inti r2 @ana = sun; see killa
+    bruno/later: to review killa @carla: read r1, now r5
+    bruno/later: also open: bruno and bruno/b
+    > ana/q'ipa: commit
+    ana/q'ipa: waiting for bruno/later and carla
+    > dora: status
+    dora/a: notice: committed
+    dora: no open transaction
+    """))
 }
 
-const unshared_journal: [u8] = embed "../old_stores/4/unsharing.journal"
-const unshared_snapshot: [u8] = embed "../old_stores/4/unsharing.snapshot"
-
 test "so is the work of the first build that took back invitations" with scenarios {
-  with_tool(() => {
-    write_file("store/journal", each(unshared_journal, unshared_snapshot))
-    check_dialogue("""
-      > ana/b: review
-      ana/b: notice: inti @bruno has changed, so review it
-      ana/b: inti @bruno is no longer shared with you, so ask bruno to share it
-      > dora: begin
-      dora: began
-      > eva: begin
-      eva: notice: you're invited to read inti @bruno
-      eva: began
-      > bruno: status
-      bruno: editing
-      bruno: draft inti r3 @carla @eva = sun, day
-      bruno: draft unu r2 = water
-      > bruno: commit
-      bruno: committed
-      bruno: that let carla commit
-      """)
-  })
+  with_store(each_form_of(4, "unsharing"), () => check_dialogue("""
+    > ana/b: review
+    ana/b: notice: inti @bruno has changed, so review it
+    ana/b: inti @bruno is no longer shared with you, so ask bruno to share it
+    > dora: begin
+    dora: began
+    > eva: begin
+    eva: notice: you're invited to read inti @bruno
+    eva: began
+    > bruno: status
+    bruno: editing
+    bruno: draft inti r3 @carla @eva = sun, day
+    bruno: draft unu r2 = water
+    > bruno: commit
+    bruno: committed
+    bruno: that let carla commit
+    """))
 }
 
 test "each keyboard's apostrophe gives the same headword, and texts stay as typed" with scenarios {
-  with_tool(() => check_dialogue("""
+  with_store(:empty, () => check_dialogue("""
     > ana: begin
     ana: began
     > ana: write t´anta = bread; also typed t´anta or t‘anta
@@ -981,7 +941,7 @@ test "each keyboard's apostrophe gives the same headword, and texts stay as type
 }
 
 test "an editor's name may have apostrophes, from any keyboard" with scenarios {
-  with_tool(() => check_dialogue("""
+  with_store(:empty, () => check_dialogue("""
     > Ch'aska: begin
     ch'aska: began
     > ch´aska: write ch’aska = morning star
@@ -1010,7 +970,7 @@ test "a headword with nothing visible in it is a bad line, like an empty one" wi
     "show {word}",
   )
   rest = each("ana: commit\n", "ana: commit\nnonsense\n")
-  with_tool(() => {
+  with_store(:empty, () => {
     expect run_command("store", input: "ana: begin\n\n{line}\n{rest}") == CommandResult {
       exit_code: 2,
       stdout: "ana: began\n",
@@ -1021,17 +981,11 @@ test "a headword with nothing visible in it is a bad line, like an empty one" wi
   })
 }
 
-const old_spellings: [u8] = embed "../old_stores/1/spellings.journal"
-
-fn check_on_old_spellings(dialogue: Str) {
-  with_tool(() => {
-    write_file("store/journal", old_spellings)
-    check_dialogue(dialogue)
-  })
-}
+// What old_stores/spellings.script left, before spellings were merged.
+fn old_spellings() -> Start { :saved(old_file(1, "spellings.journal")) }
 
 test "an earlier build's twin entries can each be shown, read and replaced" with scenarios {
-  check_on_old_spellings("""
+  with_store(old_spellings(), () => check_dialogue("""
     > show t’anta
     t'anta r1 by ana = bread
     > show t´anta
@@ -1057,11 +1011,11 @@ test "an earlier build's twin entries can each be shown, read and replaced" with
     t´anta r7 by dora = a loaf
     wasi r6 by bruno = house
     \u{ad} r9 by dora = still hidden
-    """)
+    """))
 }
 
 test "an earlier build's drafts and invitations are reached by typing as before" with scenarios {
-  check_on_old_spellings("""
+  with_store(old_spellings(), () => check_dialogue("""
     > Chʼaska: status
     chʼaska: editing
     chʼaska: draft quyllur r5 = star
@@ -1075,11 +1029,11 @@ test "an earlier build's drafts and invitations are reached by typing as before"
     > tꞌika: read quyllur @chʼaska
     tꞌika: notice: you're invited to read quyllur @chʼaska
     tꞌika: quyllur @chʼaska r5 = star
-    """)
+    """))
 }
 
 test "an old spelling is merged once nothing is left under it, and not before" with scenarios {
-  check_on_old_spellings("""
+  with_store(old_spellings(), () => check_dialogue("""
     > ch'aska: status
     ch'aska: no open transaction
     > t'ika: status
@@ -1101,11 +1055,11 @@ test "an old spelling is merged once nothing is left under it, and not before" w
     t'ika: began
     > show quyllur
     quyllur r5 by chʼaska = star
-    """)
+    """))
 }
 
 test "an old name is kept by an invitation that outlasts its transaction" with scenarios {
-  check_on_old_spellings("""
+  with_store(old_spellings(), () => check_dialogue("""
     > t´ika: status
     t'ika: no open transaction
     > ana: share ya\u{200b}ku @chʼaska
@@ -1115,20 +1069,19 @@ test "an old name is kept by an invitation that outlasts its transaction" with s
     chʼaska: aborted
     > chʼaska: begin
     chʼaska: began
-    """)
+    """))
 }
 
 test "a notice that was left under an old name is still delivered, once" with scenarios {
-  with_tool(() => {
-    write_file("store/journal", old_spellings)
+  with_store(old_spellings(), () => {
     expect play("qʼuri: begin") == "qʼuri: notice: committed\nq'uri: began\n"
     expect play("qʼuri: status") == "q'uri: editing\n"
   })
 }
 
 test "what was read before an invisible headword counts, though the script stops" with scenarios {
-  with_tool(() => {
-    _ = play("ana: begin\nana: write wasi = house\nana: commit\nana: begin\nana: write wasi = x")
+  script = "ana: begin\nana: write wasi = house\nana: commit\nana: begin\nana: write wasi = x"
+  with_store(:after(script), () => {
     expect run_command("store", input: "ana: review\nana: read \u{ad}\n").exit_code == 2
     expect play("ana: commit") == "ana: committed\n"
   })
@@ -1136,7 +1089,7 @@ test "what was read before an invisible headword counts, though the script stops
 
 test "an editor's transactions each have their own drafts, and status names the others"
     with scenarios {
-  with_tool(() => check_dialogue("""
+  with_store(:empty, () => check_dialogue("""
     > Ana/Q´ipa: begin
     ana/q'ipa: began
     > ana/q'ipa: begin
@@ -1171,7 +1124,7 @@ test "an editor's transactions each have their own drafts, and status names the 
 
 test "an author is told each editor who must read a draft once, and never themselves"
     with scenarios {
-  script = """
+  drafts = """
     bruno: begin
     bruno: write unu = dew
     bruno: write inti = sun
@@ -1193,20 +1146,18 @@ test "an author is told each editor who must read a draft once, and never themse
     ana/b: commit
     bruno: commit
     """
-  check_after(
-    "{script}\n{readers.join("\n")}\n{links}",
-    """
-      > bruno/c: commit
-      bruno/c: sent back, as unu @bruno would replace what you read, so read it
-      > bruno: review
-      bruno: notice: sent back, as ana must read your unu, so share or withdraw it
-      bruno: nothing to review
-      """,
-  )
+  script = "{drafts}\n{readers.join("\n")}\n{links}"
+  with_store(:after(script), () => check_dialogue("""
+    > bruno/c: commit
+    bruno/c: sent back, as unu @bruno would replace what you read, so read it
+    > bruno: review
+    bruno: notice: sent back, as ana must read your unu, so share or withdraw it
+    bruno: nothing to review
+    """))
 }
 
 test "an old name is kept by any of its transactions, and a label is always merged" with scenarios {
-  check_on_old_spellings("""
+  with_store(old_spellings(), () => check_dialogue("""
     > chʼaska/qʼipa: begin
     chʼaska/q'ipa: began
     > chʼaska: abort
@@ -1218,11 +1169,11 @@ test "an old name is kept by any of its transactions, and a label is always merg
     chʼaska/q'ipa: aborted
     > chʼaska/q'ipa: begin
     ch'aska/q'ipa: began
-    """)
+    """))
 }
 
 test "a label after @ is a bad line except in a move, and so is an empty one" with scenarios {
-  with_tool(() => {
+  with_store(:empty, () => {
     sharing =
       "ana/a: begin\nana/a: write yaku = water\nana/a: share yaku @bruno/later\nana/a: commit"
     first = run_command("store", input: sharing)
@@ -1249,7 +1200,7 @@ test "a request begins with the notices of all its editor's transactions, oldest
     carla: share killa @ana
     carla: withdraw inti
     """
-  with_three_drafts(script, """
+  with_store(three_drafts_and(script), () => check_dialogue("""
     > ana/c: resume
     ana/a: notice: yaku @bruno has changed, so review it
     ana/b: notice: yaku @bruno has changed, so review it
@@ -1258,26 +1209,24 @@ test "a request begins with the notices of all its editor's transactions, oldest
     ana/c: refused: you have no open transaction, so begin one
     > ana/a: abort
     ana/a: aborted
-    """)
+    """))
 }
 
 test "what a commit means for its editor's other transactions is told at their next request"
     with scenarios {
-  with_three_drafts(
-    "ana/b: begin\nana/b: read wasi @ana\nana/b: commit",
-    """
-      > ana: commit
-      ana: committed
-      ana: that let ana/b commit
-      > ana: begin
-      ana/b: notice: committed
-      ana: began
-      """,
-  )
+  script = "ana/b: begin\nana/b: read wasi @ana\nana/b: commit"
+  with_store(three_drafts_and(script), () => check_dialogue("""
+    > ana: commit
+    ana: committed
+    ana: that let ana/b commit
+    > ana: begin
+    ana/b: notice: committed
+    ana: began
+    """))
 }
 
 test "a circle's notices name transactions, apart from who is to share and read" with scenarios {
-  with_tool(() => check_dialogue("""
+  with_store(:empty, () => check_dialogue("""
     > bruno/x: begin
     bruno/x: began
     > bruno/x: write unu = dew
@@ -1335,7 +1284,7 @@ test "a circle's notices name transactions, apart from who is to share and read"
 }
 
 test "a moved draft takes its readers with it, and holds up nobody else" with scenarios {
-  with_tool(() => {
+  with_store(:empty, () => {
     check_dialogue("""
       > bruno: begin
       bruno: began
@@ -1411,7 +1360,7 @@ test "a moved draft takes its readers with it, and holds up nobody else" with sc
 }
 
 test "a moved draft takes its transaction's readings with it" with scenarios {
-  with_tool(() => check_dialogue("""
+  with_store(:empty, () => check_dialogue("""
     > carla: begin
     carla: began
     > carla: write wasi = house
@@ -1479,7 +1428,7 @@ test "a moved draft takes its transaction's readings with it" with scenarios {
 
 test "an editor's transactions can form a circle, and a move drops a reading of its draft"
     with scenarios {
-  with_tool(() => check_dialogue("""
+  with_store(:empty, () => check_dialogue("""
     > ana: begin
     ana: began
     > ana: write yaku = water; see unu
@@ -1534,7 +1483,7 @@ test "an editor's transactions can form a circle, and a move drops a reading of 
 }
 
 test "a draft that's moved into its reader and out again isn't waited for" with scenarios {
-  with_tool(() => check_dialogue("""
+  with_store(:empty, () => check_dialogue("""
     > ana: begin
     ana: began
     > ana: write yaku = water
@@ -1557,7 +1506,7 @@ test "a draft that's moved into its reader and out again isn't waited for" with 
 }
 
 test "a refused move gives the first reason, and changes nothing" with scenarios {
-  with_tool(() => check_dialogue("""
+  with_store(:empty, () => check_dialogue("""
     > ana: move yaku @ana/b
     ana: refused: you have no open transaction, so begin one
     > ana: begin
@@ -1627,18 +1576,16 @@ const ready_to_move = """
 
 test "whatever fails, a draft is moved with its readings and readers, or not at all"
     with scenarios {
-  with_tool(() => {
+  with_store(:after(ready_to_move), () => {
     write_file("look", "bruno: status\nbruno/later: status\nana: status\ngroups\n")
-    _ = play(ready_to_move)
     check_all_or_nothing("store", input: "bruno: move inti @bruno/later\n", reads: ["store look"])
   })
 }
 
 test "a move at the same time as a change or another move acts as if one came first"
     with scenarios {
-  with_tool(() => {
+  with_store(:after(ready_to_move), () => {
     write_file("look", "groups\nbruno: status\nbruno/later: status\nbruno/b: status\n")
-    _ = play(ready_to_move)
     check_concurrent(
       "store",
       "store",
@@ -1650,7 +1597,7 @@ test "a move at the same time as a change or another move acts as if one came fi
 }
 
 test "an invitation is taken back quietly, and can be given again" with scenarios {
-  with_tool(() => {
+  with_store(:empty, () => {
     check_dialogue("""
       > bruno: begin
       bruno: began
@@ -1709,7 +1656,7 @@ test "an invitation is taken back quietly, and can be given again" with scenario
 }
 
 test "the notice of an invitation that's taken back is never printed" with scenarios {
-  with_tool(() => check_dialogue("""
+  with_store(:empty, () => check_dialogue("""
     > bruno: begin
     bruno: began
     > bruno: write inti = sun
@@ -1737,7 +1684,7 @@ test "the notice of an invitation that's taken back is never printed" with scena
 }
 
 test "a refused unshare gives the first reason, and takes back nothing" with scenarios {
-  with_tool(() => check_dialogue("""
+  with_store(:empty, () => check_dialogue("""
     > bruno: unshare inti @bruno
     bruno: refused: that's your own draft
     > bruno: unshare inti @ana
@@ -1775,7 +1722,7 @@ test "a refused unshare gives the first reason, and takes back nothing" with sce
 }
 
 test "an author who is waiting can take back an invitation, and goes on waiting" with scenarios {
-  with_tool(() => check_dialogue("""
+  with_store(:empty, () => check_dialogue("""
     > ana: begin
     ana: began
     > ana: write yaku = water
@@ -1813,7 +1760,7 @@ test "an author who is waiting can take back an invitation, and goes on waiting"
 }
 
 test "an unshare with no colleague, or with a label, is a bad line" with scenarios {
-  with_tool(() => {
+  with_store(:empty, () => {
     sharing = "bruno: begin\nbruno: write inti = sun\nbruno: share inti @ana"
     expect run_command("store", input: "{sharing}\nbruno: unshare inti\nbruno: commit\n")
       == CommandResult {
@@ -1831,81 +1778,77 @@ test "an unshare with no colleague, or with a label, is a bad line" with scenari
 
 test "a reader whose invitation is taken back is shown no more, and still waits for the draft"
     with scenarios {
-  with_three_drafts(
-    "ana: read yaku @bruno\nana: read inti @carla\nana: commit",
-    """
-      > bruno: unshare yaku @ana
-      bruno: stopped sharing yaku with ana
-      > ana: read yaku @bruno
-      ana: refused: bruno has no draft of yaku that's shared with you
-      > ana: commit
-      ana: waiting for bruno and carla
-      > bruno: write yaku = unu
-      bruno: drafted yaku r4
-      > carla: write inti = day
-      carla: drafted inti r5
-      > ana: review
-      ana: notice: yaku @bruno has changed, so review it
-      ana: notice: inti @carla has changed, so review it
-      ana: inti @carla r5 = day
-      ana: yaku @bruno is no longer shared with you, so ask bruno to share it
-      > ana: commit
-      ana: refused: you have to review yaku @bruno
-      > bruno: commit
-      bruno: committed
-      > ana: review
-      ana: notice: yaku has a new finished entry, so review it
-      ana: yaku r4 by bruno = unu
-      ana: the yaku @bruno that you read is gone
-      > ana: commit
-      ana: waiting for carla
-      """,
-  )
+  script = "ana: read yaku @bruno\nana: read inti @carla\nana: commit"
+  with_store(three_drafts_and(script), () => check_dialogue("""
+    > bruno: unshare yaku @ana
+    bruno: stopped sharing yaku with ana
+    > ana: read yaku @bruno
+    ana: refused: bruno has no draft of yaku that's shared with you
+    > ana: commit
+    ana: waiting for bruno and carla
+    > bruno: write yaku = unu
+    bruno: drafted yaku r4
+    > carla: write inti = day
+    carla: drafted inti r5
+    > ana: review
+    ana: notice: yaku @bruno has changed, so review it
+    ana: notice: inti @carla has changed, so review it
+    ana: inti @carla r5 = day
+    ana: yaku @bruno is no longer shared with you, so ask bruno to share it
+    > ana: commit
+    ana: refused: you have to review yaku @bruno
+    > bruno: commit
+    bruno: committed
+    > ana: review
+    ana: notice: yaku has a new finished entry, so review it
+    ana: yaku r4 by bruno = unu
+    ana: the yaku @bruno that you read is gone
+    > ana: commit
+    ana: waiting for carla
+    """))
 }
 
 const unshared_circle = "ana: read yaku @bruno\nbruno: read wasi @ana\nbruno: unshare yaku @ana"
 
 test "a circle still commits together after an invitation in it is taken back" with scenarios {
-  with_three_drafts(unshared_circle, """
+  with_store(three_drafts_and(unshared_circle), () => check_dialogue("""
     > ana: commit
     ana: waiting for bruno
     > bruno: commit
     bruno: committed together with ana
-    """)
+    """))
 }
 
 test "if that draft then changes, the circle waits until it's shared again" with scenarios {
-  with_three_drafts(
-    "{unshared_circle}\nbruno: write yaku = unu",
-    """
-      > bruno: commit
-      bruno: waiting for ana
-      bruno: ana can't review your yaku until you share it
-      > ana: review
-      ana: notice: yaku @bruno has changed, so review it
-      ana: yaku @bruno is no longer shared with you, so ask bruno to share it
-      > ana: commit
-      ana: refused: you have to review yaku @bruno
-      > bruno: share yaku @ana
-      bruno: shared yaku with ana
-      > ana: review
-      ana: notice: you're invited to read yaku @bruno
-      ana: yaku @bruno r4 = unu
-      > ana: commit
-      ana: committed together with bruno
-      """,
-  )
+  script = "{unshared_circle}\nbruno: write yaku = unu"
+  with_store(three_drafts_and(script), () => check_dialogue("""
+    > bruno: commit
+    bruno: waiting for ana
+    bruno: ana can't review your yaku until you share it
+    > ana: review
+    ana: notice: yaku @bruno has changed, so review it
+    ana: yaku @bruno is no longer shared with you, so ask bruno to share it
+    > ana: commit
+    ana: refused: you have to review yaku @bruno
+    > bruno: share yaku @ana
+    bruno: shared yaku with ana
+    > ana: review
+    ana: notice: you're invited to read yaku @bruno
+    ana: yaku @bruno r4 = unu
+    > ana: commit
+    ana: committed together with bruno
+    """))
 }
 
 test "an earlier build's invitation is taken back by typing as before" with scenarios {
-  check_on_old_spellings("""
+  with_store(old_spellings(), () => check_dialogue("""
     > ana: unshare ya\u{200b}ku @t'ika
     ana: refused: ya\u{200b}ku isn't shared with t'ika
     > ana: unshare ya\u{200b}ku @tꞌika
     ana: stopped sharing ya\u{200b}ku with tꞌika
     > tꞌika: begin
     t'ika: began
-    """)
+    """))
 }
 
 // Ana has read Bruno's inti, which has changed since. Carla has yet to hear that she's invited.
@@ -1919,16 +1862,14 @@ const ready_to_unshare = """
   """
 
 test "whatever fails, all the invitations on a line are taken back or none is" with scenarios {
-  with_tool(() => {
+  with_store(:after(ready_to_unshare), () => {
     write_file("look", "bruno: status\n")
-    _ = play(ready_to_unshare)
     check_all_or_nothing("store", input: "bruno: unshare inti @ana @carla\n", reads: ["store look"])
   })
 }
 
 test "whatever fails, an invitation that's reported as taken back stays so" with scenarios {
-  with_tool(() => {
-    _ = play(ready_to_unshare)
+  with_store(:after(ready_to_unshare), () => {
     reply = simulate(() => play("bruno: unshare inti @ana @carla\n"))
     power_loss()
     if reply.contains("stopped sharing") {
@@ -1945,9 +1886,8 @@ test "whatever fails, an invitation that's reported as taken back stays so" with
 
 test "an unshare at the same time as a review or another unshare acts as if one came first"
     with scenarios {
-  with_tool(() => {
+  with_store(:after(ready_to_unshare), () => {
     write_file("look", "bruno: status\n")
-    _ = play(ready_to_unshare)
     check_concurrent(
       "store",
       "store",
@@ -1959,7 +1899,7 @@ test "an unshare at the same time as a review or another unshare acts as if one 
 }
 
 test "a = in a headword is a bad line, and overwrites no other draft" with scenarios {
-  with_tool(() => {
+  with_store(:empty, () => {
     clitic =
       "ana: begin\nana: write wasi = house\nana: write wasi=mi = it is a house\nana: commit\n"
     expect run_command("store", input: clitic) == CommandResult {
@@ -1992,7 +1932,7 @@ test "a = in a headword is a bad line, and overwrites no other draft" with scena
 }
 
 test "a refused move holds back that transaction's next commit, and no other's" with scenarios {
-  with_tool(() => check_dialogue("""
+  with_store(:empty, () => check_dialogue("""
     > bruno: begin
     bruno: began
     > bruno: write unu = water
@@ -2023,7 +1963,7 @@ test "a refused move holds back that transaction's next commit, and no other's" 
 
 test "so does a refused withdrawal, once, after commit's other refusals, and only in its run"
     with scenarios {
-  with_tool(() => {
+  with_store(:empty, () => {
     check_dialogue("""
       > ana: begin
       ana: began
@@ -2076,7 +2016,7 @@ test "the commit that follows any refused move or withdrawal in a run changes no
 ) with scenarios {
   steps = moving_steps(seed, 15) + more.map(step => step.among_four())
   look = "show before\nentries\ngroups\nhistory\nshow after"
-  with_tool(() => {
+  with_store(:empty, () => {
     output = play(steps.map(step => "{step.line("text")}\n{look}\n").join(""))
     parts = output.split_text("after has no finished entry\n").list()
     var stumbled = Set<Name>(), earlier = ""
@@ -2096,7 +2036,7 @@ test "the commit that follows any refused move or withdrawal in a run changes no
 }
 
 test "a hold outlasts an abort, and another run's commit and compacting" with scenarios {
-  with_tool(() => {
+  with_store(:empty, () => {
     ana = start_command("store")
     say(ana, "ana: withdraw inti", "ana: refused: you have no open transaction, so begin one")
     expect play("ana: begin\nana: commit\nana: begin") == "ana: began\nana: committed\nana: began\n"
@@ -2123,8 +2063,7 @@ test "an author who waits is told which draft has to be shared again" with scena
     bruno: read yaku @ana
     bruno: unshare inti @ana
     """
-  with_tool(() => {
-    _ = play(script)
+  with_store(:after(script), () => {
     check_dialogue("""
       > bruno: commit
       bruno: waiting for ana
@@ -2189,17 +2128,16 @@ test "each such draft has a line, in order, which names each editor who is waite
     bruno: write unu = water (Cusco)
     bruno: write inti = sun; day
     """
-  check_after(script, """
+  with_store(:after(script), () => check_dialogue("""
     > bruno: commit
     bruno: waiting for ana, ana/b and carla
     bruno: carla can't review your inti until you share it
     bruno: ana and carla can't review your unu until you share it
-    """)
+    """))
 }
 
 test "so does a draft that hasn't changed, if its read was never printed" with scenarios {
-  with_tool(() => {
-    _ = play("bruno: begin\nbruno: write inti = sun\nbruno: share inti @ana")
+  with_store(:after("bruno: begin\nbruno: write inti = sun\nbruno: share inti @ana"), () => {
     _ = play("ana: begin\nana: write yaku = water\nana: share yaku @bruno\nbruno: read yaku @ana")
     session = start_command("store")
     session.close_output()

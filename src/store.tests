@@ -4,27 +4,14 @@ import tasks
 import ./model { Step, busy_steps }
 import ./names { TransactionName }
 import ./script { Line }
+import ./testing/old_stores { old_file }
 import ./turn { Holds, Turn }
 
 with Fs, Disk, FileInfo, FileControl = FakeDisk.new()
 
-// The journal is replayed through the engine's present rules, so a change to a rule could alter or
-// refuse saved work. These are stores that earlier builds wrote.
-const first_stores = embed "../old_stores/1/"
-const second_stores = embed "../old_stores/2/"
-const third_stores = embed "../old_stores/3/"
-const fourth_stores = embed "../old_stores/4/"
-
 fn state_in(build: Int, file_name: Str) -> Engine {
-  files: [(Str, [u8])] = match build {
-    1 => first_stores
-    2 => second_stores
-    3 => third_stores
-    else => fourth_stores
-  }
-
-  (_, journal) = files.first_where(file => file.0 == file_name) else panic("it was recorded")
-  Fs.files["{file_name}/journal"] = copy journal
+  journal = old_file(build, file_name)
+  Fs.files["{file_name}/journal"] = journal
   var store = Store.open("./{file_name}")
   store.take_turn((edit _) => {})
   expect Fs.files["{file_name}/journal"] == journal
@@ -32,6 +19,8 @@ fn state_in(build: Int, file_name: Str) -> Engine {
   store.workspace.state
 }
 
+// The journal is replayed through the engine's present rules, so a change to a rule could alter or
+// refuse saved work.
 test "an earlier build's records replay to the state that it had made of them" {
   (build, name, commits) = each(
     (1, "cases", 4),
