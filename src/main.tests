@@ -589,7 +589,8 @@ test "a reader who is invited to the new draft is sent back alone, each time" wi
     """))
 }
 
-test "each is told once for each headword, in order, and the rest go on waiting" with scenarios {
+test "unread drafts are told once for each headword, in order, and the rest go on waiting"
+    with scenarios {
   script = """
     bruno: begin
     bruno: write wasi = house
@@ -871,7 +872,7 @@ test "work that an earlier build saved is shown, and carried on, as it was then"
   })
 }
 
-test "so is the work of the first build that had labels and moves" with scenarios {
+test "an earlier build's labeled transactions and moved drafts carry on" with scenarios {
   with_store(each_form_of(3, "moves"), () => check_dialogue("""
     > bruno: write inti = day
     bruno: notice: killa @carla has changed, so review it
@@ -890,7 +891,7 @@ test "so is the work of the first build that had labels and moves" with scenario
     """))
 }
 
-test "so is the work of the first build that took back invitations" with scenarios {
+test "invitations that an earlier build took back stay taken back" with scenarios {
   with_store(each_form_of(4, "unsharing"), () => check_dialogue("""
     > ana/b: review
     ana/b: notice: inti @bruno has changed, so review it
@@ -1819,7 +1820,7 @@ test "a circle still commits together after an invitation in it is taken back" w
     """))
 }
 
-test "if that draft then changes, the circle waits until it's shared again" with scenarios {
+test "a circle waits for an unshared draft that has changed to be shared again" with scenarios {
   script = "{unshared_circle}\nbruno: write yaku = unu"
   with_store(three_drafts_and(script), () => check_dialogue("""
     > bruno: commit
@@ -1931,7 +1932,7 @@ test "a = in a headword is a bad line, and overwrites no other draft" with scena
   })
 }
 
-test "a refused move holds back that transaction's next commit, and no other's" with scenarios {
+test "a refused move blocks that transaction's next commit, and no other's" with scenarios {
   with_store(:empty, () => check_dialogue("""
     > bruno: begin
     bruno: began
@@ -1961,7 +1962,7 @@ test "a refused move holds back that transaction's next commit, and no other's" 
     """))
 }
 
-test "so does a refused withdrawal, once, after commit's other refusals, and only in its run"
+test "a refused withdrawal blocks one commit, after its other refusals, and only in its run"
     with scenarios {
   with_store(:empty, () => {
     check_dialogue("""
@@ -2098,7 +2099,7 @@ test "an author who waits is told which draft has to be shared again" with scena
   })
 }
 
-test "each such draft has a line, in order, which names each editor who is waited for once"
+test "each draft to share again has a line, in order, which names each awaited editor once"
     with scenarios {
   script = """
     bruno: begin
@@ -2136,7 +2137,7 @@ test "each such draft has a line, in order, which names each editor who is waite
     """))
 }
 
-test "so does a draft that hasn't changed, if its read was never printed" with scenarios {
+test "an unchanged draft has to be shared again if its read was never printed" with scenarios {
   with_store(:after("bruno: begin\nbruno: write inti = sun\nbruno: share inti @ana"), () => {
     _ = play("ana: begin\nana: write yaku = water\nana: share yaku @bruno\nbruno: read yaku @ana")
     session = start_command("store")

@@ -139,7 +139,7 @@ test "any steps by eight editors agree with the model" (seed: u32, steps: List<S
   _ = check_steps(tangled_steps(seed, 2) + steps.map(plain))
 }
 
-test "a long run agrees with the model, whether it's busy or tangled" {
+test "a long session agrees with the model, whether it's busy or tangled" {
   set_time_limit(120s)
   model = check_steps(if each(false, true) { tangled_steps(1, 500) } else { busy_steps(1, 15_000) })
   expect model.circle_count > 50 and model.rivalry_count > 10
@@ -149,7 +149,7 @@ test "circles that replace what their members read agree with the model" (seed: 
   _ = check_steps(replacing_steps(seed, 2))
 }
 
-test "a long run of them does too, and both holds circles back and commits them" {
+test "a long session of replacements agrees with the model, as circles are sent back and commit" {
   model = check_steps(replacing_steps(1, 100))
   expect model.unread_count > 50 and model.circle_count > 10
 }
@@ -158,7 +158,7 @@ test "any steps in several transactions each agree with the model" (seed: u32, s
   _ = check_steps(moving_steps(seed, 25) + steps.map(step => step.among_four()))
 }
 
-test "a long run of moves does too, with every way that a circle can end" {
+test "a long session of moves agrees with the model, with every way that a circle can end" {
   set_time_limit(120s)
   model = check_steps(moving_steps(1, 3_000))
   expect model.move_count > 200 and model.circle_count > 20
@@ -201,7 +201,7 @@ test "no move takes its editor's readings over the limit, and no other is refuse
   _ = check_limit(moving_steps(seed, 40) + steps.map(step => step.among_four()), limit)
 }
 
-test "the same holds in a long run, in which the limit is often reached" {
+test "moves keep to the limit on readings in a long session that often reaches it" {
   set_time_limit(120s)
   expect check_limit(moving_steps(1, 1_500), each(3, 6)) > 10
 }
@@ -224,7 +224,7 @@ test "sessions in which invitations are taken back agree with the model" (
   _ = check_steps(with_unsharing(seed, kind.steps(seed, 1)))
 }
 
-test "a long one does too, and both withholds drafts from reviews and commits circles" {
+test "a long session of unsharing agrees with the model, as drafts are withheld and circles commit" {
   set_time_limit(120s)
   model = check_steps(with_unsharing(1, each(Session.busy, Session.moving).steps(1, 150)))
   expect model.unshare_count > 100 and model.withheld_count > 20 and model.circle_count > 3
@@ -454,7 +454,7 @@ test "whoever is told whom they wait for is told which of their drafts those nee
   _ = check_waiting(seed, with_unsharing(seed, kind.steps(seed, 3)))
 }
 
-test "in a long session, that's often some" {
+test "in a long session, those who wait are often told of drafts to share, and of the right ones" {
   set_time_limit(120s)
   expect check_waiting(1, with_unsharing(1, each(Session.busy, Session.moving).steps(1, 100))) > 10
 }
