@@ -88,7 +88,7 @@ fn run(options: Options) -> Outcome {
   }
 }
 
-fn main() -> u8 {
+pub fn main() -> u8 {
   options = cli.read<Options>("pirwa") catch e { return cli.report(e) }
   outcome = run(options) catch failure {
     return io.report(failure.outcome.exit_code, "pirwa: {system.unquoted_line(failure.message)}")

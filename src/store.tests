@@ -1,7 +1,7 @@
 import sim
 import system { FakeDisk }
 import tasks
-import ./model { Step, busy_steps }
+import ./testing/model { Step, busy_steps }
 import ./names { TransactionName }
 import ./script { Line }
 import ./testing/old_stores { old_file }

@@ -1,7 +1,7 @@
 // Compares what a script prints, and the state that it leaves, with the model.
 import random
 import ./engine { Commit }
-import ./model {
+import ./testing/model {
   Model, Move, Name, Person, Step, Word, busy_steps, moving_steps, replacing_steps, tangled_steps,
   with_unsharing,
 }
