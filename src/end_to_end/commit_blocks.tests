@@ -84,6 +84,30 @@ test "a refused withdrawal blocks one commit, after its other refusals, and only
   })
 }
 
+test "a withdrawal that's refused before its transaction begins still blocks its commit"
+    with scenarios {
+  with_store(:empty, () => check_dialogue("""
+    > ana: withdraw inti
+    ana: refused: you have no open transaction, so begin one
+    > ana: commit
+    ana: refused: you have no open transaction, so begin one
+    > ana: begin
+    ana: began
+    > ana: abort
+    ana: aborted
+    > ana: begin
+    ana: began
+    > ana: write inti = sun
+    ana: drafted inti r1
+    > ana: commit
+    ana: refused: a move or withdrawal was refused, so check your drafts and ask again
+    > show inti
+    inti has no finished entry
+    > ana: commit
+    ana: committed
+    """))
+}
+
 test "the commit that follows any refused move or withdrawal in a run changes nothing" (
   seed: u32,
   more: List<Step>,

@@ -19,6 +19,32 @@ test "an invitation is to one draft, and a missing draft looks like a private on
     """))
 }
 
+test "a refused share gives the first reason, and invites nobody" with scenarios {
+  with_store(:empty, () => check_dialogue("""
+    > ana: share yaku @bruno @ana
+    ana: refused: that's your own draft
+    > ana: share yaku @bruno
+    ana: refused: you have no open transaction, so begin one
+    > ana: begin
+    ana: began
+    > ana: share yaku @ana
+    ana: refused: that's your own draft
+    > ana: share yaku @bruno
+    ana: refused: you have no draft of yaku
+    > ana: write yaku = water
+    ana: drafted yaku r1
+    > ana: share yaku @bruno @ana
+    ana: refused: that's your own draft
+    > bruno: begin
+    bruno: began
+    > ana: status
+    ana: editing
+    ana: draft yaku r1 = water
+    > ana: commit
+    ana: committed
+    """))
+}
+
 // ## Taking invitations back
 
 test "an invitation is taken back quietly, and can be given again" with scenarios {
@@ -350,4 +376,44 @@ test "an unchanged draft has to be shared again if its read was never printed" w
       bruno: ana can't review your inti until you share it
       """)
   })
+}
+
+test "a draft to share again is only named to the transaction that it's in" with scenarios {
+  with_store(:empty, () => check_dialogue("""
+    > bruno/later: begin
+    bruno/later: began
+    > bruno/later: write inti = sun
+    bruno/later: drafted inti r1
+    > bruno/later: share inti @ana
+    bruno/later: shared inti with ana
+    > ana: begin
+    ana: notice: you're invited to read inti @bruno
+    ana: began
+    > ana: read inti @bruno
+    ana: inti @bruno r1 = sun
+    > ana: write yaku = water
+    ana: drafted yaku r2
+    > ana: share yaku @bruno
+    ana: shared yaku with bruno
+    > bruno: begin
+    bruno: notice: you're invited to read yaku @ana
+    bruno: began
+    > bruno: read yaku @ana
+    bruno: yaku @ana r2 = water
+    > bruno/later: unshare inti @ana
+    bruno/later: stopped sharing inti with ana
+    > bruno/later: write inti = sun; day
+    bruno/later: drafted inti r3
+    > bruno: commit
+    bruno: waiting for ana and bruno/later
+    > bruno/later: read yaku @ana
+    bruno/later: yaku @ana r2 = water
+    > bruno/later: commit
+    bruno/later: waiting for ana
+    bruno/later: ana can't review your inti until you share it
+    > bruno: status
+    bruno: waiting for ana
+    bruno: read yaku @ana r2
+    bruno: also open: bruno/later
+    """))
 }

@@ -1,5 +1,5 @@
 // Running a script: its requests, its refusals and its bad lines.
-import server/scenarios { CommandResult, run_command }
+import server/scenarios { CommandResult, run_command, write_file }
 import /src/testing/dialogues { check_dialogue, play, with_store }
 
 test "a draft is finished by its commit, and not before" with scenarios {
@@ -47,6 +47,48 @@ test "a script goes on after a refusal" with scenarios {
     > entries
     no finished entries
     """))
+}
+
+test "a script's file may have comments, blank lines, tabs and CR LF" with scenarios {
+  script = """
+    # Monday's work
+
+    entries
+    groups
+    history
+    ana: begin
+    ana: begin
+    ana: resume
+    ana: write mama\tqucha = sea
+    ana: write mama qucha = sea
+    ana: write Mama Qucha = the mother of the sea
+    ana: commit
+    entries
+    """
+  replies = """
+    no finished entries
+    no open transactions
+    no commits
+    ana: began
+    ana: refused: you already have an open transaction
+    ana: refused: you aren't waiting to commit
+    ana: drafted mama qucha r1
+    ana: drafted mama qucha r1
+    ana: drafted Mama Qucha r2
+    ana: committed
+    Mama Qucha r2 by ana = the mother of the sea
+    mama qucha r1 by ana = sea
+    """
+  with_store(:empty, () => {
+    write_file("monday", "{script}\n".replace("\n", "\r\n"))
+    expect run_command("store monday") == CommandResult { exit_code: 1, stdout: "{replies}\n" }
+  })
+}
+
+test "a line ends at the end of the script, and not at a bare CR" with scenarios {
+  with_store(:after("ana: begin"), () => {
+    expect play("# Monday\rana: abort\nana: write wasi = hou") == "ana: drafted wasi r1\n"
+  })
 }
 
 // ## Bad lines

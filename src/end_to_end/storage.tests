@@ -255,6 +255,13 @@ test "a damaged journal is refused, and left as it is" with scenarios {
   })
 }
 
+test "a file that isn't a journal is refused as damaged" with scenarios {
+  with_store(:saved(copy "yaku = water\nunu = water (Cusco)\n".bytes), () => {
+    expect run_command("store", input: "entries\n")
+      == CommandResult { exit_code: 3, stderr: "pirwa: the journal is damaged at byte 0\n" }
+  })
+}
+
 test "a journal whose damage reaches its end is refused, and not cut back" with scenarios {
   with_store(:empty, () => {
     for word in ["wasi", "yaku", "inti"] {
