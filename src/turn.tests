@@ -2,7 +2,7 @@
 import random
 import ./engine { Commit }
 import ./testing/model {
-  Model, Move, Name, Person, Step, Word, busy_steps, moving_steps, replacing_steps, tangled_steps,
+  Model, Name, Person, Step, Word, busy_steps, moving_steps, replacing_steps, tangled_steps,
   with_unsharing,
 }
 import ./names { Editor, Headword }
@@ -58,7 +58,7 @@ fn Comparison.take_step(edit self, step: Step, text: Str) {
     @model.names().filter(who => commit.members.has(real(who)))
   })
 
-  if is_accepted and step.move is :commit {
+  if is_accepted and step.request is :commit {
     endings = @model.endings(step.name(), commits)
     expect not endings.is_empty()
     @model = endings.first_where(ending => @has_notices_of(ending)) else endings[0]
@@ -183,7 +183,7 @@ fn check_limit(steps: [Step], limit: SmallLimit) -> Int {
   for at, step in steps {
     before = readings_of(comparison.workspace.state, step.who)
     comparison.take_step(step, "text {at % 7}")
-    if step.move is :move_to(_, _) {
+    if step.request is :move(_, _) {
       expect readings_of(comparison.workspace.state, step.who) <= max(before, limit)
     }
 
@@ -251,9 +251,9 @@ fn texts_open_to(who: Person, steps: [Step]) -> Set<Text> {
 // it may finish other people's drafts.
 fn snoop(take workspace: Workspace, who: Person) -> List<Text> {
   words = Word.all[..4]
-  reads = Person.all[..4].flat_map(author => words.map(word => Move.read_draft(word, author)))
-  moves: List<Move> = [:begin, :status, :review, :resume]
-  requests = (moves + reads + [:status, :commit]).map(move => Step { who, move }.line(""))
+  reads = Person.all[..4].flat_map(author => words.map(word => "read {word.name} @{author.name}"))
+  first: List<Text> = ["begin", "status", "review", "resume"]
+  requests = (first + reads + ["status", "commit"]).map(request => "{who.name}: {request}")
   listings = words.map(word => "show {word.name}") + ["entries", "groups", "history"]
   (listings + requests).flat_map(line => lines_of(play(edit workspace, line)))
 }
@@ -363,7 +363,7 @@ test "with late and lost replies, nobody commits on a text that they haven't see
     var receipts = List<Change>()
     while not late.is_empty() and rng.below(3) > 0 { receipts += late.remove(rng.below(late.size)) }
 
-    if step.move is :move_to(_, to) and not workspace.state.open.has(real(to)) {
+    if step.request is :move(_, to) and not workspace.state.open.has(real(to)) {
       audit.see("{to.spelled()}: began")
     }
 
@@ -378,7 +378,7 @@ test "with late and lost replies, nobody commits on a text that they haven't see
       }
     }
 
-    if step.move is not :begin | :move_to(_, _) and rng.below(8) == 0 { continue }
+    if step.request is not :begin | :move(_, _) and rng.below(8) == 0 { continue }
     for line in lines_of(played) { audit.see(line) }
     late.push(played.receipts)
   }
@@ -398,7 +398,7 @@ test "once an invitation is taken back, the draft isn't printed for that colleag
     }
 
     if played.has_refusal { continue }
-    match step.move {
+    match step.request {
       :share(word, who) => _ = barred.swap_remove((who, "{word.name} @{step.who.name}"))
       :unshare(word, one, other) => {
         barred.extend([one, other].map(who => (who, "{word.name} @{step.who.name}")))

@@ -122,8 +122,8 @@ test "the commit that follows any refused move or withdrawal in a run changes no
       (reply, some(listings)) =
         parts[at].cut_text("before has no finished entry\n") else panic("it was asked for")
       is_refused = reply.contains(": refused: ")
-      if step.move is :move_to(_, _) | :withdraw(_) and is_refused { stumbled.add(step.name()) }
-      if step.move is :commit and stumbled.has(step.name()) {
+      if step.request is :move(_, _) | :withdraw(_) and is_refused { stumbled.add(step.name()) }
+      if step.request is :commit and stumbled.has(step.name()) {
         expect is_refused and listings == earlier
         stumbled.swap_remove(step.name())
       }

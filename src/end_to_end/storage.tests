@@ -36,7 +36,7 @@ fn play_apart(steps: [Step]) -> Text {
   var output = "", stumbled = Set<Name>()
   for step in steps {
     name = step.name().spelled()
-    reply = if step.move is :commit and stumbled.has(step.name()) {
+    reply = if step.request is :commit and stumbled.has(step.name()) {
       var lines = play("{name}: withdraw nothing\n{name}: commit").lines().map(line => "{line}\n")
       _ = lines.remove(lines.size - 2)
       lines.join("")
@@ -45,7 +45,7 @@ fn play_apart(steps: [Step]) -> Text {
     }
 
     if reply.ends_with("check your drafts and ask again\n") { stumbled.swap_remove(step.name()) }
-    if step.move is :move_to(_, _) | :withdraw(_) and reply.contains(": refused: ") {
+    if step.request is :move(_, _) | :withdraw(_) and reply.contains(": refused: ") {
       stumbled.add(step.name())
     }
 

@@ -14,13 +14,13 @@ pub fn Name.spelled(self) -> Text {
   if @label is :plain { "{@editor.name}" } else { "{@editor.name}/{@label.name}" }
 }
 
-pub type Move =
+pub type Request =
   | begin
   | write(Word)
   | share(Word, Person)
   | unshare(Word, Person, Person)  // who may be the same
   | withdraw(Word)
-  | move_to(Word, Name)
+  | move(Word, Name)
   | read_entry(Word)
   | read_draft(Word, Person)
   | review
@@ -29,19 +29,19 @@ pub type Move =
   | abort
   | status
 
-pub data Step { who: Person, move: Move, label: Label = :plain }
+pub data Step { who: Person, request: Request, label: Label = :plain }
 
 pub fn Step.name(self) -> Name { Name { editor: @who, label: @label } }
 
 // `text` is what to write, if the step is a write.
 pub fn Step.line(self, text: Str) -> Text {
-  request: Text = match @move {
+  request: Text = match @request {
     :begin => "begin"
     :write(word) => "write {word.name} = {text}"
     :share(word, colleague) => "share {word.name} @{colleague.name}"
     :unshare(word, one, other) => "unshare {word.name} @{one.name} @{other.name}"
     :withdraw(word) => "withdraw {word.name}"
-    :move_to(word, to) => "move {word.name} @{to.spelled()}"
+    :move(word, to) => "move {word.name} @{to.spelled()}"
     :read_entry(word) => "read {word.name}"
     :read_draft(word, author) => "read {word.name} @{author.name}"
     :review => "review"
@@ -56,18 +56,18 @@ pub fn Step.line(self, text: Str) -> Text {
 
 // The same step among the first four editors and headwords, where steps overlap more often.
 pub fn Step.among_four(self) -> Step {
-  move: Move = match @move {
+  request: Request = match @request {
     :write(word) => :write(word.folded())
     :share(word, colleague) => :share(word.folded(), colleague.folded())
     :unshare(word, one, other) => :unshare(word.folded(), one.folded(), other.folded())
     :withdraw(word) => :withdraw(word.folded())
-    :move_to(word, to) => :move_to(word.folded(), Name { ..to, editor: to.editor.folded() })
+    :move(word, to) => :move(word.folded(), Name { ..to, editor: to.editor.folded() })
     :read_entry(word) => :read_entry(word.folded())
     :read_draft(word, author) => :read_draft(word.folded(), author.folded())
-    else => @move
+    else => @request
   }
 
-  Step { who: @who.folded(), move, label: @label }
+  Step { who: @who.folded(), request, label: @label }
 }
 
 pub fn Person.folded(self) -> Person { Person.all[Int(self) % 4] }
@@ -287,35 +287,35 @@ pub fn Model.take_step(edit self, step: Step, text: Str) -> Bool {
   letters = @letters.keys().filter(letter => letter.to.editor == step.who)
   @news = letters.map(letter => "{letter.to.spelled()}: notice: {letter.words}")
   @letters.retain(letter => letter.to.editor != step.who)
-  if @refusal(step.name(), step.move) is some(reason) {
-    if step.move is :move_to(_, _) | :withdraw(_) { @stumbled.add(step.name()) }
+  if @refusal(step.name(), step.request) is some(reason) {
+    if step.request is :move(_, _) | :withdraw(_) { @stumbled.add(step.name()) }
     @replies.push("refused: {reason}")
     return false
   }
 
-  if step.move is :commit and @stumbled.has(step.name()) {
+  if step.request is :commit and @stumbled.has(step.name()) {
     @stumbled.swap_remove(step.name())
     @replies.push("refused: a move or withdrawal was refused, so check your drafts and ask again")
     return false
   }
 
-  @act(step.name(), step.move, text)
+  @act(step.name(), step.request, text)
   @send_back()
   true
 }
 
-fn Model.refusal(self, who: Name, move: Move) -> Text? {
-  if move is :status { return none }
-  if move is :begin {
+fn Model.refusal(self, who: Name, request: Request) -> Text? {
+  if request is :status { return none }
+  if request is :begin {
     return if @desks.has(who) { "you already have an open transaction" } else { none }
   }
 
-  if move is :share(_, other) and other == who.editor { return "that's your own draft" }
-  if move is :unshare(_, one, other) and [one, other].has(who.editor) {
+  if request is :share(_, other) and other == who.editor { return "that's your own draft" }
+  if request is :unshare(_, one, other) and [one, other].has(who.editor) {
     return "that's your own draft"
   }
 
-  if move is :read_draft(word, author)
+  if request is :read_draft(word, author)
       and not (@find(word, author) is some(holder)
         and holder != who
         and @is_invited(who, word, holder)) {
@@ -324,26 +324,26 @@ fn Model.refusal(self, who: Name, move: Move) -> Text? {
   }
 
   desk = @desks.get(who) else return "you have no open transaction, so begin one"
-  is_editing = match move {
-    :write(_) | :withdraw(_) | :move_to(_, _) => true
+  is_editing = match request {
+    :write(_) | :withdraw(_) | :move(_, _) => true
     :read_entry(word) => not desk.seen_entries.has(word)
     :read_draft(word, author) => not desk.seen_drafts.has((word, author))
     else => false
   }
 
   if is_editing and desk.is_waiting { return "you're waiting to commit, so resume first" }
-  if move is :write(word)
+  if request is :write(word)
         | :share(word, _)
         | :unshare(word, _, _)
         | :withdraw(word)
-        | :move_to(word, _)
+        | :move(word, _)
       and @find(word, who.editor) is some(holder)
       and holder != who {
     return "your draft of {word.name} is in {holder.spelled()}"
   }
 
-  match move {
-    :share(word, _) | :unshare(word, _, _) | :withdraw(word) | :move_to(word, _)
+  match request {
+    :share(word, _) | :unshare(word, _, _) | :withdraw(word) | :move(word, _)
         if not desk.drafts.has(word) => {
       "you have no draft of {word.name}"
     }
@@ -352,17 +352,17 @@ fn Model.refusal(self, who: Name, move: Move) -> Text? {
       if strangers.is_empty() { return none }
       "{word.name} isn't shared with {each_once(strangers)}"
     }
-    :move_to(_, to) if to.editor != who.editor or to == who => {
+    :move(_, to) if to.editor != who.editor or to == who => {
       "{to.spelled()} isn't another transaction of yours"
     }
-    :commit | :move_to(_, _) if not @to_review(who).is_empty() => {
+    :commit | :move(_, _) if not @to_review(who).is_empty() => {
       "you have to review {listed(@to_review(who))}"
     }
-    :move_to(_, to) if @desks.get(to)?.is_waiting == true => "{to.spelled()} has to resume first"
-    :move_to(_, to) if @desks.has(to) and not @to_review(to).is_empty() => {
+    :move(_, to) if @desks.get(to)?.is_waiting == true => "{to.spelled()} has to resume first"
+    :move(_, to) if @desks.has(to) and not @to_review(to).is_empty() => {
       "{to.spelled()} has to review first"
     }
-    :move_to(word, to) => {
+    :move(word, to) => {
       var moved = copy self
       moved.move(who, word, to)
       count = moved.reading_count(who.editor)
@@ -379,8 +379,8 @@ fn Model.reading_count(self, editor: Person) -> Int {
   desks.sum(desk => desk.seen_drafts.size + desk.seen_entries.size + desk.lost_drafts.size)
 }
 
-fn Model.act(edit self, who: Name, move: Move, text: Str) {
-  match move {
+fn Model.act(edit self, who: Name, request: Request, text: Str) {
+  match request {
     :begin => {
       @desks[who] = Desk {}
       @replies.push("began")
@@ -409,7 +409,7 @@ fn Model.act(edit self, who: Name, move: Move, text: Str) {
       @withdraw(who, word)
       @replies.push("withdrew {word.name}")
     }
-    :move_to(word, to) => {
+    :move(word, to) => {
       @move(who, word, to)
       @replies.push("moved {word.name} to {to.spelled()}")
     }
@@ -654,7 +654,7 @@ pub fn busy_steps(seed: u32, rounds: Int) -> List<Step> {
     (mine, theirs) = (rng.below(4), rng.below(4))
     (who, other) = (Person.all[mine], Person.all[theirs])
     word = Word.all[if rng.below(12) == 0 { rng.below(4) } else { theirs }]
-    moves: List<(Person, Move)> = match rng.below(20) {
+    requests: List<(Person, Request)> = match rng.below(20) {
       0..=2 => [(other, :begin), (other, :write(word))]
       3..=5 => [(other, :share(word, who)), (who, :begin), (who, :read_draft(word, other))]
       6..=10 => [
@@ -664,7 +664,7 @@ pub fn busy_steps(seed: u32, rounds: Int) -> List<Step> {
         (who, :begin),
         (who, :read_draft(word, other)),
       ]
-      11 => Person.all.flat_map(person => [(person, Move.review), (person, Move.commit)])
+      11 => Person.all.flat_map(person => [(person, Request.review), (person, Request.commit)])
       12 | 13 => [(who, :review), (who, :commit)]
       14 | 15 => [(who, :commit)]
       16 => [(who, :read_entry(word)), (other, :status)]
@@ -673,7 +673,7 @@ pub fn busy_steps(seed: u32, rounds: Int) -> List<Step> {
       else => [(who, if rng.below(2) == 0 { :resume } else { :abort })]
     }
 
-    steps += moves.map(((person, move)) => Step { who: person, move })
+    steps += requests.map(((person, request)) => Step { who: person, request })
   }
 
   steps
@@ -682,64 +682,64 @@ pub fn busy_steps(seed: u32, rounds: Int) -> List<Step> {
 // All eight editors draft an entry, read a few of each other's, and ask to commit in any order.
 // That makes long chains, and several circles that depend on each other.
 pub fn tangled_steps(seed: u32, rounds: Int) -> List<Step> {
-  var rng = random.new(seed), moves = List<(Person, Move)>()
+  var rng = random.new(seed), requests = List<(Person, Request)>()
   for _ in 0..rounds {
     words =
       Person.all.map(who => Word.all[if rng.below(10) == 0 { rng.below(8) } else { Int(who) }])
     for at, who in Person.all {
-      moves += [(who, :abort), (who, :begin), (who, :write(words[at])), (who, :review)]
+      requests += [(who, :abort), (who, :begin), (who, :write(words[at])), (who, :review)]
     }
 
     for _ in 0..4 + rng.below(12) {
       (who, at) = (Person.all[rng.below(8)], rng.below(8))
-      moves += [
+      requests += [
         (Person.all[at], :share(words[at], who)),
         (who, :read_draft(words[at], Person.all[at])),
       ]
-      if rng.below(8) == 0 { moves.push((who, :read_entry(Word.all[rng.below(8)]))) }
+      if rng.below(8) == 0 { requests.push((who, :read_entry(Word.all[rng.below(8)]))) }
     }
 
     var order = copy Person.all
     rng.shuffle(edit order)
     for who in order[..] + order {
-      moves += [(who, :review), (who, :commit)]
-      if rng.below(12) == 0 { moves += [(who, :resume), (who, :write(words[Int(who)]))] }
+      requests += [(who, :review), (who, :commit)]
+      if rng.below(12) == 0 { requests += [(who, :resume), (who, :write(words[Int(who)]))] }
     }
   }
 
-  moves.map(((who, move)) => Step { who, move })
+  requests.map(((who, request)) => Step { who, request })
 }
 
 // Four editors look up entries and redraft them. They share and read some of the drafts, and ask to
 // commit after each. So circles often hold a replacement that's read, unread or not even shared.
 pub fn replacing_steps(seed: u32, rounds: Int) -> List<Step> {
-  var rng = random.new(seed), moves = List<(Person, Move)>()
+  var rng = random.new(seed), requests = List<(Person, Request)>()
   people = Person.all[..4]
   for _ in 0..rounds {
     for at, who in people {
-      moves += [(who, :abort), (who, :begin), (who, :write(Word.all[at]))]
-      moves.push((who, :write(Word.all[at + 4])))
-      for _ in 0..rng.below(4) { moves.push((who, :read_entry(Word.all[rng.below(8)]))) }
+      requests += [(who, :abort), (who, :begin), (who, :write(Word.all[at]))]
+      requests.push((who, :write(Word.all[at + 4])))
+      for _ in 0..rng.below(4) { requests.push((who, :read_entry(Word.all[rng.below(8)]))) }
     }
 
     for turn in 0..20 {
       (who, at) = (people[rng.below(4)], rng.below(8))
       (author, word) = (people[at % 4], Word.all[at])
-      moves.push((author, :share(word, who)))
-      if rng.below(3) > 0 { moves.push((who, :read_draft(word, author))) }
+      requests.push((author, :share(word, who)))
+      if rng.below(3) > 0 { requests.push((who, :read_draft(word, author))) }
       if turn > 10 {
-        moves += people.flat_map(one => [(one, Move.review), (one, Move.commit)])
+        requests += people.flat_map(one => [(one, Request.review), (one, Request.commit)])
       }
     }
   }
 
-  moves.map(((who, move)) => Step { who, move })
+  requests.map(((who, request)) => Step { who, request })
 }
 
 // Three editors have three transactions each, and move their drafts among them. A request about a
 // draft is made from all three, since it could be in any.
 pub fn moving_steps(seed: u32, rounds: Int) -> List<Step> {
-  var rng = random.new(seed), moves = List<(Name, Move)>()
+  var rng = random.new(seed), requests = List<(Name, Request)>()
   names = Person.all[..3].flat_map(editor => Label.all.map(label => Name { editor, label }))
   for _ in 0..rounds {
     (who, other) = (names[rng.below(9)], names[rng.below(9)])
@@ -747,36 +747,39 @@ pub fn moving_steps(seed: u32, rounds: Int) -> List<Step> {
       Word.all[if rng.below(8) == 0 { rng.below(6) } else { 2 * Int(other.editor) + rng.below(2) }]
     theirs = names.filter(name => name.editor == other.editor)
     match rng.below(20) {
-      0 | 1 => moves += [(other, :begin), (other, :write(word))]
+      0 | 1 => requests += [(other, :begin), (other, :write(word))]
       2..=8 => {
-        moves += [(other, :begin), (other, :write(word))]
-        moves += theirs.map(name => (name, Move.share(word, who.editor)))
-        moves += [(who, :begin), (who, :read_draft(word, other.editor))]
+        requests += [(other, :begin), (other, :write(word))]
+        requests += theirs.map(name => (name, Request.share(word, who.editor)))
+        requests += [(who, :begin), (who, :read_draft(word, other.editor))]
         if rng.below(3) == 0 {
           reply = Word.all[2 * Int(who.editor) + rng.below(2)]
-          moves += [(who, :write(reply)), (who, :share(reply, other.editor))]
-          moves.push((other, :read_draft(reply, who.editor)))
+          requests += [(who, :write(reply)), (who, :share(reply, other.editor))]
+          requests.push((other, :read_draft(reply, who.editor)))
         }
       }
       9..=13 => {
         from = theirs[rng.below(3)]
-        if rng.below(2) == 0 { moves += [(from, :begin), (from, :write(word))] }
-        if rng.below(3) > 0 { moves += theirs.map(name => (name, Move.review)) }
+        if rng.below(2) == 0 { requests += [(from, :begin), (from, :write(word))] }
+        if rng.below(3) > 0 { requests += theirs.map(name => (name, Request.review)) }
         to = if rng.below(10) == 0 { who } else { other }
-        moves += theirs.map(name => (name, Move.move_to(word, to)))
+        requests += theirs.map(name => (name, Request.move(word, to)))
       }
       14 => {
-        moves += (names + names).flat_map(name => [(name, Move.review), (name, Move.commit)])
-        if rng.below(2) == 0 { moves += names.map(name => (name, Move.abort)) }
+        requests += (names + names).flat_map(name => [
+          (name, Request.review),
+          (name, Request.commit),
+        ])
+        if rng.below(2) == 0 { requests += names.map(name => (name, Request.abort)) }
       }
-      15 => moves += [(who, :review), (who, :commit)]
-      16 | 17 => moves += [(who, :read_entry(word)), (other, :status)]
-      18 => moves.push((other, :withdraw(word)))
-      else => moves.push((who, if rng.below(2) == 0 { :resume } else { :abort }))
+      15 => requests += [(who, :review), (who, :commit)]
+      16 | 17 => requests += [(who, :read_entry(word)), (other, :status)]
+      18 => requests.push((other, :withdraw(word)))
+      else => requests.push((who, if rng.below(2) == 0 { :resume } else { :abort }))
     }
   }
 
-  moves.map(((name, move)) => Step { who: name.editor, move, label: name.label })
+  requests.map(((name, request)) => Step { who: name.editor, request, label: name.label })
 }
 
 // The same session, in which authors now and then take back a recent invitation, whether or not
@@ -785,12 +788,12 @@ pub fn with_unsharing(seed: u32, session: [Step]) -> List<Step> {
   var rng = random.new(seed), steps = List<Step>(), shares = List<(Step, Word, Person)>()
   for step in session {
     steps.push(step)
-    if step.move is :share(word, colleague) { shares.push((step, word, colleague)) }
+    if step.request is :share(word, colleague) { shares.push((step, word, colleague)) }
     if rng.below(10) > 0 { continue }
     (share, word, colleague) = rng.choice(shares.last_items(6)) else continue
     other = if rng.below(3) == 0 { Person.all[rng.below(4)] } else { colleague }
-    steps.push(Step { ..share, move: :unshare(word, colleague, other) })
-    if rng.below(3) == 0 { steps.push(Step { ..share, move: :write(word) }) }
+    steps.push(Step { ..share, request: :unshare(word, colleague, other) })
+    if rng.below(3) == 0 { steps.push(Step { ..share, request: :write(word) }) }
   }
 
   steps
