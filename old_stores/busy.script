@@ -1,4 +1,4 @@
-# Random requests, as busy_steps in src/model.tests makes them.
+# Random requests, as busy_steps in src/testing/sessions.tests makes them.
 carla: abort
 ana: begin
 ana: write wasi = t2

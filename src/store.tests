@@ -1,10 +1,11 @@
 import sim
 import system { FakeDisk }
 import tasks
-import ./testing/model { Step, busy_steps }
 import ./names { TransactionName }
 import ./script { Line }
 import ./testing/old_stores { old_file }
+import ./testing/sessions { busy_steps }
+import ./testing/steps { Step }
 import ./turn { Holds, Turn }
 
 with Fs, Disk, FileInfo, FileControl = FakeDisk.new()

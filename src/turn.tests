@@ -1,10 +1,11 @@
 // Compares what a script prints, and the state that it leaves, with the model.
 import random
 import ./engine { Commit }
-import ./testing/model {
-  Model, Name, Person, Step, Word, busy_steps, moving_steps, replacing_steps, tangled_steps,
-  with_unsharing,
+import ./testing/model { Model }
+import ./testing/sessions {
+  Session, busy_steps, moving_steps, replacing_steps, tangled_steps, with_unsharing,
 }
+import ./testing/steps { Name, Person, Step, Word }
 import ./names { Editor, Headword }
 
 type Comparison {
@@ -204,17 +205,6 @@ test "no move takes its editor's readings over the limit, and no other is refuse
 test "moves keep to the limit on readings in a long session that often reaches it" {
   set_time_limit(120s)
   expect check_limit(moving_steps(1, 1_500), each(3, 6)) > 10
-}
-
-type Session = busy | tangled | moving | replacing
-
-fn Session.steps(self, seed: u32, length: Int) -> List<Step> {
-  match self {
-    :busy => busy_steps(seed, 30 * length)
-    :tangled => tangled_steps(seed, length)
-    :moving => moving_steps(seed, 30 * length)
-    :replacing => replacing_steps(seed, length)
-  }
 }
 
 test "sessions in which invitations are taken back agree with the model" (

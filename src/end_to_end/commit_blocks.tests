@@ -3,7 +3,8 @@ import server/scenarios { start_command }
 import /src/testing/dialogues {
   check_dialogue, compacting, journal_size, pad_journal, play, say, with_store,
 }
-import /src/testing/model { Name, Step, moving_steps }
+import /src/testing/sessions { moving_steps }
+import /src/testing/steps { Name, Step }
 
 test "a refused move blocks that transaction's next commit, and no other's" with scenarios {
   with_store(:empty, () => check_dialogue("""

@@ -7,7 +7,8 @@ import server/scenarios {
 import /src/testing/dialogues {
   check_dialogue, compacting, journal_size, pad_journal, play, say, with_store,
 }
-import /src/testing/model { Name, Step, busy_steps, moving_steps, with_unsharing }
+import /src/testing/sessions { busy_steps, moving_steps, with_unsharing }
+import /src/testing/steps { Name, Step }
 
 // ## Kills and faults
 
