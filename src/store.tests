@@ -2,8 +2,8 @@ import sim
 import system { FakeDisk }
 import tasks
 import ./names { TransactionName }
-import ./script { Line }
 import ./testing/old_stores { old_file }
+import ./testing/runs { one_turn }
 import ./testing/sessions { busy_steps }
 import ./testing/steps { Step }
 import ./turn { Holds, Turn }
@@ -41,38 +41,43 @@ test "an earlier build's records replay to the state that it had made of them" {
   expect replayed.history.size >= commits and not replayed.open.is_empty()
 }
 
-// Takes one turn, which saves the receipts and runs the line if it isn't blank.
-fn Store.play_after(edit self, receipts: [Change], line: Str) -> Turn {
-  var lines = Deque<Line>(), played = Turn.new(), holds: Holds = Set()
-  if script.parse(line) is some(command) { lines.push_back(Line { number: 1, command }) }
-  @take_turn((edit workspace) => played.run(edit workspace, receipts, edit lines, edit holds))
+// These play lines as a `Run` does, but through the journal, and keep no holds between them.
+fn Store.play_leaving_receipts(edit self, line: Str, late_receipts: [Change] = []) -> Turn {
+  var played = Turn.new(), holds: Holds = Set()
+  @take_turn((edit workspace) => {
+    played = one_turn(edit workspace, late_receipts, line, edit holds)
+  })
+
   played
 }
 
-fn Store.play(edit self, lines: Str) {
-  for line in lines.lines() { _ = @play_after(@play_after([], line).receipts, "") }
+fn Store.play_saving_receipts(edit self, lines: Str) {
+  for line in lines.lines() { @save_receipts(@play_leaving_receipts(line).receipts) }
 }
+
+fn Store.save_receipts(edit self, receipts: [Change]) { _ = @play_leaving_receipts("", receipts) }
 
 test "a review doesn't count for another text that has its number in a restored journal" {
   var ana = Store.open("store"), bruno = Store.open("store")
-  ana.play("ana: begin\nana: write wasi = hut\nana: share wasi @bruno")
-  bruno.play("bruno: begin\nbruno: read wasi @ana")
+  ana.play_saving_receipts("ana: begin\nana: write wasi = hut\nana: share wasi @bruno")
+  bruno.play_saving_receipts("bruno: begin\nbruno: read wasi @ana")
   backup = copy Fs.files["store/journal"]
-  ana.play("ana: write wasi = house")
-  review = bruno.play_after([], "bruno: review")
+  ana.play_saving_receipts("ana: write wasi = house")
+  review = bruno.play_leaving_receipts("bruno: review")
   expect review.output.ends_with("bruno: wasi @ana r2 = house\n")
 
   Fs.files["store/journal"] = backup
   var later = Store.open("store")
-  later.play("ana: write wasi = never shown")
-  _ = bruno.play_after(review.receipts, "") catch _ { Turn.new() }
-  expect later.play_after([], "bruno: commit").output.ends_with("you have to review wasi @ana\n")
+  later.play_saving_receipts("ana: write wasi = never shown")
+  bruno.save_receipts(review.receipts) catch _ {}
+  expect later.play_leaving_receipts("bruno: commit").output
+    .ends_with("you have to review wasi @ana\n")
 }
 
 // Plays the steps, with texts that begin with `label`, and now and then compacts the journal.
 fn Store.play_steps(edit self, steps: [Step], label: Str) {
   for at, step in steps {
-    @play(step.line("{label} {at}"))
+    @play_saving_receipts(step.line("{label} {at}"))
     if Sim.below(20) == 1 { @compact("{@folder}/journal") }
   }
 }
@@ -97,7 +102,7 @@ test "whatever becomes of the journal, a run sees no commit undone and no number
   steps = busy_steps(seed, 30)
   (backed_up, paused) = (Sim.below(steps.size / 2), steps.size / 2)
   var first = Store.open("store"), second = Store.open("store")
-  first.play("groups")
+  first.play_saving_receipts("groups")
   first.play_steps(steps[..backed_up], "early")
   backup = copy Fs.files["store/journal"]
   first.play_steps(steps[backed_up..paused], "first")
@@ -108,7 +113,7 @@ test "whatever becomes of the journal, a run sees no commit undone and no number
   resumed = if fate is :kept { paused } else { backed_up }
   second.play_steps(steps[resumed..resumed + Sim.below(steps.size - resumed)], "second")
 
-  first.play("groups") catch _ {
+  first.play_saving_receipts("groups") catch _ {
     expect fate is not :kept
     return
   }
@@ -123,7 +128,7 @@ test "whatever becomes of the journal, a run sees no commit undone and no number
 
 test "an open run finds the spellings that an earlier build saves meanwhile" {
   var new_build = Store.open("store"), old_build = Store.open("store")
-  new_build.play("ana: begin\nshow t´anta")
+  new_build.play_saving_receipts("ana: begin\nshow t´anta")
   (ana, word) = (TransactionName("ana"), Headword("t´anta"))
   old_build.take_turn((edit workspace) => {
     workspace.apply(:act(ana, :write(word, "bread")))
@@ -131,40 +136,42 @@ test "an open run finds the spellings that an earlier build saves meanwhile" {
   })
 
   if each(false, true) { old_build.compact("store/journal") }
-  new_build.play("tʼika: begin")
-  expect new_build.play_after([], "tʼika: read t´anta @ana").output
+  new_build.play_saving_receipts("tʼika: begin")
+  expect new_build.play_leaving_receipts("tʼika: read t´anta @ana").output
     == "tʼika: t´anta @ana r1 = bread\n"
 }
 
 test "an open run carries on after a draft is moved and the journal is compacted" {
   var ana = Store.open("store"), bruno = Store.open("store")
-  bruno.play("bruno: begin\nbruno: write inti = sun\nbruno: share inti @ana")
-  ana.play("ana: begin\nana: read inti @bruno")
-  bruno.play("bruno: move inti @bruno/later")
+  bruno.play_saving_receipts("bruno: begin\nbruno: write inti = sun\nbruno: share inti @ana")
+  ana.play_saving_receipts("ana: begin\nana: read inti @bruno")
+  bruno.play_saving_receipts("bruno: move inti @bruno/later")
   bruno.compact("store/journal")
-  expect ana.play_after([], "ana: commit").output == "ana: waiting for bruno/later\n"
+  expect ana.play_leaving_receipts("ana: commit").output == "ana: waiting for bruno/later\n"
 }
 
 test "an open run shows no more of a draft once another has taken back the invitation" {
   var ana = Store.open("store"), bruno = Store.open("store")
-  bruno.play("bruno: begin\nbruno: write inti = sun\nbruno: share inti @ana")
-  ana.play("ana: begin\nana: read inti @bruno")
-  bruno.play("bruno: unshare inti @ana")
+  bruno.play_saving_receipts("bruno: begin\nbruno: write inti = sun\nbruno: share inti @ana")
+  ana.play_saving_receipts("ana: begin\nana: read inti @bruno")
+  bruno.play_saving_receipts("bruno: unshare inti @ana")
   if each(false, true) { bruno.compact("store/journal") }
-  expect ana.play_after([], "ana: read inti @bruno").output
+  expect ana.play_leaving_receipts("ana: read inti @bruno").output
     == "ana: refused: bruno has no draft of inti that's shared with you\n"
-  expect ana.play_after([], "ana: commit").output == "ana: waiting for bruno\n"
+  expect ana.play_leaving_receipts("ana: commit").output == "ana: waiting for bruno\n"
 }
 
 test "the readings that another run adds count toward the limit, and its moves are replayed" {
   var one = Store.open("store"), other = Store.open("store")
-  one.play(
+  one.play_saving_receipts(
     "ana: begin\nana: read unu\nana: write a = text\nana: write b = text\nana: write c = text"
   )
   one.workspace.max_readings = 3
-  one.play("ana: move a @ana/a")
-  other.play(each("ana: read para", "ana: move c @ana/c", "ana: read para\nana: move c @ana/c"))
-  expect one.play_after([], "ana: move b @ana/b").output
+  one.play_saving_receipts("ana: move a @ana/a")
+  other.play_saving_receipts(
+    each("ana: read para", "ana: move c @ana/c", "ana: read para\nana: move c @ana/c")
+  )
+  expect one.play_leaving_receipts("ana: move b @ana/b").output
     == "ana: refused: you have too many readings to move b\n"
 }
 
@@ -187,12 +194,12 @@ fn Store.move_many(edit self, count: Int) {
 
 test "a store that's over the limit opens, and allows a move that adds no reading" {
   var old_build = Store.open("store"), new_build = Store.open("store")
-  new_build.play("groups")
+  new_build.play_saving_receipts("groups")
   old_build.move_many(1_001)
   expect old_build.end > old_build.snapshot_end  // The moves have to be replayed.
-  expect new_build.play_after([], "ana/t0: move w0 @ana/new").output
+  expect new_build.play_leaving_receipts("ana/t0: move w0 @ana/new").output
     == "ana/t0: refused: you have too many readings to move w0\n"
-  expect new_build.play_after([], "ana/t0: move w0 @ana/t1").output
+  expect new_build.play_leaving_receipts("ana/t0: move w0 @ana/t1").output
     == "ana/t0: moved w0 to ana/t1\n"
 }
 
@@ -222,6 +229,6 @@ test "a store that has lost most of its readings is no longer opened with them" 
   store.compact("store/journal")
   full_size = Fs.files["store/journal"].size
   if each(false, true) { store = Store.open("store") }
-  for n in 1..700 { store.play("ana/t{n}: abort") }
+  for n in 1..700 { store.play_saving_receipts("ana/t{n}: abort") }
   expect Fs.files["store/journal"].size < full_size / 2
 }

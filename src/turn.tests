@@ -2,6 +2,7 @@
 import random
 import ./engine { Commit }
 import ./testing/model { Model }
+import ./testing/runs { Run }
 import ./testing/sessions {
   Session, busy_steps, moving_steps, replacing_steps, tangled_steps, with_unsharing,
 }
@@ -9,8 +10,7 @@ import ./testing/steps { Name, Person, Step, Word }
 import ./names { Editor, Headword }
 
 type Comparison {
-  workspace: Workspace = Workspace.new(),
-  holds: Holds = Set(),
+  run: Run = Run {},
   model: Model = Model {},
   // and any that have been open
   names: Set<Name> = Set.of(Person.all.map(editor => Name { editor })),
@@ -18,44 +18,26 @@ type Comparison {
 
 fn real(who: Name) -> TransactionName { TransactionName(who.spelled()) }
 
-// Saves the receipts of earlier turns, and runs the line if it isn't blank.
-fn take_turn(edit workspace: Workspace, receipts: [Change], line: Str, edit holds: Holds) -> Turn {
-  var lines = Deque<Line>(), played = Turn.new()
-  if script.parse(line) is some(command) { lines.push_back(Line { number: 1, command }) }
-  played.run(edit workspace, receipts, edit lines, edit holds)
-  played
-}
-
-// The same, in a run of its own.
-fn play_after(edit workspace: Workspace, receipts: [Change], line: Str) -> Turn {
-  var holds: Holds = Set()
-  take_turn(edit workspace, receipts, line, edit holds)
-}
-
-// Runs one line, and saves its receipts.
-fn play_on(edit workspace: Workspace, line: Str, edit holds: Holds) -> Turn {
-  played = take_turn(edit workspace, [], line, edit holds)
-  expect take_turn(edit workspace, played.receipts, "", edit holds).output == ""
-  played
-}
-
-// The same, in a run of its own.
-fn play(edit workspace: Workspace, line: Str) -> Turn {
-  var holds: Holds = Set()
-  play_on(edit workspace, line, edit holds)
-}
-
 fn lines_of(played: Turn) -> List<Text> { played.output.lines().map(line => copy line) }
 
+fn readings_of(state: Engine, who: Person) -> Int {
+  theirs = state.open.keys().filter(name => name.editor() == Editor(who.name))
+  theirs.sum(name => state.open[name].readings.size)
+}
+
 fn Comparison.take_step(edit self, step: Step, text: Str) {
-  commits_before = @workspace.state.history.size
-  played = play_on(edit @workspace, step.line(text), edit @holds)
+  commits_before = @run.workspace.state.history.size
+  readings_before = readings_of(@run.workspace.state, step.who)
+  played = @run.play_saving_receipts(step.line(text))
   is_accepted = @model.take_step(step, text)
   expect played.has_refusal == not is_accepted
   @names.extend(@model.desks.keys())
+  if step.request is :move(_, _) {
+    expect readings_of(@run.workspace.state, step.who) <= max(readings_before, @model.max_readings)
+  }
 
   // Groups that are freed at once may commit in any order, so the model follows the engine's.
-  commits = @workspace.state.history[commits_before..].map(commit => {
+  commits = @run.workspace.state.history[commits_before..].map(commit => {
     @model.names().filter(who => commit.members.has(real(who)))
   })
 
@@ -77,7 +59,7 @@ fn Comparison.take_step(edit self, step: Step, text: Str) {
 }
 
 fn Comparison.notices(self, who: Name) -> List<Text> {
-  letters = @workspace.state.inboxes.untold([real(who)], Map())
+  letters = @run.workspace.state.inboxes.untold([real(who)], Map())
   letters.map(letter => wording.notice(letter.1)).sorted()
 }
 
@@ -86,7 +68,7 @@ fn Comparison.has_notices_of(self, ending: Model) -> Bool {
 }
 
 fn Comparison.compare(self) {
-  state = @workspace.state
+  state = @run.workspace.state
 
   // What each transaction would be told if it asked now.
   for who in @names {
@@ -103,9 +85,9 @@ fn Comparison.compare(self) {
 }
 
 fn Comparison.compare_listings(edit self) {
-  expect lines_of(play(edit @workspace, "entries")) == @model.entry_lines()
+  expect lines_of(@run.play_saving_receipts("entries")) == @model.entry_lines()
 
-  listing = lines_of(play(edit @workspace, "groups"))
+  listing = lines_of(@run.play_saving_receipts("groups"))
   line_of = Map.of(@model.desks.keys(), who => (who, @model.group_line(who)))
   expected = Set.of(line_of.values()).keys().sorted()
   expect listing.sorted() == if expected.is_empty() { ["no open transactions"] } else { expected }
@@ -118,14 +100,12 @@ fn Comparison.compare_listings(edit self) {
   }
 }
 
-// Returns the model as the steps leave it.
-fn check_steps(steps: [Step]) -> Model {
-  var comparison = Comparison {}
-
+// Compares each step, and then the history. Returns the model as the steps leave it.
+fn check_steps(steps: [Step], take comparison: Comparison = Comparison {}) -> Model {
   // With few texts, a draft is sometimes changed back, or written unchanged.
   for at, step in steps { comparison.take_step(step, "text {at % 7}") }
   history = comparison.model.history
-  expect lines_of(play(edit comparison.workspace, "history"))
+  expect lines_of(comparison.run.play_saving_receipts("history"))
     == if history.is_empty() { ["no commits"] } else { history }
   comparison.model
 }
@@ -168,30 +148,8 @@ test "a long session of moves agrees with the model, with every way that a circl
 
 type SmallLimit = Int where 0 <= it <= 12
 
-fn readings_of(state: Engine, who: Person) -> Int {
-  theirs = state.open.filter((name, _) => name.editor() == Editor(who.name))
-  theirs.values().sum(work => work.readings.size)
-}
-
-// Returns how many moves were refused for the limit.
-fn check_limit(steps: [Step], limit: SmallLimit) -> Int {
-  var comparison = Comparison {
-    workspace: Workspace.new(limit),
-    model: Model { max_readings: limit },
-  }
-
-  var refusals = 0
-  for at, step in steps {
-    before = readings_of(comparison.workspace.state, step.who)
-    comparison.take_step(step, "text {at % 7}")
-    if step.request is :move(_, _) {
-      expect readings_of(comparison.workspace.state, step.who) <= max(before, limit)
-    }
-
-    refusals += comparison.model.replies.count(reply => reply.contains("too many readings"))
-  }
-
-  refusals
+fn limited_to(limit: SmallLimit) -> Comparison {
+  Comparison { run: Run { workspace: Workspace.new(limit) }, model: Model { max_readings: limit } }
 }
 
 test "no move takes its editor's readings over the limit, and no other is refused for it" (
@@ -199,12 +157,12 @@ test "no move takes its editor's readings over the limit, and no other is refuse
   limit: SmallLimit,
   steps: List<Step>,
 ) {
-  _ = check_limit(moving_steps(seed, 40) + steps.map(step => step.among_four()), limit)
+  _ = check_steps(moving_steps(seed, 40) + steps.map(step => step.among_four()), limited_to(limit))
 }
 
 test "moves keep to the limit on readings in a long session that often reaches it" {
   set_time_limit(120s)
-  expect check_limit(moving_steps(1, 1_500), each(3, 6)) > 10
+  expect check_steps(moving_steps(1, 1_500), limited_to(each(3, 6))).over_limit_count > 10
 }
 
 test "sessions in which invitations are taken back agree with the model" (
@@ -237,15 +195,16 @@ fn texts_open_to(who: Person, steps: [Step]) -> Set<Text> {
   texts
 }
 
-// All that the editor would be told if they asked for everything now. Their commit comes last, as
-// it may finish other people's drafts.
-fn snoop(take workspace: Workspace, who: Person) -> List<Text> {
+// All that the editor would be told if they asked for everything in a new run. Their commit comes
+// last, as it may finish other people's drafts.
+fn snoop(take run: Run, who: Person) -> List<Text> {
   words = Word.all[..4]
   reads = Person.all[..4].flat_map(author => words.map(word => "read {word.name} @{author.name}"))
   first: List<Text> = ["begin", "status", "review", "resume"]
   requests = (first + reads + ["status", "commit"]).map(request => "{who.name}: {request}")
   listings = words.map(word => "show {word.name}") + ["entries", "groups", "history"]
-  (listings + requests).flat_map(line => lines_of(play(edit workspace, line)))
+  run.restart()
+  (listings + requests).flat_map(line => lines_of(run.play_saving_receipts(line)))
 }
 
 test "nothing that an editor is told depends on a text that they weren't invited to" (
@@ -258,12 +217,11 @@ test "nothing that an editor is told depends on a text that they weren't invited
   session = if has_moves { moving_steps(seed, 15) } else { busy_steps(seed, 40) }
   steps = if has_unsharing { with_unsharing(seed, session) } else { session }
   known = texts_open_to(who, steps)
-  var one = Workspace.new(), other = Workspace.new()
-  var holds: Holds = Set(), other_holds: Holds = Set()
+  var one = Run {}, other = Run {}
   for at, step in steps {
     other_text: Text = if known.has("{at}") { "{at}" } else { "secret {999 - at}" }
-    first = play_on(edit one, step.line("{at}"), edit holds)
-    second = play_on(edit other, step.line(other_text), edit other_holds)
+    first = one.play_saving_receipts(step.line("{at}"))
+    second = other.play_saving_receipts(step.line(other_text))
     if step.who == who { expect first.output == second.output }
     expect snoop(one, who) == snoop(other, who)
   }
@@ -347,24 +305,25 @@ test "with late and lost replies, nobody commits on a text that they haven't see
 ) {
   session = kind.steps(seed, 5)
   steps = if has_unsharing { with_unsharing(seed, session) } else { session }
-  var workspace = Workspace.new(), audit = Audit {}, late = List<List<Change>>()
+  var run = Run {}, audit = Audit {}, late = List<List<Change>>()
   var rng = random.new(seed)
   for at, step in steps {
     var receipts = List<Change>()
     while not late.is_empty() and rng.below(3) > 0 { receipts += late.remove(rng.below(late.size)) }
 
-    if step.request is :move(_, to) and not workspace.state.open.has(real(to)) {
+    if step.request is :move(_, to) and not run.workspace.state.open.has(real(to)) {
       audit.see("{to.spelled()}: began")
     }
 
-    commits_before = workspace.state.history.size
-    played = play_after(edit workspace, receipts, step.line("text {at}"))
-    for commit in workspace.state.history[commits_before..] { audit.check(commit) }
+    commits_before = run.workspace.state.history.size
+    run.restart()
+    played = run.play_leaving_receipts(step.line("text {at}"), late_receipts: receipts)
+    for commit in run.workspace.state.history[commits_before..] { audit.check(commit) }
 
     // Whatever is about to be printed is already on record, so no kill can lose the reading.
     for receipt in played.receipts {
       if receipt is :act(reader, :confirm(source, _)) {
-        expect workspace.state.open[reader].readings.has(source)
+        expect run.workspace.state.open[reader].readings.has(source)
       }
     }
 
@@ -378,11 +337,12 @@ test "once an invitation is taken back, the draft isn't printed for that colleag
   seed: u32,
   kind: Session,
 ) {
-  var workspace = Workspace.new(), rng = random.new(seed)
+  var run = Run {}, rng = random.new(seed)
   var barred = Set<(Person, Text)>()  // with the draft's name
   for step in with_unsharing(seed, kind.steps(seed, 5)) {
-    played = play_after(edit workspace, [], step.line("text"))
-    if rng.below(4) > 0 { _ = play_after(edit workspace, played.receipts, "") }
+    run.restart()
+    played = run.play_leaving_receipts(step.line("text"))
+    if rng.below(4) > 0 { run.save_receipts(played.receipts) }
     for (who, name) in barred {
       if who == step.who { expect not played.output.contains(": {name} r") }
     }
@@ -411,8 +371,9 @@ fn check_asked_to_share(workspace: Workspace, who: TransactionName, played: Turn
   var expected = List<Text>()
   for word in workspace.state.open[who].drafts.keys().sorted() {
     stuck = names_in(replies[at].trim_prefix("waiting for ")).filter(reader => {
-      var trial = copy workspace
-      play(edit trial, "{reader}: review").output.contains(": {word} @{who.editor()} is no longer")
+      var trial = Run { workspace }
+      trial.play_saving_receipts("{reader}: review").output
+        .contains(": {word} @{who.editor()} is no longer")
     })
 
     if stuck.is_empty() { continue }
@@ -427,11 +388,12 @@ fn check_asked_to_share(workspace: Workspace, who: TransactionName, played: Turn
 
 // Some receipts are lost, so some reads were never printed.
 fn check_waiting(seed: u32, steps: [Step]) -> Int {
-  var workspace = Workspace.new(), rng = random.new(seed), count = 0
+  var run = Run {}, rng = random.new(seed), count = 0
   for at, step in steps {
-    played = play_after(edit workspace, [], step.line("text {at}"))
-    count += check_asked_to_share(workspace, real(step.name()), played)
-    if rng.below(8) > 0 { _ = play_after(edit workspace, played.receipts, "") }
+    run.restart()
+    played = run.play_leaving_receipts(step.line("text {at}"))
+    count += check_asked_to_share(run.workspace, real(step.name()), played)
+    if rng.below(8) > 0 { run.save_receipts(played.receipts) }
   }
 
   count
@@ -468,7 +430,7 @@ fn retyped(spelling: Str, extras: Str, edit rng: random.Rng) -> Text {
 }
 
 test "a session is the same, whichever keyboard each name and headword comes from" (seed: u32) {
-  var plain = Workspace.new(), mixed = Workspace.new(), rng = random.new(seed)
+  var plain = Run {}, mixed = Run {}, rng = random.new(seed)
   listings = Word.all.map(word => "show {word.name}") + ["entries", "groups", "history"]
   steps = with_unsharing(seed, busy_steps(seed, 30))
   for line in steps.map(step => step.line("t´\u{ad}xt")) + listings {
@@ -483,16 +445,18 @@ test "a session is the same, whichever keyboard each name and headword comes fro
       typed = typed.replace(word.name, retyped("p'{word.name} ñ'", invisibles, edit rng))
     }
 
-    expect play(edit mixed, typed).output == play(edit plain, spelled).output
+    plain.restart()
+    mixed.restart()
+    expect mixed.play_saving_receipts(typed).output == plain.play_saving_receipts(spelled).output
   }
 }
 
 test "no other character is taken for an apostrophe, or ignored" {
-  var workspace = Workspace.new(), merged = List<Char>(), ignored = List<Char>()
+  var run = Run {}, merged = List<Char>(), ignored = List<Char>()
   for code in 0..0x20000 {
     c = Char.of(u32(code)) else continue
     if c is '=' | '@' or c.is_unsafe_to_print() { continue }
-    reply = play(edit workspace, "show t{c}anta").output
+    reply = run.play_saving_receipts("show t{c}anta").output
     if reply.starts_with("t'anta ") { merged.push(c) }
     if reply.starts_with("tanta ") { ignored.push(c) }
   }
@@ -504,7 +468,7 @@ test "no other character is taken for an apostrophe, or ignored" {
 
 // A store in which Zoe has drafted these headwords, or finished them, and has invited these editors
 // to another draft. It's made as a replay makes it, so nothing is respelled.
-fn store_with(words: [Text], editors: [Text], is_finished: Bool) -> Workspace {
+fn store_with(words: [Text], editors: [Text], is_finished: Bool) -> Run {
   zoe = TransactionName("zoe")
   var changes: List<Change> = [:act(zoe, :begin)]
   changes += words.map(word => Change.act(zoe, :write(Headword(word), "old")))
@@ -514,9 +478,9 @@ fn store_with(words: [Text], editors: [Text], is_finished: Bool) -> Workspace {
 
   changes.push(:act(zoe, :write(Headword("zzz"), "old")))
   changes += editors.map(name => Change.act(zoe, :share(Headword("zzz"), Editor(name))))
-  var workspace = Workspace.new()
-  for change in changes { workspace.apply(change) }
-  workspace
+  var run = Run {}
+  for change in changes { run.workspace.apply(change) }
+  run
 }
 
 test "twins that an earlier build saved stay as far apart as any other names" (
@@ -530,28 +494,31 @@ test "twins that an earlier build saved stay as far apart as any other names" (
   var other = store_with(twins[..4], twins[4..], is_finished)
   listings = plain[..4].map(word => "show {word}") + ["groups", "history"]
   for line in busy_steps(seed, 30).map(step => step.line("text")) + listings {
-    var typed = copy line, expected = copy play(edit one, line).output
+    one.restart()
+    other.restart()
+    var typed = copy line, expected = copy one.play_saving_receipts(line).output
     for at, name in plain {
       typed = typed.replace(name, twins[at])
       expected = expected.replace(name, twins[at])
     }
 
-    expect play(edit other, typed).output == expected
+    expect other.play_saving_receipts(typed).output == expected
   }
 }
 
 test "an old reading doesn't keep its spelling in use" {
-  var workspace = Workspace.new()
-  workspace.apply(:act(TransactionName("ana"), :begin))
-  workspace.apply(:act(TransactionName("ana"), :consult(:entry(Headword("t´anta")))))
-  _ = play(edit workspace, "bruno: begin")
-  expect play(edit workspace, "bruno: write t´anta = bread").output == "bruno: drafted t'anta r1\n"
-  _ = play(edit workspace, "bruno: commit")
-  expect play(edit workspace, "ana: commit").output == "ana: committed\n"
+  var run = Run {}
+  run.workspace.apply(:act(TransactionName("ana"), :begin))
+  run.workspace.apply(:act(TransactionName("ana"), :consult(:entry(Headword("t´anta")))))
+  _ = run.play_saving_receipts("bruno: begin")
+  expect run.play_saving_receipts("bruno: write t´anta = bread").output
+    == "bruno: drafted t'anta r1\n"
+  _ = run.play_saving_receipts("bruno: commit")
+  expect run.play_saving_receipts("ana: commit").output == "ana: committed\n"
 }
 
 test "an entry that a review showed counts as read, though a kill lost the receipt" {
-  var workspace = Workspace.new()
+  var run = Run {}
   setup = """
     carla: begin
     carla: write unu = water
@@ -564,8 +531,8 @@ test "an entry that a review showed counts as read, though a kill lost the recei
     ana: begin
     ana: write unu = water, in Cusco
     """
-  for line in setup.lines() { _ = play(edit workspace, line) }
-  expect play_after(edit workspace, [], "ana: review").output == "ana: unu r1 by carla = water\n"
+  _ = run.play_saving_receipts(setup)
+  expect run.play_leaving_receipts("ana: review").output == "ana: unu r1 by carla = water\n"
 
   rest = """
     ana: withdraw unu
@@ -576,39 +543,39 @@ test "an entry that a review showed counts as read, though a kill lost the recei
     ana: review
     ana: commit
     """
-  for line in rest.lines() { _ = play(edit workspace, line) }
-  expect play(edit workspace, "bruno: commit").output
+  _ = run.play_saving_receipts(rest)
+  expect run.play_saving_receipts("bruno: commit").output
     == "bruno: sent back, as ana must read your unu, so share or withdraw it\n"
 }
 
 test "a read counts, though the draft is moved while it's being printed" {
-  var workspace = Workspace.new()
+  var run = Run {}
   setup = "bruno: begin\nbruno: write inti = sun\nbruno: share inti @ana\nana: begin"
-  for line in setup.lines() { _ = play(edit workspace, line) }
-  reading = play_after(edit workspace, [], "ana: read inti @bruno")
-  _ = play(edit workspace, "bruno: move inti @bruno/later")
-  expect play_after(edit workspace, reading.receipts, "ana: commit").output
+  _ = run.play_saving_receipts(setup)
+  reading = run.play_leaving_receipts("ana: read inti @bruno")
+  _ = run.play_saving_receipts("bruno: move inti @bruno/later")
+  expect run.play_leaving_receipts("ana: commit", late_receipts: reading.receipts).output
     == "ana: waiting for bruno/later\n"
 }
 
 test "a read that's under way as its invitation is taken back counts only if it was printed" {
-  var workspace = Workspace.new()
+  var run = Run {}
   setup = "bruno: begin\nbruno: write inti = sun\nbruno: share inti @ana\nana: begin"
-  for line in setup.lines() { _ = play(edit workspace, line) }
-  reading = play_after(edit workspace, [], "ana: read inti @bruno")
-  _ = play(edit workspace, "bruno: unshare inti @ana")
-  expect play(edit workspace, "ana: review").output
+  _ = run.play_saving_receipts(setup)
+  reading = run.play_leaving_receipts("ana: read inti @bruno")
+  _ = run.play_saving_receipts("bruno: unshare inti @ana")
+  expect run.play_saving_receipts("ana: review").output
     == "ana: inti @bruno is no longer shared with you, so ask bruno to share it\n"
-  expect play_after(edit workspace, reading.receipts, "ana: commit").output
+  expect run.play_leaving_receipts("ana: commit", late_receipts: reading.receipts).output
     == "ana: waiting for bruno\n"
 }
 
 test "a late receipt for an invitation's notice doesn't clear that of a new one" {
-  var workspace = Workspace.new()
+  var run = Run {}
   setup = "bruno: begin\nbruno: write inti = sun\nbruno: share inti @ana"
-  for line in setup.lines() { _ = play(edit workspace, line) }
-  first = play_after(edit workspace, [], "ana: status")
-  for verb in ["unshare", "share"] { _ = play(edit workspace, "bruno: {verb} inti @ana") }
-  expect play_after(edit workspace, first.receipts, "ana: begin").output
+  _ = run.play_saving_receipts(setup)
+  first = run.play_leaving_receipts("ana: status")
+  for verb in ["unshare", "share"] { _ = run.play_saving_receipts("bruno: {verb} inti @ana") }
+  expect run.play_leaving_receipts("ana: begin", late_receipts: first.receipts).output
     == "ana: notice: you're invited to read inti @bruno\nana: began\n"
 }

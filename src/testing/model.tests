@@ -33,6 +33,7 @@ pub data Model {
   rivalry_count: Int = 0,
   unread_count: Int = 0,
   move_count: Int = 0,
+  over_limit_count: Int = 0,
   unshare_count: Int = 0,
   withheld_count: Int = 0,
 }
@@ -219,6 +220,7 @@ pub fn Model.take_step(edit self, step: Step, text: Str) -> Bool {
   @letters.retain(letter => letter.to.editor != step.who)
   if @refusal(step.name(), step.request) is some(reason) {
     if step.request is :move(_, _) | :withdraw(_) { @stumbled.add(step.name()) }
+    if reason.contains("too many readings") { @over_limit_count += 1 }
     @replies.push("refused: {reason}")
     return false
   }
