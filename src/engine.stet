@@ -82,77 +82,6 @@ pub type Refusal =
   | not_ready
   | on_hold
 
-// The rules for committing, in terms of the stored data alone. The member has asked to commit. Each
-// draft that they rely on is still there, at the revision that they saw, and commits with them.
-// Each finished entry that they've read or would replace is at the revision that they saw.
-pub spec fn may_commit(
-  state: Engine,
-  member: TransactionName,
-  group: Set<TransactionName>,
-) -> Bool {
-  work = state.open.get(member) else return false
-  work.is_waiting
-    and (every source, seen in work.readings {
-      match source {
-        :entry(word) => (state.entries.get(word)?.revision else no_revision) == seen
-        :draft(id) => group.has(state.homes.holder(id))
-          and live_draft(state.open, state.homes, id)?.revision == seen
-      }
-    })
-    and every word, _ in work.drafts {
-      if state.entries.get(word) is some(entry) {
-        (work.readings.get(:entry(word)) else no_revision) == entry.revision
-      }
-    }
-}
-
-// The member is over, and each of its drafts is now the finished entry.
-spec fn has_committed(before: Engine, after: Engine, member: TransactionName) -> Bool {
-  work = before.open.get(member) else return false
-  not after.open.has(member) and every word, draft in work.drafts {
-    after.entries.get(word) is some(entry)
-      and entry.text == draft.text
-      and entry.revision == draft.revision
-  }
-}
-
-spec fn has_drafted(open: Transactions, name: TransactionName, word: Headword) -> Bool {
-  open.get(name) is some(work) and work.drafts.has(word)
-}
-
-pub spec fn has_no_rivals(open: Transactions, group: Set<TransactionName>) -> Bool {
-  every one, work in open {
-    every word, _ in work.drafts {
-      every other in group {
-        not group.has(one) or other == one or not has_drafted(open, other, word)
-      }
-    }
-  }
-}
-
-spec fn is_rival(state: Engine, group: Set<TransactionName>, name: TransactionName) -> Bool {
-  group.has(name) and state.open.get(name) is some(work) and any word, _ in work.drafts {
-    any other in group { other != name and has_drafted(state.open, other, word) }
-  }
-}
-
-// Whoever in the group has read an entry, or read that there's none, has also read the final
-// revision of each draft with which another member would replace it.
-pub spec fn has_read_replacements(open: Transactions, group: Set<TransactionName>) -> Bool {
-  every reader, work in open {
-    every holder, theirs in open {
-      every word, draft in theirs.drafts {
-        if group.has(reader)
-            and group.has(holder)
-            and reader != holder
-            and work.readings.has(:entry(word)) {
-          work.readings.get(:draft(draft.id(holder.editor(), word))) == draft.revision
-        }
-      }
-    }
-  }
-}
-
 pub fn Engine.new() -> Engine { Engine {} }
 
 // A change that's refused leaves everything as it was.
@@ -293,16 +222,6 @@ pub fn Engine.draft_by(self, author: Editor, word: Headword) -> read Draft? {
 pub fn Engine.draft(self, id: DraftId) -> read Draft? {
   found = try @draft_by(id.author, id.word)
   if found.first_revision == id.first_revision { found } else { none }
-}
-
-// Another transaction has the author's draft, and the reader's editor wrote it or is invited to it.
-spec fn may_read(state: Engine, reader: TransactionName, author: Editor, word: Headword) -> Bool {
-  any holder, work in state.open {
-    holder != reader
-      and holder.editor() == author
-      and work.drafts.get(word) is some(draft)
-      and (reader.editor() == author or draft.invited.has(reader.editor()))
-  }
 }
 
 // Someone who isn't invited can't tell whether there's a draft.

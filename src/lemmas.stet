@@ -2,18 +2,6 @@ part of engine
 
 // What the engine's helpers do, and the lemmas that get from there to its rules.
 
-// What `apply` claims of every change.
-spec fn keeps_rules(before: Engine, after: Engine, change: Change) -> Bool {
-  keeps_texts(before, after, change)
-    and keeps_drafts(before, after, change)
-    and keeps_invitations(before, after, change)
-    and keeps_readings(before, after, change)
-    and tells_readers(before, after, change)
-    and keeps_notices(before, after, change)
-    and keeps_requests(before, after, change)
-    and keeps_waiters(before, after, change)
-}
-
 spec fn has_same_readings(before: Transactions, after: Transactions) -> Bool {
   every name, now in after {
     before.get(name) is some(was) and identical(now.readings, was.readings)

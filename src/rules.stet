@@ -3,6 +3,80 @@ part of engine
 // The rules that the engine's claims state, in terms of the stored data alone. A reader, a member
 // and a holder are transactions. A draft's holder is the one that it's in.
 
+// ## Reading and committing
+
+// Another transaction has the author's draft, and the reader's editor wrote it or is invited to it.
+spec fn may_read(state: Engine, reader: TransactionName, author: Editor, word: Headword) -> Bool {
+  any holder, work in state.open {
+    holder != reader
+      and holder.editor() == author
+      and work.drafts.get(word) is some(draft)
+      and (reader.editor() == author or draft.invited.has(reader.editor()))
+  }
+}
+
+// The member has asked to commit. Each draft that it relies on is still there, at the revision that
+// it saw, and commits with it. Each finished entry that it has read or would replace is at the
+// revision that it saw.
+pub spec fn may_commit(
+  state: Engine,
+  member: TransactionName,
+  group: Set<TransactionName>,
+) -> Bool {
+  work = state.open.get(member) else return false
+  work.is_waiting
+    and (every source, seen in work.readings {
+      match source {
+        :entry(word) => (state.entries.get(word)?.revision else no_revision) == seen
+        :draft(id) => group.has(state.homes.holder(id))
+          and live_draft(state.open, state.homes, id)?.revision == seen
+      }
+    })
+    and every word, _ in work.drafts {
+      if state.entries.get(word) is some(entry) {
+        (work.readings.get(:entry(word)) else no_revision) == entry.revision
+      }
+    }
+}
+
+// Whoever in the group has read an entry, or read that there's none, has also read the final
+// revision of each draft with which another member would replace it.
+pub spec fn has_read_replacements(open: Transactions, group: Set<TransactionName>) -> Bool {
+  every reader, work in open {
+    every holder, theirs in open {
+      every word, draft in theirs.drafts {
+        if group.has(reader)
+            and group.has(holder)
+            and reader != holder
+            and work.readings.has(:entry(word)) {
+          work.readings.get(:draft(draft.id(holder.editor(), word))) == draft.revision
+        }
+      }
+    }
+  }
+}
+
+// No two members have drafted the same headword.
+pub spec fn has_no_rivals(open: Transactions, group: Set<TransactionName>) -> Bool {
+  every one, work in open {
+    every word, _ in work.drafts {
+      every other in group {
+        not group.has(one) or other == one or not has_drafted(open, other, word)
+      }
+    }
+  }
+}
+
+// The member is over, and each of its drafts is now the finished entry.
+spec fn has_committed(before: Engine, after: Engine, member: TransactionName) -> Bool {
+  work = before.open.get(member) else return false
+  not after.open.has(member) and every word, draft in work.drafts {
+    after.entries.get(word) is some(entry)
+      and entry.text == draft.text
+      and entry.revision == draft.revision
+  }
+}
+
 // ## What's true of every state
 
 spec fn are_drafts_at_home(open: Transactions, homes: Homes) -> Bool {
@@ -16,6 +90,10 @@ spec fn live_draft(open: Transactions, homes: Homes, id: DraftId) -> Draft? {
   holder = homes.holder(id)
   draft = try (try open.get(holder)).drafts.get(id.word)
   if draft.id(holder.editor(), id.word) == id { draft } else { none }
+}
+
+spec fn has_drafted(open: Transactions, name: TransactionName, word: Headword) -> Bool {
+  open.get(name) is some(work) and work.drafts.has(word)
 }
 
 spec fn is_in(open: Transactions, homes: Homes, id: DraftId, holder: TransactionName) -> Bool {
@@ -83,7 +161,13 @@ spec fn has_seen_entries(entries: Map<Headword, Entry>, work: Transaction) -> Bo
     }
 }
 
-// ## Replacements that have to be read
+// ## Why a circle can't commit
+
+spec fn is_rival(state: Engine, group: Set<TransactionName>, name: TransactionName) -> Bool {
+  group.has(name) and state.open.get(name) is some(work) and any word, _ in work.drafts {
+    any other in group { other != name and has_drafted(state.open, other, word) }
+  }
+}
 
 // The reader has read the entry that another's draft would replace, or read that there's none,
 // and hasn't read that draft as it now is.
@@ -147,6 +231,18 @@ spec fn is_sent_back(
 }
 
 // ## What one change may do
+
+// What `apply` claims of every change.
+spec fn keeps_rules(before: Engine, after: Engine, change: Change) -> Bool {
+  keeps_texts(before, after, change)
+    and keeps_drafts(before, after, change)
+    and keeps_invitations(before, after, change)
+    and keeps_readings(before, after, change)
+    and tells_readers(before, after, change)
+    and keeps_notices(before, after, change)
+    and keeps_requests(before, after, change)
+    and keeps_waiters(before, after, change)
+}
 
 spec fn draft_of(state: Engine, holder: TransactionName, word: Headword) -> Draft? {
   (try state.open.get(holder)).drafts.get(word)
