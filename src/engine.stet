@@ -1,5 +1,5 @@
 // The dictionary and its open transactions. It uses no ports, and only `apply` changes it.
-part lemmas, rules
+part engine/editing, engine/lemmas, engine/sharing, rules
 
 import bytes { Bytes }
 import ./homes { Homes }
@@ -222,49 +222,6 @@ pub fn Engine.draft_by(self, author: Editor, word: Headword) -> read Draft? {
 pub fn Engine.draft(self, id: DraftId) -> read Draft? {
   found = try @draft_by(id.author, id.word)
   if found.first_revision == id.first_revision { found } else { none }
-}
-
-// Someone who isn't invited can't tell whether there's a draft.
-pub fn Engine.shared_draft(
-  self,
-  reader: TransactionName,
-  author: Editor,
-  word: Headword,
-) -> DraftId {
-  claim succeeds == may_read(self, reader, author, word)
-
-  if @draft_by(author, word) is some(draft)
-      and @homes.of(author, word) != reader
-      and draft.is_open_to(reader.editor(), author) {
-    return draft.id(author, word)
-  }
-
-  if reader.editor() == author { fail Refusal.own_draft }
-  fail Refusal.not_shared(author, word)
-}
-
-// The draft is still there, and the reader isn't invited to it.
-pub fn Engine.is_withheld(self, reader: TransactionName, id: DraftId) -> Bool {
-  claim result == not may_see(@open, @homes, reader, id)
-
-  @draft(id) is some(draft) and not draft.is_open_to(reader.editor(), id.author)
-}
-
-// The holder's drafts that the reader has to review, and may not see.
-pub fn Engine.withheld_from(
-  self,
-  reader: TransactionName,
-  holder: TransactionName,
-) -> List<Headword> {
-  claim every word: Headword { result.has(word) == needs_shared(self, reader, holder, word) }
-
-  work = @open.get(reader) else return []
-  work.readings.filter_map((source, seen) => {
-    :draft(id) = source else return none
-    is_stuck =
-      @homes.holder(id) == holder and not @is_current(source, seen) and @is_withheld(reader, id)
-    if is_stuck { id.word } else { none }
-  })
 }
 
 pub fn Engine.revision_of(self, source: Source) -> Revision {
@@ -496,30 +453,6 @@ fn holders_by_word(
   holders
 }
 
-fn Engine.check_editable(self, name: TransactionName) {
-  if @transaction(name).is_waiting { fail Refusal.waiting }
-}
-
-fn Engine.check_not_elsewhere(self, name: TransactionName, word: Headword) {
-  holder = @homes.of(name.editor(), word)
-  if holder != name and @draft_by(name.editor(), word) is not none {
-    fail Refusal.held_elsewhere(word, holder)
-  }
-}
-
-// Keeps the list of homes from growing, once these drafts are gone.
-fn Engine.forget_homes(edit self, author: Editor, words: [Headword]) {
-  claim identical(self, Engine { ..old self, homes: @homes })
-  claim has_same_drafts(@open, old @homes, @homes)
-
-  for word in words {
-    invariant identical(self, Engine { ..old self, homes: @homes })
-    invariant has_same_drafts(@open, old @homes, @homes)
-
-    if @draft_by(author, word) is none { @homes.set(author, word, author.plain()) }
-  }
-}
-
 fn Engine.forget_homes_of(edit self, closed: Transactions) {
   claim identical(self, Engine { ..old self, homes: @homes })
 
@@ -528,121 +461,6 @@ fn Engine.forget_homes_of(edit self, closed: Transactions) {
 
     if name.has_label() { @forget_homes(name.editor(), work.drafts.keys()) }
   }
-}
-
-fn Engine.begin(edit self, name: TransactionName) {
-  if @open.has(name) { fail Refusal.already_open }
-  @open[name] = Transaction {}
-  @roster.add(name)
-}
-
-fn Engine.write(edit self, name: TransactionName, word: Headword, text: Str) {
-  // A different text gets a revision that no draft has had, so every reading of it is out of date.
-  claim if succeeds { @open[name].drafts[word].text == text }
-  claim if succeeds and (old @open)[name].drafts.get(word)?.text != text {
-    @open[name].drafts[word].revision == @last_revision > old @last_revision
-  }
-
-  claim keeps_rules(old self, self, :act(name, :write(word, text)))
-
-  @check_editable(name)
-  @check_not_elsewhere(name, word)
-  if @open[name].drafts.get(word)?.text == text { return }
-  @last_revision += 1
-  revision = @last_revision
-  if edit @open[name].drafts.get(word) is some(draft) {
-    draft.text = text
-    draft.revision = revision
-    id = draft.id(name.editor(), word)
-    send_back_readers(edit @open, edit @inboxes, id, :changed(id))
-  } else {
-    @open[name].drafts[word] = Draft { text, revision, first_revision: revision }
-    @homes.set(name.editor(), word, name)
-  }
-}
-
-// An editor may do this while waiting, as it doesn't change what they commit.
-fn Engine.share(edit self, name: TransactionName, word: Headword, colleague: Editor) {
-  claim keeps_rules(old self, self, :act(name, :share(word, colleague)))
-
-  if not @open.has(name) { fail Refusal.not_open }
-  @check_not_elsewhere(name, word)
-  edit draft = @open[name].drafts.get(word) else fail Refusal.no_draft(word)
-  if colleague == name.editor() { fail Refusal.own_draft }
-  if draft.invited.add(colleague) {
-    @inboxes.post(colleague.plain(), :invited(draft.id(name.editor(), word)))
-  }
-}
-
-// This too is allowed while waiting. Those who have read the draft keep their readings, or they
-// could commit before it, or miss a change to it.
-fn Engine.unshare(edit self, name: TransactionName, word: Headword, colleagues: Set<Editor>) {
-  claim succeeds == may_unshare(old self, name, word, colleagues)
-  claim if fails { identical(self, old self) }
-  claim identical(@entries, old @entries) and @last_revision == old @last_revision
-  claim keeps_rules(old self, self, :act(name, :unshare(word, colleagues)))
-  claim if succeeds { has_unshared(old self, self, name, word, colleagues) }
-
-  if colleagues.has(name.editor()) { fail Refusal.own_draft }
-  if not @open.has(name) { fail Refusal.not_open }
-  @check_not_elsewhere(name, word)
-  edit draft = @open[name].drafts.get(word) else fail Refusal.no_draft(word)
-  uninvited = colleagues.keys().filter(colleague => not draft.invited.has(colleague))
-  if not uninvited.is_empty() { fail Refusal.not_invited(word, uninvited) }
-
-  take_back(edit draft.invited, edit @inboxes, draft.id(name.editor(), word), colleagues)
-}
-
-fn take_back(
-  edit invited: Set<Editor>,
-  edit inboxes: Inboxes,
-  id: DraftId,
-  colleagues: Set<Editor>,
-) {
-  claim every editor: Editor {
-    invited.has(editor) == ((old invited).has(editor) and not colleagues.has(editor))
-  }
-
-  claim every name: TransactionName {
-    every notice: Notice {
-      inboxes.holds(name, notice)
-        == ((old inboxes).holds(name, notice)
-          and not (notice == :invited(id)
-            and any colleague in colleagues { name == colleague.plain() }))
-    }
-  }
-
-  for colleague in colleagues {
-    invariant every name: TransactionName {
-      every notice: Notice {
-        inboxes.holds(name, notice)
-          == ((old inboxes).holds(name, notice)
-            and not (notice == :invited(id)
-              and any done in colleagues { not _rest.has(done) and name == done.plain() }))
-      }
-    }
-
-    invited.swap_remove(colleague)
-    inboxes.retract(colleague.plain(), :invited(id))
-  }
-}
-
-fn Engine.check_removable(self, name: TransactionName, word: Headword) {
-  @check_editable(name)
-  @check_not_elsewhere(name, word)
-  if not @open[name].drafts.has(word) { fail Refusal.no_draft(word) }
-}
-
-fn Engine.withdraw(edit self, name: TransactionName, word: Headword) {
-  claim if fails { identical(self, old self) }
-  claim identical(@entries, old @entries) and @last_revision == old @last_revision
-  claim keeps_rules(old self, self, :act(name, :withdraw(word)))
-
-  @check_removable(name, word)
-  draft = @open[name].drafts.swap_remove(word) else panic("it was just found")
-  id = draft.id(name.editor(), word)
-  send_back_readers(edit @open, edit @inboxes, id, :withdrawn(id))
-  @forget_homes(id.author, [word])
 }
 
 // Neither side has anything to review, so they agree on the revision of whatever both have read.
@@ -718,20 +536,6 @@ fn Engine.move(edit self, from: TransactionName, word: Headword, to: Transaction
   proof move_keeps_dependencies(old self, self, from, word, to)
 }
 
-// A review may lead to edits, so those who are sent back have to ask to commit again.
-fn send_back_readers(edit open: Transactions, edit inboxes: Inboxes, id: DraftId, notice: Notice) {
-  claim has_sent_back(open, id) and has_told(open, inboxes, id, notice)
-  claim inboxes.has_all_of(old inboxes)
-  claim has_same_work(old open, open) and has_same_readings(old open, open)
-
-  for reader, edit work in open {
-    if work.relies_on(:draft(id)) {
-      work.is_waiting = false
-      inboxes.post(reader, notice)
-    }
-  }
-}
-
 // A read has two halves, so that a kill is safe on either side of the printing. This half is saved
 // before the editor sees anything, and makes them rely on the source.
 fn Engine.consult(edit self, name: TransactionName, source: Source) {
@@ -776,53 +580,6 @@ fn Engine.ask_to_commit(edit self, name: TransactionName) {
 fn Engine.resume(edit self, name: TransactionName) {
   if not @transaction(name).is_waiting { fail Refusal.not_waiting }
   @open[name].is_waiting = false
-}
-
-fn Engine.abort(edit self, name: TransactionName) {
-  claim if fails { identical(self, old self) }
-  claim keeps_texts(old self, self, :act(name, :abort))
-  claim keeps_drafts(old self, self, :act(name, :abort))
-  claim keeps_invitations(old self, self, :act(name, :abort))
-  claim keeps_readings(old self, self, :act(name, :abort))
-  claim keeps_requests(old self, self, :act(name, :abort))
-  claim keeps_waiters(old self, self, :act(name, :abort))
-  claim tells_readers(old self, self, :act(name, :abort))
-  claim @inboxes.has_all_of(old @inboxes)
-
-  if not @open.has(name) { fail Refusal.not_open }
-  work = @open.swap_remove(name) else panic("it was just found")
-  @roster.remove(name)
-  spec others = @open
-  report_abort(edit @open, edit @inboxes, name, work)
-
-  // Whoever still waits hadn't read any of the drafts that are gone.
-  proof abort_keeps_waiters_current(@homes, old @open, others, @open, name, @entries)
-  @forget_homes(name.editor(), work.drafts.keys())
-}
-
-fn report_abort(
-  edit open: Transactions,
-  edit inboxes: Inboxes,
-  holder: TransactionName,
-  work: Transaction,
-) {
-  claim every word, draft in work.drafts { has_sent_back(open, draft.id(holder.editor(), word)) }
-  claim every word, draft in work.drafts {
-    has_told(
-      open,
-      inboxes,
-      draft.id(holder.editor(), word),
-      :withdrawn(draft.id(holder.editor(), word)),
-    )
-  }
-
-  claim inboxes.has_all_of(old inboxes)
-  claim has_same_work(old open, open) and has_same_readings(old open, open)
-
-  for word, draft in work.drafts {
-    id = draft.id(holder.editor(), word)
-    send_back_readers(edit open, edit inboxes, id, :withdrawn(id))
-  }
 }
 
 fn Engine.commit(edit self, group: Set<TransactionName>) {
