@@ -1,5 +1,5 @@
 // The dictionary and its open transactions. It uses no ports, and only `apply` changes it.
-part engine/editing, engine/lemmas, engine/sharing, rules
+part engine/editing, engine/lemmas, engine/moving, engine/reading, engine/sharing, rules
 
 import bytes { Bytes }
 import ./homes { Homes }
@@ -231,46 +231,6 @@ pub fn Engine.revision_of(self, source: Source) -> Revision {
   }
 }
 
-fn Engine.is_gone(self, source: Source) -> Bool { source is :draft(id) and @draft(id) is none }
-
-// Whether the editor has seen the source as it now is. A draft that's gone stays unreviewed until
-// its review removes it from their readings.
-pub fn Engine.is_reviewed(self, work: Transaction, source: Source) -> Bool {
-  @is_current(source, work.seen(source))
-}
-
-fn Engine.is_current(self, source: Source, seen: Revision) -> Bool {
-  match source {
-    :entry(_) => @revision_of(source) == seen
-    :draft(id) => @draft(id)?.revision == seen
-  }
-}
-
-pub fn Engine.unreviewed(self, work: Transaction) -> List<Source> {
-  claim every source in result { work.relies_on(source) and not @is_reviewed(work, source) }
-  claim every source, _ in work.readings { @is_reviewed(work, source) or result.has(source) }
-  claim every word, _ in work.drafts {
-    @is_reviewed(work, :entry(word)) or result.has(:entry(word))
-  }
-
-  // Each move comes here twice, and is replayed, so this copies nothing that has been reviewed.
-  outdated = work.readings.filter_map((source, seen) => {
-    if @is_current(source, seen) { none } else { source }
-  })
-
-  outdated + work.drafts.filter_map((word, _) => {
-    is_finished = (@entries.get(word)?.revision else no_revision) != no_revision
-    if is_finished and not work.readings.has(:entry(word)) { Source.entry(word) } else { none }
-  })
-}
-
-// The transactions that hold the drafts which this one has read, and that are still there.
-pub fn Engine.dependencies(self, work: Transaction) -> List<TransactionName> {
-  work.readings.filter_map((source, _) => {
-    if source is :draft(id) and @draft(id) is not none { @homes.holder(id) } else { none }
-  })
-}
-
 // Whether all of these transactions have asked to commit, have seen the final version of all that
 // they rely on, and depend on nobody else.
 pub fn Engine.is_ready(self, group: Set<TransactionName>) -> Bool {
@@ -461,115 +421,6 @@ fn Engine.forget_homes_of(edit self, closed: Transactions) {
 
     if name.has_label() { @forget_homes(name.editor(), work.drafts.keys()) }
   }
-}
-
-// Neither side has anything to review, so they agree on the revision of whatever both have read.
-pub fn Engine.check_movable(self, from: TransactionName, word: Headword, to: TransactionName) {
-  claim succeeds == may_move(self, from, word, to)
-
-  @check_removable(from, word)
-  if to == from or to.editor() != from.editor() { fail Refusal.bad_destination(to) }
-  @check_reviewed(from)
-  destination = @open.get(to) else return
-  if destination.is_waiting { fail Refusal.destination_waiting(to) }
-  if not @unreviewed(destination).is_empty() { fail Refusal.destination_unreviewed(to) }
-}
-
-// A moved draft may rest on anything that its old transaction has read. But no transaction has a
-// reading of its own draft.
-fn Engine.is_carried(self, source: Source, to: TransactionName) -> Bool {
-  source is not :draft(id) or @homes.holder(id) != to
-}
-
-// How many more readings there would be after the move. It's -1 if the destination would only lose
-// its reading of the draft.
-pub fn Engine.readings_gained(
-  self,
-  from: TransactionName,
-  word: Headword,
-  to: TransactionName,
-) -> Int {
-  work = @open.get(from) else return 0
-  draft = work.drafts.get(word) else return 0
-  destination = @open.get(to) else return work.readings.size
-  added = work.readings.count(
-    (source, _) => not destination.readings.has(source) and @is_carried(source, to)
-  )
-  if destination.readings.has(:draft(draft.id(from.editor(), word))) { added - 1 } else { added }
-}
-
-// The draft keeps its id, so its readers follow it without being touched.
-fn Engine.move(edit self, from: TransactionName, word: Headword, to: TransactionName) {
-  claim succeeds == may_move(old self, from, word, to)
-  claim if fails { identical(self, old self) }
-  claim identical(@entries, old @entries) and @last_revision == old @last_revision
-  claim keeps_rules(old self, self, :act(from, :move(word, to)))
-  claim if succeeds { has_moved(old self, self, from, word, to) }
-  claim if succeeds { has_carried_readings(old self, self, from, to) }
-  claim if succeeds { keeps_dependencies(old self, self, from, word, to) }
-
-  @check_movable(from, word, to)
-  if not @open.has(to) { @begin(to) }
-
-  carried = @open[from].readings.filter((source, _) => @is_carried(source, to))
-  draft = @open[from].drafts.swap_remove(word) else panic("it was just found")
-  @open[to].receive(draft.id(from.editor(), word), draft, carried)
-  @homes.set(from.editor(), word, to)
-
-  prove every name: TransactionName {
-    name == from or name == to or identical(@open.get(name), (old @open).get(name))
-  }
-
-  prove every name, work in @open {
-    every other, _ in work.drafts {
-      (name == to and other == word)
-        or (has_drafted(old @open, name, other) and not (name == from and other == word))
-    }
-  }
-
-  prove are_drafts_at_home(@open, @homes)
-  prove every id: DraftId {
-    identical(live_draft(@open, @homes, id), live_draft(old @open, old @homes, id))
-  }
-
-  prove has_carried_readings(old self, self, from, to)
-  proof move_keeps_dependencies(old self, self, from, word, to)
-}
-
-// A read has two halves, so that a kill is safe on either side of the printing. This half is saved
-// before the editor sees anything, and makes them rely on the source.
-fn Engine.consult(edit self, name: TransactionName, source: Source) {
-  claim if succeeds and source is :draft(id) { may_read(old self, name, id.author, id.word) }
-  claim if succeeds { @open[name].readings.has(source) }
-  claim keeps_rules(old self, self, :act(name, :consult(source)))
-
-  work = @transaction(name)
-  if source is :draft(id) and @shared_draft(name, id.author, id.word) != id {
-    fail Refusal.not_shared(id.author, id.word)
-  }
-
-  if work.readings.has(source) { return }
-  @check_editable(name)
-  @open[name].readings[source] = no_revision
-}
-
-// This half is saved after the printing, and is what counts as a review. Other runs may have moved
-// on in between, so one that no longer applies is ignored.
-fn Engine.confirm(edit self, name: TransactionName, source: Source, revision: Revision) {
-  claim keeps_rules(old self, self, :act(name, :confirm(source, revision)))
-
-  work = @open.get(name) else return
-  if not work.relies_on(source) or @is_reviewed(work, source) { return }
-  if @is_gone(source) and revision == no_revision {
-    @open[name].readings.swap_remove(source)
-  } else {
-    @open[name].readings[source] = revision
-  }
-}
-
-pub fn Engine.check_reviewed(self, name: TransactionName) {
-  unreviewed = @unreviewed(@transaction(name))
-  if not unreviewed.is_empty() { fail Refusal.unreviewed(unreviewed) }
 }
 
 fn Engine.ask_to_commit(edit self, name: TransactionName) {
