@@ -31,11 +31,7 @@ fn Engine.commit(edit self, group: Set<TransactionName>) {
       or any member in group { has_drafted(old @open, member, word) }
   }
 
-  claim keeps_texts(old self, self, :commit(group))
-  claim keeps_drafts(old self, self, :commit(group))
-  claim keeps_invitations(old self, self, :commit(group))
-  claim keeps_readings(old self, self, :commit(group))
-  claim keeps_requests(old self, self, :commit(group))
+  claim keeps_rules(old self, self, :commit(group))
   claim @inboxes.has_all_of(old @inboxes)
 
   if not @is_ready(group) { fail Refusal.not_ready }

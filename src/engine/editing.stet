@@ -46,13 +46,7 @@ fn Engine.withdraw(edit self, name: TransactionName, word: Headword) {
 
 fn Engine.abort(edit self, name: TransactionName) {
   claim if fails { identical(self, old self) }
-  claim keeps_texts(old self, self, :act(name, :abort))
-  claim keeps_drafts(old self, self, :act(name, :abort))
-  claim keeps_invitations(old self, self, :act(name, :abort))
-  claim keeps_readings(old self, self, :act(name, :abort))
-  claim keeps_requests(old self, self, :act(name, :abort))
-  claim keeps_waiters(old self, self, :act(name, :abort))
-  claim tells_readers(old self, self, :act(name, :abort))
+  claim keeps_rules(old self, self, :act(name, :abort))
   claim @inboxes.has_all_of(old @inboxes)
 
   if not @open.has(name) { fail Refusal.not_open }
