@@ -176,7 +176,8 @@ fn Turn.perform(edit self, edit workspace: Workspace, name: TransactionName, req
       @tell(name, "drafted {word} r{workspace.state.open[name].drafts[word].revision}")
     }
     :share(word, colleagues) => {
-      if colleagues.has(name.editor()) { fail Refusal.own_draft }  // before anyone is invited
+      // Each invitation is saved as a change of its own, so they're checked together first.
+      workspace.state.check_sharable(name, word, colleagues)
       for colleague in colleagues { workspace.apply(:act(name, :share(word, colleague))) }
       @tell(name, "shared {word} with {wording.editors(Set.of(colleagues).keys())}")
     }

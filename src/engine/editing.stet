@@ -123,8 +123,13 @@ fn Engine.check_not_elsewhere(self, name: TransactionName, word: Headword) {
   }
 }
 
+fn Engine.check_has_draft(self, name: TransactionName, word: Headword) {
+  if @transaction(name).drafts.has(word) { return }
+  @check_not_elsewhere(name, word)
+  fail Refusal.no_draft(word)
+}
+
 fn Engine.check_removable(self, name: TransactionName, word: Headword) {
   @check_editable(name)
-  @check_not_elsewhere(name, word)
-  if not @open[name].drafts.has(word) { fail Refusal.no_draft(word) }
+  @check_has_draft(name, word)
 }

@@ -1,14 +1,18 @@
 // Giving invitations and taking them back, and what they let a transaction see.
 part of engine
 
-// An editor may do this while waiting, as it doesn't change what they commit.
+// The refusals that `share` and `unshare` have in common, in the order that they're given.
+pub fn Engine.check_sharable(self, name: TransactionName, word: Headword, colleagues: [Editor]) {
+  if colleagues.has(name.editor()) { fail Refusal.own_draft }
+  @check_has_draft(name, word)
+}
+
+// A transaction may do this while waiting, as it doesn't change what's committed.
 fn Engine.share(edit self, name: TransactionName, word: Headword, colleague: Editor) {
   claim keeps_rules(old self, self, :act(name, :share(word, colleague)))
 
-  if not @open.has(name) { fail Refusal.not_open }
-  @check_not_elsewhere(name, word)
-  edit draft = @open[name].drafts.get(word) else fail Refusal.no_draft(word)
-  if colleague == name.editor() { fail Refusal.own_draft }
+  @check_sharable(name, word, [colleague])
+  edit draft = @open[name].drafts[word]
   if draft.invited.add(colleague) {
     @inboxes.post(colleague.plain(), :invited(draft.id(name.editor(), word)))
   }
@@ -23,11 +27,10 @@ fn Engine.unshare(edit self, name: TransactionName, word: Headword, colleagues: 
   claim keeps_rules(old self, self, :act(name, :unshare(word, colleagues)))
   claim if succeeds { has_unshared(old self, self, name, word, colleagues) }
 
-  if colleagues.has(name.editor()) { fail Refusal.own_draft }
-  if not @open.has(name) { fail Refusal.not_open }
-  @check_not_elsewhere(name, word)
-  edit draft = @open[name].drafts.get(word) else fail Refusal.no_draft(word)
-  uninvited = colleagues.keys().filter(colleague => not draft.invited.has(colleague))
+  named = colleagues.keys()
+  @check_sharable(name, word, named)
+  edit draft = @open[name].drafts[word]
+  uninvited = named.filter(colleague => not draft.invited.has(colleague))
   if not uninvited.is_empty() { fail Refusal.not_invited(word, uninvited) }
 
   take_back(edit draft.invited, edit @inboxes, draft.id(name.editor(), word), colleagues)
