@@ -207,10 +207,6 @@ pub fn Engine.siblings(self, name: TransactionName) -> List<TransactionName> {
   @transactions_of(name.editor()).filter(other => other != name)
 }
 
-pub fn Engine.reading_count(self, name: TransactionName) -> Int {
-  @open.get(name)?.readings.size else 0
-}
-
 // How many entries, transactions, drafts and readings there are.
 pub fn Engine.item_count(self) -> Int {
   var count = @entries.size

@@ -2,14 +2,11 @@
 // each turn made. Runs take turns, and each turn begins by reading what the others have added.
 import bytes { Bytes }
 import io
-import ./engine { Change, Engine, Refusal }
+import ./engine { Change, Engine }
 import ./frames
-import ./groups
-import ./names { Editor, Headword, TransactionName }
-import ./script { Command }
-import ./spellings { Spellings }
-import ./tally { Tally }
+import ./names { Editor, Headword }
 import ./transaction { Revision }
+import ./workspace { Workspace }
 
 const signature = "pirwa journal 1\n"
 
@@ -18,66 +15,15 @@ const min_bytes_to_compact = 1 << 16
 const min_time_to_compact = 500ms
 const min_items_to_compact = 250_000
 
-// A move copies its transaction's readings, so without a limit a few thousand could fill the
-// memory.
-const max_readings_per_editor = 1_000_000
-
 data Snapshot { state: Engine }
 Snapshot is Bytes { is_saved = true }
 
 data Record { changes: List<Change> }
 Record is Bytes { is_saved = true }
 
-// The engine as a turn sees it. It can only be changed in a way that gets saved.
-pub type Workspace {
-  pub readonly state: Engine = Engine.new(),
-  max_readings: Size = max_readings_per_editor,
-  unsaved: List<Change> = [],
-  spellings: Spellings = Spellings.new(),
-  tally: Tally = Tally.new(),
-}
-
-pub fn Workspace.new(max_readings: Size = max_readings_per_editor) -> Workspace {
-  Workspace { max_readings }
-}
-
-// Returns what the command means in this store, or none if one of its headwords is then empty.
-pub fn Workspace.resolve(edit self, typed: Command) -> Command? {
-  @spellings.resolve(@state, typed)
-}
-
-// Refuses a move that would add to its editor's readings and leave them over the limit. The engine
-// can't, since it also replays the moves of earlier builds, which had no limit.
-pub fn Workspace.check_room(edit self, from: TransactionName, word: Headword, to: TransactionName) {
-  most = @state.reading_count(from)
-  if most == 0 { return }
-  room = max(@max_readings - @tally.count(@state, from.editor()), 0)
-  if most <= room or @state.readings_gained(from, word, to) <= room { return }
-  @state.check_movable(from, word, to)  // Its refusals come first.
-  fail Refusal.too_many_readings(word)
-}
-
-pub fn Workspace.apply(edit self, change: Change) {
-  // Every new commit comes through here. The engine can't refuse one that breaks this rule, since
-  // it also replays the commits of earlier builds, which didn't have it.
-  proved require change is not :commit(group) or engine.has_read_replacements(@state.open, group)
-
-  claim if fails { identical(self, old self) }
-  claim if succeeds { identical(@unsaved, old @unsaved + [change]) }
-  claim if groups.is_settled(old @state) and change is not :commit(_) | :act(_, :ask_to_commit) {
-    groups.is_settled(@state)
-  }
-
-  at_stake = tally.readings_at_stake(@state, change)
-  @state.apply(change)
-  proof groups.stays_settled(old @state, @state, change)
-  @tally.follow(@state, change, at_stake)
-  @unsaved.push(change)
-}
-
 pub type Store {
   folder: Path,
-  workspace: Workspace = Workspace {},
+  workspace: Workspace = Workspace.new(),
   snapshot_end: Size = 0,
   snapshot_items: Int = 0,
   snapshot_time: Duration = 0s,   // how long it took this run to decode or encode
@@ -109,7 +55,7 @@ pub fn Store.take_turn(edit self, work: fn(edit Workspace)) {
     :same => {}
     :grown(_) => @catch_up(edit journal)
     :other => {
-      seen = replace(edit @workspace, Workspace {})
+      seen = replace(edit @workspace, Workspace.new())
       @load_snapshot(journal.file)
       io.sync_parent(path)  // The run that made the file may have been killed before it did this.
       @catch_up(edit journal)
@@ -119,7 +65,7 @@ pub fn Store.take_turn(edit self, work: fn(edit Workspace)) {
 
   started = Clock.monotonic()
   work(edit @workspace)
-  changes = replace(edit @workspace.unsaved, [])
+  changes = @workspace.take_unsaved()
   if not changes.is_empty() {
     @replay_time += Clock.monotonic() - started
     journal.add(frames.frame(journal.size, bytes.encode(Record { changes })))
@@ -212,7 +158,7 @@ fn Store.load_snapshot(edit self, file: io.File) {
   record = frames.first_record(signature.size, after_signature) else fail damaged
   started = Clock.monotonic()
   snapshot = bytes.try_decode<Snapshot>(record) else fail damaged
-  @workspace = Workspace { state: snapshot.state }
+  @workspace = Workspace.new(snapshot.state)
   @start_from_snapshot(
     signature.size + frames.header_size + record.size,
     Clock.monotonic() - started,
@@ -222,10 +168,8 @@ fn Store.load_snapshot(edit self, file: io.File) {
 fn Store.catch_up(edit self, edit journal: io.Appender) {
   added = journal.file.read_exact(@end, journal.size - @end) else fail journal.file.error(:changed)
   started = Clock.monotonic()
-  @end = frames.read_all(@end, added, record => replay(edit @workspace.state, record))
+  @end = frames.read_all(@end, added, record => replay(edit @workspace, record))
   @replay_time += Clock.monotonic() - started
-  @workspace.spellings = Spellings.new()  // An earlier build may have added those records.
-  @workspace.tally = Tally.new()
   if @end < journal.size {
     Log.line("pirwa: dropping an unfinished write of {journal.size - @end} bytes")
     journal.cut_to(@end)
@@ -235,11 +179,8 @@ fn Store.catch_up(edit self, edit journal: io.Appender) {
   journal.sync()
 }
 
-fn replay(edit state: Engine, saved: [u8]) -> Bool {
+fn replay(edit workspace: Workspace, saved: [u8]) -> Bool {
   record = bytes.try_decode<Record>(saved) else return false
-  for change in record.changes {
-    state.apply(change) catch _ { return false }
-  }
-
+  workspace.replay(record.changes) catch _ { return false }
   true
 }

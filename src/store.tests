@@ -166,7 +166,7 @@ test "the readings that another run adds count toward the limit, and its moves a
   one.play_saving_receipts(
     "ana: begin\nana: read unu\nana: write a = text\nana: write b = text\nana: write c = text"
   )
-  one.workspace.max_readings = 3
+  one.workspace = Workspace.new(one.workspace.state, max_readings: 3)
   one.play_saving_receipts("ana: move a @ana/a")
   other.play_saving_receipts(
     each("ana: read para", "ana: move c @ana/c", "ana: read para\nana: move c @ana/c")

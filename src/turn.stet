@@ -3,9 +3,9 @@ import ./engine { Change, Engine, Refusal, is_waiting }
 import ./groups
 import ./names { Editor, TransactionName }
 import ./script { Command, Line, Request }
-import ./store { Workspace }
 import ./transaction { Source }
 import ./wording
+import ./workspace { Workspace }
 
 // Replies are held in memory until their turn is saved, so a turn ends once it has this many bytes.
 const enough_output = 1 << 16
@@ -46,6 +46,10 @@ pub fn Turn.run(
 ) {
   proved require are_receipts(printed)
   claim never uses wording.contents except [Turn.show]
+
+  // A turn only changes the engine in a way that gets saved.
+  claim never uses Workspace.replay
+  claim never uses Workspace.take_unsaved
 
   // Nobody is left waiting, unless they depend on someone who hasn't asked to commit.
   claim if groups.is_settled(old workspace.state) { groups.is_settled(workspace.state) }
@@ -191,7 +195,7 @@ fn Turn.perform(edit self, edit workspace: Workspace, name: TransactionName, req
       @tell(name, "withdrew {word}")
     }
     :move(word, to) => {
-      workspace.check_room(name, word, to)
+      workspace.check_reading_limit(name, word, to)
       workspace.apply(:act(name, :move(word, to)))
       @tell(name, "moved {word} to {to}")
     }

@@ -151,7 +151,10 @@ test "a long session of moves agrees with the model, with every way that a circl
 type SmallLimit = Int where 0 <= it <= 12
 
 fn limited_to(limit: SmallLimit) -> Comparison {
-  Comparison { run: Run { workspace: Workspace.new(limit) }, model: Model { max_readings: limit } }
+  Comparison {
+    run: Run { workspace: Workspace.new(max_readings: limit) },
+    model: Model { max_readings: limit },
+  }
 }
 
 test "no move takes its editor's readings over the limit, and no other is refused for it" (

@@ -53,23 +53,6 @@ pub fn Engine.check_movable(self, from: TransactionName, word: Headword, to: Tra
 
 // A moved draft may rest on anything that its old transaction has read. But no transaction has a
 // reading of its own draft.
-fn Engine.is_carried(self, source: Source, to: TransactionName) -> Bool {
+pub fn Engine.is_carried(self, source: Source, to: TransactionName) -> Bool {
   source is not :draft(id) or @homes.holder(id) != to
-}
-
-// How many more readings there would be after the move. It's -1 if the destination would only lose
-// its reading of the draft.
-pub fn Engine.readings_gained(
-  self,
-  from: TransactionName,
-  word: Headword,
-  to: TransactionName,
-) -> Int {
-  work = @open.get(from) else return 0
-  draft = work.drafts.get(word) else return 0
-  destination = @open.get(to) else return work.readings.size
-  added = work.readings.count(
-    (source, _) => not destination.readings.has(source) and @is_carried(source, to)
-  )
-  if destination.readings.has(:draft(draft.id(from.editor(), word))) { added - 1 } else { added }
 }

@@ -1,8 +1,8 @@
 // Plays a script's lines in memory, with a turn for each.
 import /src/engine { Change }
 import /src/script { Line }
-import /src/store { Workspace }
 import /src/turn { Holds, Turn }
+import /src/workspace { Workspace }
 
 // One run of the program. Its holds last from line to line, until it's restarted.
 pub data Run { workspace: Workspace = Workspace.new(), holds: Holds = Set() }
