@@ -1,8 +1,9 @@
 // Carries out commands, and gathers their replies. It uses no ports.
-import ./engine { Change, Engine, Refusal, is_waiting }
+import ./engine { Change, Engine, Refusal }
 import ./groups
 import ./names { Editor, TransactionName }
 import ./script { Command, Line, Request }
+import ./settling
 import ./transaction { Source }
 import ./wording
 import ./workspace { Workspace }
@@ -26,8 +27,6 @@ pub type Turn {
 spec fn are_receipts(changes: [Change]) -> Bool {
   every change in changes { change is :act(_, :confirm(_, _) | :hear(_)) }
 }
-
-pub proof fn a_new_store_is_settled() { claim groups.is_settled(Engine.new()) }
 
 // The transactions whose next commit in this run is to be refused, because a move or a withdrawal
 // was. The script may have counted on that to keep a draft out of the commit.
@@ -221,7 +220,7 @@ fn Turn.commit(edit self, edit workspace: Workspace, name: TransactionName) {
   claim if groups.is_settled(old workspace.state) { groups.is_settled(workspace.state) }
 
   workspace.apply(:act(name, :ask_to_commit))
-  committed = settle(edit workspace)
+  committed = settling.settle(edit workspace)
 
   // What this means for the editor's other transactions is told at their next request.
   @deliver_notices(workspace.state, [name], prefix: "")
@@ -234,51 +233,6 @@ fn Turn.commit(edit self, edit workspace: Workspace, name: TransactionName) {
       @tell(name, "that let {wording.transactions(group.keys())} commit")
     }
   }
-}
-
-// Commits every group that can, and returns them. Only asking to commit makes a group ready, so
-// this follows each such request, in the same turn.
-fn settle(edit workspace: Workspace) -> List<Set<TransactionName>> {
-  claim succeeds and groups.is_settled(workspace.state)
-
-  var committed = List<Set<TransactionName>>()
-  while groups.next_free(workspace.state) is some(group) {
-    if settle_group(edit workspace, group) { committed.push(group) }
-  }
-
-  committed
-}
-
-// Returns true if the group commits.
-fn settle_group(edit workspace: Workspace, group: Set<TransactionName>) -> Bool {
-  proved require not group.is_empty() and groups.is_free(workspace.state, group)
-
-  // It commits, unless it has two drafts of one headword, or a replacement that has to be read.
-  claim succeeds
-    and result
-      == (engine.has_no_rivals(old workspace.state.open, group)
-        and engine.has_read_replacements(old workspace.state.open, group))
-  claim if succeeds and result {
-    every member in group { not workspace.state.open.has(member) }
-  }
-
-  // Either way fewer transactions are waiting, so settling comes to an end.
-  claim any member in group { not is_waiting(workspace.state, member) }
-  claim every name: TransactionName {
-    is_waiting(old workspace.state, name) or not is_waiting(workspace.state, name)
-  }
-
-  proof groups.free_group_may_commit(workspace.state, group)
-  change: Change = if not workspace.state.rivals(group).is_empty() {
-    :send_back_rivals(group)
-  } else if not workspace.state.unread_replacements(group).is_empty() {
-    :send_back_unread(group)
-  } else {
-    :commit(group)
-  }
-
-  workspace.apply(change)
-  change is :commit(_)
 }
 
 fn Turn.consult(edit self, edit workspace: Workspace, name: TransactionName, source: Source) {
