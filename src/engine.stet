@@ -87,7 +87,7 @@ pub type Refusal =
   | destination_unreviewed(TransactionName)
   | too_many_readings(Headword)
   | not_ready
-  | on_hold
+  | commit_blocked
 
 pub fn Engine.new() -> Engine { Engine {} }
 

@@ -2,11 +2,12 @@
 import cli
 import io
 import system
+import ./commit_blocks { CommitBlocks }
 import ./engine { Change }
 import ./frames
 import ./script { Line, Mistake }
 import ./store { Store }
-import ./turn { Holds, Turn }
+import ./turn { Turn }
 
 // Runs a script of editors' requests against a dictionary.
 data Options {
@@ -46,7 +47,11 @@ fn Input.read_more(edit self) -> Bool {
   }
 }
 
-type Session { dictionary: Store, holds: Holds = Set(), outcome: Outcome = :done }
+type Session {
+  dictionary: Store,
+  blocks: CommitBlocks = CommitBlocks.new(),
+  outcome: Outcome = :done,
+}
 
 // Replies are printed after their turn, so they're already true on the disk, and a slow reader
 // doesn't hold up other runs.
@@ -55,7 +60,7 @@ fn Session.play(edit self, edit lines: Deque<Line>) {
   while not lines.is_empty() or not printed.is_empty() {
     var played = Turn.new()
     @dictionary.take_turn((edit workspace) => {
-      played.run(edit workspace, printed, edit lines, edit @holds)
+      played.run(edit workspace, printed, edit lines, edit @blocks)
     }) catch e {
       fail stopped(:bad_store, match e {
         io.Error(error) => "{error}"

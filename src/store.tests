@@ -1,12 +1,13 @@
 import sim
 import system { FakeDisk }
 import tasks
+import ./commit_blocks { CommitBlocks }
 import ./names { TransactionName }
 import ./testing/old_stores { old_file }
 import ./testing/runs { one_turn }
 import ./testing/sessions { busy_steps }
 import ./testing/steps { Step }
-import ./turn { Holds, Turn }
+import ./turn { Turn }
 
 with Fs, Disk, FileInfo, FileControl = FakeDisk.new()
 
@@ -41,11 +42,11 @@ test "an earlier build's records replay to the state that it had made of them" {
   expect replayed.history.size >= commits and not replayed.open.is_empty()
 }
 
-// These play lines as a `Run` does, but through the journal, and keep no holds between them.
+// These play lines as a `Run` does, but through the journal, and keep no commit blocks.
 fn Store.play_leaving_receipts(edit self, line: Str, late_receipts: [Change] = []) -> Turn {
-  var played = Turn.new(), holds: Holds = Set()
+  var played = Turn.new(), blocks = CommitBlocks.new()
   @take_turn((edit workspace) => {
-    played = one_turn(edit workspace, late_receipts, line, edit holds)
+    played = one_turn(edit workspace, late_receipts, line, edit blocks)
   })
 
   played

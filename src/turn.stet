@@ -1,5 +1,6 @@
 // Carries out commands, and gathers their replies. It uses no ports.
-import ./engine { Change, Engine, Refusal }
+import ./commit_blocks { CommitBlocks }
+import ./engine { Change, Engine }
 import ./groups
 import ./names { Editor, TransactionName }
 import ./script { Command, Line, Request }
@@ -28,10 +29,6 @@ spec fn are_receipts(changes: [Change]) -> Bool {
   every change in changes { change is :act(_, :confirm(_, _) | :hear(_)) }
 }
 
-// The transactions whose next commit in this run is to be refused, because a move or a withdrawal
-// was. The script may have counted on that to keep a draft out of the commit.
-pub type Holds = Set<TransactionName>
-
 pub fn Turn.new() -> Turn { Turn {} }
 
 // Runs commands from the front of the queue, and leaves the rest for another turn. `printed` has
@@ -41,7 +38,7 @@ pub fn Turn.run(
   edit workspace: Workspace,
   printed: [Change],
   edit lines: Deque<Line>,
-  edit holds: Holds,
+  edit blocks: CommitBlocks,
 ) {
   proved require are_receipts(printed)
   claim never uses wording.contents except [Turn.show]
@@ -70,7 +67,7 @@ pub fn Turn.run(
       @deliver_all_notices(workspace.state, typed.editor())
     }
 
-    @run_one(edit workspace, command, edit holds)
+    @run_one(edit workspace, command, edit blocks)
     _ = lines.pop_front()
   }
 
@@ -89,17 +86,20 @@ fn Turn.has_room_for(self, command: Command) -> Bool {
   @output.size < enough_output and (ignores_receipts or not @has_shown_source)
 }
 
-fn Turn.run_one(edit self, edit workspace: Workspace, command: Command, edit holds: Holds) {
+fn Turn.run_one(edit self, edit workspace: Workspace, command: Command, edit blocks: CommitBlocks) {
   claim if groups.is_settled(old workspace.state) { groups.is_settled(workspace.state) }
 
-  // A move or a withdrawal that isn't carried out leaves a hold, which only a request to commit
+  // A move or a withdrawal that isn't carried out leaves a block, which only a request to commit
   // lifts. That request changes nothing.
   claim if command is :request(name, :move(_, _) | :withdraw(_)) {
-    holds.has(name) or Turn.perform returned _
+    blocks.blocked.has(name) or Turn.perform returned _
   }
 
-  claim every name in old holds { holds.has(name) or command == :request(name, :commit) }
-  claim if command is :request(name, :commit) and (old holds).has(name) {
+  claim every name in old blocks.blocked {
+    blocks.blocked.has(name) or command == :request(name, :commit)
+  }
+
+  claim if command is :request(name, :commit) and (old blocks.blocked).has(name) {
     @has_refusal and identical(workspace, old workspace)
   }
 
@@ -107,10 +107,10 @@ fn Turn.run_one(edit self, edit workspace: Workspace, command: Command, edit hol
     :request(name, request) => {
       @deliver_all_notices(workspace.state, name.editor())
       {
-        if request is :commit { check_hold(workspace.state, name, edit holds) }
+        blocks.check(workspace.state, name, request)
         @perform(edit workspace, name, request)
       } catch reason {
-        if request is :move(_, _) | :withdraw(_) { holds.add(name) }
+        blocks.note_refusal(name, request)
         @has_refusal = true
         @tell(name, "refused: {wording.refusal(reason)}")
       }
@@ -120,14 +120,6 @@ fn Turn.run_one(edit self, edit workspace: Workspace, command: Command, edit hol
     :groups => for line in wording.all_groups(workspace.state) { @print(line) }
     :history => for line in wording.history(workspace.state) { @print(line) }
   }
-}
-
-// A commit's other refusals come first, and leave the hold in place.
-fn check_hold(state: Engine, name: TransactionName, edit holds: Holds) {
-  if not holds.has(name) { return }
-  state.check_reviewed(name)
-  holds.swap_remove(name)
-  fail Refusal.on_hold
 }
 
 // A request acts for its own transaction alone, does only what was asked, and never counts as a

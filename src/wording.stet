@@ -22,7 +22,7 @@ pub fn refusal(reason: Refusal) -> Text {
     :destination_unreviewed(name) => "{name} has to review first"
     :too_many_readings(word) => "you have too many readings to move {word}"
     :not_ready => "the group isn't ready to commit"
-    :on_hold => "a move or withdrawal was refused, so check your drafts and ask again"
+    :commit_blocked => "a move or withdrawal was refused, so check your drafts and ask again"
   }
 }
 

@@ -118,15 +118,15 @@ test "the commit that follows any refused move or withdrawal in a run changes no
   with_store(:empty, () => {
     output = play(steps.map(step => "{step.line("text")}\n{look}\n").join(""))
     parts = output.split_text("after has no finished entry\n").list()
-    var stumbled = Set<Name>(), earlier = ""
+    var blocked = Set<Name>(), earlier = ""
     for at, step in steps {
       (reply, some(listings)) =
         parts[at].cut_text("before has no finished entry\n") else panic("it was asked for")
       is_refused = reply.contains(": refused: ")
-      if step.request is :move(_, _) | :withdraw(_) and is_refused { stumbled.add(step.name()) }
-      if step.request is :commit and stumbled.has(step.name()) {
+      if step.request is :move(_, _) | :withdraw(_) and is_refused { blocked.add(step.name()) }
+      if step.request is :commit and blocked.has(step.name()) {
         expect is_refused and listings == earlier
-        stumbled.swap_remove(step.name())
+        blocked.swap_remove(step.name())
       }
 
       earlier = copy listings
@@ -134,7 +134,7 @@ test "the commit that follows any refused move or withdrawal in a run changes no
   })
 }
 
-test "a hold outlasts an abort, and another run's commit and compacting" with scenarios {
+test "a block outlasts an abort, and another run's commit and compacting" with scenarios {
   with_store(:empty, () => {
     ana = start_command("store")
     say(ana, "ana: withdraw inti", "ana: refused: you have no open transaction, so begin one")

@@ -31,13 +31,13 @@ test "open sessions see each other's work, which survives a kill and a power cut
   })
 }
 
-// Plays each step in a run of its own. A refused move or withdrawal only holds back a commit in its
-// own run, so that commit's run begins with another, whose refusal is left out.
+// Plays each step in a run of its own. A refused move or withdrawal only blocks a commit in its own
+// run, so that commit's run begins with another, whose refusal is left out.
 fn play_apart(steps: [Step]) -> Text {
-  var output = "", stumbled = Set<Name>()
+  var output = "", blocked = Set<Name>()
   for step in steps {
     name = step.name().spelled()
-    reply = if step.request is :commit and stumbled.has(step.name()) {
+    reply = if step.request is :commit and blocked.has(step.name()) {
       var lines = play("{name}: withdraw nothing\n{name}: commit").lines().map(line => "{line}\n")
       _ = lines.remove(lines.size - 2)
       lines.join("")
@@ -45,9 +45,9 @@ fn play_apart(steps: [Step]) -> Text {
       play(step.line("text"))
     }
 
-    if reply.ends_with("check your drafts and ask again\n") { stumbled.swap_remove(step.name()) }
+    if reply.ends_with("check your drafts and ask again\n") { blocked.swap_remove(step.name()) }
     if step.request is :move(_, _) | :withdraw(_) and reply.contains(": refused: ") {
-      stumbled.add(step.name())
+      blocked.add(step.name())
     }
 
     output.add(reply)

@@ -26,7 +26,7 @@ pub data Model {
   history: List<Text> = [],
   commit_count: Int = 0,
   // those with a refused move or withdrawal, whose commit hasn't been refused for it yet
-  stumbled: Set<Name> = Set(),
+  blocked: Set<Name> = Set(),
   replies: List<Text> = [],  // to the latest step, under its own name
   news: List<Text> = [],     // the whole lines of the notices that came before them
   circle_count: Int = 0,
@@ -219,14 +219,14 @@ pub fn Model.take_step(edit self, step: Step, text: Str) -> Bool {
   @news = letters.map(letter => "{letter.to.spelled()}: notice: {letter.words}")
   @letters.retain(letter => letter.to.editor != step.who)
   if @refusal(step.name(), step.request) is some(reason) {
-    if step.request is :move(_, _) | :withdraw(_) { @stumbled.add(step.name()) }
+    if step.request is :move(_, _) | :withdraw(_) { @blocked.add(step.name()) }
     if reason.contains("too many readings") { @over_limit_count += 1 }
     @replies.push("refused: {reason}")
     return false
   }
 
-  if step.request is :commit and @stumbled.has(step.name()) {
-    @stumbled.swap_remove(step.name())
+  if step.request is :commit and @blocked.has(step.name()) {
+    @blocked.swap_remove(step.name())
     @replies.push("refused: a move or withdrawal was refused, so check your drafts and ask again")
     return false
   }
