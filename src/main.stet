@@ -5,7 +5,7 @@ import system
 import ./commit_blocks { CommitBlocks }
 import ./engine { Change }
 import ./frames
-import ./script { Line, Mistake }
+import ./line_queue { LineQueue }
 import ./store { Store }
 import ./turn { Turn }
 
@@ -29,21 +29,14 @@ data Stopped { outcome: Outcome, message: Text }
 
 fn stopped(outcome: Outcome, message: Str) -> Stopped { Stopped { outcome, message } }
 
-fn stopped_at(line_number: Int, mistake: Mistake) -> Stopped {
-  stopped(:bad_script, "line {line_number}: {mistake.message}")
-}
-
-type Input { reader: io.Reader, line_number: Int = 0, lines: Deque<Line> = Deque() }
-
-// Waits for a line, and parses it along with those that have already arrived, so that they can
-// share a sync. Returns false at the end of the script.
-fn Input.read_more(edit self) -> Bool {
+// Waits for a line, and queues it along with those that have already arrived, so that they can
+// share a sync. Returns false at the end of the script, or at a bad line.
+fn read_more(edit reader: io.Reader, edit lines: LineQueue) -> Bool {
   loop {
-    line = (@reader.read_line() catch e { fail stopped(:bad_script, "{e}") }) else return false
-    @line_number += 1
-    parsed = script.parse(line) catch mistake { fail stopped_at(@line_number, mistake) }
-    if parsed is some(command) { @lines.push_back(Line { number: @line_number, command }) }
-    if not @reader.buffered().has('\n') { return true }
+    line = (reader.read_line() catch e { fail stopped(:bad_script, "{e}") }) else return false
+    lines.add(line)
+    if lines.bad_line is not none { return false }
+    if not reader.buffered().has('\n') { return true }
   }
 }
 
@@ -55,8 +48,8 @@ type Session {
 
 // Replies are printed after their turn, so they're already true on the disk, and a slow reader
 // doesn't hold up other runs.
-fn Session.play(edit self, edit lines: Deque<Line>) {
-  var printed = List<Change>(), bad_line: Int? = none
+fn Session.play(edit self, edit lines: LineQueue) {
+  var printed = List<Change>()
   while not lines.is_empty() or not printed.is_empty() {
     var played = Turn.new()
     @dictionary.take_turn((edit workspace) => {
@@ -72,23 +65,27 @@ fn Session.play(edit self, edit lines: Deque<Line>) {
     if played.has_refusal { @outcome = :refused }
     io.write_stdout(played.output) catch e { fail stopped(:output_lost, "replies were lost: {e}") }
     printed = played.receipts
-    bad_line = bad_line else played.bad_line
   }
 
-  if bad_line is some(number) { fail stopped_at(number, :bad_headword) }
+  if lines.bad_line is some(bad) {
+    fail stopped(:bad_script, "line {bad.number}: {bad.mistake.message}")
+  }
 }
 
 fn run(options: Options) -> Outcome {
-  reader = io.reader_or_stdin(options.script?.path()) catch e { fail stopped(:bad_script, "{e}") }
+  var reader = io.reader_or_stdin(options.script?.path()) catch e {
+    fail stopped(:bad_script, "{e}")
+  }
+
   dictionary = Store.open(options.store.path()) catch e { fail stopped(:bad_store, "{e}") }
-  var input = Input { reader }, session = Session { dictionary }
+  var lines = LineQueue.new(), session = Session { dictionary }
   loop {
-    has_more = input.read_more() catch failure {
-      session.play(edit input.lines)  // The lines before a bad one still run.
+    has_more = read_more(edit reader, edit lines) catch failure {
+      session.play(edit lines)  // The lines before one that can't be read still run.
       fail failure
     }
 
-    session.play(edit input.lines)
+    session.play(edit lines)
     if not has_more { return session.outcome }
   }
 }

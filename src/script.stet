@@ -19,8 +19,6 @@ pub type Request =
 
 pub type Command = request(TransactionName, Request) | show(Headword) | entries | groups | history
 
-pub data Line { number: Int, command: Command }
-
 pub table Mistake   | message: Str {
   not_utf8          | "the line isn't UTF-8"
   control_character | "the line has a control character"

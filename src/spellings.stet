@@ -2,7 +2,7 @@
 // earlier build saved work under the very one that was typed.
 import ./engine { Engine }
 import ./names { Editor, Headword, TransactionName }
-import ./script { Command, Request }
+import ./script { Command, Mistake, Request }
 
 // Saves going through every open transaction for each command. No command brings an unmerged
 // spelling into use, so only those that were in use at first have to be looked for. Use a new one
@@ -15,39 +15,39 @@ pub type Spellings {
 
 pub fn Spellings.new() -> Spellings { Spellings {} }
 
-// Returns none if a headword has nothing left once it's merged.
-pub fn Spellings.resolve(edit self, state: Engine, typed: Command) -> Command? {
+// Fails if a headword has nothing left once it's merged.
+pub fn Spellings.resolve(edit self, state: Engine, typed: Command) -> Command {
   match typed {
-    :request(name, request) => :request(@transaction(state, name), try @request(state, request))
-    :show(word) => :show(try @headword(state, word))
+    :request(name, request) => :request(@transaction(state, name), @request(state, request))
+    :show(word) => :show(@headword(state, word))
     :entries | :groups | :history => typed
   }
 }
 
-fn Spellings.request(edit self, state: Engine, typed: Request) -> Request? {
+fn Spellings.request(edit self, state: Engine, typed: Request) -> Request {
   match typed {
-    :write(word, text) => :write(try @headword(state, word), text)
+    :write(word, text) => :write(@headword(state, word), text)
     :share(word, colleagues) => {
-      :share(try @headword(state, word), colleagues.map(name => @editor(state, name)))
+      :share(@headword(state, word), colleagues.map(name => @editor(state, name)))
     }
     :unshare(word, colleagues) => {
-      :unshare(try @headword(state, word), colleagues.map(name => @editor(state, name)))
+      :unshare(@headword(state, word), colleagues.map(name => @editor(state, name)))
     }
-    :withdraw(word) => :withdraw(try @headword(state, word))
-    :move(word, to) => :move(try @headword(state, word), @transaction(state, to))
-    :read_entry(word) => :read_entry(try @headword(state, word))
-    :read_draft(word, author) => :read_draft(try @headword(state, word), @editor(state, author))
+    :withdraw(word) => :withdraw(@headword(state, word))
+    :move(word, to) => :move(@headword(state, word), @transaction(state, to))
+    :read_entry(word) => :read_entry(@headword(state, word))
+    :read_draft(word, author) => :read_draft(@headword(state, word), @editor(state, author))
     :begin | :review | :commit | :resume | :abort | :status => typed
   }
 }
 
-fn Spellings.headword(edit self, state: Engine, typed: Headword) -> Headword? {
+fn Spellings.headword(edit self, state: Engine, typed: Headword) -> Headword {
   merged = names.merge_headword(typed)
   if merged == typed or state.entries.has(typed) { return typed }
   @list_once(state)
   if @words.has(typed) and state.open.any((_, work) => work.drafts.has(typed)) { return typed }
   @words.swap_remove(typed)
-  merged
+  merged else fail Mistake.bad_headword
 }
 
 fn Spellings.transaction(edit self, state: Engine, typed: TransactionName) -> TransactionName {

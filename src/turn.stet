@@ -2,8 +2,9 @@
 import ./commit_blocks { CommitBlocks }
 import ./engine { Change, Engine }
 import ./groups
+import ./line_queue { LineQueue }
 import ./names { Editor, TransactionName }
-import ./script { Command, Line, Request }
+import ./script { Command, Request }
 import ./settling
 import ./transaction { Source }
 import ./wording
@@ -15,7 +16,6 @@ const enough_output = 1 << 16
 pub type Turn {
   pub readonly output: Text = "",
   pub readonly has_refusal: Bool = false,
-  pub readonly bad_line: Int? = none,  // the number of one whose headword turned out to be empty
 
   // What the output shows to editors. These are for the next turn to save once it has been printed.
   pub readonly receipts: List<Change> = [],
@@ -32,12 +32,12 @@ spec fn are_receipts(changes: [Change]) -> Bool {
 pub fn Turn.new() -> Turn { Turn {} }
 
 // Runs commands from the front of the queue, and leaves the rest for another turn. `printed` has
-// the receipts of the turn before. A bad line ends the script, so it empties the queue.
+// the receipts of the turn before.
 pub fn Turn.run(
   edit self,
   edit workspace: Workspace,
   printed: [Change],
-  edit lines: Deque<Line>,
+  edit lines: LineQueue,
   edit blocks: CommitBlocks,
 ) {
   proved require are_receipts(printed)
@@ -54,21 +54,13 @@ pub fn Turn.run(
     workspace.apply(receipt) catch _ { panic("receipts aren't refused") }
   }
 
-  while lines.first() is some(line) and @has_room_for(line.command) {
-    command = workspace.resolve(line.command) else {
-      @bad_line = line.number
-      lines.clear()
+  while not lines.is_empty() and @has_room_for(lines.first()) {
+    @run_typed(edit workspace, lines.first(), edit blocks) catch mistake {
+      lines.reject_first(mistake)
       break
     }
 
-    // A name that an earlier build saved may have notices left, though it's no longer in use.
-    if (line.command, command) is (:request(typed, _), :request(name, _))
-        and typed.editor() != name.editor() {
-      @deliver_all_notices(workspace.state, typed.editor())
-    }
-
-    @run_one(edit workspace, command, edit blocks)
-    _ = lines.pop_front()
+    lines.drop_first()
   }
 
   for name, number in @told { @receipts.push(:act(name, :hear(number))) }
@@ -84,6 +76,21 @@ fn Turn.has_room_for(self, command: Command) -> Bool {
       | :read_entry(_)
       | :read_draft(_, _)
   @output.size < enough_output and (ignores_receipts or not @has_shown_source)
+}
+
+// Works out what the command's spellings mean, and runs it. If that fails, nothing has been done.
+fn Turn.run_typed(edit self, edit workspace: Workspace, typed: Command, edit blocks: CommitBlocks) {
+  command = workspace.resolve(typed)
+  if retired_name(typed, command) is some(editor) { @deliver_all_notices(workspace.state, editor) }
+  @run_one(edit workspace, command, edit blocks)
+}
+
+// The editor's name as it was typed, if it now stands for another spelling. An earlier build may
+// have left notices under it.
+fn retired_name(typed: Command, resolved: Command) -> Editor? {
+  :request(typed_name, _) = typed else return none
+  :request(name, _) = resolved else return none
+  if typed_name.editor() == name.editor() { none } else { typed_name.editor() }
 }
 
 fn Turn.run_one(edit self, edit workspace: Workspace, command: Command, edit blocks: CommitBlocks) {

@@ -22,10 +22,8 @@ pub fn Workspace.new(
 
 // ## For a turn
 
-// Returns what the command means in this store, or none if one of its headwords is then empty.
-pub fn Workspace.resolve(edit self, typed: Command) -> Command? {
-  @spellings.resolve(@state, typed)
-}
+// Returns what the command means in this store. Fails if one of its headwords is then empty.
+pub fn Workspace.resolve(edit self, typed: Command) -> Command { @spellings.resolve(@state, typed) }
 
 pub fn Workspace.check_reading_limit(
   edit self,

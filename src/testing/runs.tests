@@ -1,7 +1,7 @@
 // Plays a script's lines in memory, with a turn for each.
 import /src/commit_blocks { CommitBlocks }
 import /src/engine { Change }
-import /src/script { Line }
+import /src/line_queue { LineQueue }
 import /src/turn { Turn }
 import /src/workspace { Workspace }
 
@@ -38,8 +38,9 @@ pub fn one_turn(
   line: Str,
   edit blocks: CommitBlocks,
 ) -> Turn {
-  var lines = Deque<Line>(), played = Turn.new()
-  if script.parse(line) is some(command) { lines.push_back(Line { number: 1, command }) }
+  var lines = LineQueue.new(), played = Turn.new()
+  lines.add(line)
+  expect lines.bad_line is none
   played.run(edit workspace, receipts, edit lines, edit blocks)
   played
 }
