@@ -49,26 +49,28 @@ pub Engine is Bytes
 
 pub type Action =
   | begin
-  // The same, but an earlier build refuses it, and can't take a label for an editor.
+  // This does just what `begin` does, and is saved in its place for a name such as bruno/later. A
+  // build from before labels doesn't know this case, so it refuses the journal. Given a `begin`, it
+  // would carry on, and take bruno/later for another editor.
   | begin_labeled
   | write(Headword, Text)
   | share(Headword, Editor)
   | unshare(Headword, Set<Editor>)
   | withdraw(Headword)
   | move(Headword, TransactionName)
-  | consult(Source)            // The editor is about to be shown this.
-  | confirm(Source, Revision)  // They have been shown it, at this revision.
+  | consult(Source)            // The transaction is about to be shown this.
+  | confirm(Source, Revision)  // It has been shown that, at this revision.
   | ask_to_commit
   | resume
   | abort
-  | hear(Int)  // They have been shown their notices, up to this number.
+  | hear(Int)  // It has been shown its notices, up to this number.
 
 pub type Change =
   | act(TransactionName, Action)
   | commit(Set<TransactionName>)
   // The group can't commit, as it has two drafts of one headword.
   | send_back_rivals(Set<TransactionName>)
-  // Or as it would replace what a member read, by an unread draft.
+  // The group can't commit, as it would replace what a member read by an unread draft.
   | send_back_unread(Set<TransactionName>)
 
 pub type Refusal =
@@ -135,18 +137,18 @@ pub fn Engine.apply(edit self, change: Change) {
   // Only a draft's author can invite someone to it, or take an invitation back.
   claim keeps_invitations(old self, self, change)
 
-  // A reading is only dropped or brought up to date by its own editor's review, or by the commit of
-  // the very revision that they saw, or by a move into its transaction.
+  // A reading is only dropped or brought up to date by its own transaction's receipt, or by the
+  // commit of the very revision that was seen, or by a move into that transaction.
   claim keeps_readings(old self, self, change)
 
   // The readers of a draft that's changed or withdrawn get a notice, which only their own receipt
   // removes.
   claim tells_readers(old self, self, change) and keeps_notices(old self, self, change)
 
-  // An editor is only waiting to commit because they asked to.
+  // A transaction is only waiting to commit because it asked to.
   claim keeps_requests(old self, self, change)
 
-  // While they go on waiting, they get no draft, and only a commit changes what they've read.
+  // While it goes on waiting, it gets no draft, and only a commit changes what it has read.
   claim keeps_waiters(old self, self, change)
 
   // A move is refused for just the reasons in the rules. It takes the draft's readers along, and

@@ -1,5 +1,5 @@
 // How records are laid out in the journal, so that a write that was cut short can be told from a
-// whole one. A frame is a header and then its record. The header holds:
+// whole one. A frame is a header and then its record. The header has:
 //
 //   8 bytes  the record's size
 //   4 bytes  the record's checksum

@@ -13,7 +13,7 @@ spec fn has_holders_of(
   every holder: TransactionName { group.has(holder) or not depends_on(state, reader, holder) }
 }
 
-// Nobody in the group depends on anyone outside it. So it holds all whom its members depend on,
+// Nobody in the group depends on anyone outside it. So it has all whom its members depend on,
 // directly or indirectly.
 pub spec fn is_closed(state: Engine, group: Set<TransactionName>) -> Bool {
   every member in group { has_holders_of(state, group, member) }
@@ -38,7 +38,7 @@ pub spec fn is_settled(state: Engine) -> Bool {
   every group: Set<TransactionName> { group.is_empty() or not is_free(state, group) }
 }
 
-// Nothing but a dependency holds up a transaction that's waiting.
+// Nothing but a dependency stops a transaction that's waiting.
 pub proof fn free_group_may_commit(state: Engine, group: Set<TransactionName>) {
   require is_free(state, group)
   claim every member in group { engine.may_commit(state, member, group) }

@@ -47,7 +47,7 @@ type Session {
 }
 
 // Replies are printed after their turn, so they're already true on the disk, and a slow reader
-// doesn't hold up other runs.
+// doesn't delay other runs.
 fn Session.play(edit self, edit lines: LineQueue) {
   var printed = List<Change>()
   while not lines.is_empty() or not printed.is_empty() {

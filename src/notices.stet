@@ -1,5 +1,5 @@
-// What editors have yet to be told. A notice is kept until it's known to have been printed, or is
-// retracted.
+// What transactions have yet to be told. A notice is kept until it's known to have been printed, or
+// is retracted.
 import bytes { Bytes }
 import ./names { Editor, Headword, TransactionName }
 import ./roster { Roster }
@@ -27,19 +27,19 @@ pub Inboxes is Bytes { by_name as "by_editor" }
 
 pub fn Inboxes.new() -> Inboxes { Inboxes {} }
 
-pub spec fn Inboxes.holds(self, name: TransactionName, notice: Notice) -> Bool {
+pub spec fn Inboxes.has(self, name: TransactionName, notice: Notice) -> Bool {
   @by_name.get(name) is some(inbox) and inbox.has(notice)
 }
 
 pub spec fn Inboxes.has_all_of(self, earlier: Inboxes) -> Bool {
   every name: TransactionName {
-    every notice: Notice { @holds(name, notice) or not earlier.holds(name, notice) }
+    every notice: Notice { @has(name, notice) or not earlier.has(name, notice) }
   }
 }
 
 // A repeat takes the earlier notice's place, so many edits to a draft are told as one.
 pub fn Inboxes.post(edit self, name: TransactionName, notice: Notice) {
-  claim @holds(name, notice) and @has_all_of(old self)
+  claim @has(name, notice) and @has_all_of(old self)
 
   @last_number += 1
   @by_name.get_or_insert(name, Map())[notice] = @last_number
@@ -49,8 +49,8 @@ pub fn Inboxes.post(edit self, name: TransactionName, notice: Notice) {
 pub fn Inboxes.retract(edit self, name: TransactionName, notice: Notice) {
   claim every owner: TransactionName {
     every other: Notice {
-      @holds(owner, other)
-        == ((old self).holds(owner, other) and not (owner == name and other == notice))
+      @has(owner, other)
+        == ((old self).has(owner, other) and not (owner == name and other == notice))
     }
   }
 
@@ -86,7 +86,7 @@ pub fn Inboxes.untold(
 pub fn Inboxes.clear_through(edit self, name: TransactionName, number: Int) {
   claim every other: TransactionName {
     every notice: Notice {
-      other == name or @holds(other, notice) == (old self).holds(other, notice)
+      other == name or @has(other, notice) == (old self).has(other, notice)
     }
   }
 

@@ -143,14 +143,14 @@ spec fn are_waiters_current(
   }
 }
 
-// The editor has seen each draft that they've read as it now is.
+// The transaction has seen each draft that it has read as it now is.
 spec fn has_seen_drafts(open: Transactions, homes: Homes, work: Transaction) -> Bool {
   every source, seen in work.readings {
     source is not :draft(id) or live_draft(open, homes, id)?.revision == seen
   }
 }
 
-// The same, of each finished entry that they've read or would replace.
+// The same, of each finished entry that it has read or would replace.
 spec fn has_seen_entries(entries: Map<Headword, Entry>, work: Transaction) -> Bool {
   (every source, seen in work.readings {
     source is not :entry(word) or (entries.get(word)?.revision else no_revision) == seen
@@ -189,9 +189,8 @@ spec fn must_read(
   group.has(reader) and group.has(homes.holder(id)) and has_missed(open, homes, reader, id)
 }
 
-// The editor must read a draft, or holds one that has yet to be shared with such a
-// reader.
-spec fn holds_up(
+// The transaction must read a draft, or holds one that has yet to be shared with such a reader.
+spec fn must_read_or_share(
   open: Transactions,
   homes: Homes,
   group: Set<TransactionName>,
@@ -205,8 +204,8 @@ spec fn holds_up(
   }
 }
 
-// The reader has been sent back, with a notice of the draft. If they aren't invited to it, so has
-// its holder, with a notice that names their editor.
+// The reader has been sent back, with a notice of the draft. If its editor isn't invited, so has
+// the draft's holder, with a notice that names that editor.
 spec fn has_asked_to_read(
   open: Transactions,
   homes: Homes,
@@ -227,7 +226,7 @@ spec fn is_sent_back(
   name: TransactionName,
   notice: Notice,
 ) -> Bool {
-  open.get(name) is some(work) and not work.is_waiting and inboxes.holds(name, notice)
+  open.get(name) is some(work) and not work.is_waiting and inboxes.has(name, notice)
 }
 
 // ## What one change may do
@@ -335,8 +334,8 @@ spec fn tells_readers(before: Engine, after: Engine, change: Change) -> Bool {
     every source, _ in work.readings {
       if source is :draft(id) and live_draft(before.open, before.homes, id) is some(was) {
         match live_draft(after.open, after.homes, id) {
-          some(now) => now.revision == was.revision or after.inboxes.holds(reader, :changed(id))
-          none => after.inboxes.holds(reader, :withdrawn(id))
+          some(now) => now.revision == was.revision or after.inboxes.has(reader, :changed(id))
+          none => after.inboxes.has(reader, :withdrawn(id))
         }
       }
     }
@@ -356,19 +355,19 @@ spec fn is_retracted(
     and any colleague in colleagues { name == colleague.plain() }
 }
 
-// A notice is kept until its own editor has heard it, or its invitation is taken back.
+// A notice is kept until its own transaction has heard it, or its invitation is taken back.
 spec fn keeps_notices(before: Engine, after: Engine, change: Change) -> Bool {
   every name: TransactionName {
     every notice: Notice {
-      after.inboxes.holds(name, notice)
-        or not before.inboxes.holds(name, notice)
+      after.inboxes.has(name, notice)
+        or not before.inboxes.has(name, notice)
         or (change is :act(actor, :hear(_)) and actor == name)
         or is_retracted(before, change, name, notice)
     }
   }
 }
 
-// An editor is only waiting to commit because they asked to.
+// A transaction is only waiting to commit because it asked to.
 spec fn keeps_requests(before: Engine, after: Engine, change: Change) -> Bool {
   every name, work in after.open {
     not work.is_waiting
@@ -417,13 +416,13 @@ spec fn may_change_reading(
   was = before.open.get(name) else return false
   now = after.open.get(name) else return false
   match change {
-    // The editor starts to rely on it, and has yet to see it.
+    // The transaction starts to rely on it, and has yet to see it.
     :act(actor, :consult(consulted)) => actor == name
       and consulted == source
       and not was.readings.has(source)
       and now.readings.get(source) == no_revision
 
-    // They have been shown this revision, or that the draft is gone.
+    // It has been shown this revision, or that the draft is gone.
     :act(actor, :confirm(shown, revision)) => actor == name
       and shown == source
       and (now.readings.get(source) == revision
@@ -490,8 +489,8 @@ spec fn has_unshared(
   })
     and (every name: TransactionName {
       every notice: Notice {
-        after.inboxes.holds(name, notice)
-          == (before.inboxes.holds(name, notice)
+        after.inboxes.has(name, notice)
+          == (before.inboxes.has(name, notice)
             and not is_retracted(before, :act(holder, :unshare(word, colleagues)), name, notice))
       }
     })

@@ -1,4 +1,4 @@
-// Keeps the engine in a folder. Its journal holds a snapshot, and then a record of the changes that
+// Keeps the engine in a folder. Its journal has a snapshot, and then a record of the changes that
 // each turn made. Runs take turns, and each turn begins by reading what the others have added.
 import bytes { Bytes }
 import io
@@ -117,7 +117,7 @@ fn is_new_or_known(
       and draft.text == text)
 }
 
-// The turn is already saved, and either file holds it, so a failure here only costs space and time.
+// The turn is already saved, and either file has it, so a failure here only costs space and time.
 fn Store.compact(edit self, path: Path) {
   started = Clock.monotonic()
   contents = journal_of(@workspace.state)
@@ -141,7 +141,7 @@ fn journal_of(state: Engine) -> List<u8> {
   concat([signature, frames.frame(signature.size, bytes.encode(Snapshot { state }))])
 }
 
-// The workspace is now just what the snapshot holds.
+// The workspace is now just what's in the snapshot.
 fn Store.start_from_snapshot(edit self, end: Size, time: Duration) {
   @snapshot_end = end
   @snapshot_items = @workspace.state.item_count()

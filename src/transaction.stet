@@ -24,7 +24,7 @@ pub fn Draft.is_open_to(self, reader: Editor, author: Editor) -> Bool {
   reader == author or @invited.has(reader)
 }
 
-// Something that an editor can read, and so come to rely on.
+// Something that a transaction can read, and so come to rely on.
 pub type Source = entry(Headword) | draft(DraftId)
 
 fn Source.word(self) -> Headword {
@@ -36,8 +36,8 @@ fn Source.word(self) -> Headword {
 
 pub data Transaction {
   drafts: Map<Headword, Draft> = Map(),
-  readings: Map<Source, Revision> = Map(),  // the revision that the editor is known to have seen
-  is_waiting: Bool = false,  // The editor has asked to commit, so these drafts are final.
+  readings: Map<Source, Revision> = Map(),  // the revision that it's known to have seen
+  is_waiting: Bool = false,                 // It has asked to commit, so these drafts are final.
 }
 
 pub type Transactions = Map<TransactionName, Transaction>

@@ -10,7 +10,7 @@ import ./transaction { Source }
 import ./wording
 import ./workspace { Workspace }
 
-// Replies are held in memory until their turn is saved, so a turn ends once it has this many bytes.
+// Replies are kept in memory until their turn is saved, so a turn ends once it has this many bytes.
 const enough_output = 1 << 16
 
 pub type Turn {
@@ -66,7 +66,7 @@ pub fn Turn.run(
   for name, number in @told { @receipts.push(:act(name, :hear(number))) }
 }
 
-// A command whose result could depend on what an editor has seen waits for the receipts.
+// A command whose result could depend on what a transaction has seen waits for the receipts.
 fn Turn.has_room_for(self, command: Command) -> Bool {
   ignores_receipts = command is :request(_, request)
     and request is :begin

@@ -63,7 +63,7 @@ expect "drafts to share" "$(grep -c '^bruno: sent back, as ana must read ' out)"
 expect "drafts to ask for" "$(grep -c '^ana: notice: sent back, as simi' out)" 100000
 
 # One editor moves 5,000 drafts to a transaction each. All of those then have a notice, and only one
-# holds up the reader of its draft.
+# delays the reader of its draft.
 awk 'BEGIN {
   n = 5000
   print "carla: begin\ncarla: write killa = moon\ncarla: share killa @bruno"

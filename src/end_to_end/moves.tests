@@ -2,7 +2,7 @@
 import server/scenarios
 import /src/testing/dialogues { check_dialogue, with_store }
 
-test "a moved draft takes its readers with it, and holds up nobody else" with scenarios {
+test "a moved draft takes its readers with it, and delays nobody else" with scenarios {
   with_store(:empty, () => {
     check_dialogue("""
       > bruno: begin

@@ -19,7 +19,7 @@ fn Engine.commit(edit self, group: Set<TransactionName>) {
     }
   }
 
-  // A group isn't held up by anything else, such as an outsider's draft.
+  // Nothing else stops a group, such as an outsider's draft.
   claim if (every member in group { may_commit(old self, member, group) })
       and has_no_rivals(old @open, group) {
     succeeds

@@ -228,7 +228,7 @@ fn Engine.send_back_unread(edit self, group: Set<TransactionName>) {
   // Nobody else is sent back.
   claim every name: TransactionName {
     is_waiting(self, name) == is_waiting(old self, name)
-      or holds_up(old @open, old @homes, group, name)
+      or must_read_or_share(old @open, old @homes, group, name)
   }
 
   unread = @unread_replacements(group)
@@ -242,7 +242,7 @@ fn Engine.send_back_unread(edit self, group: Set<TransactionName>) {
 
     invariant every name: TransactionName {
       is_waiting(self, name) == is_waiting(old self, name)
-        or holds_up(old @open, old @homes, group, name)
+        or must_read_or_share(old @open, old @homes, group, name)
     }
 
     prove every reader in unread[id] { must_read(old @open, old @homes, group, reader, id) }
@@ -290,7 +290,7 @@ fn ask_to_read(
 
     invariant every done in readers[..at] {
       open.has(done)
-        and inboxes.holds(done, :must_read(id, draft.is_open_to(done.editor(), id.author)))
+        and inboxes.has(done, :must_read(id, draft.is_open_to(done.editor(), id.author)))
     }
 
     open[reader].is_waiting = false

@@ -57,7 +57,7 @@ spec fn has_sent_back(open: Transactions, id: DraftId) -> Bool {
 
 spec fn has_told(open: Transactions, inboxes: Inboxes, id: DraftId, notice: Notice) -> Bool {
   every reader, work in open {
-    not work.readings.has(:draft(id)) or inboxes.holds(reader, notice)
+    not work.readings.has(:draft(id)) or inboxes.has(reader, notice)
   }
 }
 
@@ -66,8 +66,8 @@ spec fn is_entry(entries: Map<Headword, Entry>, id: DraftId, revision: Revision)
   entries.get(id.word) is some(entry) and entry.revision == revision and entry.author == id.author
 }
 
-// The editor has no reading of the committed revision as a draft. If they're waiting, and rely on
-// the entry, they've seen that revision.
+// The transaction has no reading of the committed revision as a draft. If it's waiting, and relies
+// on the entry, it has seen that revision.
 spec fn has_followed(work: Transaction, id: DraftId, revision: Revision) -> Bool {
   opaque
   work.readings.get(:draft(id)) != revision
@@ -140,7 +140,7 @@ proof fn commit_keeps_waiters_current(
         or follows_commit(was, now, source, finished)
     }
 
-    // A draft that they still have a reading of wasn't committed.
+    // A draft that it still has a reading of wasn't committed.
     prove every id: DraftId {
       if now.readings.has(:draft(id)) {
         live_draft(after, homes, id)?.revision == now.readings[:draft(id)]
@@ -155,7 +155,7 @@ proof fn commit_keeps_waiters_current(
       }
     }
 
-    // An entry that they rely on either hasn't changed, or was announced to them.
+    // An entry that it relies on either hasn't changed, or was announced to it.
     prove every word: Headword {
       if now.readings.has(:entry(word)) or now.drafts.has(word) {
         (entries.get(word)?.revision else no_revision)

@@ -2,7 +2,7 @@
 part of engine
 
 // A read has two halves, so that a kill is safe on either side of the printing. This half is saved
-// before the editor sees anything, and makes them rely on the source.
+// before anything is printed, and makes the transaction rely on the source.
 fn Engine.consult(edit self, name: TransactionName, source: Source) {
   claim if succeeds and source is :draft(id) { may_read(old self, name, id.author, id.word) }
   claim if succeeds { @open[name].readings.has(source) }
@@ -34,8 +34,8 @@ fn Engine.confirm(edit self, name: TransactionName, source: Source, revision: Re
 
 fn Engine.is_gone(self, source: Source) -> Bool { source is :draft(id) and @draft(id) is none }
 
-// Whether the editor has seen the source as it now is. A draft that's gone stays unreviewed until
-// its review removes it from their readings.
+// Whether the transaction has seen the source as it now is. A draft that's gone stays unreviewed
+// until its review removes it from the readings.
 pub fn Engine.is_reviewed(self, work: Transaction, source: Source) -> Bool {
   @is_current(source, work.seen(source))
 }

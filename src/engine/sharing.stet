@@ -48,8 +48,8 @@ fn take_back(
 
   claim every name: TransactionName {
     every notice: Notice {
-      inboxes.holds(name, notice)
-        == ((old inboxes).holds(name, notice)
+      inboxes.has(name, notice)
+        == ((old inboxes).has(name, notice)
           and not (notice == :invited(id)
             and any colleague in colleagues { name == colleague.plain() }))
     }
@@ -58,8 +58,8 @@ fn take_back(
   for colleague in colleagues {
     invariant every name: TransactionName {
       every notice: Notice {
-        inboxes.holds(name, notice)
-          == ((old inboxes).holds(name, notice)
+        inboxes.has(name, notice)
+          == ((old inboxes).has(name, notice)
             and not (notice == :invited(id)
               and any done in colleagues { not _rest.has(done) and name == done.plain() }))
       }

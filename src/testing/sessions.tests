@@ -79,7 +79,7 @@ pub fn tangled_steps(seed: u32, rounds: Int) -> List<Step> {
 }
 
 // Four editors look up entries and redraft them. They share and read some of the drafts, and ask to
-// commit after each. So circles often hold a replacement that's read, unread or not even shared.
+// commit after each. So circles often have a replacement that's read, unread or not even shared.
 pub fn replacing_steps(seed: u32, rounds: Int) -> List<Step> {
   var rng = random.new(seed), requests = List<(Person, Request)>()
   people = Person.all[..4]
