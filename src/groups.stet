@@ -1,7 +1,7 @@
 // Works out which transactions have to commit together, and which wait for which. It only proposes:
 // the engine checks each group before committing it.
 import graph
-import ./engine { Engine, depends_on, is_waiting }
+import ./engine { Engine, depends_on, is_listed, is_waiting }
 import ./names { TransactionName }
 import ./transaction { Transaction }
 
@@ -125,14 +125,10 @@ fn needed_by(state: Engine, name: TransactionName) -> Set<TransactionName> {
 // Those who are waiting, by each transaction that they depend on.
 type Readers = Map<TransactionName, List<TransactionName>>
 
-spec fn is_listed(readers: Readers, reader: TransactionName, holder: TransactionName) -> Bool {
-  readers.get(holder) is some(theirs) and theirs.has(reader)
-}
-
 spec fn lists_readers(state: Engine, readers: Readers) -> Bool {
   every holder: TransactionName {
     every reader: TransactionName {
-      is_listed(readers, reader, holder)
+      is_listed(readers, holder, reader)
         == (is_waiting(state, reader) and depends_on(state, reader, holder))
     }
   }
@@ -145,7 +141,7 @@ fn waiting_readers(state: Engine) -> Readers {
   for reader, work in state.open {
     invariant every holder: TransactionName {
       every done: TransactionName {
-        is_listed(readers, done, holder)
+        is_listed(readers, holder, done)
           == (not _rest.has(done) and is_waiting(state, done) and depends_on(state, done, holder))
       }
     }
@@ -163,8 +159,8 @@ fn add_reader(edit readers: Readers, state: Engine, reader: TransactionName, wor
     and work.is_waiting
   claim every holder: TransactionName {
     every other: TransactionName {
-      is_listed(readers, other, holder)
-        == (is_listed(old readers, other, holder)
+      is_listed(readers, holder, other)
+        == (is_listed(old readers, holder, other)
           or (other == reader and depends_on(state, reader, holder)))
     }
   }
@@ -172,8 +168,8 @@ fn add_reader(edit readers: Readers, state: Engine, reader: TransactionName, wor
   for source, _ in work.readings {
     invariant every holder: TransactionName {
       every other: TransactionName {
-        is_listed(readers, other, holder)
-          == (is_listed(old readers, other, holder)
+        is_listed(readers, holder, other)
+          == (is_listed(old readers, holder, other)
             or (other == reader and any done, _ in work.readings {
               not _rest.has(done) and done is :draft(id) and state.homes.holder(id) == holder
             }))
@@ -223,7 +219,7 @@ fn remove_dependents(
     invariant every reader in members {
       every other: TransactionName {
         queue.has(other)
-          or not (is_listed(readers, reader, other)
+          or not (is_listed(readers, other, reader)
             and is_removed(old members, members, first, other))
       }
     }
@@ -237,14 +233,14 @@ fn remove_dependents(
         every other: TransactionName {
           other == holder
             or queue.has(other)
-            or not (is_listed(readers, name, other)
+            or not (is_listed(readers, other, name)
               and is_removed(old members, members, first, other))
         }
       }
 
       invariant every done in theirs[..at] { not members.has(done) }
 
-      prove is_listed(readers, reader, holder)
+      prove is_listed(readers, holder, reader)
       proof needs_directly(state, reader, holder)
       proof needs_through(state, reader, holder, first)
       if members.swap_remove(reader) { queue.push(reader) }
@@ -275,7 +271,7 @@ fn free_transactions(state: Engine, readers: Readers) -> Set<TransactionName> {
     invariant every reader in free {
       every other: TransactionName {
         free.has(other)
-          or not is_listed(readers, reader, other)
+          or not is_listed(readers, other, reader)
           or (_rest.has(other) and not is_waiting(state, other))
       }
     }

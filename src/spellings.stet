@@ -8,7 +8,7 @@ import ./script { Command, Mistake, Request }
 // spelling into use, so only those that were in use at first have to be looked for. Use a new one
 // after anything else has changed the engine.
 pub type Spellings {
-  is_listed: Bool = false,
+  has_scanned: Bool = false,
   words: Set<Headword> = Set(),
   editors: Set<Editor> = Set(),
 }
@@ -44,7 +44,7 @@ fn Spellings.request(edit self, state: Engine, typed: Request) -> Request {
 fn Spellings.headword(edit self, state: Engine, typed: Headword) -> Headword {
   merged = names.merge_headword(typed)
   if merged == typed or state.entries.has(typed) { return typed }
-  @list_once(state)
+  @scan_once(state)
   if @words.has(typed) and state.open.any((_, work) => work.drafts.has(typed)) { return typed }
   @words.swap_remove(typed)
   merged else fail Mistake.bad_headword
@@ -57,7 +57,7 @@ fn Spellings.transaction(edit self, state: Engine, typed: TransactionName) -> Tr
 fn Spellings.editor(edit self, state: Engine, typed: Editor) -> Editor {
   merged = names.merge_editor(typed)
   if merged == typed or state.has_open(typed) { return typed }
-  @list_once(state)
+  @scan_once(state)
   if @editors.has(typed) and has_invitation(state, typed) { return typed }
   @editors.swap_remove(typed)
   merged
@@ -67,9 +67,9 @@ fn has_invitation(state: Engine, editor: Editor) -> Bool {
   state.open.any((_, work) => work.drafts.any((_, draft) => draft.invited.has(editor)))
 }
 
-fn Spellings.list_once(edit self, state: Engine) {
-  if @is_listed { return }
-  @is_listed = true
+fn Spellings.scan_once(edit self, state: Engine) {
+  if @has_scanned { return }
+  @has_scanned = true
   for name, work in state.open {
     @editors.add(name.editor())  // They may be invited before their transaction ends.
     for word, draft in work.drafts {

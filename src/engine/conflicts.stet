@@ -36,7 +36,7 @@ fn holders_by_word(
 ) -> Map<Headword, List<TransactionName>> {
   claim every word: Headword {
     every name: TransactionName {
-      is_among(result, word, name) == (group.has(name) and has_drafted(open, name, word))
+      is_listed(result, word, name) == (group.has(name) and has_drafted(open, name, word))
     }
   }
 
@@ -46,7 +46,7 @@ fn holders_by_word(
   for member in group {
     invariant every word: Headword {
       every name: TransactionName {
-        is_among(holders, word, name)
+        is_listed(holders, word, name)
           == (group.has(name) and not _rest.has(name) and has_drafted(open, name, word))
       }
     }
@@ -58,15 +58,15 @@ fn holders_by_word(
     for word, _ in work.drafts {
       invariant every other: Headword {
         every name: TransactionName {
-          is_among(holders, other, name)
-            == (is_among(earlier, other, name)
+          is_listed(holders, other, name)
+            == (is_listed(earlier, other, name)
               or (name == member and work.drafts.has(other) and not _rest.has(other)))
         }
       }
 
       invariant every _, members in holders { members.size < 2 or members[0] != members[1] }
 
-      prove not is_among(holders, word, member)
+      prove not is_listed(holders, word, member)
       holders.get_or_insert(word, []).push(member)
     }
   }
@@ -126,7 +126,7 @@ pub fn Engine.unread_replacements(
   claim every _, readers in result { not readers.is_empty() }
   claim every id: DraftId {
     every reader: TransactionName {
-      is_reader(result, id, reader) == must_read(@open, @homes, group, reader, id)
+      is_listed(result, id, reader) == must_read(@open, @homes, group, reader, id)
     }
   }
 
@@ -136,7 +136,7 @@ pub fn Engine.unread_replacements(
     invariant every _, readers in unread { not readers.is_empty() }
     invariant every id: DraftId {
       every done: TransactionName {
-        is_reader(unread, id, done)
+        is_listed(unread, id, done)
           == (not _rest.has(done) and must_read(@open, @homes, group, done, id))
       }
     }
@@ -147,8 +147,8 @@ pub fn Engine.unread_replacements(
       invariant every _, readers in unread { not readers.is_empty() }
       invariant every other: DraftId {
         every name: TransactionName {
-          is_reader(unread, other, name)
-            == (is_reader(earlier, other, name) or (name == reader and ids[..at].has(other)))
+          is_listed(unread, other, name)
+            == (is_listed(earlier, other, name) or (name == reader and ids[..at].has(other)))
         }
       }
 
@@ -175,7 +175,7 @@ fn unread_by(
   proved require are_drafts_at_home(open, homes)
   claim every id: DraftId {
     result.has(id)
-      == (is_among(holders, id.word, homes.holder(id)) and has_missed(open, homes, reader, id))
+      == (is_listed(holders, id.word, homes.holder(id)) and has_missed(open, homes, reader, id))
   }
 
   work = open.get(reader) else return []
@@ -184,7 +184,7 @@ fn unread_by(
     invariant every id: DraftId {
       ids.has(id)
         == (not _rest.has(:entry(id.word))
-          and is_among(holders, id.word, homes.holder(id))
+          and is_listed(holders, id.word, homes.holder(id))
           and has_missed(open, homes, reader, id))
     }
 

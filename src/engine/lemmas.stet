@@ -182,20 +182,13 @@ proof fn readings_follow_more_entries(
   claim readings_follow(before, after, entries)
 }
 
-spec fn is_among(
-  holders: Map<Headword, List<TransactionName>>,
-  word: Headword,
+// The transaction is in this key's list.
+pub spec fn is_listed<K: Key>(
+  lists: Map<K, List<TransactionName>>,
+  key: K,
   name: TransactionName,
 ) -> Bool {
-  holders.get(word) is some(members) and members.has(name)
-}
-
-spec fn is_reader(
-  readers: Map<DraftId, List<TransactionName>>,
-  id: DraftId,
-  name: TransactionName,
-) -> Bool {
-  readers.get(id) is some(members) and members.has(name)
+  lists.get(key) is some(names) and names.has(name)
 }
 
 proof fn nobody_must_read(open: Transactions, homes: Homes, group: Set<TransactionName>) {
