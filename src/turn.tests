@@ -177,7 +177,7 @@ test "sessions in which invitations are taken back agree with the model" (
   _ = check_steps(with_unsharing(seed, kind.steps(seed, 1)))
 }
 
-test "a long session of unsharing agrees with the model, as drafts are withheld and circles commit" {
+test "a long session of unsharing agrees with the model, with withheld drafts and circles" {
   set_time_limit(120s)
   model = check_steps(with_unsharing(1, each(Session.busy, Session.moving).steps(1, 150)))
   expect model.unshare_count > 100 and model.withheld_count > 20 and model.circle_count > 3
